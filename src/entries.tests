@@ -1,0 +1,41 @@
+const header = "id,customer,date,amount\n"
+
+fn problem_with(text: Str) -> Text {
+  _ = parse(text) catch e { return "{e.line}: {e.problem}" }
+  "none"
+}
+
+test "a spreadsheet's export is read, whatever the order and case of its columns" {
+  text = "\u{feff}Amount, ID ,Note,Customer,Date\r\n\"-1,200.50\", cn-1 ,x,\"Roe, J\",2026-03-04\r\n,,,,\r\n"
+  date = time.Date.of(2026, 3, 4) else panic("that's a date")
+  expect parse(text) == [Entry { id: "CN-1", customer: "Roe, J", date, amount: -1200.50 }]
+  expect parse(header).is_empty()
+}
+
+test "a mistake is reported with its line" {
+  expect problem_with("") == "1: there's no column called id"
+  expect problem_with("id,customer,date\n") == "1: there's no column called amount"
+  expect problem_with(header + "A, ,2026-01-01,5") == "2: the customer is missing"
+  expect problem_with(header + "A,Ann,2026-02-30,5") == "2: the date has to look like 2026-12-31"
+  expect problem_with(header + "A,Ann,2026-01-01,5.001").starts_with("2: the amount has to")
+
+  // Without quotes, this must not be read as 1.00.
+  expect problem_with(header + "A,Ann,2026-01-01,1,200.00").starts_with("2: ")
+}
+
+test "an id that's listed twice is refused, however it's spelled" {
+  expect problem_with(header + "INV-1,Ann,2026-01-01,5\ninv-1 ,Bob,2026-01-02,6")
+    == "3: INV-1 is already on line 2"
+}
+
+test "amounts that would overflow a sum are refused" {
+  var text = copy header
+  for id in 0..1001 { text.add("{id},Ann,2026-01-01,-9999999999999.99\n") }
+  expect problem_with(text) == "1002: the amounts are too large to add up"
+}
+
+test "a damaged file is read or refused, without a panic" (position: u16, byte: u8) {
+  var damaged = copy (header + "A,\"Ann\",2026-01-01,\"1,200.00\"\nB,Bob,2026-01-02,-3\n").bytes
+  damaged[Int(position) % damaged.size] = byte
+  _ = problem_with(damaged.utf8_lossy())
+}
