@@ -1,0 +1,61 @@
+// What "every combination" means, for the claims about the search. None of this runs.
+
+// The number of combinations of these amounts that add up to the target. Each one either leaves out
+// the last amount or includes it.
+pub spec fn ways(amounts: [Int], target: Int) -> Int {
+  claim result >= 0
+  claim result == 0 or lowest(amounts) <= target <= highest(amounts)
+
+  last = amounts.last() else return if target == 0 { 1 } else { 0 }
+  others = amounts[..amounts.size - 1]
+  ways(others, target) + ways(others, target - last)
+}
+
+pub spec fn lowest(amounts: [Int]) -> Int { amounts.sum(amount => min(amount, 0)) }
+
+pub spec fn highest(amounts: [Int]) -> Int { amounts.sum(amount => max(amount, 0)) }
+
+// The total of the amounts that someone has ticked by hand.
+pub spec fn ticked_total(amounts: [Int], ticks: [Bool]) -> Int {
+  last = amounts.last() else return 0
+  at = amounts.size - 1
+  ticked_total(amounts[..at], ticks) + if ticks.get(at) == true { last } else { 0 }
+}
+
+// So if `ways` is 0, no choice that a bookkeeper could make reaches the target.
+pub proof fn every_choice_is_counted(amounts: [Int], ticks: [Bool]) {
+  claim ways(amounts, ticked_total(amounts, ticks)) >= 1
+
+  if amounts.size > 0 { every_choice_is_counted(amounts[..amounts.size - 1], ticks) }
+}
+
+pub proof fn order_is_ignored(a: [Int], b: [Int], target: Int) {
+  require is_permutation(a, b)
+  claim ways(a, target) == ways(b, target)
+
+  if a.size > 0 {
+    last = a[a.size - 1]
+    at = b.find(last) else 0
+    prove b.has(last)
+    prove is_permutation(a[..a.size - 1], b.without(at))
+    order_is_ignored(a[..a.size - 1], b.without(at), target)
+    order_is_ignored(a[..a.size - 1], b.without(at), target - last)
+    split_on(b, at, target)
+  }
+}
+
+// The combinations can be split by any one amount, and not only by the last.
+proof fn split_on(amounts: [Int], at: Int, target: Int) {
+  require 0 <= at < amounts.size
+  claim ways(amounts, target)
+    == ways(amounts.without(at), target) + ways(amounts.without(at), target - amounts[at])
+
+  end = amounts.size - 1
+  if at < end {
+    split_on(amounts[..end], at, target)
+    split_on(amounts[..end], at, target - amounts[end])
+    prove amounts.without(at)[..end - 1] == amounts[..end].without(at)
+  } else {
+    prove amounts.without(at) == amounts[..end]
+  }
+}
