@@ -3,8 +3,9 @@
 // An item is an invoice or a credit note. The open items are always in date order, and a
 // combination is a list of positions among them, in ascending order.
 import ./entries { Entry }
+import ./guesses { Guesser }
 import ./money { Money }
-import ./search { Search, Window }
+import ./search { Found, Search, Window }
 import ./ways { ways }
 
 // How hard to look. It's counted in steps and not in time, so the same files always give the same
@@ -44,8 +45,9 @@ pub fn propose(receipt: Entry, open: [Entry], tolerance: Money, effort: Effort) 
   claim is_true(result.verdict, ways(open.map(item => item.amount.units), receipt.amount.units))
 
   search = Search.new(open.map(item => item.amount.units), effort.steps)
+  guesser = Guesser.new(search.amounts)
   cents = receipt.amount.units
-  exact = search.find(Window { low: cents, high: cents }, effort.steps, effort.max_fits)
+  exact = look(search, guesser, Window { low: cents, high: cents }, effort)
   fits = ranked(receipt, open, exact.combinations)
   verdict: Verdict = if not exact.is_complete {
     :cut_short(fits.size)
@@ -57,22 +59,36 @@ pub fn propose(receipt: Entry, open: [Entry], tolerance: Money, effort: Effort) 
     }
   }
 
-  near_misses = ranked(receipt, open, near(search, cents, tolerance.units, effort))
+  near_misses = ranked(receipt, open, near(search, guesser, cents, tolerance.units, effort))
   Proposals { verdict, list: fits + near_misses.first_items(max_near_misses) }
 }
 
-// Nothing is promised about near misses, so they get a small share of the effort.
-fn near(search: Search, cents: Int, tolerance: Int, effort: Effort) -> List<List<Size>> {
-  if tolerance == 0 { return [] }
-
-  var found = List<List<Size>>()
-  below = Window { low: cents - tolerance, high: cents - 1 }
-  above = Window { low: cents + 1, high: cents + tolerance }
-  for window in [below, above] {
-    found.append(search.find(window, effort.steps / 8, effort.max_fits).combinations)
+// If the search is cut short, this adds the likely combinations that it didn't get to.
+fn look(search: Search, guesser: Guesser, window: Window, effort: Effort) -> Found {
+  var found = search.find(window, effort.steps, effort.max_fits)
+  if not found.is_complete {
+    found.combinations.append(guesser.guess(window, effort.steps / 4))
+    found.combinations.sort()
+    found.combinations.dedup()
   }
 
-  found.filter(positions => not positions.is_empty())
+  found
+}
+
+// Nothing is promised about near misses, so they get a small share of the effort.
+fn near(
+  search: Search,
+  guesser: Guesser,
+  cents: Int,
+  tolerance: Int,
+  effort: Effort,
+) -> List<List<Size>> {
+  if tolerance == 0 { return [] }
+
+  share = Effort { ..effort, steps: effort.steps / 8 }
+  below = look(search, guesser, Window { low: cents - tolerance, high: cents - 1 }, share)
+  above = look(search, guesser, Window { low: cents + 1, high: cents + tolerance }, share)
+  (below.combinations + above.combinations).filter(positions => not positions.is_empty())
 }
 
 fn ranked(receipt: Entry, open: [Entry], combinations: [List<Size>]) -> List<Proposal> {

@@ -1,3 +1,4 @@
+import random
 import ./helpers { entry }
 import ./money { Amount }
 
@@ -52,6 +53,24 @@ test "a search with too little effort doesn't say that nothing fits" {
   found = propose(entry("R", 70), items([10, 20, 40, 80]), 0, Effort { steps: 0, max_fits: 9 })
   expect found.verdict is :cut_short(_)
   expect found.verdict.message().starts_with("Search cut short.")
+}
+
+test "on a long ledger, the way that the customer really paid comes first" {
+  var rng = random.new(7)
+  open = items(List.filled_by(300, _ => Money.units(rng.between(5000, 90_000_000))))
+  largest = open.find_max_by(item => item.amount) else panic("there are items")
+  paid =
+    each<List<Size>>([largest], [40, 251], [12, 130, 288], [90, 91, 92, 93, 94], [0, 1, 2, 4, 5, 6])
+  found = proposals_for(paid.sum(at => open[at].amount), open)
+  expect found.verdict is :cut_short(_)
+  expect found.list[0].positions == paid and found.list[0].is_exact()
+}
+
+test "on a long ledger, an invoice that was paid a little short is the first near miss" {
+  var rng = random.new(7)
+  open = items(List.filled_by(300, _ => Money.units(rng.between(5000, 90_000_000))))
+  found = proposals_for(open[150].amount - 0.75, open)
+  expect found.list.first_where(proposal => not proposal.is_exact())?.positions == [150]
 }
 
 type Small = Int where -6 <= it <= 12 and it != 0
