@@ -1,44 +1,72 @@
-// receipts
+// receipts INVOICES RECEIPTS
 //
-// Shows a screen on the terminal until the user quits.
+// Reads the files, and shows them on the terminal until the bookkeeper quits.
 import cli
 import io
 import screen_io { ScreenIo }
+import system
 import terminal
 import extra/term_ui as ui
 import ./app { App }
+import ./entries { Entry }
+import ./ledger { Ledger }
 import ./sample
 import ./view
 
-// Matches receipts to invoices.
-data Options is cli.Cli {}
+// Matches lump-sum receipts to invoices. INVOICES and RECEIPTS are CSV files with the columns id,
+// customer, date and amount. A credit note is an invoice with a negative amount.
+data Options {
+  invoices: cli.File?,
+  receipts: cli.File?,
+  sample: Bool,  // use a made-up sample in place of the two files
+}
+  where if sample { invoices is none } else { receipts is not none },
+    "name a file of invoices and a file of receipts, or else try --sample"
+
+Options is cli.Cli { invoices as "INVOICES", receipts as "RECEIPTS" }
+
+type Failure { message: LogLine }
 
 // How long the program has to finish after a signal such as SIGTERM.
 const time_to_stop = 5s
 
+fn read_entries(file: cli.File) -> List<Entry> {
+  text = io.read_text(file.path()) catch e { fail Failure { message: "{e}" } }
+  entries.parse(text) catch e {
+    fail Failure { message: "{file}, line {e.line}: {system.unquoted_line(e.problem)}" }
+  }
+}
+
+fn read_ledger(options: Options) -> Ledger {
+  match (options.invoices, options.receipts) {
+    (some(invoices), some(receipts)) => Ledger.new(read_entries(invoices), read_entries(receipts))
+    else => Ledger.new(sample.invoices(), sample.receipts())
+  }
+}
+
 // Takes over the terminal, runs the view until it ends, and then puts the terminal back.
-fn run_on_screen(edit app: App) -> ui.Ending {
+fn run_on_screen(take app: App) -> ui.Ending {
   (ending, received) = terminal.full_screen(time_to_stop, screen => with ScreenIo = screen.io() {
     ui.run(edit app, (edit draft, edit provider) => with ui.View = edit provider {
       view.show(edit draft)
     })
-  })
+  }) catch e {
+    fail Failure { message: "can't use the terminal: {e}" }
+  }
 
   // If a signal stopped the program, it exits by that signal once main has returned.
   if received is some(signal) { Signals.exit_with_signal(signal) }
   ending
 }
 
-fn main() -> u8 {
-  _ = cli.read<Options>("receipts") catch e { return cli.report(e) }
-  var app = App.new(sample.receipts())
-  ending = run_on_screen(edit app) catch e {
-    return io.report(1, "receipts: can't use the terminal: {e}")
-  }
-
-  // Save the user's work however it ended, but act on what they chose only after a quit.
-  match ending {
+fn run(options: Options) -> u8 {
+  match run_on_screen(App.new(read_ledger(options))) {
     :quit => 0
     :interrupted => 130  // as a shell reports Ctrl-C
   }
+}
+
+fn main() -> u8 {
+  options = cli.read<Options>("receipts") catch e { return cli.report(e) }
+  run(options) catch failure { io.report(1, "receipts: {failure.message}") }
 }

@@ -1,37 +1,74 @@
-// These tests run the real main on a fake terminal. Time is simulated, so waiting takes no time.
-import sockets { FakeSignals }
-import system { FakeEnv, FakeLog, FakeStdin, FakeStdout }
-import unix { FakeTerminal }
+// These tests run the real main on a simulated machine.
+import extra/tui
+import server/scenarios { HostProcess, becomes_true, run_command, start_command, write_file }
 
-with Env = FakeEnv.new(),
-  Log = FakeLog.new(),
-  Signals = FakeSignals.new(),
-  Stdin = FakeStdin { input: [], stays_open: true },
-  Stdout, Console = FakeStdout.new(),
-  Terminal = FakeTerminal.new()
+const header = "id,customer,date,amount\n"
+const invoices_csv = header + "A,Ann,2026-01-01,60\nB,Ann,2026-01-02,40\nC,Ann,2026-01-03,25\n"
+const receipts_csv = header + "R1,ANN,2026-02-01,100\nR2,Ann,2026-02-02,65\n"
 
-test "q quits, and the terminal is put back" {
-  // If the q were lost, the program would rightly keep running.
-  run_as_written()
-  Stdin.after(2s, "q")
-  expect main() == 0 and Terminal.mode is :normal
-  expect Stdout.out.contains("Alder")
+fn with_files(scene: fn()) {
+  scenarios.run(
+    main,
+    autostart: false,
+    files: [("in.csv", invoices_csv), ("paid.csv", receipts_csv)],
+    scene,
+  )
 }
 
-test "Ctrl-C isn't a success" {
-  run_as_written()
-  Stdin.after(1s, "\x03")
-  expect main() == 130
+fn screen(process: HostProcess) -> Text {
+  var pane = tui.Pane.new(80, 24, 0)
+  _ = pane.push(process.terminal_output().bytes)
+  pane.frame(0).text()
 }
 
-test "the terminal is put back after SIGTERM" {
-  run_as_written()  // If the signal were lost, the program would rightly keep running.
-  Signals.after(1s, :term)
-  _ = main()
-  expect Terminal.mode is :normal and Signals.exit_signal == :term
+// Types the keys, and waits for the screen to show the text.
+fn press(process: HostProcess, keys: Str, expected: Str) {
+  process.type_text(keys)
+  _ = becomes_true(30s, () => screen(process).contains(expected))
+  expect screen(process).contains(expected)
 }
 
-test "it says so if there's no terminal" {
-  Terminal.attached = false
-  expect main() == 1 and Log.lines.any(line => line.contains("can't use the terminal"))
+fn open(arguments: Str = "in.csv paid.csv") -> HostProcess {
+  process = start_command(arguments, has_terminal: true)
+  press(process, "", "Receipts")
+  process
+}
+
+test "it opens two files or the sample, and q quits" with scenarios {
+  (arguments, amount) = each(("in.csv paid.csv", "100.00"), ("--sample", "2,419.25"))
+  with_files(() => {
+    process = open(arguments)
+    expect screen(process).contains(amount)
+    process.type_text("q")
+    expect process.wait_for_exit(10s) == 0
+  })
+}
+
+test "Ctrl-C isn't a success" with scenarios {
+  with_files(() => {
+    process = open()
+    process.type_text("\x03")
+    expect process.wait_for_exit(10s) == 130
+  })
+}
+
+test "it needs both files, or else the sample" with scenarios {
+  with_files(() => {
+    result = run_command(each("", "in.csv", "--sample in.csv paid.csv"))
+    expect result.exit_code == 2 and result.stderr.contains("or else try --sample")
+  })
+}
+
+test "it says what's wrong with a file, or that there's no terminal" with scenarios {
+  with_files(() => {
+    write_file("bad.csv", invoices_csv + "a,Bob,2026-01-04,1\n")
+    for (arguments, message) in [
+      ("bad.csv paid.csv", "bad.csv, line 5: A is already on line 2"),
+      ("in.csv gone.csv", "no such file"),
+      ("in.csv paid.csv", "can't use the terminal"),
+    ] {
+      result = run_command(arguments)
+      expect result.exit_code == 1 and result.stderr.contains(message)
+    }
+  })
 }

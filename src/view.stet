@@ -1,35 +1,11 @@
 // What the screen shows, and what each key does.
 import extra/term_ui as ui
 import ./app { App }
-import ./money
-
-const receipt_columns = [
-  ui.TableColumn { title: "No.", width: :fit },
-  ui.TableColumn { title: "Customer" },
-  ui.TableColumn { title: "Date", width: :fit },
-  ui.TableColumn { title: "Amount", width: :fit, align: :right },
-]
+import ./tables
 
 pub fn show(edit app: App) {
-  ui.panel("Receipts", () => {
-    row = ui.table_list(
-      "receipts",
-      receipt_columns,
-      app.receipts.size,
-      app.receipt_row,
-      (at, column) => {
-        receipt = app.receipts[at]
-        match column {
-          0 => ui.label(receipt.id)
-          1 => ui.label(receipt.customer)
-          2 => ui.label("{receipt.date}")
-          else => ui.label(money.show(receipt.amount), align: :right)
-        }
-      },
-    )
-    app.select_receipt(row)
-  })
-
+  tables.show(edit app)
+  if ui.is_pressed(:char('v'), help: "view") { app.next_scope() }
   if ui.is_pressed(:char('q'), help: "quit") { ui.quit() }
   ui.key_help()
 }

@@ -2,6 +2,7 @@
 //
 // Keep this to starting, a key or two and quitting. Test whole screens with a ui.Session.
 import exec
+import io
 import net
 import settings
 import tasks
@@ -16,6 +17,9 @@ fn wait_for(terminal: net.Conn, edit screen: tui.Pane, text: Str) {
 }
 
 fn main() {
+  io.save("in.csv", "id,customer,date,amount\nA,Ann,2026-01-01,60\nB,Ann,2026-01-02,40\n")
+  io.save("paid.csv", "id,customer,date,amount\nR1,Ann,2026-02-01,100\n")
+
   program = settings.program("PROGRAM") else panic("PROGRAM isn't set")
   options = exec.Start {
     input: :terminal,
@@ -25,11 +29,10 @@ fn main() {
     input_permit: exec.any_input(),
   }
 
-  // To pass arguments, write "{program} ARG" in place of `program`.
-  :started(child) = exec.start(program, options) else panic("it didn't start")
+  :started(child) = exec.start("{program} in.csv paid.csv", options) else panic("it didn't start")
   terminal = Exec.stream(child, :input) else panic("it has no terminal")
   var screen = tui.Pane.new(80, 24, 0)
-  wait_for(terminal, edit screen, "Alder")
+  wait_for(terminal, edit screen, "Invoices: Ann")
   terminal.add("q".bytes)
 
   // Read to the end, since it can't end while the terminal's buffer is full.
