@@ -1,23 +1,37 @@
 // What the bookkeeper is looking at. This module knows nothing about the screen or the disk.
 import ./entries { Entry }
 import ./ledger { Ledger }
+import ./money { Money, Tolerance }
+import ./proposals { Effort, Proposals }
 
 // Which invoices are listed beside the receipts.
-pub type Scope = customer | everyone
+pub type Scope = customer | ticked | everyone
 
-// The App is copied for every key, so whatever grows with the ledger is Frozen. `listed` has the
-// positions in the ledger of the invoices that are in scope, and `invoice_row` is a row of that.
+// The selected receipt's customer's open items, and what the search made of them.
+pub data Findings { open: List<Entry>, proposals: Proposals, effort: Effort }
+
+// The App is copied for every key, so whatever grows with the ledger is Frozen.
 pub type App {
   pub readonly ledger: Frozen<Ledger>,
+  pub readonly tolerance: Tolerance,
   pub readonly receipt_row: Size = 0,
+
+  // This is none if the selected receipt needs no explaining.
+  pub readonly findings: Frozen<Findings>? = none,
+  pub readonly proposal_row: Size = 0,
+
+  // The items that are set against the selected receipt, by id.
+  pub readonly ticked: Frozen<Map<Text, Entry>> = Frozen.of(Map()),
+
+  // `listed` has the ledger's positions of the invoices in scope. `invoice_row` is a row of that.
   pub readonly scope: Scope = :customer,
   pub readonly listed: Frozen<List<Size>> = Frozen.of([]),
   pub readonly invoice_row: Size = 0,
 }
 
-pub fn App.new(take ledger: Ledger) -> App {
-  var app = App { ledger: Frozen.of(ledger) }
-  app.list_invoices()
+pub fn App.new(take ledger: Ledger, tolerance: Tolerance) -> App {
+  var app = App { ledger: Frozen.of(ledger), tolerance }
+  app.examine(proposals.quick)
   app
 }
 
@@ -26,37 +40,90 @@ pub fn App.receipt(self) -> read Entry? { @ledger.receipts.get(@receipt_row) }
 
 pub fn App.invoice_at(self, row: Size) -> read Entry { @ledger.invoices[@listed.value[row]] }
 
+pub fn App.is_ticked(self, item: Entry) -> Bool { @ticked.value.has(item.id) }
+
+pub fn App.ticked_total(self) -> Money {
+  var total: Money = 0
+  for _, item in @ticked.value { total += item.amount }
+  total
+}
+
+pub fn App.proposal_count(self) -> Size { @findings?.proposals.list.size else 0 }
+
 pub fn App.select_receipt(edit self, row: Size) {
   if row == @receipt_row { return }
   @receipt_row = row
-  @list_invoices()
+  @examine(proposals.quick)
 }
 
 pub fn App.select_invoice(edit self, row: Size) { @invoice_row = row }
 
+// Ticks the items of this proposal, or nothing if there are no proposals.
+pub fn App.select_proposal(edit self, row: Size) {
+  @proposal_row = row
+  if @findings is some(found) and found.proposals.list.get(row) is some(proposal) {
+    @tick_only(proposal.positions.map(at => found.open[at]))
+  } else {
+    @tick_only([])
+  }
+}
+
+pub fn App.cycle_proposals(edit self, step: Int) {
+  count = @proposal_count()
+  if count > 0 { @select_proposal((@proposal_row + step).floor_mod(count)) }
+}
+
+pub fn App.can_search_deeper(self) -> Bool {
+  @findings is some(found)
+    and found.proposals.verdict is :cut_short(_)
+    and found.effort != proposals.deep
+}
+
+pub fn App.search_deeper(edit self) { @examine(proposals.deep) }
+
 pub fn App.next_scope(edit self) {
   @scope = match @scope {
-    :customer => :everyone
+    :customer => :ticked
+    :ticked => :everyone
     :everyone => :customer
   }
 
   @list_invoices()
 }
 
+// Starts afresh on the selected receipt.
+fn App.examine(edit self, effort: Effort) {
+  @findings = none
+  if @receipt() is some(receipt) and receipt.amount != 0 {
+    open = @ledger.invoices.filter(item => item.customer == receipt.customer and item.amount != 0)
+    found = proposals.propose(receipt, open, @tolerance, effort)
+    @findings = Frozen.of(Findings { open, proposals: found, effort })
+  }
+
+  @select_proposal(0)
+}
+
+fn App.tick_only(edit self, items: [Entry]) {
+  @ticked = Frozen.of(Map.of(items, item => (item.id, item)))
+  @list_invoices()
+}
+
+// Lists the invoices that are in scope, and moves to the first that's ticked.
 fn App.list_invoices(edit self) {
   var listed = List<Size>()
   for at, item in @ledger.invoices {
     if @is_in_scope(item) { listed.push(at) }
   }
 
+  @invoice_row = listed.find_where(at => @is_ticked(@ledger.invoices[at])) else 0
   @listed = Frozen.of(listed)
-  @invoice_row = 0
 }
 
 fn App.is_in_scope(self, item: Entry) -> Bool {
   receipt = @receipt() else return true
   match @scope {
     :customer => item.customer == receipt.customer
+    :ticked => @is_ticked(item)
     :everyone => true
   }
 }

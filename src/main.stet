@@ -10,6 +10,7 @@ import extra/term_ui as ui
 import ./app { App }
 import ./entries { Entry }
 import ./ledger { Ledger }
+import ./money { Tolerance }
 import ./sample
 import ./view
 
@@ -18,12 +19,15 @@ import ./view
 data Options {
   invoices: cli.File?,
   receipts: cli.File?,
-  sample: Bool,  // use a made-up sample in place of the two files
+  sample: Bool,            // use a made-up sample in place of the two files
+  near: Tolerance = 5.00,  // show combinations that are off by up to this much as near misses
 }
   where if sample { invoices is none } else { receipts is not none },
     "name a file of invoices and a file of receipts, or else try --sample"
 
-Options is cli.Cli { invoices as "INVOICES", receipts as "RECEIPTS" }
+Options is cli.Cli {
+  invoices as "INVOICES", receipts as "RECEIPTS", near as "--near AMOUNT"
+}
 
 type Failure { message: LogLine }
 
@@ -60,7 +64,7 @@ fn run_on_screen(take app: App) -> ui.Ending {
 }
 
 fn run(options: Options) -> u8 {
-  match run_on_screen(App.new(read_ledger(options))) {
+  match run_on_screen(App.new(read_ledger(options), options.near)) {
     :quit => 0
     :interrupted => 130  // as a shell reports Ctrl-C
   }

@@ -5,6 +5,9 @@ pub type Money = Decimal(2)
 // One row's amount. Fifteen digits are all that a spreadsheet keeps exactly.
 pub type Amount = Money where -9_999_999_999_999.99 <= it <= 9_999_999_999_999.99
 
+// How far off a combination can be and still count as a near miss.
+pub type Tolerance = Money where 0 <= it <= 9_999_999_999_999.99
+
 // Reads an amount such as 1234.5, -80 or 1,234.50. It refuses whatever could mean something else in
 // another country, such as 1.500 or 12,50, and it never rounds.
 pub fn parse(text: Str) -> Amount? {
@@ -15,6 +18,11 @@ pub fn parse(text: Str) -> Amount? {
 }
 
 pub fn show(amount: Money) -> Text { amount.text().with_commas() }
+
+// Puts a receipt less its items in words.
+pub fn show_gap(difference: Money) -> Text {
+  "paid {show(difference.abs())} {if difference < 0 { "short" } else { "over" }}"
+}
 
 fn is_digits(text: Str) -> Bool {
   not text.is_empty() and text.bytes.all(byte => byte.is_digit())

@@ -4,12 +4,19 @@ import extra/tui { Style }
 import ./app { App }
 import ./entries { Entry }
 import ./money
+import ./styles
 
 table Field | title: Str | width: ui.Length {
+  mark      | ""         | :fixed(1)
   id        | "No."      | :at_most(14)
   customer  | "Customer" | :fill
   date      | "Date"     | :fit
   amount    | "Amount"   | :fit
+}
+
+table Status | mark: Str | style: Style {
+  open       | " "       | styles.plain
+  ticked     | "●"       | styles.ticked
 }
 
 // An invoice table of this many columns has room for both the customer and the date.
@@ -25,10 +32,10 @@ pub fn show(edit app: App) {
 }
 
 fn receipts(edit app: App) {
-  fields: List<Field> = [:id, :customer, :date, :amount]
+  fields: List<Field> = [:mark, :id, :customer, :date, :amount]
   count = app.ledger.receipts.size
   row = ui.table_list("receipts", columns_for(fields), count, app.receipt_row, (at, column) => {
-    cell(app.ledger.receipts[at], fields[column], Style {})
+    cell(app.ledger.receipts[at], fields[column], :open)
   })
 
   app.select_receipt(row)
@@ -38,22 +45,24 @@ fn invoices_title(app: App) -> Text {
   receipt = app.receipt() else return "All invoices"
   match app.scope {
     :customer => "Invoices: {receipt.customer}"
+    :ticked => "Ticked for {receipt.id}"
     :everyone => "All invoices"
   }
 }
 
 fn invoices(edit app: App, width: Size) {
   fields: List<Field> = if app.scope is not :everyone {
-    [:id, :date, :amount]
+    [:mark, :id, :date, :amount]
   } else if width >= wide {
-    [:id, :customer, :date, :amount]
+    [:mark, :id, :customer, :date, :amount]
   } else {
-    [:id, :customer, :amount]
+    [:mark, :id, :customer, :amount]
   }
 
   count = app.listed.value.size
   row = ui.table_list("invoices", columns_for(fields), count, app.invoice_row, (at, column) => {
-    cell(app.invoice_at(at), fields[column], Style {})
+    item = app.invoice_at(at)
+    cell(item, fields[column], if app.is_ticked(item) { :ticked } else { :open })
   })
 
   app.select_invoice(row)
@@ -67,8 +76,10 @@ fn columns_for(fields: [Field]) -> List<ui.TableColumn> {
   })
 }
 
-fn cell(entry: Entry, field: Field, style: Style) {
+fn cell(entry: Entry, field: Field, status: Status) {
+  style = status.style
   match field {
+    :mark => ui.label(status.mark, style: style)
     :id => ui.label(entry.id, style: style)
     :customer => ui.label(entry.customer, style: style)
     :date => ui.label("{entry.date}", style: style)

@@ -3,12 +3,14 @@ import ./ledger { Ledger }
 import ./sample
 
 const down = "\x1b[B"
+const right = "\x1b[C"
+const left = "\x1b[D"
 
 type Desk { app: App, session: ui.Session }
 
 fn Desk.with_sample(size: (Int, Int) = (80, 24)) -> Desk {
   Desk {
-    app: App.new(Ledger.new(sample.invoices(), sample.receipts())),
+    app: App.new(Ledger.new(sample.invoices(), sample.receipts()), 5.00),
     session: ui.Session.new(size),
   }
 }
@@ -27,7 +29,39 @@ test "a receipt is shown beside its customer's invoices" {
   expect desk.press(down).contains("450.00")
 }
 
-test "v lists every customer's invoices" {
+test "v lists just the ticked invoices, and then every customer's" {
   var desk = Desk.with_sample()
+  expect desk.press(down + "v").contains("Ticked for R-02") and desk.app.listed.value.size == 1
   expect desk.press("v").contains("All invoices") and desk.app.listed.value.size == 73
+}
+
+test "landing on a receipt ticks the likeliest combination, and says why" {
+  var desk = Desk.with_sample()
+  screen = desk.press("")
+  expect screen.contains("Only one combination fits exactly.")
+  expect screen.contains("exact  all 4 items open on the day, with 1 credit note")
+  expect screen.contains("4 ticked: 2,419.25   Difference: 0.00") and screen.count("●") == 4
+}
+
+test "when several fit it says so, and the arrows cycle through them" {
+  var desk = Desk.with_sample()
+  expect desk.press(down).contains("3 combinations fit exactly. The choice is yours.")
+  expect desk.press(right).contains("2 ticked: 750.00") and desk.app.proposal_row == 1
+  expect desk.press(right + right).contains("1 ticked: 750.00")
+  expect desk.press(left).contains("2 ticked") and desk.app.proposal_row == 2
+}
+
+test "a near miss is marked in the list and beside the difference" {
+  var desk = Desk.with_sample()
+  screen = desk.press(down.repeat(2))
+  expect screen.contains("Nothing fits exactly.") and screen.contains("Difference: -2.50")
+  expect screen.count("NEAR MISS, paid 2.50 short") == 2
+}
+
+test "a search that's cut short says so, until a deeper one gets to the end" {
+  var desk = Desk.with_sample()
+  screen = desk.press(down.repeat(9))
+  expect screen.contains("Search cut short. No fit was found, but there may be one.")
+  expect not screen.contains("Nothing fits")
+  expect desk.press("d").contains("Nothing fits exactly. Every combination was checked.")
 }

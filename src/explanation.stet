@@ -1,0 +1,83 @@
+// The panel under the tables, which says what might explain the selected receipt.
+import extra/term_ui as ui
+import extra/tui { Run, Style }
+import ./app { App, Findings }
+import ./entries { Entry }
+import ./money { Money }
+import ./proposals { Proposal, Verdict }
+import ./styles
+
+// More ids than this wouldn't fit on a line.
+const max_ids = 30
+
+pub fn show(edit app: App) {
+  receipt = copy (app.receipt() else return ui.label("There are no receipts."))
+  title = "{receipt.id}: {money.show(receipt.amount)} from {receipt.customer} on {receipt.date}"
+  ui.panel(title, height: :percent(40), padding: (1, 0), () => {
+    findings = copy app.findings
+    if findings is some(found) {
+      proposal_list(edit app, found.value)
+      ui.separator()
+      balance(app, receipt)
+    } else {
+      ui.label("This receipt is for nothing, so it needs no match.")
+    }
+  })
+}
+
+table verdict_style(verdict: Verdict) -> Style {
+  :nothing_fits   => styles.bad
+  :one_fits       => styles.good
+  :several_fit(_) => styles.caution
+  :cut_short(_)   => styles.caution
+}
+
+fn proposal_list(edit app: App, found: Findings) {
+  verdict = found.proposals.verdict
+  ui.text(verdict.message(), style: verdict_style(verdict))
+  if found.open.is_empty() { ui.label("This customer has no open invoices.") }
+
+  list = found.proposals.list
+  row = ui.list("proposals", list.size, app.proposal_row, takes_focus: false, at => {
+    ui.styled_text(proposal_line("{at + 1}/{list.size}", list[at], found.open), wraps: false)
+  })
+
+  if row != app.proposal_row { app.select_proposal(row) }
+}
+
+fn proposal_line(number: Str, proposal: Proposal, open: [Entry]) -> List<Run> {
+  var ids = proposal.positions.first_items(max_ids).map(at => open[at].id).join(" ")
+  if proposal.positions.size > max_ids { ids.add(" …") }
+  [
+    Run { text: "{number} " },
+    if proposal.is_exact() {
+      Run { text: "exact", style: styles.good }
+    } else {
+      Run { text: "NEAR MISS, {money.show_gap(proposal.difference)}", style: styles.bad }
+    },
+    Run { text: "  {proposal.reason(open)}  " },
+    Run { text: ids, style: styles.faded },
+  ]
+}
+
+fn balance(app: App, receipt: Entry) {
+  total = app.ticked_total()
+  difference = receipt.amount - total
+  ui.styled_text([
+    Run { text: "{app.ticked.value.size} ticked: {money.show(total)}   " },
+    Run { text: "Difference: {money.show(difference)}   ", style: Style { bold: true } },
+    standing(app, difference),
+  ])
+}
+
+fn standing(app: App, difference: Money) -> Run {
+  if app.ticked.value.is_empty() { return Run { text: "" } }
+  if difference == 0 { return Run { text: "exact", style: styles.good } }
+
+  gap = money.show_gap(difference)
+  if difference.abs() <= app.tolerance {
+    Run { text: "NEAR MISS, {gap}", style: styles.bad }
+  } else {
+    Run { text: gap, style: styles.caution }
+  }
+}
