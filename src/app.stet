@@ -1,6 +1,7 @@
 // What the bookkeeper is looking at. This module knows nothing about the screen or the disk.
+import ./book { Book, Change, Match }
 import ./entries { Entry }
-import ./ledger { Ledger }
+import ./ledger { Ledger, is_unmatched }
 import ./money { Money, Tolerance }
 import ./proposals { Effort, Proposals }
 
@@ -10,10 +11,15 @@ pub type Scope = customer | ticked | everyone
 // The selected receipt's customer's open items, and what the search made of them.
 pub data Findings { open: List<Entry>, proposals: Proposals, effort: Effort }
 
+// What the last key did, if it needs saying.
+pub type Notice = done(Text) | refused(Text)
+
 // The App is copied for every key, so whatever grows with the ledger is Frozen.
 pub type App {
   pub readonly ledger: Frozen<Ledger>,
+  pub readonly book: Frozen<Book>,
   pub readonly tolerance: Tolerance,
+  pub notice: Notice? = none,
   pub readonly receipt_row: Size = 0,
 
   // This is none if the selected receipt needs no explaining.
@@ -29,14 +35,17 @@ pub type App {
   pub readonly invoice_row: Size = 0,
 }
 
-pub fn App.new(take ledger: Ledger, tolerance: Tolerance) -> App {
-  var app = App { ledger: Frozen.of(ledger), tolerance }
+pub fn App.new(take ledger: Ledger, take book: Book, tolerance: Tolerance) -> App {
+  var app = App { ledger: Frozen.of(ledger), book: Frozen.of(book), tolerance }
   app.examine(proposals.quick)
   app
 }
 
 // This is none only if there are no receipts at all.
 pub fn App.receipt(self) -> read Entry? { @ledger.receipts.get(@receipt_row) }
+
+// The selected receipt's match.
+pub fn App.matched(self) -> read Match? { @book.matches.get((try @receipt()).id) }
 
 pub fn App.invoice_at(self, row: Size) -> read Entry { @ledger.invoices[@listed.value[row]] }
 
@@ -54,6 +63,17 @@ pub fn App.select_receipt(edit self, row: Size) {
   if row == @receipt_row { return }
   @receipt_row = row
   @examine(proposals.quick)
+}
+
+// Goes on from the selected receipt, and around to the top.
+pub fn App.select_next_unmatched(edit self) {
+  count = @ledger.receipts.size
+  for step in 1..=count {
+    row = (@receipt_row + step) % count
+    if is_unmatched(@ledger.receipts[row], @book.value) { return @select_receipt(row) }
+  }
+
+  @notice = :done("Every receipt is matched.")
 }
 
 pub fn App.select_invoice(edit self, row: Size) { @invoice_row = row }
@@ -91,11 +111,29 @@ pub fn App.next_scope(edit self) {
   @list_invoices()
 }
 
+// The change that matches the selected receipt to what's ticked. The book decides whether it may.
+pub fn App.acceptance(self) -> Change? {
+  items = (try @findings).open.filter(item => @is_ticked(item))
+  :accept(Match { receipt: try @receipt(), items })
+}
+
+// Takes on the book as it is after a change.
+pub fn App.record(edit self, take book: Book, change: Change) {
+  @book = Frozen.of(book)
+  @examine(proposals.quick)
+  @notice = :done(match change {
+    :accept(matched) => "Matched {matched.receipt.id}."
+    :undo(matched) => "Undid the match of {matched.receipt.id}."
+  })
+}
+
 // Starts afresh on the selected receipt.
 fn App.examine(edit self, effort: Effort) {
   @findings = none
-  if @receipt() is some(receipt) and receipt.amount != 0 {
-    open = @ledger.invoices.filter(item => item.customer == receipt.customer and item.amount != 0)
+  if @matched() is some(matched) { return @tick_only(matched.items) }
+
+  if @receipt() is some(receipt) and is_unmatched(receipt, @book.value) {
+    open = @ledger.open_items(@book.value, receipt.customer)
     found = proposals.propose(receipt, open, @tolerance, effort)
     @findings = Frozen.of(Findings { open, proposals: found, effort })
   }

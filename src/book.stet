@@ -5,6 +5,8 @@ import ./entries { Entry }
 // still makes sense when they've left the files or changed there.
 pub data Match { receipt: Entry, items: List<Entry> }
 
+pub type Change = accept(Match) | undo(Match)
+
 pub type Refusal =
   | nothing_picked
   | receipt_used(Text)
@@ -48,6 +50,15 @@ pub proof fn nothing_is_settled_twice(book: Book, a: Text, i: Size, b: Text, j: 
 pub fn Book.new() -> Book { Book {} }
 
 pub fn Book.is_settled(self, item: Entry) -> Bool { @settled_by.has(item.id) }
+
+pub fn Book.is_matched(self, receipt: Entry) -> Bool { @matches.has(receipt.id) }
+
+pub fn Book.apply(edit self, change: Change) {
+  match change {
+    :accept(matched) => @accept(matched)
+    :undo(matched) => @undo(matched)
+  }
+}
 
 // Records a match, or refuses it and changes nothing.
 pub fn Book.accept(edit self, matched: Match) {

@@ -7,7 +7,7 @@ import ./money { Money }
 import ./proposals { Proposal, Verdict }
 import ./styles
 
-// More ids than this wouldn't fit on a line.
+// The most items to name in the panel. The table of ticked invoices lists them all.
 const max_ids = 30
 
 pub fn show(edit app: App) {
@@ -19,6 +19,9 @@ pub fn show(edit app: App) {
       proposal_list(edit app, found.value)
       ui.separator()
       balance(app, receipt)
+    } else if app.matched() is some(matched) {
+      ui.label("Matched to the cent.", style: styles.good)
+      ui.text(as_sum(matched.items))
     } else {
       ui.label("This receipt is for nothing, so it needs no match.")
     }
@@ -58,6 +61,12 @@ fn proposal_line(number: Str, proposal: Proposal, open: [Entry]) -> List<Run> {
     Run { text: "  {proposal.reason(open)}  " },
     Run { text: ids, style: styles.faded },
   ]
+}
+
+fn as_sum(items: [Entry]) -> Text {
+  terms = items.first_items(max_ids).map(item => "{item.id} ({money.show(item.amount)})")
+  rest = if items.size > max_ids { " + {items.size - max_ids} more" } else { "" }
+  terms.join(" + ") + rest
 }
 
 fn balance(app: App, receipt: Entry) {

@@ -8,6 +8,7 @@ import system
 import terminal
 import extra/term_ui as ui
 import ./app { App }
+import ./book { Book }
 import ./entries { Entry }
 import ./ledger { Ledger }
 import ./money { Tolerance }
@@ -64,7 +65,7 @@ fn run_on_screen(take app: App) -> ui.Ending {
 }
 
 fn run(options: Options) -> u8 {
-  match run_on_screen(App.new(read_ledger(options), options.near)) {
+  match run_on_screen(App.new(read_ledger(options), Book.new(), options.near)) {
     :quit => 0
     :interrupted => 130  // as a shell reports Ctrl-C
   }

@@ -6,21 +6,25 @@ import ./entries { Entry }
 import ./money
 import ./styles
 
-table Field | title: Str | width: ui.Length {
-  mark      | ""         | :fixed(1)
-  id        | "No."      | :at_most(14)
-  customer  | "Customer" | :fill
-  date      | "Date"     | :fit
-  amount    | "Amount"   | :fit
+table Field  | title: Str   | width: ui.Length {
+  mark       | ""           | :fixed(1)
+  id         | "No."        | :at_most(14)
+  customer   | "Customer"   | :fill
+  date       | "Date"       | :fit
+  amount     | "Amount"     | :fit
+  settled_by | "Settled by" | :fill
 }
 
-table Status | mark: Str | style: Style {
-  open       | " "       | styles.plain
-  ticked     | "●"       | styles.ticked
+table Status   | mark: Str | style: Style {
+  open         | " "       | styles.plain
+  ticked       | "●"       | styles.ticked
+  settled_here | "✓"       | styles.good
+  done         | "✓"       | styles.faded
+  nil          | "-"       | styles.faded
 }
 
-// An invoice table of this many columns has room for both the customer and the date.
-const wide = 50
+// An invoice table of this many columns has room for one more field.
+const wide = 48
 
 pub fn show(edit app: App) {
   ui.row(height: :fill, () => {
@@ -35,7 +39,8 @@ fn receipts(edit app: App) {
   fields: List<Field> = [:mark, :id, :customer, :date, :amount]
   count = app.ledger.receipts.size
   row = ui.table_list("receipts", columns_for(fields), count, app.receipt_row, (at, column) => {
-    cell(app.ledger.receipts[at], fields[column], :open)
+    receipt = app.ledger.receipts[at]
+    cell(app, receipt, fields[column], receipt_status(app, receipt))
   })
 
   app.select_receipt(row)
@@ -51,21 +56,32 @@ fn invoices_title(app: App) -> Text {
 }
 
 fn invoices(edit app: App, width: Size) {
-  fields: List<Field> = if app.scope is not :everyone {
-    [:mark, :id, :date, :amount]
-  } else if width >= wide {
-    [:mark, :id, :customer, :date, :amount]
-  } else {
-    [:mark, :id, :customer, :amount]
+  fields: List<Field> = match (app.scope is :everyone, width >= wide) {
+    (false, false) => [:mark, :id, :date, :amount]
+    (false, true) => [:mark, :id, :date, :amount, :settled_by]
+    (true, false) => [:mark, :id, :customer, :amount]
+    (true, true) => [:mark, :id, :customer, :date, :amount]
   }
 
   count = app.listed.value.size
   row = ui.table_list("invoices", columns_for(fields), count, app.invoice_row, (at, column) => {
     item = app.invoice_at(at)
-    cell(item, fields[column], if app.is_ticked(item) { :ticked } else { :open })
+    cell(app, item, fields[column], invoice_status(app, item))
   })
 
   app.select_invoice(row)
+}
+
+fn receipt_status(app: App, receipt: Entry) -> Status {
+  if app.book.is_matched(receipt) { :done } else if receipt.amount == 0 { :nil } else { :open }
+}
+
+fn invoice_status(app: App, item: Entry) -> Status {
+  if app.book.is_settled(item) {
+    return if app.is_ticked(item) { :settled_here } else { :done }
+  }
+
+  if app.is_ticked(item) { :ticked } else if item.amount == 0 { :nil } else { :open }
 }
 
 fn columns_for(fields: [Field]) -> List<ui.TableColumn> {
@@ -76,7 +92,7 @@ fn columns_for(fields: [Field]) -> List<ui.TableColumn> {
   })
 }
 
-fn cell(entry: Entry, field: Field, status: Status) {
+fn cell(app: App, entry: Entry, field: Field, status: Status) {
   style = status.style
   match field {
     :mark => ui.label(status.mark, style: style)
@@ -84,5 +100,6 @@ fn cell(entry: Entry, field: Field, status: Status) {
     :customer => ui.label(entry.customer, style: style)
     :date => ui.label("{entry.date}", style: style)
     :amount => ui.label(money.show(entry.amount), style: style, align: :right)
+    :settled_by => ui.label(app.book.settled_by.get(entry.id) else "", style: style)
   }
 }

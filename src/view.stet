@@ -1,22 +1,54 @@
 // What the screen shows, and what each key does.
 import extra/term_ui as ui
 import ./app { App }
+import ./book { Change }
 import ./explanation
+import ./styles
 import ./tables
 
 pub fn show(edit app: App) {
+  // A notice stays until the next key.
+  ui.intercept_keys(_ => {
+    app.notice = none
+    false
+  })
+
   tables.show(edit app)
   explanation.show(edit app)
+  handle_keys(edit app)
+  match app.notice {
+    some(:done(text)) => ui.text(text, style: styles.good)
+    some(:refused(text)) => ui.text(text, style: styles.bad)
+    none => ui.key_help()
+  }
+}
+
+fn handle_keys(edit app: App) {
   if app.proposal_count() > 0 {
-    if ui.is_pressed(:right, help: "next proposal") { app.cycle_proposals(1) }
+    if ui.is_pressed(:right, help: "cycle") { app.cycle_proposals(1) }
     if ui.is_pressed(:left) { app.cycle_proposals(-1) }
   }
 
-  if app.can_search_deeper() and ui.is_pressed(:char('d'), help: "search deeper") {
-    app.search_deeper()
+  if app.findings is not none and ui.is_pressed(:enter, help: "accept") {
+    if app.acceptance() is some(change) { commit(edit app, change) }
   }
 
+  if app.matched() is some(matched) and ui.is_pressed(:char('u'), help: "undo") {
+    commit(edit app, :undo(matched))
+  }
+
+  if app.can_search_deeper() and ui.is_pressed(:char('d'), help: "deeper") { app.search_deeper() }
+  if ui.is_pressed(:char('n'), help: "next") { app.select_next_unmatched() }
   if ui.is_pressed(:char('v'), help: "view") { app.next_scope() }
   if ui.is_pressed(:char('q'), help: "quit") { ui.quit() }
-  ui.key_help()
+}
+
+fn commit(edit app: App, change: Change) {
+  var book = copy app.book.value
+  book.apply(change) catch refusal {
+    app.notice = :refused("Not done: {refusal.message()}.")
+    return
+  }
+
+  app.record(book, change)
 }

@@ -1,7 +1,9 @@
 // A Session runs the view with no terminal.
+import ./book { Book }
 import ./ledger { Ledger }
 import ./sample
 
+const up = "\x1b[A"
 const down = "\x1b[B"
 const right = "\x1b[C"
 const left = "\x1b[D"
@@ -10,7 +12,7 @@ type Desk { app: App, session: ui.Session }
 
 fn Desk.with_sample(size: (Int, Int) = (80, 24)) -> Desk {
   Desk {
-    app: App.new(Ledger.new(sample.invoices(), sample.receipts()), 5.00),
+    app: App.new(Ledger.new(sample.invoices(), sample.receipts()), Book.new(), 5.00),
     session: ui.Session.new(size),
   }
 }
@@ -64,4 +66,34 @@ test "a search that's cut short says so, until a deeper one gets to the end" {
   expect screen.contains("Search cut short. No fit was found, but there may be one.")
   expect not screen.contains("Nothing fits")
   expect desk.press("d").contains("Nothing fits exactly. Every combination was checked.")
+}
+
+fn Desk.settled(self) -> List<Text> { @app.book.settled_by.keys().sorted() }
+
+test "browsing matches nothing, and Enter accepts the proposal that's showing" {
+  var desk = Desk.with_sample()
+  _ = desk.press(down.repeat(4) + up.repeat(3) + right)
+  expect desk.settled().is_empty()
+  expect desk.press("\r").contains("INV-1016 (450.00) + INV-1028 (300.00)")
+  expect desk.settled() == ["INV-1016", "INV-1028"]
+}
+
+test "a near miss can't be accepted" {
+  var desk = Desk.with_sample()
+  expect desk.press(down.repeat(2) + "\r").contains("the amounts have to agree to the cent")
+  expect desk.settled().is_empty()
+}
+
+test "an invoice that's paid twice is offered again only after an undo" {
+  var desk = Desk.with_sample()
+  expect desk.press(down.repeat(5) + "\r" + down).contains("Nothing fits exactly.")
+  expect desk.press("\r").contains("no invoices are picked")
+  expect desk.press(up + "u").contains("Undid the match of R-06.")
+  expect desk.press(down + "\r").contains("Matched R-07.")
+  expect desk.app.book.matches.keys() == ["R-07"]
+}
+
+test "n skips the receipts that are matched" {
+  var desk = Desk.with_sample()
+  expect desk.press(down + "\r" + up + "n").contains("R-03: 1,250.60")
 }
