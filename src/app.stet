@@ -1,5 +1,5 @@
 // What the bookkeeper is looking at. This module knows nothing about the screen or the disk.
-import ./book { Book, Change, Match }
+import ./book { Book, Change, Match, Refusal }
 import ./entries { Entry }
 import ./ledger { Ledger, is_unmatched }
 import ./money { Money, Tolerance }
@@ -28,6 +28,7 @@ pub type App {
 
   // The items that are set against the selected receipt, by id.
   pub readonly ticked: Frozen<Map<Text, Entry>> = Frozen.of(Map()),
+  pub readonly is_by_hand: Bool = false,
 
   // `listed` has the ledger's positions of the invoices in scope. `invoice_row` is a row of that.
   pub readonly scope: Scope = :customer,
@@ -90,7 +91,38 @@ pub fn App.select_proposal(edit self, row: Size) {
 
 pub fn App.cycle_proposals(edit self, step: Int) {
   count = @proposal_count()
-  if count > 0 { @select_proposal((@proposal_row + step).floor_mod(count)) }
+  if count == 0 { return }
+  @select_proposal(
+    if @is_by_hand { @proposal_row } else { (@proposal_row + step).floor_mod(count) }
+  )
+}
+
+// Ticks the selected invoice, or unticks it.
+pub fn App.toggle_invoice(edit self) {
+  if @invoice_row >= @listed.value.size { return }
+  item = copy @invoice_at(@invoice_row)
+  if @objection_to(item) is some(objection) {
+    @notice = :refused("Not ticked: {objection}.")
+    return
+  }
+
+  @is_by_hand = true
+  @ticked.edit_value(ticked => {
+    if ticked.swap_remove(item.id) is none { ticked[item.id] = item }
+  })
+}
+
+fn App.objection_to(self, item: Entry) -> Text? {
+  receipt = @receipt() else return "there's no receipt"
+  if @book.is_matched(receipt) { return Refusal.receipt_used(receipt.id).message() }
+  if @book.settled_by.get(item.id) is some(id) { return "{item.id} is already settled by {id}" }
+  if item.customer != receipt.customer { return Refusal.other_customer(item.id).message() }
+  if item.amount == 0 or receipt.amount == 0 { "0.00 needs no match" } else { none }
+}
+
+pub fn App.clear_ticks(edit self) {
+  @ticked = Frozen.of(Map())
+  @is_by_hand = true
 }
 
 pub fn App.can_search_deeper(self) -> Bool {
@@ -143,6 +175,7 @@ fn App.examine(edit self, effort: Effort) {
 
 fn App.tick_only(edit self, items: [Entry]) {
   @ticked = Frozen.of(Map.of(items, item => (item.id, item)))
+  @is_by_hand = false
   @list_invoices()
 }
 

@@ -40,6 +40,12 @@ fn proposal_list(edit app: App, found: Findings) {
   ui.text(verdict.message(), style: verdict_style(verdict))
   if found.open.is_empty() { ui.label("This customer has no open invoices.") }
 
+  if app.is_by_hand {
+    ui.label("Picking by hand. Space ticks an invoice, and Esc goes back to the proposals.")
+    ui.column(height: :fill, () => ui.text(as_sum(app.ticked.value.values()), style: styles.ticked))
+    return
+  }
+
   list = found.proposals.list
   row = ui.list("proposals", list.size, app.proposal_row, takes_focus: false, at => {
     ui.styled_text(proposal_line("{at + 1}/{list.size}", list[at], found.open), wraps: false)

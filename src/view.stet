@@ -33,6 +33,7 @@ fn handle_keys(edit app: App) {
     if app.acceptance() is some(change) { commit(edit app, change) }
   }
 
+  handle_picking(edit app)
   if app.matched() is some(matched) and ui.is_pressed(:char('u'), help: "undo") {
     commit(edit app, :undo(matched))
   }
@@ -43,6 +44,25 @@ fn handle_keys(edit app: App) {
   if ui.is_pressed(:char('q'), help: "quit") { ui.quit() }
 }
 
+// From the receipts, Space first moves to the invoices, so that it never ticks one unseen.
+fn handle_picking(edit app: App) {
+  if ui.has_focus("invoices") {
+    if ui.is_pressed(:char(' '), help: "tick") { app.toggle_invoice() }
+  } else if app.findings is not none and ui.is_pressed(:char(' '), help: "pick") {
+    ui.focus("invoices")
+  }
+
+  if app.findings is not none and ui.is_pressed(:char('c'), help: "clear") {
+    app.clear_ticks()
+    ui.focus("invoices")
+  }
+
+  if ui.is_pressed(:escape) {
+    if app.is_by_hand { app.select_proposal(app.proposal_row) }
+    ui.focus("receipts")
+  }
+}
+
 fn commit(edit app: App, change: Change) {
   var book = copy app.book.value
   book.apply(change) catch refusal {
@@ -51,4 +71,5 @@ fn commit(edit app: App, change: Change) {
   }
 
   app.record(book, change)
+  ui.focus("receipts")
 }

@@ -97,3 +97,28 @@ test "n skips the receipts that are matched" {
   var desk = Desk.with_sample()
   expect desk.press(down + "\r" + up + "n").contains("R-03: 1,250.60")
 }
+
+test "the difference follows the invoices that are picked by hand" {
+  var desk = Desk.with_sample()
+  expect desk.press(down + "c").contains("0 ticked: 0.00   Difference: 750.00")
+  expect desk.press(up + up + " ").contains("Difference: 150.00   paid 150.00 over")
+  expect desk.press(down + " ").contains("Difference: 67.60")
+  expect desk.press("\r").contains("the amounts have to agree to the cent")
+  expect desk.press(" " + up + up + " ").contains("Difference: 0.00   exact")
+  expect desk.press("\r").contains("Matched R-02.")
+  expect desk.settled() == ["INV-1040", "INV-1052"] and desk.session.focused_name() == "receipts"
+}
+
+test "picking starts from the proposal, and Esc goes back to it" {
+  var desk = Desk.with_sample()
+  expect desk.press("  ").contains("3 ticked: 1,179.25   Difference: 1,240.00")
+  expect desk.press("\x1b").contains("4 ticked") and desk.session.focused_name() == "receipts"
+}
+
+test "a settled invoice can't be ticked, and nor can another customer's" {
+  var desk = Desk.with_sample()
+  expect desk.press(down.repeat(5) + "\r\t ").contains("Not ticked: R-06 is already matched.")
+  expect desk.press("\t" + down + "  ").contains("is already settled by R-06.")
+  expect desk.press("vv ").contains("Not ticked: INV-1001 belongs to another customer.")
+  expect desk.app.ticked.value.is_empty()
+}
