@@ -149,13 +149,17 @@ pub fn App.acceptance(self) -> Change? {
   :accept(Match { receipt: try @receipt(), items })
 }
 
-// Takes on the book as it is after a change.
-pub fn App.record(edit self, take book: Book, change: Change) {
+pub fn App.adopt(edit self, take book: Book) {
   @book = Frozen.of(book)
   @examine(proposals.quick)
+}
+
+// Takes on the book as it was saved after a change.
+pub fn App.record(edit self, take book: Book, change: Change) {
+  @adopt(book)
   @notice = :done(match change {
-    :accept(matched) => "Matched {matched.receipt.id}."
-    :undo(matched) => "Undid the match of {matched.receipt.id}."
+    :accept(matched) => "Matched {matched.receipt.id}, and saved."
+    :undo(matched) => "Undid the match of {matched.receipt.id}, and saved."
   })
 }
 

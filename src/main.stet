@@ -14,13 +14,16 @@ import ./ledger { Ledger }
 import ./money { Tolerance }
 import ./sample
 import ./view
+import ./work_file { Damaged }
 
 // Matches lump-sum receipts to invoices. INVOICES and RECEIPTS are CSV files with the columns id,
 // customer, date and amount. A credit note is an invoice with a negative amount.
 data Options {
   invoices: cli.File?,
   receipts: cli.File?,
-  sample: Bool,            // use a made-up sample in place of the two files
+  sample: Bool,  // use a made-up sample in place of the two files
+  // where matches are saved and resumed from (default: matches.json, or sample-matches.json)
+  work: cli.File?,
   near: Tolerance = 5.00,  // show combinations that are off by up to this much as near misses
 }
   where if sample { invoices is none } else { receipts is not none },
@@ -49,11 +52,30 @@ fn read_ledger(options: Options) -> Ledger {
   }
 }
 
+fn work_path(options: Options) -> Path {
+  if options.work is some(file) { return file.path() }
+  if options.sample { "sample-matches.json" } else { "matches.json" }
+}
+
+fn read_book(work: Path) -> Book {
+  saved = work_file.load(work) catch e {
+    fail Failure {
+      message: match e {
+        io.Error(reason) => "{reason}"
+        Damaged(damaged) =>
+          "{work.display()} isn't a valid work file: {system.unquoted_line(damaged.problem)}"
+      },
+    }
+  }
+
+  saved else Book.new()
+}
+
 // Takes over the terminal, runs the view until it ends, and then puts the terminal back.
-fn run_on_screen(take app: App) -> ui.Ending {
+fn run_on_screen(take app: App, work: Path) -> ui.Ending {
   (ending, received) = terminal.full_screen(time_to_stop, screen => with ScreenIo = screen.io() {
     ui.run(edit app, (edit draft, edit provider) => with ui.View = edit provider {
-      view.show(edit draft)
+      view.show(edit draft, work)
     })
   }) catch e {
     fail Failure { message: "can't use the terminal: {e}" }
@@ -65,7 +87,9 @@ fn run_on_screen(take app: App) -> ui.Ending {
 }
 
 fn run(options: Options) -> u8 {
-  match run_on_screen(App.new(read_ledger(options), Book.new(), options.near)) {
+  work = work_path(options)
+  book = read_book(work)
+  match run_on_screen(App.new(read_ledger(options), book, options.near), work) {
     :quit => 0
     :interrupted => 130  // as a shell reports Ctrl-C
   }

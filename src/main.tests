@@ -1,6 +1,8 @@
 // These tests run the real main on a simulated machine.
 import extra/tui
-import server/scenarios { HostProcess, becomes_true, run_command, start_command, write_file }
+import server/scenarios {
+  HostProcess, becomes_true, read_file, run_command, start_command, write_file,
+}
 
 const header = "id,customer,date,amount\n"
 const invoices_csv = header + "A,Ann,2026-01-01,60\nB,Ann,2026-01-02,40\nC,Ann,2026-01-03,25\n"
@@ -70,5 +72,43 @@ test "it says what's wrong with a file, or that there's no terminal" with scenar
       result = run_command(arguments)
       expect result.exit_code == 1 and result.stderr.contains(message)
     }
+  })
+}
+
+test "work is resumed, however the last session ended" with scenarios {
+  with_files(() => {
+    first = open()
+    press(first, "\r", "Matched R1, and saved.")
+    first.signal(each(:term, :kill))
+    _ = first.wait_for_exit(10s)
+
+    second = open()
+    press(second, "", "Matched to the cent.")
+    press(second, "n", "Nothing fits exactly.")
+  })
+}
+
+test "two windows can't settle the same invoice" with scenarios {
+  with_files(() => {
+    (first, second) = (open(), open())
+    press(second, "n", "B C")
+    press(first, "\r", "Matched R1")
+    press(second, "\r", "Not done: B is already settled.")
+    expect screen(second).contains("Nothing fits exactly.")
+  })
+}
+
+test "the sample's work is kept apart from real work" with scenarios {
+  with_files(() => {
+    press(open("--sample"), "\r", "Matched R-01")
+    expect read_file("sample-matches.json") is not none and read_file("matches.json") is none
+  })
+}
+
+test "an input that's named as the work file is left alone" with scenarios {
+  with_files(() => {
+    result = run_command("in.csv paid.csv --work in.csv")
+    expect result.exit_code == 1 and result.stderr.contains("isn't a valid work file")
+    expect read_file("in.csv") == invoices_csv
   })
 }

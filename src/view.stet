@@ -1,12 +1,15 @@
 // What the screen shows, and what each key does.
+import io
 import extra/term_ui as ui
 import ./app { App }
-import ./book { Change }
+import ./book { Change, Refusal }
 import ./explanation
 import ./styles
 import ./tables
+import ./work_file { Damaged }
 
-pub fn show(edit app: App) {
+// `work` is the file that the matches are saved in.
+pub fn show(edit app: App, work: Path) {
   // A notice stays until the next key.
   ui.intercept_keys(_ => {
     app.notice = none
@@ -15,7 +18,7 @@ pub fn show(edit app: App) {
 
   tables.show(edit app)
   explanation.show(edit app)
-  handle_keys(edit app)
+  handle_keys(edit app, work)
   match app.notice {
     some(:done(text)) => ui.text(text, style: styles.good)
     some(:refused(text)) => ui.text(text, style: styles.bad)
@@ -23,19 +26,19 @@ pub fn show(edit app: App) {
   }
 }
 
-fn handle_keys(edit app: App) {
+fn handle_keys(edit app: App, work: Path) {
   if app.proposal_count() > 0 {
     if ui.is_pressed(:right, help: "cycle") { app.cycle_proposals(1) }
     if ui.is_pressed(:left) { app.cycle_proposals(-1) }
   }
 
   if app.findings is not none and ui.is_pressed(:enter, help: "accept") {
-    if app.acceptance() is some(change) { commit(edit app, change) }
+    if app.acceptance() is some(change) { commit(edit app, work, change) }
   }
 
   handle_picking(edit app)
   if app.matched() is some(matched) and ui.is_pressed(:char('u'), help: "undo") {
-    commit(edit app, :undo(matched))
+    commit(edit app, work, :undo(matched))
   }
 
   if app.can_search_deeper() and ui.is_pressed(:char('d'), help: "deeper") { app.search_deeper() }
@@ -63,13 +66,25 @@ fn handle_picking(edit app: App) {
   }
 }
 
-fn commit(edit app: App, change: Change) {
-  var book = copy app.book.value
-  book.apply(change) catch refusal {
-    app.notice = :refused("Not done: {refusal.message()}.")
+fn commit(edit app: App, work: Path, change: Change) {
+  book = work_file.apply(work, app.book.value, change) catch e {
+    app.notice = :refused(match e {
+      Refusal(refusal) => "Not done: {refusal.message()}."
+      Damaged(damaged) => "Not done, as the work file is damaged: {damaged.problem}"
+      io.Error(reason) => "Not done, as it can't be saved: {reason}"
+    })
+
+    catch_up(edit app, work)
     return
   }
 
   app.record(book, change)
   ui.focus("receipts")
+}
+
+// A change may have been refused because of another window's work, so this shows that work. If the
+// file can't be read, the notice has already said so.
+fn catch_up(edit app: App, work: Path) {
+  latest = work_file.load(work) catch _ { return }
+  if latest is some(book) and book != app.book.value { app.adopt(book) }
 }

@@ -1,7 +1,10 @@
 // A Session runs the view with no terminal.
+import system { FakeDisk }
 import ./book { Book }
 import ./ledger { Ledger }
 import ./sample
+
+with Fs, Disk, FileInfo, FileControl = FakeDisk.new()
 
 const up = "\x1b[A"
 const down = "\x1b[B"
@@ -20,7 +23,9 @@ fn Desk.with_sample(size: (Int, Int) = (80, 24)) -> Desk {
 // Returns the text on the screen after these keys are typed.
 fn Desk.press(edit self, keys: Str) -> Text {
   @session.send_keys(keys)
-  @session.render((edit provider) => with ui.View = edit provider { show(edit @app) }).text()
+  @session
+    .render((edit provider) => with ui.View = edit provider { show(edit @app, "work") })
+    .text()
 }
 
 test "a receipt is shown beside its customer's invoices" {
@@ -88,8 +93,8 @@ test "an invoice that's paid twice is offered again only after an undo" {
   var desk = Desk.with_sample()
   expect desk.press(down.repeat(5) + "\r" + down).contains("Nothing fits exactly.")
   expect desk.press("\r").contains("no invoices are picked")
-  expect desk.press(up + "u").contains("Undid the match of R-06.")
-  expect desk.press(down + "\r").contains("Matched R-07.")
+  expect desk.press(up + "u").contains("Undid the match of R-06")
+  expect desk.press(down + "\r").contains("Matched R-07")
   expect desk.app.book.matches.keys() == ["R-07"]
 }
 
@@ -105,7 +110,7 @@ test "the difference follows the invoices that are picked by hand" {
   expect desk.press(down + " ").contains("Difference: 67.60")
   expect desk.press("\r").contains("the amounts have to agree to the cent")
   expect desk.press(" " + up + up + " ").contains("Difference: 0.00   exact")
-  expect desk.press("\r").contains("Matched R-02.")
+  expect desk.press("\r").contains("Matched R-02")
   expect desk.settled() == ["INV-1040", "INV-1052"] and desk.session.focused_name() == "receipts"
 }
 
@@ -121,4 +126,12 @@ test "a settled invoice can't be ticked, and nor can another customer's" {
   expect desk.press("\t" + down + "  ").contains("is already settled by R-06.")
   expect desk.press("vv ").contains("Not ticked: INV-1001 belongs to another customer.")
   expect desk.app.ticked.value.is_empty()
+}
+
+test "a match that can't be saved isn't made, and can be tried again" {
+  var desk = Desk.with_sample()
+  Fs.free_bytes = 0
+  expect desk.press("\r").contains("Not done, as it can't be saved") and desk.settled().is_empty()
+  Fs.free_bytes = 1 << 20
+  expect desk.press("\r").contains("Matched R-01, and saved.")
 }

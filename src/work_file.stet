@@ -1,0 +1,49 @@
+// Keeps the book in a JSON file. The file is changed first and the screen after it, so there's
+// never any unsaved work.
+import io
+import json { Json }
+import ./book { Book, Change, Match }
+
+data Work { matches: List<Match> }
+
+Work is Json { is_saved = true }
+
+pub data Damaged { problem: Text }
+
+// How long to wait for another window that's saving.
+const max_wait = 10s
+
+// Returns none if there's no such file.
+pub fn load(path: Path) -> Book? {
+  decode(io.read(path) catch io.Error { reason: :missing, .. } { return none })
+}
+
+// Makes the change to what the file holds now, and returns the book that was saved. So two windows
+// can't settle the same invoice. If the file has gone, it's written again from `known`.
+pub fn apply(path: Path, known: Book, change: Change) -> Book {
+  var book = Book.new()
+  io.update(path, wait: max_wait, contents => {
+    book = if contents is some(saved) { decode(saved) } else { known }
+    book.apply(change)
+    encode(book)
+  })
+
+  book
+}
+
+fn encode(book: Book) -> List<u8> {
+  (json.pretty(json.encode(Work { matches: book.matches.values() })) + "\n").into_bytes()
+}
+
+// Each match is accepted again, so a file that was edited by hand can't get around the rules.
+fn decode(saved: [u8]) -> Book {
+  work = json.decode_saved<Work>(saved) catch e { fail Damaged { problem: "{e}" } }
+  var book = Book.new()
+  for matched in work.matches {
+    book.accept(matched) catch refusal {
+      fail Damaged { problem: "in the match of {matched.receipt.id}, {refusal.message()}" }
+    }
+  }
+
+  book
+}

@@ -1,0 +1,71 @@
+import sim
+import system { FakeDisk, FakeLog }
+import tasks
+import ./book { Refusal }
+import ./helpers { entry }
+import ./money { Amount }
+
+with Fs, Disk, FileInfo, FileControl = FakeDisk.new(), Log = FakeLog.new()
+
+fn paying(receipt: Str, invoice: Str) -> Change {
+  :accept(Match { receipt: entry(receipt, 5), items: [entry(invoice, 5)] })
+}
+
+fn saved() -> Book { load("work") else Book.new() }
+
+test "a book reads back as it was" (id: Text, customer: Text, amount: Amount, day: u16) {
+  var book = Book.new()
+  item = entry(id, amount, Int(day), customer)
+  book.accept(Match { receipt: item, items: [item] })
+  expect decode(encode(book)) == book
+}
+
+test "a file that breaks a rule is refused, and left as it is" {
+  _ = apply("work", apply("work", Book.new(), paying("R", "A")), paying("S", "B"))
+  good = io.read_text("work")
+  bad = each(
+    good.replace(`"B"`, `"A"`),
+    good.replace(`"S"`, `"R"`),
+    good[..50],
+    "",
+    "shopping list",
+  )
+  io.save("work", bad)
+  expect load("work") fails Damaged { .. }
+  expect apply("work", Book.new(), paying("T", "C")) fails Damaged { .. }
+  expect io.read_text("work") == bad
+}
+
+test "a file that's removed during a session is written again in full" {
+  known = apply("work", Book.new(), paying("R", "A"))
+  io.remove("work")
+  _ = apply("work", known, paying("S", "B"))
+  expect saved().matches.keys() == ["R", "S"]
+}
+
+// Returns whether the change was reported as saved.
+fn succeeds_with(change: Change) -> Bool {
+  _ = apply("work", Book.new(), change) catch _ { return false }
+  true
+}
+
+test "of windows that save at once, just one settles an invoice, and none loses another's work" {
+  changes = [paying("R", "A"), paying("S", "A"), paying("T", "B")]
+  results = tasks.map(changes, change => succeeds_with(change))
+  expect results[0] != results[1] and results[2]
+  expect saved().matches.size == 2
+}
+
+test "whatever fails, the file can be read and has every match that was reported as saved" {
+  simulate(() => sim.with_crashes(() => {
+    for id in ["A", "B", "C"] {
+      if succeeds_with(paying("R{id}", id)) { Log.line("saved {id}") }
+    }
+  }))
+
+  Disk.restart(Sim.below(9))
+  book = saved()
+  for id in ["A", "B", "C"] {
+    if Log.lines.has("saved {id}") { expect book.settled_by.get(id) == "R{id}" }
+  }
+}
