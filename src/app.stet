@@ -67,11 +67,14 @@ pub fn App.select_receipt(edit self, row: Size) {
 }
 
 // Goes on from the selected receipt, and around to the top.
-pub fn App.select_next_unmatched(edit self) {
+pub fn App.select_next_unexplained(edit self) {
   count = @ledger.receipts.size
   for step in 1..=count {
     row = (@receipt_row + step) % count
-    if is_unmatched(@ledger.receipts[row], @book.value) { return @select_receipt(row) }
+    receipt = @ledger.receipts[row]
+    if is_unmatched(receipt, @book.value) or @ledger.is_contradicted(receipt, @book.value) {
+      return @select_receipt(row)
+    }
   }
 
   @notice = :done("Every receipt is matched.")

@@ -2,6 +2,7 @@
 import extra/term_ui as ui
 import extra/tui { Run, Style }
 import ./app { App, Findings }
+import ./book { Match }
 import ./entries { Entry }
 import ./money { Money }
 import ./proposals { Proposal, Verdict }
@@ -20,12 +21,25 @@ pub fn show(edit app: App) {
       ui.separator()
       balance(app, receipt)
     } else if app.matched() is some(matched) {
-      ui.label("Matched to the cent.", style: styles.good)
-      ui.text(as_sum(matched.items))
+      match_details(app, matched)
     } else {
       ui.label("This receipt is for nothing, so it needs no match.")
     }
   })
+}
+
+fn match_details(app: App, matched: Match) {
+  if app.ledger.contradiction(matched) is some(text) {
+    ui.text("CHANGED since it was matched: {text}. Undo it, and match it again.", style: styles.bad)
+  } else {
+    ui.label("Matched to the cent.", style: styles.good)
+  }
+
+  if app.ledger.carried.has(matched.receipt.id) {
+    ui.label("This receipt is no longer in the file of receipts.", style: styles.caution)
+  }
+
+  ui.text(as_sum(matched.items))
 }
 
 table verdict_style(verdict: Verdict) -> Style {

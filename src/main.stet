@@ -45,10 +45,11 @@ fn read_entries(file: cli.File) -> List<Entry> {
   }
 }
 
-fn read_ledger(options: Options) -> Ledger {
+fn read_ledger(options: Options, book: Book) -> Ledger {
   match (options.invoices, options.receipts) {
-    (some(invoices), some(receipts)) => Ledger.new(read_entries(invoices), read_entries(receipts))
-    else => Ledger.new(sample.invoices(), sample.receipts())
+    (some(invoices), some(receipts)) =>
+      Ledger.new(read_entries(invoices), read_entries(receipts), book)
+    else => Ledger.new(sample.invoices(), sample.receipts(), book)
   }
 }
 
@@ -89,7 +90,7 @@ fn run_on_screen(take app: App, work: Path) -> ui.Ending {
 fn run(options: Options) -> u8 {
   work = work_path(options)
   book = read_book(work)
-  match run_on_screen(App.new(read_ledger(options), book, options.near), work) {
+  match run_on_screen(App.new(read_ledger(options, book), book, options.near), work) {
     :quit => 0
     :interrupted => 130  // as a shell reports Ctrl-C
   }

@@ -112,3 +112,16 @@ test "an input that's named as the work file is left alone" with scenarios {
     expect read_file("in.csv") == invoices_csv
   })
 }
+
+test "a match whose invoice has changed is flagged, and holds its invoices until it's undone"
+    with scenarios {
+  with_files(() => {
+    press(open(), "\r", "Matched R1")
+    write_file("in.csv", invoices_csv.replace(",60", ",61"))
+
+    later = open()
+    press(later, "", "CHANGED since it was matched: A was 60.00 and is now 61.00.")
+    press(later, "n", "Nothing fits exactly.")
+    press(later, "nu", "NEAR MISS, paid 1.00 short")
+  })
+}

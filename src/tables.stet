@@ -20,6 +20,7 @@ table Status   | mark: Str | style: Style {
   ticked       | "●"       | styles.ticked
   settled_here | "✓"       | styles.good
   done         | "✓"       | styles.faded
+  changed      | "!"       | styles.bad
   nil          | "-"       | styles.faded
 }
 
@@ -73,6 +74,7 @@ fn invoices(edit app: App, width: Size) {
 }
 
 fn receipt_status(app: App, receipt: Entry) -> Status {
+  if app.ledger.is_contradicted(receipt, app.book.value) { return :changed }
   if app.book.is_matched(receipt) { :done } else if receipt.amount == 0 { :nil } else { :open }
 }
 

@@ -42,7 +42,7 @@ fn handle_keys(edit app: App, work: Path) {
   }
 
   if app.can_search_deeper() and ui.is_pressed(:char('d'), help: "deeper") { app.search_deeper() }
-  if ui.is_pressed(:char('n'), help: "next") { app.select_next_unmatched() }
+  if ui.is_pressed(:char('n'), help: "next") { app.select_next_unexplained() }
   if ui.is_pressed(:char('v'), help: "view") { app.next_scope() }
   if ui.is_pressed(:char('q'), help: "quit") { ui.quit() }
 }

@@ -15,7 +15,7 @@ type Desk { app: App, session: ui.Session }
 
 fn Desk.with_sample(size: (Int, Int) = (80, 24)) -> Desk {
   Desk {
-    app: App.new(Ledger.new(sample.invoices(), sample.receipts()), Book.new(), 5.00),
+    app: App.new(Ledger.new(sample.invoices(), sample.receipts(), Book.new()), Book.new(), 5.00),
     session: ui.Session.new(size),
   }
 }
