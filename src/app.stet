@@ -4,6 +4,7 @@ import ./entries { Entry }
 import ./ledger { Ledger, is_unmatched }
 import ./money { Money, Tolerance }
 import ./proposals { Effort, Proposals }
+import ./report
 
 // Which invoices are listed beside the receipts.
 pub type Scope = customer | ticked | everyone
@@ -34,6 +35,9 @@ pub type App {
   pub readonly scope: Scope = :customer,
   pub readonly listed: Frozen<List<Size>> = Frozen.of([]),
   pub readonly invoice_row: Size = 0,
+
+  // The lines of the report, while it's open.
+  pub readonly report: Frozen<List<Text>>? = none,
 }
 
 pub fn App.new(take ledger: Ledger, take book: Book, tolerance: Tolerance) -> App {
@@ -145,6 +149,12 @@ pub fn App.next_scope(edit self) {
 
   @list_invoices()
 }
+
+pub fn App.open_report(edit self) {
+  @report = Frozen.of(report.lines(@ledger.value, @book.value, @tolerance))
+}
+
+pub fn App.close_report(edit self) { @report = none }
 
 // The change that matches the selected receipt to what's ticked. The book decides whether it may.
 pub fn App.acceptance(self) -> Change? {

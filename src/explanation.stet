@@ -94,7 +94,7 @@ fn balance(app: App, receipt: Entry) {
   difference = receipt.amount - total
   ui.styled_text([
     Run { text: "{app.ticked.value.size} ticked: {money.show(total)}   " },
-    Run { text: "Difference: {money.show(difference)}   ", style: Style { bold: true } },
+    Run { text: "Difference: {money.show(difference)}   ", style: styles.heading },
     standing(app, difference),
   ])
 }

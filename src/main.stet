@@ -12,6 +12,7 @@ import ./book { Book }
 import ./entries { Entry }
 import ./ledger { Ledger }
 import ./money { Tolerance }
+import ./report
 import ./sample
 import ./view
 import ./work_file { Damaged }
@@ -22,6 +23,7 @@ data Options {
   invoices: cli.File?,
   receipts: cli.File?,
   sample: Bool,  // use a made-up sample in place of the two files
+  report: Bool,  // print what's still unexplained, and exit
   // where matches are saved and resumed from (default: matches.json, or sample-matches.json)
   work: cli.File?,
   near: Tolerance = 5.00,  // show combinations that are off by up to this much as near misses
@@ -90,7 +92,13 @@ fn run_on_screen(take app: App, work: Path) -> ui.Ending {
 fn run(options: Options) -> u8 {
   work = work_path(options)
   book = read_book(work)
-  match run_on_screen(App.new(read_ledger(options, book), book, options.near), work) {
+  ledger = read_ledger(options, book)
+  if options.report {
+    for line in report.lines(ledger, book, options.near) { Console.print(line) }
+    return 0
+  }
+
+  match run_on_screen(App.new(ledger, book, options.near), work) {
     :quit => 0
     :interrupted => 130  // as a shell reports Ctrl-C
   }

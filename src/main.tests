@@ -125,3 +125,20 @@ test "a match whose invoice has changed is flagged, and holds its invoices until
     press(later, "nu", "NEAR MISS, paid 1.00 short")
   })
 }
+
+test "--report prints what the saved work leaves unexplained, with no terminal" with scenarios {
+  with_files(() => {
+    press(open("in.csv paid.csv --work w.json"), "\r", "Matched R1")
+    result = run_command("in.csv paid.csv --work w.json --report --near 40")
+    expect result.exit_code == 0
+    expect result.stdout.lines() == [
+      "Unmatched receipts: 1, totaling 65.00",
+      "  R2  Ann  2026-02-02  65.00",
+      "    Nothing fits exactly. Every combination was checked.",
+      "    NEAR MISS, paid 40.00 over: the only item open on the day.",
+      "",
+      "Open invoices and credit notes: 1, totaling 25.00",
+      "  C  Ann  2026-01-03  25.00",
+    ]
+  })
+}

@@ -2,6 +2,7 @@
 import extra/tui { Style }
 
 pub const plain = Style {}
+pub const heading = Style { bold: true }
 pub const faded = Style { dim: true }
 pub const ticked = Style { color: :cyan, bold: true }
 pub const good = Style { color: :green, bold: true }

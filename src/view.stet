@@ -24,6 +24,8 @@ pub fn show(edit app: App, work: Path) {
     some(:refused(text)) => ui.text(text, style: styles.bad)
     none => ui.key_help()
   }
+
+  report_dialog(edit app)
 }
 
 fn handle_keys(edit app: App, work: Path) {
@@ -44,6 +46,7 @@ fn handle_keys(edit app: App, work: Path) {
   if app.can_search_deeper() and ui.is_pressed(:char('d'), help: "deeper") { app.search_deeper() }
   if ui.is_pressed(:char('n'), help: "next") { app.select_next_unexplained() }
   if ui.is_pressed(:char('v'), help: "view") { app.next_scope() }
+  if ui.is_pressed(:char('r'), help: "report") { app.open_report() }
   if ui.is_pressed(:char('q'), help: "quit") { ui.quit() }
 }
 
@@ -64,6 +67,24 @@ fn handle_picking(edit app: App) {
     if app.is_by_hand { app.select_proposal(app.proposal_row) }
     ui.focus("receipts")
   }
+}
+
+fn report_dialog(edit app: App) {
+  lines = copy app.report else return
+  ui.dialog("report", "Still unexplained", width: :percent(100), height: :percent(100), () => {
+    ui.scroll_list("lines", lines.value.size, at => {
+      line = lines.value[at]
+      ui.text(line, style: if line.starts_with(" ") { styles.plain } else { styles.heading })
+    })
+
+    if ui.is_pressed(:escape, help: "back")
+        or ui.is_pressed(:char('r'))
+        or ui.is_pressed(:char('q')) {
+      app.close_report()
+    }
+
+    ui.key_help()
+  })
 }
 
 fn commit(edit app: App, work: Path, change: Change) {

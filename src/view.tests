@@ -135,3 +135,9 @@ test "a match that can't be saved isn't made, and can be tried again" {
   Fs.free_bytes = 1 << 20
   expect desk.press("\r").contains("Matched R-01, and saved.")
 }
+
+test "r shows the report, where Enter accepts nothing" {
+  var desk = Desk.with_sample()
+  expect desk.press("\rnr").contains("Unmatched receipts: 11, totaling")
+  expect desk.press("\rr").contains("3 combinations fit") and desk.app.book.matches.size == 1
+}
