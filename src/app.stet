@@ -1,4 +1,5 @@
 // What the bookkeeper is looking at. This module knows nothing about the screen or the disk.
+import unicode
 import ./book { Book, Change, Match, Refusal }
 import ./entries { Entry }
 import ./ledger { Ledger, is_unmatched }
@@ -14,6 +15,10 @@ pub data Findings { open: List<Entry>, proposals: Proposals, effort: Effort }
 
 // What the last key did, if it needs saying.
 pub type Notice = done(Text) | refused(Text)
+
+pub type Table = receipts | invoices
+
+pub type Dialog = report(Frozen<List<Text>>) | find(Table) | help
 
 // The App is copied for every key, so whatever grows with the ledger is Frozen.
 pub type App {
@@ -36,8 +41,11 @@ pub type App {
   pub readonly listed: Frozen<List<Size>> = Frozen.of([]),
   pub readonly invoice_row: Size = 0,
 
-  // The lines of the report, while it's open.
-  pub readonly report: Frozen<List<Text>>? = none,
+  pub dialog: Dialog? = none,
+
+  // What's being typed in the dialog for finding, and what was last looked for.
+  pub typed: Text = "",
+  pub readonly query: Text = "",
 }
 
 pub fn App.new(take ledger: Ledger, take book: Book, tolerance: Tolerance) -> App {
@@ -70,18 +78,55 @@ pub fn App.select_receipt(edit self, row: Size) {
   @examine(proposals.quick)
 }
 
-// Goes on from the selected receipt, and around to the top.
 pub fn App.select_next_unexplained(edit self) {
-  count = @ledger.receipts.size
-  for step in 1..=count {
-    row = (@receipt_row + step) % count
+  found = next_row(@receipt_row, @ledger.receipts.size, row => {
     receipt = @ledger.receipts[row]
-    if is_unmatched(receipt, @book.value) or @ledger.is_contradicted(receipt, @book.value) {
-      return @select_receipt(row)
-    }
+    is_unmatched(receipt, @book.value) or @ledger.is_contradicted(receipt, @book.value)
+  })
+
+  if found is some(row) {
+    @select_receipt(row)
+  } else {
+    @notice = :done("Every receipt is matched.")
+  }
+}
+
+pub fn App.open_find(edit self, within: Table) {
+  @dialog = :find(within)
+  @typed.clear()
+}
+
+// Selects the table's next row that mentions what was typed, or the last query if nothing was.
+pub fn App.find(edit self, within: Table) {
+  if not @typed.is_blank() { @query = @typed }
+  wanted = unicode.name_key(@query)
+  found = match within {
+    :receipts =>
+      next_row(@receipt_row, @ledger.receipts.size, row => mentions(@ledger.receipts[row], wanted))
+    :invoices =>
+      next_row(@invoice_row, @listed.value.size, row => mentions(@invoice_at(row), wanted))
   }
 
-  @notice = :done("Every receipt is matched.")
+  match (found, within) {
+    (some(row), :receipts) => @select_receipt(row)
+    (some(row), :invoices) => @select_invoice(row)
+    (none, _) => @notice = :refused("None of the listed {within.name} has \"{@query}\".")
+  }
+}
+
+fn mentions(entry: Entry, wanted: Str) -> Bool {
+  row = "{entry.id} {entry.customer} {entry.date} {entry.amount} {money.show(entry.amount)}"
+  unicode.name_key(row).contains(wanted)
+}
+
+// Looks on from the current row, and around from the top.
+fn next_row(current: Size, count: Size, is_wanted: fn(Size) -> Bool) -> Size? {
+  for step in 1..=count {
+    row = (current + step) % count
+    if is_wanted(row) { return row }
+  }
+
+  none
 }
 
 pub fn App.select_invoice(edit self, row: Size) { @invoice_row = row }
@@ -151,10 +196,8 @@ pub fn App.next_scope(edit self) {
 }
 
 pub fn App.open_report(edit self) {
-  @report = Frozen.of(report.lines(@ledger.value, @book.value, @tolerance))
+  @dialog = :report(Frozen.of(report.lines(@ledger.value, @book.value, @tolerance)))
 }
-
-pub fn App.close_report(edit self) { @report = none }
 
 // The change that matches the selected receipt to what's ticked. The book decides whether it may.
 pub fn App.acceptance(self) -> Change? {

@@ -1,9 +1,10 @@
 // What the screen shows, and what each key does.
 import io
 import extra/term_ui as ui
-import ./app { App }
+import ./app { App, Table }
 import ./book { Change, Refusal }
 import ./explanation
+import ./help
 import ./styles
 import ./tables
 import ./work_file { Damaged }
@@ -25,7 +26,7 @@ pub fn show(edit app: App, work: Path) {
     none => ui.key_help()
   }
 
-  report_dialog(edit app)
+  show_dialog(edit app, work)
 }
 
 fn handle_keys(edit app: App, work: Path) {
@@ -45,8 +46,13 @@ fn handle_keys(edit app: App, work: Path) {
 
   if app.can_search_deeper() and ui.is_pressed(:char('d'), help: "deeper") { app.search_deeper() }
   if ui.is_pressed(:char('n'), help: "next") { app.select_next_unexplained() }
-  if ui.is_pressed(:char('v'), help: "view") { app.next_scope() }
+  if ui.is_pressed(:char('v')) { app.next_scope() }
   if ui.is_pressed(:char('r'), help: "report") { app.open_report() }
+  if ui.is_pressed(:char('/')) {
+    app.open_find(if ui.has_focus("invoices") { :invoices } else { :receipts })
+  }
+
+  if ui.is_pressed(:char('?'), help: "help") { app.dialog = :help }
   if ui.is_pressed(:char('q'), help: "quit") { ui.quit() }
 }
 
@@ -69,21 +75,48 @@ fn handle_picking(edit app: App) {
   }
 }
 
-fn report_dialog(edit app: App) {
-  lines = copy app.report else return
+fn show_dialog(edit app: App, work: Path) {
+  match copy app.dialog {
+    some(:report(lines)) => report_dialog(edit app, lines.value)
+    some(:find(within)) => find_dialog(edit app, within)
+    some(:help) => ui.dialog("help", "Keys", width: :fixed(74), () => {
+      help.show(work)
+      handle_closing(edit app, '?')
+    })
+    none => {}
+  }
+}
+
+fn report_dialog(edit app: App, lines: [Text]) {
   ui.dialog("report", "Still unexplained", width: :percent(100), height: :percent(100), () => {
-    ui.scroll_list("lines", lines.value.size, at => {
-      line = lines.value[at]
+    ui.scroll_list("lines", lines.size, at => {
+      line = lines[at]
       ui.text(line, style: if line.starts_with(" ") { styles.plain } else { styles.heading })
     })
 
-    if ui.is_pressed(:escape, help: "back")
-        or ui.is_pressed(:char('r'))
-        or ui.is_pressed(:char('q')) {
-      app.close_report()
+    handle_closing(edit app, 'r')
+  })
+}
+
+// The key that opened a dialog closes it too.
+fn handle_closing(edit app: App, opener: Char) {
+  if ui.is_pressed(:escape, help: "back")
+      or ui.is_pressed(:char(opener))
+      or ui.is_pressed(:char('q')) {
+    app.dialog = none
+  }
+
+  ui.key_help()
+}
+
+fn find_dialog(edit app: App, within: Table) {
+  ui.dialog("find", "Find in the {within.name}", () => {
+    if ui.text_input("query", edit app.typed, placeholder: app.query) {
+      app.dialog = none
+      app.find(within)
     }
 
-    ui.key_help()
+    if ui.is_pressed(:escape) { app.dialog = none }
   })
 }
 

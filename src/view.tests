@@ -141,3 +141,17 @@ test "r shows the report, where Enter accepts nothing" {
   expect desk.press("\rnr").contains("Unmatched receipts: 11, totaling")
   expect desk.press("\rr").contains("3 combinations fit") and desk.app.book.matches.size == 1
 }
+
+test "/ finds a row in the table that has the focus, and then the next one" {
+  var desk = Desk.with_sample()
+  expect desk.press("/glenROCK\r").contains("R-06: 1,872.00")
+  expect desk.press("/\r").contains("R-07: 1,872.00")
+  expect desk.press("c/936.00\r ").contains("1 ticked: 936.00")
+  expect desk.press("/quux\r").contains(`None of the listed invoices has "quux".`)
+}
+
+test "? lists the keys" {
+  var desk = Desk.with_sample()
+  expect desk.press("?").contains("Undo the selected receipt's match.")
+  expect not desk.press("?").contains("Undo the selected")
+}

@@ -1,0 +1,33 @@
+// The list of keys and marks.
+import extra/term_ui as ui
+import ./styles
+
+const rows: List<(Text, Text)> = [
+  ("↑ ↓", "Move in a table. Page Up, Page Down, Home and End work too."),
+  ("Tab", "Switch between the receipts and the invoices."),
+  ("← →", "Cycle through the proposals."),
+  ("Enter", "Accept what's ticked, if it agrees to the cent."),
+  ("u", "Undo the selected receipt's match."),
+  ("Space", "Go to the invoices, and there tick or untick one."),
+  ("c", "Clear the ticks, to pick by hand from nothing."),
+  ("Esc", "Go back to the proposals and the receipts."),
+  ("n", "Go to the next receipt that's unexplained."),
+  ("d", "Search deeper, after a search that was cut short."),
+  ("v", "List this customer's invoices, the ticked ones, or all."),
+  ("/", "Find an id, a customer, a date or an amount in the table."),
+  ("r", "Show the report of what's still unexplained."),
+  ("q", "Quit. Every match and undo is saved as you make it."),
+  ("", ""),
+  ("● ✓ ! -", "Ticked, matched, changed since it was matched, and 0.00."),
+]
+
+pub fn show(work: Path) {
+  for (keys, meaning) in rows {
+    ui.row(() => {
+      ui.label(keys, style: styles.heading, width: :fixed(9))
+      ui.text(meaning, width: :fill)
+    })
+  }
+
+  ui.text("\nYour work is kept in {work.display()}")
+}
