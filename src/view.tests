@@ -1,7 +1,10 @@
 // A Session runs the view with no terminal.
 import system { FakeDisk }
 import ./book { Book }
+import ./entries { Entry }
+import ./helpers { entry }
 import ./ledger { Ledger }
+import ./money { Money }
 import ./sample
 
 with Fs, Disk, FileInfo, FileControl = FakeDisk.new()
@@ -154,4 +157,88 @@ test "? lists the keys" {
   var desk = Desk.with_sample()
   expect desk.press("?").contains("Undo the selected receipt's match.")
   expect not desk.press("?").contains("Undo the selected")
+}
+
+// Few customers and small amounts, so that receipts compete for the same invoices.
+data Row { is_ann: Bool, cents: Cents }
+type Cents = Int where -2 <= it <= 4
+type Rows = List<Row> where it.size <= 6
+type Keys = List<u8> where it.size <= 60
+
+fn Desk.with_rows(invoices: [Row], receipts: [Row]) -> Desk {
+  ledger = Ledger.new(numbered("I", invoices), numbered("R", receipts), Book.new())
+  Desk { app: App.new(ledger, Book.new(), 0.01), session: ui.Session.new((80, 24)) }
+}
+
+fn numbered(prefix: Str, rows: [Row]) -> List<Entry> {
+  List.filled_by(rows.size, at => {
+    entry(
+      "{prefix}{at}",
+      Money.units(rows[at].cents),
+      at,
+      if rows[at].is_ann { "Ann" } else { "Bob" },
+    )
+  })
+}
+
+const all_keys = [
+  up,
+  down,
+  down,
+  left,
+  right,
+  "\r",
+  "\r",
+  "\r",
+  " ",
+  " ",
+  "\t",
+  "\x1b",
+  "u",
+  "c",
+  "n",
+  "v",
+  "r",
+  "/",
+]
+
+test "whatever is pressed, nothing is settled twice or off by a cent, and the file agrees" (
+  invoices: Rows,
+  receipts: Rows,
+  presses: Keys,
+) {
+  var desk = Desk.with_rows(invoices, receipts)
+  for press in presses {
+    key = all_keys[Int(press) % all_keys.size]
+    before = desk.app.book.matches.size
+    screen = desk.press(key)
+    expect desk.app.book.matches.size - before == 0
+      or key == if desk.app.book.matches.size > before { "\r" } else { "u" }
+
+    var settled = Set<Text>()
+    for _, matched in desk.app.book.matches {
+      expect matched.items.sum(item => item.amount) == matched.receipt.amount
+      for item in matched.items {
+        expect settled.add(item.id) and item.customer == matched.receipt.customer
+      }
+    }
+
+    expect (work_file.load("work") else Book.new()) == desk.app.book.value
+    if screen.contains("Nothing fits") and desk.app.receipt() is some(receipt) {
+      var totals: List<Money> = [0]
+      for item in desk.app.ledger.invoices {
+        if item.customer == receipt.customer and not settled.has(item.id) {
+          totals = totals + totals.map(total => total + item.amount)
+        }
+      }
+
+      expect not totals.has(receipt.amount)
+    }
+  }
+}
+
+test "a screen of any size can be drawn" (columns: u8, rows: u8, key: u8) {
+  var desk = Desk.with_rows([Row { is_ann: true, cents: 1 }], [Row { is_ann: true, cents: 1 }])
+  desk.session.resize((Int(columns), Int(rows)))
+  _ = desk.press(["", "\r", "c", "r", "?", "/"][Int(key) % 6])
 }

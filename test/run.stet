@@ -1,9 +1,11 @@
 // Types into the built program, PROGRAM, on a terminal of its own, and checks what it draws.
 //
-// Keep this to starting, a key or two and quitting. Test whole screens with a ui.Session.
+// The ledger is long: 100,000 invoices and 10,000 receipts, and half of the invoices are one
+// customer's. Each key has to be answered within the time limit.
 import exec
 import io
 import net
+import random
 import settings
 import tasks
 import extra/tui
@@ -11,15 +13,37 @@ import extra/tui
 // Plays the program's output on `screen`, which is a terminal emulator, until that shows `text`.
 fn wait_for(terminal: net.Conn, edit screen: tui.Pane, text: Str) {
   while not screen.frame(0).text().contains(text) {
-    output = tasks.limit_waits(10s, () => terminal.next()) catch _ { none }
+    output = tasks.limit_waits(30s, () => terminal.next()) catch _ { none }
     _ = screen.push(output else panic("it didn't show {text}, but {screen.frame(0).text()}"))
   }
 }
 
-fn main() {
-  io.save("in.csv", "id,customer,date,amount\nA,Ann,2026-01-01,60\nB,Ann,2026-01-02,40\n")
-  io.save("paid.csv", "id,customer,date,amount\nR1,Ann,2026-02-01,100\n")
+fn amount(cents: Int) -> Text { "{cents / 100}.{(cents % 100).zero_pad(2)}" }
 
+// The first receipt pays the large customer's 12 oldest invoices. Each of the others pays two
+// invoices of a small customer's, and a quarter of them are a cent out.
+fn write_files() {
+  var rng = random.new(1)
+  cents = List.filled_by(100_000, _ => 2 * rng.between(1000, 500_000_000))
+  var invoices = "id,customer,date,amount\n", receipts = "id,customer,date,amount\n"
+  for at, each_amount in cents {
+    customer = if at < 50_000 { "Large" } else { "Small {at / 20}" }
+    invoices.add("I{at},{customer},2026-01-01,{amount(each_amount)}\n")
+  }
+
+  receipts.add("R0,Large,2026-02-01,{amount(cents[..12].sum())}\n")
+  for number in 1..10_000 {
+    at = 50_000 + number * 5
+    paid = cents[at] + cents[at + 2] + if number % 4 == 0 { 1 } else { 0 }
+    receipts.add("R{number},Small {at / 20},2026-02-01,{amount(paid)}\n")
+  }
+
+  io.save("in.csv", invoices)
+  io.save("paid.csv", receipts)
+}
+
+// Runs the program, and types each group of keys and waits for its text. Then it quits.
+fn session(steps: [(Str, Str)]) {
   program = settings.program("PROGRAM") else panic("PROGRAM isn't set")
   options = exec.Start {
     input: :terminal,
@@ -32,10 +56,26 @@ fn main() {
   :started(child) = exec.start("{program} in.csv paid.csv", options) else panic("it didn't start")
   terminal = Exec.stream(child, :input) else panic("it has no terminal")
   var screen = tui.Pane.new(80, 24, 0)
-  wait_for(terminal, edit screen, "Invoices: Ann")
+  for (keys, text) in steps {
+    terminal.add(keys.bytes)
+    wait_for(terminal, edit screen, text)
+  }
+
   terminal.add("q".bytes)
 
   // Read to the end, since it can't end while the terminal's buffer is full.
-  while tasks.limit_waits(10s, () => terminal.next()) is not none {}
+  while tasks.limit_waits(30s, () => terminal.next()) is not none {}
   if not exec.wait_for_end(child) is :exited(0) { panic("it didn't end cleanly") }
+}
+
+fn main() {
+  write_files()
+  session([
+    ("", "exact  the 12 oldest items"),
+    ("\r", "Matched R0, and saved."),
+    ("/R4 \r", "NEAR MISS, paid 0.01 over"),
+    ("r", "Unmatched receipts: 9,999"),
+    ("r", "Invoices: Small"),
+  ])
+  session([("", "Matched to the cent."), ("u", "Search cut short.")])
 }
