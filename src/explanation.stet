@@ -39,7 +39,7 @@ fn match_details(app: App, matched: Match) {
     ui.label("This receipt is no longer in the file of receipts.", style: styles.caution)
   }
 
-  ui.text(as_sum(matched.items))
+  ui.text(itemized(matched.items))
 }
 
 table verdict_style(verdict: Verdict) -> Style {
@@ -51,12 +51,19 @@ table verdict_style(verdict: Verdict) -> Style {
 
 fn proposal_list(edit app: App, found: Findings) {
   verdict = found.proposals.verdict
-  ui.text(verdict.message(), style: verdict_style(verdict))
+  hint = if app.can_search_deeper() { "  d goes deeper" } else { "" }
+  ui.styled_text([
+    Run { text: verdict.message(), style: verdict_style(verdict) },
+    Run { text: hint },
+  ])
   if found.open.is_empty() { ui.label("This customer has no open invoices.") }
 
   if app.is_by_hand {
     ui.label("Picking by hand. Space ticks an invoice, and Esc goes back to the proposals.")
-    ui.column(height: :fill, () => ui.text(as_sum(app.ticked.value.values()), style: styles.ticked))
+    ui.column(
+      height: :fill,
+      () => ui.text(itemized(app.ticked.value.values()), style: styles.ticked),
+    )
     return
   }
 
@@ -83,10 +90,10 @@ fn proposal_line(number: Str, proposal: Proposal, open: [Entry]) -> List<Run> {
   ]
 }
 
-fn as_sum(items: [Entry]) -> Text {
-  terms = items.first_items(max_ids).map(item => "{item.id} ({money.show(item.amount)})")
-  rest = if items.size > max_ids { " + {items.size - max_ids} more" } else { "" }
-  terms.join(" + ") + rest
+fn itemized(items: [Entry]) -> Text {
+  terms = items.first_items(max_ids).map(item => "{item.id} {money.show(item.amount)}")
+  rest = if items.size > max_ids { " and {items.size - max_ids} more" } else { "" }
+  terms.join(" · ") + rest
 }
 
 fn balance(app: App, receipt: Entry) {

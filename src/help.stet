@@ -1,5 +1,7 @@
-// The list of keys and marks.
+// The list of keys and marks, and the line of hints under the panels.
 import extra/term_ui as ui
+import extra/tui { Run }
+import ./app { App }
 import ./styles
 
 const rows: List<(Text, Text)> = [
@@ -30,4 +32,24 @@ pub fn show(work: Path) {
   }
 
   ui.text("\nYour work is kept in {work.display()}")
+}
+
+// Shows the main keys that work now. They fit in 80 columns.
+pub fn show_hints(app: App) {
+  var hints = List<(Str, Str)>()
+  if app.proposal_count() > 1 { hints.push(("←→", "cycle")) }
+  if app.findings is not none {
+    hints.extend([("Enter", "accept"), ("Space", "pick"), ("c", "clear")])
+  }
+
+  if app.matched() is not none { hints.push(("u", "undo")) }
+  hints.extend([("n", "next"), ("r", "report"), ("?", "help"), ("q", "quit")])
+
+  var runs = List<Run>()
+  for (key, action) in hints {
+    runs.push(Run { text: key, style: styles.heading })
+    runs.push(Run { text: " {action}  ", style: styles.faded })
+  }
+
+  ui.styled_text(runs, wraps: false)
 }

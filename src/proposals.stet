@@ -165,6 +165,6 @@ pub fn Verdict.message(self) -> Text {
     :several_fit(count) => "{count} combinations fit exactly. The choice is yours."
     :cut_short(0) => "Search cut short. No fit was found, but there may be one."
     :cut_short(1) => "Search cut short. One fit was found, but there may be others."
-    :cut_short(count) => "Search cut short. At least {count} fit exactly. The choice is yours."
+    :cut_short(count) => "Search cut short. At least {count} fit, so the choice is yours."
   }
 }

@@ -6,13 +6,13 @@ import ./entries { Entry }
 import ./money
 import ./styles
 
-table Field  | title: Str   | width: ui.Length {
-  mark       | ""           | :fixed(1)
-  id         | "No."        | :at_most(14)
-  customer   | "Customer"   | :fill
-  date       | "Date"       | :fit
-  amount     | "Amount"     | :fit
-  settled_by | "Settled by" | :fill
+table Field  | title: Str {
+  mark       | ""
+  id         | "No."
+  customer   | "Customer"
+  date       | "Date"
+  amount     | "Amount"
+  settled_by | "Settled by"
 }
 
 table Status   | mark: Str | style: Style {
@@ -24,24 +24,36 @@ table Status   | mark: Str | style: Style {
   nil          | "-"       | styles.faded
 }
 
-// An invoice table of this many columns has room for one more field.
-const wide = 48
+// What an optional field takes, with the gap beside it.
+const field_width = 11
+
+// What the mark, the gaps and the scrollbar take.
+const trim_width = 4
+
+// The widths of a table's ids and amounts come from this many rows on each side of the selection.
+const rows_to_measure = 100
+
+data Layout { fields: List<Field>, columns: List<ui.TableColumn> }
 
 pub fn show(edit app: App) {
   ui.row(height: :fill, () => {
-    ui.panel("Receipts", width: :percent(55), () => receipts(edit app))
+    ui.panel("Receipts", width: :percent(55), () => {
+      ui.with_size((width, _) => receipts(edit app, width))
+    })
+
     ui.panel(invoices_title(app), width: :fill, () => {
-      ui.with_size((columns, _) => invoices(edit app, columns))
+      ui.with_size((width, _) => invoices(edit app, width))
     })
   })
 }
 
-fn receipts(edit app: App) {
-  fields: List<Field> = [:mark, :id, :customer, :date, :amount]
+fn receipts(edit app: App, width: Size) {
   count = app.ledger.receipts.size
-  row = ui.table_list("receipts", columns_for(fields), count, app.receipt_row, (at, column) => {
+  nearby = rows_near(app.receipt_row, count).map(at => app.ledger.receipts[at])
+  layout = lay_out(nearby, [:customer, :date], width)
+  row = ui.table_list("receipts", layout.columns, count, app.receipt_row, (at, column) => {
     receipt = app.ledger.receipts[at]
-    cell(app, receipt, fields[column], receipt_status(app, receipt))
+    cell(app, receipt, layout.fields[column], receipt_status(app, receipt))
   })
 
   app.select_receipt(row)
@@ -57,17 +69,18 @@ fn invoices_title(app: App) -> Text {
 }
 
 fn invoices(edit app: App, width: Size) {
-  fields: List<Field> = match (app.scope is :everyone, width >= wide) {
-    (false, false) => [:mark, :id, :date, :amount]
-    (false, true) => [:mark, :id, :date, :amount, :settled_by]
-    (true, false) => [:mark, :id, :customer, :amount]
-    (true, true) => [:mark, :id, :customer, :date, :amount]
+  count = app.listed.value.size
+  nearby = rows_near(app.invoice_row, count).map(at => copy app.invoice_at(at))
+  optional: List<Field> = if app.scope is :everyone {
+    [:customer, :date, :settled_by]
+  } else {
+    [:date, :settled_by]
   }
 
-  count = app.listed.value.size
-  row = ui.table_list("invoices", columns_for(fields), count, app.invoice_row, (at, column) => {
+  layout = lay_out(nearby, optional, width)
+  row = ui.table_list("invoices", layout.columns, count, app.invoice_row, (at, column) => {
     item = app.invoice_at(at)
-    cell(app, item, fields[column], invoice_status(app, item))
+    cell(app, item, layout.fields[column], invoice_status(app, item))
   })
 
   app.select_invoice(row)
@@ -86,12 +99,37 @@ fn invoice_status(app: App, item: Entry) -> Status {
   if app.is_ticked(item) { :ticked } else if item.amount == 0 { :nil } else { :open }
 }
 
-fn columns_for(fields: [Field]) -> List<ui.TableColumn> {
-  fields.map(field => ui.TableColumn {
+fn rows_near(row: Size, count: Size) -> List<Size> {
+  var rows = List<Size>()
+  for at in max(row - rows_to_measure, 0)..min(row + rows_to_measure, count) { rows.push(at) }
+  rows
+}
+
+// Amounts and ids come first, since long ids often differ only at the end. Of the optional fields,
+// as many are shown as there's room for.
+fn lay_out(entries: [Entry], optional: [Field], width: Size) -> Layout {
+  var id_width = Field.id.title.size, amount_width = Field.amount.title.size
+  for entry in entries {
+    id_width = max(id_width, tui.display_width(entry.id))
+    amount_width = max(amount_width, money.show(entry.amount).size)
+  }
+
+  room = max(width - trim_width - amount_width, 0)
+  shown = optional.first_items(max(room - id_width, 0) / field_width)
+  fields = Field.all.filter(field => field is :mark | :id | :amount or shown.has(field))
+  columns = fields.map(field => ui.TableColumn {
     title: field.title,
-    width: field.width,
+    width: match field {
+      :mark => :fixed(1)
+      :id => :fixed(min(id_width, room))
+      :date => :fixed(field_width - 1)
+      :amount => :fixed(amount_width)
+      :customer | :settled_by => :fill
+    },
     align: if field is :amount { :right } else { :left },
   })
+
+  Layout { fields, columns }
 }
 
 fn cell(app: App, entry: Entry, field: Field, status: Status) {

@@ -23,7 +23,7 @@ pub fn show(edit app: App, work: Path) {
   match app.notice {
     some(:done(text)) => ui.text(text, style: styles.good)
     some(:refused(text)) => ui.text(text, style: styles.bad)
-    none => ui.key_help()
+    none => help.show_hints(app)
   }
 
   show_dialog(edit app, work)
@@ -31,40 +31,43 @@ pub fn show(edit app: App, work: Path) {
 
 fn handle_keys(edit app: App, work: Path) {
   if app.proposal_count() > 0 {
-    if ui.is_pressed(:right, help: "cycle") { app.cycle_proposals(1) }
+    if ui.is_pressed(:right) { app.cycle_proposals(1) }
     if ui.is_pressed(:left) { app.cycle_proposals(-1) }
   }
 
-  if app.findings is not none and ui.is_pressed(:enter, help: "accept") {
+  if app.findings is not none and ui.is_pressed(:enter) {
     if app.acceptance() is some(change) { commit(edit app, work, change) }
   }
 
   handle_picking(edit app)
-  if app.matched() is some(matched) and ui.is_pressed(:char('u'), help: "undo") {
-    commit(edit app, work, :undo(matched))
+  if ui.is_pressed(:char('u')) {
+    match app.matched() {
+      some(matched) => commit(edit app, work, :undo(matched))
+      none => app.notice = :refused("Nothing to undo here. Select a matched receipt first.")
+    }
   }
 
-  if app.can_search_deeper() and ui.is_pressed(:char('d'), help: "deeper") { app.search_deeper() }
-  if ui.is_pressed(:char('n'), help: "next") { app.select_next_unexplained() }
+  if app.can_search_deeper() and ui.is_pressed(:char('d')) { app.search_deeper() }
+  if ui.is_pressed(:char('n')) { app.select_next_unexplained() }
   if ui.is_pressed(:char('v')) { app.next_scope() }
-  if ui.is_pressed(:char('r'), help: "report") { app.open_report() }
+  if ui.is_pressed(:char('r')) { app.open_report() }
   if ui.is_pressed(:char('/')) {
     app.open_find(if ui.has_focus("invoices") { :invoices } else { :receipts })
   }
 
-  if ui.is_pressed(:char('?'), help: "help") { app.dialog = :help }
-  if ui.is_pressed(:char('q'), help: "quit") { ui.quit() }
+  if ui.is_pressed(:char('?')) { app.dialog = :help }
+  if ui.is_pressed(:char('q')) { ui.quit() }
 }
 
 // From the receipts, Space first moves to the invoices, so that it never ticks one unseen.
 fn handle_picking(edit app: App) {
   if ui.has_focus("invoices") {
-    if ui.is_pressed(:char(' '), help: "tick") { app.toggle_invoice() }
-  } else if app.findings is not none and ui.is_pressed(:char(' '), help: "pick") {
+    if ui.is_pressed(:char(' ')) { app.toggle_invoice() }
+  } else if app.findings is not none and ui.is_pressed(:char(' ')) {
     ui.focus("invoices")
   }
 
-  if app.findings is not none and ui.is_pressed(:char('c'), help: "clear") {
+  if app.findings is not none and ui.is_pressed(:char('c')) {
     app.clear_ticks()
     ui.focus("invoices")
   }
@@ -125,7 +128,7 @@ fn commit(edit app: App, work: Path, change: Change) {
     app.notice = :refused(match e {
       Refusal(refusal) => "Not done: {refusal.message()}."
       Damaged(damaged) => "Not done, as the work file is damaged: {damaged.problem}"
-      io.Error(reason) => "Not done, as it can't be saved: {reason}"
+      io.Error(reason) => "Saving failed: {reason}"
     })
 
     catch_up(edit app, work)

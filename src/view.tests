@@ -72,7 +72,7 @@ test "a search that's cut short says so, until a deeper one gets to the end" {
   var desk = Desk.with_sample()
   screen = desk.press(down.repeat(9))
   expect screen.contains("Search cut short. No fit was found, but there may be one.")
-  expect not screen.contains("Nothing fits")
+  expect screen.contains("d goes deeper") and not screen.contains("Nothing fits")
   expect desk.press("d").contains("Nothing fits exactly. Every combination was checked.")
 }
 
@@ -82,7 +82,7 @@ test "browsing matches nothing, and Enter accepts the proposal that's showing" {
   var desk = Desk.with_sample()
   _ = desk.press(down.repeat(4) + up.repeat(3) + right)
   expect desk.settled().is_empty()
-  expect desk.press("\r").contains("INV-1016 (450.00) + INV-1028 (300.00)")
+  expect desk.press("\r").contains("INV-1016 450.00 · INV-1028 300.00")
   expect desk.settled() == ["INV-1016", "INV-1028"]
 }
 
@@ -96,6 +96,7 @@ test "an invoice that's paid twice is offered again only after an undo" {
   var desk = Desk.with_sample()
   expect desk.press(down.repeat(5) + "\r" + down).contains("Nothing fits exactly.")
   expect desk.press("\r").contains("no invoices are picked")
+  expect desk.press("u").contains("Nothing to undo here.")
   expect desk.press(up + "u").contains("Undid the match of R-06")
   expect desk.press(down + "\r").contains("Matched R-07")
   expect desk.app.book.matches.keys() == ["R-07"]
@@ -134,7 +135,7 @@ test "a settled invoice can't be ticked, and nor can another customer's" {
 test "a match that can't be saved isn't made, and can be tried again" {
   var desk = Desk.with_sample()
   Fs.free_bytes = 0
-  expect desk.press("\r").contains("Not done, as it can't be saved") and desk.settled().is_empty()
+  expect desk.press("\r").contains("Saving failed") and desk.settled().is_empty()
   Fs.free_bytes = 1 << 20
   expect desk.press("\r").contains("Matched R-01, and saved.")
 }
@@ -241,4 +242,11 @@ test "a screen of any size can be drawn" (columns: u8, rows: u8, key: u8) {
   var desk = Desk.with_rows([Row { is_ann: true, cents: 1 }], [Row { is_ann: true, cents: 1 }])
   desk.session.resize((Int(columns), Int(rows)))
   _ = desk.press(["", "\r", "c", "r", "?", "/"][Int(key) % 6])
+}
+
+test "long ids and amounts are shown whole, in place of the date" {
+  invoices = [entry("INV-2026-000123", 1_234_567.89), entry("INV-2026-000124", 5)]
+  ledger = Ledger.new(invoices, [entry("R", 7)], Book.new())
+  var desk = Desk { app: App.new(ledger, Book.new(), 0), session: ui.Session.new((80, 24)) }
+  expect desk.press("").contains("INV-2026-000123 1,234,567.89")
 }
