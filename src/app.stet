@@ -213,10 +213,26 @@ pub fn App.adopt(edit self, take book: Book) {
 // Takes on the book as it was saved after a change.
 pub fn App.record(edit self, take book: Book, change: Change) {
   @adopt(book)
-  @notice = :done(match change {
-    :accept(matched) => "Matched {matched.receipt.id}, and saved."
-    :undo(matched) => "Undid the match of {matched.receipt.id}, and saved."
+  match change {
+    :accept(matched) => @notice = :done("Matched {matched.receipt.id}, and saved.")
+    :undo(matched) => {
+      @notice = :done("Undid the match of {matched.receipt.id}, and saved.")
+      @tick_again(matched)
+    }
+  }
+}
+
+// Ticks the items of a match that was just undone, so that a slip of the finger loses no work.
+fn App.tick_again(edit self, matched: Match) {
+  found = copy @findings else return
+  ids = Set.of(matched.items.map(item => item.id))
+  row = found.proposals.list.find_where(proposal => {
+    proposal.positions.size == ids.size and proposal.positions.all(at => ids.has(found.open[at].id))
   })
+
+  if row is some(same) { return @select_proposal(same) }
+  @tick_only(found.open.filter(item => ids.has(item.id)))
+  @is_by_hand = true
 }
 
 // Starts afresh on the selected receipt.

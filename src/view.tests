@@ -102,6 +102,20 @@ test "an invoice that's paid twice is offered again only after an undo" {
   expect desk.app.book.matches.keys() == ["R-07"]
 }
 
+test "Enter after an undo makes the same match again" {
+  var desk = Desk.with_sample()
+  _ = desk.press(down + left + "\ru\r")
+  expect desk.settled() == ["INV-1040", "INV-1052"]
+}
+
+test "an undone match that the search doesn't list stays ticked by hand" {
+  // Hundreds of threes fit, and the search stops long before the last of them.
+  ledger = Ledger.new(List.filled_by(30, at => entry("I{at}", 5)), [entry("R", 15)], Book.new())
+  var desk = Desk { app: App.new(ledger, Book.new(), 0), session: ui.Session.new((80, 24)) }
+  expect desk.press("c/I21\r /I25\r /I29\r \ru").contains("Picking by hand.")
+  expect desk.press("\r").contains("Matched R") and desk.settled() == ["I21", "I25", "I29"]
+}
+
 test "n skips the receipts that are matched" {
   var desk = Desk.with_sample()
   expect desk.press(down + "\r" + up + "n").contains("R-03: 1,250.60")
