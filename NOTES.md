@@ -14,3 +14,30 @@
 4. When several combinations fit, I'm told, and nothing is matched until I press the key.
 5. A match that I've been shown as made is still there when I come back.
 6. The report leaves out nothing that's still unexplained.
+
+## Other rules
+- Ids are shown in capitals, and ids or customers that differ only in case are the same. "Acme" and
+  "Acme Ltd" are different customers.
+- A file with a bad row or a repeated id is refused whole, with the line. So is an amount that could
+  be misread, such as 1.500 or 12,50, or that has more than 13 digits before the point, and a file
+  whose amounts come to more than 10^16.
+- An entry for 0.00 is listed, but is never proposed or reported.
+- Exact fits come before near misses, of which at most five are listed. Within each, the order is:
+  everything open on the day of the receipt, a single item, the oldest items, items in a row, a pair,
+  the oldest but one, and then the rest. Ties go to fewer items, a smaller difference and older items.
+- A combination with an item that's dated after the receipt ranks below those without, and says so.
+- If a search was cut short, the order covers only what it found.
+- Ticks made by hand are dropped on moving to another receipt. After an undo, that match's items stay
+  ticked.
+- If a save fails, the screen says so and goes on showing what the work file holds. A work file that's
+  damaged or breaks a rule is refused, and never overwritten. One that's removed during a session is
+  written again at the next change.
+- Two windows can share a work file. Each sees the other's work when it next accepts or undoes.
+- A match stands when its entries leave the files. Its receipt stays listed while any of its invoices
+  is. If that match is undone, the receipt is gone from the next session.
+- If an entry's amount, date or customer changes after it was matched, the match is marked CHANGED
+  and is reported. Its invoices stay settled until it's undone.
+- The report shares a fixed effort among the receipts. So on a long ledger it may say "cut short" or
+  "not searched" where the screen gets to the end.
+- The exit code is 1 for a file or a terminal that can't be used, 2 for a wrong command line, and 130
+  after Ctrl-C. `--report` exits with 0 whatever it lists.
