@@ -61,7 +61,6 @@ pub fn Search.new(amounts: [Int], max_sums: Int) -> Search {
   by_size.sort_by(((amount, position)) => (amount.abs(), -position))
   sorted = by_size.map(item => item.0)
   prove numbered.map(item => item.0) == amounts
-  proof permutation_map(by_size, numbered, item => item.0)
 
   // Listing the sums of much more than half of the amounts would cost more than it saves.
   room = if amounts.size < 64 { min(max_sums, 4 << (amounts.size / 2)) } else { max_sums }
@@ -83,11 +82,8 @@ fn reaches_of(amounts: [Int], max_sums: Int) -> List<Reach> {
     invariant every n in 0..reaches.size { describes(reaches[n], amounts[..n]) }
 
     next = reaches[at].with_amount(amount, room)
-    prove amounts[..at + 1] == amounts[..at] + [amount]
     prove every total in lowest(amounts[..at + 1])..=highest(amounts[..at + 1]) {
       ways(amounts[..at + 1], total) == 0 or allows(next, total)
-    } by {
-      one_more(reaches[at], next, amounts[..at], amount, total)
     }
 
     if next is :listed(sums) { room -= sums.size }
@@ -95,16 +91,6 @@ fn reaches_of(amounts: [Int], max_sums: Int) -> List<Reach> {
   }
 
   reaches
-}
-
-proof fn one_more(reach: Reach, next: Reach, amounts: [Int], amount: Int, total: Int) {
-  require describes(reach, amounts) and extends(reach, next, amount)
-  claim ways(amounts + [amount], total) == 0 or allows(next, total)
-
-  prove (amounts + [amount])[..amounts.size] == amounts
-  prove ways(amounts + [amount], total) == ways(amounts, total) + ways(amounts, total - amount)
-  prove ways(amounts, total) == 0 or allows(reach, total)
-  prove ways(amounts, total - amount) == 0 or allows(reach, total - amount)
 }
 
 spec fn extends(reach: Reach, next: Reach, amount: Int) -> Bool {

@@ -36,8 +36,6 @@ pub proof fn order_is_ignored(a: [Int], b: [Int], target: Int) {
   if a.size > 0 {
     last = a[a.size - 1]
     at = b.find(last) else 0
-    prove b.has(last)
-    prove is_permutation(a[..a.size - 1], b.without(at))
     order_is_ignored(a[..a.size - 1], b.without(at), target)
     order_is_ignored(a[..a.size - 1], b.without(at), target - last)
     split_on(b, at, target)
@@ -54,8 +52,5 @@ proof fn split_on(amounts: [Int], at: Int, target: Int) {
   if at < end {
     split_on(amounts[..end], at, target)
     split_on(amounts[..end], at, target - amounts[end])
-    prove amounts.without(at)[..end - 1] == amounts[..end].without(at)
-  } else {
-    prove amounts.without(at) == amounts[..end]
   }
 }
