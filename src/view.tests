@@ -239,7 +239,10 @@ test "whatever is pressed, nothing is settled twice or off by a cent, and the fi
     }
 
     expect (work_file.load("work") else Book.new()) == desk.app.book.value
-    if screen.contains("Nothing fits") and desk.app.receipt() is some(receipt) {
+
+    // The report speaks of every receipt, and the panel of just the selected one.
+    is_panel_shown = desk.app.dialog is not some(:report(_))
+    if is_panel_shown and screen.contains("Nothing fits") and desk.app.receipt() is some(receipt) {
       var totals: List<Money> = [0]
       for item in desk.app.ledger.invoices {
         if item.customer == receipt.customer and not settled.has(item.id) {
@@ -250,6 +253,15 @@ test "whatever is pressed, nothing is settled twice or off by a cent, and the fi
       expect not totals.has(receipt.amount)
     }
   }
+}
+
+test "a receipt for 0.00 gets no verdict, on the screen or in the report" {
+  receipts = [Row { is_ann: true, cents: 0 }, Row { is_ann: true, cents: 2 }]
+  var desk = Desk.with_rows([Row { is_ann: true, cents: 1 }], receipts)
+  panel = desk.press("")
+  expect panel.contains("needs no match") and not panel.contains("Nothing fits")
+  report = desk.press("r")
+  expect report.count("Nothing fits") == 1 and report.contains("R1") and not report.contains("R0")
 }
 
 test "a screen of any size can be drawn" (columns: u8, rows: u8, key: u8) {
