@@ -1,4 +1,7 @@
 // These tests run the real main on a simulated machine.
+import sockets { FakeSignals }
+import system { FakeDisk, FakeEnv, FakeLog, FakeStdin, FakeStdout }
+import unix { FakeTerminal }
 import extra/tui
 import server/scenarios {
   HostProcess, becomes_true, read_file, run_command, start_command, write_file,
@@ -141,4 +144,20 @@ test "--report prints what the saved work leaves unexplained, with no terminal" 
       "  C  Ann  2026-01-03  25.00",
     ]
   })
+}
+
+test "the terminal is put back after q or SIGTERM"
+    with Env = FakeEnv { vars: Map(), arguments: ["--sample"] },
+      Fs, Disk, FileInfo, FileControl = FakeDisk.new(),
+      Log = FakeLog.new(),
+      Signals = FakeSignals.new(),
+      Stdin = FakeStdin { input: [], stays_open: true },
+      Stdout, Console = FakeStdout.new(),
+      Terminal = FakeTerminal.new() {
+  run_as_written()  // If the key or the signal were lost, the program would rightly keep running.
+  is_signaled = each(false, true)
+  if is_signaled { Signals.after(1s, :term) } else { Stdin.after(1s, "q") }
+  _ = main()
+  expect Stdout.out.contains("Receipts") and Terminal.mode is :normal
+  expect (Signals.exit_signal == :term) == is_signaled
 }
