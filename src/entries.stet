@@ -15,13 +15,19 @@ const max_total: Money = 10_000_000_000_000_000
 
 const columns = ["id", "customer", "date", "amount"]
 
+pub spec fn has_distinct_ids(list: [Entry]) -> Bool { list.all_distinct(entry => entry.id) }
+
 pub fn parse(text: Str) -> List<Entry> {
+  claim if succeeds { has_distinct_ids(result) }
+
   parse_rows(text) catch csv.ParseError(e) {
     fail BadRow { line: e.line, problem: "{e.kind.message()}" }
   }
 }
 
 fn parse_rows(text: Str) -> List<Entry> {
+  claim if succeeds { has_distinct_ids(result) }
+
   var reader = csv.named_reader(text, ',')
   reader.rename_columns(name => name.trim().lower_ascii())
   for column in columns {
@@ -32,6 +38,9 @@ fn parse_rows(text: Str) -> List<Entry> {
 
   var entries = List<Entry>(), lines = Map<Text, Int>(), total: Money = 0
   while reader.next() {
+    invariant has_distinct_ids(entries)
+    invariant every earlier in entries { lines.has(earlier.id) }
+
     // A spreadsheet writes an empty row as a line of commas.
     if reader.row.all(cell => cell.is_blank()) { continue }
 

@@ -1,7 +1,7 @@
 // The invoices and receipts that the bookkeeper has opened.
 import unicode
 import ./book { Book, Match }
-import ./entries { Entry }
+import ./entries { Entry, has_distinct_ids }
 import ./money
 
 // Both lists are in date order, and each customer's name is spelled one way throughout. `carried`
@@ -13,10 +13,25 @@ pub type Ledger {
   invoice_rows: Map<Text, Size>,
   receipt_rows: Map<Text, Size>,
 }
+  claim has_distinct_ids(@invoices)
 
 // A receipt that has left its file, such as last month's, stays listed while it settles an invoice
 // that's still in the other. Otherwise there would be no way to undo that match.
 pub fn Ledger.new(take invoices: List<Entry>, take receipts: List<Entry>, book: Book) -> Ledger {
+  proved require has_distinct_ids(invoices)
+
+  // Nothing in the files is lost, and no invoice is added.
+  claim keeps_all(result.invoices, old invoices) and result.invoices.size == (old invoices).size
+  claim keeps_all(result.receipts, old receipts)
+
+  // So comparing names as they're spelled finds all of a receipt's customer's invoices.
+  claim every receipt in result.receipts {
+    every item in result.invoices {
+      item.customer == receipt.customer
+        or unicode.name_key(item.customer) != unicode.name_key(receipt.customer)
+    }
+  }
+
   in_file = Set.of(receipts.map(receipt => receipt.id))
   var carried = Set<Text>()
   for item in invoices {
@@ -30,6 +45,18 @@ pub fn Ledger.new(take invoices: List<Entry>, take receipts: List<Entry>, book: 
   tidy(edit receipts, edit spellings)
   (invoice_rows, receipt_rows) = (rows_by_id(invoices), rows_by_id(receipts))
   Ledger { invoices, receipts, carried, invoice_rows, receipt_rows }
+}
+
+// Each entry is still there, though its customer's name may be spelled another way.
+spec fn keeps_all(kept: [Entry], given: [Entry]) -> Bool {
+  every entry in given { kept.any(same => is_respelled(same, entry)) }
+}
+
+spec fn is_respelled(a: Entry, b: Entry) -> Bool {
+  a.id == b.id
+    and a.date == b.date
+    and a.amount == b.amount
+    and unicode.name_key(a.customer) == unicode.name_key(b.customer)
 }
 
 fn rows_by_id(list: [Entry]) -> Map<Text, Size> {
@@ -73,9 +100,20 @@ pub fn Ledger.is_contradicted(self, receipt: Entry, book: Book) -> Bool {
   book.matches.get(receipt.id) is some(matched) and @contradiction(matched) is not none
 }
 
-// Returns the invoices and credit notes that are left to settle, in date order. An entry for 0.00
-// needs no match, and would only double the number of combinations.
+// The invoices and credit notes that a customer has left to settle. An entry for 0.00 needs no
+// match, and would only double the number of combinations.
+pub spec fn left_to_settle(invoices: [Entry], book: Book, customer: Str) -> [Entry] {
+  invoices.filter(item => {
+    item.customer == customer and item.amount != 0 and not book.settled_by.has(item.id)
+  })
+}
+
+// Returns them in date order.
 pub fn Ledger.open_items(self, book: Book, customer: Str) -> List<Entry> {
+  claim result == left_to_settle(@invoices, book, customer)
+
+  // An item that was repeated, made up or left out would make the count of fits false.
+  claim has_distinct_ids(result) and result.all(item => @invoices.has(item))
   claim every item in result {
     item.customer == customer and not book.settled_by.has(item.id)
   }
@@ -98,7 +136,24 @@ pub fn is_unmatched(receipt: Entry, book: Book) -> Bool {
 
 // A bank often writes a name in capitals, so the first spelling that's seen stands for the others.
 fn tidy(edit list: List<Entry>, edit spellings: Map<Text, Text>) {
-  for edit entry in list {
+  proved require every key, name in spellings { unicode.name_key(name) == key }
+  claim every key, name in spellings { unicode.name_key(name) == key }
+  claim every key, name in old spellings { spellings.get(key) == name }
+  claim every entry in list {
+    spellings.get(unicode.name_key(entry.customer)) == entry.customer
+  }
+
+  claim keeps_all(list, old list) and list.size == (old list).size
+  claim if has_distinct_ids(old list) { has_distinct_ids(list) }
+
+  for at, edit entry in list {
+    invariant every key, name in spellings { unicode.name_key(name) == key }
+    invariant every key, name in old spellings { spellings.get(key) == name }
+    invariant every i in 0..at { is_respelled(list[i], (old list)[i]) }
+    invariant every i in 0..at {
+      spellings.get(unicode.name_key(list[i].customer)) == list[i].customer
+    }
+
     entry.customer = spellings.get_or_insert(unicode.name_key(entry.customer), entry.customer)
   }
 
