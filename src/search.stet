@@ -4,13 +4,23 @@
 // It decides on one amount at a time, from the largest down, and drops a branch as soon as the
 // amounts that are left can't make up the rest. It knows every sum of the smallest amounts, so 36
 // of them take about 2^18 steps and not 2^36.
-import ./ways { highest, lowest, order_is_ignored, ways }
+part proofs/search
+
+import ./ways { highest, is_combination, lowest, order_is_ignored, total_of, ways }
 
 // The totals in cents from `low` to `high`, both included.
 pub data Window { low: Int, high: Int }
 
 // Each combination is a list of positions in the amounts, in ascending order.
 pub data Found { combinations: List<List<Size>>, is_complete: Bool }
+
+// Each of these is a real combination, and its total is in the window.
+pub spec fn are_within(combinations: [List<Size>], amounts: [Int], window: Window) -> Bool {
+  every positions in combinations {
+    is_combination(positions, amounts.size)
+      and window.low <= total_of(amounts, positions) <= window.high
+  }
+}
 
 // What some amounts can add up to. That's every sum if there's room to list them, or else bounds.
 type Reach = listed(List<Int>) | between(Int, Int)
@@ -24,6 +34,8 @@ pub type Search {
   reaches: List<Reach>,
 }
   claim is_permutation(@sorted, @amounts)
+  claim @positions.all_distinct(at => at) and @positions.all(at => at < @amounts.size)
+  claim @sorted == @positions.map(at => @amounts.get(at) else 0)
   claim @reaches.size == @sorted.size + 1
   claim every n in 0..@reaches.size { describes(@reaches[n], @sorted[..n]) }
 
@@ -129,6 +141,9 @@ fn Reach.may_hit(self, low: Int, high: Int) -> Bool {
 // Returns the combinations whose totals are in the window. It gives up after `max_steps` steps or
 // `max_found` combinations.
 pub fn Search.find(self, window: Window, max_steps: Int, max_found: Int) -> Found {
+  claim are_within(result.combinations, @amounts, window)
+  claim result.combinations.all_distinct(positions => positions)
+
   // A search that says it's complete has missed nothing.
   claim if window.low == window.high {
     result.combinations.size <= ways(@amounts, window.low)
@@ -150,6 +165,21 @@ pub fn Search.find(self, window: Window, max_steps: Int, max_found: Int) -> Foun
         == ways(@sorted, window.low)
     }
 
+    // Each branch knows what's left to make up, so what's found has the right total.
+    invariant is_included.size == @sorted.size + 1
+    invariant is_depth_first(pending, is_included)
+    invariant every waiting in pending {
+      waiting.rest + decided_total(@sorted, waiting, is_included) == window.low
+    }
+
+    invariant are_within(combinations, @amounts, window)
+
+    // No branch leads to what's been found already, so nothing is found twice.
+    invariant combinations.all_distinct(positions => positions)
+    invariant every waiting in pending {
+      every found in combinations { not leads_to(waiting, is_included, @positions, found) }
+    }
+
     _ = pending.pop()
     if not @reaches[branch.undecided].may_hit(branch.rest, branch.rest + slack) { continue }
     if steps >= max_steps or combinations.size >= max_found {
@@ -157,7 +187,18 @@ pub fn Search.find(self, window: Window, max_steps: Int, max_found: Int) -> Foun
     }
 
     steps += 1
+    spec before = is_included
     is_included[branch.undecided] = branch.includes_next
+    prove every waiting in pending {
+      decided_total(@sorted, waiting, is_included) == decided_total(@sorted, waiting, before)
+    } by {
+      earlier_ones_are_ignored(@sorted, before, is_included, waiting.undecided + 1)
+    }
+
+    prove branch.rest + included_total(@sorted, is_included, branch.undecided) == window.low by {
+      earlier_ones_are_ignored(@sorted, before, is_included, branch.undecided + 1)
+    }
+
     if branch.undecided == 0 {
       if branch.rest <= 0 <= branch.rest + slack { combinations.push(@positions_of(is_included)) }
       continue
@@ -172,15 +213,18 @@ pub fn Search.find(self, window: Window, max_steps: Int, max_found: Int) -> Foun
   Found { combinations, is_complete: true }
 }
 
-spec fn ways_of(sorted: [Int], branch: Branch) -> Int {
-  claim result >= 0
-
-  if branch.undecided <= sorted.size { ways(sorted[..branch.undecided], branch.rest) } else { 0 }
-}
-
 fn Search.positions_of(self, is_included: [Bool]) -> List<Size> {
+  claim is_combination(result, @amounts.size)
+  claim total_of(@amounts, result) == included_total(@sorted, is_included, 0)
+  claim every at, position in @positions { result.has(position) == (is_included.get(at) == true) }
+
   var chosen = List<Size>()
   for at, position in @positions {
+    invariant chosen.all_distinct(each => each) and chosen.all(each => @positions[..at].has(each))
+    invariant total_of(@amounts, chosen) + included_total(@sorted, is_included, at)
+      == included_total(@sorted, is_included, 0)
+    invariant every i in 0..at { chosen.has(@positions[i]) == (is_included.get(i) == true) }
+
     if is_included[at] { chosen.push(position) }
   }
 
