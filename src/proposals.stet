@@ -5,8 +5,8 @@
 import ./entries { Entry }
 import ./guesses { Guesser }
 import ./money { Money }
-import ./search { Found, Search, Window }
-import ./ways { ways }
+import ./search { Found, Search, Window, are_within }
+import ./ways { fits_are_counted, is_combination, is_fit, no_fit_is_missing, total_of, ways }
 
 // How hard to look. It's counted in steps and not in time, so the same files always give the same
 // answers.
@@ -35,20 +35,68 @@ spec fn is_true(verdict: Verdict, fits: Int) -> Bool {
     :nothing_fits => fits == 0
     :one_fits => fits == 1
     :several_fit(count) => fits == count and count >= 2
-    :cut_short(_) => true
+    :cut_short(count) => fits >= count
   }
+}
+
+spec fn count_in(verdict: Verdict) -> Int {
+  match verdict {
+    :nothing_fits => 0
+    :one_fits => 1
+    :several_fit(count) | :cut_short(count) => count
+  }
+}
+
+spec fn cents_of(open: [Entry]) -> [Int] { open.map(item => item.amount.units) }
+
+// It has at least one item and none twice, and it's off by just what it says.
+spec fn Proposal.is_true_of(self, receipt: Entry, open: [Entry]) -> Bool {
+  @positions.size > 0
+    and is_combination(@positions, open.size)
+    and @difference.units == receipt.amount.units - total_of(cents_of(open), @positions)
+}
+
+// All that the bookkeeper is told about a receipt is true of these open items.
+pub spec fn Proposals.are_true_of(self, receipt: Entry, open: [Entry]) -> Bool {
+  count = count_in(@verdict)
+  is_true(@verdict, ways(cents_of(open), receipt.amount.units))
+    and @list.all(proposal => proposal.is_true_of(receipt, open))
+    // The fits that the verdict counts come first, each once, and the rest are near misses.
+    and count <= @list.size
+    and @list[..count].all_distinct(proposal => proposal.positions)
+    and every at, proposal in @list { (proposal.difference == 0) == (at < count) }
 }
 
 // A near miss is off by no more than `tolerance`.
 pub fn propose(receipt: Entry, open: [Entry], tolerance: Money, effort: Effort) -> Proposals {
   require receipt.amount != 0 and tolerance >= 0
-  claim is_true(result.verdict, ways(open.map(item => item.amount.units), receipt.amount.units))
+  claim result.are_true_of(receipt, open)
+  claim result.list.all(proposal => -tolerance <= proposal.difference <= tolerance)
+
+  // Unless the search says that it was cut short, no fit is kept from the bookkeeper.
+  claim if result.verdict is not :cut_short(_) {
+    every fit: List<Size> {
+      if is_fit(cents_of(open), fit, receipt.amount.units) {
+        result.list.any(proposal => proposal.positions == fit)
+      }
+    }
+  }
 
   search = Search.new(open.map(item => item.amount.units), effort.steps)
   guesser = Guesser.new(search.amounts)
   cents = receipt.amount.units
   exact = look(search, guesser, Window { low: cents, high: cents }, effort)
+  proof fits_are_counted(search.amounts, exact.combinations, cents)
+  prove if exact.is_complete {
+    every fit: List<Size> {
+      if is_fit(search.amounts, fit, cents) { exact.combinations.has(fit) }
+    }
+  } by {
+    no_fit_is_missing(search.amounts, exact.combinations, cents)
+  }
+
   fits = ranked(receipt, open, exact.combinations)
+  prove fits.all(proposal => proposal.difference == 0 and proposal.is_true_of(receipt, open))
   verdict: Verdict = if not exact.is_complete {
     :cut_short(fits.size)
   } else {
@@ -60,16 +108,23 @@ pub fn propose(receipt: Entry, open: [Entry], tolerance: Money, effort: Effort) 
   }
 
   near_misses = ranked(receipt, open, near(search, guesser, cents, tolerance.units, effort))
+  prove near_misses.all(proposal => proposal.difference != 0 and proposal.is_true_of(receipt, open))
+  prove near_misses.all(proposal => -tolerance <= proposal.difference <= tolerance)
   Proposals { verdict, list: fits + near_misses.first_items(max_near_misses) }
 }
 
 // If the search is cut short, this adds the likely combinations that it didn't get to.
 fn look(search: Search, guesser: Guesser, window: Window, effort: Effort) -> Found {
+  proved require guesser.amounts == search.amounts
+  claim are_within(result.combinations, search.amounts, window)
+  claim result.combinations.all_distinct(positions => positions)
+  claim if result.is_complete and window.low == window.high {
+    result.combinations.size == ways(search.amounts, window.low)
+  }
+
   var found = search.find(window, effort.steps, effort.max_fits)
   if not found.is_complete {
-    found.combinations.append(guesser.guess(window, effort.steps / 4))
-    found.combinations.sort()
-    found.combinations.dedup()
+    for guess in guesser.guess(window, effort.steps / 4) { found.combinations.push_unique(guess) }
   }
 
   found
@@ -83,6 +138,13 @@ fn near(
   tolerance: Int,
   effort: Effort,
 ) -> List<List<Size>> {
+  proved require guesser.amounts == search.amounts
+  claim every positions in result {
+    positions.size > 0
+      and is_combination(positions, search.amounts.size)
+      and 0 < (total_of(search.amounts, positions) - cents).abs() <= tolerance
+  }
+
   if tolerance == 0 { return [] }
 
   share = Effort { ..effort, steps: effort.steps / 8 }
@@ -92,6 +154,13 @@ fn near(
 }
 
 fn ranked(receipt: Entry, open: [Entry], combinations: [List<Size>]) -> List<Proposal> {
+  proved require every positions in combinations {
+    positions.size > 0 and is_combination(positions, open.size)
+  }
+
+  claim is_permutation(result.map(proposal => proposal.positions), combinations)
+  claim result.all(proposal => proposal.is_true_of(receipt, open))
+
   due = open.partition_point(item => item.date <= receipt.date)
   proposals = combinations.map(positions => Proposal {
     positions,
