@@ -13,12 +13,18 @@ pub type Ledger {
   invoice_rows: Map<Text, Size>,
   receipt_rows: Map<Text, Size>,
 }
-  claim has_distinct_ids(@invoices)
+  claim has_distinct_ids(@invoices) and has_distinct_ids(@receipts)
+  claim are_rows_of(@invoice_rows, @invoices) and are_rows_of(@receipt_rows, @receipts)
+
+spec fn are_rows_of(rows: Map<Text, Size>, list: [Entry]) -> Bool {
+  every row, entry in list { rows.get(entry.id) == row }
+    and every id, row in rows { row < list.size and list[row].id == id }
+}
 
 // A receipt that has left its file, such as last month's, stays listed while it settles an invoice
 // that's still in the other. Otherwise there would be no way to undo that match.
 pub fn Ledger.new(take invoices: List<Entry>, take receipts: List<Entry>, book: Book) -> Ledger {
-  proved require has_distinct_ids(invoices)
+  proved require has_distinct_ids(invoices) and has_distinct_ids(receipts)
 
   // Nothing in the files is lost, and no invoice is added.
   claim keeps_all(result.invoices, old invoices) and result.invoices.size == (old invoices).size
@@ -38,7 +44,12 @@ pub fn Ledger.new(take invoices: List<Entry>, take receipts: List<Entry>, book: 
     if book.settled_by.get(item.id) is some(id) and not in_file.has(id) { carried.add(id) }
   }
 
-  for id in carried { receipts.push(book.matches[id].receipt) }
+  for id in carried {
+    invariant has_distinct_ids(receipts) and (old receipts).is_prefix_of(receipts)
+    invariant every receipt in receipts { not _rest.has(receipt.id) }
+
+    receipts.push(book.matches[id].receipt)
+  }
 
   var spellings = Map<Text, Text>()
   tidy(edit invoices, edit spellings)
@@ -60,14 +71,29 @@ spec fn is_respelled(a: Entry, b: Entry) -> Bool {
 }
 
 fn rows_by_id(list: [Entry]) -> Map<Text, Size> {
+  proved require has_distinct_ids(list)
+  claim are_rows_of(result, list)
+
   var rows = Map<Text, Size>()
   for row, entry in list { rows[entry.id] = row }
   rows
 }
 
+// Wherever the files still list one of the match's entries, it's as it was when it was matched.
+pub spec fn Ledger.agrees_with(self, matched: Match) -> Bool {
+  is_unchanged(matched.receipt, @receipts)
+    and matched.items.all(item => is_unchanged(item, @invoices))
+}
+
+spec fn is_unchanged(was: Entry, list: [Entry]) -> Bool {
+  every now in list { now.id != was.id or is_respelled(now, was) }
+}
+
 // Says how the files now contradict a match, if they do. An entry that has left them doesn't, since
 // an export may list only what's unpaid.
 pub fn Ledger.contradiction(self, matched: Match) -> Text? {
+  claim (result is none) == @agrees_with(matched)
+
   if @receipt_rows.get(matched.receipt.id) is some(row)
       and difference(matched.receipt, @receipts[row]) is some(text) {
     return text
@@ -83,6 +109,8 @@ pub fn Ledger.contradiction(self, matched: Match) -> Text? {
 }
 
 fn difference(was: Entry, now: Entry) -> Text? {
+  claim if was.id == now.id { (result is none) == is_respelled(now, was) }
+
   if was == now { return none }
   if was.amount != now.amount {
     return "{was.id} was {money.show(was.amount)} and is now {money.show(now.amount)}"
