@@ -30,7 +30,7 @@ pub data Proposal { positions: List<Size>, difference: Money, habit: Habit, has_
 // The exact fits come before the near misses.
 pub data Proposals { verdict: Verdict, list: List<Proposal> }
 
-spec fn is_true(verdict: Verdict, fits: Int) -> Bool {
+pub spec fn is_true(verdict: Verdict, fits: Int) -> Bool {
   match verdict {
     :nothing_fits => fits == 0
     :one_fits => fits == 1
@@ -47,7 +47,7 @@ spec fn count_in(verdict: Verdict) -> Int {
   }
 }
 
-spec fn cents_of(open: [Entry]) -> [Int] { open.map(item => item.amount.units) }
+pub spec fn cents_of(open: [Entry]) -> [Int] { open.map(item => item.amount.units) }
 
 // It has at least one item and none twice, and it's off by just what it says.
 spec fn Proposal.is_true_of(self, receipt: Entry, open: [Entry]) -> Bool {

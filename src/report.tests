@@ -1,6 +1,5 @@
 import ./book { Match }
 import ./helpers { entry }
-import ./money { Money }
 
 test "it lists every unmatched receipt, contradicted match and open item, and nothing else" {
   var book = Book.new()
@@ -47,12 +46,9 @@ test "it says so when nothing is left" {
 }
 
 test "a search that's cut short or skipped isn't reported as finding that nothing fits" {
-  open = List.filled_by(60, at => entry("I{at}", Money.units(2 * (at * at * at + 977))))
-  receipt = entry("R", 30_000.01)
-  expect findings(receipt, open, 0, Effort { steps: 1000, max_fits: 9 })
+  expect finding_lines(:searched(:cut_short(0), none))
     == ["Search cut short. No fit was found, but there may be one."]
-  expect findings(receipt, open, 0, Effort { steps: 100, max_fits: 9 })[0]
-    .starts_with("Not searched")
+  expect finding_lines(:not_searched)[0].starts_with("Not searched")
 }
 
 test "a name can't break a line or send an escape sequence" (name: Text) {

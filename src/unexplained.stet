@@ -1,0 +1,115 @@
+// Works out whatever is still unexplained. report.stet puts it in words.
+import ./book { Book }
+import ./entries { Entry }
+import ./ledger { Ledger, is_open, is_unmatched, left_to_settle }
+import ./money { Money, Tolerance }
+import ./proposals { Effort, Verdict, cents_of, is_true }
+import ./ways { ways }
+
+// The receipts share this many steps, so that a long report doesn't take minutes.
+const total_steps = 1 << 25
+const min_steps = 1 << 10
+
+// About what it costs to prepare one open item for a search.
+const steps_per_item = 16
+
+// A near miss is given only if no exact fit was found.
+pub type Finding = no_open_items | not_searched | searched(Verdict, NearMiss?)
+
+pub data NearMiss { difference: Money, reason: Text }
+
+pub data Unmatched { receipt: Entry, finding: Finding }
+
+pub data Contradiction { receipt_id: Text, problem: Text }
+
+pub data Unexplained {
+  unmatched: List<Unmatched>,
+  contradictions: List<Contradiction>,
+  open: List<Entry>,
+}
+
+spec fn Finding.is_true_of(self, receipt: Entry, open: [Entry]) -> Bool {
+  match self {
+    :no_open_items => open.size == 0
+    :not_searched => true
+    :searched(verdict, _) => is_true(verdict, ways(cents_of(open), receipt.amount.units))
+  }
+}
+
+pub fn gather(ledger: Ledger, book: Book, tolerance: Tolerance) -> Unexplained {
+  // Just the receipts and items that no match holds are listed, apart from those for 0.00.
+  claim result.unmatched.map(row => row.receipt)
+    == ledger.receipts.filter(receipt => receipt.amount != 0 and not book.matches.has(receipt.id))
+  claim result.open
+    == ledger.invoices.filter(item => item.amount != 0 and not book.settled_by.has(item.id))
+
+  // A receipt that isn't listed has a match which still holds, or else that match is listed.
+  claim every id, matched in book.matches {
+    ledger.agrees_with(matched) != result.contradictions.any(row => row.receipt_id == id)
+  }
+
+  // Each verdict is about all that the customer has left to settle, as it is on the screen.
+  claim every row in result.unmatched {
+    row.finding.is_true_of(row.receipt, left_to_settle(ledger.invoices, book, row.receipt.customer))
+  }
+
+  receipts = ledger.receipts.filter(receipt => is_unmatched(receipt, book))
+  open = ledger.invoices.filter(item => is_open(item, book))
+
+  // Calling `Ledger.open_items` for each receipt would read the whole ledger each time.
+  by_customer = open.group_by(item => item.customer)
+  prove every receipt in receipts {
+    (by_customer.get(receipt.customer) else [])
+      == left_to_settle(ledger.invoices, book, receipt.customer)
+  } by {
+    filters_agree(ledger.invoices, book, receipt.customer)
+  }
+
+  steps = (total_steps / max(receipts.size, 1)).clamp(min_steps, proposals.quick.steps)
+  effort = Effort { ..proposals.quick, steps }
+  unmatched = receipts.map(receipt => Unmatched {
+    receipt,
+    finding: match by_customer.get(receipt.customer) {
+      some(items) => examine(receipt, items, tolerance, effort)
+      none => :no_open_items
+    },
+  })
+
+  Unexplained { unmatched, contradictions: contradictions(ledger, book), open }
+}
+
+// Picking a customer's items from all that are open gives the list that the screen searches.
+proof fn filters_agree(invoices: [Entry], book: Book, customer: Str) {
+  spec open = invoices.filter(item => item.amount != 0 and not book.settled_by.has(item.id))
+  claim open.filter(item => item.customer == customer) == left_to_settle(invoices, book, customer)
+
+  if invoices.size > 0 { filters_agree(invoices[..invoices.size - 1], book, customer) }
+}
+
+fn examine(receipt: Entry, open: [Entry], tolerance: Tolerance, effort: Effort) -> Finding {
+  claim result.is_true_of(receipt, open)
+
+  if open.size * steps_per_item > effort.steps { return :not_searched }
+
+  found = proposals.propose(receipt, open, tolerance, effort)
+  if found.list.first() is some(best) and not best.is_exact() {
+    :searched(found.verdict, NearMiss { difference: best.difference, reason: best.reason(open) })
+  } else {
+    :searched(found.verdict, none)
+  }
+}
+
+fn contradictions(ledger: Ledger, book: Book) -> List<Contradiction> {
+  claim every id, matched in book.matches {
+    ledger.agrees_with(matched) != result.any(row => row.receipt_id == id)
+  }
+
+  var found = List<Contradiction>()
+  for receipt_id, matched in book.matches {
+    if ledger.contradiction(matched) is some(problem) {
+      found.push(Contradiction { receipt_id, problem })
+    }
+  }
+
+  found
+}
