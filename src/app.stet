@@ -2,7 +2,7 @@
 import unicode
 import ./book { Book, Change, Match, Refusal }
 import ./entries { Entry }
-import ./ledger { Ledger, is_unmatched }
+import ./ledger { Ledger, is_unmatched, left_to_settle }
 import ./money { Money, Tolerance }
 import ./proposals { Effort, Proposals }
 import ./report
@@ -47,10 +47,21 @@ pub type App {
   pub typed: Text = "",
   pub readonly query: Text = "",
 }
+  // No key can leave a verdict showing that was meant for another receipt, or for an older book.
+  claim are_current(@findings, @ledger.value, @book.value, @receipt_row)
+
+spec fn are_current(findings: Frozen<Findings>?, ledger: Ledger, book: Book, row: Size) -> Bool {
+  receipt = ledger.receipts.get(row) else return findings is none
+  if receipt.amount == 0 or book.matches.has(receipt.id) { return findings is none }
+  findings is some(found)
+    and found.open == left_to_settle(ledger.invoices, book, receipt.customer)
+    and found.proposals.are_true_of(receipt, found.open)
+}
 
 pub fn App.new(take ledger: Ledger, take book: Book, tolerance: Tolerance) -> App {
-  var app = App { ledger: Frozen.of(ledger), book: Frozen.of(book), tolerance }
-  app.examine(proposals.quick)
+  findings = examine(ledger, book, 0, tolerance, proposals.quick)
+  var app = App { ledger: Frozen.of(ledger), book: Frozen.of(book), tolerance, findings }
+  app.reset_ticks()
   app
 }
 
@@ -75,7 +86,8 @@ pub fn App.proposal_count(self) -> Size { @findings?.proposals.list.size else 0 
 pub fn App.select_receipt(edit self, row: Size) {
   if row == @receipt_row { return }
   @receipt_row = row
-  @examine(proposals.quick)
+  @findings = examine(@ledger.value, @book.value, row, @tolerance, proposals.quick)
+  @reset_ticks()
 }
 
 pub fn App.select_next_unexplained(edit self) {
@@ -183,7 +195,10 @@ pub fn App.can_search_deeper(self) -> Bool {
     and found.effort != proposals.deep
 }
 
-pub fn App.search_deeper(edit self) { @examine(proposals.deep) }
+pub fn App.search_deeper(edit self) {
+  @findings = examine(@ledger.value, @book.value, @receipt_row, @tolerance, proposals.deep)
+  @reset_ticks()
+}
 
 pub fn App.next_scope(edit self) {
   @scope = match @scope {
@@ -207,7 +222,8 @@ pub fn App.acceptance(self) -> Change? {
 
 pub fn App.adopt(edit self, take book: Book) {
   @book = Frozen.of(book)
-  @examine(proposals.quick)
+  @findings = examine(@ledger.value, @book.value, @receipt_row, @tolerance, proposals.quick)
+  @reset_ticks()
 }
 
 // Takes on the book as it was saved after a change.
@@ -235,18 +251,26 @@ fn App.tick_again(edit self, matched: Match) {
   @is_by_hand = true
 }
 
-// Starts afresh on the selected receipt.
-fn App.examine(edit self, effort: Effort) {
-  @findings = none
-  if @matched() is some(matched) { return @tick_only(matched.items) }
+// Searches for the receipt in this row, if it needs explaining.
+fn examine(
+  ledger: Ledger,
+  book: Book,
+  row: Size,
+  tolerance: Tolerance,
+  effort: Effort,
+) -> Frozen<Findings>? {
+  claim are_current(result, ledger, book, row)
 
-  if @receipt() is some(receipt) and is_unmatched(receipt, @book.value) {
-    open = @ledger.open_items(@book.value, receipt.customer)
-    found = proposals.propose(receipt, open, @tolerance, effort)
-    @findings = Frozen.of(Findings { open, proposals: found, effort })
-  }
+  receipt = try ledger.receipts.get(row)
+  if not is_unmatched(receipt, book) { return none }
+  open = ledger.open_items(book, receipt.customer)
+  found = proposals.propose(receipt, open, tolerance, effort)
+  Frozen.of(Findings { open, proposals: found, effort })
+}
 
-  @select_proposal(0)
+// Ticks the selected receipt's match, or else its likeliest proposal.
+fn App.reset_ticks(edit self) {
+  if @matched() is some(matched) { @tick_only(matched.items) } else { @select_proposal(0) }
 }
 
 fn App.tick_only(edit self, items: [Entry]) {
