@@ -11,6 +11,23 @@ import ./work_file { Damaged }
 
 // `work` is the file that the matches are saved in.
 pub fn show(edit app: App, work: Path) {
+  // Nothing is matched or undone until its key is pressed.
+  claim before work_file.apply(_, _, change) {
+    if change is :accept(_) {
+      ui.is_pressed(:enter) returned true
+    } else {
+      ui.is_pressed(:char('u')) returned true
+    }
+  }
+
+  claim never uses files except [work_file.apply, work_file.load]
+
+  // The screen only ever takes on a book that was just saved, or read from the work file.
+  claim before App.adopt(_, book) {
+    any work_file.apply(_, _, _) returned saved { identical(saved, book) }
+      or any work_file.load(_) returned some(saved) { identical(saved, book) }
+  }
+
   // A notice stays until the next key.
   ui.intercept_keys(_ => {
     app.notice = none

@@ -21,6 +21,14 @@ pub fn load(path: Path) -> Book? {
 // Makes the change to what the file holds now, and returns the book that was saved. So two windows
 // can't settle the same invoice. If the file has gone, it's written again from `known`.
 pub fn apply(path: Path, known: Book, change: Change) -> Book {
+  claim if succeeds { io.update returned _ }
+  claim if succeeds {
+    match change {
+      :accept(matched) => result.matches.get(matched.receipt.id) == matched
+      :undo(matched) => not result.matches.has(matched.receipt.id)
+    }
+  }
+
   var book = Book.new()
   io.update(path, wait: max_wait, contents => {
     book = if contents is some(saved) { decode(saved) } else { known }
@@ -32,11 +40,20 @@ pub fn apply(path: Path, known: Book, change: Change) -> Book {
 }
 
 fn encode(book: Book) -> List<u8> {
+  // What's written reads back as the same matches.
+  claim json.decode_saved<Work>(result) returns work and work.matches == book.matches.values()
+
   (json.pretty(json.encode(Work { matches: book.matches.values() })) + "\n").into_bytes()
 }
 
 // Each match is accepted again, so a file that was edited by hand can't get around the rules.
 fn decode(saved: [u8]) -> Book {
+  // No match in the file is skipped.
+  claim if succeeds {
+    json.decode_saved<Work>(saved) returns work
+      and every matched in work.matches { result.matches.get(matched.receipt.id) == matched }
+  }
+
   work = json.decode_saved<Work>(saved) catch e { fail Damaged { problem: "{e}" } }
   var book = Book.new()
   for matched in work.matches {
