@@ -30,8 +30,8 @@
 - Ticks made by hand are dropped on moving to another receipt. After an undo, that match's items stay
   ticked.
 - If a save fails, the screen says so and goes on showing what the work file holds. A work file that's
-  damaged or breaks a rule is refused, and never overwritten. One that's removed during a session is
-  written again at the next change.
+  damaged, breaks a rule or has an id that isn't in capitals is refused, and never overwritten. One
+  that's removed during a session is written again at the next change.
 - Two windows can share a work file. Each sees the other's work when it next accepts or undoes.
 - A match stands when its entries leave the files. Its receipt stays listed while any of its invoices
   is. If that match is undone, the receipt is gone from the next session.

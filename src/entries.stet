@@ -75,6 +75,9 @@ fn parse_row(reader: csv.Reader) -> Entry {
   Entry { id, customer, date, amount }
 }
 
+// True of every id that `parse` returns.
+pub fn is_in_capitals(id: Str) -> Bool { id == unicode.upper(unicode.trim(id)) }
+
 fn cell(reader: csv.Reader, column: Str) -> Text {
   text = unicode.trim(reader.get(column) else panic("the header was checked"))
   if text.is_empty() {

@@ -3,6 +3,7 @@
 import io
 import json { Json }
 import ./book { Book, Change, Match }
+import ./entries { is_in_capitals }
 
 data Work { matches: List<Match> }
 
@@ -57,6 +58,14 @@ fn decode(saved: [u8]) -> Book {
   work = json.decode_saved<Work>(saved) catch e { fail Damaged { problem: "{e}" } }
   var book = Book.new()
   for matched in work.matches {
+    // The book compares ids as they're spelled, so inv-7 here would leave INV-7 open.
+    if ([matched.receipt] + matched.items).first_where(entry => not is_in_capitals(entry.id))
+        is some(entry) {
+      fail Damaged {
+        problem: "the id \"{entry.id}\" has to be in capitals, with no spaces around it",
+      }
+    }
+
     book.accept(matched) catch refusal {
       fail Damaged { problem: "in the match of {matched.receipt.id}, {refusal.message()}" }
     }

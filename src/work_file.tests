@@ -1,7 +1,9 @@
 import sim
 import system { FakeDisk, FakeLog }
 import tasks
+import unicode
 import ./book { Refusal }
+import ./entries { Entry }
 import ./helpers { entry }
 import ./money { Amount }
 
@@ -13,10 +15,26 @@ fn paying(receipt: Str, invoice: Str) -> Change {
 
 fn saved() -> Book { load("work") else Book.new() }
 
-test "a book reads back as it was" (id: Text, customer: Text, amount: Amount, day: u16) {
+fn book_of(item: Entry) -> Book {
   var book = Book.new()
-  item = entry(id, amount, Int(day), customer)
   book.accept(Match { receipt: item, items: [item] })
+  book
+}
+
+test "a book reads back as it was" (id: Text, customer: Text, amount: Amount, day: u16) {
+  capitals = unicode.upper(unicode.trim(id))
+  book = book_of(entry(capitals, amount, Int(day), customer))
+  expect decode(encode(book)) == book
+  if id != capitals {
+    expect decode(encode(book_of(entry(id, amount, Int(day), customer)))) fails Damaged { .. }
+  }
+}
+
+test "any id that a file of invoices gives can be saved and read back" (written: Text) {
+  // The capital of a dotless i with an accent changes again if it's read a second time.
+  id = each(written, "\u{131}\u{301}", "straße", "ǰ", "\u{a0}é").replace(`"`, `""`)
+  items = entries.parse("id,customer,date,amount\n\"{id}\",Ann,2026-01-01,5") catch _ { return }
+  book = book_of(items[0])
   expect decode(encode(book)) == book
 }
 
@@ -26,6 +44,9 @@ test "a file that breaks a rule is refused, and left as it is" {
   bad = each(
     good.replace(`"B"`, `"A"`),
     good.replace(`"S"`, `"R"`),
+    good.replace(`"B"`, `"a"`),
+    good.replace(`"B"`, `"A "`),
+    good.replace(`"S"`, `"r"`),
     good[..50],
     "",
     "shopping list",
