@@ -1,0 +1,439 @@
+// Presses random keys in two windows, which are closed and opened again while the files change.
+// After each key, what's on the screen and in the work file is compared with a plain model.
+//
+// The model follows SPEC.md and NOTES.md, and calls none of the code that it checks. It leaves the
+// cursor to the program, and reads the selected receipt and the ticks from the screen.
+import random
+import system { FakeDisk }
+import extra/term_ui as ui
+import ./app { App }
+import ./book { Book, Match }
+import ./entries { Entry }
+import ./helpers { entry }
+import ./ledger { Ledger }
+import ./money { Money }
+import ./report
+import ./view
+import ./work_file
+
+with Fs, Disk, FileInfo, FileControl = FakeDisk.new()
+
+const tolerance: Money = 0.02
+
+// Few customers and small amounts, so that receipts compete for the same invoices.
+data Row { customer: Customer, cents: Cents, day: Day }
+type Cents = Int where -2 <= it <= 4
+type Day = Int where 0 <= it <= 2
+type Rows = List<Row> where it.size <= 6
+
+table Customer | spelling: Str {
+  ann          | "Ann"
+  ann_at_bank  | "ANN"
+  bob          | "Bob"
+}
+
+fn Row.named(self, id: Str) -> Entry { entry(id, Money.units(@cents), @day, @customer.spelling) }
+
+fn numbered(prefix: Str, rows: [Row]) -> List<Entry> {
+  List.filled_by(rows.size, at => rows[at].named("{prefix}{at}"))
+}
+
+// The model of one window: the files as it read them, and the matches as it last saw them.
+data Model { invoices: List<Entry>, receipts: List<Entry>, matches: Map<Text, Match> }
+
+fn Model.new(invoices: [Entry], receipts: [Entry], matches: Map<Text, Match>) -> Model {
+  var listed = copy receipts
+  for id, matched in matches {
+    is_needed = matched.items.any(item => invoices.any(other => other.id == item.id))
+    if is_needed and not receipts.any(receipt => receipt.id == id) { listed.push(matched.receipt) }
+  }
+
+  all = invoices + listed
+  Model { invoices: tidied(invoices, all), receipts: tidied(listed, all), matches }
+}
+
+fn tidied(list: [Entry], all: [Entry]) -> List<Entry> {
+  respelled = list.map(item => {
+    first = all.first_where(other => other.customer.equals_no_case_ascii(item.customer))
+    Entry { ..item, customer: first?.customer else panic("it's one of them") }
+  })
+
+  respelled.sorted_by(item => item.date)
+}
+
+fn is_settled(item: Entry, matches: Map<Text, Match>) -> Bool {
+  matches.any((_, matched) => matched.items.any(other => other.id == item.id))
+}
+
+fn Model.open(self) -> List<Entry> {
+  @invoices.filter(item => item.amount != 0 and not is_settled(item, @matches))
+}
+
+fn Model.open_for(self, receipt: Entry) -> List<Entry> {
+  @open().filter(item => item.customer == receipt.customer)
+}
+
+fn Model.is_unmatched(self, receipt: Entry) -> Bool {
+  receipt.amount != 0 and not @matches.has(receipt.id)
+}
+
+fn Model.has_changed(self, matched: Match) -> Bool {
+  now = @invoices + @receipts
+  ([matched.receipt] + matched.items).any(was => now.any(it => it.id == was.id and differ(it, was)))
+}
+
+fn differ(a: Entry, b: Entry) -> Bool {
+  a.amount != b.amount or a.date != b.date or not a.customer.equals_no_case_ascii(b.customer)
+}
+
+// How many combinations fit the receipt exactly, and how many are near misses.
+fn Model.counts(self, receipt: Entry) -> (Int, Int) {
+  var by_total = Map<Int, Int>()
+  for item in @open_for(receipt) {
+    for total, count in copy by_total {
+      by_total.get_or_insert(total + item.amount.units, 0) += count
+    }
+
+    by_total.increment(item.amount.units)
+  }
+
+  var fits = 0, near = 0
+  for total, count in by_total {
+    gap = (receipt.amount.units - total).abs()
+    if gap == 0 { fits += count } else if gap <= tolerance.units { near += count }
+  }
+
+  (fits, near)
+}
+
+fn gap_in_words(difference: Money) -> Text {
+  if difference < 0 { "paid {-difference} short" } else { "paid {difference} over" }
+}
+
+// The lines of the screen, without borders or padding.
+data Screen { lines: List<Text> }
+
+fn Screen.new(text: Str) -> Screen {
+  lines = text.lines().map(line => {
+    var plain = copy line
+    for border in ["│", "┃", "─", "┌", "┐", "└", "┘", "╭", "╮", "╰", "╯", "├", "┤", "█"] {
+      plain = plain.replace(border, " ")
+    }
+
+    plain.words().list().join(" ")
+  })
+
+  Screen { lines: lines.filter(line => not line.is_empty()) }
+}
+
+fn Screen.has(self, text: Str) -> Bool { @lines.any(line => line.contains(text)) }
+
+// The line `skip` lines below the first that starts this way, or "" if there isn't one.
+fn Screen.line(self, start: Str, skip: Int = 0) -> Text {
+  at = @lines.find_where(line => line.starts_with(start)) else return ""
+  @lines.get(at + skip) else ""
+}
+
+fn title(receipt: Entry) -> Text {
+  "{receipt.id}: {receipt.amount} from {receipt.customer} on {receipt.date}"
+}
+
+fn Screen.receipt(self, model: Model) -> Entry? {
+  model.receipts.first_where(receipt => @lines.has(title(receipt)))
+}
+
+fn Screen.ticked(self, model: Model) -> List<Entry> {
+  model.invoices.filter(item => @has("● {item.id} "))
+}
+
+// Checks a verdict, and returns the number of fits that it tells of. A search may stop only once it
+// has found `limit` of them, since these ledgers are small.
+fn check_verdict(verdict: Str, fits: Int, limit: Int) -> Int {
+  if verdict.starts_with("Search cut short.") {
+    count = verdict.words().get(5)?.to_int() else 0
+    expect verdict == "Search cut short. At least {count} fit, so the choice is yours."
+    expect limit <= count <= fits
+    return count
+  }
+
+  expect verdict == match fits {
+    0 => "Nothing fits exactly. Every combination was checked."
+    1 => "Only one combination fits exactly."
+    else => "{fits} combinations fit exactly. The choice is yours."
+  }
+
+  fits
+}
+
+fn check_panel(screen: Screen, model: Model) {
+  receipt = screen.receipt(model) else {
+    expect model.receipts.is_empty() and screen.has("There are no receipts.")
+    return
+  }
+
+  first = screen.line(title(receipt), 1)
+  if model.matches.get(receipt.id) is some(matched) {
+    expect first.starts_with(if model.has_changed(matched) { "CHANGED" } else { "Matched to the" })
+    expect matched.items.all(item => screen.has("{item.id} {item.amount}"))
+  } else if receipt.amount == 0 {
+    expect first == "This receipt is for nothing, so it needs no match."
+  } else {
+    verdict = first.trim_suffix(" d goes deeper")
+    (fits, near) = model.counts(receipt)
+    count = check_verdict(verdict, fits, if verdict == first { 1000 } else { 100 })
+    check_balance(screen, model, receipt)
+    if not screen.has("Picking by hand.") { check_proposals(screen, model, receipt, count, near) }
+  }
+}
+
+fn check_balance(screen: Screen, model: Model, receipt: Entry) {
+  ticked = screen.ticked(model)
+  open = model.open_for(receipt)
+  expect ticked.all(item => open.has(item))
+
+  total = ticked.sum(item => item.amount)
+  difference = receipt.amount - total
+  mark = if ticked.is_empty() {
+    ""
+  } else if difference == 0 {
+    " exact"
+  } else if difference.abs() <= tolerance {
+    " NEAR MISS, {gap_in_words(difference)}"
+  } else {
+    " {gap_in_words(difference)}"
+  }
+
+  expect screen.line("{ticked.size} ticked:")
+    == "{ticked.size} ticked: {total} Difference: {difference}{mark}"
+}
+
+// A proposal reads "2/7 exact just 2 items I0 I3". A long list shows only some of its rows.
+fn check_proposals(screen: Screen, model: Model, receipt: Entry, fits: Int, near: Int) {
+  size = fits + min(near, 5)
+  open = model.open_for(receipt)
+  var shown = List<List<Entry>>()
+  for line in screen.lines {
+    (number, some(rest)) = line.cut('/') else continue
+    row = number.to_int() else continue
+
+    // A reason can end with an id too, as in "the 4 oldest except I2".
+    words = rest.words().list()
+    ids = words[1 + (words.find_last_where(word => not word.starts_with("I")) else 0)..]
+    named = if words[words.size - ids.size - 1] == "except" { ids[1..] } else { ids }
+    items = open.filter(item => named.has(item.id))
+    expect items.size == named.size and not shown.has(items)
+
+    difference = receipt.amount - items.sum(item => item.amount)
+    expect (difference == 0) == (row <= fits) and difference.abs() <= tolerance
+    mark = if difference == 0 { "exact" } else { "NEAR MISS, {gap_in_words(difference)}" }
+    expect rest.starts_with("{size} {mark} ")
+    shown.push(items)
+  }
+
+  expect shown.size >= min(size, 10)
+  expect if size == 0 { screen.ticked(model).is_empty() } else { shown.has(screen.ticked(model)) }
+}
+
+fn report_row(item: Entry) -> Text { "{item.id} {item.customer} {item.date} {item.amount}" }
+
+fn report_heading(name: Str, list: [Entry]) -> Text {
+  if list.is_empty() { return "{name}: none" }
+  "{name}: {list.size}, totaling {list.sum(item => item.amount)}"
+}
+
+// Takes the first line that's left.
+fn Screen.next(edit self) -> Text {
+  if @lines.is_empty() { "" } else { @lines.remove(0) }
+}
+
+// Reads the report from top to bottom, so that it can neither leave a line out nor add one.
+fn check_report(take rest: Screen, model: Model) {
+  unmatched = model.receipts.filter(receipt => model.is_unmatched(receipt))
+  expect rest.next() == report_heading("Unmatched receipts", unmatched)
+  for receipt in unmatched {
+    expect rest.next() == report_row(receipt)
+    if model.open_for(receipt).is_empty() {
+      expect rest.next() == "This customer has no open invoices."
+      continue
+    }
+
+    (fits, near) = model.counts(receipt)
+    _ = check_verdict(rest.next(), fits, 100)
+    if fits == 0 and near > 0 { expect rest.next().starts_with("NEAR MISS, paid 0.0") }
+  }
+
+  changed = model.matches.values().filter(matched => model.has_changed(matched))
+  if not changed.is_empty() {
+    expect rest.next() == "Matches that the files now contradict: {changed.size}"
+    listed = List.filled_by(changed.size, _ => copy rest.next().cut(':').0)
+    expect listed.sorted() == changed.map(matched => matched.receipt.id).sorted()
+  }
+
+  expect rest.next() == report_heading("Open invoices and credit notes", model.open())
+  for item in model.open().sorted_by(item => item.customer[..]) {
+    expect rest.next() == report_row(item)
+  }
+
+  expect rest.lines.is_empty()
+}
+
+// The model of the files, of the work file and of each window, beside the real windows.
+type Office {
+  invoices: List<Entry>,
+  receipts: List<Entry>,
+  saved: Map<Text, Match> = Map(),
+  windows: List<Window> = [],
+}
+
+type Window { app: App, session: ui.Session, model: Model, screen: Screen }
+
+fn Window.press(edit self, keys: Str) {
+  @session.send_keys(keys)
+  frame = @session.render((edit provider) => with ui.View = edit provider {
+    view.show(edit @app, "work")
+  })
+
+  @screen = Screen.new(frame.text())
+  expect @app.book.matches == @model.matches
+  if @app.dialog is none { check_panel(@screen, @model) }
+  if @app.dialog is some(:report(_)) {
+    // The dialog has a title above the report, and a hint below it.
+    check_report(Screen { lines: @screen.lines[1..@screen.lines.size - 1] }, @model)
+  }
+}
+
+// Opens a window in front, and closes the one at the back if that makes three.
+fn Office.open_window(edit self) {
+  book = work_file.load("work") else Book.new()
+  ledger = Ledger.new(@invoices, @receipts, book)
+  var window = Window {
+    app: App.new(ledger, book, tolerance),
+    session: ui.Session.new((200, 50)),  // room for every row, and every id in a proposal
+    model: Model.new(@invoices, @receipts, @saved),
+    screen: Screen { lines: [] },
+  }
+
+  window.press("")
+  check_report(Screen.new(report.lines(ledger, book, tolerance).join("\n")), window.model)
+  @windows.insert(0, window)
+  @windows.truncate(2)
+}
+
+// Only Enter and u change anything. Each acts on the work file, and the window then catches up.
+fn Office.press(edit self, key: Str) {
+  edit window = @windows[0]
+  is_in_dialog = window.app.dialog is not none
+  if not is_in_dialog and window.screen.receipt(window.model) is some(receipt) {
+    if key == "\r" and window.model.is_unmatched(receipt) {
+      items = window.screen.ticked(window.model)
+      is_free = not @saved.has(receipt.id) and not items.any(item => is_settled(item, @saved))
+      if is_free and items.sum(item => item.amount) == receipt.amount {
+        @saved[receipt.id] = Match { receipt, items }
+      }
+
+      window.model.matches = @saved
+    } else if key == "u" and window.model.matches.get(receipt.id) is some(matched) {
+      if @saved.get(receipt.id) == matched { _ = @saved.swap_remove(receipt.id) }
+      window.model.matches = @saved
+    }
+  }
+
+  window.press(key)
+  expect (work_file.load("work") else Book.new()).matches == @saved
+  if key == "d" and not is_in_dialog { expect not window.screen.has("d goes deeper") }
+}
+
+// With `is_crowded`, ten more invoices for a cent give some receipts too many fits to search.
+fn Office.new(invoices: [Row], receipts: [Row], is_crowded: Bool) -> Office {
+  crowd = List.filled(if is_crowded { 10 } else { 0 }, Row { customer: :ann, cents: 1, day: 1 })
+  var office = Office {
+    invoices: numbered("I", invoices + crowd),
+    receipts: numbered("R", receipts),
+  }
+
+  office.open_window()
+  office
+}
+
+const down = "\x1b[B"
+const moves: List<Text> = ["\x1b[A", down, down, "\x1b[C", "\x1b[D", "\t", "\x1b", "n", "n"]
+
+// The keys that change the most are listed more than once.
+const all_keys = moves + ["\r", "\r", "\r", " ", " ", " ", "u", "c", "d", "v", "r", "/", "?"]
+
+// A dialog gets one key, which mustn't reach what's behind it. Left open, it would get most of
+// them.
+fn Office.press_one_of_all(edit self, choice: Int) {
+  was_in_dialog = @windows[0].app.dialog is not none
+  @press(all_keys[choice % all_keys.size])
+  if was_in_dialog and @windows[0].app.dialog is not none { @press("\x1b") }
+}
+
+// What happens between two bursts of keys. An export may change a row, or else leave it out.
+type Event = switch_windows | resume | export_invoice(u8, Row?) | export_receipt(u8, Row?)
+
+fn Office.undergo(edit self, event: Event) {
+  match event {
+    :switch_windows if @windows.size == 2 => return @windows.reverse()
+    :switch_windows | :resume => {}
+    :export_invoice(at, row) => export(edit @invoices, "I{at % 6}", row)
+    :export_receipt(at, row) => export(edit @receipts, "R{at % 6}", row)
+  }
+
+  @open_window()
+}
+
+fn export(edit file: List<Entry>, id: Str, row: Row?) {
+  file.retain(other => other.id != id)
+  if row is some(changed) { file.push(changed.named(id)) }
+}
+
+type Keys = List<u8> where it.size <= 60
+type Bursts = List<(Keys, Event)> where it.size <= 5
+
+test "whatever is pressed, the screen and the work file agree with the model" (
+  invoices: Rows,
+  receipts: Rows,
+  is_crowded: Bool,
+  bursts: Bursts,
+) {
+  var office = Office.new(invoices, receipts, is_crowded)
+  for (presses, event) in bursts {
+    for press in presses { office.press_one_of_all(Int(press)) }
+    office.undergo(event)
+  }
+}
+
+fn any_row(edit rng: random.Rng) -> Row {
+  customer = rng.choice([Customer.ann, :ann, :ann_at_bank, :bob]) else panic("there are some")
+  Row { customer, cents: rng.between(-2, 4), day: rng.between(0, 2) }
+}
+
+// Generated lists are mostly too short for a match to be made, and then to meet a changed file.
+test "so they do on full ledgers, through many sessions" (seed: u64) {
+  var rng = random.new(seed)
+  invoices = List.filled_by(6, _ => any_row(edit rng))
+  receipts = List.filled_by(4, _ => any_row(edit rng))
+  var office = Office.new(invoices, receipts, rng.below(3) == 0)
+  for _ in 0..6 {
+    for _ in 0..10 { office.press_one_of_all(rng.below(all_keys.size)) }
+    at = u8(rng.below(6))
+    row: Row? = if rng.below(3) == 0 { none } else { any_row(edit rng) }
+    office.undergo(match rng.below(4) {
+      0 => :export_invoice(at, row)
+      1 => :export_receipt(at, row)
+      else => :switch_windows
+    })
+  }
+}
+
+test "d gets to the end of hundreds of fits, and says so if there are over a thousand" {
+  (extra, verdict) = each((0, "210 combinations fit exactly."), (5, "Search cut short. At least"))
+  invoices = List.filled(extra, Row { customer: :ann, cents: 1, day: 0 })
+  var office = Office.new(invoices, [Row { customer: :ann, cents: 4, day: 2 }], true)
+  expect office.windows[0].screen.has("d goes deeper")
+  office.press("d")
+  expect office.windows[0].screen.has(verdict)
+  office.press("\r")
+  expect office.saved.size == 1
+}
