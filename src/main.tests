@@ -4,7 +4,7 @@ import system { FakeDisk, FakeEnv, FakeLog, FakeStdin, FakeStdout }
 import unix { FakeTerminal }
 import extra/tui
 import server/scenarios {
-  HostProcess, becomes_true, read_file, run_command, start_command, write_file,
+  HostProcess, becomes_true, power_loss, read_file, run_command, start_command, write_file,
 }
 
 const header = "id,customer,date,amount\n"
@@ -88,6 +88,28 @@ test "work is resumed, however the last session ended" with scenarios {
     second = open()
     press(second, "", "Matched to the cent.")
     press(second, "n", "Nothing fits exactly.")
+  })
+}
+
+test "a match or an undo that's been shown outlasts a power cut" with scenarios {
+  with_files(() => {
+    press(open(), "\r", "Matched R1, and saved.")
+    power_loss()
+
+    second = open()
+    press(second, "", "Matched to the cent.")
+    press(second, "u", "Undid the match of R1, and saved.")
+    power_loss()
+
+    press(open(), "", "Only one combination fits exactly.")
+  })
+}
+
+test "a work file that can't be read isn't taken for an empty one" with scenarios {
+  with_files(() => {
+    write_file("folder/other.txt", "")
+    result = run_command("in.csv paid.csv --work folder --report")
+    expect result.exit_code == 1 and result.stdout == "" and result.stderr.contains("folder")
   })
 }
 

@@ -116,6 +116,13 @@ test "an undone match that the search doesn't list stays ticked by hand" {
   expect desk.press("\r").contains("Matched R") and desk.settled() == ["I21", "I25", "I29"]
 }
 
+test "a combination that's too long to name in full says that there's more" {
+  ledger = Ledger.new(List.filled_by(32, at => entry("I{at}", 5)), [entry("R", 160)], Book.new())
+  var desk = Desk { app: App.new(ledger, Book.new(), 0), session: ui.Session.new((400, 24)) }
+  expect desk.press("").contains("I28 I29 …")
+  expect desk.press("\r").contains("I29 5.00 and 2 more") and desk.settled().size == 32
+}
+
 test "n skips the receipts that are matched" {
   var desk = Desk.with_sample()
   expect desk.press(down + "\r" + up + "n").contains("R-03: 1,250.60")
@@ -152,6 +159,15 @@ test "a match that can't be saved isn't made, and can be tried again" {
   expect desk.press("\r").contains("Saving failed") and desk.settled().is_empty()
   Fs.free_bytes = 1 << 20
   expect desk.press("\r").contains("Matched R-01, and saved.")
+}
+
+test "a work file that's damaged during a session is left as it is, and nothing more is matched" {
+  var desk = Desk.with_sample()
+  _ = desk.press("\r")
+  before = desk.settled()
+  io.save("work", "shopping list")
+  expect desk.press(each("n\r", "u")).contains("Not done, as the work file is damaged")
+  expect desk.settled() == before and io.read_text("work") == "shopping list"
 }
 
 test "r shows the report, where Enter accepts nothing" {

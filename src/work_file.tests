@@ -77,6 +77,34 @@ test "of windows that save at once, just one settles an invoice, and none loses 
   expect saved().matches.size == 2
 }
 
+test "in whatever order windows accept and undo, each that's told it saved has its way" {
+  _ = apply("work", Book.new(), paying("R", "A"))
+  undo: Change = :undo(saved().matches["R"])
+  changes = [undo, undo, paying("S", "A"), paying("T", "A"), paying("U", "B")]
+  var results = List<Bool>()
+  simulate(only: [], () => {
+    results = tasks.map(changes, change => succeeds_with(change))
+  })
+
+  // A is free only once R is undone, so it may be that neither S nor T gets it.
+  expect results[0] != results[1] and not (results[2] and results[3]) and results[4]
+  book = saved()
+  expect ["R", "S", "T", "U"].map(id => book.matches.has(id))
+    == [false, results[2], results[3], true]
+}
+
+test "whatever fails during an undo, it's done if it was reported, and other matches stay" {
+  known = apply("work", apply("work", Book.new(), paying("R", "A")), paying("S", "B"))
+  simulate(() => sim.with_crashes(() => {
+    if succeeds_with(:undo(known.matches["R"])) { Log.line("undone") }
+  }))
+
+  Disk.restart(Sim.below(9))
+  book = saved()
+  expect book.matches.get("S") == known.matches["S"]
+  if Log.lines.has("undone") { expect not book.matches.has("R") }
+}
+
 test "whatever fails, the file can be read and has every match that was reported as saved" {
   simulate(() => sim.with_crashes(() => {
     for id in ["A", "B", "C"] {
