@@ -38,7 +38,6 @@ fn parse_rows(text: Str) -> List<Entry> {
 
   var entries = List<Entry>(), lines = Map<Text, Int>(), total: Money = 0
   while reader.next() {
-    invariant has_distinct_ids(entries)
     invariant every earlier in entries { lines.has(earlier.id) }
 
     // A spreadsheet writes an empty row as a line of commas.

@@ -36,14 +36,8 @@ fn Lookup.completions(self, so_far: Int, window: Window, from: Int) -> List<Size
 
   var found = List<Size>()
   start = @sorted.partition_point(pair => so_far + pair.0 < window.low)
-  prove @sorted.is_partitioned(pair => so_far + pair.0 < window.low)
   prove every pair in @sorted[start..] { so_far + pair.0 >= window.low }
   for (number, position) in @sorted[start..] {
-    invariant every at in found {
-      at >= from
-        and @sorted.any(pair => pair.1 == at and window.low <= so_far + pair.0 <= window.high)
-    }
-
     if so_far + number > window.high or found.size == max_each { break }
     if position >= from { found.push(position) }
   }
@@ -144,12 +138,9 @@ fn Guesser.oldest_but_one(self, window: Window) -> List<List<Size>> {
 
     if found.size >= max_each { break }
     for end in @by_total.completions(-amount, window, skipped + 2) {
-      invariant are_within(found, @amounts, window)
-
       proof total_of_span(@amounts, 0, skipped)
       proof total_of_span(@amounts, skipped + 1, end)
       prove skipped + 2 <= end <= @amounts.size
-      prove is_combination(range_list(0, skipped) + range_list(skipped + 1, end), @amounts.size)
       found.push(span(0, skipped) + span(skipped + 1, end))
     }
   }

@@ -174,13 +174,8 @@ fn tidy(edit list: List<Entry>, edit spellings: Map<Text, Text>) {
   claim keeps_all(list, old list) and list.size == (old list).size
   claim if has_distinct_ids(old list) { has_distinct_ids(list) }
 
-  for at, edit entry in list {
+  for edit entry in list {
     invariant every key, name in spellings { unicode.name_key(name) == key }
-    invariant every key, name in old spellings { spellings.get(key) == name }
-    invariant every i in 0..at { is_respelled(list[i], (old list)[i]) }
-    invariant every i in 0..at {
-      spellings.get(unicode.name_key(list[i].customer)) == list[i].customer
-    }
 
     entry.customer = spellings.get_or_insert(unicode.name_key(entry.customer), entry.customer)
   }

@@ -51,10 +51,7 @@ pub proof fn fits_are_counted(amounts: [Int], fits: [List<Size>], target: Int) {
   claim fits.size <= ways(amounts, target)
   decreases amounts.size
 
-  if amounts.size == 0 {
-    prove every fit in fits { fit.size == 0 }
-    return
-  }
+  if amounts.size == 0 { return }
 
   end = amounts.size - 1
   without_last = fits.filter(fit => fit.last() != end)
@@ -65,8 +62,6 @@ pub proof fn fits_are_counted(amounts: [Int], fits: [List<Size>], target: Int) {
     is_fit(amounts[..end], fit[..fit.size - 1], target - amounts[end])
   }
 
-  prove with_last.all_distinct(fit => fit)
-  prove shortened.all_distinct(fit => fit)
   fits_are_counted(amounts[..end], without_last, target)
   fits_are_counted(amounts[..end], shortened, target - amounts[end])
 }
