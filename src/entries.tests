@@ -1,3 +1,5 @@
+import ./helpers { entry }
+
 const header = "id,customer,date,amount\n"
 
 fn problem_with(text: Str) -> Text {
@@ -38,4 +40,15 @@ test "a damaged file is read or refused, without a panic" (position: u16, byte: 
   var damaged = copy (header + "A,\"Ann\",2026-01-01,\"1,200.00\"\nB,Bob,2026-01-02,-3\n").bytes
   damaged[Int(position) % damaged.size] = byte
   _ = problem_with(damaged.utf8_lossy())
+}
+
+test "every row is read, as it was written" (rows: List<(Amount, u16)>) {
+  var text = copy header, written = List<Entry>()
+  for at, (amount, day) in rows {
+    item = entry("I{at}", amount, Int(day), "Roe, J")
+    text.add("{item.id},\"{item.customer}\",{item.date},{item.amount}\n")
+    written.push(item)
+  }
+
+  expect parse(text) == written
 }

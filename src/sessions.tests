@@ -287,13 +287,17 @@ type Office {
 
 type Window { app: App, session: ui.Session, model: Model, screen: Screen }
 
-fn Window.press(edit self, keys: Str) {
+fn Window.type_keys(edit self, keys: Str) {
   @session.send_keys(keys)
   frame = @session.render((edit provider) => with ui.View = edit provider {
     view.show(edit @app, "work")
   })
 
   @screen = Screen.new(frame.text())
+}
+
+fn Window.press(edit self, key: Str) {
+  @type_keys(key)
   expect @app.book.matches == @model.matches
   if @app.dialog is none { check_panel(@screen, @model) }
   if @app.dialog is some(:report(_)) {
@@ -436,4 +440,15 @@ test "d gets to the end of hundreds of fits, and says so if there are over a tho
   expect office.windows[0].screen.has(verdict)
   office.press("\r")
   expect office.saved.size == 1
+}
+
+test "a long report leaves nothing out, whether it's printed or scrolled" {
+  invoices = List.filled_by(300, at => entry("I{at}", 0.01, customer: "C{at / 2}"))
+  receipts = List.filled_by(200, at => entry("R{at}", Money.units(1 + at % 4), customer: "C{at}"))
+  var office = Office { invoices, receipts }
+  office.open_window()  // This checks the printed one.
+
+  edit window = office.windows[0]
+  window.type_keys("r\x1b[F")
+  expect window.screen.has("I199 C99 2026-01-01 0.01")  // C99 is the last name in order.
 }
