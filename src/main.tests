@@ -151,6 +151,15 @@ test "a match whose invoice has changed is flagged, and holds its invoices until
   })
 }
 
+test "--near sets how far off a near miss on the screen can be" with scenarios {
+  with_files(() => {
+    (near, is_marked) = each(("40", true), ("39.99", false))
+    process = open("in.csv paid.csv --near {near}")
+    press(process, "\rn", "Nothing fits exactly.")
+    expect screen(process).contains("NEAR MISS, paid 40.00 over") == is_marked
+  })
+}
+
 test "--report prints what the saved work leaves unexplained, with no terminal" with scenarios {
   with_files(() => {
     press(open("in.csv paid.csv --work w.json"), "\r", "Matched R1")

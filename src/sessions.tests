@@ -165,6 +165,33 @@ fn check_verdict(verdict: Str, fits: Int, limit: Int) -> Int {
   fits
 }
 
+// A row of the tables has a receipt on the left, and an invoice on the right. Each is a mark if it
+// has one, and then its id. Only the first 20 rows are sure to be in sight.
+fn check_tables(screen: Screen, model: Model) {
+  for receipt in model.receipts.first_items(20) {
+    mark = if model.matches.get(receipt.id) is some(matched) {
+      if model.has_changed(matched) { "! " } else { "✓ " }
+    } else {
+      if receipt.amount == 0 { "- " } else { "" }
+    }
+
+    expect screen.line("{mark}{report_row(receipt)}") != ""
+  }
+
+  // Which invoices are listed depends on v.
+  end = screen.lines.find_where(line => line.contains(" from ")) else screen.lines.size
+  for item in model.invoices {
+    row = screen.lines[..end].first_where(line => line.words().has(item.id)) else continue
+    settlers = model.matches.values().filter(matched => matched.items.any(it => it.id == item.id))
+    if settlers.first() is some(matched) {
+      expect row.contains("✓ {item.id} ")
+      expect row.ends_with("{item.date} {item.amount} {matched.receipt.id}")
+    } else {
+      expect not row.contains("✓ {item.id} ") and row.ends_with("{item.date} {item.amount}")
+    }
+  }
+}
+
 fn check_panel(screen: Screen, model: Model) {
   receipt = screen.receipt(model) else {
     expect model.receipts.is_empty() and screen.has("There are no receipts.")
@@ -299,7 +326,11 @@ fn Window.type_keys(edit self, keys: Str) {
 fn Window.press(edit self, key: Str) {
   @type_keys(key)
   expect @app.book.matches == @model.matches
-  if @app.dialog is none { check_panel(@screen, @model) }
+  if @app.dialog is none {
+    check_tables(@screen, @model)
+    check_panel(@screen, @model)
+  }
+
   if @app.dialog is some(:report(_)) {
     // The dialog has a title above the report, and a hint below it.
     check_report(Screen { lines: @screen.lines[1..@screen.lines.size - 1] }, @model)
@@ -401,6 +432,7 @@ test "whatever is pressed, the screen and the work file agree with the model" (
   is_crowded: Bool,
   bursts: Bursts,
 ) {
+  set_time_limit(120s)
   var office = Office.new(invoices, receipts, is_crowded)
   for (presses, event) in bursts {
     for press in presses { office.press_one_of_all(Int(press)) }
@@ -415,6 +447,7 @@ fn any_row(edit rng: random.Rng) -> Row {
 
 // Generated lists are mostly too short for a match to be made, and then to meet a changed file.
 test "so they do on full ledgers, through many sessions" (seed: u64) {
+  set_time_limit(120s)
   var rng = random.new(seed)
   invoices = List.filled_by(6, _ => any_row(edit rng))
   receipts = List.filled_by(4, _ => any_row(edit rng))
