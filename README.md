@@ -51,18 +51,37 @@ Proved, for every input:
   from a work file too.
 - A match that meets those rules is accepted. Accepting or undoing one changes no other, and an item
   counts as settled only while a match holds it.
-- When the search concludes that nothing fits, that only one combination does, or that exactly so
-  many do, that's the true number among the open items that it was given.
-- The list of a customer's open items has all of theirs that aren't settled or for 0.00, and none
-  that's settled.
+- A file that's read has no id twice. Each entry that was read is in the ledger once, with its
+  customer, date and amount, and no invoice is added.
+- The selected receipt's verdict and proposals are always about just that customer's open items as
+  this window knows them: all that aren't settled or for 0.00, each once. No key leaves them stale.
+- "Nothing fits", "only one fits" and "N fit" are the true count, and then every fit is listed, once.
+  After a search that's cut short, "at least N fit" is true, and N different fits are listed.
+- No proposal has an item twice. Each is off by just the difference that it gives, which is within
+  `--near`, and the exact fits come before the near misses.
+- The report has just the receipts and items that no match holds, apart from those for 0.00, and
+  each match with an entry whose amount, date or customer has changed. Its verdicts are true of the
+  same open items as the screen's.
+- The screen saves a match only after Enter, and an undo only after `u`. During a session, it takes
+  on only matches that a save has returned, or that were read from a work file.
+- The text that's written for a work file reads back as the same matches, and a file that's accepted
+  has none of its matches skipped.
+
+Where the proofs stop:
+- They're about the verdicts, proposals and report as values, and not the words that are drawn.
+- They cover the calls that return, so they don't rule out a panic.
+- A search that was always cut short would satisfy them, and so would a report that searched nothing.
+- They rely on the libraries for CSV, JSON, Unicode, the keys and the disk.
 
 Only tested:
-- That the proposals listed are those combinations, against brute force, and that the search gets to
-  the end when it should. Also the ranking, the reasons and the near misses.
-- Reading the files, and recognizing an id or a customer that's spelled in another case.
-- The screen, the keys and the report, including that they pass the search the right items and put
-  its verdict in the right words.
-- Saving and resuming, with crashes, power cuts, a full disk and two windows at once.
+- That the search gets to the end when it should, and which near misses it finds. Also the ranking
+  and the reasons.
+- Turning a file's rows into entries, and which spellings count as the same id or customer.
+- What's drawn and printed: the verdict's words, the NEAR MISS and CHANGED marks, the difference and
+  the report's lines. Also that Enter accepts just what's ticked. These are compared with a plain
+  model under random keys, in two windows that resume while the files change.
+- That a save reaches the disk and is resumed from, with crashes, power cuts, a full disk and several
+  windows at once.
 
 The program can read only the two files and the work file, and write only the work file. That's
 enforced as it runs.

@@ -56,7 +56,7 @@ spec fn Proposal.is_true_of(self, receipt: Entry, open: [Entry]) -> Bool {
     and @difference.units == receipt.amount.units - total_of(cents_of(open), @positions)
 }
 
-// All that the bookkeeper is told about a receipt is true of these open items.
+// The verdict, and each proposal's items and difference, are true of these open items.
 pub spec fn Proposals.are_true_of(self, receipt: Entry, open: [Entry]) -> Bool {
   count = count_in(@verdict)
   is_true(@verdict, ways(cents_of(open), receipt.amount.units))
