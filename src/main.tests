@@ -123,6 +123,23 @@ test "two windows can't settle the same invoice" with scenarios {
   })
 }
 
+test "an invoice stays settled if the next export has an invisible character in its id"
+    with scenarios {
+  with_files(() => {
+    press(open(), "\r", "Matched R1")
+    write_file("in.csv", invoices_csv.replace("B,", "B\u{200b},"))
+    expect run_command("in.csv paid.csv --report").stdout
+      .contains("credit notes: 1, totaling 25.00")
+  })
+}
+
+test "an invisible character in a name doesn't hide an invoice from the search" with scenarios {
+  with_files(() => {
+    write_file("in.csv", invoices_csv.replace("B,Ann", "B,Ann\u{200e}"))
+    expect run_command("in.csv paid.csv --report").stdout.count("Only one combination fits") == 2
+  })
+}
+
 test "the sample's work is kept apart from real work" with scenarios {
   with_files(() => {
     press(open("--sample"), "\r", "Matched R-01")

@@ -57,6 +57,12 @@ test "a file that breaks a rule is refused, and left as it is" {
   expect io.read_text("work") == bad
 }
 
+test "a file can't settle an invoice twice by writing its accent in two ways" {
+  _ = apply("work", apply("work", Book.new(), paying("R", "É")), paying("S", "B"))
+  io.save("work", io.read_text("work").replace(`"B"`, "\"E\u{301}\""))
+  expect load("work") fails Damaged { .. }
+}
+
 test "a file that's removed during a session is written again in full" {
   known = apply("work", Book.new(), paying("R", "A"))
   io.remove("work")
