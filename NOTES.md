@@ -16,8 +16,9 @@
 6. The report leaves out nothing that's still unexplained.
 
 ## Other rules
-- Ids are shown in capitals, and ids or customers that differ only in case are the same. "Acme" and
-  "Acme Ltd" are different customers.
+- Ids are shown in capitals. Ids or customers are the same if they differ only in case, in invisible
+  characters, in the kind of space or in how an accent is encoded. That goes for the ids in a work
+  file too. "Acme" and "Acme Ltd" are different customers.
 - A file with a bad row or a repeated id is refused whole, with the line. So is an amount that could
   be misread, such as 1.500 or 12,50, or that has more than 13 digits before the point, and a file
   whose amounts come to more than 10^16.
@@ -30,8 +31,8 @@
 - Ticks made by hand are dropped on moving to another receipt. After an undo, that match's items stay
   ticked.
 - If a save fails, the screen says so and goes on showing what the work file holds. A work file that's
-  damaged, breaks a rule or has an id that isn't in capitals is refused, and never overwritten. One
-  that's removed during a session is written again at the next change.
+  damaged or breaks a rule is refused, and never overwritten. One that's removed during a session is
+  written again at the next change.
 - Two windows can share a work file. Each sees the other's work when it next accepts or undoes.
 - A match stands when its entries leave the files. Its receipt stays listed while any of its invoices
   is. If that match is undone, the receipt is gone from the next session.

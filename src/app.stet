@@ -1,9 +1,9 @@
 // What the bookkeeper is looking at. This module knows nothing about the screen or the disk.
-import unicode
 import ./book { Book, Change, Match, Refusal }
 import ./entries { Entry }
 import ./ledger { Ledger, is_unmatched, left_to_settle }
 import ./money { Money, Tolerance }
+import ./names
 import ./proposals { Effort, Proposals }
 import ./report
 
@@ -111,7 +111,7 @@ pub fn App.open_find(edit self, within: Table) {
 // Selects the table's next row that mentions what was typed, or the last query if nothing was.
 pub fn App.find(edit self, within: Table) {
   if not @typed.is_blank() { @query = @typed }
-  wanted = unicode.name_key(@query)
+  wanted = names.key(@query)
   found = match within {
     :receipts =>
       next_row(@receipt_row, @ledger.receipts.size, row => mentions(@ledger.receipts[row], wanted))
@@ -128,7 +128,7 @@ pub fn App.find(edit self, within: Table) {
 
 fn mentions(entry: Entry, wanted: Str) -> Bool {
   row = "{entry.id} {entry.customer} {entry.date} {entry.amount} {money.show(entry.amount)}"
-  unicode.name_key(row).contains(wanted)
+  names.key(row).contains(wanted)
 }
 
 // Looks on from the current row, and around from the top.

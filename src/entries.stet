@@ -3,6 +3,7 @@ import csv
 import time
 import unicode
 import ./money { Amount, Money }
+import ./names
 
 // An invoice or a receipt. If its amount is negative, it's a credit note or a refund.
 pub data Entry { id: Text, customer: Text, date: time.Date, amount: Amount }
@@ -61,8 +62,7 @@ fn parse_rows(text: Str) -> List<Entry> {
 }
 
 fn parse_row(reader: csv.Reader) -> Entry {
-  // With one spelling for each id, inv-7 can't be settled again as INV-7.
-  id = unicode.upper(unicode.name_key(cell(reader, "id")))
+  id = names.id(cell(reader, "id"))
   customer = cell(reader, "customer")
   date = time.Date.parse(cell(reader, "date"))
     else fail BadRow { line: reader.line, problem: "the date has to look like 2026-12-31" }
@@ -74,12 +74,9 @@ fn parse_row(reader: csv.Reader) -> Entry {
   Entry { id, customer, date, amount }
 }
 
-// True of every id that `parse` returns.
-pub fn is_in_capitals(id: Str) -> Bool { id == unicode.upper(unicode.trim(id)) }
-
 fn cell(reader: csv.Reader, column: Str) -> Text {
   text = unicode.trim(reader.get(column) else panic("the header was checked"))
-  if text.is_empty() {
+  if names.key(text).is_empty() {
     fail BadRow { line: reader.line, problem: "the {column} is missing" }
   }
 

@@ -1,8 +1,8 @@
 // The invoices and receipts that the bookkeeper has opened.
-import unicode
 import ./book { Book, Match }
 import ./entries { Entry, has_distinct_ids }
 import ./money
+import ./names
 
 // Both lists are in date order, and each customer's name is spelled one way throughout. `carried`
 // has the ids of the receipts that only the book remembers.
@@ -33,8 +33,7 @@ pub fn Ledger.new(take invoices: List<Entry>, take receipts: List<Entry>, book: 
   // So comparing names as they're spelled finds all of a receipt's customer's invoices.
   claim every receipt in result.receipts {
     every item in result.invoices {
-      item.customer == receipt.customer
-        or unicode.name_key(item.customer) != unicode.name_key(receipt.customer)
+      item.customer == receipt.customer or names.key(item.customer) != names.key(receipt.customer)
     }
   }
 
@@ -67,7 +66,7 @@ spec fn is_respelled(a: Entry, b: Entry) -> Bool {
   a.id == b.id
     and a.date == b.date
     and a.amount == b.amount
-    and unicode.name_key(a.customer) == unicode.name_key(b.customer)
+    and names.key(a.customer) == names.key(b.customer)
 }
 
 fn rows_by_id(list: [Entry]) -> Map<Text, Size> {
@@ -120,7 +119,7 @@ fn difference(was: Entry, now: Entry) -> Text? {
     return "{was.id} was dated {was.date} and is now dated {now.date}"
   }
 
-  if unicode.name_key(was.customer) == unicode.name_key(now.customer) { return none }
+  if names.key(was.customer) == names.key(now.customer) { return none }
   "{was.id} belonged to {was.customer} and now belongs to {now.customer}"
 }
 
@@ -164,20 +163,18 @@ pub fn is_unmatched(receipt: Entry, book: Book) -> Bool {
 
 // A bank often writes a name in capitals, so the first spelling that's seen stands for the others.
 fn tidy(edit list: List<Entry>, edit spellings: Map<Text, Text>) {
-  proved require every key, name in spellings { unicode.name_key(name) == key }
-  claim every key, name in spellings { unicode.name_key(name) == key }
+  proved require every key, name in spellings { names.key(name) == key }
+  claim every key, name in spellings { names.key(name) == key }
   claim every key, name in old spellings { spellings.get(key) == name }
-  claim every entry in list {
-    spellings.get(unicode.name_key(entry.customer)) == entry.customer
-  }
+  claim every entry in list { spellings.get(names.key(entry.customer)) == entry.customer }
 
   claim keeps_all(list, old list) and list.size == (old list).size
   claim if has_distinct_ids(old list) { has_distinct_ids(list) }
 
   for edit entry in list {
-    invariant every key, name in spellings { unicode.name_key(name) == key }
+    invariant every key, name in spellings { names.key(name) == key }
 
-    entry.customer = spellings.get_or_insert(unicode.name_key(entry.customer), entry.customer)
+    entry.customer = spellings.get_or_insert(names.key(entry.customer), entry.customer)
   }
 
   list.sort_by(entry => entry.date)

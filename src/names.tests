@@ -37,25 +37,25 @@ fn disguised(name: Str, disguises: [Disguise]) -> Text {
 fn any_name() -> Text { each("INV-7", "Café 12", "Straße", "Høst & Søn", "ΐ") }
 
 fn read_rows(ids: [Text], customer: Str = "Ann") -> List<Entry> {
-  rows = ids.map(id => "{id},{customer},2026-01-01,5\n")
+  rows = ids.map(written => "{written},{customer},2026-01-01,5\n")
   entries.parse("id,customer,date,amount\n" + rows.join(""))
 }
 
 test "a file can't list an id twice" (first: List<Disguise>, second: List<Disguise>) {
-  id = any_name()
-  twice = [disguised(id, first), disguised(id, second)]
+  name = any_name()
+  twice = [disguised(name, first), disguised(name, second)]
   expect read_rows(twice) fails entries.BadRow { line: 3, .. }
 
-  expect read_rows([disguised(id, first), disguised("{id}0", second)]).size == 2
+  expect read_rows([disguised(name, first), disguised("{name}0", second)]).size == 2
 }
 
 test "what's matched stays matched" (saved: List<Disguise>, exported: List<Disguise>) {
-  id = any_name()
-  item = entry(disguised(id, saved), 5)
+  name = any_name()
+  item = entry(disguised(name, saved), 5)
   _ = work_file.apply("work", Book.new(), :accept(Match { receipt: item, items: [item] }))
 
   book = work_file.load("work") else panic("it was just saved")
-  rows = read_rows([disguised(id, exported), disguised("{id}0", exported)])
+  rows = read_rows([disguised(name, exported), disguised("{name}0", exported)])
   expect rows.map(row => book.is_settled(row)) == [true, false]
   expect rows.map(row => book.is_matched(row)) == [true, false]
 }
@@ -70,4 +70,10 @@ test "a receipt meets just its customer's invoices" (billed: List<Disguise>, pai
   ledger = Ledger.new(invoices, read_rows(["R"], disguised(name, paid)), Book.new())
   open = ledger.open_items(Book.new(), ledger.receipts[0].customer)
   expect open.map(item => item.id) == ["A", "B"]
+}
+
+// Otherwise an id would change on its way through the work file, and its invoice would open again.
+test "an id that's read a second time stays the same" (written: Text) {
+  once = id(written + each("", "\u{131}\u{301}", "ǰ", "ΐ", "ẞ", "e\u{200b}\u{301}"))
+  expect id(once) == once
 }

@@ -3,7 +3,8 @@
 import io
 import json { Json }
 import ./book { Book, Change, Match }
-import ./entries { is_in_capitals }
+import ./entries { Entry }
+import ./names
 
 data Work { matches: List<Match> }
 
@@ -51,25 +52,27 @@ fn encode(book: Book) -> List<u8> {
 fn decode(saved: [u8]) -> Book {
   // No match in the file is skipped.
   claim if succeeds {
-    json.decode_saved<Work>(saved) returns work
-      and every matched in work.matches { result.matches.get(matched.receipt.id) == matched }
+    json.decode_saved<Work>(saved) returns work and every written in work.matches {
+      result.matches.get(names.id(written.receipt.id)) == respelled(written)
+    }
   }
 
   work = json.decode_saved<Work>(saved) catch e { fail Damaged { problem: "{e}" } }
   var book = Book.new()
-  for matched in work.matches {
-    // The book compares ids as they're spelled, so inv-7 here would leave INV-7 open.
-    if ([matched.receipt] + matched.items).first_where(entry => not is_in_capitals(entry.id))
-        is some(entry) {
-      fail Damaged {
-        problem: "the id \"{entry.id}\" has to be in capitals, with no spaces around it",
-      }
-    }
-
+  for written in work.matches {
+    matched = respelled(written)
     book.accept(matched) catch refusal {
       fail Damaged { problem: "in the match of {matched.receipt.id}, {refusal.message()}" }
     }
   }
 
   book
+}
+
+// Left as it was written, inv-7 here would leave INV-7 open.
+fn respelled(matched: Match) -> Match {
+  Match {
+    receipt: Entry { ..matched.receipt, id: names.id(matched.receipt.id) },
+    items: matched.items.map(item => Entry { ..item, id: names.id(item.id) }),
+  }
 }

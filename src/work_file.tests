@@ -1,9 +1,7 @@
 import sim
 import system { FakeDisk, FakeLog }
 import tasks
-import unicode
 import ./book { Refusal }
-import ./entries { Entry }
 import ./helpers { entry }
 import ./money { Amount }
 
@@ -22,16 +20,13 @@ fn book_of(item: Entry) -> Book {
 }
 
 test "a book reads back as it was" (id: Text, customer: Text, amount: Amount, day: u16) {
-  capitals = unicode.upper(unicode.trim(id))
-  book = book_of(entry(capitals, amount, Int(day), customer))
+  book = book_of(entry(names.id(id), amount, Int(day), customer))
   expect decode(encode(book)) == book
-  if id != capitals {
-    expect decode(encode(book_of(entry(id, amount, Int(day), customer)))) fails Damaged { .. }
-  }
+  expect decode(encode(book_of(entry(id, amount, Int(day), customer)))) == book
 }
 
 test "any id that a file of invoices gives can be saved and read back" (written: Text) {
-  // The capital of a dotless i with an accent changes again if it's read a second time.
+  // The capital of a dotless i with an accent is two characters that can be one.
   id = each(written, "\u{131}\u{301}", "straße", "ǰ", "\u{a0}é").replace(`"`, `""`)
   items = entries.parse("id,customer,date,amount\n\"{id}\",Ann,2026-01-01,5") catch _ { return }
   book = book_of(items[0])
