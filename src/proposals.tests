@@ -73,6 +73,16 @@ test "on a long ledger, an invoice that was paid a little short is the first nea
   expect found.list.first_where(proposal => not proposal.is_exact())?.positions == [150]
 }
 
+test "a deep search doesn't keep a thousand copies of a long ledger" {
+  set_time_limit(120s)
+  open = items(List.filled_by(20_000, at => Money.units(1000 + at)))
+  paid = open.sum(item => item.amount) - open[9000].amount
+  found = propose(entry("R", paid, day: 20_000), open, 0, deep)
+  expect found.verdict is :cut_short(_)
+  expect found.list[0].reason(open) == "the 20000 oldest except I9000"
+  expect found.list.sum(proposal => proposal.positions.size) < 10_000_000
+}
+
 type Small = Int where -6 <= it <= 12 and it != 0
 type Few = List<Small> where it.size <= 8
 
