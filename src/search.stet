@@ -150,6 +150,9 @@ pub fn Search.find(self, window: Window, max_steps: Int, max_found: Int) -> Foun
       and (not result.is_complete or result.combinations.size == ways(@amounts, window.low))
   }
 
+  // However many it's asked for, what it returns fits in memory.
+  claim result.combinations.sum(positions => positions.size) <= 2_000_000 + @amounts.size
+
   slack = window.high - window.low
   var pending: List<Branch> = [
     Branch { undecided: @sorted.size, rest: window.low, includes_next: false },
