@@ -39,10 +39,10 @@ in its file, and stay the same from one export to the next.
 
 ## The search
 It covers every combination of about 35 open items, or about 44 with `d`, and far more if the
-amounts repeat or the receipt is small. Beyond that, or after 100 fits (1,000 with `d`), it says that
-it was cut short. It then also looks up single invoices, pairs, triples, runs, and the oldest items
-with one left out. With 100,000 invoices for one customer, landing on a receipt takes about 0.1 s,
-and `d` under a second.
+amounts repeat or the receipt is small. Beyond that, or after 100 fits (1,000 with `d`, and fewer if
+each has thousands of items), it says that it was cut short. It then also looks up some single
+invoices, pairs, triples, runs, and the oldest items with one left out. With 100,000 invoices for
+one customer, landing on a receipt takes 0.1 to 0.2 s, and `d` up to about a second and 400 MB.
 
 ## What's proved, and what's tested
 Proved, for every input:

@@ -8,6 +8,9 @@ part proofs/search
 
 import ./ways { highest, is_combination, lowest, order_is_ignored, total_of, ways }
 
+// A combination can hold most of a long ledger, so a thousand of them could take gigabytes.
+const max_positions = 2_000_000
+
 // The totals in cents from `low` to `high`, both included.
 pub data Window { low: Int, high: Int }
 
@@ -139,7 +142,7 @@ fn Reach.may_hit(self, low: Int, high: Int) -> Bool {
 }
 
 // Returns the combinations whose totals are in the window. It gives up after `max_steps` steps or
-// `max_found` combinations.
+// `max_found` combinations, or once those hold `max_positions` between them.
 pub fn Search.find(self, window: Window, max_steps: Int, max_found: Int) -> Found {
   claim are_within(result.combinations, @amounts, window)
   claim result.combinations.all_distinct(positions => positions)
@@ -158,7 +161,7 @@ pub fn Search.find(self, window: Window, max_steps: Int, max_found: Int) -> Foun
     Branch { undecided: @sorted.size, rest: window.low, includes_next: false },
   ]
   var combinations = List<List<Size>>(), is_included = List.filled(@sorted.size + 1, false)
-  var steps = 0
+  var steps = 0, held = 0
   proof order_is_ignored(@sorted, @amounts, window.low)
 
   while pending.last() is some(branch) {
@@ -176,6 +179,8 @@ pub fn Search.find(self, window: Window, max_steps: Int, max_found: Int) -> Foun
     }
 
     invariant are_within(combinations, @amounts, window)
+    invariant held == combinations.sum(positions => positions.size)
+    invariant held <= max_positions + @amounts.size
 
     // No branch leads to what's been found already, so nothing is found twice.
     invariant combinations.all_distinct(positions => positions)
@@ -185,7 +190,7 @@ pub fn Search.find(self, window: Window, max_steps: Int, max_found: Int) -> Foun
 
     _ = pending.pop()
     if not @reaches[branch.undecided].may_hit(branch.rest, branch.rest + slack) { continue }
-    if steps >= max_steps or combinations.size >= max_found {
+    if steps >= max_steps or combinations.size >= max_found or held >= max_positions {
       return Found { combinations, is_complete: false }
     }
 
@@ -203,7 +208,12 @@ pub fn Search.find(self, window: Window, max_steps: Int, max_found: Int) -> Foun
     }
 
     if branch.undecided == 0 {
-      if branch.rest <= 0 <= branch.rest + slack { combinations.push(@positions_of(is_included)) }
+      if branch.rest <= 0 <= branch.rest + slack {
+        combination = @positions_of(is_included)
+        held += combination.size
+        combinations.push(combination)
+      }
+
       continue
     }
 
@@ -217,7 +227,7 @@ pub fn Search.find(self, window: Window, max_steps: Int, max_found: Int) -> Foun
 }
 
 fn Search.positions_of(self, is_included: [Bool]) -> List<Size> {
-  claim is_combination(result, @amounts.size)
+  claim is_combination(result, @amounts.size) and result.size <= @amounts.size
   claim total_of(@amounts, result) == included_total(@sorted, is_included, 0)
   claim every at, position in @positions { result.has(position) == (is_included.get(at) == true) }
 
