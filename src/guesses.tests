@@ -9,3 +9,8 @@ test "every guess is a real combination" (small: List<Small>, low: Small, slack:
     expect window.low <= positions.sum(at => amounts[at]) <= window.high
   }
 }
+
+test "a ledger of canceled invoices doesn't take time by the square of its length" {
+  canceled = List.filled_by(200_000, at => if at % 2 == 0 { 10 } else { -10 })
+  expect Guesser.new(canceled + [100] + canceled).guess(Window { low: -100, high: -100 }, 100) == []
+}
