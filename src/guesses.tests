@@ -14,3 +14,9 @@ test "a ledger of canceled invoices doesn't take time by the square of its lengt
   canceled = List.filled_by(200_000, at => if at % 2 == 0 { 10 } else { -10 })
   expect Guesser.new(canceled + [100] + canceled).guess(Window { low: -100, high: -100 }, 100) == []
 }
+
+test "nor does one that only rises or falls, however wide the window is" {
+  amounts = List.filled(200_000, each(10, -10))
+  window = each(Window { low: -10_000_000, high: 15 }, Window { low: -15, high: 10_000_000 })
+  expect Guesser.new(amounts).guess(window, 100).has([0])
+}
