@@ -8,6 +8,10 @@ import ./ways { is_combination, total_of }
 // The most to find of each kind. Those that begin with the oldest items are found first.
 const max_each = 20
 
+// The most numbers that one lookup goes through. There's a lookup for each item, and most of the
+// ledger may be in its window but come too early.
+const max_looked_at = 200
+
 // Numbers in ascending order, each with the position that it came from.
 type Lookup { sorted: List<(Int, Size)> }
   claim every j in 0..@sorted.size {
@@ -37,7 +41,7 @@ fn Lookup.completions(self, so_far: Int, window: Window, from: Int) -> List<Size
   var found = List<Size>()
   start = @sorted.partition_point(pair => so_far + pair.0 < window.low)
   prove every pair in @sorted[start..] { so_far + pair.0 >= window.low }
-  for (number, position) in @sorted[start..] {
+  for (number, position) in @sorted[start..].first_items(max_looked_at) {
     if so_far + number > window.high or found.size == max_each { break }
     if position >= from { found.push(position) }
   }
