@@ -292,3 +292,9 @@ test "long ids and amounts are shown whole, in place of the date" {
   var desk = Desk { app: App.new(ledger, Book.new(), 0), session: ui.Session.new((80, 24)) }
   expect desk.press("").contains("INV-2026-000123 1,234,567.89")
 }
+
+test "in a short window, a near miss that's picked by hand is still marked" {
+  var desk = Desk.with_sample((80, 16))
+  screen = desk.press(down.repeat(2) + "c " + down + " ")
+  expect screen.contains("Difference: -2.50   NEAR MISS, paid 2.50 short")
+}
