@@ -298,3 +298,27 @@ test "in a short window, a near miss that's picked by hand is still marked" {
   screen = desk.press(down.repeat(2) + "c " + down + " ")
   expect screen.contains("Difference: -2.50   NEAR MISS, paid 2.50 short")
 }
+
+// What the screen says, wherever its lines break.
+fn words_of(screen: Str) -> Text { screen.replace("│", " ").words().list().join(" ") }
+
+test "from 80 by 13 or 50 by 16, the verdict and the difference are shown in full" {
+  (columns, rows) = each((80, 13), (65, 16), (50, 16))
+  var desk = Desk.with_sample((columns, rows + each(0..12)))
+  for _ in sample.receipts() {
+    for keys in ["", "  ", "c", "\r"] {
+      screen = words_of(desk.press(keys))
+      (some(receipt), some(found)) =
+        (desk.app.receipt(), desk.app.findings) else panic("nothing was matched")
+      difference = receipt.amount - desk.app.ticked_total()
+      expect screen.contains(found.proposals.verdict.message())
+      expect screen.contains("Difference: {money.show(difference)}")
+      if 0 < difference.abs() <= 5 { expect screen.contains("{money.show(difference)} NEAR MISS") }
+
+      // The table still has room for the receipt, which the panel's title names too.
+      expect screen.count(receipt.id) == 2
+    }
+
+    _ = desk.press("\t" + down)
+  }
+}
