@@ -40,5 +40,7 @@
   and is reported. Its invoices stay settled until it's undone.
 - The report shares a fixed effort among the receipts. So on a long ledger it may say "cut short" or
   "not searched" where the screen gets to the end.
+- The terminal needs 80 columns by 13 rows, or 50 by 16. In a smaller one, the verdict or the
+  difference may be cut off with "…".
 - The exit code is 1 for a file or a terminal that can't be used, 2 for a wrong command line, and 130
   after Ctrl-C. `--report` exits with 0 whatever it lists.

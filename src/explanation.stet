@@ -11,10 +11,10 @@ import ./styles
 // The most items to name in the panel. The table of ticked invoices lists them all.
 const max_ids = 30
 
-pub fn show(edit app: App) {
+pub fn show(edit app: App, rows: Size) {
   receipt = copy (app.receipt() else return ui.label("There are no receipts."))
   title = "{receipt.id}: {money.show(receipt.amount)} from {receipt.customer} on {receipt.date}"
-  ui.panel(title, height: :percent(40), padding: (1, 0), () => {
+  ui.panel(title, height: :fixed(rows), padding: (1, 0), () => {
     findings = copy app.findings
     if findings is some(found) {
       proposal_list(edit app, found.value)

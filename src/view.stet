@@ -9,6 +9,12 @@ import ./styles
 import ./tables
 import ./work_file { Damaged }
 
+// The difference is on the panel's last line, so with fewer rows it can be cut off.
+const min_panel_rows = 9
+
+// The borders, the headings and one entry.
+const min_table_rows = 4
+
 // `work` is the file that the matches are saved in.
 pub fn show(edit app: App, work: Path) {
   // Nothing is matched or undone until its key is pressed.
@@ -34,8 +40,11 @@ pub fn show(edit app: App, work: Path) {
     false
   })
 
-  tables.show(edit app)
-  explanation.show(edit app)
+  ui.with_size((_, rows) => {
+    tables.show(edit app)
+    explanation.show(edit app, panel_rows(rows))
+  })
+
   handle_keys(edit app, work)
   match app.notice {
     some(:done(text)) => ui.text(text, style: styles.good)
@@ -44,6 +53,11 @@ pub fn show(edit app: App, work: Path) {
   }
 
   show_dialog(edit app, work)
+}
+
+// The panel's share of the rows that it and the tables have.
+fn panel_rows(rows: Size) -> Size {
+  max(rows * 2 / 5, min(min_panel_rows, rows - min_table_rows))
 }
 
 fn handle_keys(edit app: App, work: Path) {
