@@ -52,3 +52,7 @@ test "every row is read, as it was written" (rows: List<(Amount, u16)>) {
 
   expect parse(text) == written
 }
+
+test "two columns that aren't used may have the same name" {
+  expect parse("id,customer,date,amount,Tax,Tax\nA,Ann,2026-01-01,5,1,2") == [entry("A", 5)]
+}
