@@ -56,3 +56,25 @@ test "every row is read, as it was written" (rows: List<(Amount, u16)>) {
 test "two columns that aren't used may have the same name" {
   expect parse("id,customer,date,amount,Tax,Tax\nA,Ann,2026-01-01,5,1,2") == [entry("A", 5)]
 }
+
+const other_names: List<Text> = ["Note", "note", "", " ", "amount due"]
+
+test "other columns change nothing, whatever they're called and wherever they are" (
+  others: List<(u8, u8)>,
+) {
+  var titles: List<Text> = ["id", "customer", "date", "amount"]
+  var cells: List<Text> = ["A", "Ann", "2026-01-01", "5"]
+  for (place, name) in others {
+    at = Int(place) % (titles.size + 1)
+    titles.insert(at, other_names[Int(name) % other_names.size])
+    cells.insert(at, "7")
+  }
+
+  (top, row) = (titles.join(","), cells.join(","))
+  expect parse("{top}\n{row}") == [entry("A", 5)]
+
+  // A second amount, or a row that doesn't line up, is still refused.
+  expect problem_with("{top}, Amount\n{row},7").starts_with("1: two columns")
+  expect problem_with(each("{top}\n{row},7", "{top},last\n{row}"))
+    == "2: a row has a different number of cells than the header"
+}
