@@ -29,22 +29,21 @@ pub fn parse(text: Str) -> List<Entry> {
 fn parse_rows(text: Str) -> List<Entry> {
   claim if succeeds { has_distinct_ids(result) }
 
-  var reader = csv.named_reader(text, ',')
-  reader.rename_columns(name => name.trim().lower_ascii())
-  for column in columns {
-    if not reader.names.has(column) {
-      fail BadRow { line: 1, problem: "there's no column called {column}" }
-    }
-  }
-
+  var reader = csv.reader(text, ',')
+  titles = read_titles(edit reader)
   var entries = List<Entry>(), lines = Map<Text, Int>(), total: Money = 0
   while reader.next() {
     invariant every earlier in entries { lines.has(earlier.id) }
 
+    // An amount with an unquoted comma would otherwise lose its end.
+    if reader.row.size != titles.size {
+      fail csv.ParseError { line: reader.line, kind: :wrong_cell_count }
+    }
+
     // A spreadsheet writes an empty row as a line of commas.
     if reader.row.all(cell => cell.is_blank()) { continue }
 
-    entry = parse_row(reader)
+    entry = parse_row(reader, titles)
     if lines.get(entry.id) is some(first) {
       fail BadRow { line: reader.line, problem: "{entry.id} is already on line {first}" }
     }
@@ -61,12 +60,26 @@ fn parse_rows(text: Str) -> List<Entry> {
   entries
 }
 
-fn parse_row(reader: csv.Reader) -> Entry {
-  id = names.id(cell(reader, "id"))
-  customer = cell(reader, "customer")
-  date = time.Date.parse(cell(reader, "date"))
+// csv.named_reader would refuse a repeated title even among the columns that are ignored.
+fn read_titles(edit reader: csv.Reader) -> List<Text> {
+  titles = if reader.next() { reader.row.map(title => title.trim().lower_ascii()) } else { [] }
+  for column in columns {
+    match titles.count(title => title == column) {
+      0 => fail BadRow { line: 1, problem: "there's no column called {column}" }
+      1 => {}
+      else => fail BadRow { line: 1, problem: "two columns are called {column}" }
+    }
+  }
+
+  titles
+}
+
+fn parse_row(reader: csv.Reader, titles: [Text]) -> Entry {
+  id = names.id(cell(reader, titles, "id"))
+  customer = cell(reader, titles, "customer")
+  date = time.Date.parse(cell(reader, titles, "date"))
     else fail BadRow { line: reader.line, problem: "the date has to look like 2026-12-31" }
-  amount = money.parse(cell(reader, "amount")) else fail BadRow {
+  amount = money.parse(cell(reader, titles, "amount")) else fail BadRow {
     line: reader.line,
     problem: "the amount has to look like 1234.50, with at most 13 digits before the point",
   }
@@ -74,8 +87,9 @@ fn parse_row(reader: csv.Reader) -> Entry {
   Entry { id, customer, date, amount }
 }
 
-fn cell(reader: csv.Reader, column: Str) -> Text {
-  text = unicode.trim(reader.get(column) else panic("the header was checked"))
+fn cell(reader: csv.Reader, titles: [Text], column: Str) -> Text {
+  at = titles.find(column) else panic("the header was checked")
+  text = unicode.trim(reader.row[at])
   if names.key(text).is_empty() {
     fail BadRow { line: reader.line, problem: "the {column} is missing" }
   }
