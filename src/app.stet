@@ -49,6 +49,7 @@ pub type App {
 }
   // No key can leave a verdict showing that was meant for another receipt, or for an older book.
   claim are_current(@findings, @ledger.value, @book.value, @receipt_row)
+  claim are_near(@findings, @tolerance)
 
 spec fn are_current(findings: Frozen<Findings>?, ledger: Ledger, book: Book, row: Size) -> Bool {
   receipt = ledger.receipts.get(row) else return findings is none
@@ -56,6 +57,11 @@ spec fn are_current(findings: Frozen<Findings>?, ledger: Ledger, book: Book, row
   findings is some(found)
     and found.open == left_to_settle(ledger.invoices, book, receipt.customer)
     and found.proposals.are_true_of(receipt, found.open)
+}
+
+spec fn are_near(findings: Frozen<Findings>?, tolerance: Tolerance) -> Bool {
+  found = findings else return true
+  found.proposals.list.all(proposal => -tolerance <= proposal.difference <= tolerance)
 }
 
 pub fn App.new(take ledger: Ledger, take book: Book, tolerance: Tolerance) -> App {
@@ -216,11 +222,24 @@ pub fn App.open_report(edit self) {
 
 // The change that matches the selected receipt to what's ticked. The book decides whether it may.
 pub fn App.acceptance(self) -> Change? {
+  claim (result is none) == (@findings is none)
+
+  // It holds the ledger's own entries: all the open ones that are ticked, and no others.
+  claim if result is some(change) {
+    change is :accept(matched)
+      and @ledger.receipts.get(@receipt_row) == matched.receipt
+      and matched.items
+        == left_to_settle(@ledger.invoices, @book.value, matched.receipt.customer)
+          .filter(item => @ticked.value.has(item.id))
+  }
+
   items = (try @findings).open.filter(item => @is_ticked(item))
   :accept(Match { receipt: try @receipt(), items })
 }
 
 pub fn App.adopt(edit self, take book: Book) {
+  claim identical(@book.value, old book)
+
   @book = Frozen.of(book)
   @findings = examine(@ledger.value, @book.value, @receipt_row, @tolerance, proposals.quick)
   @reset_ticks()
@@ -259,7 +278,7 @@ fn examine(
   tolerance: Tolerance,
   effort: Effort,
 ) -> Frozen<Findings>? {
-  claim are_current(result, ledger, book, row)
+  claim are_current(result, ledger, book, row) and are_near(result, tolerance)
 
   receipt = try ledger.receipts.get(row)
   if not is_unmatched(receipt, book) { return none }

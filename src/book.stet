@@ -67,7 +67,7 @@ pub fn Book.accept(edit self, matched: Match) {
       and not (old @matches).has(matched.receipt.id)
       and matched.items.all(item => not (old @settled_by).has(item.id)))
   claim if succeeds {
-    @matches.get(matched.receipt.id) == matched
+    @matches.get(matched.receipt.id) == matched and @matches.size == (old @matches).size + 1
   } else {
     identical(self, old self)
   }

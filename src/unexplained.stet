@@ -4,7 +4,7 @@ import ./entries { Entry }
 import ./ledger { Ledger, is_open, is_unmatched, left_to_settle }
 import ./money { Money, Tolerance }
 import ./proposals { Effort, Verdict, cents_of, is_true }
-import ./ways { ways }
+import ./ways { fits_are_counted, ways }
 
 // The receipts share this many steps, so that a long report doesn't take minutes.
 const total_steps = 1 << 25
@@ -32,8 +32,14 @@ spec fn Finding.is_true_of(self, receipt: Entry, open: [Entry]) -> Bool {
   match self {
     :no_open_items => open.size == 0
     :not_searched => true
-    :searched(verdict, _) => is_true(verdict, ways(cents_of(open), receipt.amount.units))
+    :searched(verdict, near) => is_true(verdict, ways(cents_of(open), receipt.amount.units))
+      and (near?.is_true_of(receipt, open) else true)
   }
+}
+
+// Some combination is off by just this much.
+spec fn NearMiss.is_true_of(self, receipt: Entry, open: [Entry]) -> Bool {
+  @difference != 0 and ways(cents_of(open), receipt.amount.units - @difference.units) >= 1
 }
 
 pub fn gather(ledger: Ledger, book: Book, tolerance: Tolerance) -> Unexplained {
@@ -93,6 +99,11 @@ fn examine(receipt: Entry, open: [Entry], tolerance: Tolerance, effort: Effort) 
 
   found = proposals.propose(receipt, open, tolerance, effort)
   if found.list.first() is some(best) and not best.is_exact() {
+    proof fits_are_counted(
+      cents_of(open),
+      [best.positions],
+      receipt.amount.units - best.difference.units,
+    )
     :searched(found.verdict, NearMiss { difference: best.difference, reason: best.reason(open) })
   } else {
     :searched(found.verdict, none)

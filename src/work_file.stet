@@ -50,11 +50,13 @@ fn encode(book: Book) -> List<u8> {
 
 // Each match is accepted again, so a file that was edited by hand can't get around the rules.
 fn decode(saved: [u8]) -> Book {
-  // No match in the file is skipped.
+  // No match in the file is skipped, and none is added.
   claim if succeeds {
-    json.decode_saved<Work>(saved) returns work and every written in work.matches {
-      result.matches.get(names.id(written.receipt.id)) == respelled(written)
-    }
+    json.decode_saved<Work>(saved) returns work
+      and result.matches.size == work.matches.size
+      and every written in work.matches {
+        result.matches.get(names.id(written.receipt.id)) == respelled(written)
+      }
   }
 
   work = json.decode_saved<Work>(saved) catch e { fail Damaged { problem: "{e}" } }
