@@ -4,6 +4,17 @@
 - **May a near miss be accepted?** SPEC.md says that amounts must agree to the cent, so here it may
   not. It's shown and marked, and the receipt stays unexplained until the bookkeeper adds a credit
   note or an invoice for the difference. For the same reason there are no part payments.
+- **Should `u` ask first when the match can't be made again?** Today it doesn't. If the match's
+  invoices have left their file, they can't be ticked again. If its receipt has, that money is in no
+  later session or report. The alternatives are to ask, or to keep such entries in the work file.
+- **Must every near miss be found?** Today each that's shown is marked, but the search for them gets
+  an eighth of the effort, and doesn't say when it stops. So "Nothing fits exactly. Every
+  combination was checked." can come with no near miss when there is one, above all in a long report.
+  The alternative is a line that says so, or a slower report.
+- **How far should two windows be supported?** They can't settle an invoice twice. But a window's
+  verdicts and its `r` report miss what the other has just undone, despite rule 6. And if the work
+  file is removed, the next window to save writes just the matches that it knows, despite rule 5.
+  The alternative is to let only one window open a work file.
 
 ## Rules that must always hold
 1. No invoice or credit note is settled twice, and no receipt is used twice.
@@ -28,8 +39,10 @@
   the oldest but one, and then the rest. Ties go to fewer items, a smaller difference and older items.
 - A combination with an item that's dated after the receipt ranks below those without, and says so.
 - If a search was cut short, the order covers only what it found.
-- Ticks made by hand are dropped on moving to another receipt. After an undo, that match's items stay
-  ticked.
+- In a reason, "open on the day" and "oldest" leave out what any match settles, even a later receipt's.
+- "Over" and "short" are about the customer's account, so too small a refund counts as paid over.
+- Ticks made by hand are dropped on moving to another receipt, on ←, → or `d`, and on taking in
+  another window's work. After an undo, that match's items stay ticked.
 - If a save fails, the screen says so and goes on showing what the work file holds. A work file that's
   damaged or breaks a rule is refused, and never overwritten. One that's removed during a session is
   written again at the next change.
@@ -43,4 +56,4 @@
 - The terminal needs 80 columns by 13 rows, or 50 by 16. In a smaller one, the verdict or the
   difference may be cut off with "…".
 - The exit code is 1 for a file or a terminal that can't be used, 2 for a wrong command line, and 130
-  after Ctrl-C. `--report` exits with 0 whatever it lists.
+  after Ctrl-C. `--report` exits with 0 whatever it lists, but with 101 if it can't be written.

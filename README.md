@@ -58,14 +58,16 @@ Proved, for every input:
 - "Nothing fits", "only one fits" and "N fit" are the true count, and then every fit is listed, once.
   After a search that's cut short, "at least N fit" is true, and N different fits are listed.
 - No proposal has an item twice. Each is off by just the difference that it gives, which is within
-  `--near`, and the exact fits come before the near misses.
+  the window's tolerance, and the exact fits come before the near misses.
 - The report has just the receipts and items that no match holds, apart from those for 0.00, and
   each match with an entry whose amount, date or customer has changed. Its verdicts are true of the
-  same open items as the screen's.
+  same open items as the screen's, and some combination is off by just what each near miss says.
 - The screen saves a match only after Enter, and an undo only after `u`. During a session, it takes
   on only matches that a save has returned, or that were read from a work file.
-- The text that's written for a work file reads back as the same matches, and a file that's accepted
-  has none of its matches skipped.
+- The match that's put together for Enter has the selected receipt, and just the open items that
+  are ticked.
+- A book's JSON text holds just its matches. A work file that's accepted has no match skipped or
+  added, and each is as it was written, apart from the spelling of its ids.
 
 Where the proofs stop:
 - They're about the verdicts, proposals and report as values, and not the words that are drawn.
@@ -76,12 +78,14 @@ Where the proofs stop:
 Only tested:
 - That the search gets to the end when it should, and which near misses it finds. Also the ranking
   and the reasons.
-- Turning a file's rows into entries, and which spellings count as the same id or customer.
+- Turning a file's rows into entries, putting them in date order, and passing on `--near`.
+- Which spellings count as the same id or customer. The proofs compare ids as they're spelled, so
+  "never twice" relies on this.
 - What's drawn and printed: the verdict's words, the NEAR MISS and CHANGED marks, the difference and
-  the report's lines. Also that Enter accepts just what's ticked. These are compared with a plain
+  the report's lines. Also which items each key ticks. These are compared with a plain
   model under random keys, in two windows that resume while the files change.
-- That a save reaches the disk and is resumed from, with crashes, power cuts, a full disk and several
-  windows at once.
+- That a save writes the new matches and keeps the others, reaches the disk, and is accepted on
+  resuming. That's tried with crashes, power cuts, a full disk and several windows at once.
 
 The program can read only the two files and the work file, and write only the work file. That's
 enforced as it runs.
