@@ -73,8 +73,18 @@ fn decode(saved: [u8]) -> Book {
 
 // Left as it was written, inv-7 here would leave INV-7 open.
 fn respelled(matched: Match) -> Match {
+  claim is_respelling(result.receipt, matched.receipt) and result.items.size == matched.items.size
+  claim every at, item in matched.items {
+    result.items.get(at) is some(now) and is_respelling(now, item)
+  }
+
   Match {
     receipt: Entry { ..matched.receipt, id: names.id(matched.receipt.id) },
     items: matched.items.map(item => Entry { ..item, id: names.id(item.id) }),
   }
+}
+
+spec fn is_respelling(now: Entry, was: Entry) -> Bool {
+  now.id == names.id(was.id)
+    and (now.customer, now.date, now.amount) == (was.customer, was.date, was.amount)
 }
