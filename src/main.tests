@@ -209,3 +209,95 @@ test "the terminal is put back after q or SIGTERM"
   expect Stdout.out.contains("Receipts") and Terminal.mode is :normal
   expect (Signals.exit_signal == :term) == is_signaled
 }
+
+const acme_invoices =
+  header + "A,Acme,2026-03-01,100.00\nB,Acme,2026-03-02,250.00\nC,Acme,2026-03-03,40.00\n"
+
+const acme_receipts =
+  header + "R1,Acme,2026-03-10,100.00\nR2,Acme,2026-03-11,350.00\nR3,Acme,2026-03-12,40.00\n"
+
+const down = "\x1b[B"
+const nothing_fits = "Nothing fits exactly. Every combination was checked."
+const question = "Undo this match?"
+
+fn with_acme_files(scene: fn()) {
+  scenarios.run(
+    main,
+    autostart: false,
+    files: [("in.csv", acme_invoices), ("paid.csv", acme_receipts)],
+    scene,
+  )
+}
+
+// Opens a window, and matches R1 to A in it.
+fn open_and_match() -> HostProcess {
+  process = open()
+  press(process, "\r", "Matched R1, and saved.")
+  process
+}
+
+fn quit(process: HostProcess) {
+  process.type_text("q")
+  expect process.wait_for_exit(10s) == 0
+}
+
+// What the screen says, wherever its lines break.
+fn words_on(process: HostProcess) -> Text {
+  screen(process).replace("│", " ").words().list().join(" ")
+}
+
+fn answer_no(process: HostProcess, key: Str) {
+  process.type_text(key)
+  expect becomes_true(30s, () => not screen(process).contains(question))
+  expect screen(process).contains("R1: 100.00") and screen(process).contains("Matched to the cent.")
+}
+
+test "u asks first if the match's invoice has left its file, and only y undoes it" with scenarios {
+  with_acme_files(() => {
+    quit(open_and_match())
+    saved = read_file("matches.json")
+    write_file("in.csv", acme_invoices.replace("A,Acme,2026-03-01,100.00\n", ""))
+
+    later = open()
+    for key in ["u", down] {
+      press(later, "u", question)
+      expect words_on(later).contains("A is no longer in the file of invoices")
+      expect words_on(later).contains("can't be made again")
+      answer_no(later, key)
+      expect read_file("matches.json") == saved
+    }
+
+    press(later, "uy", nothing_fits)
+    expect screen(later).contains("R1: 100.00")
+  })
+}
+
+test "u asks first if the receipt has left its file" with scenarios {
+  with_acme_files(() => {
+    quit(open_and_match())
+    write_file("paid.csv", acme_receipts.replace("R1,Acme,2026-03-10,100.00\n", ""))
+
+    second = open()
+    press(second, "u", question)
+    expect words_on(second).contains("R1 is no longer in the file of receipts")
+    expect words_on(second).contains("100.00 will be in no later session or report")
+    answer_no(second, "\x1b")
+    quit(second)
+
+    third = open()
+    press(third, "", "Matched to the cent.")
+    press(third, "uy", "Undid the match of R1")
+    expect run_command("in.csv paid.csv --report").stdout.contains("A  Acme  2026-03-01  100.00")
+  })
+}
+
+test "u doesn't ask about a match whose entries have only changed" with scenarios {
+  with_acme_files(() => {
+    quit(open_and_match())
+    write_file("in.csv", acme_invoices.replace("100.00", "110.00"))
+
+    later = open()
+    press(later, "", "CHANGED")
+    press(later, "u", "Undid the match of R1")
+  })
+}
