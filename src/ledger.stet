@@ -78,6 +78,13 @@ fn rows_by_id(list: [Entry]) -> Map<Text, Size> {
   rows
 }
 
+// The files list the match's receipt and each of its items, whether or not they've changed.
+pub spec fn Ledger.has_all_of(self, matched: Match) -> Bool {
+  @receipts.any(receipt => receipt.id == matched.receipt.id)
+    and not @carried.has(matched.receipt.id)
+    and matched.items.all(item => @invoices.any(listed => listed.id == item.id))
+}
+
 // Wherever the files still list one of the match's entries, it's as it was when it was matched.
 pub spec fn Ledger.agrees_with(self, matched: Match) -> Bool {
   is_unchanged(matched.receipt, @receipts)

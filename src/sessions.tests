@@ -39,7 +39,13 @@ fn numbered(prefix: Str, rows: [Row]) -> List<Entry> {
 }
 
 // The model of one window: the files as it read them, and the matches as it last saw them.
-data Model { invoices: List<Entry>, receipts: List<Entry>, matches: Map<Text, Match> }
+data Model {
+  invoices: List<Entry>,
+  receipts: List<Entry>,
+  ids_in_files: List<Text>,
+  matches: Map<Text, Match>,
+  asked_about: Match? = none,
+}
 
 fn Model.new(invoices: [Entry], receipts: [Entry], matches: Map<Text, Match>) -> Model {
   var listed = copy receipts
@@ -49,7 +55,12 @@ fn Model.new(invoices: [Entry], receipts: [Entry], matches: Map<Text, Match>) ->
   }
 
   all = invoices + listed
-  Model { invoices: tidied(invoices, all), receipts: tidied(listed, all), matches }
+  Model {
+    invoices: tidied(invoices, all),
+    receipts: tidied(listed, all),
+    ids_in_files: (invoices + receipts).map(it => it.id),
+    matches,
+  }
 }
 
 fn tidied(list: [Entry], all: [Entry]) -> List<Entry> {
@@ -80,6 +91,11 @@ fn Model.is_unmatched(self, receipt: Entry) -> Bool {
 fn Model.has_changed(self, matched: Match) -> Bool {
   now = @invoices + @receipts
   ([matched.receipt] + matched.items).any(was => now.any(it => it.id == was.id and differ(it, was)))
+}
+
+// The match's entries that aren't in the files.
+fn Model.missing(self, matched: Match) -> List<Entry> {
+  ([matched.receipt] + matched.items).filter(it => not @ids_in_files.has(it.id))
 }
 
 fn differ(a: Entry, b: Entry) -> Bool {
@@ -326,6 +342,11 @@ fn Window.type_keys(edit self, keys: Str) {
 fn Window.press(edit self, key: Str) {
   @type_keys(key)
   expect @app.book.matches == @model.matches
+  expect @screen.has("Undo this match?") == (@model.asked_about is not none)
+  if @model.asked_about is some(matched) {
+    expect @model.missing(matched).any(it => @screen.has("{it.id} is no longer in the file of"))
+  }
+
   if @app.dialog is none {
     check_tables(@screen, @model)
     check_panel(@screen, @model)
@@ -354,11 +375,20 @@ fn Office.open_window(edit self) {
   @windows.truncate(2)
 }
 
-// Only Enter and u change anything. Each acts on the work file, and the window then catches up.
+fn undo(edit saved: Map<Text, Match>, matched: Match) {
+  if saved.get(matched.receipt.id) == matched { _ = saved.swap_remove(matched.receipt.id) }
+}
+
+// Only Enter, u and y change anything. Each acts on the work file, and the window then catches up.
 fn Office.press(edit self, key: Str) {
   edit window = @windows[0]
   is_in_dialog = window.app.dialog is not none
-  if not is_in_dialog and window.screen.receipt(window.model) is some(receipt) {
+  if window.model.asked_about.take() is some(matched) {
+    if key == "y" {
+      undo(edit @saved, matched)
+      window.model.matches = @saved
+    }
+  } else if not is_in_dialog and window.screen.receipt(window.model) is some(receipt) {
     if key == "\r" and window.model.is_unmatched(receipt) {
       items = window.screen.ticked(window.model)
       is_free = not @saved.has(receipt.id) and not items.any(item => is_settled(item, @saved))
@@ -368,8 +398,12 @@ fn Office.press(edit self, key: Str) {
 
       window.model.matches = @saved
     } else if key == "u" and window.model.matches.get(receipt.id) is some(matched) {
-      if @saved.get(receipt.id) == matched { _ = @saved.swap_remove(receipt.id) }
-      window.model.matches = @saved
+      if window.model.missing(matched).is_empty() {
+        undo(edit @saved, matched)
+        window.model.matches = @saved
+      } else {
+        window.model.asked_about = matched
+      }
     }
   }
 
@@ -394,7 +428,7 @@ const down = "\x1b[B"
 const moves: List<Text> = ["\x1b[A", down, down, "\x1b[C", "\x1b[D", "\t", "\x1b", "n", "n"]
 
 // The keys that change the most are listed more than once.
-const all_keys = moves + ["\r", "\r", "\r", " ", " ", " ", "u", "c", "d", "v", "r", "/", "?"]
+const all_keys = moves + ["\r", "\r", "\r", " ", " ", " ", "u", "y", "c", "d", "v", "r", "/", "?"]
 
 // A dialog gets one key, which mustn't reach what's behind it. Left open, it would get most of
 // them.
@@ -462,6 +496,31 @@ test "so they do on full ledgers, through many sessions" (seed: u64) {
       else => :switch_windows
     })
   }
+}
+
+// Random keys seldom get as far as the question.
+test "whichever entries have left, u asks, and any key but y then leaves everything as it was" {
+  (cent, two_cents) =
+    (Row { customer: :ann, cents: 1, day: 0 }, Row { customer: :ann, cents: 2, day: 1 })
+  var office = Office.new([cent, cent], [two_cents, two_cents], false)
+  office.press("\r")
+  for id in each(["I0"], ["I1"], ["I0", "I1"], ["R0"], ["R0", "I1"]) {
+    export(edit office.invoices, id, none)
+    export(edit office.receipts, id, none)
+  }
+
+  office.open_window()
+  if office.windows[0].app.matched() is none { office.press(down) }
+  before = copy office.windows[0].screen
+  for key in all_keys.filter(key => key != "y") + ["q", "Y", "\x1by", "\x1b[200~y\x1b[201~"] {
+    office.press("u")
+    office.press(key)
+    expect office.windows[0].screen == before and not office.windows[0].session.has_quit()
+  }
+
+  office.press("u")
+  office.press("y")
+  expect office.saved.is_empty()
 }
 
 test "d gets to the end of hundreds of fits, and says so if there are over a thousand" {

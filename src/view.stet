@@ -18,11 +18,12 @@ const min_table_rows = 4
 // `work` is the file that the matches are saved in.
 pub fn show(edit app: App, work: Path) {
   // Nothing is matched or undone until its key is pressed.
+  // `u` alone never takes away a match whose entries have left the files.
   claim before work_file.apply(_, _, change) {
-    if change is :accept(_) {
-      ui.is_pressed(:enter) returned true
-    } else {
-      ui.is_pressed(:char('u')) returned true
+    match change {
+      :accept(_) => ui.is_pressed(:enter) returned true
+      :undo(matched) => ui.is_pressed(:char('y')) returned true
+        or (ui.is_pressed(:char('u')) returned true and (old app).ledger.has_all_of(matched))
     }
   }
 
