@@ -4,9 +4,6 @@
 - **May a near miss be accepted?** SPEC.md says that amounts must agree to the cent, so here it may
   not. It's shown and marked, and the receipt stays unexplained until the bookkeeper adds a credit
   note or an invoice for the difference. For the same reason there are no part payments.
-- **Should `u` ask first when the match can't be made again?** Today it doesn't. If the match's
-  invoices have left their file, they can't be ticked again. If its receipt has, that money is in no
-  later session or report. The alternatives are to ask, or to keep such entries in the work file.
 - **Must every near miss be found?** Today each that's shown is marked, but the search for them gets
   an eighth of the effort, and doesn't say when it stops. So "Nothing fits exactly. Every
   combination was checked." can come with no near miss when there is one, above all in a long report.
@@ -25,6 +22,7 @@
 4. When several combinations fit, I'm told, and nothing is matched until I press the key.
 5. A match that I've been shown as made is still there when I come back.
 6. The report leaves out nothing that's still unexplained.
+7. No single key takes away a match whose entries have left the files.
 
 ## Other rules
 - Ids are shown in capitals. Ids or customers are the same if they differ only in case, in invisible
@@ -49,6 +47,9 @@
 - Two windows can share a work file. Each sees the other's work when it next accepts or undoes.
 - A match stands when its entries leave the files. Its receipt stays listed while any of its invoices
   is. If that match is undone, the receipt is gone from the next session.
+- Before such an undo, `u` asks. The question names the receipt if that has left, and the first item
+  that has, and says what would be lost. It shortens an id of over 150 columns, or 75 if it names two.
+  `y` undoes the match. Any other key keeps it and does nothing else, but Ctrl-C quits.
 - If an entry's amount, date or customer changes after it was matched, the match is marked CHANGED
   and is reported. Its invoices stay settled until it's undone.
 - The report shares a fixed effort among the receipts. So on a long ledger it may say "cut short" or

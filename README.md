@@ -20,7 +20,7 @@ sample-matches.json. Run the same command to resume. `--work FILE` names another
 | ↑ ↓, Tab | Move in a table, and switch tables |
 | ← → | Cycle through the proposals |
 | Enter | Accept what's ticked, if it agrees to the cent |
-| u | Undo the selected receipt's match |
+| u | Undo the selected receipt's match. If its entries have left the files, it asks, and needs `y` |
 | Space, c, Esc | Pick invoices by hand, clear the ticks, and go back to the proposals |
 | n | Go to the next receipt that's unexplained |
 | d | Search deeper, after a search that was cut short |
@@ -62,8 +62,10 @@ Proved, for every input:
 - The report has just the receipts and items that no match holds, apart from those for 0.00, and
   each match with an entry whose amount, date or customer has changed. Its verdicts are true of the
   same open items as the screen's, and some combination is off by just what each near miss says.
-- The screen saves a match only after Enter, and an undo only after `u`. During a session, it takes
-  on only matches that a save has returned, or that were read from a work file.
+- The screen saves a match only after Enter. It saves an undo only after `y`, or after `u` if the
+  files that the window read list the match's receipt and all its items.
+- During a session, the screen takes on only matches that a save has returned, or that were read
+  from a work file.
 - The match that's put together for Enter has the selected receipt, and just the open items that
   are ticked.
 - A book's JSON text holds just its matches. A work file that's accepted has no match skipped or
@@ -82,8 +84,9 @@ Only tested:
 - Which spellings count as the same id or customer. The proofs compare ids as they're spelled, so
   "never twice" relies on this.
 - What's drawn and printed: the verdict's words, the NEAR MISS and CHANGED marks, the difference and
-  the report's lines. Also which items each key ticks. These are compared with a plain
-  model under random keys, in two windows that resume while the files change.
+  the report's lines. Also which items each key ticks, and that `y` undoes only what `u` has just
+  asked about. These are compared with a plain model under random keys, in two windows that resume
+  while the files change.
 - That a save writes the new matches and keeps the others, reaches the disk, and is accepted on
   resuming. That's tried with crashes, power cuts, a full disk and several windows at once.
 

@@ -1,7 +1,7 @@
 // What the bookkeeper is looking at. This module knows nothing about the screen or the disk.
 import ./book { Book, Change, Match, Refusal }
 import ./entries { Entry }
-import ./ledger { Ledger, is_unmatched, left_to_settle }
+import ./ledger { Absence, Ledger, is_unmatched, left_to_settle }
 import ./money { Money, Tolerance }
 import ./names
 import ./proposals { Effort, Proposals }
@@ -18,7 +18,7 @@ pub type Notice = done(Text) | refused(Text)
 
 pub type Table = receipts | invoices
 
-pub type Dialog = report(Frozen<List<Text>>) | find(Table) | help
+pub type Dialog = report(Frozen<List<Text>>) | find(Table) | help | question(List<Absence>)
 
 // The App is copied for every key, so whatever grows with the ledger is Frozen.
 pub type App {

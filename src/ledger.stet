@@ -30,6 +30,11 @@ pub fn Ledger.new(take invoices: List<Entry>, take receipts: List<Entry>, book: 
   claim keeps_all(result.invoices, old invoices) and result.invoices.size == (old invoices).size
   claim keeps_all(result.receipts, old receipts)
 
+  // A receipt that was added is known to have left its file.
+  claim every receipt in result.receipts {
+    result.carried.has(receipt.id) or (old receipts).any(given => given.id == receipt.id)
+  }
+
   // So comparing names as they're spelled finds all of a receipt's customer's invoices.
   claim every receipt in result.receipts {
     every item in result.invoices {
@@ -46,6 +51,7 @@ pub fn Ledger.new(take invoices: List<Entry>, take receipts: List<Entry>, book: 
   for id in carried {
     invariant has_distinct_ids(receipts) and (old receipts).is_prefix_of(receipts)
     invariant every receipt in receipts { not _rest.has(receipt.id) }
+    invariant every receipt in receipts { carried.has(receipt.id) or in_file.has(receipt.id) }
 
     receipts.push(book.matches[id].receipt)
   }
@@ -83,6 +89,23 @@ pub spec fn Ledger.has_all_of(self, matched: Match) -> Bool {
   @receipts.any(receipt => receipt.id == matched.receipt.id)
     and not @carried.has(matched.receipt.id)
     and matched.items.all(item => @invoices.any(listed => listed.id == item.id))
+}
+
+// An entry of a match that's no longer in its file.
+pub type Absence = receipt(Entry) | item(Entry)
+
+// Returns the match's receipt if that has left its file, and the first of its items that has.
+pub fn Ledger.absences(self, matched: Match) -> List<Absence> {
+  claim result.is_empty() == @has_all_of(matched)
+
+  var found = List<Absence>()
+  id = matched.receipt.id
+  if @carried.has(id) or not @receipt_rows.has(id) { found.push(:receipt(matched.receipt)) }
+  if matched.items.first_where(item => not @invoice_rows.has(item.id)) is some(item) {
+    found.push(:item(item))
+  }
+
+  found
 }
 
 // Wherever the files still list one of the match's entries, it's as it was when it was matched.
@@ -176,6 +199,7 @@ fn tidy(edit list: List<Entry>, edit spellings: Map<Text, Text>) {
   claim every entry in list { spellings.get(names.key(entry.customer)) == entry.customer }
 
   claim keeps_all(list, old list) and list.size == (old list).size
+  claim every entry in list { (old list).any(given => given.id == entry.id) }
   claim if has_distinct_ids(old list) { has_distinct_ids(list) }
 
   for edit entry in list {

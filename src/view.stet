@@ -2,9 +2,10 @@
 import io
 import extra/term_ui as ui
 import ./app { App, Table }
-import ./book { Change, Refusal }
+import ./book { Change, Match, Refusal }
 import ./explanation
 import ./help
+import ./question
 import ./styles
 import ./tables
 import ./work_file { Damaged }
@@ -35,10 +36,14 @@ pub fn show(edit app: App, work: Path) {
       or any work_file.load(_) returned some(saved) { identical(saved, book) }
   }
 
-  // A notice stays until the next key.
-  ui.intercept_keys(_ => {
-    app.notice = none
-    false
+  ui.intercept_keys(event => {
+    app.notice = none  // A notice stays until the next key.
+
+    // Any other key answers the question with no, and goes no further.
+    is_no = app.dialog is some(:question(_))
+      and not (event is :key(:char('y'), :plain) | :key(:char('c'), :ctrl))
+    if is_no { app.dialog = none }
+    is_no
   })
 
   ui.with_size((_, rows) => {
@@ -74,7 +79,7 @@ fn handle_keys(edit app: App, work: Path) {
   handle_picking(edit app)
   if ui.is_pressed(:char('u')) {
     match app.matched() {
-      some(matched) => commit(edit app, work, :undo(matched))
+      some(matched) => undo_or_ask(edit app, work, matched)
       none => app.notice = :refused("Nothing to undo here. Select a matched receipt first.")
     }
   }
@@ -89,6 +94,15 @@ fn handle_keys(edit app: App, work: Path) {
 
   if ui.is_pressed(:char('?')) { app.dialog = :help }
   if ui.is_pressed(:char('q')) { ui.quit() }
+}
+
+fn undo_or_ask(edit app: App, work: Path, matched: Match) {
+  absences = app.ledger.absences(matched)
+  if absences.is_empty() {
+    commit(edit app, work, :undo(matched))
+  } else {
+    app.dialog = :question(absences)
+  }
 }
 
 // From the receipts, Space first moves to the invoices, so that it never ticks one unseen.
@@ -118,6 +132,18 @@ fn show_dialog(edit app: App, work: Path) {
       help.show(work)
       handle_closing(edit app, '?')
     })
+    some(:question(absences)) => ui.dialog(
+      "question",
+      "Undo this match?",
+      width: :at_most(74),
+      () => {
+        question.show(absences)
+        if ui.is_pressed(:char('y')) {
+          app.dialog = none
+          commit(edit app, work, :undo(app.matched() else panic("the question is about it")))
+        }
+      },
+    )
     none => {}
   }
 }

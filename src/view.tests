@@ -322,3 +322,56 @@ test "from 80 by 13 or 50 by 16, the verdict and the difference are shown in ful
     _ = desk.press("\t" + down)
   }
 }
+
+// The receipt is matched to the first two of the invoices, and the files now hold only what's
+// given.
+fn Desk.resumed(matched: Match, invoices: [Entry], receipts: [Entry], size: (Int, Int)) -> Desk {
+  book = work_file.apply("work", Book.new(), :accept(matched))
+  Desk {
+    app: App.new(Ledger.new(invoices, receipts, book), book, 0),
+    session: ui.Session.new(size),
+  }
+}
+
+test "from 80 by 13 or 50 by 16, the question is whole, however long the ids are" {
+  size = each((80, 13), (50, 16), (65, 16), (80, 24), (200, 50))
+  id = each(
+    "1",
+    "W".repeat(70),
+    "W".repeat(900),
+    "{"W".repeat(23)} ".repeat(20) + "W",
+    "請".repeat(99),
+  )
+  receipt = entry("R{id}", 9_999_999_999_999.99)
+  items = [entry("A{id}", receipt.amount - 1), entry("B", 1)]
+  (has_receipt, has_item) = each((true, false), (false, true), (false, false))
+  var desk = Desk.resumed(
+    Match { receipt, items },
+    if has_item { items[..] } else { items[1..] },
+    if has_receipt { [receipt] } else { [] },
+    size,
+  )
+
+  // The tables may show on each side of the question, so other words can come between its own.
+  var rest = words_of(desk.press("u"))
+  wanted = "Undo this match? "
+    + (if has_receipt {
+      ""
+    } else {
+      "receipts. its 9,999,999,999,999.99 no later session or report. "
+    })
+    + (if has_item { "" } else { "invoices, can't be made again. " })
+    + "y undoes it. Any other key keeps it."
+  for word in wanted.words() {
+    expect rest.contains(word)
+    rest = copy (rest.cut_text(word).1 else "")
+  }
+}
+
+test "Ctrl-C quits at the question, and keeps the match" {
+  matched = Match { receipt: entry("R", 5), items: [entry("A", 5)] }
+  var desk = Desk.resumed(matched, [], [matched.receipt], (80, 24))
+  expect desk.press("u").contains("Undo this match?")
+  _ = desk.press("\x03")
+  expect desk.session.has_quit() and work_file.load("work")?.matches.has("R") == true
+}

@@ -1,0 +1,24 @@
+// What's asked before an undo that would lose something for good.
+import extra/term_ui as ui
+import extra/tui
+import ./ledger { Absence }
+import ./money
+import ./styles
+
+// The columns that the ids share. With more, the question might not fit the smallest screen.
+const room_for_ids = 150
+
+pub fn show(absences: [Absence]) {
+  for absence in absences { ui.text(warning(absence, room_for_ids / absences.size)) }
+  ui.text("y undoes it. Any other key keeps it.", style: styles.caution)
+}
+
+fn warning(absence: Absence, id_width: Size) -> Text {
+  match absence {
+    :receipt(receipt) =>
+      "{tui.truncate(receipt.id, id_width)} is no longer in the file of receipts. "
+        + "Once you quit, its {money.show(receipt.amount)} will be in no later session or report."
+    :item(item) => "{tui.truncate(item.id, id_width)} is no longer in the file of invoices, "
+      + "so the match can't be made again."
+  }
+}
