@@ -301,3 +301,50 @@ test "u doesn't ask about a match whose entries have only changed" with scenario
     press(later, "u", "Undid the match of R1")
   })
 }
+
+// Returns a window that was opened while R1 was matched, which another window has since undone.
+fn open_before_undo() -> HostProcess {
+  first = open_and_match()
+  second = open()
+  press(first, "u", "Undid the match of R1")
+  second
+}
+
+test "a report lists what another window has undone" with scenarios {
+  with_acme_files(() => {
+    second = open_before_undo()
+    press(second, "r", "Unmatched receipts: 3, totaling 490.00")
+    expect screen(second).contains("Open invoices and credit notes: 3, totaling 390.00")
+  })
+}
+
+test "a verdict counts what another window has undone" with scenarios {
+  with_acme_files(() => {
+    second = open_before_undo()
+    press(second, down, "R2: 350.00")
+    expect screen(second).contains("Only one combination fits exactly.")
+    expect screen(second).contains("● A ") and screen(second).contains("● B ")
+  })
+}
+
+test "a verdict leaves out what another window has matched" with scenarios {
+  with_acme_files(() => {
+    second = open()
+    _ = open_and_match()
+    press(second, down, "R2: 350.00")
+    expect screen(second).contains("✓ R1") and screen(second).contains(nothing_fits)
+  })
+}
+
+test "with a damaged work file, a window goes on, and says that it may be out of date"
+    with scenarios {
+  with_acme_files(() => {
+    first = open_and_match()
+    write_file("matches.json", "oops")
+    press(first, down, "R2: 350.00")
+    expect screen(first).contains("✓ R1") and screen(first).contains("may be out of date")
+    press(first, "r", "Unmatched receipts: 2")
+    expect screen(first).lines()[1].contains("may be out of date")
+    expect read_file("matches.json") == "oops"
+  })
+}
