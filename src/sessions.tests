@@ -1,13 +1,15 @@
-// Presses random keys in two windows, which are closed and opened again while the files change.
-// After each key, what's on the screen and in the work file is compared with a plain model.
+// Presses random keys in two windows, which are closed and opened again while the files change,
+// and the work file is removed, spoiled and put back. After each key, what's on the screen and in
+// the work file is compared with a plain model.
 //
 // The model follows SPEC.md and NOTES.md, and calls none of the code that it checks. It leaves the
 // cursor to the program, and reads the selected receipt and the ticks from the screen.
+import io
 import random
 import system { FakeDisk }
 import extra/term_ui as ui
 import ./app { App }
-import ./book { Book, Match }
+import ./book { Book, Change, Match }
 import ./entries { Entry }
 import ./helpers { entry }
 import ./ledger { Ledger }
@@ -45,6 +47,7 @@ data Model {
   ids_in_files: List<Text>,
   matches: Map<Text, Match>,
   asked_about: Match? = none,
+  may_be_stale: Bool = false,
 }
 
 fn Model.new(invoices: [Entry], receipts: [Entry], matches: Map<Text, Match>) -> Model {
@@ -291,6 +294,8 @@ fn Screen.next(edit self) -> Text {
 
 // Reads the report from top to bottom, so that it can neither leave a line out nor add one.
 fn check_report(take rest: Screen, model: Model) {
+  if model.may_be_stale { expect rest.next().contains("may be out of date") }
+
   unmatched = model.receipts.filter(receipt => model.is_unmatched(receipt))
   expect rest.next() == report_heading("Unmatched receipts", unmatched)
   for receipt in unmatched {
@@ -324,8 +329,65 @@ fn check_report(take rest: Screen, model: Model) {
 type Office {
   invoices: List<Entry>,
   receipts: List<Entry>,
-  saved: Map<Text, Match> = Map(),
+  work: Work = Work {},
   windows: List<Window> = [],
+}
+
+type Condition = sound | missing | damaged | unreadable
+
+// `matches` is what was last saved. While the file isn't sound, `backup` has its bytes.
+type Work {
+  condition: Condition = :missing,
+  matches: Map<Text, Match> = Map(),
+  backup: List<u8>? = none,
+}
+
+fn Work.is_spoiled(self) -> Bool { @condition is :damaged | :unreadable }
+
+fn Work.become(edit self, condition: Condition) {
+  if @condition is :sound { @backup = io.read("work") }
+  io.remove("work")
+  @condition = condition
+  match (condition, @backup) {
+    (:sound, some(bytes)) => io.save("work", bytes)
+    (:sound, none) | (:missing, _) => @condition = :missing
+    (:damaged, _) => io.save("work", "oops")
+    (:unreadable, _) => io.make_folders("work")
+  }
+}
+
+fn Work.check(self) {
+  match @condition {
+    :sound => expect work_file.load("work")?.matches == @matches
+    :missing => expect not io.exists("work")
+    :damaged => expect io.read_text("work") == "oops"
+    :unreadable => expect io.list_names("work").is_empty()
+  }
+}
+
+fn Model.take_in(edit self, work: Work) {
+  @may_be_stale = work.is_spoiled()
+  if work.condition is :sound { @matches = work.matches }
+}
+
+// A change is made to the work file as it stands, or refused. Either way, the window catches up.
+fn Model.save(edit self, edit work: Work, change: Change) {
+  @take_in(work)
+  if work.is_spoiled() { return }
+  match change {
+    :accept(matched) => {
+      Match { receipt, items } = matched
+      if @matches.has(receipt.id) or items.any(item => is_settled(item, @matches)) { return }
+      if items.sum(item => item.amount) != receipt.amount { return }
+      @matches[receipt.id] = matched
+    }
+    :undo(matched) => {
+      if @matches.get(matched.receipt.id) != matched { return }
+      _ = @matches.swap_remove(matched.receipt.id)
+    }
+  }
+
+  work = Work { condition: :sound, matches: @matches }
 }
 
 type Window { app: App, session: ui.Session, model: Model, screen: Screen }
@@ -339,9 +401,9 @@ fn Window.type_keys(edit self, keys: Str) {
   @screen = Screen.new(frame.text())
 }
 
-fn Window.press(edit self, key: Str) {
-  @type_keys(key)
+fn Window.check(self) {
   expect @app.book.matches == @model.matches
+  expect @screen.has("may be out of date") == @model.may_be_stale
   expect @screen.has("Undo this match?") == (@model.asked_about is not none)
   if @model.asked_about is some(matched) {
     expect @model.missing(matched).any(it => @screen.has("{it.id} is no longer in the file of"))
@@ -360,56 +422,68 @@ fn Window.press(edit self, key: Str) {
 
 // Opens a window in front, and closes the one at the back if that makes three.
 fn Office.open_window(edit self) {
+  if @work.is_spoiled() { @work.become(:sound) }  // The program would refuse to start.
   book = work_file.load("work") else Book.new()
   ledger = Ledger.new(@invoices, @receipts, book)
   var window = Window {
     app: App.new(ledger, book, tolerance),
     session: ui.Session.new((200, 50)),  // room for every row, and every id in a proposal
-    model: Model.new(@invoices, @receipts, @saved),
+    model: Model.new(
+      @invoices,
+      @receipts,
+      if @work.condition is :sound { @work.matches } else { Map() },
+    ),
     screen: Screen { lines: [] },
   }
 
-  window.press("")
+  window.type_keys("")
+  window.check()
   check_report(Screen.new(report.lines(ledger, book, tolerance).join("\n")), window.model)
   @windows.insert(0, window)
   @windows.truncate(2)
 }
 
-fn undo(edit saved: Map<Text, Match>, matched: Match) {
-  if saved.get(matched.receipt.id) == matched { _ = saved.swap_remove(matched.receipt.id) }
-}
-
-// Only Enter, u and y change anything. Each acts on the work file, and the window then catches up.
-fn Office.press(edit self, key: Str) {
-  edit window = @windows[0]
-  is_in_dialog = window.app.dialog is not none
-  if window.model.asked_about.take() is some(matched) {
-    if key == "y" {
-      undo(edit @saved, matched)
-      window.model.matches = @saved
-    }
-  } else if not is_in_dialog and window.screen.receipt(window.model) is some(receipt) {
-    if key == "\r" and window.model.is_unmatched(receipt) {
-      items = window.screen.ticked(window.model)
-      is_free = not @saved.has(receipt.id) and not items.any(item => is_settled(item, @saved))
-      if is_free and items.sum(item => item.amount) == receipt.amount {
-        @saved[receipt.id] = Match { receipt, items }
-      }
-
-      window.model.matches = @saved
-    } else if key == "u" and window.model.matches.get(receipt.id) is some(matched) {
-      if window.model.missing(matched).is_empty() {
-        undo(edit @saved, matched)
-        window.model.matches = @saved
-      } else {
-        window.model.asked_about = matched
-      }
-    }
+// The change that this key asks for, if any.
+fn Window.change_for(edit self, key: Str) -> Change? {
+  if @model.asked_about.take() is some(matched) {
+    return if key == "y" { :undo(matched) } else { none }
   }
 
-  window.press(key)
-  expect (work_file.load("work") else Book.new()).matches == @saved
-  if key == "d" and not is_in_dialog { expect not window.screen.has("d goes deeper") }
+  if @app.dialog is not none { return none }
+  receipt = try @screen.receipt(@model)
+  if key == "\r" and @model.is_unmatched(receipt) {
+    return :accept(Match { receipt, items: @screen.ticked(@model) })
+  }
+
+  if key != "u" { return none }
+  matched = copy (try @model.matches.get(receipt.id))
+  if @model.missing(matched).is_empty() { return :undo(matched) }
+  @model.asked_about = matched
+  none
+}
+
+fn Office.press(edit self, key: Str) {
+  edit window = @windows[0]
+  (dialog, row) = (copy window.app.dialog, window.app.receipt_row)
+  (matches, ticked) = (copy window.model.matches, copy window.app.ticked.value)
+  change = window.change_for(key)
+  writes = Fs.changes_tried
+  window.type_keys(key)
+
+  is_look = window.app.receipt_row != row
+    or (dialog is none and key is "n" | "d" | "r")
+    or (dialog is some(:find(:receipts)) and key == "\r")
+  if change is some(wanted) {
+    window.model.save(edit @work, wanted)
+  } else {
+    if is_look { window.model.take_in(@work) }
+    expect Fs.changes_tried == writes
+  }
+
+  window.check()
+  @work.check()
+  if key == "d" and dialog is none { expect not window.screen.has("d goes deeper") }
+  if key == "r" and window.model.matches == matches { expect window.app.ticked.value == ticked }
 }
 
 // With `is_crowded`, ten more invoices for a cent give some receipts too many fits to search.
@@ -424,8 +498,9 @@ fn Office.new(invoices: [Row], receipts: [Row], is_crowded: Bool) -> Office {
   office
 }
 
+const up = "\x1b[A"
 const down = "\x1b[B"
-const moves: List<Text> = ["\x1b[A", down, down, "\x1b[C", "\x1b[D", "\t", "\x1b", "n", "n"]
+const moves: List<Text> = [up, down, down, "\x1b[C", "\x1b[D", "\t", "\x1b", "n", "n"]
 
 // The keys that change the most are listed more than once.
 const all_keys = moves + ["\r", "\r", "\r", " ", " ", " ", "u", "y", "c", "d", "v", "r", "/", "?"]
@@ -439,11 +514,17 @@ fn Office.press_one_of_all(edit self, choice: Int) {
 }
 
 // What happens between two bursts of keys. An export may change a row, or else leave it out.
-type Event = switch_windows | resume | export_invoice(u8, Row?) | export_receipt(u8, Row?)
+type Event =
+  | switch_windows
+  | resume
+  | export_invoice(u8, Row?)
+  | export_receipt(u8, Row?)
+  | meddle(Condition)
 
 fn Office.undergo(edit self, event: Event) {
   match event {
     :switch_windows if @windows.size == 2 => return @windows.reverse()
+    :meddle(condition) => return @work.become(condition)
     :switch_windows | :resume => {}
     :export_invoice(at, row) => export(edit @invoices, "I{at % 6}", row)
     :export_receipt(at, row) => export(edit @receipts, "R{at % 6}", row)
@@ -498,6 +579,22 @@ test "so they do on full ledgers, through many sessions" (seed: u64) {
   }
 }
 
+// In those, a window seldom has two turns before it's closed.
+test "so they do in two windows that take short turns, whatever befalls the work file" (seed: u64) {
+  set_time_limit(120s)
+  var rng = random.new(seed)
+  rows = List.filled_by(7, _ => Row { customer: :ann, cents: rng.between(1, 2), day: 0 })
+  var office = Office.new(rows[..4], rows[4..], false)
+  office.open_window()
+  keys = [up, down, "n", "d", "r", "/", "\r", "\r", "\r", "u", "c"]
+  for _ in 0..20 {
+    for _ in 0..2 { office.press(keys[rng.below(keys.size)]) }
+    condition = rng.choice([Condition.sound, :sound, :missing, :missing, :damaged, :unreadable])
+      else panic("there are some")
+    office.undergo(if rng.below(3) == 0 { :meddle(condition) } else { :switch_windows })
+  }
+}
+
 // Random keys seldom get as far as the question.
 test "whichever entries have left, u asks, and any key but y then leaves everything as it was" {
   (cent, two_cents) =
@@ -520,7 +617,7 @@ test "whichever entries have left, u asks, and any key but y then leaves everyth
 
   office.press("u")
   office.press("y")
-  expect office.saved.is_empty()
+  expect office.work.matches.is_empty()
 }
 
 test "d gets to the end of hundreds of fits, and says so if there are over a thousand" {
@@ -531,7 +628,7 @@ test "d gets to the end of hundreds of fits, and says so if there are over a tho
   office.press("d")
   expect office.windows[0].screen.has(verdict)
   office.press("\r")
-  expect office.saved.size == 1
+  expect office.work.matches.size == 1
 }
 
 test "a long report leaves nothing out, whether it's printed or scrolled" {

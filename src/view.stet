@@ -5,7 +5,9 @@ import ./app { App, Table }
 import ./book { Change, Match, Refusal }
 import ./explanation
 import ./help
+import ./proposals
 import ./question
+import ./report
 import ./styles
 import ./tables
 import ./work_file { Damaged }
@@ -27,6 +29,10 @@ pub fn show(edit app: App, work: Path) {
         or (ui.is_pressed(:char('u')) returned true and (old app).ledger.has_all_of(matched))
     }
   }
+
+  // No key gets a verdict or a report without a look at the work file.
+  claim before proposals.propose(_, _, _, _) { work_file.load called or work_file.apply called }
+  claim before report.lines(_, _, _) { work_file.load called }
 
   claim never uses files except [work_file.apply, work_file.load]
 
