@@ -8,10 +8,6 @@
   an eighth of the effort, and doesn't say when it stops. So "Nothing fits exactly. Every
   combination was checked." can come with no near miss when there is one, above all in a long report.
   The alternative is a line that says so, or a slower report.
-- **How far should two windows be supported?** They can't settle an invoice twice. But a window's
-  verdicts and its `r` report miss what the other has just undone, despite rule 6. And if the work
-  file is removed, the next window to save writes just the matches that it knows, despite rule 5.
-  The alternative is to let only one window open a work file.
 
 ## Rules that must always hold
 1. No invoice or credit note is settled twice, and no receipt is used twice.
@@ -23,6 +19,8 @@
 5. A match that I've been shown as made is still there when I come back.
 6. The report leaves out nothing that's still unexplained.
 7. No single key takes away a match whose entries have left the files.
+8. A verdict or a report is true of the work file as it stood when I asked, or says that it may be
+   out of date.
 
 ## Other rules
 - Ids are shown in capitals. Ids or customers are the same if they differ only in case, in invisible
@@ -40,11 +38,16 @@
 - In a reason, "open on the day" and "oldest" leave out what any match settles, even a later receipt's.
 - "Over" and "short" are about the customer's account, so too small a refund counts as paid over.
 - Ticks made by hand are dropped on moving to another receipt, on ←, → or `d`, and on taking in
-  another window's work. After an undo, that match's items stay ticked.
+  a work file in which any match has changed. After an undo, that match's items stay ticked.
 - If a save fails, the screen says so and goes on showing what the work file holds. A work file that's
   damaged or breaks a rule is refused, and never overwritten. One that's removed during a session is
   written again at the next change.
-- Two windows can share a work file. Each sees the other's work when it next accepts or undoes.
+- Two windows can share a work file. Each takes it in on moving to another receipt, on finding one with
+  `/`, on `n`, `d` and `r`, and when it accepts or undoes. Looking never writes it. Enter accepts only
+  what was shown as ticked, or is refused.
+- If the work file is missing, damaged or unreadable, a window goes on with what it knows. In the last
+  two cases it says that this may be out of date, on the screen and at the top of its report, until it
+  next finds the file sound or missing.
 - A match stands when its entries leave the files. Its receipt stays listed while any of its invoices
   is. If that match is undone, the receipt is gone from the next session.
 - Before such an undo, `u` asks. The question names the receipt if that has left, and the first item

@@ -14,6 +14,9 @@ Each match and undo is saved at once in matches.json in the current folder, or f
 sample-matches.json. Run the same command to resume. `--work FILE` names another file, and
 `--near 25` counts a difference of up to 25.00 as a near miss, in place of 5.00.
 
+Two windows can share a work file. Each takes in the other's work when you move to another receipt,
+press `n`, `d` or `r`, or save. If it can't, it says that what it shows may be out of date.
+
 ## Keys
 | Key | What it does |
 |-|-|

@@ -26,6 +26,10 @@ pub type App {
   pub readonly book: Frozen<Book>,
   pub readonly tolerance: Tolerance,
   pub notice: Notice? = none,
+
+  // Why the book may be out of date, if the last look at the work file failed.
+  pub doubt: Text? = none,
+
   pub readonly receipt_row: Size = 0,
 
   // This is none if the selected receipt needs no explaining.
@@ -216,8 +220,13 @@ pub fn App.next_scope(edit self) {
   @list_invoices()
 }
 
+// What the screen and the report have to say about the work file.
+pub fn App.warnings(self) -> List<Text> {
+  if @doubt is some(reason) { ["This may be out of date: {reason}."] } else { [] }
+}
+
 pub fn App.open_report(edit self) {
-  @dialog = :report(Frozen.of(report.lines(@ledger.value, @book.value, @tolerance)))
+  @dialog = :report(Frozen.of(@warnings() + report.lines(@ledger.value, @book.value, @tolerance)))
 }
 
 // The change that matches the selected receipt to what's ticked. The book decides whether it may.
@@ -241,6 +250,7 @@ pub fn App.adopt(edit self, take book: Book) {
   claim identical(@book.value, old book)
 
   @book = Frozen.of(book)
+  @doubt = none
   @findings = examine(@ledger.value, @book.value, @receipt_row, @tolerance, proposals.quick)
   @reset_ticks()
 }

@@ -11,6 +11,9 @@ import ./styles
 // The most items to name in the panel. The table of ticked invoices lists them all.
 const max_ids = 30
 
+// On the shortest screen, the separator gives up its row to a warning.
+const min_rows_for_separator = 8
+
 pub fn show(edit app: App, rows: Size) {
   receipt = copy (app.receipt() else return ui.label("There are no receipts."))
   title = "{receipt.id}: {money.show(receipt.amount)} from {receipt.customer} on {receipt.date}"
@@ -18,7 +21,7 @@ pub fn show(edit app: App, rows: Size) {
     findings = copy app.findings
     if findings is some(found) {
       proposal_list(edit app, found.value)
-      ui.separator()
+      if rows >= min_rows_for_separator { ui.separator() }
       balance(app, receipt)
     } else if app.matched() is some(matched) {
       match_details(app, matched)

@@ -35,28 +35,30 @@ const rows_to_measure = 100
 
 data Layout { fields: List<Field>, columns: List<ui.TableColumn> }
 
-pub fn show(edit app: App) {
+// Returns the row of the receipt that the bookkeeper is on, or has just moved to.
+pub fn show(edit app: App) -> Size {
+  var row = app.receipt_row
   ui.row(height: :fill, () => {
     ui.panel("Receipts", width: :percent(55), () => {
-      ui.with_size((width, _) => receipts(edit app, width))
+      ui.with_size((width, _) => { row = receipts(app, width) })
     })
 
     ui.panel(invoices_title(app), width: :fill, () => {
       ui.with_size((width, _) => invoices(edit app, width))
     })
   })
+
+  row
 }
 
-fn receipts(edit app: App, width: Size) {
+fn receipts(app: App, width: Size) -> Size {
   count = app.ledger.receipts.size
   nearby = rows_near(app.receipt_row, count).map(at => app.ledger.receipts[at])
   layout = lay_out(nearby, [:customer, :date], width)
-  row = ui.table_list("receipts", layout.columns, count, app.receipt_row, (at, column) => {
+  ui.table_list("receipts", layout.columns, count, app.receipt_row, (at, column) => {
     receipt = app.ledger.receipts[at]
     cell(app, receipt, layout.fields[column], receipt_status(app, receipt))
   })
-
-  app.select_receipt(row)
 }
 
 fn invoices_title(app: App) -> Text {

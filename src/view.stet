@@ -53,11 +53,17 @@ pub fn show(edit app: App, work: Path) {
   })
 
   ui.with_size((_, rows) => {
-    tables.show(edit app)
+    row = tables.show(edit app)
+    if row != app.receipt_row {
+      catch_up(edit app, work)
+      app.select_receipt(row)
+    }
+
     explanation.show(edit app, panel_rows(rows))
   })
 
   handle_keys(edit app, work)
+  for warning in app.warnings() { ui.text(warning, style: styles.bad) }
   match app.notice {
     some(:done(text)) => ui.text(text, style: styles.good)
     some(:refused(text)) => ui.text(text, style: styles.bad)
@@ -90,10 +96,22 @@ fn handle_keys(edit app: App, work: Path) {
     }
   }
 
-  if app.can_search_deeper() and ui.is_pressed(:char('d')) { app.search_deeper() }
-  if ui.is_pressed(:char('n')) { app.select_next_unexplained() }
+  if ui.is_pressed(:char('d')) {
+    catch_up(edit app, work)
+    if app.can_search_deeper() { app.search_deeper() }
+  }
+
+  if ui.is_pressed(:char('n')) {
+    catch_up(edit app, work)
+    app.select_next_unexplained()
+  }
+
+  if ui.is_pressed(:char('r')) {
+    catch_up(edit app, work)
+    app.open_report()
+  }
+
   if ui.is_pressed(:char('v')) { app.next_scope() }
-  if ui.is_pressed(:char('r')) { app.open_report() }
   if ui.is_pressed(:char('/')) {
     app.open_find(if ui.has_focus("invoices") { :invoices } else { :receipts })
   }
@@ -133,7 +151,7 @@ fn handle_picking(edit app: App) {
 fn show_dialog(edit app: App, work: Path) {
   match copy app.dialog {
     some(:report(lines)) => report_dialog(edit app, lines.value)
-    some(:find(within)) => find_dialog(edit app, within)
+    some(:find(within)) => find_dialog(edit app, work, within)
     some(:help) => ui.dialog("help", "Keys", width: :fixed(74), () => {
       help.show(work)
       handle_closing(edit app, '?')
@@ -176,10 +194,11 @@ fn handle_closing(edit app: App, opener: Char) {
   ui.key_help()
 }
 
-fn find_dialog(edit app: App, within: Table) {
+fn find_dialog(edit app: App, work: Path, within: Table) {
   ui.dialog("find", "Find in the {within.name}", () => {
     if ui.text_input("query", edit app.typed, placeholder: app.query) {
       app.dialog = none
+      if within is :receipts { catch_up(edit app, work) }
       app.find(within)
     }
 
@@ -195,7 +214,7 @@ fn commit(edit app: App, work: Path, change: Change) {
       io.Error(reason) => "Saving failed: {reason}"
     })
 
-    catch_up(edit app, work)
+    catch_up(edit app, work)  // Another window's work may be why.
     return
   }
 
@@ -203,9 +222,23 @@ fn commit(edit app: App, work: Path, change: Change) {
   ui.focus("receipts")
 }
 
-// A change may have been refused because of another window's work, so this shows that work. If the
-// file can't be read, the notice has already said so.
+// Takes in the work file as it now stands. If it's missing, the window goes on with what it knows.
 fn catch_up(edit app: App, work: Path) {
-  latest = work_file.load(work) catch _ { return }
+  claim every work_file.load(_) returned latest {
+    app.book.value == (latest else (old app).book.value)
+  }
+
+  claim (app.doubt is none) == (work_file.load returned _)
+
+  latest = work_file.load(work) catch e {
+    app.doubt = match e {
+      Damaged(_) => "the work file is damaged"
+      io.Error(_) => "can't read the work file"
+    }
+
+    return
+  }
+
+  app.doubt = none
   if latest is some(book) and book != app.book.value { app.adopt(book) }
 }

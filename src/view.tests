@@ -375,3 +375,26 @@ test "Ctrl-C quits at the question, and keeps the match" {
   _ = desk.press("\x03")
   expect desk.session.has_quit() and work_file.load("work")?.matches.has("R") == true
 }
+
+test "a warning leaves room for the verdict and the difference" {
+  var desk = Desk.with_sample(each((80, 13), (65, 16), (50, 16)))
+  io.save("work", "oops")
+  for _ in sample.receipts()[1..] {
+    for keys in ["\x1b", down, "  ", "c"] {
+      screen = words_of(desk.press(keys))
+      found = desk.app.findings else panic("nothing was matched")
+      expect screen.contains(found.proposals.verdict.message()) and screen.contains("Difference: ")
+      if desk.app.receipt_row > 0 {
+        expect screen.contains("This may be out of date: the work file is damaged.")
+      }
+    }
+  }
+}
+
+test "a click or the wheel takes in the work file, as the arrows do" {
+  var first = Desk.with_sample(), second = Desk.with_sample()
+  _ = second.press("")
+  _ = first.press("\r")
+  _ = second.press(each("\x1b[<0;10;5M\x1b[<0;10;5m", "\x1b[<65;10;5M", "\x1b[F"))
+  expect second.app.receipt_row > 0 and second.settled() == first.settled()
+}
