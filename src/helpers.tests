@@ -1,10 +1,23 @@
-// Builds entries for tests.
+// Builds entries and work files for tests.
 import time
+import ./book { Book, Change }
 import ./entries { Entry }
 import ./money { Amount }
+import ./work_file { WorkFile }
 
 // An entry of Ann's, dated so many days after 1 January 2026.
 pub fn entry(id: Str, amount: Amount, day: Int = 0, customer: Str = "Ann") -> Entry {
   date = time.Date.of(2026, 1, 1)?.plus_days(day) else panic("that's a date")
   Entry { id, customer, date, amount }
+}
+
+// These use a work file as a window would that hasn't seen it before.
+pub fn load(path: Path) -> Book? {
+  var work = WorkFile.new(path)
+  work.load()
+}
+
+pub fn apply(path: Path, known: Book, change: Change) -> Book {
+  var work = WorkFile.new(path)
+  work.apply(known, change)
 }

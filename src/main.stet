@@ -15,7 +15,7 @@ import ./money { Tolerance }
 import ./report
 import ./sample
 import ./view
-import ./work_file { Damaged }
+import ./work_file { Damaged, WorkFile }
 
 // Matches lump-sum receipts to invoices. INVOICES and RECEIPTS are CSV files with the columns id,
 // customer, date and amount. A credit note is an invoice with a negative amount.
@@ -60,13 +60,13 @@ fn work_path(options: Options) -> Path {
   if options.sample { "sample-matches.json" } else { "matches.json" }
 }
 
-fn read_book(work: Path) -> Book {
-  saved = work_file.load(work) catch e {
+fn read_book(edit work: WorkFile) -> Book {
+  saved = work.load() catch e {
     fail Failure {
       message: match e {
         io.Error(reason) => "{reason}"
         Damaged(damaged) =>
-          "{work.display()} isn't a valid work file: {system.unquoted_line(damaged.problem)}"
+          "{work.path.display()} isn't a valid work file: {system.unquoted_line(damaged.problem)}"
       },
     }
   }
@@ -75,10 +75,11 @@ fn read_book(work: Path) -> Book {
 }
 
 // Takes over the terminal, runs the view until it ends, and then puts the terminal back.
-fn run_on_screen(take app: App, work: Path) -> ui.Ending {
+fn run_on_screen(take app: App, take work: WorkFile) -> ui.Ending {
+  var state = (app, work)
   (ending, received) = terminal.full_screen(time_to_stop, screen => with ScreenIo = screen.io() {
-    ui.run(edit app, (edit draft, edit provider) => with ui.View = edit provider {
-      view.show(edit draft, work)
+    ui.run(edit state, (edit draft, edit provider) => with ui.View = edit provider {
+      view.show(edit draft.0, edit draft.1)
     })
   }) catch e {
     fail Failure { message: "can't use the terminal: {e}" }
@@ -90,8 +91,8 @@ fn run_on_screen(take app: App, work: Path) -> ui.Ending {
 }
 
 fn run(options: Options) -> u8 {
-  work = work_path(options)
-  book = read_book(work)
+  var work = WorkFile.new(work_path(options))
+  book = read_book(edit work)
   ledger = read_ledger(options, book)
   if options.report {
     for line in report.lines(ledger, book, options.near) { Console.print(line) }

@@ -5,7 +5,6 @@ import ./book { Book, Match }
 import ./entries { Entry }
 import ./helpers { entry }
 import ./ledger { Ledger }
-import ./work_file
 
 with Fs, Disk, FileInfo, FileControl = FakeDisk.new()
 
@@ -52,9 +51,9 @@ test "a file can't list an id twice" (first: List<Disguise>, second: List<Disgui
 test "what's matched stays matched" (saved: List<Disguise>, exported: List<Disguise>) {
   name = any_name()
   item = entry(disguised(name, saved), 5)
-  _ = work_file.apply("work", Book.new(), :accept(Match { receipt: item, items: [item] }))
+  _ = helpers.apply("work", Book.new(), :accept(Match { receipt: item, items: [item] }))
 
-  book = work_file.load("work") else panic("it was just saved")
+  book = helpers.load("work") else panic("it was just saved")
   rows = read_rows([disguised(name, exported), disguised("{name}0", exported)])
   expect rows.map(row => book.is_settled(row)) == [true, false]
   expect rows.map(row => book.is_matched(row)) == [true, false]

@@ -16,7 +16,7 @@ import ./ledger { Ledger }
 import ./money { Money }
 import ./report
 import ./view
-import ./work_file
+import ./work_file { WorkFile }
 
 with Fs, Disk, FileInfo, FileControl = FakeDisk.new()
 
@@ -358,7 +358,7 @@ fn Work.become(edit self, condition: Condition) {
 
 fn Work.check(self) {
   match @condition {
-    :sound => expect work_file.load("work")?.matches == @matches
+    :sound => expect helpers.load("work")?.matches == @matches
     :missing => expect not io.exists("work")
     :damaged => expect io.read_text("work") == "oops"
     :unreadable => expect io.list_names("work").is_empty()
@@ -390,12 +390,12 @@ fn Model.save(edit self, edit work: Work, change: Change) {
   work = Work { condition: :sound, matches: @matches }
 }
 
-type Window { app: App, session: ui.Session, model: Model, screen: Screen }
+type Window { app: App, file: WorkFile, session: ui.Session, model: Model, screen: Screen }
 
 fn Window.type_keys(edit self, keys: Str) {
   @session.send_keys(keys)
   frame = @session.render((edit provider) => with ui.View = edit provider {
-    view.show(edit @app, "work")
+    view.show(edit @app, edit @file)
   })
 
   @screen = Screen.new(frame.text())
@@ -423,10 +423,12 @@ fn Window.check(self) {
 // Opens a window in front, and closes the one at the back if that makes three.
 fn Office.open_window(edit self) {
   if @work.is_spoiled() { @work.become(:sound) }  // The program would refuse to start.
-  book = work_file.load("work") else Book.new()
+  var file = WorkFile.new("work")
+  book = file.load() else Book.new()
   ledger = Ledger.new(@invoices, @receipts, book)
   var window = Window {
     app: App.new(ledger, book, tolerance),
+    file,
     session: ui.Session.new((200, 50)),  // room for every row, and every id in a proposal
     model: Model.new(
       @invoices,

@@ -10,7 +10,7 @@ import ./question
 import ./report
 import ./styles
 import ./tables
-import ./work_file { Damaged }
+import ./work_file { Damaged, WorkFile }
 
 // The difference is on the panel's last line, so with fewer rows it can be cut off.
 const min_panel_rows = 9
@@ -19,10 +19,10 @@ const min_panel_rows = 9
 const min_table_rows = 4
 
 // `work` is the file that the matches are saved in.
-pub fn show(edit app: App, work: Path) {
-  // Nothing is matched or undone until its key is pressed.
-  // `u` alone never takes away a match whose entries have left the files.
-  claim before work_file.apply(_, _, change) {
+pub fn show(edit app: App, edit work: WorkFile) {
+  // Nothing is matched or undone until its key is pressed, and `u` alone never takes away a match
+  // whose entries have left the files.
+  claim before WorkFile.apply(_, _, change) {
     match change {
       :accept(_) => ui.is_pressed(:enter) returned true
       :undo(matched) => ui.is_pressed(:char('y')) returned true
@@ -31,15 +31,15 @@ pub fn show(edit app: App, work: Path) {
   }
 
   // No key gets a verdict or a report without a look at the work file.
-  claim before proposals.propose(_, _, _, _) { work_file.load called or work_file.apply called }
-  claim before report.lines(_, _, _) { work_file.load called }
+  claim before proposals.propose(_, _, _, _) { WorkFile.load called or WorkFile.apply called }
+  claim before report.lines(_, _, _) { WorkFile.load called }
 
-  claim never uses files except [work_file.apply, work_file.load]
+  claim never uses files except [WorkFile.apply, WorkFile.load]
 
   // The screen only ever takes on a book that was just saved, or read from the work file.
   claim before App.adopt(_, book) {
-    any work_file.apply(_, _, _) returned saved { identical(saved, book) }
-      or any work_file.load(_) returned some(saved) { identical(saved, book) }
+    any WorkFile.apply(_, _, _) returned saved { identical(saved, book) }
+      or any WorkFile.load(_) returned some(saved) { identical(saved, book) }
   }
 
   ui.intercept_keys(event => {
@@ -55,14 +55,14 @@ pub fn show(edit app: App, work: Path) {
   ui.with_size((_, rows) => {
     row = tables.show(edit app)
     if row != app.receipt_row {
-      catch_up(edit app, work)
+      catch_up(edit app, edit work)
       app.select_receipt(row)
     }
 
     explanation.show(edit app, panel_rows(rows))
   })
 
-  handle_keys(edit app, work)
+  handle_keys(edit app, edit work)
   for warning in app.warnings() { ui.text(warning, style: styles.bad) }
   match app.notice {
     some(:done(text)) => ui.text(text, style: styles.good)
@@ -70,7 +70,7 @@ pub fn show(edit app: App, work: Path) {
     none => help.show_hints(app)
   }
 
-  show_dialog(edit app, work)
+  show_dialog(edit app, edit work)
 }
 
 // The panel's share of the rows that it and the tables have.
@@ -78,36 +78,36 @@ fn panel_rows(rows: Size) -> Size {
   max(rows * 2 / 5, min(min_panel_rows, rows - min_table_rows))
 }
 
-fn handle_keys(edit app: App, work: Path) {
+fn handle_keys(edit app: App, edit work: WorkFile) {
   if app.proposal_count() > 0 {
     if ui.is_pressed(:right) { app.cycle_proposals(1) }
     if ui.is_pressed(:left) { app.cycle_proposals(-1) }
   }
 
   if app.findings is not none and ui.is_pressed(:enter) {
-    if app.acceptance() is some(change) { commit(edit app, work, change) }
+    if app.acceptance() is some(change) { commit(edit app, edit work, change) }
   }
 
   handle_picking(edit app)
   if ui.is_pressed(:char('u')) {
     match app.matched() {
-      some(matched) => undo_or_ask(edit app, work, matched)
+      some(matched) => undo_or_ask(edit app, edit work, matched)
       none => app.notice = :refused("Nothing to undo here. Select a matched receipt first.")
     }
   }
 
   if ui.is_pressed(:char('d')) {
-    catch_up(edit app, work)
+    catch_up(edit app, edit work)
     if app.can_search_deeper() { app.search_deeper() }
   }
 
   if ui.is_pressed(:char('n')) {
-    catch_up(edit app, work)
+    catch_up(edit app, edit work)
     app.select_next_unexplained()
   }
 
   if ui.is_pressed(:char('r')) {
-    catch_up(edit app, work)
+    catch_up(edit app, edit work)
     app.open_report()
   }
 
@@ -120,10 +120,10 @@ fn handle_keys(edit app: App, work: Path) {
   if ui.is_pressed(:char('q')) { ui.quit() }
 }
 
-fn undo_or_ask(edit app: App, work: Path, matched: Match) {
+fn undo_or_ask(edit app: App, edit work: WorkFile, matched: Match) {
   absences = app.ledger.absences(matched)
   if absences.is_empty() {
-    commit(edit app, work, :undo(matched))
+    commit(edit app, edit work, :undo(matched))
   } else {
     app.dialog = :question(absences)
   }
@@ -148,12 +148,12 @@ fn handle_picking(edit app: App) {
   }
 }
 
-fn show_dialog(edit app: App, work: Path) {
+fn show_dialog(edit app: App, edit work: WorkFile) {
   match copy app.dialog {
     some(:report(lines)) => report_dialog(edit app, lines.value)
-    some(:find(within)) => find_dialog(edit app, work, within)
+    some(:find(within)) => find_dialog(edit app, edit work, within)
     some(:help) => ui.dialog("help", "Keys", width: :fixed(74), () => {
-      help.show(work)
+      help.show(work.path)
       handle_closing(edit app, '?')
     })
     some(:question(absences)) => ui.dialog(
@@ -164,7 +164,7 @@ fn show_dialog(edit app: App, work: Path) {
         question.show(absences)
         if ui.is_pressed(:char('y')) {
           app.dialog = none
-          commit(edit app, work, :undo(app.matched() else panic("the question is about it")))
+          commit(edit app, edit work, :undo(app.matched() else panic("the question is about it")))
         }
       },
     )
@@ -194,11 +194,11 @@ fn handle_closing(edit app: App, opener: Char) {
   ui.key_help()
 }
 
-fn find_dialog(edit app: App, work: Path, within: Table) {
+fn find_dialog(edit app: App, edit work: WorkFile, within: Table) {
   ui.dialog("find", "Find in the {within.name}", () => {
     if ui.text_input("query", edit app.typed, placeholder: app.query) {
       app.dialog = none
-      if within is :receipts { catch_up(edit app, work) }
+      if within is :receipts { catch_up(edit app, edit work) }
       app.find(within)
     }
 
@@ -206,15 +206,15 @@ fn find_dialog(edit app: App, work: Path, within: Table) {
   })
 }
 
-fn commit(edit app: App, work: Path, change: Change) {
-  book = work_file.apply(work, app.book.value, change) catch e {
+fn commit(edit app: App, edit work: WorkFile, change: Change) {
+  book = work.apply(app.book.value, change) catch e {
     app.notice = :refused(match e {
       Refusal(refusal) => "Not done: {refusal.message()}."
       Damaged(damaged) => "Not done, as the work file is damaged: {damaged.problem}"
       io.Error(reason) => "Saving failed: {reason}"
     })
 
-    catch_up(edit app, work)  // Another window's work may be why.
+    catch_up(edit app, edit work)  // Another window's work may be why.
     return
   }
 
@@ -223,14 +223,14 @@ fn commit(edit app: App, work: Path, change: Change) {
 }
 
 // Takes in the work file as it now stands. If it's missing, the window goes on with what it knows.
-fn catch_up(edit app: App, work: Path) {
-  claim every work_file.load(_) returned latest {
+fn catch_up(edit app: App, edit work: WorkFile) {
+  claim every WorkFile.load(_) returned latest {
     app.book.value == (latest else (old app).book.value)
   }
 
-  claim (app.doubt is none) == (work_file.load returned _)
+  claim (app.doubt is none) == (WorkFile.load returned _)
 
-  latest = work_file.load(work) catch e {
+  latest = work.load() catch e {
     app.doubt = match e {
       Damaged(_) => "the work file is damaged"
       io.Error(_) => "can't read the work file"

@@ -14,7 +14,7 @@ const down = "\x1b[B"
 const right = "\x1b[C"
 const left = "\x1b[D"
 
-type Desk { app: App, session: ui.Session }
+type Desk { app: App, session: ui.Session, work: WorkFile = WorkFile.new("work") }
 
 fn Desk.with_sample(size: (Int, Int) = (80, 24)) -> Desk {
   Desk {
@@ -27,7 +27,7 @@ fn Desk.with_sample(size: (Int, Int) = (80, 24)) -> Desk {
 fn Desk.press(edit self, keys: Str) -> Text {
   @session.send_keys(keys)
   @session
-    .render((edit provider) => with ui.View = edit provider { show(edit @app, "work") })
+    .render((edit provider) => with ui.View = edit provider { show(edit @app, edit @work) })
     .text()
 }
 
@@ -254,7 +254,7 @@ test "whatever is pressed, nothing is settled twice or off by a cent, and the fi
       }
     }
 
-    expect (work_file.load("work") else Book.new()) == desk.app.book.value
+    expect (helpers.load("work") else Book.new()) == desk.app.book.value
 
     // The report speaks of every receipt, and the panel of just the selected one.
     is_panel_shown = desk.app.dialog is not some(:report(_))
@@ -326,7 +326,7 @@ test "from 80 by 13 or 50 by 16, the verdict and the difference are shown in ful
 // The receipt is matched to the first two of the invoices, and the files now hold only what's
 // given.
 fn Desk.resumed(matched: Match, invoices: [Entry], receipts: [Entry], size: (Int, Int)) -> Desk {
-  book = work_file.apply("work", Book.new(), :accept(matched))
+  book = helpers.apply("work", Book.new(), :accept(matched))
   Desk {
     app: App.new(Ledger.new(invoices, receipts, book), book, 0),
     session: ui.Session.new(size),
@@ -373,7 +373,7 @@ test "Ctrl-C quits at the question, and keeps the match" {
   var desk = Desk.resumed(matched, [], [matched.receipt], (80, 24))
   expect desk.press("u").contains("Undo this match?")
   _ = desk.press("\x03")
-  expect desk.session.has_quit() and work_file.load("work")?.matches.has("R") == true
+  expect desk.session.has_quit() and helpers.load("work")?.matches.has("R") == true
 }
 
 test "a warning leaves room for the verdict and the difference" {
@@ -397,4 +397,12 @@ test "a click or the wheel takes in the work file, as the arrows do" {
   _ = first.press("\r")
   _ = second.press(each("\x1b[<0;10;5M\x1b[<0;10;5m", "\x1b[<65;10;5M", "\x1b[F"))
   expect second.app.receipt_row > 0 and second.settled() == first.settled()
+}
+
+test "r keeps the ticks if the work file has been rewritten with the same matches" {
+  var desk = Desk.with_sample()
+  expect desk.press("\r" + down + "c ").contains("Picking by hand.")
+  before = desk.press("")
+  io.save("work", io.read_text("work") + "\n")
+  expect desk.press("rr") == before
 }

@@ -15,14 +15,43 @@ pub data Damaged { problem: Text }
 // How long to wait for another window that's saving.
 const max_wait = 10s
 
-// Returns none if there's no such file.
-pub fn load(path: Path) -> Book? {
-  decode(io.read(path) catch io.Error { reason: :missing, .. } { return none })
+// One window's view of the file. Decoding a long one is too slow to do for each key, so this keeps
+// the bytes that were last read or saved, and what was wrong with them.
+pub type WorkFile {
+  pub readonly path: Path,
+  seen: Frozen<List<u8>>? = none,
+  damage: Damaged? = none,
+}
+
+pub fn WorkFile.new(path: Path) -> WorkFile { WorkFile { path } }
+
+// Returns none if there's no such file, or if it holds just what was last loaded or saved. That
+// goes by its bytes, since a change can leave its size and its time as they were.
+pub fn WorkFile.load(edit self) -> Book? {
+  claim io.read called
+  claim every io.read(_, _) returned bytes {
+    if succeeds {
+      (result is none) == ((old @seen) is some(seen) and seen.value == bytes)
+    }
+  }
+
+  bytes = io.read(@path) catch io.Error { reason: :missing, .. } { return none }
+  if @seen is some(seen) and seen.value == bytes {
+    if @damage is some(damage) { fail copy damage }
+    return none
+  }
+
+  saved = Frozen.of(bytes)
+  (@seen, @damage) = (saved, none)
+  decode(saved.value) catch damage {
+    @damage = damage
+    fail damage
+  }
 }
 
 // Makes the change to what the file holds now, and returns the book that was saved. So two windows
 // can't settle the same invoice. If the file has gone, it's written again from `known`.
-pub fn apply(path: Path, known: Book, change: Change) -> Book {
+pub fn WorkFile.apply(edit self, known: Book, change: Change) -> Book {
   claim if succeeds { io.update returned _ }
   claim if succeeds {
     match change {
@@ -31,13 +60,15 @@ pub fn apply(path: Path, known: Book, change: Change) -> Book {
     }
   }
 
-  var book = Book.new()
-  io.update(path, wait: max_wait, contents => {
+  var book = Book.new(), bytes = List<u8>()
+  io.update(@path, wait: max_wait, contents => {
     book = if contents is some(saved) { decode(saved) } else { known }
     book.apply(change)
-    encode(book)
+    bytes = encode(book)
+    bytes
   })
 
+  (@seen, @damage) = (Frozen.of(bytes), none)
   book
 }
 

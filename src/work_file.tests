@@ -2,7 +2,7 @@ import sim
 import system { FakeDisk, FakeLog }
 import tasks
 import ./book { Refusal }
-import ./helpers { entry }
+import ./helpers { apply, entry, load }
 import ./money { Amount }
 
 with Fs, Disk, FileInfo, FileControl = FakeDisk.new(), Log = FakeLog.new()
@@ -118,4 +118,25 @@ test "whatever fails, the file can be read and has every match that was reported
   for id in ["A", "B", "C"] {
     if Log.lines.has("saved {id}") { expect book.settled_by.get(id) == "R{id}" }
   }
+}
+
+test "a file is decoded again only if it has changed, however slightly" {
+  var work = WorkFile.new("work")
+  _ = work.apply(Book.new(), paying("R", "A"))
+  expect work.load() is none
+
+  io.save("work", io.read_text("work").replace(`"A"`, `"B"`))
+  expect work.load()?.settled_by.keys() == ["B"]
+  expect work.load() is none
+}
+
+test "a damaged file is refused at every look, until it's mended" {
+  var work = WorkFile.new("work")
+  book = work.apply(Book.new(), paying("R", "A"))
+  good = io.read("work")
+  io.save("work", "oops")
+  for _ in 0..2 { expect work.load() fails Damaged { .. } }
+  io.save("work", good)
+  expect work.load() == book
+  expect work.load() is none
 }

@@ -1,7 +1,7 @@
 // Types into the built program, PROGRAM, on a terminal of its own, and checks what it draws.
 //
 // The ledger is long: 100,000 invoices and 10,000 receipts, and half of the invoices are one
-// customer's. Each key has to be answered within the time limit.
+// customer's. Then all of them are settled. Each key has to be answered within the time limit.
 import exec
 import io
 import net
@@ -42,6 +42,22 @@ fn write_files() {
   io.save("paid.csv", receipts)
 }
 
+// Each of 100,000 invoices is settled by a receipt of its own.
+fn write_settled_files() {
+  var invoices = "id,customer,date,amount\n", receipts = "id,customer,date,amount\n"
+  var matches = List<Text>()
+  for at in 0..100_000 {
+    invoices.add("I{at},C{at / 20},2026-01-01,5.00\n")
+    receipts.add("R{at},C{at / 20},2026-01-01,5.00\n")
+    rest = `"customer":"C` + "{at / 20}" + `","date":"2026-01-01","amount":"5.00"}`
+    matches.push(`{"receipt":{"id":"R` + "{at}\",{rest}" + `,"items":[{"id":"I` + "{at}\",{rest}]}")
+  }
+
+  io.save("in.csv", invoices)
+  io.save("paid.csv", receipts)
+  io.save("matches.json", `{"matches":[` + matches.join(",") + "]}")
+}
+
 // Runs the program, and types each group of keys and waits for its text. Then it quits.
 fn session(steps: [(Str, Str)]) {
   program = settings.program("PROGRAM") else panic("PROGRAM isn't set")
@@ -78,4 +94,12 @@ fn main() {
     ("r", "Invoices: Small"),
   ])
   session([("", "Matched to the cent."), ("u", "Search cut short.")])
+
+  write_settled_files()
+  session([
+    ("", "Matched to the cent."),
+    ("\x1b[B".repeat(50), "R50: 5.00"),
+    ("r", "Unmatched receipts: none"),
+    ("r", "R50: 5.00"),
+  ])
 }
