@@ -4,7 +4,8 @@ import system { FakeDisk, FakeEnv, FakeLog, FakeStdin, FakeStdout }
 import unix { FakeTerminal }
 import extra/tui
 import server/scenarios {
-  HostProcess, becomes_true, power_loss, read_file, run_command, start_command, write_file,
+  HostProcess, becomes_true, power_loss, read_file, remove_file, run_command, start_command,
+  write_file,
 }
 
 const header = "id,customer,date,amount\n"
@@ -219,6 +220,7 @@ const acme_receipts =
 const down = "\x1b[B"
 const nothing_fits = "Nothing fits exactly. Every combination was checked."
 const question = "Undo this match?"
+const r1_has_gone = "One match, R1's, has gone"
 
 fn with_acme_files(scene: fn()) {
   scenarios.run(
@@ -314,6 +316,7 @@ test "a report lists what another window has undone" with scenarios {
   with_acme_files(() => {
     second = open_before_undo()
     press(second, "r", "Unmatched receipts: 3, totaling 490.00")
+    expect screen(second).lines()[1].contains(r1_has_gone)
     expect screen(second).contains("Open invoices and credit notes: 3, totaling 390.00")
   })
 }
@@ -323,6 +326,7 @@ test "a verdict counts what another window has undone" with scenarios {
     second = open_before_undo()
     press(second, down, "R2: 350.00")
     expect screen(second).contains("Only one combination fits exactly.")
+    expect screen(second).contains(r1_has_gone)
     expect screen(second).contains("● A ") and screen(second).contains("● B ")
   })
 }
@@ -333,6 +337,19 @@ test "a verdict leaves out what another window has matched" with scenarios {
     _ = open_and_match()
     press(second, down, "R2: 350.00")
     expect screen(second).contains("✓ R1") and screen(second).contains(nothing_fits)
+    expect not screen(second).contains("gone")
+  })
+}
+
+test "a window says so if a match was lost with the work file" with scenarios {
+  with_acme_files(() => {
+    second = open()
+    first = open_and_match()
+    remove_file("matches.json")
+    press(second, down + down, "R3: 40.00")
+    press(second, "\r", "Matched R3, and saved.")
+    press(first, down, r1_has_gone)
+    expect screen(first).contains("✓ R3") and not screen(first).contains("✓ R1")
   })
 }
 

@@ -406,3 +406,13 @@ test "r keeps the ticks if the work file has been rewritten with the same matche
   io.save("work", io.read_text("work") + "\n")
   expect desk.press("rr") == before
 }
+
+test "a save says so if the work file has lost a match" {
+  var first = Desk.with_sample(), second = Desk.with_sample()
+  _ = first.press("\r" + down)
+  io.remove("work")
+  _ = second.press(down.repeat(3) + "\r")
+  screen = first.press("\r")
+  expect screen.contains("Matched R-02, and saved.") and first.app.book.matches.size == 2
+  expect screen.contains("One match, R-01's, has gone")
+}
