@@ -48,6 +48,9 @@ data Model {
   matches: Map<Text, Match>,
   asked_about: Match? = none,
   may_be_stale: Bool = false,
+
+  // For each key that took matches away unasked, their receipts' ids, until that has been read.
+  losses: List<List<Text>> = [],
 }
 
 fn Model.new(invoices: [Entry], receipts: [Entry], matches: Map<Text, Match>) -> Model {
@@ -292,8 +295,15 @@ fn Screen.next(edit self) -> Text {
   if @lines.is_empty() { "" } else { @lines.remove(0) }
 }
 
+fn tells_of(line: Str, lost: [Text]) -> Bool {
+  line.starts_with(if lost.size == 1 { "One match, " } else { "{lost.size} matches " })
+    and line.contains(" gone ")
+    and lost.any(id => line.contains(" {id}'s"))
+}
+
 // Reads the report from top to bottom, so that it can neither leave a line out nor add one.
 fn check_report(take rest: Screen, model: Model) {
+  for lost in model.losses { expect tells_of(rest.next(), lost) }
   if model.may_be_stale { expect rest.next().contains("may be out of date") }
 
   unmatched = model.receipts.filter(receipt => model.is_unmatched(receipt))
@@ -371,23 +381,25 @@ fn Model.take_in(edit self, work: Work) {
 }
 
 // A change is made to the work file as it stands, or refused. Either way, the window catches up.
-fn Model.save(edit self, edit work: Work, change: Change) {
+// Returns whether it was made.
+fn Model.save(edit self, edit work: Work, change: Change) -> Bool {
   @take_in(work)
-  if work.is_spoiled() { return }
+  if work.is_spoiled() { return false }
   match change {
     :accept(matched) => {
       Match { receipt, items } = matched
-      if @matches.has(receipt.id) or items.any(item => is_settled(item, @matches)) { return }
-      if items.sum(item => item.amount) != receipt.amount { return }
+      if @matches.has(receipt.id) or items.any(item => is_settled(item, @matches)) { return false }
+      if items.sum(item => item.amount) != receipt.amount { return false }
       @matches[receipt.id] = matched
     }
     :undo(matched) => {
-      if @matches.get(matched.receipt.id) != matched { return }
+      if @matches.get(matched.receipt.id) != matched { return false }
       _ = @matches.swap_remove(matched.receipt.id)
     }
   }
 
   work = Work { condition: :sound, matches: @matches }
+  true
 }
 
 type Window { app: App, file: WorkFile, session: ui.Session, model: Model, screen: Screen }
@@ -404,6 +416,10 @@ fn Window.type_keys(edit self, keys: Str) {
 fn Window.check(self) {
   expect @app.book.matches == @model.matches
   expect @screen.has("may be out of date") == @model.may_be_stale
+  told = @screen.lines.filter(line => line.contains(" gone "))
+  expect told.size == @model.losses.size
+  for at, line in told { expect tells_of(line, @model.losses[at]) }
+
   expect @screen.has("Undo this match?") == (@model.asked_about is not none)
   if @model.asked_about is some(matched) {
     expect @model.missing(matched).any(it => @screen.has("{it.id} is no longer in the file of"))
@@ -464,8 +480,16 @@ fn Window.change_for(edit self, key: Str) -> Change? {
   none
 }
 
-fn Office.press(edit self, key: Str) {
+// Unless the key is pressed in haste, the bookkeeper first reads whatever no dialog is in front of.
+fn Office.press(edit self, key: Str, in_haste: Bool = false) {
   edit window = @windows[0]
+  if not in_haste and not window.model.losses.is_empty() {
+    window.session.advance(1s)
+    window.type_keys("")
+    window.check()
+    if window.app.dialog is none { window.model.losses.clear() }
+  }
+
   (dialog, row) = (copy window.app.dialog, window.app.receipt_row)
   (matches, ticked) = (copy window.model.matches, copy window.app.ticked.value)
   change = window.change_for(key)
@@ -475,11 +499,22 @@ fn Office.press(edit self, key: Str) {
   is_look = window.app.receipt_row != row
     or (dialog is none and key is "n" | "d" | "r")
     or (dialog is some(:find(:receipts)) and key == "\r")
+  var is_saved = false
   if change is some(wanted) {
-    window.model.save(edit @work, wanted)
+    is_saved = window.model.save(edit @work, wanted)
   } else {
     if is_look { window.model.take_in(@work) }
     expect Fs.changes_tried == writes
+  }
+
+  // Whatever the key did, each match that was shown is still there, was undone, or is told of.
+  lost = matches.values().filter(shown => {
+    window.model.matches.get(shown.receipt.id) != shown
+      and not (is_saved and change == :undo(shown))
+  })
+
+  if not lost.is_empty() {
+    window.model.losses.push(lost.map(shown => shown.receipt.id))
   }
 
   window.check()
@@ -590,11 +625,33 @@ test "so they do in two windows that take short turns, whatever befalls the work
   office.open_window()
   keys = [up, down, "n", "d", "r", "/", "\r", "\r", "\r", "u", "c"]
   for _ in 0..20 {
-    for _ in 0..2 { office.press(keys[rng.below(keys.size)]) }
+    for _ in 0..2 {
+      office.press(keys[rng.below(keys.size)], in_haste: rng.below(3) == 0)
+    }
+
     condition = rng.choice([Condition.sound, :sound, :missing, :missing, :damaged, :unreadable])
       else panic("there are some")
     office.undergo(if rng.below(3) == 0 { :meddle(condition) } else { :switch_windows })
   }
+}
+
+// Nor do they often take away more than one match, or put another in its place.
+test "whatever another window takes away, and whichever key takes that in, the screen says so" {
+  rows = List.filled(3, Row { customer: :ann, cents: 1, day: 0 })
+  var office = Office.new(rows, rows, false)
+  for key in ["\r", down, "\r"] { office.press(key) }
+  office.open_window()
+  for key in each(["u"][..], ["u", "\x1b[C", "\r"][..], ["u", down, "u"][..]) { office.press(key) }
+
+  office.undergo(:switch_windows)
+  for key in each([down][..], ["n"][..], ["d"][..], ["r", "r"][..], ["/", "\r"][..], ["u"][..]) {
+    office.press(key)
+  }
+
+  office.press(up, in_haste: true)
+  expect office.windows[0].model.losses.size == 1
+  office.press(down)
+  expect office.windows[0].model.losses.is_empty()
 }
 
 // Random keys seldom get as far as the question.
