@@ -16,11 +16,13 @@
 3. I'm told that nothing fits, or that only one combination does, only if every combination was
    covered. A search that was cut short says so.
 4. When several combinations fit, I'm told, and nothing is matched until I press the key.
-5. A match that I've been shown as made is still there when I come back.
+5. A match that I've been shown as made is still there when I come back, unless it has been undone
+   or the work file has been removed.
 6. The report leaves out nothing that's still unexplained.
 7. No single key takes away a match whose entries have left the files.
 8. A verdict or a report is true of the work file as it stood when I asked, or says that it may be
    out of date.
+9. A match that I've been shown never disappears from my window without my being told.
 
 ## Other rules
 - Ids are shown in capitals. Ids or customers are the same if they differ only in case, in invisible
@@ -48,6 +50,10 @@
 - If the work file is missing, damaged or unreadable, a window goes on with what it knows. In the last
   two cases it says that this may be out of date, on the screen and at the top of its report, until it
   next finds the file sound or missing.
+- Whenever a window takes in a work file that lacks matches which it held and didn't itself undo, it
+  says how many have gone and names one's receipt, on the screen and at the top of its report. A
+  match that has been replaced by another for the same receipt counts as gone. The line stays until
+  the first key after it has been in sight for a second on the same receipt, with no dialog open.
 - A match stands when its entries leave the files. Its receipt stays listed while any of its invoices
   is. If that match is undone, the receipt is gone from the next session.
 - Before such an undo, `u` asks. The question names the receipt if that has left, and the first item

@@ -16,6 +16,10 @@ sample-matches.json. Run the same command to resume. `--work FILE` names another
 
 Two windows can share a work file. Each takes in the other's work when you move to another receipt,
 press `n`, `d` or `r`, or save. If it can't, it says that what it shows may be out of date.
+If matches that it held have gone, it says how many, and names one's receipt.
+
+Removing the work file can lose matches. The next window to save writes only those that it knows of,
+and a window that held others can then only tell you that they've gone.
 
 ## Keys
 | Key | What it does |
@@ -68,7 +72,8 @@ Proved, for every input:
 - The screen saves a match only after Enter. It saves an undo only after `y`, or after `u` if the
   files that the window read list the match's receipt and all its items.
 - During a session, the screen takes on only matches that a save has returned, or that were read
-  from a work file.
+  from a work file. Whenever that takes away or replaces a match which the window didn't itself
+  undo, it records a loss to tell you of.
 - The match that's put together for Enter has the selected receipt, and just the open items that
   are ticked.
 - A book's JSON text holds just its matches. A work file that's accepted has no match skipped or

@@ -16,6 +16,9 @@ pub data Findings { open: List<Entry>, proposals: Proposals, effort: Effort }
 // What the last key did, if it needs saying.
 pub type Notice = done(Text) | refused(Text)
 
+// How many matches one look at the work file found to have gone, and the id of one's receipt.
+pub data Loss { count: Size, receipt_id: Text }
+
 pub type Table = receipts | invoices
 
 pub type Dialog = report(Frozen<List<Text>>) | find(Table) | help | question(List<Absence>)
@@ -29,6 +32,10 @@ pub type App {
 
   // Why the book may be out of date, if the last look at the work file failed.
   pub doubt: Text? = none,
+
+  // Unlike a notice, these outlast a key that comes before they could be read.
+  pub readonly losses: List<Loss> = [],
+  pub readonly are_losses_read: Bool = false,
 
   pub readonly receipt_row: Size = 0,
 
@@ -222,7 +229,25 @@ pub fn App.next_scope(edit self) {
 
 // What the screen and the report have to say about the work file.
 pub fn App.warnings(self) -> List<Text> {
-  if @doubt is some(reason) { ["This may be out of date: {reason}."] } else { [] }
+  var lines = @losses.map(loss => loss.message())
+  if @doubt is some(reason) { lines.push("This may be out of date: {reason}.") }
+  lines
+}
+
+fn Loss.message(self) -> Text {
+  if @count == 1 {
+    return "One match, {@receipt_id}'s, has gone from the work file."
+  }
+
+  "{@count.with_commas()} matches have gone from the work file, including {@receipt_id}'s."
+}
+
+pub fn App.mark_losses_read(edit self) { @are_losses_read = true }
+
+// Clears away what was said before this key.
+pub fn App.begin_key(edit self) {
+  @notice = none
+  if @are_losses_read { @losses.clear() }
 }
 
 pub fn App.open_report(edit self) {
@@ -246,8 +271,28 @@ pub fn App.acceptance(self) -> Change? {
   :accept(Match { receipt: try @receipt(), items })
 }
 
-pub fn App.adopt(edit self, take book: Book) {
+// Takes on the work file's book. `change` is what this window has just saved, if anything.
+pub fn App.adopt(edit self, take book: Book, change: Change? = none) {
   claim identical(@book.value, old book)
+
+  // A match that was held is still held, or this window undid it, or there's a new loss to read.
+  claim every id, held in (old @book).matches {
+    @book.matches.get(id) == held
+      or change == :undo(held)
+      or (@losses.size == (old @losses).size + 1 and not @are_losses_read)
+  }
+
+  var gone = List<Text>()
+  for id, held in @book.matches {
+    if book.matches.get(id) != held and not (change is some(:undo(own)) and own == held) {
+      gone.push(id)
+    }
+  }
+
+  if gone.first() is some(receipt_id) {
+    @losses.push(Loss { count: gone.size, receipt_id })
+    @are_losses_read = false
+  }
 
   @book = Frozen.of(book)
   @doubt = none
@@ -257,7 +302,7 @@ pub fn App.adopt(edit self, take book: Book) {
 
 // Takes on the book as it was saved after a change.
 pub fn App.record(edit self, take book: Book, change: Change) {
-  @adopt(book)
+  @adopt(book, change)
   match change {
     :accept(matched) => @notice = :done("Matched {matched.receipt.id}, and saved.")
     :undo(matched) => {

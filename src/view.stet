@@ -18,6 +18,9 @@ const min_panel_rows = 9
 // The borders, the headings and one entry.
 const min_table_rows = 4
 
+// How long it takes to notice that matches have gone.
+const time_to_read = 1s
+
 // `work` is the file that the matches are saved in.
 pub fn show(edit app: App, edit work: WorkFile) {
   // Nothing is matched or undone until its key is pressed, and `u` alone never takes away a match
@@ -37,13 +40,13 @@ pub fn show(edit app: App, edit work: WorkFile) {
   claim never uses files except [WorkFile.apply, WorkFile.load]
 
   // The screen only ever takes on a book that was just saved, or read from the work file.
-  claim before App.adopt(_, book) {
+  claim before App.adopt(_, book, _) {
     any WorkFile.apply(_, _, _) returned saved { identical(saved, book) }
       or any WorkFile.load(_) returned some(saved) { identical(saved, book) }
   }
 
   ui.intercept_keys(event => {
-    app.notice = none  // A notice stays until the next key.
+    app.begin_key()
 
     // Any other key answers the question with no, and goes no further.
     is_no = app.dialog is some(:question(_))
@@ -63,7 +66,7 @@ pub fn show(edit app: App, edit work: WorkFile) {
   })
 
   handle_keys(edit app, edit work)
-  for warning in app.warnings() { ui.text(warning, style: styles.bad) }
+  show_warnings(edit app)
   match app.notice {
     some(:done(text)) => ui.text(text, style: styles.good)
     some(:refused(text)) => ui.text(text, style: styles.bad)
@@ -76,6 +79,13 @@ pub fn show(edit app: App, edit work: WorkFile) {
 // The panel's share of the rows that it and the tables have.
 fn panel_rows(rows: Size) -> Size {
   max(rows * 2 / 5, min(min_panel_rows, rows - min_table_rows))
+}
+
+// A key that's held down mustn't wipe a loss, so the time starts again at each move.
+fn show_warnings(edit app: App) {
+  for warning in app.warnings() { ui.text(warning, style: styles.bad) }
+  if app.losses.is_empty() or app.are_losses_read or app.dialog is not none { return }
+  if ui.after("losses {app.losses.size} {app.receipt_row}", time_to_read) { app.mark_losses_read() }
 }
 
 fn handle_keys(edit app: App, edit work: WorkFile) {

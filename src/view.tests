@@ -411,8 +411,26 @@ test "a save says so if the work file has lost a match" {
   var first = Desk.with_sample(), second = Desk.with_sample()
   _ = first.press("\r" + down)
   io.remove("work")
-  _ = second.press(down.repeat(3) + "\r")
+  expect second.press(down.repeat(5) + "\r").contains("Matched R-06")
   screen = first.press("\r")
   expect screen.contains("Matched R-02, and saved.") and first.app.book.matches.size == 2
   expect screen.contains("One match, R-01's, has gone")
+}
+
+test "a loss stays on the screen while a key is held down, and leaves room for the verdict" {
+  size = each((80, 13), (65, 16), (50, 16))
+  var first = Desk.with_sample(), second = Desk.with_sample(size)
+  _ = first.press("\r" + down + "\r")
+  _ = second.press("d")
+  _ = first.press("u" + up + "u")
+  for _ in 0..5 {
+    screen = words_of(second.press(down))
+    found = second.app.findings else panic("nothing is matched")
+    expect screen.contains("2 matches have gone from the work file, including R-01's.")
+    expect screen.contains(found.proposals.verdict.message()) and screen.contains("Difference: ")
+    second.session.advance(600ms)
+  }
+
+  second.session.advance(400ms)
+  expect second.press("").contains("have gone") and not second.press(up).contains("have gone")
 }
