@@ -1,14 +1,5 @@
 # Notes
 
-## Open questions
-- **May a near miss be accepted?** SPEC.md says that amounts must agree to the cent, so here it may
-  not. It's shown and marked, and the receipt stays unexplained until the bookkeeper adds a credit
-  note or an invoice for the difference. For the same reason there are no part payments.
-- **Must every near miss be found?** Today each that's shown is marked, but the search for them gets
-  an eighth of the effort, and doesn't say when it stops. So "Nothing fits exactly. Every
-  combination was checked." can come with no near miss when there is one, above all in a long report.
-  The alternative is a line that says so, or a slower report.
-
 ## Rules that must always hold
 1. No invoice or credit note is settled twice, and no receipt is used twice.
 2. A match agrees with its receipt to the cent, and holds only that customer's invoices and credit
@@ -35,6 +26,8 @@
 - Exact fits come before near misses, of which at most five are listed. Within each, the order is:
   everything open on the day of the receipt, a single item, the oldest items, items in a row, a pair,
   the oldest but one, and then the rest. Ties go to fewer items, a smaller difference and older items.
+- A near miss leaves its receipt unexplained until a credit note or an invoice for the difference is
+  added. There are no part payments.
 - A combination with an item that's dated after the receipt ranks below those without, and says so.
 - If a search was cut short, the order covers only what it found.
 - In a reason, "open on the day" and "oldest" leave out what any match settles, even a later receipt's.
@@ -44,12 +37,12 @@
 - If a save fails, the screen says so and goes on showing what the work file holds. A work file that's
   damaged or breaks a rule is refused, and never overwritten. One that's removed during a session is
   written again at the next change.
-- Two windows can share a work file. Each takes it in on moving to another receipt, on finding one with
-  `/`, on `n`, `d` and `r`, and when it accepts or undoes. Looking never writes it. Enter accepts only
-  what was shown as ticked, or is refused.
-- If the work file is missing, damaged or unreadable, a window goes on with what it knows. In the last
-  two cases it says that this may be out of date, on the screen and at the top of its report, until it
-  next finds the file sound or missing.
+- Two windows can share a work file. Each takes it in on moving to another receipt, on looking for
+  one with `/`, on `n`, `d` and `r`, and when it accepts or undoes. Looking never writes it. Enter
+  accepts only what was shown as ticked, or is refused.
+- If the work file is missing, damaged or unreadable, a window goes on with what it knows. In the
+  last two cases it says that this may be out of date, on the screen and at the top of its report,
+  until it next finds the file sound or missing.
 - Whenever a window takes in a work file that lacks matches which it held and didn't itself undo, it
   says how many have gone and names one's receipt, on the screen and at the top of its report. A
   match that has been replaced by another for the same receipt counts as gone. The line stays until
@@ -57,8 +50,8 @@
 - A match stands when its entries leave the files. Its receipt stays listed while any of its invoices
   is. If that match is undone, the receipt is gone from the next session.
 - Before such an undo, `u` asks. The question names the receipt if that has left, and the first item
-  that has, and says what would be lost. It shortens an id of over 150 columns, or 75 if it names two.
-  `y` undoes the match. Any other key keeps it and does nothing else, but Ctrl-C quits.
+  that has, and says what would be lost. It shortens an id of over 150 columns, or 75 if it names
+  two. `y` undoes the match. Any other key keeps it and does nothing else, but Ctrl-C quits.
 - If an entry's amount, date or customer changes after it was matched, the match is marked CHANGED
   and is reported. Its invoices stay settled until it's undone.
 - The report shares a fixed effort among the receipts. So on a long ledger it may say "cut short" or

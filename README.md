@@ -27,7 +27,7 @@ and a window that held others can then only tell you that they've gone.
 | ↑ ↓, Tab | Move in a table, and switch tables |
 | ← → | Cycle through the proposals |
 | Enter | Accept what's ticked, if it agrees to the cent |
-| u | Undo the selected receipt's match. If its entries have left the files, it asks, and needs `y` |
+| u | Undo the selected receipt's match. If its entries have left the files, `y` confirms |
 | Space, c, Esc | Pick invoices by hand, clear the ticks, and go back to the proposals |
 | n | Go to the next receipt that's unexplained |
 | d | Search deeper, after a search that was cut short |
@@ -50,6 +50,10 @@ amounts repeat or the receipt is small. Beyond that, or after 100 fits (1,000 wi
 each has thousands of items), it says that it was cut short. It then also looks up some single
 invoices, pairs, triples, runs, and the oldest items with one left out. With 100,000 invoices for
 one customer, landing on a receipt takes 0.1 to 0.2 s, and `d` up to about a second and 400 MB.
+
+"Every combination was checked" is about exact fits. Near misses get less of the search's effort, so
+one can go unlisted without a word, above all in a long report. A near miss can't be accepted as it
+stands, since a match agrees to the cent.
 
 ## What's proved, and what's tested
 Proved, for every input:
@@ -74,6 +78,9 @@ Proved, for every input:
 - During a session, the screen takes on only matches that a save has returned, or that were read
   from a work file. Whenever that takes away or replaces a match which the window didn't itself
   undo, it records a loss to tell you of.
+- No key gets a new verdict or a report without a look at the work file, or a save. After a look,
+  the window holds any matches that it returned, and notes a doubt just if it failed. A file that
+  was read is passed over only if its bytes are those last seen.
 - The match that's put together for Enter has the selected receipt, and just the open items that
   are ticked.
 - A book's JSON text holds just its matches. A work file that's accepted has no match skipped or
@@ -95,6 +102,10 @@ Only tested:
   the report's lines. Also which items each key ticks, and that `y` undoes only what `u` has just
   asked about. These are compared with a plain model under random keys, in two windows that resume
   while the files change.
+- That each move, `n`, `d` and `r` looks at the work file and never writes it, and that the bytes
+  last seen go with the matches that the window holds. Also that a doubt or a loss is shown, the
+  count and the receipt that a loss gives, and how long it stays. The same model checks these, while
+  the work file is removed, damaged and put back.
 - That a save writes the new matches and keeps the others, reaches the disk, and is accepted on
   resuming. That's tried with crashes, power cuts, a full disk and several windows at once.
 
