@@ -1,9 +1,12 @@
 # Notes
 
 ## Rules that must always hold
-1. No invoice or credit note is settled twice, and no receipt is used twice.
-2. A match agrees with its receipt to the cent, and holds only that customer's invoices and credit
-   notes. Anything that's off by even a cent is marked, and can't be accepted.
+1. No cent of an invoice is settled twice or lost. While it's unchanged in its file, what the matches
+   hold of it plus its balance is its amount, and the balance is never negative. No credit note or
+   receipt is split, or used twice.
+2. A match agrees with its receipt to the cent, counting its write-off, and holds only that
+   customer's invoices and credit notes. Anything that's off by even a cent is marked, and Enter
+   doesn't accept it.
 3. I'm told that nothing fits, or that only one combination does, only if every combination was
    covered. A search that was cut short says so.
 4. When several combinations fit, I'm told, and nothing is matched until I press the key.
@@ -14,6 +17,7 @@
 8. A verdict or a report is true of the work file as it stood when I asked, or says that it may be
    out of date.
 9. A match that I've been shown never disappears from my window without my being told.
+10. Nothing is written off or part paid unless I was shown that very amount and confirmed it.
 
 ## Other rules
 - Ids are shown in capitals. Ids or customers are the same if they differ only in case, in invisible
@@ -26,8 +30,21 @@
 - Exact fits come before near misses, of which at most five are listed. Within each, the order is:
   everything open on the day of the receipt, a single item, the oldest items, items in a row, a pair,
   the oldest but one, and then the rest. Ties go to fewer items, a smaller difference and older items.
-- A near miss leaves its receipt unexplained until a credit note or an invoice for the difference is
-  added. There are no part payments.
+- With nothing ticked, no difference or a matched receipt, `w` and `p` say why they can't. So does
+  `p` if the receipt is over, or if no ticked invoice's balance is greater than the shortfall.
+- `p` first offers the last such invoice in the table. → goes to the next one down and ← to the next
+  one up, and both wrap around. Like the undo's question, it shortens an id of over 150 columns.
+- In the questions of `w` and `p`, any other key cancels, keeps the ticks and does nothing else, but
+  Ctrl-C quits. A key that's typed ahead answers a question, and a pasted one cancels it.
+- A save is refused if a ticked item's balance is no longer what was shown, higher or lower, or if
+  another window has part paid it with a different amount, date or customer in its file. `w` and `p`
+  don't take in the work file before they ask.
+- Proposals, verdicts, ticks and totals use an invoice's balance. `/` finds it by its balance or its
+  amount. Once it's settled, the table shows its amount again.
+- A matched receipt lists first the invoices of which it holds only a part.
+- The report's write-offs go by the receipts as they were when matched, and those of one day by id.
+  A match that's marked CHANGED still has its write-off listed. A net total of 0.00 is neither short
+  nor over.
 - A combination with an item that's dated after the receipt ranks below those without, and says so.
 - If a search was cut short, the order covers only what it found.
 - In a reason, "open on the day" and "oldest" leave out what any match settles, even a later receipt's.
@@ -53,7 +70,9 @@
   that has, and says what would be lost. It shortens an id of over 150 columns, or 75 if it names
   two. `y` undoes the match. Any other key keeps it and does nothing else, but Ctrl-C quits.
 - If an entry's amount, date or customer changes after it was matched, the match is marked CHANGED
-  and is reported. Its invoices stay settled until it's undone.
+  and is reported. It keeps what it holds until it's undone.
+- A part-paid invoice that has changed is marked `!`, and isn't open until all its matches are undone
+  or the change is put back. The report gives the balance that was left beside each of those matches.
 - The report shares a fixed effort among the receipts. So on a long ledger it may say "cut short" or
   "not searched" where the screen gets to the end.
 - The terminal needs 80 columns by 13 rows, or 50 by 16. In a smaller one, the verdict or the
