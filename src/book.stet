@@ -1,9 +1,19 @@
 // The matches that the bookkeeper has accepted, and the rules that each one has to meet.
 import ./entries { Entry }
+import ./money { Money }
+
+pub table Reason | title: Str | key: Char {
+  bank_fee       | "bank fee" | 'f'
+  discount       | "discount" | 'd'
+  other          | "other"    | 'o'
+}
+
+// `difference` is the receipt less the items, so it's negative if the receipt is short.
+pub data WriteOff { reason: Reason, difference: Money }
 
 // A receipt, and the invoices and credit notes that it settles. It holds whole entries, so that it
 // still makes sense when they've left the files or changed there.
-pub data Match { receipt: Entry, items: List<Entry> }
+pub data Match { receipt: Entry, items: List<Entry>, write_off: WriteOff? = none }
 
 pub type Change = accept(Match) | undo(Match)
 
@@ -14,6 +24,7 @@ pub type Refusal =
   | listed_twice(Text)
   | other_customer(Text)
   | unbalanced
+  | empty_write_off
   | no_such_match
 
 // `matches` goes by the receipt's id. `settled_by` gives that id for each settled item's id.
@@ -34,7 +45,9 @@ pub type Book {
 spec fn is_sound(matched: Match) -> Bool {
   items = matched.items
   items.size > 0
-    and items.sum(item => item.amount.units) == matched.receipt.amount.units
+    and items.sum(item => item.amount.units) + (matched.write_off?.difference.units else 0)
+      == matched.receipt.amount.units
+    and matched.write_off?.difference != 0
     and items.all(item => item.customer == matched.receipt.customer)
     and every i in 0..items.size {
       every j in 0..i { items[i].id != items[j].id }
@@ -127,6 +140,11 @@ fn check_sound(matched: Match) {
     cents += item.amount.units
   }
 
+  if matched.write_off is some(write_off) {
+    if write_off.difference == 0 { fail Refusal.empty_write_off }
+    cents += write_off.difference.units
+  }
+
   if cents != matched.receipt.amount.units { fail Refusal.unbalanced }
 }
 
@@ -138,6 +156,7 @@ pub fn Refusal.message(self) -> Text {
     :listed_twice(id) => "{id} is listed twice"
     :other_customer(id) => "{id} belongs to another customer"
     :unbalanced => "the amounts have to agree to the cent"
+    :empty_write_off => "there's no difference to write off"
     :no_such_match => "that match has been changed in another window"
   }
 }

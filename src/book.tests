@@ -36,3 +36,24 @@ test "an undo opens that match's items, and no others" {
   expect not book.is_settled(a) and book.is_settled(b)
   book.accept(payment("T", 5, [a]))
 }
+
+fn writing_off(difference: Money, amount: Amount) -> Match {
+  Match {
+    ..payment("R", amount, [entry("A", 100)]),
+    write_off: WriteOff { reason: :other, difference },
+  }
+}
+
+test "a write-off has to make up just the difference, of whatever size" {
+  var book = Book.new()
+  (amount, difference): (Amount, Money) = each((97.50, -2.50), (5000.00, 4900.00), (-1.00, -101.00))
+  for wrong in [difference + 0.01, difference - 0.01, -difference] {
+    expect book.accept(writing_off(wrong, amount)) fails :unbalanced
+  }
+
+  expect book.accept(writing_off(0, 100)) fails :empty_write_off
+  book.accept(writing_off(difference, amount))
+  expect book.is_settled(entry("A", 100))
+  book.undo(writing_off(difference, amount))
+  expect book == Book.new()
+}

@@ -387,9 +387,10 @@ fn Model.save(edit self, edit work: Work, change: Change) -> Bool {
   if work.is_spoiled() { return false }
   match change {
     :accept(matched) => {
-      Match { receipt, items } = matched
+      Match { receipt, items, write_off } = matched
       if @matches.has(receipt.id) or items.any(item => is_settled(item, @matches)) { return false }
-      if items.sum(item => item.amount) != receipt.amount { return false }
+      total = items.sum(item => item.amount) + (write_off?.difference else 0)
+      if total != receipt.amount { return false }
       @matches[receipt.id] = matched
     }
     :undo(matched) => {

@@ -105,11 +105,13 @@ fn decode(saved: [u8]) -> Book {
 // Left as it was written, inv-7 here would leave INV-7 open.
 fn respelled(matched: Match) -> Match {
   claim is_respelling(result.receipt, matched.receipt) and result.items.size == matched.items.size
+  claim result.write_off == matched.write_off
   claim every at, item in matched.items {
     result.items.get(at) is some(now) and is_respelling(now, item)
   }
 
   Match {
+    ..matched,
     receipt: Entry { ..matched.receipt, id: names.id(matched.receipt.id) },
     items: matched.items.map(item => Entry { ..item, id: names.id(item.id) }),
   }

@@ -1,7 +1,7 @@
 import sim
 import system { FakeDisk, FakeLog }
 import tasks
-import ./book { Refusal }
+import ./book { Reason, Refusal, WriteOff }
 import ./helpers { apply, entry, load }
 import ./money { Amount }
 
@@ -23,6 +23,25 @@ test "a book reads back as it was" (id: Text, customer: Text, amount: Amount, da
   book = book_of(entry(names.id(id), amount, Int(day), customer))
   expect decode(encode(book)) == book
   expect decode(encode(book_of(entry(id, amount, Int(day), customer)))) == book
+}
+
+test "a write-off reads back to the cent, and is refused if it has been altered" {
+  reason = each(Reason.all)
+  items = List.filled_by(999, at => entry("I{at}", 9_999_999_999_999.99))
+  write_off = WriteOff { reason, difference: -9_989_999_999_999_989.01 }
+  book = apply("work", Book.new(), :accept(Match { receipt: entry("R", 1), items, write_off }))
+  expect saved() == book and book.matches["R"].write_off == write_off
+  io.save("work", io.read_text("work").replace("989.01", "989.02"))
+  expect load("work") fails Damaged { .. }
+}
+
+test "a file from before write-offs and part payments still opens" {
+  rest = `"customer": "Ann", "date": "2026-01-01", "amount": 5.00}`
+  io.save(
+    "work",
+    `{"matches": [{"receipt": {"id": "R", ` + rest + `, "items": [{"id": "A", ` + rest + "]}]}",
+  )
+  expect saved().matches.values() == [Match { receipt: entry("R", 5), items: [entry("A", 5)] }]
 }
 
 test "any id that a file of invoices gives can be saved and read back" (written: Text) {
