@@ -1,5 +1,5 @@
 // What the bookkeeper is looking at. This module knows nothing about the screen or the disk.
-import ./book { Book, Change, Match, Refusal }
+import ./book { Book, Change, Match, Refusal, WriteOff }
 import ./entries { Entry }
 import ./ledger { Absence, Ledger, is_unmatched, left_to_settle }
 import ./money { Money, Tolerance }
@@ -19,9 +19,17 @@ pub type Notice = done(Text) | refused(Text)
 // How many matches one look at the work file found to have gone, and the id of one's receipt.
 pub data Loss { count: Size, receipt_id: Text }
 
+// Why a key can't do its job.
+data Objection { reason: Text }
+
 pub type Table = receipts | invoices
 
-pub type Dialog = report(Frozen<List<Text>>) | find(Table) | help | question(List<Absence>)
+pub type Dialog =
+  | report(Frozen<List<Text>>)
+  | find(Table)
+  | help
+  | undo(List<Absence>)
+  | write_off(difference: Money)
 
 // The App is copied for every key, so whatever grows with the ledger is Frozen.
 pub type App {
@@ -96,6 +104,32 @@ pub fn App.ticked_total(self) -> Money {
   var total: Money = 0
   for _, item in @ticked.value { total += item.amount }
   total
+}
+
+// Returns the selected receipt less what's ticked, or fails if there's no such difference to clear.
+fn App.difference_to_clear(self) -> Money {
+  receipt = @receipt() else fail Objection { reason: "there's no receipt" }
+  if @book.is_matched(receipt) {
+    fail Objection { reason: Refusal.receipt_used(receipt.id).message() }
+  }
+
+  if @ticked.value.is_empty() { fail Objection { reason: "nothing is ticked" } }
+
+  difference = receipt.amount - @ticked_total()
+  if difference == 0 {
+    fail Objection { reason: "there's no difference, so press Enter" }
+  }
+
+  difference
+}
+
+pub fn App.ask_to_write_off(edit self) {
+  difference = @difference_to_clear() catch objection {
+    @notice = :refused("Can't write off: {objection.reason}.")
+    return
+  }
+
+  @dialog = :write_off(difference)
 }
 
 pub fn App.proposal_count(self) -> Size { @findings?.proposals.list.size else 0 }
@@ -255,20 +289,21 @@ pub fn App.open_report(edit self) {
 }
 
 // The change that matches the selected receipt to what's ticked. The book decides whether it may.
-pub fn App.acceptance(self) -> Change? {
+pub fn App.acceptance(self, write_off: WriteOff? = none) -> Change? {
   claim (result is none) == (@findings is none)
 
   // It holds the ledger's own entries: all the open ones that are ticked, and no others.
   claim if result is some(change) {
     change is :accept(matched)
       and @ledger.receipts.get(@receipt_row) == matched.receipt
+      and matched.write_off == write_off
       and matched.items
         == left_to_settle(@ledger.invoices, @book.value, matched.receipt.customer)
           .filter(item => @ticked.value.has(item.id))
   }
 
   items = (try @findings).open.filter(item => @is_ticked(item))
-  :accept(Match { receipt: try @receipt(), items })
+  :accept(Match { receipt: try @receipt(), items, write_off })
 }
 
 // Takes on the work file's book. `change` is what this window has just saved, if anything.

@@ -42,6 +42,11 @@ fn match_details(app: App, matched: Match) {
     ui.label("This receipt is no longer in the file of receipts.", style: styles.caution)
   }
 
+  if matched.write_off is some(write_off) {
+    amount = money.show_difference(write_off.difference)
+    ui.text("Written off: {write_off.reason.title}, {amount}.", style: styles.caution)
+  }
+
   ui.text(itemized(matched.items))
 }
 

@@ -20,8 +20,10 @@ pub fn parse(text: Str) -> Amount? {
 pub fn show(amount: Money) -> Text { amount.text().with_commas() }
 
 // Puts a receipt less its items in words.
-pub fn show_gap(difference: Money) -> Text {
-  "paid {show(difference.abs())} {if difference < 0 { "short" } else { "over" }}"
+pub fn show_gap(difference: Money) -> Text { "paid {show_difference(difference)}" }
+
+pub fn show_difference(difference: Money) -> Text {
+  "{show(difference.abs())} {if difference < 0 { "short" } else { "over" }}"
 }
 
 fn is_digits(text: Str) -> Bool {

@@ -1,14 +1,27 @@
-// What's asked before an undo that would lose something for good.
+// What's asked before a write-off, and before an undo that would lose something for good.
 import extra/term_ui as ui
 import extra/tui
+import ./book { Reason }
+import ./entries { Entry }
 import ./ledger { Absence }
-import ./money
+import ./money { Money }
 import ./styles
 
 // The columns that the ids share. With more, the question might not fit the smallest screen.
 const room_for_ids = 150
 
-pub fn show(absences: [Absence]) {
+pub fn show_write_off(receipt: Entry, difference: Money) {
+  id = tui.truncate(receipt.id, room_for_ids)
+  ui.text("{money.show_difference(difference)} on {id}.", style: styles.heading)
+  ui.text("To write that off and settle what's ticked, say why:")
+  ui.text(
+    Reason.all.map(reason => "{reason.key} {reason.title}").join("   "),
+    style: styles.caution,
+  )
+  ui.text("Any other key cancels.", style: styles.caution)
+}
+
+pub fn show_undo(absences: [Absence]) {
   for absence in absences { ui.text(warning(absence, room_for_ids / absences.size)) }
   ui.text("y undoes it. Any other key keeps it.", style: styles.caution)
 }

@@ -1,10 +1,12 @@
 // What the screen shows, and what each key does.
 import io
 import extra/term_ui as ui
-import ./app { App, Table }
-import ./book { Change, Match, Refusal }
+import extra/tui
+import ./app { App, Dialog, Table }
+import ./book { Change, Match, Reason, Refusal, WriteOff }
 import ./explanation
 import ./help
+import ./money { Money }
 import ./proposals
 import ./question
 import ./report
@@ -24,10 +26,14 @@ const time_to_read = 1s
 // `work` is the file that the matches are saved in.
 pub fn show(edit app: App, edit work: WorkFile) {
   // Nothing is matched or undone until its key is pressed, and `u` alone never takes away a match
-  // whose entries have left the files.
+  // whose entries have left the files. What's written off is what the question shows.
   claim before WorkFile.apply(_, _, change) {
     match change {
-      :accept(_) => ui.is_pressed(:enter) returned true
+      :accept(matched) => match matched.write_off {
+        none => ui.is_pressed(:enter) returned true
+        some(write_off) => question.show_write_off(matched.receipt, write_off.difference) called
+          and ui.is_pressed(:char(write_off.reason.key)) returned true
+      }
       :undo(matched) => ui.is_pressed(:char('y')) returned true
         or (ui.is_pressed(:char('u')) returned true and (old app).ledger.has_all_of(matched))
     }
@@ -48,9 +54,7 @@ pub fn show(edit app: App, edit work: WorkFile) {
   ui.intercept_keys(event => {
     app.begin_key()
 
-    // Any other key answers the question with no, and goes no further.
-    is_no = app.dialog is some(:question(_))
-      and not (event is :key(:char('y'), :plain) | :key(:char('c'), :ctrl))
+    is_no = app.dialog is some(dialog) and cancels(event, dialog)
     if is_no { app.dialog = none }
     is_no
   })
@@ -76,6 +80,17 @@ pub fn show(edit app: App, edit work: WorkFile) {
   show_dialog(edit app, edit work)
 }
 
+// A key that a question doesn't offer answers it with no, and goes no further.
+fn cancels(event: tui.Event, dialog: Dialog) -> Bool {
+  if event is :key(:char('c'), :ctrl) { return false }
+  match dialog {
+    :undo(_) => event is not :key(:char('y'), :plain)
+    :write_off(_) =>
+      not (event is :key(:char(key), :plain) and Reason.all.any(reason => reason.key == key))
+    :report(_) | :find(_) | :help => false
+  }
+}
+
 // The panel's share of the rows that it and the tables have.
 fn panel_rows(rows: Size) -> Size {
   max(rows * 2 / 5, min(min_panel_rows, rows - min_table_rows))
@@ -97,6 +112,8 @@ fn handle_keys(edit app: App, edit work: WorkFile) {
   if app.findings is not none and ui.is_pressed(:enter) {
     if app.acceptance() is some(change) { commit(edit app, edit work, change) }
   }
+
+  if ui.is_pressed(:char('w')) { app.ask_to_write_off() }
 
   handle_picking(edit app)
   if ui.is_pressed(:char('u')) {
@@ -135,7 +152,7 @@ fn undo_or_ask(edit app: App, edit work: WorkFile, matched: Match) {
   if absences.is_empty() {
     commit(edit app, edit work, :undo(matched))
   } else {
-    app.dialog = :question(absences)
+    app.dialog = :undo(absences)
   }
 }
 
@@ -166,20 +183,26 @@ fn show_dialog(edit app: App, edit work: WorkFile) {
       help.show(work.path)
       handle_closing(edit app, '?')
     })
-    some(:question(absences)) => ui.dialog(
-      "question",
-      "Undo this match?",
-      width: :at_most(74),
-      () => {
-        question.show(absences)
-        if ui.is_pressed(:char('y')) {
-          app.dialog = none
-          commit(edit app, edit work, :undo(app.matched() else panic("the question is about it")))
-        }
-      },
-    )
+    some(:undo(absences)) => ui.dialog("question", "Undo this match?", width: :at_most(74), () => {
+      question.show_undo(absences)
+      if ui.is_pressed(:char('y')) {
+        app.dialog = none
+        commit(edit app, edit work, :undo(app.matched() else panic("the question is about it")))
+      }
+    })
+    some(:write_off(difference)) => write_off_dialog(edit app, edit work, difference)
     none => {}
   }
+}
+
+fn write_off_dialog(edit app: App, edit work: WorkFile, difference: Money) {
+  ui.dialog("write off", "Write off the difference?", width: :at_most(74), () => {
+    question.show_write_off(app.receipt() else panic("the question is about it"), difference)
+    reason = Reason.all.first_where(offered => ui.is_pressed(:char(offered.key))) else return
+    app.dialog = none
+    change = app.acceptance(WriteOff { reason, difference }) else panic("it's unmatched")
+    commit(edit app, edit work, change)
+  })
 }
 
 fn report_dialog(edit app: App, lines: [Text]) {

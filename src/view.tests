@@ -187,6 +187,7 @@ test "/ finds a row in the table that has the focus, and then the next one" {
 test "? lists the keys" {
   var desk = Desk.with_sample()
   expect desk.press("?").contains("Undo the selected receipt's match.")
+  expect desk.press("").contains("Write off the difference")
   expect not desk.press("?").contains("Undo the selected")
 }
 
@@ -335,13 +336,7 @@ fn Desk.resumed(matched: Match, invoices: [Entry], receipts: [Entry], size: (Int
 
 test "from 80 by 13 or 50 by 16, the question is whole, however long the ids are" {
   size = each((80, 13), (50, 16), (65, 16), (80, 24), (200, 50))
-  id = each(
-    "1",
-    "W".repeat(70),
-    "W".repeat(900),
-    "{"W".repeat(23)} ".repeat(20) + "W",
-    "請".repeat(99),
-  )
+  id = each(long_ids)
   receipt = entry("R{id}", 9_999_999_999_999.99)
   items = [entry("A{id}", receipt.amount - 1), entry("B", 1)]
   (has_receipt, has_item) = each((true, false), (false, true), (false, false))
@@ -352,8 +347,6 @@ test "from 80 by 13 or 50 by 16, the question is whole, however long the ids are
     size,
   )
 
-  // The tables may show on each side of the question, so other words can come between its own.
-  var rest = words_of(desk.press("u"))
   wanted = "Undo this match? "
     + (if has_receipt {
       ""
@@ -362,10 +355,7 @@ test "from 80 by 13 or 50 by 16, the question is whole, however long the ids are
     })
     + (if has_item { "" } else { "invoices, can't be made again. " })
     + "y undoes it. Any other key keeps it."
-  for word in wanted.words() {
-    expect rest.contains(word)
-    rest = copy (rest.cut_text(word).1 else "")
-  }
+  expect has_in_order(desk.press("u"), wanted)
 }
 
 test "Ctrl-C quits at the question, and keeps the match" {
@@ -433,4 +423,104 @@ test "a loss stays on the screen while a key is held down, and leaves room for t
 
   second.session.advance(400ms)
   expect second.press("").contains("have gone") and not second.press(up).contains("have gone")
+}
+
+fn Desk.with_entries(invoices: [Entry], receipts: [Entry], size: (Int, Int) = (80, 24)) -> Desk {
+  Desk {
+    app: App.new(Ledger.new(invoices, receipts, Book.new()), Book.new(), 5.00),
+    session: ui.Session.new(size),
+  }
+}
+
+test "w shows the difference, and each reason's key settles what's ticked" {
+  (key, reason) = each(("f", "bank fee"), ("d", "discount"), ("o", "other"))
+  var desk = Desk.with_sample()
+  expect desk.press(down.repeat(2) + "w").contains("2.50 short on R-03.") and not io.exists("work")
+  screen = desk.press(key)
+  expect screen.contains("Written off: {reason}, 2.50 short.")
+  expect screen.contains("INV-1022 734.20 · INV-1038 518.90")
+  expect desk.settled() == ["INV-1022", "INV-1038"] and helpers.load("work") == desk.app.book.value
+}
+
+test "w says why it can't" {
+  (keys, why) = each(
+    ("", "there's no difference"),
+    ("c", "nothing is ticked"),
+    ("\r", "R-01 is already matched"),
+  )
+  var desk = Desk.with_sample()
+  _ = desk.press(keys)
+  writes = Fs.changes_tried
+  expect desk.press("w").contains("Can't write off: {why}") and desk.app.dialog is none
+  _ = desk.press("f")
+  expect Fs.changes_tried == writes
+
+  var empty = Desk.with_entries([], [])
+  expect empty.press("w").contains("Can't write off: there's no receipt.")
+}
+
+// The keys that neither `w` nor `p` offers, and pastes of some that they do.
+const other_keys: List<Text> = [
+  up,
+  down,
+  "\r",
+  " ",
+  "\t",
+  "\x1b",
+  "q",
+  "u",
+  "c",
+  "n",
+  "r",
+  "w",
+  "p",
+  "F",
+  "Y",
+  "\x1bf",
+  "\x1by",
+  "\x1b[200~f\x1b[201~",
+  "\x1b[200~y\x1b[201~",
+]
+
+const click_and_wheel = "\x1b[<0;10;3M\x1b[<0;10;3m\x1b[<65;10;3M"
+
+test "any other key cancels a write-off and does nothing else, but Ctrl-C quits" {
+  var desk = Desk.with_sample()
+  before = desk.press(down.repeat(2) + "c ")
+  for key in other_keys + [left, right, "y"] {
+    expect desk.press("w" + click_and_wheel).contains("Write off the difference?")
+    expect desk.press(key) == before and not desk.session.has_quit()
+  }
+
+  _ = desk.press("w\x03")
+  expect desk.session.has_quit() and not io.exists("work")
+}
+
+// The tables may show on each side of a question, so other words can come between its own.
+fn has_in_order(screen: Str, wanted: Str) -> Bool {
+  var rest = words_of(screen)
+  for word in wanted.words() { rest = copy (rest.cut_text(word).1 else return false) }
+  true
+}
+
+const long_ids: List<Text> = [
+  "1",
+  "W".repeat(70),
+  "W".repeat(900),
+  "{"W".repeat(23)} ".repeat(20) + "W",
+  "請".repeat(99),
+]
+
+test "from 80 by 13 or 50 by 16, the question of a write-off is whole" {
+  size = each((80, 13), (50, 16), (65, 16), (80, 24), (200, 50))
+  items = [entry("A", 9_999_999_999_999.99)]
+  var desk = Desk.with_entries(items, [entry("R{each(long_ids)}", -9_999_999_999_999.99)], size)
+  expect has_in_order(
+    desk.press("c w"),
+    "Write off the difference? 19,999,999,999,999.98 short on R To write that off and settle "
+      + "what's ticked, say why: f bank fee d discount o other Any other key cancels.",
+  )
+
+  // Esc clears the notice, which gives the id in full.
+  expect words_of(desk.press("d\x1b")).contains("discount, 19,999,999,999,999.98 short.")
 }
