@@ -22,8 +22,12 @@ pub fn show(amount: Money) -> Text { amount.text().with_commas() }
 // Puts a receipt less its items in words.
 pub fn show_gap(difference: Money) -> Text { "paid {show_difference(difference)}" }
 
-pub fn show_difference(difference: Money) -> Text {
-  "{show(difference.abs())} {if difference < 0 { "short" } else { "over" }}"
+pub fn show_difference(difference: Money) -> Text { show_net(difference.units) }
+
+// Puts a total of differences in words. Over many exports, it can outgrow Money.
+pub fn show_net(cents: i128) -> Text {
+  size = "{cents.abs() / 100}.{Int(cents.abs() % 100).zero_pad(2)}".with_commas()
+  if cents == 0 { size } else if cents < 0 { "{size} short" } else { "{size} over" }
 }
 
 fn is_digits(text: Str) -> Bool {

@@ -1,17 +1,18 @@
-// Lists whatever is still unexplained, as plain text.
+// Lists whatever is still unexplained, and then the write-offs, as plain text.
 import printf
 import unicode
-import ./book { Book }
+import ./book { Book, Reason }
 import ./entries { Entry }
 import ./ledger { Ledger }
 import ./money { Tolerance }
-import ./unexplained { Contradiction, Finding, Unmatched }
+import ./unexplained { Contradiction, Finding, Unmatched, WrittenOff }
 
 pub fn lines(ledger: Ledger, book: Book, tolerance: Tolerance) -> List<Text> {
   found = unexplained.gather(ledger, book, tolerance)
   all = receipt_lines(found.unmatched)
     + contradiction_lines(found.contradictions)
     + item_lines(found.open)
+    + write_off_lines(unexplained.write_offs(book))
 
   // Ids and names come from files, so they may hold control characters.
   all.map(line => printf.replace_control_chars(line))
@@ -51,6 +52,29 @@ fn item_lines(open: [Entry]) -> List<Text> {
     + rows(open.sorted_by(item => item.customer[..]))
 }
 
+fn write_off_lines(listed: [WrittenOff]) -> List<Text> {
+  if listed.is_empty() { return [] }
+  cells: List<List<Text>> = listed.map(row => [
+    row.receipt.id,
+    row.receipt.customer,
+    "{row.receipt.date}",
+    row.write_off.reason.title,
+    // The space makes "over" as long as "short", so that the amounts line up.
+    money.show_difference(row.write_off.difference).replace("over", "over "),
+  ])
+
+  var section: List<Text> = ["", "Write-offs: {listed.size.with_commas()}"]
+  section.append(indented(cells, [:left, :left, :left, :left, :right]))
+  for reason in Reason.all {
+    used = listed.filter(row => row.write_off.reason == reason)
+    if used.is_empty() { continue }
+    net = used.sum(row => i128(row.write_off.difference.units))
+    section.push("  Net total for {reason.title}: {money.show_net(net)}")
+  }
+
+  section
+}
+
 fn heading(title: Str, list: [Entry]) -> Text {
   if list.is_empty() { return "{title}: none" }
   "{title}: {list.size.with_commas()}, totaling {money.show(list.sum(entry => entry.amount))}"
@@ -59,5 +83,9 @@ fn heading(title: Str, list: [Entry]) -> Text {
 fn rows(list: [Entry]) -> List<Text> {
   cells: List<List<Text>> =
     list.map(entry => [entry.id, entry.customer, "{entry.date}", money.show(entry.amount)])
-  unicode.format_table(cells, [:left, :left, :left, :right]).lines().map(line => "  {line}")
+  indented(cells, [:left, :left, :left, :right])
+}
+
+fn indented(cells: [List<Text>], alignments: [unicode.Align]) -> List<Text> {
+  unicode.format_table(cells, alignments).lines().map(line => "  {line.trim_end()}")
 }

@@ -1,4 +1,4 @@
-import ./book { Match }
+import ./book { Match, WriteOff }
 import ./helpers { entry }
 
 test "it lists every unmatched receipt, contradicted match and open item, and nothing else" {
@@ -55,4 +55,44 @@ test "a name can't break a line or send an escape sequence" (name: Text) {
   odd = entry("\x1b[2J\n{name}", 5, customer: "a\r\nb{name}")
   report = lines(Ledger.new([odd], [odd], Book.new()), Book.new(), 5)
   expect report.size == 6 and report.all(line => not line.has('\x1b') and not line.has('\n'))
+}
+
+// Matches the receipt to these items, and writes off the difference.
+fn Book.write_off(edit self, receipt: Entry, items: [Entry], reason: Reason) {
+  write_off = WriteOff { reason, difference: receipt.amount - items.sum(item => item.amount) }
+  @accept(Match { receipt, items: copy items, write_off })
+}
+
+test "it ends with the write-offs by date, and a net total for each reason that's used" {
+  var book = Book.new()
+  book.write_off(entry("R4", 12, day: 2), [entry("A", 10)], :other)
+  book.write_off(entry("R3", 8, day: 2), [entry("B", 10)], :other)
+  book.write_off(
+    entry("R1", 1300, day: 3, customer: "Bo"),
+    [entry("C", 10, customer: "Bo")],
+    :bank_fee,
+  )
+  book.write_off(entry("R2", 9.95, day: 1), [entry("D", 10)], :bank_fee)
+  book.accept(Match { receipt: entry("R5", 7), items: [entry("E", 7)] })
+  expect lines(Ledger.new([], [], book), book, 5)[3..].join("\n") == """
+
+    Write-offs: 4
+      R2  Ann  2026-01-02  bank fee      0.05 short
+      R3  Ann  2026-01-03  other         2.00 short
+      R4  Ann  2026-01-03  other         2.00 over
+      R1  Bo   2026-01-04  bank fee  1,290.00 over
+      Net total for bank fee: 1,289.95 over
+      Net total for other: 0.00
+    """
+}
+
+test "a net total is right even if it needs more than 64 bits" {
+  var book = Book.new()
+  for export in 0..10 {
+    items = List.filled_by(1000, at => entry("I{export}-{at}", 9_999_999_999_999.99))
+    book.write_off(entry("R{export}", 1), items, :discount)
+  }
+
+  expect lines(Ledger.new([], [], book), book, 5).last()
+    == "  Net total for discount: 99,999,999,999,999,890.00 short"
 }

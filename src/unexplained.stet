@@ -1,5 +1,5 @@
 // Works out whatever is still unexplained. report.stet puts it in words.
-import ./book { Book }
+import ./book { Book, WriteOff }
 import ./entries { Entry }
 import ./ledger { Ledger, is_open, is_unmatched, left_to_settle }
 import ./money { Money, Tolerance }
@@ -21,6 +21,8 @@ pub data NearMiss { difference: Money, reason: Text }
 pub data Unmatched { receipt: Entry, finding: Finding }
 
 pub data Contradiction { receipt_id: Text, problem: Text }
+
+pub data WrittenOff { receipt: Entry, write_off: WriteOff }
 
 pub data Unexplained {
   unmatched: List<Unmatched>,
@@ -108,6 +110,28 @@ fn examine(receipt: Entry, open: [Entry], tolerance: Tolerance, effort: Effort) 
   } else {
     :searched(found.verdict, none)
   }
+}
+
+// Returns every write-off by its receipt's date, whether or not the files still list its entries.
+pub fn write_offs(book: Book) -> List<WrittenOff> {
+  claim result.size == book.matches.values().count(matched => matched.write_off is not none)
+  claim every _, matched in book.matches {
+    if matched.write_off is some(write_off) {
+      result.has(WrittenOff { receipt: matched.receipt, write_off })
+    }
+  }
+
+  claim every i in 1..result.size { result[i - 1].receipt.date <= result[i].receipt.date }
+
+  var found = List<WrittenOff>()
+  for _, matched in book.matches {
+    if matched.write_off is some(write_off) {
+      found.push(WrittenOff { receipt: matched.receipt, write_off })
+    }
+  }
+
+  found.sort_by(row => (row.receipt.date, row.receipt.id[..]))
+  found
 }
 
 fn contradictions(ledger: Ledger, book: Book) -> List<Contradiction> {
