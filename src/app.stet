@@ -1,7 +1,7 @@
 // What the bookkeeper is looking at. This module knows nothing about the screen or the disk.
 import ./book { Book, Change, Match, Refusal, WriteOff }
 import ./entries { Entry }
-import ./ledger { Absence, Ledger, is_unmatched, left_to_settle }
+import ./ledger { Absence, Ledger, is_unmatched, left_to_settle, open_part }
 import ./money { Money, Tolerance }
 import ./names
 import ./proposals { Effort, Proposals }
@@ -10,7 +10,8 @@ import ./report
 // Which invoices are listed beside the receipts.
 pub type Scope = customer | ticked | everyone
 
-// The selected receipt's customer's open items, and what the search made of them.
+// The selected receipt's customer's open items, each with its balance as its amount, and what the
+// search made of them.
 pub data Findings { open: List<Entry>, proposals: Proposals, effort: Effort }
 
 // What the last key did, if it needs saying.
@@ -51,7 +52,8 @@ pub type App {
   pub readonly findings: Frozen<Findings>? = none,
   pub readonly proposal_row: Size = 0,
 
-  // The items that are set against the selected receipt, by id.
+  // The items that are set against the selected receipt, by id. Until that's matched, each has its
+  // balance as its amount.
   pub readonly ticked: Frozen<Map<Text, Entry>> = Frozen.of(Map()),
   pub readonly is_by_hand: Bool = false,
 
@@ -221,16 +223,21 @@ pub fn App.toggle_invoice(edit self) {
     return
   }
 
+  open = open_part(item, @book.value) else panic("there was no objection")
   @is_by_hand = true
   @ticked.edit_value(ticked => {
-    if ticked.swap_remove(item.id) is none { ticked[item.id] = item }
+    if ticked.swap_remove(item.id) is none { ticked[item.id] = open }
   })
 }
 
 fn App.objection_to(self, item: Entry) -> Text? {
   receipt = @receipt() else return "there's no receipt"
   if @book.is_matched(receipt) { return Refusal.receipt_used(receipt.id).message() }
-  if @book.settled_by.get(item.id) is some(id) { return "{item.id} is already settled by {id}" }
+  if @book.holdings.get(item.id) is some(holding) {
+    if holding.balance == 0 { return "{item.id} is already settled by {holding.payers()}" }
+    if not item.has_terms_of(holding.item) { return Refusal.other_terms(item.id).message() }
+  }
+
   if item.customer != receipt.customer { return Refusal.other_customer(item.id).message() }
   if item.amount == 0 or receipt.amount == 0 { "0.00 needs no match" } else { none }
 }
@@ -288,22 +295,46 @@ pub fn App.open_report(edit self) {
   @dialog = :report(Frozen.of(@warnings() + report.lines(@ledger.value, @book.value, @tolerance)))
 }
 
-// The change that matches the selected receipt to what's ticked. The book decides whether it may.
-pub fn App.acceptance(self, write_off: WriteOff? = none) -> Change? {
+// The match of the selected receipt to what's ticked, whether or not they agree.
+fn App.draft(self) -> Match? {
   claim (result is none) == (@findings is none)
-
-  // It holds the ledger's own entries: all the open ones that are ticked, and no others.
-  claim if result is some(change) {
-    change is :accept(matched)
-      and @ledger.receipts.get(@receipt_row) == matched.receipt
-      and matched.write_off == write_off
-      and matched.items
-        == left_to_settle(@ledger.invoices, @book.value, matched.receipt.customer)
-          .filter(item => @ticked.value.has(item.id))
+  claim if result is some(matched) {
+    @is_as_ticked(matched)
+      and matched.items.all(item => matched.share(item) == @book.balance(item))
+      and matched.write_off is none
   }
 
-  items = (try @findings).open.filter(item => @is_ticked(item))
-  :accept(Match { receipt: try @receipt(), items, write_off })
+  if @findings is none { return none }
+  receipt = try @receipt()
+  items = @ledger.invoices.filter(item => {
+    item.customer == receipt.customer and @is_ticked(item) and @book.balance(item) != 0
+  })
+
+  @book.draft(receipt, items)
+}
+
+// It holds the ledger's own entries: the selected receipt, all its customer's open items that are
+// ticked, and no others.
+spec fn App.is_as_ticked(self, matched: Match) -> Bool {
+  @ledger.receipts.get(@receipt_row) == matched.receipt
+    and matched.items == @ledger.invoices.filter(item => {
+      item.customer == matched.receipt.customer
+        and @ticked.value.has(item.id)
+        and @book.balance(item) != 0
+    })
+}
+
+// The change that settles what's ticked. The book decides whether it may.
+pub fn App.acceptance(self, write_off: WriteOff? = none) -> Change? {
+  claim (result is none) == (@findings is none)
+  claim if result is some(change) {
+    change is :accept(matched)
+      and @is_as_ticked(matched)
+      and matched.items.all(item => matched.share(item) == @book.balance(item))
+      and matched.write_off == write_off
+  }
+
+  :accept(Match { ..try @draft(), write_off })
 }
 
 // Takes on the work file's book. `change` is what this window has just saved, if anything.
@@ -339,7 +370,8 @@ pub fn App.adopt(edit self, take book: Book, change: Change? = none) {
 pub fn App.record(edit self, take book: Book, change: Change) {
   @adopt(book, change)
   match change {
-    :accept(matched) => @notice = :done("Matched {matched.receipt.id}, and saved.")
+    :accept(matched) | :pay_part(matched, _) =>
+      @notice = :done("Matched {matched.receipt.id}, and saved.")
     :undo(matched) => {
       @notice = :done("Undid the match of {matched.receipt.id}, and saved.")
       @tick_again(matched)

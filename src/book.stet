@@ -1,6 +1,6 @@
 // The matches that the bookkeeper has accepted, and the rules that each one has to meet.
-import ./entries { Entry }
-import ./money { Money }
+import ./entries { Entry, has_distinct_ids, is_respelled }
+import ./money { Amount, Money }
 
 pub table Reason | title: Str | key: Char {
   bank_fee       | "bank fee" | 'f'
@@ -11,74 +11,200 @@ pub table Reason | title: Str | key: Char {
 // `difference` is the receipt less the items, so it's negative if the receipt is short.
 pub data WriteOff { reason: Reason, difference: Money }
 
-// A receipt, and the invoices and credit notes that it settles. It holds whole entries, so that it
+// A receipt, and the invoices and credit notes that it pays. It holds whole entries, so that it
 // still makes sense when they've left the files or changed there.
-pub data Match { receipt: Entry, items: List<Entry>, write_off: WriteOff? = none }
+pub data Match {
+  receipt: Entry,
+  items: List<Entry>,
 
-pub type Change = accept(Match) | undo(Match)
+  // What it holds of each invoice that it doesn't hold whole, by id.
+  parts: Map<Text, Amount> = Map(),
+  write_off: WriteOff? = none,
+}
+
+// How much it holds of one of its items.
+pub fn Match.share(self, item: Entry) -> Amount { @parts.get(item.id) else item.amount }
+
+// What's paid on the one invoice that a match leaves open, and what's then left of it.
+pub data PartPayment { item_id: Text, paid: Amount, left: Amount }
+
+// `accept` settles all of a match's items, and `pay_part` all but one.
+pub type Change = accept(Match) | pay_part(Match, PartPayment) | undo(Match)
 
 pub type Refusal =
   | nothing_picked
   | receipt_used(Text)
   | already_settled(Text)
+  | other_balance(Text, Amount)
+  | other_terms(Text)
   | listed_twice(Text)
   | other_customer(Text)
+  | bad_part(Text)
   | unbalanced
   | empty_write_off
   | no_such_match
 
-// `matches` goes by the receipt's id. `settled_by` gives that id for each settled item's id.
+const max_payers = 5
+
+// An item as its matches have it, what they leave of it, and their receipts.
+pub data Holding { item: Entry, balance: Amount, receipt_ids: List<Text> }
+
+// Names the first few receipts.
+pub fn Holding.payers(self) -> Text {
+  @receipt_ids.first_items(max_payers).join(", ")
+    + if @receipt_ids.size > max_payers { " …" } else { "" }
+}
+
+// `matches` goes by the receipt's id, and `holdings` by the item's.
 pub type Book {
   pub readonly matches: Map<Text, Match> = Map(),
-  pub readonly settled_by: Map<Text, Text> = Map(),
+  pub readonly holdings: Map<Text, Holding> = Map(),
 }
   claim every id, matched in @matches { matched.receipt.id == id and is_sound(matched) }
   claim every id, matched in @matches {
-    every item in matched.items { @settled_by.get(item.id) == id }
+    every item in matched.items {
+      @holdings.get(item.id) is some(holding)
+        and is_respelled(item, holding.item)
+        and holding.receipt_ids.has(id)
+    }
   }
 
-  // Nothing counts as settled unless a match says so.
-  claim every item_id, id in @settled_by {
-    @matches.get(id) is some(matched) and matched.items.any(item => item.id == item_id)
+  // Nothing counts as paid unless a match says so.
+  claim every item_id, holding in @holdings {
+    holding.receipt_ids.size > 0 and every id in holding.receipt_ids {
+      @matches.get(id) is some(matched) and matched.items.any(item => item.id == item_id)
+    }
   }
+
+  // No cent is settled twice or lost, and only an invoice can be shared.
+  claim every item_id, holding in @holdings {
+    held(@matches, item_id) + holding.balance.units == holding.item.amount.units
+      and holding.balance >= 0
+      and (holding.item.amount > 0 or (holding.balance == 0 and holding.receipt_ids.size == 1))
+  }
+
+// The cents that the matches hold of the item with this id.
+pub spec fn held(matches: Map<Text, Match>, item_id: Text) -> Int {
+  matches.values().sum(matched => held_by(matched, item_id))
+}
+
+spec fn held_by(matched: Match, item_id: Text) -> Int {
+  item = matched.items.first_where(listed => listed.id == item_id) else return 0
+  matched.share(item).units
+}
 
 spec fn is_sound(matched: Match) -> Bool {
   items = matched.items
   items.size > 0
-    and items.sum(item => item.amount.units) + (matched.write_off?.difference.units else 0)
+    and items.sum(item => matched.share(item).units) + (matched.write_off?.difference.units else 0)
       == matched.receipt.amount.units
     and matched.write_off?.difference != 0
     and items.all(item => item.customer == matched.receipt.customer)
+    and items.all(item => not matched.parts.has(item.id) or 0 < matched.share(item) < item.amount)
     and every i in 0..items.size {
       every j in 0..i { items[i].id != items[j].id }
     }
 }
 
+// Two matches share only an invoice, and never more of it than there is.
 pub proof fn nothing_is_settled_twice(book: Book, a: Text, i: Size, b: Text, j: Size) {
   require book.matches.has(a) and i < book.matches[a].items.size
   require book.matches.has(b) and j < book.matches[b].items.size
-  claim if book.matches[a].items[i].id == book.matches[b].items[j].id { a == b and i == j }
+
+  spec item = book.matches[a].items[i]
+  spec shares = (book.matches[a].share(item), book.matches[b].share(book.matches[b].items[j]))
+  claim if item.id == book.matches[b].items[j].id and not (a == b and i == j) {
+    a != b
+      and shares.0 > 0
+      and shares.1 > 0
+      and shares.0.units + shares.1.units <= item.amount.units
+  }
 }
 
 pub fn Book.new() -> Book { Book {} }
 
-pub fn Book.is_settled(self, item: Entry) -> Bool { @settled_by.has(item.id) }
+pub fn Book.is_settled(self, item: Entry) -> Bool { @holdings.get(item.id)?.balance == 0 }
 
 pub fn Book.is_matched(self, receipt: Entry) -> Bool { @matches.has(receipt.id) }
 
+// What's open of an item as its file now gives it. That's nothing if it has changed since a match
+// took some of it.
+pub fn Book.balance(self, item: Entry) -> Amount {
+  claim result.units
+    == if @agrees_on(item) { item.amount.units - held(@matches, item.id) } else { 0 }
+  claim result == item.amount or result == 0 or 0 < result < item.amount
+
+  holding = @holdings.get(item.id) else return item.amount
+  if holding.balance != 0 and item.has_terms_of(holding.item) { holding.balance } else { 0 }
+}
+
+// Each match that holds the item has it with this amount, date and customer.
+spec fn Book.agrees_on(self, item: Entry) -> Bool {
+  every _, matched in @matches {
+    every was in matched.items { was.id != item.id or is_respelled(item, was) }
+  }
+}
+
+// The match that would hold what's left of each item. It may not agree with the receipt.
+pub fn Book.draft(self, take receipt: Entry, take items: List<Entry>) -> Match {
+  proved require has_distinct_ids(items)
+  claim result.receipt == old receipt and result.items == old items and result.write_off is none
+  claim every item in result.items { result.share(item) == @balance(item) }
+
+  var parts = Map<Text, Amount>()
+  for item in items {
+    balance = @balance(item)
+    if balance != item.amount { parts[item.id] = balance }
+  }
+
+  Match { receipt, items, parts }
+}
+
 pub fn Book.apply(edit self, change: Change) {
   match change {
-    :accept(matched) => @accept(matched)
+    :accept(matched) => @accept_as_seen(matched, none)
+    :pay_part(matched, payment) => @accept_as_seen(matched, payment)
     :undo(matched) => @undo(matched)
   }
 }
 
-// Records a match, or refuses it and changes nothing.
-pub fn Book.accept(edit self, matched: Match) {
+// The balance that the bookkeeper saw when the match was put together.
+fn seen_balance(matched: Match, payment: PartPayment?, item: Entry) -> Money {
+  if payment is some(part) and part.item_id == item.id {
+    matched.share(item) + part.left
+  } else {
+    matched.share(item)
+  }
+}
+
+// Another window may have raised or lowered a balance since it was shown.
+fn Book.accept_as_seen(edit self, matched: Match, payment: PartPayment?) {
   claim succeeds
-    == (is_sound(matched)
-      and not (old @matches).has(matched.receipt.id)
-      and matched.items.all(item => not (old @settled_by).has(item.id)))
+    == ((old self).admits(matched)
+      and matched.items.all(
+        item => (old self).balance(item) == seen_balance(matched, payment, item)
+      ))
+
+  if @is_matched(matched.receipt) { fail Refusal.receipt_used(matched.receipt.id) }
+  for item in matched.items {
+    if @balance(item) != seen_balance(matched, payment, item) { fail @refusal_of(item) }
+  }
+
+  @accept(matched)
+}
+
+spec fn Book.admits(self, matched: Match) -> Bool {
+  is_sound(matched)
+    and not @matches.has(matched.receipt.id)
+    and matched.items.all(
+      item => not @holdings.has(item.id) or 0 < matched.share(item) <= @balance(item)
+    )
+}
+
+// Records a match, or refuses it and changes nothing. It needn't settle any of its invoices, since
+// the matches that paid the rest may have been undone.
+pub fn Book.accept(edit self, matched: Match) {
+  claim succeeds == (old self).admits(matched)
   claim if succeeds {
     @matches.get(matched.receipt.id) == matched and @matches.size == (old @matches).size + 1
   } else {
@@ -91,26 +217,39 @@ pub fn Book.accept(edit self, matched: Match) {
 
   receipt = matched.receipt
   if @matches.has(receipt.id) { fail Refusal.receipt_used(receipt.id) }
-  if matched.items.first_where(item => @is_settled(item)) is some(item) {
-    fail Refusal.already_settled(item.id)
+  for item in matched.items {
+    if @holdings.has(item.id) and not (0 < matched.share(item) <= @balance(item)) {
+      fail @refusal_of(item)
+    }
   }
 
   check_sound(matched)
-  mark_settled(edit @settled_by, matched.items, receipt.id)
+  hold(edit @holdings, matched)
   @matches[receipt.id] = matched
 }
 
-fn mark_settled(edit settled_by: Map<Text, Text>, items: [Entry], receipt_id: Text) {
-  claim every item in items { settled_by.get(item.id) == receipt_id }
-  claim every id: Text {
-    items.any(item => item.id == id) or settled_by.get(id) == (old settled_by).get(id)
-  }
-
-  for item in items { settled_by[item.id] = receipt_id }
+// Says why an item hasn't the balance that was wanted.
+fn Book.refusal_of(self, item: Entry) -> Refusal {
+  if @is_settled(item) { return :already_settled(item.id) }
+  balance = @balance(item)
+  if balance == 0 { :other_terms(item.id) } else { :other_balance(item.id, balance) }
 }
 
-// Removes a match, which opens its items again. It has to be the very match that's recorded, since
-// another window may have replaced the one that the bookkeeper is looking at.
+fn hold(edit holdings: Map<Text, Holding>, matched: Match) {
+  for item in matched.items {
+    edit holding = holdings.get_or_insert_by(item.id, () => Holding {
+      item,
+      balance: item.amount,
+      receipt_ids: [],
+    })
+
+    holding.balance -= matched.share(item)
+    holding.receipt_ids.push(matched.receipt.id)
+  }
+}
+
+// Removes a match, which gives back just what it held. It has to be the very match that's recorded,
+// since another window may have replaced the one that the bookkeeper is looking at.
 pub fn Book.undo(edit self, matched: Match) {
   claim succeeds == ((old @matches).get(matched.receipt.id) == matched)
   claim if succeeds { not @matches.has(matched.receipt.id) } else { identical(self, old self) }
@@ -120,8 +259,17 @@ pub fn Book.undo(edit self, matched: Match) {
 
   receipt_id = matched.receipt.id
   if @matches.get(receipt_id) != matched { fail Refusal.no_such_match }
-  @settled_by.retain((_, id) => id != receipt_id)
+  release(edit @holdings, matched)
   @matches.retain((id, _) => id != receipt_id)
+}
+
+fn release(edit holdings: Map<Text, Holding>, matched: Match) {
+  for item in matched.items {
+    edit holding = holdings[item.id]
+    holding.balance += matched.share(item)
+    holding.receipt_ids.retain(id => id != matched.receipt.id)
+    if holding.receipt_ids.is_empty() { holdings.swap_remove(item.id) }
+  }
 }
 
 fn check_sound(matched: Match) {
@@ -137,7 +285,11 @@ fn check_sound(matched: Match) {
     if item.customer != matched.receipt.customer { fail Refusal.other_customer(item.id) }
     if seen.has(item.id) { fail Refusal.listed_twice(item.id) }
     seen.add(item.id)
-    cents += item.amount.units
+    if matched.parts.get(item.id) is some(part) and not (0 < part < item.amount) {
+      fail Refusal.bad_part(item.id)
+    }
+
+    cents += matched.share(item).units
   }
 
   if matched.write_off is some(write_off) {
@@ -153,8 +305,11 @@ pub fn Refusal.message(self) -> Text {
     :nothing_picked => "no invoices are picked"
     :receipt_used(id) => "{id} is already matched"
     :already_settled(id) => "{id} is already settled"
+    :other_balance(id, balance) => "the balance of {id} is now {money.show(balance)}"
+    :other_terms(id) => "{id} has changed since it was part paid"
     :listed_twice(id) => "{id} is listed twice"
     :other_customer(id) => "{id} belongs to another customer"
+    :bad_part(id) => "{id} can't be split that way"
     :unbalanced => "the amounts have to agree to the cent"
     :empty_write_off => "there's no difference to write off"
     :no_such_match => "that match has been changed in another window"

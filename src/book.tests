@@ -1,5 +1,4 @@
-import ./helpers { entry }
-import ./money { Amount }
+import ./helpers { entry, part_of }
 
 fn payment(id: Str, amount: Amount, items: [Entry]) -> Match {
   Match { receipt: entry(id, amount), items: copy items }
@@ -56,4 +55,64 @@ test "a write-off has to make up just the difference, of whatever size" {
   expect book.is_settled(entry("A", 100))
   book.undo(writing_off(difference, amount))
   expect book == Book.new()
+}
+
+test "an invoice can be paid in parts, and each undo gives back just its own, in any order" {
+  var book = Book.new()
+  a = entry("A", 100)
+  parts = [part_of(a, "R", 60), part_of(a, "S", 39.99), part_of(a, "T", 0.01)]
+  for part in parts { book.accept(part) }
+  expect book.is_settled(a) and book.balance(a) == 0
+  expect book.accept(part_of(a, "U", 0.01)) fails :already_settled("A")
+
+  var balance: Money = 0
+  for at in each([0, 1, 2], [0, 2, 1], [1, 0, 2], [1, 2, 0], [2, 0, 1], [2, 1, 0]) {
+    book.undo(parts[at])
+    balance += parts[at].receipt.amount
+    expect book.balance(a) == balance and not book.is_settled(a)
+  }
+
+  expect book == Book.new()
+}
+
+test "a part is more than nothing, less than its invoice, and no more than the balance" {
+  var book = Book.new()
+  (a, credit) = (entry("A", 100), entry("N", -20))
+  expect book.accept(part_of(a, "R", each(-1.00, 0.00, 100.00, 100.01))) fails :bad_part("A")
+  expect book.accept(part_of(credit, "R", each(-30.00, -5.00, 5.00))) fails :bad_part("N")
+  book.accept(part_of(a, "R", 60))
+  expect book.accept(part_of(a, "S", 40.01)) fails :other_balance("A", 40)
+  expect book.accept(payment("S", 100, [a])) fails :other_balance("A", 40)
+}
+
+test "a credit note or an entry for 0.00 can't be in two matches" {
+  var book = Book.new()
+  item = entry("N", each(-20.00, 0.00))
+  book.accept(payment("R", item.amount, [item]))
+  expect book.accept(payment("S", item.amount, [item])) fails :already_settled("N")
+}
+
+test "a part-paid invoice that has changed has no balance, and takes no more" {
+  var book = Book.new()
+  book.accept(part_of(entry("A", 100), "R", 60))
+  changed =
+    each(entry("A", 40), entry("A", 500), entry("A", 100, day: 1), entry("A", 100, customer: "Bob"))
+  expect book.balance(changed) == 0 and book.balance(entry("A", 100, customer: "ANN")) == 40
+  expect book.accept(part_of(changed, "S", 10)) fails :other_terms("A")
+}
+
+test "a change is refused unless each balance is the one that was seen" {
+  var book = Book.new()
+  a = entry("A", 100)
+  book.accept(part_of(a, "R", 60))
+  seen: Amount = each(39.99, 40.00, 40.01)
+  change = each(
+    Change.accept(part_of(a, "S", seen)),
+    Change.pay_part(part_of(a, "S", 10), PartPayment { item_id: "A", paid: 10, left: seen - 10 }),
+  )
+  if seen == 40 {
+    book.apply(change)
+  } else {
+    expect book.apply(change) fails :other_balance("A", 40)
+  }
 }

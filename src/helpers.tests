@@ -1,6 +1,6 @@
 // Builds entries and work files for tests.
 import time
-import ./book { Book, Change }
+import ./book { Book, Change, Match }
 import ./entries { Entry }
 import ./money { Amount }
 import ./work_file { WorkFile }
@@ -9,6 +9,15 @@ import ./work_file { WorkFile }
 pub fn entry(id: Str, amount: Amount, day: Int = 0, customer: Str = "Ann") -> Entry {
   date = time.Date.of(2026, 1, 1)?.plus_days(day) else panic("that's a date")
   Entry { id, customer, date, amount }
+}
+
+// A receipt that's for just this much of one invoice.
+pub fn part_of(item: Entry, receipt_id: Str, paid: Amount) -> Match {
+  Match {
+    receipt: entry(receipt_id, paid, customer: item.customer),
+    items: [item],
+    parts: Map.of_pairs([(item.id, paid)]),
+  }
 }
 
 // These use a work file as a window would that hasn't seen it before.

@@ -1,6 +1,6 @@
 // The invoices and receipts that the bookkeeper has opened.
 import ./book { Book, Match }
-import ./entries { Entry, has_distinct_ids }
+import ./entries { Entry, has_distinct_ids, is_respelled }
 import ./money
 import ./names
 
@@ -21,7 +21,7 @@ spec fn are_rows_of(rows: Map<Text, Size>, list: [Entry]) -> Bool {
     and every id, row in rows { row < list.size and list[row].id == id }
 }
 
-// A receipt that has left its file, such as last month's, stays listed while it settles an invoice
+// A receipt that has left its file, such as last month's, stays listed while it pays an invoice
 // that's still in the other. Otherwise there would be no way to undo that match.
 pub fn Ledger.new(take invoices: List<Entry>, take receipts: List<Entry>, book: Book) -> Ledger {
   proved require has_distinct_ids(invoices) and has_distinct_ids(receipts)
@@ -45,7 +45,10 @@ pub fn Ledger.new(take invoices: List<Entry>, take receipts: List<Entry>, book: 
   in_file = Set.of(receipts.map(receipt => receipt.id))
   var carried = Set<Text>()
   for item in invoices {
-    if book.settled_by.get(item.id) is some(id) and not in_file.has(id) { carried.add(id) }
+    holding = book.holdings.get(item.id) else continue
+    for id in holding.receipt_ids {
+      if not in_file.has(id) { carried.add(id) }
+    }
   }
 
   for id in carried {
@@ -66,13 +69,6 @@ pub fn Ledger.new(take invoices: List<Entry>, take receipts: List<Entry>, book: 
 // Each entry is still there, though its customer's name may be spelled another way.
 spec fn keeps_all(kept: [Entry], given: [Entry]) -> Bool {
   every entry in given { kept.any(same => is_respelled(same, entry)) }
-}
-
-spec fn is_respelled(a: Entry, b: Entry) -> Bool {
-  a.id == b.id
-    and a.date == b.date
-    and a.amount == b.amount
-    and names.key(a.customer) == names.key(b.customer)
 }
 
 fn rows_by_id(list: [Entry]) -> Map<Text, Size> {
@@ -157,12 +153,17 @@ pub fn Ledger.is_contradicted(self, receipt: Entry, book: Book) -> Bool {
   book.matches.get(receipt.id) is some(matched) and @contradiction(matched) is not none
 }
 
-// The invoices and credit notes that a customer has left to settle. An entry for 0.00 needs no
-// match, and would only double the number of combinations.
+// The items that have a balance, each with that as its amount. An entry for 0.00 needs no match,
+// and would only double the number of combinations.
+pub spec fn at_balance(items: [Entry], book: Book) -> [Entry] {
+  items
+    .filter(item => book.balance(item) != 0)
+    .map(item => Entry { ..item, amount: book.balance(item) })
+}
+
+// The invoices and credit notes that a customer has left to settle.
 pub spec fn left_to_settle(invoices: [Entry], book: Book, customer: Str) -> [Entry] {
-  invoices.filter(item => {
-    item.customer == customer and item.amount != 0 and not book.settled_by.has(item.id)
-  })
+  at_balance(invoices, book).filter(item => item.customer == customer)
 }
 
 // Returns them in date order.
@@ -170,22 +171,27 @@ pub fn Ledger.open_items(self, book: Book, customer: Str) -> List<Entry> {
   claim result == left_to_settle(@invoices, book, customer)
 
   // An item that was repeated, made up or left out would make the count of fits false.
-  claim has_distinct_ids(result) and result.all(item => @invoices.has(item))
-  claim every item in result {
-    item.customer == customer and not book.settled_by.has(item.id)
+  claim has_distinct_ids(result)
+  claim every open in result {
+    open.customer == customer
+      and open.amount != 0
+      and @invoices.any(item => open == Entry { ..item, amount: book.balance(item) })
   }
 
   claim every item in @invoices {
     item.customer != customer
-      or item.amount == 0
-      or book.settled_by.has(item.id)
-      or result.has(item)
+      or book.balance(item) == 0
+      or result.has(Entry { ..item, amount: book.balance(item) })
   }
 
-  @invoices.filter(item => item.customer == customer and is_open(item, book))
+  @invoices.filter_map(item => if item.customer == customer { open_part(item, book) } else { none })
 }
 
-pub fn is_open(item: Entry, book: Book) -> Bool { item.amount != 0 and not book.is_settled(item) }
+// Returns the item with its balance as its amount, if it's open.
+pub fn open_part(item: Entry, book: Book) -> Entry? {
+  amount = book.balance(item)
+  if amount == 0 { none } else { Entry { ..item, amount } }
+}
 
 pub fn is_unmatched(receipt: Entry, book: Book) -> Bool {
   receipt.amount != 0 and not book.is_matched(receipt)

@@ -1,4 +1,4 @@
-import ./helpers { entry }
+import ./helpers { entry, part_of }
 
 test "entries are put in date order, and those of one day stay in the file's order" {
   ledger = Ledger.new([entry("C", 1, day: 5), entry("B", 1), entry("A", 1)], [], Book.new())
@@ -43,4 +43,13 @@ test "an entry that has changed since it was matched is noticed" {
     == "A belonged to Ann and now belongs to Bob"
   expect contradiction_in([entry("A", 5, customer: "ANN")], [entry("R", 5)]) is none
   expect contradiction_in([], [entry("R", 5)]) is none
+}
+
+test "a part-paid invoice is open at its balance, and keeps each of its receipts listed" {
+  var book = Book.new()
+  a = entry("A", 100, day: 3)
+  for id in ["R", "S"] { book.accept(part_of(a, id, 30)) }
+  ledger = Ledger.new([a], [], book)
+  expect ledger.open_items(book, "Ann") == [entry("A", 40, day: 3)]
+  expect ledger.receipts.map(receipt => receipt.id) == ["R", "S"]
 }

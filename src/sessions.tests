@@ -387,12 +387,13 @@ fn Model.save(edit self, edit work: Work, change: Change) -> Bool {
   if work.is_spoiled() { return false }
   match change {
     :accept(matched) => {
-      Match { receipt, items, write_off } = matched
+      Match { receipt, items, parts: _, write_off } = matched
       if @matches.has(receipt.id) or items.any(item => is_settled(item, @matches)) { return false }
       total = items.sum(item => item.amount) + (write_off?.difference else 0)
       if total != receipt.amount { return false }
       @matches[receipt.id] = matched
     }
+    :pay_part(_, _) => panic("no key asks for that yet")
     :undo(matched) => {
       if @matches.get(matched.receipt.id) != matched { return false }
       _ = @matches.swap_remove(matched.receipt.id)

@@ -142,6 +142,6 @@ fn cell(app: App, entry: Entry, field: Field, status: Status) {
     :customer => ui.label(entry.customer, style: style)
     :date => ui.label("{entry.date}", style: style)
     :amount => ui.label(money.show(entry.amount), style: style, align: :right)
-    :settled_by => ui.label(app.book.settled_by.get(entry.id) else "", style: style)
+    :settled_by => ui.label(app.book.holdings.get(entry.id)?.payers() else "", style: style)
   }
 }

@@ -1,7 +1,7 @@
 // Works out whatever is still unexplained. report.stet puts it in words.
 import ./book { Book, WriteOff }
 import ./entries { Entry }
-import ./ledger { Ledger, is_open, is_unmatched, left_to_settle }
+import ./ledger { Ledger, at_balance, is_unmatched, left_to_settle, open_part }
 import ./money { Money, Tolerance }
 import ./proposals { Effort, Verdict, cents_of, is_true }
 import ./ways { fits_are_counted, ways }
@@ -27,6 +27,8 @@ pub data WrittenOff { receipt: Entry, write_off: WriteOff }
 pub data Unexplained {
   unmatched: List<Unmatched>,
   contradictions: List<Contradiction>,
+
+  // Each has its balance as its amount.
   open: List<Entry>,
 }
 
@@ -45,11 +47,10 @@ spec fn NearMiss.is_true_of(self, receipt: Entry, open: [Entry]) -> Bool {
 }
 
 pub fn gather(ledger: Ledger, book: Book, tolerance: Tolerance) -> Unexplained {
-  // Just the receipts and items that no match holds are listed, apart from those for 0.00.
+  // Just the receipts that no match holds are listed, apart from those for 0.00, and every balance.
   claim result.unmatched.map(row => row.receipt)
     == ledger.receipts.filter(receipt => receipt.amount != 0 and not book.matches.has(receipt.id))
-  claim result.open
-    == ledger.invoices.filter(item => item.amount != 0 and not book.settled_by.has(item.id))
+  claim result.open == at_balance(ledger.invoices, book)
 
   // A receipt that isn't listed has a match which still holds, or else that match is listed.
   claim every id, matched in book.matches {
@@ -62,17 +63,10 @@ pub fn gather(ledger: Ledger, book: Book, tolerance: Tolerance) -> Unexplained {
   }
 
   receipts = ledger.receipts.filter(receipt => is_unmatched(receipt, book))
-  open = ledger.invoices.filter(item => is_open(item, book))
+  open = ledger.invoices.filter_map(item => open_part(item, book))
 
   // Calling `Ledger.open_items` for each receipt would read the whole ledger each time.
   by_customer = open.group_by(item => item.customer)
-  prove every receipt in receipts {
-    (by_customer.get(receipt.customer) else [])
-      == left_to_settle(ledger.invoices, book, receipt.customer)
-  } by {
-    filters_agree(ledger.invoices, book, receipt.customer)
-  }
-
   steps = (total_steps / max(receipts.size, 1)).clamp(min_steps, proposals.quick.steps)
   effort = Effort { ..proposals.quick, steps }
   unmatched = receipts.map(receipt => Unmatched {
@@ -84,14 +78,6 @@ pub fn gather(ledger: Ledger, book: Book, tolerance: Tolerance) -> Unexplained {
   })
 
   Unexplained { unmatched, contradictions: contradictions(ledger, book), open }
-}
-
-// Picking a customer's items from all that are open gives the list that the screen searches.
-proof fn filters_agree(invoices: [Entry], book: Book, customer: Str) {
-  spec open = invoices.filter(item => item.amount != 0 and not book.settled_by.has(item.id))
-  claim open.filter(item => item.customer == customer) == left_to_settle(invoices, book, customer)
-
-  if invoices.size > 0 { filters_agree(invoices[..invoices.size - 1], book, customer) }
 }
 
 fn examine(receipt: Entry, open: [Entry], tolerance: Tolerance, effort: Effort) -> Finding {

@@ -34,6 +34,7 @@ pub fn show(edit app: App, edit work: WorkFile) {
         some(write_off) => question.show_write_off(matched.receipt, write_off.difference) called
           and ui.is_pressed(:char(write_off.reason.key)) returned true
       }
+      :pay_part(_, _) => false
       :undo(matched) => ui.is_pressed(:char('y')) returned true
         or (ui.is_pressed(:char('u')) returned true and (old app).ledger.has_all_of(matched))
     }
@@ -258,7 +259,7 @@ fn commit(edit app: App, edit work: WorkFile, change: Change) {
 // Takes in the work file as it now stands. If it's missing, the window goes on with what it knows.
 fn catch_up(edit app: App, edit work: WorkFile) {
   claim every WorkFile.load(_) returned latest {
-    app.book.value == (latest else (old app).book.value)
+    app.book.matches == (latest else (old app).book.value).matches
   }
 
   claim (app.doubt is none) == (WorkFile.load returned _)
@@ -273,5 +274,5 @@ fn catch_up(edit app: App, edit work: WorkFile) {
   }
 
   app.doubt = none
-  if latest is some(book) and book != app.book.value { app.adopt(book) }
+  if latest is some(book) and book.matches != app.book.matches { app.adopt(book) }
 }

@@ -76,7 +76,9 @@ test "a search that's cut short says so, until a deeper one gets to the end" {
   expect desk.press("d").contains("Nothing fits exactly. Every combination was checked.")
 }
 
-fn Desk.settled(self) -> List<Text> { @app.book.settled_by.keys().sorted() }
+fn Desk.settled(self) -> List<Text> {
+  @app.book.holdings.filter((_, holding) => holding.balance == 0).keys().sorted()
+}
 
 test "browsing matches nothing, and Enter accepts the proposal that's showing" {
   var desk = Desk.with_sample()

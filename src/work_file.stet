@@ -55,7 +55,7 @@ pub fn WorkFile.apply(edit self, known: Book, change: Change) -> Book {
   claim if succeeds { io.update returned _ }
   claim if succeeds {
     match change {
-      :accept(matched) => result.matches.get(matched.receipt.id) == matched
+      :accept(matched) | :pay_part(matched, _) => result.matches.get(matched.receipt.id) == matched
       :undo(matched) => not result.matches.has(matched.receipt.id)
     }
   }
@@ -106,12 +106,18 @@ fn decode(saved: [u8]) -> Book {
 fn respelled(matched: Match) -> Match {
   claim is_respelling(result.receipt, matched.receipt) and result.items.size == matched.items.size
   claim result.write_off == matched.write_off
+  claim every id, _ in matched.parts { result.parts.has(names.id(id)) }
+  claim every id, part in result.parts {
+    any written, same in matched.parts { names.id(written) == id and same == part }
+  }
+
   claim every at, item in matched.items {
     result.items.get(at) is some(now) and is_respelling(now, item)
   }
 
   Match {
     ..matched,
+    parts: Map.of_pairs(matched.parts.map((id, part) => (names.id(id), part))),
     receipt: Entry { ..matched.receipt, id: names.id(matched.receipt.id) },
     items: matched.items.map(item => Entry { ..item, id: names.id(item.id) }),
   }

@@ -1,8 +1,8 @@
 import sim
 import system { FakeDisk, FakeLog }
 import tasks
-import ./book { Reason, Refusal, WriteOff }
-import ./helpers { apply, entry, load }
+import ./book { PartPayment, Reason, Refusal, WriteOff }
+import ./helpers { apply, entry, load, part_of }
 import ./money { Amount }
 
 with Fs, Disk, FileInfo, FileControl = FakeDisk.new(), Log = FakeLog.new()
@@ -71,6 +71,33 @@ test "a file that breaks a rule is refused, and left as it is" {
   expect io.read_text("work") == bad
 }
 
+// Pays a part of A, which is for 100.00.
+fn paying_part(receipt: Str, paid: Amount, left: Amount) -> Change {
+  :pay_part(part_of(entry("A", 100), receipt, paid), PartPayment { item_id: "A", paid, left })
+}
+
+test "parts read back however their ids are spelled, unless they come to more than the invoice" {
+  book =
+    apply("work", apply("work", Book.new(), paying_part("R", 60, 40)), paying_part("S", 25, 15))
+  good = io.read_text("work")
+  io.save("work", each(good, good.replace(`"A"`, `"a"`), good.replace(`"A":`, `"a":`)))
+  expect saved() == book
+  io.save("work", good.replace("25.00", "40.01"))
+  expect load("work") fails Damaged { .. }
+}
+
+test "of windows that pay parts of one invoice at once, just one has its way" {
+  changes = [paying_part("R", 10, 90), paying_part("S", 20, 80), paying_part("T", 95, 5)]
+  var results = List<Bool>()
+  simulate(only: [], () => {
+    results = tasks.map(changes, change => succeeds_with(change))
+  })
+
+  expect results.count(is_saved => is_saved) == 1
+  winner = results.find(true) else panic("there is one")
+  expect saved().balance(entry("A", 100)).units == [9000, 8000, 500][winner]
+}
+
 test "a file can't settle an invoice twice by writing its accent in two ways" {
   _ = apply("work", apply("work", Book.new(), paying("R", "É")), paying("S", "B"))
   io.save("work", io.read_text("work").replace(`"B"`, "\"E\u{301}\""))
@@ -135,7 +162,7 @@ test "whatever fails, the file can be read and has every match that was reported
   Disk.restart(Sim.below(9))
   book = saved()
   for id in ["A", "B", "C"] {
-    if Log.lines.has("saved {id}") { expect book.settled_by.get(id) == "R{id}" }
+    if Log.lines.has("saved {id}") { expect book.holdings.get(id)?.receipt_ids == ["R{id}"] }
   }
 }
 
@@ -145,7 +172,7 @@ test "a file is decoded again only if it has changed, however slightly" {
   expect work.load() is none
 
   io.save("work", io.read_text("work").replace(`"A"`, `"B"`))
-  expect work.load()?.settled_by.keys() == ["B"]
+  expect work.load()?.holdings.keys() == ["B"]
   expect work.load() is none
 }
 
