@@ -168,8 +168,13 @@ pub fn App.find(edit self, within: Table) {
   found = match within {
     :receipts =>
       next_row(@receipt_row, @ledger.receipts.size, row => mentions(@ledger.receipts[row], wanted))
-    :invoices =>
-      next_row(@invoice_row, @listed.value.size, row => mentions(@invoice_at(row), wanted))
+    :invoices => next_row(@invoice_row, @listed.value.size, row => {
+      item = @invoice_at(row)
+      mentions(item, wanted)
+        or (@book.is_part_paid(item)
+          and open_part(item, @book.value) is some(open)
+          and mentions(open, wanted))
+    })
   }
 
   match (found, within) {

@@ -125,6 +125,11 @@ pub fn Book.new() -> Book { Book {} }
 
 pub fn Book.is_settled(self, item: Entry) -> Bool { @holdings.get(item.id)?.balance == 0 }
 
+// Matches hold some of the item with this id, but not all.
+pub fn Book.is_part_paid(self, item: Entry) -> Bool {
+  @holdings.get(item.id) is some(holding) and holding.balance != 0
+}
+
 pub fn Book.is_matched(self, receipt: Entry) -> Bool { @matches.has(receipt.id) }
 
 // What's open of an item as its file now gives it. That's nothing if it has changed since a match

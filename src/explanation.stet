@@ -4,7 +4,7 @@ import extra/tui { Run, Style }
 import ./app { App, Findings }
 import ./book { Match }
 import ./entries { Entry }
-import ./money { Money }
+import ./money { Amount, Money }
 import ./proposals { Proposal, Verdict }
 import ./styles
 
@@ -47,7 +47,7 @@ fn match_details(app: App, matched: Match) {
     ui.text("Written off: {write_off.reason.title}, {amount}.", style: styles.caution)
   }
 
-  ui.text(itemized(matched.items))
+  ui.text(itemized(matched.items, matched.parts))
 }
 
 table verdict_style(verdict: Verdict) -> Style {
@@ -98,8 +98,21 @@ fn proposal_line(number: Str, proposal: Proposal, open: [Entry]) -> List<Run> {
   ]
 }
 
-fn itemized(items: [Entry]) -> Text {
-  terms = items.first_items(max_ids).map(item => "{item.id} {money.show(item.amount)}")
+// The parts come first, since the table doesn't show how much of those a match holds.
+fn itemized(items: [Entry], parts: Map<Text, Amount> = Map()) -> Text {
+  var terms = List<Text>()
+  for item in items {
+    if terms.size == min(parts.size, max_ids) { break }
+    if parts.get(item.id) is some(part) {
+      terms.push("{item.id} {money.show(part)} of {money.show(item.amount)}")
+    }
+  }
+
+  for item in items {
+    if terms.size == max_ids { break }
+    if not parts.has(item.id) { terms.push("{item.id} {money.show(item.amount)}") }
+  }
+
   rest = if items.size > max_ids { " and {items.size - max_ids} more" } else { "" }
   terms.join(" · ") + rest
 }

@@ -22,6 +22,7 @@ const rows: List<(Text, Text)> = [
   ("q", "Quit. Every match and undo is saved as you make it."),
   ("", ""),
   ("● ✓ ! -", "Ticked, matched, changed since it was matched, and 0.00."),
+  ("◐", "Part paid. The amount beside it is what's left."),
 ]
 
 pub fn show(work: Path) {

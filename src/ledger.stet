@@ -149,6 +149,25 @@ fn difference(was: Entry, now: Entry) -> Text? {
   "{was.id} belonged to {was.customer} and now belongs to {now.customer}"
 }
 
+// Returns the match's part-paid invoices that have changed in their file, each with the balance
+// that was left as its amount. They aren't open, so nothing else would tell of that money.
+pub fn Ledger.suspended_balances(self, matched: Match, book: Book) -> List<Entry> {
+  claim every item in matched.items {
+    if book.holdings.get(item.id) is some(holding)
+        and holding.balance != 0
+        and not is_unchanged(holding.item, @invoices) {
+      result.has(Entry { ..item, amount: holding.balance })
+    }
+  }
+
+  matched.items.filter_map(item => {
+    holding = try book.holdings.get(item.id)
+    now = @invoices[try @invoice_rows.get(item.id)]
+    if holding.balance == 0 or now.has_terms_of(holding.item) { return none }
+    Entry { ..item, amount: holding.balance }
+  })
+}
+
 pub fn Ledger.is_contradicted(self, receipt: Entry, book: Book) -> Bool {
   book.matches.get(receipt.id) is some(matched) and @contradiction(matched) is not none
 }

@@ -11,7 +11,7 @@ pub fn lines(ledger: Ledger, book: Book, tolerance: Tolerance) -> List<Text> {
   found = unexplained.gather(ledger, book, tolerance)
   all = receipt_lines(found.unmatched)
     + contradiction_lines(found.contradictions)
-    + item_lines(found.open)
+    + item_lines(found.open, book)
     + write_off_lines(unexplained.write_offs(book))
 
   // Ids and names come from files, so they may hold control characters.
@@ -43,13 +43,24 @@ fn finding_lines(finding: Finding) -> List<Text> {
 
 fn contradiction_lines(contradictions: [Contradiction]) -> List<Text> {
   if contradictions.is_empty() { return [] }
-  section = contradictions.map(row => "  {row.receipt_id}: {row.problem}")
+  section = contradictions.map(row => {
+    balances = row.left.map(item => "; {money.show(item.amount)} of {item.id} was left to pay")
+    "  {row.receipt_id}: {row.problem}{balances.join("")}"
+  })
+
   ["", "Matches that the files now contradict: {section.size.with_commas()}"] + section
 }
 
-fn item_lines(open: [Entry]) -> List<Text> {
-  ["", heading("Open invoices and credit notes", open)]
-    + rows(open.sorted_by(item => item.customer[..]))
+fn item_lines(open: [Entry], book: Book) -> List<Text> {
+  items = open.sorted_by(item => item.customer[..])
+  var section = rows(items)
+  for at, item in items {
+    if book.holdings.get(item.id) is some(holding) {
+      section[at].add(" left of {money.show(holding.item.amount)}, part paid")
+    }
+  }
+
+  ["", heading("Open invoices and credit notes", open)] + section
 }
 
 fn write_off_lines(listed: [WrittenOff]) -> List<Text> {

@@ -1,5 +1,5 @@
 import ./book { Match, WriteOff }
-import ./helpers { entry }
+import ./helpers { entry, part_of }
 
 test "it lists every unmatched receipt, contradicted match and open item, and nothing else" {
   var book = Book.new()
@@ -95,4 +95,35 @@ test "a net total is right even if it needs more than 64 bits" {
 
   expect lines(Ledger.new([], [], book), book, 5).last()
     == "  Net total for discount: 99,999,999,999,999,890.00 short"
+}
+
+test "a part-paid invoice is listed with both figures, and counts for its balance" {
+  var book = Book.new()
+  invoices = [entry("A", 100), entry("B", 5)]
+  book.accept(part_of(invoices[0], "R", 60))
+  expect lines(Ledger.new(invoices, [], book), book, 5)[2..] == [
+    "Open invoices and credit notes: 2, totaling 45.00",
+    "  A  Ann  2026-01-01  40.00 left of 100.00, part paid",
+    "  B  Ann  2026-01-01   5.00",
+  ]
+}
+
+test "a changed invoice's balance is given, even if its match has another change to tell of" {
+  var book = Book.new()
+  (a, b, c) = (entry("A", 100), entry("B", 5), entry("C", 9))
+  book.accept(Match {
+    receipt: entry("R", 66),
+    items: [b, a, c],
+    parts: Map.of_pairs([("A", 60), ("C", 1)]),
+  })
+
+  book.accept(part_of(a, "S", 15))
+  expect lines(Ledger.new([entry("A", 0), entry("B", 6), c], [], book), book, 5)[2..] == [
+    "Matches that the files now contradict: 2",
+    "  R: B was 5.00 and is now 6.00; 25.00 of A was left to pay",
+    "  S: A was 100.00 and is now 0.00; 25.00 of A was left to pay",
+    "",
+    "Open invoices and credit notes: 1, totaling 8.00",
+    "  C  Ann  2026-01-01  8.00 left of 9.00, part paid",
+  ]
 }

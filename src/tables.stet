@@ -15,13 +15,14 @@ table Field  | title: Str {
   settled_by | "Settled by"
 }
 
-table Status   | mark: Str | style: Style {
-  open         | " "       | styles.plain
-  ticked       | "●"       | styles.ticked
-  settled_here | "✓"       | styles.good
-  done         | "✓"       | styles.faded
-  changed      | "!"       | styles.bad
-  nil          | "-"       | styles.faded
+table Status     | mark: Str | style: Style {
+  open           | " "       | styles.plain
+  ticked         | "●"       | styles.ticked
+  settled_here   | "✓"       | styles.good
+  part_paid_here | " "       | styles.good
+  done           | "✓"       | styles.faded
+  changed        | "!"       | styles.bad
+  nil            | "-"       | styles.faded
 }
 
 // What an optional field takes, with the gap beside it.
@@ -54,10 +55,16 @@ pub fn show(edit app: App) -> Size {
 fn receipts(app: App, width: Size) -> Size {
   count = app.ledger.receipts.size
   nearby = rows_near(app.receipt_row, count).map(at => app.ledger.receipts[at])
-  layout = lay_out(nearby, [:customer, :date], width)
+  layout = lay_out(nearby, [:customer, :date], width, receipt => money.show(receipt.amount))
   ui.table_list("receipts", layout.columns, count, app.receipt_row, (at, column) => {
     receipt = app.ledger.receipts[at]
-    cell(app, receipt, layout.fields[column], receipt_status(app, receipt))
+    cell(
+      app,
+      receipt,
+      layout.fields[column],
+      receipt_status(app, receipt),
+      money.show(receipt.amount),
+    )
   })
 }
 
@@ -79,10 +86,10 @@ fn invoices(edit app: App, width: Size) {
     [:date, :settled_by]
   }
 
-  layout = lay_out(nearby, optional, width)
+  layout = lay_out(nearby, optional, width, item => invoice_amount(app, item))
   row = ui.table_list("invoices", layout.columns, count, app.invoice_row, (at, column) => {
     item = app.invoice_at(at)
-    cell(app, item, layout.fields[column], invoice_status(app, item))
+    cell(app, item, layout.fields[column], invoice_status(app, item), invoice_amount(app, item))
   })
 
   app.select_invoice(row)
@@ -98,7 +105,27 @@ fn invoice_status(app: App, item: Entry) -> Status {
     return if app.is_ticked(item) { :settled_here } else { :done }
   }
 
+  if app.book.is_part_paid(item) {
+    if app.book.balance(item) == 0 { return :changed }
+    if app.is_ticked(item) and app.matched() is not none { return :part_paid_here }
+  }
+
   if app.is_ticked(item) { :ticked } else if item.amount == 0 { :nil } else { :open }
+}
+
+// The mark goes beside the balance, so that it still shows when the invoice is ticked.
+fn invoice_amount(app: App, item: Entry) -> Text {
+  balance = app.book.balance(item)
+  if balance == 0 or balance == item.amount {
+    money.show(item.amount)
+  } else {
+    "◐ {money.show(balance)}"
+  }
+}
+
+fn payers(app: App, item: Entry) -> Text {
+  holding = app.book.holdings.get(item.id) else return ""
+  if holding.balance == 0 { holding.payers() } else { "part paid: {holding.payers()}" }
 }
 
 fn rows_near(row: Size, count: Size) -> List<Size> {
@@ -109,11 +136,16 @@ fn rows_near(row: Size, count: Size) -> List<Size> {
 
 // Amounts and ids come first, since long ids often differ only at the end. Of the optional fields,
 // as many are shown as there's room for.
-fn lay_out(entries: [Entry], optional: [Field], width: Size) -> Layout {
+fn lay_out(
+  entries: [Entry],
+  optional: [Field],
+  width: Size,
+  amount_of: fn(Entry) -> Text,
+) -> Layout {
   var id_width = Field.id.title.size, amount_width = Field.amount.title.size
   for entry in entries {
     id_width = max(id_width, tui.display_width(entry.id))
-    amount_width = max(amount_width, money.show(entry.amount).size)
+    amount_width = max(amount_width, tui.display_width(amount_of(entry)))
   }
 
   room = max(width - trim_width - amount_width, 0)
@@ -134,14 +166,14 @@ fn lay_out(entries: [Entry], optional: [Field], width: Size) -> Layout {
   Layout { fields, columns }
 }
 
-fn cell(app: App, entry: Entry, field: Field, status: Status) {
+fn cell(app: App, entry: Entry, field: Field, status: Status, amount: Str) {
   style = status.style
   match field {
     :mark => ui.label(status.mark, style: style)
     :id => ui.label(entry.id, style: style)
     :customer => ui.label(entry.customer, style: style)
     :date => ui.label("{entry.date}", style: style)
-    :amount => ui.label(money.show(entry.amount), style: style, align: :right)
-    :settled_by => ui.label(app.book.holdings.get(entry.id)?.payers() else "", style: style)
+    :amount => ui.label(amount, style: style, align: :right)
+    :settled_by => ui.label(payers(app, entry), style: style)
   }
 }

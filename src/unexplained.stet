@@ -20,7 +20,8 @@ pub data NearMiss { difference: Money, reason: Text }
 
 pub data Unmatched { receipt: Entry, finding: Finding }
 
-pub data Contradiction { receipt_id: Text, problem: Text }
+// `left` has the balances of the match's part-paid invoices that have changed.
+pub data Contradiction { receipt_id: Text, problem: Text, left: List<Entry> }
 
 pub data WrittenOff { receipt: Entry, write_off: WriteOff }
 
@@ -128,7 +129,11 @@ fn contradictions(ledger: Ledger, book: Book) -> List<Contradiction> {
   var found = List<Contradiction>()
   for receipt_id, matched in book.matches {
     if ledger.contradiction(matched) is some(problem) {
-      found.push(Contradiction { receipt_id, problem })
+      found.push(Contradiction {
+        receipt_id,
+        problem,
+        left: ledger.suspended_balances(matched, book),
+      })
     }
   }
 

@@ -2,7 +2,7 @@
 import system { FakeDisk }
 import ./book { Book }
 import ./entries { Entry }
-import ./helpers { entry }
+import ./helpers { entry, part_of }
 import ./ledger { Ledger }
 import ./money { Money }
 import ./sample
@@ -525,4 +525,53 @@ test "from 80 by 13 or 50 by 16, the question of a write-off is whole" {
 
   // Esc clears the notice, which gives the id in full.
   expect words_of(desk.press("d\x1b")).contains("discount, 19,999,999,999,999.98 short.")
+}
+
+// R has paid 60.00 of A's 100.00, and S is for 30.00. The file now gives A as `now`.
+fn Desk.after_part_payment(now: Entry, size: (Int, Int) = (80, 24)) -> Desk {
+  matched = part_of(entry("A", 100), "R", 60)
+  var book = Book.new()
+  book.accept(matched)
+  Desk {
+    app: App.new(
+      Ledger.new([entry("B", 7), now], [matched.receipt, entry("S", 30)], book),
+      book,
+      0,
+    ),
+    session: ui.Session.new(size),
+  }
+}
+
+test "a part-paid invoice is marked and shows its balance, ticked or not, and / finds that" {
+  var desk = Desk.after_part_payment(entry("A", 100), each((50, 16), (80, 24), (200, 50)))
+  screen = desk.press("")
+  expect screen.contains("A 60.00 of 100.00") and screen.contains("◐ 40.00")
+  expect not screen.contains("●") and screen.count("✓") == 1
+
+  ticked = desk.press(down + "c/{each("40.00", "100.00")}\r ")
+  expect ticked.contains("● A") and ticked.contains("◐ 40.00")
+  expect ticked.contains("1 ticked: 40.00   Difference: -10.00")
+  expect desk.press("wo").contains("A 40.00 of 100.00") and desk.settled() == ["A"]
+  expect not desk.press("").contains("◐")
+}
+
+test "a part-paid invoice that has changed is marked, and can't be ticked" {
+  var desk = Desk.after_part_payment(entry("A", 30))
+  screen = desk.press("")
+  expect screen.contains("CHANGED") and screen.contains("! A") and not screen.contains("◐")
+  expect desk.press(down).contains("Nothing fits exactly.")
+  expect desk.press("c" + down + " ").contains("Not ticked: A has changed since it was part paid.")
+}
+
+test "a match with many items shows its part first" {
+  items = List.filled_by(40, at => entry("I{at}", 5))
+  var book = Book.new()
+  book.accept(Match { receipt: entry("R", 197), items, parts: Map.of_pairs([("I39", 2)]) })
+  var desk = Desk {
+    app: App.new(Ledger.new(items, [], book), book, 0),
+    session: ui.Session.new((400, 24)),
+  }
+
+  screen = desk.press("")
+  expect screen.contains("I39 2.00 of 5.00 · I0 5.00") and screen.contains("I28 5.00 and 10 more")
 }
