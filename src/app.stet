@@ -1,5 +1,5 @@
 // What the bookkeeper is looking at. This module knows nothing about the screen or the disk.
-import ./book { Book, Change, Match, Refusal, WriteOff }
+import ./book { Book, Change, Match, PartPayment, Refusal, WriteOff }
 import ./entries { Entry }
 import ./ledger { Absence, Ledger, is_unmatched, left_to_settle, open_part }
 import ./money { Money, Tolerance }
@@ -31,6 +31,7 @@ pub type Dialog =
   | help
   | undo(List<Absence>)
   | write_off(difference: Money)
+  | part_payment(choices: Frozen<List<PartPayment>>, offered: Size)
 
 // The App is copied for every key, so whatever grows with the ledger is Frozen.
 pub type App {
@@ -132,6 +133,43 @@ pub fn App.ask_to_write_off(edit self) {
   }
 
   @dialog = :write_off(difference)
+}
+
+// Returns a choice for each ticked invoice that could keep the shortfall open, in the table's
+// order.
+fn App.part_payments(self) -> List<PartPayment> {
+  claim if succeeds {
+    result.size > 0 and result.all(choice => choice.paid > 0 and choice.left > 0)
+  }
+
+  shortfall = -@difference_to_clear()
+  if shortfall < 0 {
+    fail Objection { reason: "the receipt is {money.show(-shortfall)} over" }
+  }
+
+  found = @findings else panic("there's something to explain")
+  choices = found.open.filter_map(item => {
+    if not @is_ticked(item) or item.amount <= shortfall { return none }
+    PartPayment { item_id: item.id, paid: item.amount - shortfall, left: shortfall }
+  })
+
+  if choices.is_empty() {
+    fail Objection {
+      reason: "no ticked invoice has a balance greater than the {money.show(shortfall)} that's short",
+    }
+  }
+
+  choices
+}
+
+pub fn App.ask_to_pay_part(edit self) {
+  choices = @part_payments() catch objection {
+    @notice = :refused("Can't part pay: {objection.reason}.")
+    return
+  }
+
+  last = choices.size - 1
+  @dialog = :part_payment(Frozen.of(choices), last)
 }
 
 pub fn App.proposal_count(self) -> Size { @findings?.proposals.list.size else 0 }
@@ -340,6 +378,25 @@ pub fn App.acceptance(self, write_off: WriteOff? = none) -> Change? {
   }
 
   :accept(Match { ..try @draft(), write_off })
+}
+
+// The change that makes this payment, and settles the rest of what's ticked.
+pub fn App.part_acceptance(self, payment: PartPayment) -> Change? {
+  claim (result is none) == (@findings is none)
+  claim if result is some(change) {
+    change is :pay_part(matched, same)
+      and same == payment
+      and @is_as_ticked(matched)
+      and matched.items.all(
+        item => matched.share(item)
+          == if item.id == payment.item_id { payment.paid } else { @book.balance(item) }
+      )
+      and matched.write_off is none
+  }
+
+  var matched = try @draft()
+  matched.parts[payment.item_id] = payment.paid
+  :pay_part(matched, payment)
 }
 
 // Takes on the work file's book. `change` is what this window has just saved, if anything.

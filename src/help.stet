@@ -10,6 +10,7 @@ const rows: List<(Text, Text)> = [
   ("← →", "Cycle through the proposals."),
   ("Enter", "Accept what's ticked, if it agrees to the cent."),
   ("w", "Write off the difference, and settle what's ticked."),
+  ("p", "Take a part payment, and keep the rest of one invoice open."),
   ("u", "Undo the selected receipt's match."),
   ("Space", "Go to the invoices, and there tick or untick one."),
   ("c", "Clear the ticks, to pick by hand from nothing."),

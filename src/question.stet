@@ -1,7 +1,7 @@
-// What's asked before a write-off, and before an undo that would lose something for good.
+// What's asked before a write-off, a part payment or an undo that would lose something for good.
 import extra/term_ui as ui
 import extra/tui
-import ./book { Reason }
+import ./book { PartPayment, Reason }
 import ./entries { Entry }
 import ./ledger { Absence }
 import ./money { Money }
@@ -19,6 +19,19 @@ pub fn show_write_off(receipt: Entry, difference: Money) {
     style: styles.caution,
   )
   ui.text("Any other key cancels.", style: styles.caution)
+}
+
+// It's choice `number` of `count`.
+pub fn show_part_payment(payment: PartPayment, number: Size, count: Size) {
+  (paid, left) = (money.show(payment.paid), money.show(payment.left))
+  id = tui.truncate(payment.item_id, room_for_ids)
+  ui.text("{paid} is paid and {left} is left on {id}.", style: styles.heading)
+  ui.text("Any other ticked items are settled.")
+  if count > 1 {
+    ui.text("← → choose the invoice: {number} of {count}.", style: styles.caution)
+  }
+
+  ui.text("y saves it. Any other key cancels.", style: styles.caution)
 }
 
 pub fn show_undo(absences: [Absence]) {

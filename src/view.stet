@@ -3,7 +3,7 @@ import io
 import extra/term_ui as ui
 import extra/tui
 import ./app { App, Dialog, Table }
-import ./book { Change, Match, Reason, Refusal, WriteOff }
+import ./book { Change, Match, PartPayment, Reason, Refusal, WriteOff }
 import ./explanation
 import ./help
 import ./money { Money }
@@ -26,7 +26,7 @@ const time_to_read = 1s
 // `work` is the file that the matches are saved in.
 pub fn show(edit app: App, edit work: WorkFile) {
   // Nothing is matched or undone until its key is pressed, and `u` alone never takes away a match
-  // whose entries have left the files. What's written off is what the question shows.
+  // whose entries have left the files. What's written off or part paid is what the question shows.
   claim before WorkFile.apply(_, _, change) {
     match change {
       :accept(matched) => match matched.write_off {
@@ -34,7 +34,8 @@ pub fn show(edit app: App, edit work: WorkFile) {
         some(write_off) => question.show_write_off(matched.receipt, write_off.difference) called
           and ui.is_pressed(:char(write_off.reason.key)) returned true
       }
-      :pay_part(_, _) => false
+      :pay_part(_, payment) =>
+        question.show_part_payment(payment, _, _) called and ui.is_pressed(:char('y')) returned true
       :undo(matched) => ui.is_pressed(:char('y')) returned true
         or (ui.is_pressed(:char('u')) returned true and (old app).ledger.has_all_of(matched))
     }
@@ -88,6 +89,7 @@ fn cancels(event: tui.Event, dialog: Dialog) -> Bool {
     :undo(_) => event is not :key(:char('y'), :plain)
     :write_off(_) =>
       not (event is :key(:char(key), :plain) and Reason.all.any(reason => reason.key == key))
+    :part_payment(_, _) => event is not :key(:char('y') | :left | :right, :plain)
     :report(_) | :find(_) | :help => false
   }
 }
@@ -115,6 +117,7 @@ fn handle_keys(edit app: App, edit work: WorkFile) {
   }
 
   if ui.is_pressed(:char('w')) { app.ask_to_write_off() }
+  if ui.is_pressed(:char('p')) { app.ask_to_pay_part() }
 
   handle_picking(edit app)
   if ui.is_pressed(:char('u')) {
@@ -192,6 +195,8 @@ fn show_dialog(edit app: App, edit work: WorkFile) {
       }
     })
     some(:write_off(difference)) => write_off_dialog(edit app, edit work, difference)
+    some(:part_payment(choices, offered)) =>
+      part_payment_dialog(edit app, edit work, choices, offered)
     none => {}
   }
 }
@@ -203,6 +208,27 @@ fn write_off_dialog(edit app: App, edit work: WorkFile, difference: Money) {
     app.dialog = none
     change = app.acceptance(WriteOff { reason, difference }) else panic("it's unmatched")
     commit(edit app, edit work, change)
+  })
+}
+
+fn part_payment_dialog(
+  edit app: App,
+  edit work: WorkFile,
+  choices: Frozen<List<PartPayment>>,
+  offered: Size,
+) {
+  (payment, count) = (choices.value[offered], choices.value.size)
+  ui.dialog("part payment", "Take a part payment?", width: :at_most(74), () => {
+    question.show_part_payment(payment, offered + 1, count)
+    if ui.is_pressed(:right) { app.dialog = :part_payment(choices, (offered + 1) % count) }
+    if ui.is_pressed(:left) {
+      app.dialog = :part_payment(choices, (offered - 1).floor_mod(count))
+    }
+
+    if ui.is_pressed(:char('y')) {
+      app.dialog = none
+      commit(edit app, edit work, app.part_acceptance(payment) else panic("it's unmatched"))
+    }
   })
 }
 

@@ -190,6 +190,7 @@ test "? lists the keys" {
   var desk = Desk.with_sample()
   expect desk.press("?").contains("Undo the selected receipt's match.")
   expect desk.press("").contains("Write off the difference")
+  expect desk.press("").contains("Take a part payment") and desk.press("").contains("kept in work")
   expect not desk.press("?").contains("Undo the selected")
 }
 
@@ -444,7 +445,8 @@ test "w shows the difference, and each reason's key settles what's ticked" {
   expect desk.settled() == ["INV-1022", "INV-1038"] and helpers.load("work") == desk.app.book.value
 }
 
-test "w says why it can't" {
+test "w and p say why they can't" {
+  (key, job) = each(("w", "write off"), ("p", "part pay"))
   (keys, why) = each(
     ("", "there's no difference"),
     ("c", "nothing is ticked"),
@@ -453,12 +455,12 @@ test "w says why it can't" {
   var desk = Desk.with_sample()
   _ = desk.press(keys)
   writes = Fs.changes_tried
-  expect desk.press("w").contains("Can't write off: {why}") and desk.app.dialog is none
-  _ = desk.press("f")
+  expect desk.press(key).contains("Can't {job}: {why}") and desk.app.dialog is none
+  _ = desk.press("fy")
   expect Fs.changes_tried == writes
 
   var empty = Desk.with_entries([], [])
-  expect empty.press("w").contains("Can't write off: there's no receipt.")
+  expect empty.press(key).contains("Can't {job}: there's no receipt.")
 }
 
 // The keys that neither `w` nor `p` offers, and pastes of some that they do.
@@ -486,15 +488,19 @@ const other_keys: List<Text> = [
 
 const click_and_wheel = "\x1b[<0;10;3M\x1b[<0;10;3m\x1b[<65;10;3M"
 
-test "any other key cancels a write-off and does nothing else, but Ctrl-C quits" {
+test "any other key cancels w or p and does nothing else, but Ctrl-C quits" {
+  (opener, title, others) = each(
+    ("w", "Write off the difference?", [left, right, "y"]),
+    ("p", "Take a part payment?", ["f", "d", "o"]),
+  )
   var desk = Desk.with_sample()
-  before = desk.press(down.repeat(2) + "c ")
-  for key in other_keys + [left, right, "y"] {
-    expect desk.press("w" + click_and_wheel).contains("Write off the difference?")
+  before = desk.press(down.repeat(2) + "c " + down + " ")
+  for key in other_keys + others.map(key => copy key) {
+    expect desk.press(opener + click_and_wheel).contains(title)
     expect desk.press(key) == before and not desk.session.has_quit()
   }
 
-  _ = desk.press("w\x03")
+  _ = desk.press(opener + "\x03")
   expect desk.session.has_quit() and not io.exists("work")
 }
 
@@ -574,4 +580,36 @@ test "a match with many items shows its part first" {
 
   screen = desk.press("")
   expect screen.contains("I39 2.00 of 5.00 · I0 5.00") and screen.contains("I28 5.00 and 10 more")
+}
+
+test "p offers the last invoice that's greater than the shortfall, and the arrows go round them" {
+  invoices = [entry("A", 30), entry("B", 10), entry("C", 10.01), entry("D", 40), entry("N", -20)]
+  var desk = Desk.with_entries(invoices, [entry("R", 60.01)])
+
+  // They're ticked from the bottom up, which makes no difference.
+  expect desk.press("c\x1b[F " + (up + " ").repeat(4) + "p")
+    .contains("30.00 is paid and 10.00 is left on D.")
+  expect desk.press(right).contains("20.00 is paid and 10.00 is left on A.")
+  expect desk.press(left).contains("left on D.")
+  expect desk.press(left).contains("0.01 is paid and 10.00 is left on C.") and not io.exists("work")
+  expect desk.press("y").contains("C 0.01 of 10.01") and desk.settled() == ["A", "B", "D", "N"]
+  expect desk.app.ledger.open_items(desk.app.book.value, "Ann") == [entry("C", 10)]
+}
+
+test "p splits neither a receipt nor a credit note" {
+  var desk = Desk.with_entries([entry("N", -20)], [entry("R", -15), entry("S", -25)])
+  expect desk.press("c p").contains("Can't part pay: the receipt is 5.00 over.")
+  expect desk.press("\t" + down + "c p").contains("Can't part pay: no ticked invoice has a balance")
+}
+
+test "from 80 by 13 or 50 by 16, the question of a part payment is whole" {
+  size = each((80, 13), (50, 16), (65, 16), (80, 24), (200, 50))
+  items = ["A", "B{each(long_ids)}"].map(id => entry(id, 4_000_000_000_000))
+  var desk = Desk.with_entries(items, [entry("R", 7_000_000_000_000)], size)
+  expect has_in_order(
+    desk.press("c " + down + " p"),
+    "Take a part payment? 3,000,000,000,000.00 is paid and 1,000,000,000,000.00 is left on B "
+      + "Any other ticked items are settled. ← → choose the invoice: 2 of 2. "
+      + "y saves it. Any other key cancels.",
+  )
 }
