@@ -365,3 +365,199 @@ test "with a damaged work file, a window goes on, and says that it may be out of
     expect read_file("matches.json") == "oops"
   })
 }
+
+const a_row = "A,Acme,2026-03-01,100.00\n"
+const n_row = "N,Acme,2026-03-04,-20.00\n"
+
+const uneven_invoices =
+  header + a_row + "B,Acme,2026-03-02,250.00\nC,Acme,2026-03-03,45.00\n" + n_row
+
+const uneven_receipts = header
+  + "R1,Acme,2026-03-10,347.50\nR2,Acme,2026-03-11,60.00\n"
+  + "R3,Acme,2026-03-12,40.00\nR4,Acme,2026-03-13,300.00\n"
+
+const up = "\x1b[A"
+const right = "\x1b[C"
+const one_fits = "Only one combination fits exactly."
+
+fn with_uneven_files(scene: fn()) {
+  scenarios.run(
+    main,
+    autostart: false,
+    files: [("in.csv", uneven_invoices), ("paid.csv", uneven_receipts)],
+    scene,
+  )
+}
+
+fn printed_report() -> Text { run_command("in.csv paid.csv --report").stdout }
+
+// The keys that tick only these of A, B, C and N.
+fn ticking(ids: Str) -> Text {
+  "c\x1b[H" + ["A", "B", "C", "N"].map(id => if ids.contains(id) { " " } else { "" }).join(down)
+}
+
+// Opens a window, and in it pays 60.00 of A with R2.
+fn open_and_part_pay() -> HostProcess {
+  process = open()
+  press(process, down + ticking("A") + "p", "60.00 is paid and 40.00 is left on A.")
+  press(process, "y", "Matched R2, and saved.")
+  process
+}
+
+test "a near miss is written off as a bank fee, which goes with its match" with scenarios {
+  with_uneven_files(() => {
+    at_start = printed_report()
+    first = open()
+    press(first, "\r", "the amounts have to agree to the cent")
+    expect screen(first).contains("NEAR MISS, paid 2.50 short  the 2 oldest items  A B")
+    press(first, "w", "2.50 short on R1.")
+    first.type_text(down)
+    expect becomes_true(30s, () => not screen(first).contains("Write off"))
+    expect screen(first).contains("R1: 347.50") and read_file("matches.json") is none
+    press(first, "wf", "Matched R1, and saved.")
+    quit(first)
+
+    second = open()
+    press(second, "", "Written off: bank fee, 2.50 short.")
+    expect screen(second).contains("A 100.00 · B 250.00")
+    printed = printed_report()
+    expect printed.contains("receipts: 3, totaling 400.00")
+      and printed.contains("notes: 2, totaling 25.00")
+    expect printed.lines().last_items(2)
+      == ["  R1  Acme  2026-03-10  bank fee  2.50 short", "  Net total for bank fee: 2.50 short"]
+    press(second, "u", "Undid the match of R1")
+    expect printed_report() == at_start
+  })
+}
+
+test "write-offs are reported by date, even when their entries have left the files" with scenarios {
+  with_uneven_files(() => {
+    process = open()
+    press(
+      process,
+      down.repeat(3) + ticking("BC") + "p",
+      "Can't part pay: the receipt is 5.00 over.",
+    )
+    press(process, "wo", "Matched R4")
+    press(process, up + up + ticking("A") + "wo", "Matched R2")
+    ending = [
+      "  R2  Acme  2026-03-11  other  40.00 short",
+      "  R4  Acme  2026-03-13  other   5.00 over",
+      "  Net total for other: 35.00 short",
+    ]
+    expect printed_report().lines().last_items(3) == ending
+
+    write_file("in.csv", header + n_row)
+    write_file("paid.csv", header + "R1,Acme,2026-03-10,347.50\nR3,Acme,2026-03-12,40.00\n")
+    expect printed_report().lines().last_items(3) == ending
+  })
+}
+
+test "another receipt settles a part-paid invoice, and the first can still be undone"
+    with scenarios {
+  with_uneven_files(() => {
+    process = open_and_part_pay()
+    printed = printed_report()
+    expect printed.contains("receipts: 3, totaling 687.50")
+      and printed.contains("notes: 4, totaling 315.00")
+    expect printed.contains("A  Acme  2026-03-01   40.00 left of 100.00")
+    press(process, down, "R3: 40.00")
+    expect screen(process).contains(one_fits)
+      and screen(process).count("●") == 1
+      and screen(process).contains("● A ")
+    press(process, "\r", "Matched R3")
+    expect screen(process).contains("✓ A ")
+
+    press(process, up + "u", "Undid the match of R2")
+    expect screen(process).contains("✓ R3") and screen(process).contains("◐ 60.00")
+    expect screen(process).contains(one_fits)
+      and screen(process).contains("exact  a single invoice  A")
+  })
+}
+
+test "p offers each invoice that can keep the shortfall, and w can settle the rest" with scenarios {
+  with_uneven_files(() => {
+    process = open()
+    press(process, down.repeat(3) + ticking("ABCN") + "p", "175.00 is paid and 75.00 is left on B.")
+    press(process, right, "25.00 is paid and 75.00 is left on A.")
+    press(process, right, "175.00 is paid and 75.00 is left on B.")
+    press(process, "y", "Matched R4")
+    expect printed_report().lines().last_items(2) == [
+      "Open invoices and credit notes: 1, totaling 75.00",
+      "  B  Acme  2026-03-02  75.00 left of 250.00, part paid",
+    ]
+
+    press(process, up + up + ticking("B") + "wd", "Matched R2")
+    expect printed_report().contains("credit notes: none")
+      and printed_report().contains("discount  15.00 short")
+  })
+}
+
+test "w and p save nothing when they say that they can't" with scenarios {
+  with_uneven_files(() => {
+    process = open_and_part_pay()
+    saved = read_file("matches.json")
+    press(
+      process,
+      down + ticking("AC") + "p",
+      "no ticked invoice has a balance greater than the 45.00",
+    )
+    for (ids, why) in [("A", "there's no difference"), ("", "nothing is ticked")] {
+      press(process, ticking(ids) + "w", "Can't write off: {why}")
+      press(process, "p", "Can't part pay: {why}")
+    }
+
+    expect read_file("matches.json") == saved
+  })
+}
+
+test "a save is refused if another window has lowered or raised a balance" with scenarios {
+  with_uneven_files(() => {
+    second = open()
+    first = open_and_part_pay()
+    saved = read_file("matches.json")
+    press(second, "wf", "Not done: the balance of A is now 40.00.")
+    expect read_file("matches.json") == saved
+
+    press(second, down + down, "1 ticked: 40.00")
+    press(first, "u", "Undid the match of R2")
+    press(second, "\r", "Not done: the balance of A is now 100.00.")
+    expect printed_report().contains("A  Acme  2026-03-01  100.00\n")
+  })
+}
+
+test "a part-paid invoice that has changed isn't open until it's undone or put back"
+    with scenarios {
+  with_uneven_files(() => {
+    quit(open_and_part_pay())
+    write_file("in.csv", uneven_invoices.replace("100.00", "40.00"))
+
+    later = open()
+    press(later, down, "CHANGED")
+    press(later, down, "R3: 40.00")
+    expect screen(later).contains(nothing_fits)
+    expect printed_report().contains("notes: 3, totaling 275.00")
+    expect printed_report().contains("R2: A was 100.00 and is now 40.00; 40.00 of A was left")
+
+    write_file("in.csv", uneven_invoices)
+    expect printed_report().contains("notes: 4, totaling 315.00")
+
+    press(later, up + "u", "Undid the match of R2")
+    press(later, down, "R3: 40.00")
+    expect screen(later).contains(one_fits) and screen(later).contains("exact  a single invoice  A")
+  })
+}
+
+test "a part-paid invoice that leaves its file takes its balance with it" with scenarios {
+  with_uneven_files(() => {
+    quit(open_and_part_pay())
+    write_file("in.csv", uneven_invoices.replace(a_row, ""))
+
+    later = open()
+    press(later, down, "A 60.00 of 100.00")
+    expect screen(later).contains("Matched to the cent.")
+    expect printed_report().contains("notes: 3, totaling 275.00")
+    press(later, "u", question)
+    expect words_on(later).contains("A is no longer in the file of invoices")
+  })
+}
