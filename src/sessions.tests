@@ -9,7 +9,7 @@ import random
 import system { FakeDisk }
 import extra/term_ui as ui
 import ./app { App }
-import ./book { Book, Change, Match }
+import ./book { Book, Change, Match, PartPayment, Reason, WriteOff }
 import ./entries { Entry }
 import ./helpers { entry }
 import ./ledger { Ledger }
@@ -40,13 +40,16 @@ fn numbered(prefix: Str, rows: [Row]) -> List<Entry> {
   List.filled_by(rows.size, at => rows[at].named("{prefix}{at}"))
 }
 
+// What's being asked. After `w` and `p`, the match holds the balance of each ticked item.
+type Question = undo(Match) | write_off(Match, Money) | part(Match, List<PartPayment>, Size)
+
 // The model of one window: the files as it read them, and the matches as it last saw them.
 data Model {
   invoices: List<Entry>,
   receipts: List<Entry>,
   ids_in_files: List<Text>,
   matches: Map<Text, Match>,
-  asked_about: Match? = none,
+  question: Question? = none,
   may_be_stale: Bool = false,
 
   // For each key that took matches away unasked, their receipts' ids, until that has been read.
@@ -78,12 +81,31 @@ fn tidied(list: [Entry], all: [Entry]) -> List<Entry> {
   respelled.sorted_by(item => item.date)
 }
 
-fn is_settled(item: Entry, matches: Map<Text, Match>) -> Bool {
-  matches.any((_, matched) => matched.items.any(other => other.id == item.id))
+fn held_in(matched: Match, item: Entry) -> Money { matched.parts.get(item.id) else item.amount }
+
+// One match's hold on an item, and the item as that match has it.
+data Hold { receipt_id: Text, item: Entry, amount: Money }
+
+fn Model.holds(self, id: Str) -> List<Hold> {
+  @matches.values().filter_map(matched => {
+    item = try matched.items.first_where(it => it.id == id)
+    Hold { receipt_id: matched.receipt.id, item, amount: held_in(matched, item) }
+  })
+}
+
+// What the matches leave of an item, if it's as they have it.
+fn Model.left_of(self, item: Entry) -> Money {
+  item.amount - @holds(item.id).sum(hold => hold.amount)
+}
+
+// The item, with what's open of it as its amount.
+fn Model.at_balance(self, item: Entry) -> Entry {
+  has_changed = @holds(item.id).any(hold => differ(hold.item, item))
+  Entry { ..item, amount: if has_changed { 0 } else { @left_of(item) } }
 }
 
 fn Model.open(self) -> List<Entry> {
-  @invoices.filter(item => item.amount != 0 and not is_settled(item, @matches))
+  @invoices.map(item => @at_balance(item)).filter(item => item.amount != 0)
 }
 
 fn Model.open_for(self, receipt: Entry) -> List<Entry> {
@@ -128,8 +150,26 @@ fn Model.counts(self, receipt: Entry) -> (Int, Int) {
   (fits, near)
 }
 
-fn gap_in_words(difference: Money) -> Text {
-  if difference < 0 { "paid {-difference} short" } else { "paid {difference} over" }
+fn in_words(difference: Money) -> Text {
+  if difference == 0 {
+    "0.00"
+  } else if difference < 0 {
+    "{-difference} short"
+  } else {
+    "{difference} over"
+  }
+}
+
+fn gap_in_words(difference: Money) -> Text { "paid {in_words(difference)}" }
+
+const reasons: List<(Text, Reason, Text)> = [
+  ("f", :bank_fee, "bank fee"),
+  ("d", :discount, "discount"),
+  ("o", :other, "other"),
+]
+
+fn name_of(reason: Reason) -> Text {
+  reasons.first_where(row => row.1 == reason)?.2 else panic("there are three")
 }
 
 // The lines of the screen, without borders or padding.
@@ -164,8 +204,20 @@ fn Screen.receipt(self, model: Model) -> Entry? {
   model.receipts.first_where(receipt => @lines.has(title(receipt)))
 }
 
+// Each has its balance as its amount.
 fn Screen.ticked(self, model: Model) -> List<Entry> {
-  model.invoices.filter(item => @has("● {item.id} "))
+  model.invoices.filter(item => @has("● {item.id} ")).map(item => model.at_balance(item))
+}
+
+// The match that holds the balance of each ticked item.
+fn Screen.draft(self, model: Model, receipt: Entry) -> Match {
+  ticked = @ticked(model)
+  parts = ticked.filter(item => not model.invoices.has(item))
+  Match {
+    receipt,
+    items: model.invoices.filter(item => ticked.any(it => it.id == item.id)),
+    parts: Map.of(parts, item => (item.id, item.amount)),
+  }
 }
 
 // Checks a verdict, and returns the number of fits that it tells of. A search may stop only once it
@@ -204,13 +256,20 @@ fn check_tables(screen: Screen, model: Model) {
   end = screen.lines.find_where(line => line.contains(" from ")) else screen.lines.size
   for item in model.invoices {
     row = screen.lines[..end].first_where(line => line.words().has(item.id)) else continue
-    settlers = model.matches.values().filter(matched => matched.items.any(it => it.id == item.id))
-    if settlers.first() is some(matched) {
-      expect row.contains("✓ {item.id} ")
-      expect row.ends_with("{item.date} {item.amount} {matched.receipt.id}")
-    } else {
-      expect not row.contains("✓ {item.id} ") and row.ends_with("{item.date} {item.amount}")
-    }
+    holds = model.holds(item.id)
+    is_settled = holds.first() is some(hold) and model.left_of(hold.item) == 0
+    is_part_paid = not holds.is_empty() and not is_settled
+    balance = model.at_balance(item).amount
+    expect row.contains("✓ {item.id} ") == is_settled
+    expect row.contains("! {item.id} ") == (is_part_paid and balance == 0)
+
+    // The receipts are in the order in which they were matched, which the model doesn't keep.
+    amount = if is_part_paid and balance != 0 { "◐ {balance}" } else { "{item.amount}" }
+    start = "{item.date} {amount}" + if is_part_paid { " part paid:" } else { "" }
+    rest = row.cut_text(" {item.id} ").1 else row
+    payers = rest.cut_text(start).1 else panic("{row} lacks {start}")
+    expect payers.replace(",", "").words().list().sorted()
+      == holds.map(hold => hold.receipt_id[..]).sorted()
   }
 }
 
@@ -223,7 +282,17 @@ fn check_panel(screen: Screen, model: Model) {
   first = screen.line(title(receipt), 1)
   if model.matches.get(receipt.id) is some(matched) {
     expect first.starts_with(if model.has_changed(matched) { "CHANGED" } else { "Matched to the" })
-    expect matched.items.all(item => screen.has("{item.id} {item.amount}"))
+    for item in matched.items {
+      held = held_in(matched, item)
+      expect screen.has(
+        if held == item.amount { "{item.id} {held}" } else { "{item.id} {held} of {item.amount}" }
+      )
+    }
+
+    expect screen.line("Written off") == match matched.write_off {
+      some(it) => "Written off: {name_of(it.reason)}, {in_words(it.difference)}."
+      none => ""
+    }
   } else if receipt.amount == 0 {
     expect first == "This receipt is for nothing, so it needs no match."
   } else {
@@ -323,16 +392,47 @@ fn check_report(take rest: Screen, model: Model) {
   changed = model.matches.values().filter(matched => model.has_changed(matched))
   if not changed.is_empty() {
     expect rest.next() == "Matches that the files now contradict: {changed.size}"
-    listed = List.filled_by(changed.size, _ => copy rest.next().cut(':').0)
-    expect listed.sorted() == changed.map(matched => matched.receipt.id).sorted()
+    listed = List.filled_by(changed.size, _ => rest.next())
+    for matched in changed {
+      line = listed.first_where(it => it.starts_with("{matched.receipt.id}: "))
+        else panic("{matched.receipt.id} isn't listed")
+      cut_off = matched.items.filter(
+        was => model.left_of(was) != 0
+          and model.invoices.any(now => now.id == was.id and differ(now, was))
+      )
+      expect line.split(';').list()[1..].map(it => copy it)
+        == cut_off.map(was => " {model.left_of(was)} of {was.id} was left to pay")
+    }
   }
 
   expect rest.next() == report_heading("Open invoices and credit notes", model.open())
   for item in model.open().sorted_by(item => item.customer[..]) {
-    expect rest.next() == report_row(item)
+    full =
+      model.holds(item.id).first().map(hold => " left of {hold.item.amount}, part paid") else ""
+    expect rest.next() == report_row(item) + full
   }
 
-  expect rest.lines.is_empty()
+  expect rest.lines == write_off_lines(model)
+}
+
+fn write_off_lines(model: Model) -> List<Text> {
+  var lines = List<Text>(), totals = Map<Text, Money>()
+  for matched in model.matches.values().sorted_by(it => (it.receipt.date, it.receipt.id[..])) {
+    (receipt, some(write_off)) = (matched.receipt, matched.write_off) else continue
+    reason = name_of(write_off.reason)
+    lines.push(
+      "{receipt.id} {receipt.customer} {receipt.date} {reason} {in_words(write_off.difference)}"
+    )
+    totals.get_or_insert(reason, 0) += write_off.difference
+  }
+
+  if lines.is_empty() { return [] }
+  lines.insert(0, "Write-offs: {lines.size}")
+  for (_, _, reason) in reasons {
+    if totals.get(reason) is some(total) { lines.push("Net total for {reason}: {in_words(total)}") }
+  }
+
+  lines
 }
 
 // The model of the files, of the work file and of each window, beside the real windows.
@@ -386,14 +486,22 @@ fn Model.save(edit self, edit work: Work, change: Change) -> Bool {
   @take_in(work)
   if work.is_spoiled() { return false }
   match change {
-    :accept(matched) => {
+    :accept(matched) | :pay_part(matched, _) => {
       Match { receipt, items, parts: _, write_off } = matched
-      if @matches.has(receipt.id) or items.any(item => is_settled(item, @matches)) { return false }
-      total = items.sum(item => item.amount) + (write_off?.difference else 0)
-      if total != receipt.amount { return false }
+      total = items.sum(item => held_in(matched, item)) + (write_off?.difference else 0)
+      if @matches.has(receipt.id) or total != receipt.amount { return false }
+      for item in items {
+        kept: Money = if change is :pay_part(_, part) and part.item_id == item.id {
+          part.left
+        } else {
+          0
+        }
+
+        if @at_balance(item).amount != held_in(matched, item) + kept { return false }
+      }
+
       @matches[receipt.id] = matched
     }
-    :pay_part(_, _) => panic("no key asks for that yet")
     :undo(matched) => {
       if @matches.get(matched.receipt.id) != matched { return false }
       _ = @matches.swap_remove(matched.receipt.id)
@@ -422,9 +530,26 @@ fn Window.check(self) {
   expect told.size == @model.losses.size
   for at, line in told { expect tells_of(line, @model.losses[at]) }
 
-  expect @screen.has("Undo this match?") == (@model.asked_about is not none)
-  if @model.asked_about is some(matched) {
-    expect @model.missing(matched).any(it => @screen.has("{it.id} is no longer in the file of"))
+  expect @screen.has("Undo this match?") == (@model.question is some(:undo(_)))
+  expect @screen.has("Write off the difference?") == (@model.question is some(:write_off(_, _)))
+  expect @screen.has("Take a part payment?") == (@model.question is some(:part(_, _, _)))
+  match @model.question {
+    some(:undo(matched)) =>
+      expect @model.missing(matched).any(it => @screen.has("{it.id} is no longer in the file of"))
+    some(:write_off(draft, difference)) =>
+      expect @screen.has("{in_words(difference)} on {draft.receipt.id}.")
+    some(:part(_, choices, at)) => {
+      part = choices[at]
+      expect @screen.has("{part.paid} is paid and {part.left} is left on {part.item_id}.")
+    }
+    none => {}
+  }
+
+  // However the matches came about, they never hold more of an invoice than there is.
+  for _, matched in @model.matches {
+    for item in matched.items {
+      expect @model.left_of(item) == 0 or 0 < @model.left_of(item) < item.amount
+    }
   }
 
   if @app.dialog is none {
@@ -463,22 +588,58 @@ fn Office.open_window(edit self) {
   @windows.truncate(2)
 }
 
+// What `w` or `p` asks, if it can.
+fn question_for(key: Str, draft: Match) -> Question? {
+  short = draft.items.sum(item => held_in(draft, item)) - draft.receipt.amount
+  if draft.items.is_empty() or short == 0 { return none }
+  if key == "w" { return :write_off(draft, -short) }
+
+  choices = draft.items
+    .filter(item => 0 < short < held_in(draft, item))
+    .map(item => PartPayment { item_id: item.id, paid: held_in(draft, item) - short, left: short })
+  if choices.is_empty() { none } else { :part(draft, choices, choices.size - 1) }
+}
+
+fn Model.answer(edit self, question: Question, key: Str) -> Change? {
+  match question {
+    :undo(matched) => if key == "y" { :undo(matched) } else { none }
+    :write_off(draft, difference) => {
+      reason = (try reasons.first_where(row => row.0 == key)).1
+      :accept(Match { ..draft, write_off: WriteOff { reason, difference } })
+    }
+    :part(draft, choices, at) => {
+      if key == right {
+        @question = :part(draft, choices, if at + 1 == choices.size { 0 } else { at + 1 })
+      }
+
+      if key == left {
+        @question = :part(draft, choices, if at == 0 { choices.size - 1 } else { at - 1 })
+      }
+
+      if key != "y" { return none }
+      var matched = copy draft
+      matched.parts[choices[at].item_id] = choices[at].paid
+      :pay_part(matched, choices[at])
+    }
+  }
+}
+
 // The change that this key asks for, if any.
 fn Window.change_for(edit self, key: Str) -> Change? {
-  if @model.asked_about.take() is some(matched) {
-    return if key == "y" { :undo(matched) } else { none }
-  }
+  if @model.question.take() is some(question) { return @model.answer(question, key) }
 
   if @app.dialog is not none { return none }
   receipt = try @screen.receipt(@model)
-  if key == "\r" and @model.is_unmatched(receipt) {
-    return :accept(Match { receipt, items: @screen.ticked(@model) })
+  if key == "\r" and @model.is_unmatched(receipt) { return :accept(@screen.draft(@model, receipt)) }
+
+  if key is "w" | "p" and @model.is_unmatched(receipt) {
+    @model.question = question_for(key, @screen.draft(@model, receipt))
   }
 
   if key != "u" { return none }
   matched = copy (try @model.matches.get(receipt.id))
   if @model.missing(matched).is_empty() { return :undo(matched) }
-  @model.asked_about = matched
+  @model.question = :undo(matched)
   none
 }
 
@@ -521,6 +682,14 @@ fn Office.press(edit self, key: Str, in_haste: Bool = false) {
 
   window.check()
   @work.check()
+  if dialog is none and key is "w" | "p" {
+    expect window.screen.has("Can't ") == (window.model.question is none)
+  }
+
+  if dialog is some(:write_off(_) | :part_payment(_, _)) and change is none {
+    expect window.app.ticked.value == ticked
+  }
+
   if key == "d" and dialog is none { expect not window.screen.has("d goes deeper") }
   if key == "r" and window.model.matches == matches { expect window.app.ticked.value == ticked }
 }
@@ -539,10 +708,13 @@ fn Office.new(invoices: [Row], receipts: [Row], is_crowded: Bool) -> Office {
 
 const up = "\x1b[A"
 const down = "\x1b[B"
-const moves: List<Text> = [up, down, down, "\x1b[C", "\x1b[D", "\t", "\x1b", "n", "n"]
+const right = "\x1b[C"
+const left = "\x1b[D"
+const moves: List<Text> = [up, down, down, right, left, "\t", "\x1b", "n", "n"]
 
 // The keys that change the most are listed more than once.
-const all_keys = moves + ["\r", "\r", "\r", " ", " ", " ", "u", "y", "c", "d", "v", "r", "/", "?"]
+const all_keys =
+  moves + ["\r", "\r", "\r", " ", " ", " ", "u", "y", "c", "d", "v", "r", "/", "?", "w", "p", "f"]
 
 // A dialog gets one key, which mustn't reach what's behind it. Left open, it would get most of
 // them.
@@ -635,6 +807,54 @@ test "so they do in two windows that take short turns, whatever befalls the work
       else panic("there are some")
     office.undergo(if rng.below(3) == 0 { :meddle(condition) } else { :switch_windows })
   }
+}
+
+// Random keys seldom answer `w` or `p`, and hardly ever twice for one invoice.
+test "so they do through write-offs and part payments, in two windows, while the files change" (
+  seed: u64,
+) {
+  set_time_limit(120s)
+  var rng = random.new(seed)
+  invoices = [4, 4, 3, -1].map(cents => Row { customer: :ann, cents, day: rng.between(0, 2) })
+  receipts = List.filled_by(5, _ => Row {
+    customer: :ann_at_bank,
+    cents: rng.between(1, 2),
+    day: rng.between(0, 2),
+  })
+
+  var office = Office.new(invoices, receipts, false)
+  office.open_window()
+  for _ in 0..12 {
+    for key in any_errand(edit rng) { office.press(key) }
+    at = rng.below(4)
+    match rng.below(12) {
+      0 => office.undergo(:export_invoice(u8(at), any_row(edit rng)))
+      1 => office.undergo(:export_invoice(u8(at), invoices[at]))
+      2 => office.undergo(
+        if rng.below(2) == 0 {
+          :export_invoice(u8(at), none)
+        } else {
+          :export_receipt(u8(at), none)
+        }
+      )
+      3..=7 => office.undergo(:switch_windows)
+      else => {}
+    }
+  }
+}
+
+// Each ends on the receipts. Some don't move first, and so act on what the window last saw.
+fn any_errand(edit rng: random.Rng) -> List<Text> {
+  picking: List<Text> = if rng.below(2) == 0 { ["c", " "] } else { ["c", down, " ", down, " "] }
+  keys: List<Text> = match rng.below(9) {
+    0..=3 => picking + ["p"] + List<Text>.filled(rng.below(3), [left, right][rng.below(2)]) + ["y"]
+    4 => picking + ["w", reasons[rng.below(3)].0]
+    5 => ["\r"]
+    6 | 7 => [[up, down][rng.below(2)], "u", "y"]
+    else => ["r"]
+  }
+
+  keys + ["\x1b"] + if rng.below(3) == 0 { [] } else { ["n"] }
 }
 
 // Nor do they often take away more than one match, or put another in its place.
