@@ -857,6 +857,32 @@ fn any_errand(edit rng: random.Rng) -> List<Text> {
   keys + ["\x1b"] + if rng.below(3) == 0 { [] } else { ["n"] }
 }
 
+// Those seldom save just after another window has raised a balance, or have three invoices to
+// offer.
+test "whichever way another window moves a balance, each kind of save agrees with the model" {
+  var office = Office {
+    invoices: List.filled_by(3, at => entry("I{at}", 0.04)),
+    receipts: [entry("R0", 0.01), entry("R1", 0.01), entry("R2", 0.03), entry("R3", 0.09)],
+  }
+
+  office.open_window()
+  for key in ["c", " ", "p", "y"] { office.press(key) }
+  office.open_window()
+  arrow = each(left, right)
+  (row, keys) = each(
+    (2, ["\r"][..]),
+    (2, ["c", " ", down, " ", "w", "f"][..]),
+    (1, ["c", " ", "p", "y"][..]),
+    (3, ["c", " ", down, " ", down, " ", "p", arrow, "y"][..]),
+  )
+  for _ in 0..row { office.press(down) }
+
+  office.undergo(:switch_windows)
+  for key in each(["n"][..], ["u"][..], ["n", "c", " ", "p", "y"][..]) { office.press(key) }
+  office.undergo(:switch_windows)
+  for key in keys { office.press(key) }
+}
+
 // Nor do they often take away more than one match, or put another in its place.
 test "whatever another window takes away, and whichever key takes that in, the screen says so" {
   rows = List.filled(3, Row { customer: :ann, cents: 1, day: 0 })
