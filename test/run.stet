@@ -1,7 +1,8 @@
 // Types into the built program, PROGRAM, on a terminal of its own, and checks what it draws.
 //
 // The ledger is long: 100,000 invoices and 10,000 receipts, and half of the invoices are one
-// customer's. Then all of them are settled. Each key has to be answered within the time limit.
+// customer's. Then all of them are settled, and then all part paid or written off. Each key has to
+// be answered within the time limit.
 import exec
 import io
 import net
@@ -42,15 +43,17 @@ fn write_files() {
   io.save("paid.csv", receipts)
 }
 
-// Each of 100,000 invoices is settled by a receipt of its own.
-fn write_settled_files() {
+// Each of 100,000 invoices has a receipt of its own for 5.00. `extra` gives a match's other fields.
+fn write_matched_files(invoice_amount: Str, extra: fn(Int) -> Text) {
   var invoices = "id,customer,date,amount\n", receipts = "id,customer,date,amount\n"
   var matches = List<Text>()
   for at in 0..100_000 {
-    invoices.add("I{at},C{at / 20},2026-01-01,5.00\n")
+    invoices.add("I{at},C{at / 20},2026-01-01,{invoice_amount}\n")
     receipts.add("R{at},C{at / 20},2026-01-01,5.00\n")
-    rest = `"customer":"C` + "{at / 20}" + `","date":"2026-01-01","amount":"5.00"}`
-    matches.push(`{"receipt":{"id":"R` + "{at}\",{rest}" + `,"items":[{"id":"I` + "{at}\",{rest}]}")
+    rest = `"customer":"C` + "{at / 20}" + `","date":"2026-01-01","amount":`
+    receipt = `{"id":"R` + "{at}\",{rest}5.00}"
+    item = `{"id":"I` + "{at}\",{rest}{invoice_amount}}"
+    matches.push(`{"receipt":` + receipt + `,"items":[` + "{item}]{extra(at)}}")
   }
 
   io.save("in.csv", invoices)
@@ -95,11 +98,28 @@ fn main() {
   ])
   session([("", "Matched to the cent."), ("u", "Search cut short.")])
 
-  write_settled_files()
+  write_matched_files("5.00", _ => "")
   session([
     ("", "Matched to the cent."),
     ("\x1b[B".repeat(50), "R50: 5.00"),
     ("r", "Unmatched receipts: none"),
     ("r", "R50: 5.00"),
+  ])
+
+  write_matched_files("9.00", at => if at % 2 == 0 {
+    `,"parts":{"I` + "{at}" + `":5.00}`
+  } else {
+    `,"write_off":{"reason":"discount","difference":-4.00}`
+  })
+
+  session([
+    ("", "I0 5.00 of 9.00"),
+    ("up", "5.00 is paid and 4.00 is left on I0."),
+    ("y", "Matched R0, and saved."),
+    ("\x1b[Buw", "4.00 short on R1."),
+    ("f", "Written off: bank fee, 4.00 short."),
+    ("r", "credit notes: 50,000, totaling 200,000.00"),
+    ("\x1b[F", "Net total for discount: 199,996.00 short"),
+    ("r", "R1: 5.00"),
   ])
 }
