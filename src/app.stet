@@ -349,22 +349,18 @@ fn App.draft(self) -> Match? {
 
   if @findings is none { return none }
   receipt = try @receipt()
-  items = @ledger.invoices.filter(item => {
-    item.customer == receipt.customer and @is_ticked(item) and @book.balance(item) != 0
-  })
-
-  @book.draft(receipt, items)
+  items = @ledger.invoices.filter(item => item.customer == receipt.customer and @is_ticked(item))
+  @book.draft(receipt, items.filter(item => @book.balance(item) != 0))
 }
 
 // It holds the ledger's own entries: the selected receipt, all its customer's open items that are
 // ticked, and no others.
 spec fn App.is_as_ticked(self, matched: Match) -> Bool {
   @ledger.receipts.get(@receipt_row) == matched.receipt
-    and matched.items == @ledger.invoices.filter(item => {
-      item.customer == matched.receipt.customer
-        and @ticked.value.has(item.id)
-        and @book.balance(item) != 0
-    })
+    and matched.items
+      == @ledger.invoices
+        .filter(item => item.customer == matched.receipt.customer and @ticked.value.has(item.id))
+        .filter(item => @book.balance(item) != 0)
 }
 
 // The change that settles what's ticked. The book decides whether it may.
@@ -386,6 +382,7 @@ pub fn App.part_acceptance(self, payment: PartPayment) -> Change? {
   claim if result is some(change) {
     change is :pay_part(matched, same)
       and same == payment
+      and matched.parts.get(payment.item_id) == payment.paid
       and @is_as_ticked(matched)
       and matched.items.all(
         item => matched.share(item)

@@ -93,6 +93,15 @@ spec fn held_by(matched: Match, item_id: Text) -> Int {
   matched.share(item).units
 }
 
+// What a sound match holds of each id.
+proof fn shares_by_id(matched: Match) {
+  require has_distinct_ids(matched.items)
+  claim every item in matched.items { held_by(matched, item.id) == matched.share(item).units }
+  claim every id: Text {
+    matched.items.any(item => item.id == id) or held_by(matched, id) == 0
+  }
+}
+
 spec fn is_sound(matched: Match) -> Bool {
   items = matched.items
   items.size > 0
@@ -119,6 +128,26 @@ pub proof fn nothing_is_settled_twice(book: Book, a: Text, i: Size, b: Text, j: 
       and shares.1 > 0
       and shares.0.units + shares.1.units <= item.amount.units
   }
+
+  if item.id == book.matches[b].items[j].id and a != b {
+    shares_by_id(book.matches[a])
+    shares_by_id(book.matches[b])
+    prove book.holdings[item.id].item.amount > 0
+    prove every _, matched in book.matches { held_by(matched, item.id) >= 0 }
+    two_within_total(book.matches.values(), book.matches[a], book.matches[b], item.id)
+  }
+}
+
+proof fn two_within_total(all: [Match], a: Match, b: Match, item_id: Text) {
+  require all.any(it => identical(it, a))
+    and all.any(it => identical(it, b))
+    and a.receipt.id != b.receipt.id
+  require all.all(matched => held_by(matched, item_id) >= 0)
+  claim held_by(a, item_id) + held_by(b, item_id) <= all.sum(matched => held_by(matched, item_id))
+
+  at = all.find_where(it => identical(it, a)) else 0
+  sum_without(all, at, matched => held_by(matched, item_id))
+  prove all.without(at).any(it => identical(it, b))
 }
 
 pub fn Book.new() -> Book { Book {} }
@@ -157,7 +186,10 @@ pub fn Book.draft(self, take receipt: Entry, take items: List<Entry>) -> Match {
   claim every item in result.items { result.share(item) == @balance(item) }
 
   var parts = Map<Text, Amount>()
-  for item in items {
+  for at, item in items {
+    invariant every done in items[..at] { (parts.get(done.id) else done.amount) == @balance(done) }
+    invariant every id, _ in parts { items[..at].any(done => done.id == id) }
+
     balance = @balance(item)
     if balance != item.amount { parts[item.id] = balance }
   }
@@ -166,6 +198,21 @@ pub fn Book.draft(self, take receipt: Entry, take items: List<Entry>) -> Match {
 }
 
 pub fn Book.apply(edit self, change: Change) {
+  // A match is saved just if it takes each item's whole balance, less what it says that it leaves.
+  claim if change is :accept(matched) {
+    succeeds
+      == ((old self).admits(matched)
+        and matched.items.all(item => matched.share(item) == (old self).balance(item)))
+  }
+
+  claim if change is :pay_part(matched, payment) {
+    succeeds
+      == ((old self).admits(matched) and matched.items.all(item => {
+        kept = if item.id == payment.item_id { payment.left.units } else { 0 }
+        matched.share(item).units + kept == (old self).balance(item).units
+      }))
+  }
+
   match change {
     :accept(matched) => @accept_as_seen(matched, none)
     :pay_part(matched, payment) => @accept_as_seen(matched, payment)
@@ -184,12 +231,6 @@ fn seen_balance(matched: Match, payment: PartPayment?, item: Entry) -> Money {
 
 // Another window may have raised or lowered a balance since it was shown.
 fn Book.accept_as_seen(edit self, matched: Match, payment: PartPayment?) {
-  claim succeeds
-    == ((old self).admits(matched)
-      and matched.items.all(
-        item => (old self).balance(item) == seen_balance(matched, payment, item)
-      ))
-
   if @is_matched(matched.receipt) { fail Refusal.receipt_used(matched.receipt.id) }
   for item in matched.items {
     if @balance(item) != seen_balance(matched, payment, item) { fail @refusal_of(item) }
@@ -211,26 +252,55 @@ spec fn Book.admits(self, matched: Match) -> Bool {
 pub fn Book.accept(edit self, matched: Match) {
   claim succeeds == (old self).admits(matched)
   claim if succeeds {
-    @matches.get(matched.receipt.id) == matched and @matches.size == (old @matches).size + 1
+    identical(@matches.get(matched.receipt.id), matched)
+      and @matches.size == (old @matches).size + 1
   } else {
     identical(self, old self)
   }
 
   claim every id: Text {
-    id == matched.receipt.id or @matches.get(id) == (old @matches).get(id)
+    id == matched.receipt.id or identical(@matches.get(id), (old @matches).get(id))
   }
 
   receipt = matched.receipt
   if @matches.has(receipt.id) { fail Refusal.receipt_used(receipt.id) }
-  for item in matched.items {
-    if @holdings.has(item.id) and not (0 < matched.share(item) <= @balance(item)) {
-      fail @refusal_of(item)
-    }
+  if matched.items.first_where(item => not @has_room_for(item, matched.share(item))) is some(item) {
+    fail @refusal_of(item)
   }
 
   check_sound(matched)
+  proof shares_by_id(matched)
+  prove every id: Text { @holdings.has(id) or held(@matches, id) == 0 }
+  prove every item_id, holding in @holdings { holding.item.id == item_id }
+  prove every item in matched.items {
+    if @holdings.get(item.id) is some(holding) {
+      is_respelled(item, holding.item)
+        and 0 < matched.share(item) <= holding.balance
+        and holding.item.amount > 0
+    }
+  }
+
   hold(edit @holdings, matched)
+  prove every item in matched.items {
+    @holdings.get(item.id) is some(holding)
+      and is_respelled(item, holding.item)
+      and holding.receipt_ids.has(receipt.id)
+  }
+
+  prove every item_id, was in old @holdings {
+    @holdings.get(item_id) is some(now)
+      and now.item == was.item
+      and was.receipt_ids.all(id => now.receipt_ids.has(id))
+  }
+
   @matches[receipt.id] = matched
+  prove every id: Text {
+    held(@matches, id) == held(old @matches, id) + held_by(matched, id)
+  }
+}
+
+fn Book.has_room_for(self, item: Entry, share: Amount) -> Bool {
+  not @holdings.has(item.id) or 0 < share <= @balance(item)
 }
 
 // Says why an item hasn't the balance that was wanted.
@@ -240,8 +310,34 @@ fn Book.refusal_of(self, item: Entry) -> Refusal {
   if balance == 0 { :other_terms(item.id) } else { :other_balance(item.id, balance) }
 }
 
+// The item's holding has gained just this match's share.
+spec fn has_gained(now: Holding?, was: Holding?, matched: Match, item: Entry) -> Bool {
+  after = now else return false
+  before = was else Holding { item, balance: item.amount, receipt_ids: [] }
+  after.item == before.item
+    and after.balance.units == before.balance.units - matched.share(item).units
+    and after.receipt_ids == before.receipt_ids + [matched.receipt.id]
+}
+
 fn hold(edit holdings: Map<Text, Holding>, matched: Match) {
-  for item in matched.items {
+  proved require has_distinct_ids(matched.items)
+  claim every item in matched.items {
+    has_gained(holdings.get(item.id), (old holdings).get(item.id), matched, item)
+  }
+
+  claim every id: Text {
+    matched.items.any(item => item.id == id) or holdings.get(id) == (old holdings).get(id)
+  }
+
+  for at, item in matched.items {
+    invariant every done in matched.items[..at] {
+      has_gained(holdings.get(done.id), (old holdings).get(done.id), matched, done)
+    }
+
+    invariant every id: Text {
+      matched.items[..at].any(done => done.id == id) or holdings.get(id) == (old holdings).get(id)
+    }
+
     edit holding = holdings.get_or_insert_by(item.id, () => Holding {
       item,
       balance: item.amount,
@@ -259,17 +355,65 @@ pub fn Book.undo(edit self, matched: Match) {
   claim succeeds == ((old @matches).get(matched.receipt.id) == matched)
   claim if succeeds { not @matches.has(matched.receipt.id) } else { identical(self, old self) }
   claim every id: Text {
-    id == matched.receipt.id or @matches.get(id) == (old @matches).get(id)
+    id == matched.receipt.id or identical(@matches.get(id), (old @matches).get(id))
   }
 
   receipt_id = matched.receipt.id
   if @matches.get(receipt_id) != matched { fail Refusal.no_such_match }
-  release(edit @holdings, matched)
+  release(edit @holdings, @matches[receipt_id])
+  prove every item_id, now in @holdings {
+    (old @holdings).get(item_id) is some(was)
+      and now.item == was.item
+      and now.receipt_ids.size > 0
+      and now.receipt_ids.all(id => id != receipt_id and was.receipt_ids.has(id))
+  }
+
+  prove every item_id, was in old @holdings {
+    every id in was.receipt_ids {
+      id == receipt_id
+        or (@holdings.get(item_id) is some(now)
+          and now.item == was.item
+          and now.receipt_ids.has(id))
+    }
+  }
+
   @matches.retain((id, _) => id != receipt_id)
+  proof shares_by_id((old @matches)[receipt_id])
+  prove every id: Text {
+    held(@matches, id) == held(old @matches, id) - held_by((old @matches)[receipt_id], id)
+  }
+}
+
+// The item's holding has lost just this match's share, and is gone if there was no other.
+spec fn has_lost(now: Holding?, was: Holding?, matched: Match, item: Entry) -> Bool {
+  before = was else return false
+  others = before.receipt_ids.filter(id => id != matched.receipt.id)
+  after = now else return others.size == 0
+  after.item == before.item
+    and after.balance.units == before.balance.units + matched.share(item).units
+    and after.receipt_ids == others
+    and others.size > 0
 }
 
 fn release(edit holdings: Map<Text, Holding>, matched: Match) {
-  for item in matched.items {
+  proved require has_distinct_ids(matched.items)
+  claim every item in matched.items {
+    has_lost(holdings.get(item.id), (old holdings).get(item.id), matched, item)
+  }
+
+  claim every id: Text {
+    matched.items.any(item => item.id == id) or holdings.get(id) == (old holdings).get(id)
+  }
+
+  for at, item in matched.items {
+    invariant every done in matched.items[..at] {
+      has_lost(holdings.get(done.id), (old holdings).get(done.id), matched, done)
+    }
+
+    invariant every id: Text {
+      matched.items[..at].any(done => done.id == id) or holdings.get(id) == (old holdings).get(id)
+    }
+
     edit holding = holdings[item.id]
     holding.balance += matched.share(item)
     holding.receipt_ids.retain(id => id != matched.receipt.id)

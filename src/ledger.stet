@@ -208,6 +208,9 @@ pub fn Ledger.open_items(self, book: Book, customer: Str) -> List<Entry> {
 
 // Returns the item with its balance as its amount, if it's open.
 pub fn open_part(item: Entry, book: Book) -> Entry? {
+  claim result
+    == if book.balance(item) == 0 { none } else { Entry { ..item, amount: book.balance(item) } }
+
   amount = book.balance(item)
   if amount == 0 { none } else { Entry { ..item, amount } }
 }

@@ -68,6 +68,12 @@ pub fn gather(ledger: Ledger, book: Book, tolerance: Tolerance) -> Unexplained {
 
   // Calling `Ledger.open_items` for each receipt would read the whole ledger each time.
   by_customer = open.group_by(item => item.customer)
+  prove open == at_balance(ledger.invoices, book)
+  prove every receipt in receipts {
+    (by_customer.get(receipt.customer) else [])
+      == left_to_settle(ledger.invoices, book, receipt.customer)
+  }
+
   steps = (total_steps / max(receipts.size, 1)).clamp(min_steps, proposals.quick.steps)
   effort = Effort { ..proposals.quick, steps }
   unmatched = receipts.map(receipt => Unmatched {
@@ -128,6 +134,11 @@ fn contradictions(ledger: Ledger, book: Book) -> List<Contradiction> {
 
   var found = List<Contradiction>()
   for receipt_id, matched in book.matches {
+    invariant every row in found { not _rest.has(row.receipt_id) }
+    invariant every id, done in book.matches {
+      _rest.has(id) or ledger.agrees_with(done) != found.any(row => row.receipt_id == id)
+    }
+
     if ledger.contradiction(matched) is some(problem) {
       found.push(Contradiction {
         receipt_id,

@@ -34,8 +34,10 @@ pub fn show(edit app: App, edit work: WorkFile) {
         some(write_off) => question.show_write_off(matched.receipt, write_off.difference) called
           and ui.is_pressed(:char(write_off.reason.key)) returned true
       }
-      :pay_part(_, payment) =>
-        question.show_part_payment(payment, _, _) called and ui.is_pressed(:char('y')) returned true
+      :pay_part(matched, payment) => question.show_part_payment(payment, _, _) called
+        and matched.parts.get(payment.item_id) == payment.paid
+        and matched.write_off is none
+        and ui.is_pressed(:char('y')) returned true
       :undo(matched) => ui.is_pressed(:char('y')) returned true
         or (ui.is_pressed(:char('u')) returned true and (old app).ledger.has_all_of(matched))
     }

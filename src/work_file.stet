@@ -52,7 +52,7 @@ pub fn WorkFile.load(edit self) -> Book? {
 // Makes the change to what the file holds now, and returns the book that was saved. So two windows
 // can't settle the same invoice. If the file has gone, it's written again from `known`.
 pub fn WorkFile.apply(edit self, known: Book, change: Change) -> Book {
-  claim if succeeds { io.update returned _ }
+  claim if succeeds { io.update returned _ and Book.apply(_, change) returned _ }
   claim if succeeds {
     match change {
       :accept(matched) | :pay_part(matched, _) => result.matches.get(matched.receipt.id) == matched
