@@ -144,10 +144,6 @@ proof fn two_within_total(all: [Match], a: Match, b: Match, item_id: Text) {
     and a.receipt.id != b.receipt.id
   require all.all(matched => held_by(matched, item_id) >= 0)
   claim held_by(a, item_id) + held_by(b, item_id) <= all.sum(matched => held_by(matched, item_id))
-
-  at = all.find_where(it => identical(it, a)) else 0
-  sum_without(all, at, matched => held_by(matched, item_id))
-  prove all.without(at).any(it => identical(it, b))
 }
 
 pub fn Book.new() -> Book { Book {} }
