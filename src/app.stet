@@ -155,7 +155,7 @@ fn App.part_payments(self) -> List<PartPayment> {
 
   if choices.is_empty() {
     fail Objection {
-      reason: "no ticked invoice has a balance greater than the {money.show(shortfall)} that's short",
+      reason: "no ticked balance is greater than the {money.show(shortfall)} shortfall",
     }
   }
 

@@ -497,11 +497,7 @@ test "w and p save nothing when they say that they can't" with scenarios {
   with_uneven_files(() => {
     process = open_and_part_pay()
     saved = read_file("matches.json")
-    press(
-      process,
-      down + ticking("AC") + "p",
-      "no ticked invoice has a balance greater than the 45.00",
-    )
+    press(process, down + ticking("AC") + "p", "no ticked balance is greater than the 45.00")
     for (ids, why) in [("A", "there's no difference"), ("", "nothing is ticked")] {
       press(process, ticking(ids) + "w", "Can't write off: {why}")
       press(process, "p", "Can't part pay: {why}")

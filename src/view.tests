@@ -599,7 +599,7 @@ test "p offers the last invoice that's greater than the shortfall, and the arrow
 test "p splits neither a receipt nor a credit note" {
   var desk = Desk.with_entries([entry("N", -20)], [entry("R", -15), entry("S", -25)])
   expect desk.press("c p").contains("Can't part pay: the receipt is 5.00 over.")
-  expect desk.press("\t" + down + "c p").contains("Can't part pay: no ticked invoice has a balance")
+  expect desk.press("\t" + down + "c p").contains("Can't part pay: no ticked balance is greater")
 }
 
 test "from 80 by 13 or 50 by 16, the question of a part payment is whole" {
