@@ -1,4 +1,5 @@
 // The matches that the bookkeeper has accepted, and the rules that each one has to meet.
+import json { Json }
 import ./entries { Entry, has_distinct_ids, is_respelled }
 import ./money { Amount, Money }
 
@@ -21,6 +22,9 @@ pub data Match {
   parts: Map<Text, Amount> = Map(),
   write_off: WriteOff? = none,
 }
+
+// So a work file with no parts or write-offs is written as it was before there were any.
+pub Match is Json { omits_defaults = true }
 
 // How much it holds of one of its items.
 pub fn Match.share(self, item: Entry) -> Amount { @parts.get(item.id) else item.amount }

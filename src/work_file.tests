@@ -35,13 +35,15 @@ test "a write-off reads back to the cent, and is refused if it has been altered"
   expect load("work") fails Damaged { .. }
 }
 
-test "a file from before write-offs and part payments still opens" {
+test "a file from before write-offs and part payments still opens, and gains no new fields" {
   rest = `"customer": "Ann", "date": "2026-01-01", "amount": 5.00}`
   io.save(
     "work",
     `{"matches": [{"receipt": {"id": "R", ` + rest + `, "items": [{"id": "A", ` + rest + "]}]}",
   )
   expect saved().matches.values() == [Match { receipt: entry("R", 5), items: [entry("A", 5)] }]
+  _ = apply("work", Book.new(), paying("S", "B"))
+  expect not io.read_text("work").contains(each("parts", "write_off"))
 }
 
 test "any id that a file of invoices gives can be saved and read back" (written: Text) {
