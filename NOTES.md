@@ -1,5 +1,9 @@
 # Notes
 
+## Open question
+- Should `w` and `p` ignore an answer that comes too soon for the question to have been read? Today
+  the amount is always drawn first, but `wf` typed ahead saves straight after that, as `uy` undoes.
+
 ## Rules that must always hold
 1. No cent of an invoice is settled twice or lost. While it's unchanged in its file, what the matches
    hold of it plus its balance is its amount, and the balance is never negative. No credit note or
@@ -35,7 +39,8 @@
 - `p` first offers the last such invoice in the table. → goes to the next one down and ← to the next
   one up, and both wrap around. Like the undo's question, it shortens an id of over 150 columns.
 - In the questions of `w` and `p`, any other key cancels, keeps the ticks and does nothing else, but
-  Ctrl-C quits. A key that's typed ahead answers a question, and a pasted one cancels it.
+  Ctrl-C quits. A key that's typed ahead answers a question, but only after that has been drawn. A
+  paste cancels it.
 - A save is refused if a ticked item's balance is no longer what was shown, higher or lower, or if
   another window has part paid it with a different amount, date or customer in its file. `w` and `p`
   don't take in the work file before they ask.
@@ -75,7 +80,7 @@
   or the change is put back. The report gives the balance that was left beside each of those matches.
 - The report shares a fixed effort among the receipts. So on a long ledger it may say "cut short" or
   "not searched" where the screen gets to the end.
-- The terminal needs 80 columns by 13 rows, or 50 by 16. In a smaller one, the verdict or the
-  difference may be cut off with "…".
+- The terminal needs 80 columns by 13 rows, or 50 by 16. In a smaller one, the verdict, the
+  difference or a question may be cut off.
 - The exit code is 1 for a file or a terminal that can't be used, 2 for a wrong command line, and 130
   after Ctrl-C. `--report` exits with 0 whatever it lists, but with 101 if it can't be written.

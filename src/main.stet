@@ -12,6 +12,7 @@ import ./book { Book }
 import ./entries { Entry }
 import ./ledger { Ledger }
 import ./money { Tolerance }
+import ./paced_input { Backlog, PacedInput, Unread }
 import ./report
 import ./sample
 import ./view
@@ -78,9 +79,11 @@ fn read_book(edit work: WorkFile) -> Book {
 fn run_on_screen(take app: App, take work: WorkFile) -> ui.Ending {
   var state = (app, work)
   (ending, received) = terminal.full_screen(time_to_stop, screen => with ScreenIo = screen.io() {
-    ui.run(edit state, (edit draft, edit provider) => with ui.View = edit provider {
-      view.show(edit draft.0, edit draft.1)
-    })
+    with Unread = Backlog.new(), ScreenIo = PacedInput {} {
+      ui.run(edit state, (edit draft, edit provider) => with ui.View = edit provider {
+        view.show(edit draft.0, edit draft.1)
+      })
+    }
   }) catch e {
     fail Failure { message: "can't use the terminal: {e}" }
   }

@@ -557,3 +557,19 @@ test "a part-paid invoice that leaves its file takes its balance with it" with s
     expect words_on(later).contains("A is no longer in the file of invoices")
   })
 }
+
+test "an amount is drawn before it's saved, even if the keys arrive together" with scenarios {
+  (keys, shown) =
+    each(("wf", "2.50 short on R1."), ("py", "247.50 is paid"), ("p{right}y", "97.50 is paid"))
+  with_uneven_files(() => {
+    process = open()
+    press(process, keys, "Matched R1")
+
+    // The output is played back bit by bit, since each frame redraws only what has changed.
+    var pane = tui.Pane.new(80, 24, 0)
+    expect process.terminal_output().bytes.chunks(16).any(chunk => {
+      _ = pane.push(chunk)
+      pane.frame(0).text().contains(shown)
+    })
+  })
+}
