@@ -5,9 +5,9 @@
   the amount is always drawn first, but `wf` typed ahead saves straight after that, as `uy` undoes.
 
 ## Rules that must always hold
-1. No cent of an invoice is settled twice or lost. While it's unchanged in its file, what the matches
-   hold of it plus its balance is its amount, and the balance is never negative. No credit note or
-   receipt is split, or used twice.
+1. No cent of an invoice is settled twice or lost. While it's unchanged in its file, what the
+   matches hold of it plus its balance is its amount, and the balance is never negative. No credit
+   note or receipt is split, or used twice.
 2. A match agrees with its receipt to the cent, counting its write-off, and holds only that
    customer's invoices and credit notes. Anything that's off by even a cent is marked, and Enter
    doesn't accept it.
@@ -32,8 +32,9 @@
   whose amounts come to more than 10^16.
 - An entry for 0.00 is listed, but is never proposed or reported.
 - Exact fits come before near misses, of which at most five are listed. Within each, the order is:
-  everything open on the day of the receipt, a single item, the oldest items, items in a row, a pair,
-  the oldest but one, and then the rest. Ties go to fewer items, a smaller difference and older items.
+  everything open on the day of the receipt, a single item, the oldest items, items in a row, a
+  pair, the oldest but one, and then the rest. Ties go to fewer items, a smaller difference and
+  older items.
 - With nothing ticked, no difference or a matched receipt, `w` and `p` say why they can't. So does
   `p` if the receipt is over, or if no ticked invoice's balance is greater than the shortfall.
 - `p` first offers the last such invoice in the table. → goes to the next one down and ← to the next
@@ -52,13 +53,14 @@
   nor over.
 - A combination with an item that's dated after the receipt ranks below those without, and says so.
 - If a search was cut short, the order covers only what it found.
-- In a reason, "open on the day" and "oldest" leave out what any match settles, even a later receipt's.
+- In a reason, "open on the day" and "oldest" leave out what any match settles, even a later
+  receipt's.
 - "Over" and "short" are about the customer's account, so too small a refund counts as paid over.
 - Ticks made by hand are dropped on moving to another receipt, on ←, → or `d`, and on taking in
   a work file in which any match has changed. After an undo, that match's items stay ticked.
-- If a save fails, the screen says so and goes on showing what the work file holds. A work file that's
-  damaged or breaks a rule is refused, and never overwritten. One that's removed during a session is
-  written again at the next change.
+- If a save fails, the screen says so and goes on showing what the work file holds. A work file
+  that's damaged or breaks a rule is refused, and never overwritten. One that's removed during a
+  session is written again at the next change.
 - Two windows can share a work file. Each takes it in on moving to another receipt, on looking for
   one with `/`, on `n`, `d` and `r`, and when it accepts or undoes. Looking never writes it. Enter
   accepts only what was shown as ticked, or is refused.
@@ -69,18 +71,19 @@
   says how many have gone and names one's receipt, on the screen and at the top of its report. A
   match that has been replaced by another for the same receipt counts as gone. The line stays until
   the first key after it has been in sight for a second on the same receipt, with no dialog open.
-- A match stands when its entries leave the files. Its receipt stays listed while any of its invoices
-  is. If that match is undone, the receipt is gone from the next session.
+- A match stands when its entries leave the files. Its receipt stays listed while any of its
+  invoices is. If that match is undone, the receipt is gone from the next session.
 - Before such an undo, `u` asks. The question names the receipt if that has left, and the first item
   that has, and says what would be lost. It shortens an id of over 150 columns, or 75 if it names
   two. `y` undoes the match. Any other key keeps it and does nothing else, but Ctrl-C quits.
 - If an entry's amount, date or customer changes after it was matched, the match is marked CHANGED
   and is reported. It keeps what it holds until it's undone.
-- A part-paid invoice that has changed is marked `!`, and isn't open until all its matches are undone
-  or the change is put back. The report gives the balance that was left beside each of those matches.
+- A part-paid invoice that has changed is marked `!`, and isn't open until all its matches are
+  undone or the change is put back. The report gives the balance that was left beside each of those
+  matches.
 - The report shares a fixed effort among the receipts. So on a long ledger it may say "cut short" or
   "not searched" where the screen gets to the end.
 - The terminal needs 80 columns by 13 rows, or 50 by 16. In a smaller one, the verdict, the
   difference or a question may be cut off.
-- The exit code is 1 for a file or a terminal that can't be used, 2 for a wrong command line, and 130
-  after Ctrl-C. `--report` exits with 0 whatever it lists, but with 101 if it can't be written.
+- The exit code is 1 for a file or a terminal that can't be used, 2 for a wrong command line, and
+  130 after Ctrl-C. `--report` exits with 0 whatever it lists, but with 101 if it can't be written.

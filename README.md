@@ -27,6 +27,8 @@ and a window that held others can then only tell you that they've gone.
 | ↑ ↓, Tab | Move in a table, and switch tables |
 | ← → | Cycle through the proposals |
 | Enter | Accept what's ticked, if it agrees to the cent |
+| w | Write off the difference. `f`, `d` or `o` gives the reason: bank fee, discount or other |
+| p | Take a part payment. ← → choose the invoice that stays open, and `y` saves |
 | u | Undo the selected receipt's match. If its entries have left the files, `y` confirms |
 | Space, c, Esc | Pick invoices by hand, clear the ticks, and go back to the proposals |
 | n | Go to the next receipt that's unexplained |
@@ -34,6 +36,32 @@ and a window that held others can then only tell you that they've gone.
 | v | List this customer's invoices, the ticked ones, or all |
 | / | Find a row. With nothing typed, find the next one |
 | r, ?, q | Report, help and quit |
+
+## Write-offs and part payments
+These are for when what's ticked doesn't agree with the receipt. Both show the amounts and ask first,
+and any key that they don't offer cancels. Try them with `--sample`.
+
+**A write-off.** Dunmore Garage's bank took a fee, so R-03 is 2.50 short of two invoices. Move to
+R-03, where those are ticked as a near miss, and press `w`. It says "2.50 short on R-03." Press `f`.
+Both invoices are settled, and the report now ends with what you have to post:
+
+    Write-offs: 1
+      R-03  Dunmore Garage  2026-12-02  bank fee  2.50 short
+      Net total for bank fee: 2.50 short
+
+**A part payment.** R-04 pays 500.00 of INV-1026, which is for 640.00. Move to R-04, press `c` and
+Space to tick that invoice, and press `p`. It says "500.00 is paid and 140.00 is left on INV-1026."
+Press `y`. The invoice stays open, the table shows its balance as `◐ 140.00`, and the report has:
+
+    INV-1026  Elm Street Dental  2026-10-14    140.00 left of 640.00, part paid
+
+Proposals and ticks now count it as 140.00, so another receipt can settle it or pay another part.
+Matches can be undone in any order. Each gives back just what it held, and takes its write-off with
+it.
+
+**Exports must keep showing a part-paid invoice's full amount.** If its amount, date or customer
+changes, its matches are marked CHANGED, and it isn't open until they're all undone or the change is
+put back. If it leaves the file, so does its balance.
 
 ## Files
 Both files are UTF-8 CSV with these columns, in any order. Other columns are ignored, so all amounts
@@ -52,44 +80,51 @@ invoices, pairs, triples, runs, and the oldest items with one left out. With 100
 one customer, landing on a receipt takes 0.1 to 0.2 s, and `d` up to about a second and 400 MB.
 
 "Every combination was checked" is about exact fits. Near misses get less of the search's effort, so
-one can go unlisted without a word, above all in a long report. A near miss can't be accepted as it
-stands, since a match agrees to the cent.
+one can go unlisted without a word, above all in a long report. Enter doesn't accept a near miss,
+since a match agrees to the cent. Use `w` or `p`.
 
 ## What's proved, and what's tested
 Proved, for every input:
-- Among the accepted matches, no invoice, credit note or receipt appears twice by id. Each agrees
-  with its receipt to the cent, and holds only that customer's items. That goes for matches read
-  from a work file too.
-- A match that meets those rules is accepted. Accepting or undoing one changes no other, and an item
-  counts as settled only while a match holds it.
+- What the matches hold of an invoice plus its balance is its amount, and the balance is never
+  negative. One that has changed since a match took some of it has nothing open. No credit note or
+  receipt is split, or appears twice by id.
+- Each match agrees with its receipt to the cent, counting its write-off, and holds only that
+  customer's items. These rules go for matches read from a work file too.
+- A match that meets them is accepted, unless an item's balance is no longer the one that the match
+  was put together with. Accepting or undoing one changes no other.
 - A file that's read has no id twice. Each entry that was read is in the ledger once, with its
   customer, date and amount, and no invoice is added.
 - The selected receipt's verdict and proposals are always about just that customer's open items as
-  this window knows them: all that aren't settled or for 0.00, each once. No key leaves them stale.
-- "Nothing fits", "only one fits" and "N fit" are the true count, and then every fit is listed, once.
-  After a search that's cut short, "at least N fit" is true, and N different fits are listed.
+  this window knows them: all that have a balance, each once and at that balance. No key leaves them
+  stale.
+- "Nothing fits", "only one fits" and "N fit" are the true count, and then every fit is listed,
+  once. After a search that's cut short, "at least N fit" is true, and N different fits are listed.
 - No proposal has an item twice. Each is off by just the difference that it gives, which is within
   the window's tolerance, and the exact fits come before the near misses.
-- The report has just the receipts and items that no match holds, apart from those for 0.00, and
-  each match with an entry whose amount, date or customer has changed. Its verdicts are true of the
-  same open items as the screen's, and some combination is off by just what each near miss says.
-- The screen saves a match only after Enter. It saves an undo only after `y`, or after `u` if the
-  files that the window read list the match's receipt and all its items.
+- The report has just the unmatched receipts that aren't for 0.00, the items that have a balance,
+  and each match with an entry whose amount, date or customer has changed. Its verdicts are true of
+  the same open items as the screen's, and some combination is off by just what each near miss says.
+  It has every write-off once, in the order of the receipts' dates.
+- The screen saves a write-off only after its reason's key, and a part payment only after `y`, each
+  with just the amounts that its question was given to show. It saves any other match only after
+  Enter. It saves an undo only after `y`, or after `u` if the files that the window read list the
+  match's receipt and all its items.
 - During a session, the screen takes on only matches that a save has returned, or that were read
   from a work file. Whenever that takes away or replaces a match which the window didn't itself
   undo, it records a loss to tell you of.
 - No key gets a new verdict or a report without a look at the work file, or a save. After a look,
   the window holds any matches that it returned, and notes a doubt just if it failed. A file that
   was read is passed over only if its bytes are those last seen.
-- The match that's put together for Enter has the selected receipt, and just the open items that
-  are ticked.
+- The match that's put together for Enter, `w` or `p` has the selected receipt, and just the open
+  items that are ticked. It holds each one's whole balance, apart from the one that `p` leaves open.
 - A book's JSON text holds just its matches. A work file that's accepted has no match skipped or
   added, and each is as it was written, apart from the spelling of its ids.
 
 Where the proofs stop:
 - They're about the verdicts, proposals and report as values, and not the words that are drawn.
 - They cover the calls that return, so they don't rule out a panic.
-- A search that was always cut short would satisfy them, and so would a report that searched nothing.
+- A search that was always cut short would satisfy them, and so would a report that searched
+  nothing.
 - They rely on the libraries for CSV, JSON, Unicode, the keys and the disk.
 
 Only tested:
@@ -102,6 +137,11 @@ Only tested:
   the report's lines. Also which items each key ticks, and that `y` undoes only what `u` has just
   asked about. These are compared with a plain model under random keys, in two windows that resume
   while the files change.
+- Which invoices `p` offers, and that other keys cancel `w` and `p`. Also the marks and balances in
+  the table, the report's net totals, and the balance that it gives for a CHANGED match. The same
+  model checks these.
+- That each question is whole at the supported sizes, and that `w`'s and `p`'s are drawn before
+  their answers are read.
 - That each move, `n`, `d` and `r` looks at the work file and never writes it, and that the bytes
   last seen go with the matches that the window holds. Also that a doubt or a loss is shown, the
   count and the receipt that a loss gives, and how long it stays. The same model checks these, while
