@@ -1,8 +1,8 @@
 # Notes
 
 ## Open question
-- Should `w` and `p` ignore an answer that comes too soon for the question to have been read? Today
-  the amount is always drawn first, but `wf` typed ahead saves straight after that, as `uy` undoes.
+- When two clear-cut receipts need the same invoice, should `a` match neither? Today the first in
+  the table gets it, as with Enter on each in turn, and the other is told of as not matched.
 
 ## Rules that must always hold
 1. No cent of an invoice is settled twice or lost. While it's unchanged in its file, what the
@@ -22,6 +22,10 @@
    out of date.
 9. A match that I've been shown never disappears from my window without my being told.
 10. Nothing is written off or part paid unless I was shown that very amount and confirmed it.
+11. `a` matches nothing until I've been shown its question and pressed `y`, and then only clear-cut
+    receipts that the question counted.
+12. The matches that one `y` makes are saved together. After a crash or a failed save, I have all of
+    them or none.
 
 ## Other rules
 - Ids are shown in capitals. Ids or customers are the same if they differ only in case, in invisible
@@ -39,9 +43,16 @@
   `p` if the receipt is over, or if no ticked invoice's balance is greater than the shortfall.
 - `p` first offers the last such invoice in the table. → goes to the next one down and ← to the next
   one up, and both wrap around. Like the undo's question, it shortens an id of over 150 columns.
-- In the questions of `w` and `p`, any other key cancels, keeps the ticks and does nothing else, but
-  Ctrl-C quits. A key that's typed ahead answers a question, but only after that has been drawn. A
-  paste cancels it.
+- In the questions of `w`, `p` and `a`, any other key cancels, keeps the ticks and does nothing
+  else, but Ctrl-C quits. A key that's typed ahead answers a question as soon as that has been
+  drawn, with no delay. A paste cancels it.
+- When Enter refuses a difference, its message names `w` and `p`, whether it's short or over.
+- A receipt is clear-cut if landing on it says "Only one combination fits exactly.", whatever the
+  report says. The selected one is too while it says so after `d`. In `a`'s total, a refund is
+  negative.
+- `y` after `a` leaves out a counted receipt that another window has since matched, or left with no
+  fit, several or a different one, or whose fit's balances it has changed. It matches the rest, and
+  drops the ticks made by hand.
 - A save is refused if a ticked item's balance is no longer what was shown, higher or lower, or if
   another window has part paid it with a different amount, date or customer in its file. `w` and `p`
   don't take in the work file before they ask.
@@ -62,8 +73,8 @@
   that's damaged or breaks a rule is refused, and never overwritten. One that's removed during a
   session is written again at the next change.
 - Two windows can share a work file. Each takes it in on moving to another receipt, on looking for
-  one with `/`, on `n`, `d` and `r`, and when it accepts or undoes. Looking never writes it. Enter
-  accepts only what was shown as ticked, or is refused.
+  one with `/`, on `n`, `d`, `r` and `a`, and when it accepts or undoes. Looking never writes it.
+  Enter accepts only what was shown as ticked, or is refused.
 - If the work file is missing, damaged or unreadable, a window goes on with what it knows. In the
   last two cases it says that this may be out of date, on the screen and at the top of its report,
   until it next finds the file sound or missing.
