@@ -272,6 +272,7 @@ fn commit(edit app: App, edit work: WorkFile, change: Change) {
   book = work.apply(app.book.value, change) catch e {
     app.notice = :refused(match e {
       Refusal(refusal) => "Not done: {refusal.message()}."
+        + if refusal is :unbalanced { " w writes off, p part pays." } else { "" }
       Damaged(damaged) => "Not done, as the work file is damaged: {damaged.problem}"
       io.Error(reason) => "Saving failed: {reason}"
     })

@@ -94,6 +94,14 @@ test "a near miss can't be accepted" {
   expect desk.settled().is_empty()
 }
 
+test "Enter names w and p when it refuses a difference, and leaves room for that difference" {
+  var desk = Desk.with_sample(each((80, 13), (65, 16), (50, 16)))
+  screen = words_of(desk.press(down.repeat(2) + "\r"))
+  expect screen.contains("have to agree to the cent. w writes off, p part pays.")
+  expect screen.contains("Nothing fits exactly.") and screen.contains("-2.50 NEAR MISS")
+  expect words_of(desk.press("c\r")).ends_with("Not done: no invoices are picked.")
+}
+
 test "an invoice that's paid twice is offered again only after an undo" {
   var desk = Desk.with_sample()
   expect desk.press(down.repeat(5) + "\r" + down).contains("Nothing fits exactly.")
