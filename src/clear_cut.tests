@@ -1,0 +1,49 @@
+import random
+import ./helpers { entry, part_of }
+
+fn ids_in(batch: Batch) -> List<Text> {
+  batch.matches.map(it => "{it.receipt.id}: {it.items.map(item => item.id).join(" ")}")
+}
+
+test "a receipt is counted if just one combination fits it exactly" {
+  invoices = [entry("A", 10), entry("B", 10), entry("C", 7), entry("N", -4), entry("Z", 0)]
+  receipts = [
+    entry("ONE", 23),
+    entry("TWO", 10),
+    entry("NEAR", 7.01),
+    entry("NIL", 0),
+    entry("REFUND", -4),
+    entry("BOBS", 7, customer: "Bob"),
+  ]
+  batch = Batch.new(Ledger.new(invoices, receipts, Book.new()), Book.new())
+  expect ids_in(batch) == ["ONE: A B C N", "REFUND: N"] and batch.total == 19
+}
+
+test "a part-paid invoice counts at its balance, unless it has changed" {
+  var book = Book.new()
+  book.accept(part_of(entry("A", 100), "R", 60))
+  receipts = [entry("R", 60), entry("S", 40), entry("T", 100)]
+  expect Batch.new(Ledger.new([entry("A", 100)], receipts, book), book).matches
+    == [part_of(entry("A", 100), "S", 40)]
+  expect Batch.new(Ledger.new([entry("A", 40)], receipts, book), book).matches.is_empty()
+}
+
+// With about 38 items, some searches end, and some find one fit and are then cut short.
+test "at the limit of the search, it counts just the receipts that landing on calls clear-cut" {
+  var rng = random.new(1)
+  invoices = List.filled_by(38, at => entry("I{at}", Money.units(rng.between(1, 1 << 44))))
+  receipts = List.filled_by(12, at => {
+    entry("R{at}", invoices[..3 * at + 3].sum(item => item.amount))
+  })
+
+  verdicts = receipts.map(receipt => proposals.propose(receipt, invoices, 0, quick).verdict)
+  expect verdicts.has(:one_fits) and verdicts.has(:cut_short(1))
+
+  ledger = Ledger.new(invoices, receipts, Book.new())
+  counted = Batch.new(ledger, Book.new()).matches.map(matched => matched.receipt)
+  expect receipts.map(receipt => counted.has(receipt)) == verdicts.map(it => it is :one_fits)
+
+  cut_short = receipts[verdicts.find(:cut_short(1)) else panic("there is one")]
+  deeper = Batch.new(ledger, Book.new(), cut_short.id).matches.map(matched => matched.receipt)
+  expect deeper.has(cut_short) and deeper.size == counted.size + 1
+}
