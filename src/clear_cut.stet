@@ -8,12 +8,30 @@ import ./search { Search, Window }
 
 // Each clear-cut receipt with its one fit. A customer's are in the table's order, and two of them
 // may need the same item.
-pub type Batch { pub readonly matches: List<Match>, pub readonly total: Money }
+pub type Batch { pub readonly matches: List<Match>, pub readonly total: Money, deepened: Text? }
 
 // `deepened` is the id of a receipt whose verdict on the screen comes from the deeper search.
 pub fn Batch.new(ledger: Ledger, book: Book, deepened: Text? = none) -> Batch {
   matches = only_fits(ledger.receipts, ledger, book, deepened)
-  Batch { matches, total: matches.sum(matched => matched.receipt.amount) }
+  Batch { matches, total: matches.sum(matched => matched.receipt.amount), deepened }
+}
+
+// Makes each match that it can, and returns the ids of the other receipts. Another window may have
+// changed the book since they were counted, so each has to be its receipt's only fit still.
+pub fn Batch.accept(self, ledger: Ledger, edit book: Book) -> List<Text> {
+  latest = only_fits(@matches.map(matched => matched.receipt), ledger, book, @deepened)
+  by_receipt = Map.of(latest, matched => (matched.receipt.id, matched))
+  var left_out = List<Text>()
+  for matched in @matches {
+    id = matched.receipt.id
+    if by_receipt.get(id) == matched {
+      book.apply(:accept(matched)) catch _ { left_out.push(id) }  // An earlier one took an item.
+    } else {
+      left_out.push(id)
+    }
+  }
+
+  left_out
 }
 
 // It searches as hard as landing on each receipt would, but prepares just once for each customer.

@@ -1,4 +1,5 @@
 import random
+import ./book { Change, PartPayment }
 import ./helpers { entry, part_of }
 
 fn ids_in(batch: Batch) -> List<Text> {
@@ -46,4 +47,37 @@ test "at the limit of the search, it counts just the receipts that landing on ca
   cut_short = receipts[verdicts.find(:cut_short(1)) else panic("there is one")]
   deeper = Batch.new(ledger, Book.new(), cut_short.id).matches.map(matched => matched.receipt)
   expect deeper.has(cut_short) and deeper.size == counted.size + 1
+}
+
+test "of receipts that need the same item the first gets it, and the others stay as they were" {
+  receipts = [entry("R", 3), entry("S", 6), entry("T", 4)]
+  ledger = Ledger.new([entry("A", 1), entry("B", 2), entry("C", 4)], receipts, Book.new())
+  var book = Book.new()
+  batch = Batch.new(ledger, book)
+  expect ids_in(batch) == ["R: A B", "S: B C", "T: C"]
+  expect batch.accept(ledger, edit book) == ["S"] and book.matches.keys() == ["R", "T"]
+}
+
+test "a counted receipt is matched only if it still has just the fit that was counted" {
+  (a, b, c) = (entry("A", 5), entry("B", 5), entry("C", 9))
+  receipt = entry("R", 5)
+  ledger = Ledger.new([a, b, c], [receipt], Book.new())
+  (pays_a, pays_b) = (Match { receipt: a, items: [a] }, Match { receipt: b, items: [b] })
+  var book = Book.new()
+  book.accept(pays_b)
+  batch = Batch.new(ledger, book)
+  expect ids_in(batch) == ["R: A"]
+
+  (changes, is_matched): (List<Change>, Bool) = each(
+    ([Change.accept(Match { receipt: c, items: [c] })], true),
+    ([Change.accept(Match { receipt, items: [a] })], false),
+    ([Change.accept(pays_a)], false),
+    ([Change.undo(pays_b)], false),
+    ([Change.undo(pays_b), Change.accept(pays_a)], false),
+    ([Change.pay_part(part_of(c, "S", 4), PartPayment { item_id: "C", paid: 4, left: 5 })], false),
+  )
+  for change in changes { book.apply(change) }
+  before = copy book
+  expect batch.accept(ledger, edit book).is_empty() == is_matched
+  expect if is_matched { book.matches["R"].items == [a] } else { book == before }
 }

@@ -3,7 +3,9 @@
 import io
 import json { Json }
 import ./book { Book, Change, Match }
+import ./clear_cut { Batch }
 import ./entries { Entry }
+import ./ledger { Ledger }
 import ./names
 
 data Work { matches: List<Match> }
@@ -70,6 +72,26 @@ pub fn WorkFile.apply(edit self, known: Book, change: Change) -> Book {
 
   (@seen, @damage) = (Frozen.of(bytes), none)
   book
+}
+
+// Like `apply`, but makes all the batch's matches that it can, in one save. It also returns the ids
+// of the receipts that were left out.
+pub fn WorkFile.apply_batch(
+  edit self,
+  known: Book,
+  ledger: Ledger,
+  batch: Batch,
+) -> (Book, List<Text>) {
+  var book = Book.new(), bytes = List<u8>(), left_out = List<Text>()
+  io.update(@path, wait: max_wait, contents => {
+    book = if contents is some(saved) { decode(saved) } else { known }
+    left_out = batch.accept(ledger, edit book)
+    bytes = encode(book)
+    bytes
+  })
+
+  (@seen, @damage) = (Frozen.of(bytes), none)
+  (book, left_out)
 }
 
 fn encode(book: Book) -> List<u8> {

@@ -188,3 +188,39 @@ test "a damaged file is refused at every look, until it's mended" {
   expect work.load() == book
   expect work.load() is none
 }
+
+// Matches RA to A, RB to B and RC to C. Returns how many of those it reported as saved.
+fn save_batch() -> Int {
+  rows: List<(Text, Amount)> = [("A", 5), ("B", 7), ("C", 9)]
+  invoices = rows.map(((id, amount)) => entry(id, amount))
+  ledger = Ledger.new(invoices, rows.map(((id, amount)) => entry("R{id}", amount)), Book.new())
+  var work = WorkFile.new("work")
+  (_, left_out) = work.apply_batch(Book.new(), ledger, Batch.new(ledger, Book.new())) catch _ {
+    return 0
+  }
+
+  3 - left_out.size
+}
+
+test "whatever fails, the file has all of a batch or none, and all if that was reported" {
+  _ = apply("work", Book.new(), paying("S", "D"))
+  simulate(() => sim.with_crashes(() => {
+    if save_batch() > 0 { Log.line("saved") }
+  }))
+
+  Disk.restart(Sim.below(9))
+  ids = saved().matches.keys()
+  expect ids == ["S", "RA", "RB", "RC"] or (ids == ["S"] and not Log.lines.has("saved"))
+}
+
+test "of windows that save batches and a match at once, each has just what it's told" {
+  var counts = List<Int>()
+  simulate(only: [], () => {
+    counts = tasks.map([true, true, false], is_batch => {
+      if is_batch { save_batch() } else if succeeds_with(paying("S", "A")) { 1 } else { 0 }
+    })
+  })
+
+  expect counts.sorted() == if counts[2] == 1 { [0, 1, 2] } else { [0, 0, 3] }
+  expect saved().matches.keys() == [if counts[2] == 1 { "S" } else { "RA" }, "RB", "RC"]
+}
