@@ -1,5 +1,6 @@
 // What the bookkeeper is looking at. This module knows nothing about the screen or the disk.
 import ./book { Book, Change, Match, PartPayment, Refusal, WriteOff }
+import ./clear_cut { Batch }
 import ./entries { Entry }
 import ./ledger { Absence, Ledger, is_unmatched, left_to_settle, open_part }
 import ./money { Money, Tolerance }
@@ -32,6 +33,7 @@ pub type Dialog =
   | undo(List<Absence>)
   | write_off(difference: Money)
   | part_payment(choices: Frozen<List<PartPayment>>, offered: Size)
+  | clear_cut(Frozen<Batch>)
 
 // The App is copied for every key, so whatever grows with the ledger is Frozen.
 pub type App {
@@ -170,6 +172,16 @@ pub fn App.ask_to_pay_part(edit self) {
 
   last = choices.size - 1
   @dialog = :part_payment(Frozen.of(choices), last)
+}
+
+pub fn App.ask_to_match_clear_cut(edit self) {
+  deepened: Text? = if @findings?.effort == proposals.deep { @receipt()?.id } else { none }
+  batch = Batch.new(@ledger.value, @book.value, deepened)
+  if batch.matches.is_empty() {
+    @notice = :refused("No receipt is clear-cut.")
+  } else {
+    @dialog = :clear_cut(Frozen.of(batch))
+  }
 }
 
 pub fn App.proposal_count(self) -> Size { @findings?.proposals.list.size else 0 }
@@ -435,6 +447,19 @@ pub fn App.record(edit self, take book: Book, change: Change) {
       @notice = :done("Undid the match of {matched.receipt.id}, and saved.")
       @tick_again(matched)
     }
+  }
+}
+
+// Takes on the book as it was saved with the batch's matches, apart from those left out.
+pub fn App.record_batch(edit self, take book: Book, batch: Batch, left_out: [Text]) {
+  @adopt(book)
+  count = batch.matches.size - left_out.size
+  made = "Matched {count.with_noun("receipt")}" + if count > 0 { ", and saved." } else { "." }
+  @notice = match left_out {
+    [] => :done(made)
+    [id] => :refused("{made} 1 couldn't be matched: {id}.")
+    [id, ..] =>
+      :refused("{made} {left_out.size.with_commas()} couldn't be matched, including {id}.")
   }
 }
 

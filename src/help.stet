@@ -9,6 +9,7 @@ const rows: List<(Text, Text)> = [
   ("Tab", "Switch between the receipts and the invoices."),
   ("← →", "Cycle through the proposals."),
   ("Enter", "Accept what's ticked, if it agrees to the cent."),
+  ("a", "Match every clear-cut receipt: one that has only one exact fit."),
   ("w", "Write off the difference, and settle what's ticked."),
   ("p", "Take a part payment, and keep the rest of one invoice open."),
   ("u", "Undo the selected receipt's match."),
@@ -34,7 +35,7 @@ pub fn show(work: Path) {
     })
   }
 
-  ui.text("\nYour work is kept in {work.display()}")
+  ui.text("Your work is kept in {work.display()}")
 }
 
 // Shows the main keys that work now. They fit in 80 columns.

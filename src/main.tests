@@ -558,18 +558,29 @@ test "a part-paid invoice that leaves its file takes its balance with it" with s
   })
 }
 
+// The output is played back bit by bit, since each frame redraws only what has changed.
+fn has_drawn(process: HostProcess, text: Str) -> Bool {
+  var pane = tui.Pane.new(80, 24, 0)
+  process.terminal_output().bytes.chunks(16).any(chunk => {
+    _ = pane.push(chunk)
+    pane.frame(0).text().contains(text)
+  })
+}
+
 test "an amount is drawn before it's saved, even if the keys arrive together" with scenarios {
   (keys, shown) =
     each(("wf", "2.50 short on R1."), ("py", "247.50 is paid"), ("p{right}y", "97.50 is paid"))
   with_uneven_files(() => {
     process = open()
     press(process, keys, "Matched R1")
+    expect has_drawn(process, shown)
+  })
+}
 
-    // The output is played back bit by bit, since each frame redraws only what has changed.
-    var pane = tui.Pane.new(80, 24, 0)
-    expect process.terminal_output().bytes.chunks(16).any(chunk => {
-      _ = pane.push(chunk)
-      pane.frame(0).text().contains(shown)
-    })
+test "a's question is drawn before a y that's typed ahead answers it" with scenarios {
+  with_acme_files(() => {
+    process = open()
+    press(process, each("ay", "axay", "{down}ay"), "Matched 2 receipts, and saved.")
+    expect has_drawn(process, "3 receipts, totaling 490.00.")
   })
 }

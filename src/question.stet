@@ -1,7 +1,9 @@
-// What's asked before a write-off, a part payment or an undo that would lose something for good.
+// What's asked before a write-off, a part payment, a batch of matches or an undo that would lose
+// something for good.
 import extra/term_ui as ui
 import extra/tui
 import ./book { PartPayment, Reason }
+import ./clear_cut { Batch }
 import ./entries { Entry }
 import ./ledger { Absence }
 import ./money { Money }
@@ -32,6 +34,13 @@ pub fn show_part_payment(payment: PartPayment, number: Size, count: Size) {
   }
 
   ui.text("y saves it. Any other key cancels.", style: styles.caution)
+}
+
+pub fn show_clear_cut(batch: Batch) {
+  count = batch.matches.size.with_noun("receipt")
+  ui.text("{count}, totaling {money.show(batch.total)}.", style: styles.heading)
+  ui.text("Each gets its only exact fit, whatever is ticked.")
+  ui.text("y matches and saves. Any other key cancels.", style: styles.caution)
 }
 
 pub fn show_undo(absences: [Absence]) {

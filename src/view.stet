@@ -4,6 +4,7 @@ import extra/term_ui as ui
 import extra/tui
 import ./app { App, Dialog, Table }
 import ./book { Change, Match, PartPayment, Reason, Refusal, WriteOff }
+import ./clear_cut { Batch }
 import ./explanation
 import ./help
 import ./money { Money }
@@ -43,15 +44,25 @@ pub fn show(edit app: App, edit work: WorkFile) {
     }
   }
 
+  // A batch is saved only at `y`, and it's the one that the question shows.
+  claim before WorkFile.apply_batch(_, _, _, batch) {
+    question.show_clear_cut(batch) called and ui.is_pressed(:char('y')) returned true
+  }
+
   // No key gets a verdict or a report without a look at the work file.
-  claim before proposals.propose(_, _, _, _) { WorkFile.load called or WorkFile.apply called }
+  claim before proposals.propose(_, _, _, _) {
+    WorkFile.load called or WorkFile.apply called or WorkFile.apply_batch called
+  }
+
+  claim before Batch.new(_, _, _) { WorkFile.load called }
   claim before report.lines(_, _, _) { WorkFile.load called }
 
-  claim never uses files except [WorkFile.apply, WorkFile.load]
+  claim never uses files except [WorkFile.apply, WorkFile.apply_batch, WorkFile.load]
 
   // The screen only ever takes on a book that was just saved, or read from the work file.
   claim before App.adopt(_, book, _) {
     any WorkFile.apply(_, _, _) returned saved { identical(saved, book) }
+      or any WorkFile.apply_batch(_, _, _, _) returned (saved, _) { identical(saved, book) }
       or any WorkFile.load(_) returned some(saved) { identical(saved, book) }
   }
 
@@ -88,7 +99,7 @@ pub fn show(edit app: App, edit work: WorkFile) {
 fn cancels(event: tui.Event, dialog: Dialog) -> Bool {
   if event is :key(:char('c'), :ctrl) { return false }
   match dialog {
-    :undo(_) => event is not :key(:char('y'), :plain)
+    :undo(_) | :clear_cut(_) => event is not :key(:char('y'), :plain)
     :write_off(_) =>
       not (event is :key(:char(key), :plain) and Reason.all.any(reason => reason.key == key))
     :part_payment(_, _) => event is not :key(:char('y') | :left | :right, :plain)
@@ -116,6 +127,11 @@ fn handle_keys(edit app: App, edit work: WorkFile) {
 
   if app.findings is not none and ui.is_pressed(:enter) {
     if app.acceptance() is some(change) { commit(edit app, edit work, change) }
+  }
+
+  if ui.is_pressed(:char('a')) {
+    catch_up(edit app, edit work)
+    app.ask_to_match_clear_cut()
   }
 
   if ui.is_pressed(:char('w')) { app.ask_to_write_off() }
@@ -199,6 +215,7 @@ fn show_dialog(edit app: App, edit work: WorkFile) {
     some(:write_off(difference)) => write_off_dialog(edit app, edit work, difference)
     some(:part_payment(choices, offered)) =>
       part_payment_dialog(edit app, edit work, choices, offered)
+    some(:clear_cut(batch)) => clear_cut_dialog(edit app, edit work, batch.value)
     none => {}
   }
 }
@@ -230,6 +247,16 @@ fn part_payment_dialog(
     if ui.is_pressed(:char('y')) {
       app.dialog = none
       commit(edit app, edit work, app.part_acceptance(payment) else panic("it's unmatched"))
+    }
+  })
+}
+
+fn clear_cut_dialog(edit app: App, edit work: WorkFile, batch: Batch) {
+  ui.dialog("clear-cut", "Match the clear-cut receipts?", width: :at_most(74), () => {
+    question.show_clear_cut(batch)
+    if ui.is_pressed(:char('y')) {
+      app.dialog = none
+      commit_batch(edit app, edit work, batch)
     }
   })
 }
@@ -282,6 +309,21 @@ fn commit(edit app: App, edit work: WorkFile, change: Change) {
   }
 
   app.record(book, change)
+  ui.focus("receipts")
+}
+
+fn commit_batch(edit app: App, edit work: WorkFile, batch: Batch) {
+  (book, left_out) = work.apply_batch(app.book.value, app.ledger.value, batch) catch e {
+    app.notice = :refused(match e {
+      Damaged(damaged) => "Not done, as the work file is damaged: {damaged.problem}"
+      io.Error(reason) => "Saving failed: {reason}"
+    })
+
+    catch_up(edit app, edit work)
+    return
+  }
+
+  app.record_batch(book, batch, left_out)
   ui.focus("receipts")
 }
 

@@ -1,4 +1,5 @@
 // A Session runs the view with no terminal.
+import random
 import system { FakeDisk }
 import ./book { Book }
 import ./entries { Entry }
@@ -198,6 +199,7 @@ test "? lists the keys" {
   var desk = Desk.with_sample()
   expect desk.press("?").contains("Undo the selected receipt's match.")
   expect desk.press("").contains("Write off the difference")
+  expect desk.press("").contains("a        Match every clear-cut receipt")
   expect desk.press("").contains("Take a part payment") and desk.press("").contains("kept in work")
   expect not desk.press("?").contains("Undo the selected")
 }
@@ -471,7 +473,7 @@ test "w and p say why they can't" {
   expect empty.press(key).contains("Can't {job}: there's no receipt.")
 }
 
-// The keys that neither `w` nor `p` offers, and pastes of some that they do.
+// The keys that none of `w`, `p` and `a` offers, and pastes of some that they do.
 const other_keys: List<Text> = [
   up,
   down,
@@ -486,6 +488,7 @@ const other_keys: List<Text> = [
   "r",
   "w",
   "p",
+  "a",
   "F",
   "Y",
   "\x1bf",
@@ -496,10 +499,11 @@ const other_keys: List<Text> = [
 
 const click_and_wheel = "\x1b[<0;10;3M\x1b[<0;10;3m\x1b[<65;10;3M"
 
-test "any other key cancels w or p and does nothing else, but Ctrl-C quits" {
+test "any other key cancels w, p or a and does nothing else, but Ctrl-C quits" {
   (opener, title, others) = each(
     ("w", "Write off the difference?", [left, right, "y"]),
     ("p", "Take a part payment?", ["f", "d", "o"]),
+    ("a", "Match the clear-cut receipts?", [left, right, "f"]),
   )
   var desk = Desk.with_sample()
   before = desk.press(down.repeat(2) + "c " + down + " ")
@@ -620,4 +624,52 @@ test "from 80 by 13 or 50 by 16, the question of a part payment is whole" {
       + "Any other ticked items are settled. ← → choose the invoice: 2 of 2. "
       + "y saves it. Any other key cancels.",
   )
+}
+
+test "from 80 by 13 or 50 by 16, a's question is whole, and hides no warning" {
+  size = each((80, 13), (50, 16), (65, 16), (80, 24), (200, 50))
+  rows = List.filled_by(1000, at => entry("E{at}", -9_999_999_999_999.99, customer: "C{at}"))
+  var desk = Desk.with_entries(rows, rows, size)
+  io.save("work", "oops")
+  screen = desk.press("a")
+  expect screen.contains("1,000 receipts, totaling")
+  expect has_in_order(
+    screen,
+    "Match the clear-cut receipts? 1,000 receipts, totaling -9,999,999,999,999,990.00. "
+      + "Each gets its only exact fit, whatever is ticked. "
+      + "y matches and saves. Any other key cancels. This may be out of date",
+  )
+}
+
+test "y says how many receipts it couldn't match, and names one" {
+  (count, words) =
+    each((2, "1 couldn't be matched: R1."), (3, "2 couldn't be matched, including R1."))
+  receipts = List.filled_by(count, at => entry("R{at}", 5))
+  var desk = Desk.with_entries([entry("A", 5)], receipts, each((80, 13), (50, 16)))
+  expect desk.press("a").contains("{count} receipts, totaling {5 * count}.00.")
+  expect words_of(desk.press("y")).ends_with("Matched 1 receipt, and saved. {words}")
+  expect desk.app.book.matches.keys() == ["R0"]
+}
+
+test "a batch that can't be saved makes no match, and can be tried again" {
+  rows = [entry("A", 5), entry("B", 7)]
+  var desk = Desk.with_entries(rows, rows)
+  Fs.free_bytes = 0
+  expect desk.press("ay").contains("Saving failed") and desk.settled().is_empty()
+  Fs.free_bytes = 1 << 20
+  io.save("work", "oops")
+  expect desk.press("ay").contains("Not done, as the work file is damaged")
+  expect desk.settled().is_empty() and io.read_text("work") == "oops"
+  io.remove("work")
+  expect desk.press("ay").contains("Matched 2 receipts, and saved.")
+}
+
+test "a leaves a search that's cut short, but counts the selected receipt once d finds one fit" {
+  var rng = random.new(1)
+  invoices = List.filled_by(38, at => entry("I{at}", Money.units(rng.between(1, 1 << 44))))
+  var desk = Desk.with_entries(invoices, [entry("R", invoices[..18].sum(item => item.amount))])
+  screen = desk.press("a")
+  expect screen.contains("One fit was found, but") and screen.contains("No receipt is clear-cut.")
+  expect desk.press("d").contains("Only one combination fits exactly.")
+  expect desk.press("ay").contains("Matched 1 receipt, and saved.")
 }
