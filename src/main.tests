@@ -584,3 +584,136 @@ test "a's question is drawn before a y that's typed ahead answers it" with scena
     expect has_drawn(process, "3 receipts, totaling 490.00.")
   })
 }
+
+const month_invoices = header
+  + "A,Acme,2026-03-01,100.00\nB,Acme,2026-03-02,250.00\n"
+  + "N,Acme,2026-03-03,-20.00\nC,Acme,2026-03-04,45.00\n"
+  + "D,Bolt,2026-03-05,70.00\nE,Bolt,2026-03-06,30.00\nF,Bolt,2026-03-07,100.00\n"
+  + "G,Cork,2026-03-08,500.00\n"
+
+const month_receipts = header
+  + "R1,Acme,2026-03-10,330.00\nR2,Acme,2026-03-11,45.00\nR3,Bolt,2026-03-12,100.00\n"
+  + "R4,Cork,2026-03-13,497.50\nR5,Bolt,2026-03-14,70.00\n"
+
+const clear_cut_question = "Match the clear-cut receipts?"
+const first_three: List<Text> = ["R1: A B N", "R2: C", "R5: D"]
+
+fn with_month_files(scene: fn()) {
+  scenarios.run(
+    main,
+    autostart: false,
+    files: [("in.csv", month_invoices), ("paid.csv", month_receipts)],
+    scene,
+  )
+}
+
+// Each receipt in the work file, and its items.
+fn saved_matches() -> List<Text> {
+  var work = WorkFile.new("matches.json")
+  saved = work.load() catch _ { panic("the work file is sound") }
+  (saved else Book.new()).matches.values()
+    .map(matched => {
+      "{matched.receipt.id}: {matched.items.map(item => item.id).join(" ")}"
+    })
+    .sorted()
+}
+
+fn open_and_match_clear_cut() -> HostProcess {
+  process = open()
+  press(process, "ay", "Matched 3 receipts, and saved.")
+  process
+}
+
+fn cancel_clear_cut(process: HostProcess, key: Str) {
+  process.type_text(key)
+  expect becomes_true(30s, () => not screen(process).contains(clear_cut_question))
+  expect read_file("matches.json") is none
+}
+
+test "a asks about the clear-cut receipts, and y matches each to its one fit" with scenarios {
+  with_month_files(() => {
+    process = open()
+    press(process, "a", "3 receipts, totaling 445.00.")
+    cancel_clear_cut(process, down)
+    expect screen(process).contains("R1: 330.00")
+
+    press(process, "ay", "Matched 3 receipts, and saved.")
+    expect saved_matches() == first_three and not screen(process).contains("couldn't")
+    expect printed_report().contains("receipts: 2, totaling 597.50")
+      and printed_report().contains("notes: 3, totaling 630.00")
+  })
+}
+
+test "a receipt that those matches make clear-cut waits for the next a" with scenarios {
+  with_month_files(() => {
+    process = open_and_match_clear_cut()
+    press(process, down + down, one_fits)
+    press(process, "a", "1 receipt, totaling 100.00.")
+    press(process, "y", "Matched 1 receipt, and saved.")
+    saved = read_file("matches.json")
+    press(process, "a", "No receipt is clear-cut.")
+    press(process, "y" + down, "R4: 497.50")
+    expect read_file("matches.json") == saved
+    expect saved_matches() == ["R1: A B N", "R2: C", "R3: F", "R5: D"]
+    expect printed_report().contains("receipts: 1, totaling 497.50")
+      and not printed_report().contains("Write-offs")
+  })
+}
+
+test "a's matches are resumed, and u undoes one at a time" with scenarios {
+  with_month_files(() => {
+    quit(open_and_match_clear_cut())
+    later = open()
+    press(later, down + "u", "Undid the match of R2")
+    expect saved_matches() == ["R1: A B N", "R5: D"]
+    expect printed_report().contains("C  Acme  2026-03-04   45.00")
+    press(later, "a", "2 receipts, totaling 145.00.")
+  })
+}
+
+test "a goes by the fits and not the ticks, and the selected receipt stays selected"
+    with scenarios {
+  with_month_files(() => {
+    process = open()
+    press(process, down + down + "c\x1b[H" + down + " ", "1 ticked: 30.00")
+    press(process, "a", clear_cut_question)
+    cancel_clear_cut(process, "x")
+    expect screen(process).contains("● E ") and screen(process).count("●") == 1
+
+    press(process, "ay", "Matched 3 receipts, and saved.")
+    expect saved_matches() == first_three and screen(process).contains("R3: 100.00")
+    expect printed_report().contains("E  Bolt  2026-03-06   30.00")
+  })
+}
+
+test "a settles a part-paid invoice's balance" with scenarios {
+  with_month_files(() => {
+    write_file("paid.csv", month_receipts + "R6,Cork,2026-03-15,2.50\n")
+    process = open()
+    press(process, down.repeat(3) + "\r", "agree to the cent. w writes off, p part pays.")
+    press(process, "p", "497.50 is paid and 2.50 is left on G.")
+    press(process, "y", "Matched R4, and saved.")
+    press(process, "a", "4 receipts, totaling 447.50.")
+    press(process, "y", "Matched 4 receipts, and saved.")
+    press(process, down + down, "G 2.50 of 500.00")
+    expect printed_report().lines().last_items(3) == [
+      "Open invoices and credit notes: 2, totaling 130.00",
+      "  E  Bolt  2026-03-06   30.00",
+      "  F  Bolt  2026-03-07  100.00",
+    ]
+  })
+}
+
+test "y leaves a counted receipt that another window has given a second fit" with scenarios {
+  with_month_files(() => {
+    first = open_and_match_clear_cut()
+    second = open()
+    press(second, "a", "1 receipt, totaling 100.00.")
+    press(first, down.repeat(4) + "u", "Undid the match of R5")
+    press(second, "y", "Matched 0 receipts. 1 couldn't be matched: R3.")
+
+    // R5 is clear-cut now, but the question didn't count it.
+    expect saved_matches() == ["R1: A B N", "R2: C"]
+    expect screen(second).contains("One match, R5's, has gone")
+  })
+}
