@@ -41,7 +41,11 @@ fn numbered(prefix: Str, rows: [Row]) -> List<Entry> {
 }
 
 // What's being asked. After `w` and `p`, the match holds the balance of each ticked item.
-type Question = undo(Match) | write_off(Match, Money) | part(Match, List<PartPayment>, Size)
+type Question =
+  | undo(Match)
+  | write_off(Match, Money)
+  | part(Match, List<PartPayment>, Size)
+  | clear_cut(List<Match>)
 
 // The model of one window: the files as it read them, and the matches as it last saw them.
 data Model {
@@ -150,6 +154,30 @@ fn Model.counts(self, receipt: Entry) -> (Int, Int) {
   (fits, near)
 }
 
+// The match that holds the balance of each of these open items.
+fn Model.draft(self, receipt: Entry, open: [Entry]) -> Match {
+  parts = open.filter(item => not @invoices.has(item))
+  Match {
+    receipt,
+    items: @invoices.filter(item => open.any(it => it.id == item.id)),
+    parts: Map.of(parts, item => (item.id, item.amount)),
+  }
+}
+
+// Each receipt that only one combination fits, with that one, in the table's order.
+fn Model.clear_cut(self) -> List<Match> {
+  receipts = @receipts.filter(receipt => @is_unmatched(receipt) and @counts(receipt).0 == 1)
+  receipts.map(receipt => {
+    var by_total = Map<Int, List<Entry>>()
+    by_total[0] = []
+    for item in @open_for(receipt) {
+      for total, items in copy by_total { by_total[total + item.amount.units] = items + [item] }
+    }
+
+    @draft(receipt, by_total[receipt.amount.units])
+  })
+}
+
 fn in_words(difference: Money) -> Text {
   if difference == 0 {
     "0.00"
@@ -209,15 +237,8 @@ fn Screen.ticked(self, model: Model) -> List<Entry> {
   model.invoices.filter(item => @has("● {item.id} ")).map(item => model.at_balance(item))
 }
 
-// The match that holds the balance of each ticked item.
 fn Screen.draft(self, model: Model, receipt: Entry) -> Match {
-  ticked = @ticked(model)
-  parts = ticked.filter(item => not model.invoices.has(item))
-  Match {
-    receipt,
-    items: model.invoices.filter(item => ticked.any(it => it.id == item.id)),
-    parts: Map.of(parts, item => (item.id, item.amount)),
-  }
+  model.draft(receipt, @ticked(model))
 }
 
 // Checks a verdict, and returns the number of fits that it tells of. A search may stop only once it
@@ -512,6 +533,27 @@ fn Model.save(edit self, edit work: Work, change: Change) -> Bool {
   true
 }
 
+// It's like Enter on each in turn, for those that are still clear-cut before any is matched.
+// Returns the ids of the others.
+fn Model.save_all(edit self, edit work: Work, counted: [Match]) -> List<Text> {
+  @take_in(work)
+  still = @clear_cut()
+  var left_out = List<Text>()
+  for matched in counted {
+    if not (still.has(matched) and @save(edit work, :accept(matched))) {
+      left_out.push(matched.receipt.id)
+    }
+  }
+
+  left_out
+}
+
+fn check_tally(screen: Screen, made: Int, left_out: [Text]) {
+  line = screen.line("Matched {made} receipt")
+  expect line != "" and line.contains(" {left_out.size} couldn't") == (left_out.size > 0)
+  expect left_out.is_empty() or left_out.any(id => line.ends_with(" {id}."))
+}
+
 type Window { app: App, file: WorkFile, session: ui.Session, model: Model, screen: Screen }
 
 fn Window.type_keys(edit self, keys: Str) {
@@ -533,7 +575,12 @@ fn Window.check(self) {
   expect @screen.has("Undo this match?") == (@model.question is some(:undo(_)))
   expect @screen.has("Write off the difference?") == (@model.question is some(:write_off(_, _)))
   expect @screen.has("Take a part payment?") == (@model.question is some(:part(_, _, _)))
+  expect @screen.has("Match the clear-cut receipts?") == (@model.question is some(:clear_cut(_)))
   match @model.question {
+    some(:clear_cut(counted)) => {
+      total = counted.sum(matched => matched.receipt.amount)
+      expect @screen.has("{counted.size.with_noun("receipt")}, totaling {total}.")
+    }
     some(:undo(matched)) =>
       expect @model.missing(matched).any(it => @screen.has("{it.id} is no longer in the file of"))
     some(:write_off(draft, difference)) =>
@@ -602,6 +649,7 @@ fn question_for(key: Str, draft: Match) -> Question? {
 
 fn Model.answer(edit self, question: Question, key: Str) -> Change? {
   match question {
+    :clear_cut(_) => none  // It's more than one change, so `Office.press` sees to it.
     :undo(matched) => if key == "y" { :undo(matched) } else { none }
     :write_off(draft, difference) => {
       reason = (try reasons.first_where(row => row.0 == key)).1
@@ -655,19 +703,33 @@ fn Office.press(edit self, key: Str, in_haste: Bool = false) {
 
   (dialog, row) = (copy window.app.dialog, window.app.receipt_row)
   (matches, ticked) = (copy window.model.matches, copy window.app.ticked.value)
+  asked = copy window.model.question
   change = window.change_for(key)
   writes = Fs.changes_tried
   window.type_keys(key)
 
   is_look = window.app.receipt_row != row
-    or (dialog is none and key is "n" | "d" | "r")
+    or (dialog is none and key is "n" | "d" | "r" | "a")
     or (dialog is some(:find(:receipts)) and key == "\r")
   var is_saved = false
   if change is some(wanted) {
     is_saved = window.model.save(edit @work, wanted)
+  } else if asked is some(:clear_cut(counted)) and key == "y" {
+    left_out = window.model.save_all(edit @work, counted)
+    if not @work.is_spoiled() {
+      check_tally(window.screen, counted.size - left_out.size, left_out)
+    }
+
+    expect window.app.receipt_row == row
   } else {
     if is_look { window.model.take_in(@work) }
     expect Fs.changes_tried == writes
+  }
+
+  if dialog is none and key == "a" {
+    counted = window.model.clear_cut()
+    expect window.screen.has("No receipt is clear-cut.") == counted.is_empty()
+    if not counted.is_empty() { window.model.question = :clear_cut(counted) }
   }
 
   // Whatever the key did, each match that was shown is still there, was undone, or is told of.
@@ -690,8 +752,11 @@ fn Office.press(edit self, key: Str, in_haste: Bool = false) {
     expect window.app.ticked.value == ticked
   }
 
+  if asked is some(:clear_cut(_)) and key != "y" { expect window.app.ticked.value == ticked }
   if key == "d" and dialog is none { expect not window.screen.has("d goes deeper") }
-  if key == "r" and window.model.matches == matches { expect window.app.ticked.value == ticked }
+  if key is "r" | "a" and window.model.matches == matches {
+    expect window.app.ticked.value == ticked
+  }
 }
 
 // With `is_crowded`, ten more invoices for a cent give some receipts too many fits to search.
@@ -713,8 +778,8 @@ const left = "\x1b[D"
 const moves: List<Text> = [up, down, down, right, left, "\t", "\x1b", "n", "n"]
 
 // The keys that change the most are listed more than once.
-const all_keys =
-  moves + ["\r", "\r", "\r", " ", " ", " ", "u", "y", "c", "d", "v", "r", "/", "?", "w", "p", "f"]
+const all_keys = moves
+  + ["\r", "\r", "\r", " ", " ", " ", "u", "y", "c", "d", "v", "r", "/", "?", "w", "p", "f", "a"]
 
 // A dialog gets one key, which mustn't reach what's behind it. Left open, it would get most of
 // them.
@@ -840,6 +905,28 @@ test "so they do through write-offs and part payments, in two windows, while the
       3..=7 => office.undergo(:switch_windows)
       else => {}
     }
+  }
+}
+
+// Nor do they often answer `a`, and hardly ever once another window has had a turn.
+test "so they do when a is answered, whatever has happened since it asked" (seed: u64) {
+  set_time_limit(120s)
+  var rng = random.new(seed)
+  invoices = [4, 4, 3, -1].map(cents => Row { ..any_row(edit rng), cents })
+  var office = Office.new(invoices, List.filled_by(6, _ => any_row(edit rng)), false)
+  office.open_window()
+  for _ in 0..4 {
+    office.press("a")
+    office.undergo(:switch_windows)
+    for _ in 0..rng.below(3) {
+      for key in any_errand(edit rng) { office.press(key) }
+    }
+
+    condition = rng.choice(Condition.all) else panic("there are some")
+    office.undergo(:meddle(if rng.below(3) == 0 { condition } else { :sound }))
+    office.undergo(:switch_windows)
+    office.press("y")
+    for key in [[up, down][rng.below(2)], "u"] { office.press(key) }
   }
 }
 
