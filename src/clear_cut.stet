@@ -6,6 +6,10 @@ import ./money { Money }
 import ./proposals { deep, quick }
 import ./search { Search, Window }
 
+// A long search is slow to prepare, and a short one decides most receipts. Where a short one gets
+// to the end, a longer one would too, so the answer is still the one that the screen gives.
+const stages: List<Int> = [1 << 10, 1 << 14, quick.steps, deep.steps]
+
 // Each clear-cut receipt with its one fit. A customer's are in the table's order, and two of them
 // may need the same item.
 pub type Batch { pub readonly matches: List<Match>, pub readonly total: Money, deepened: Text? }
@@ -34,32 +38,36 @@ pub fn Batch.accept(self, ledger: Ledger, edit book: Book) -> List<Text> {
   left_out
 }
 
-// It searches as hard as landing on each receipt would, but prepares just once for each customer.
+// Returns a match for each of these receipts that's clear-cut.
 fn only_fits(receipts: [Entry], ledger: Ledger, book: Book, deepened: Text?) -> List<Match> {
   open = ledger.invoices.filter(item => book.balance(item) != 0).group_by(item => item.customer)
   unmatched = receipts.filter(receipt => is_unmatched(receipt, book))
   var found = List<Match>()
   for customer, theirs in unmatched.group_by(receipt => receipt.customer) {
     items = open.get(customer) else continue
-    search = Search.new(items.map(item => book.balance(item).units), quick.steps)
+    var finder = Finder { amounts: items.map(item => book.balance(item).units) }
     for receipt in theirs {
-      fit = if deepened == receipt.id {
-        only_fit(Search.new(search.amounts, deep.steps), receipt.amount.units, deep.steps)
-      } else {
-        only_fit(search, receipt.amount.units, quick.steps)
-      }
-
-      if fit is some(positions) {
-        found.push(book.draft(receipt, positions.map(at => items[at])))
-      }
+      effort = if deepened == receipt.id { deep } else { quick }
+      positions = finder.only_fit(receipt.amount.units, effort.steps) else continue
+      found.push(book.draft(receipt, positions.map(at => items[at])))
     }
   }
 
   found
 }
 
+// One customer's balances, and the search of them for each of `stages` that has been needed so far.
+type Finder { amounts: List<Int>, searches: List<Search> = [] }
+
 // A second fit is enough to rule a receipt out, so the search stops there.
-fn only_fit(search: Search, cents: Int, max_steps: Int) -> List<Size>? {
-  found = search.find(Window { low: cents, high: cents }, max_steps, 2)
-  if found.is_complete and found.combinations.size == 1 { found.combinations[0] } else { none }
+fn Finder.only_fit(edit self, cents: Int, max_steps: Int) -> List<Size>? {
+  for at, steps in stages {
+    if steps > max_steps { break }
+    if at == @searches.size { @searches.push(Search.new(@amounts, steps)) }
+    found = @searches[at].find(Window { low: cents, high: cents }, steps, 2)
+    if found.combinations.size > 1 { break }
+    if found.is_complete { return found.combinations.first() }
+  }
+
+  none
 }

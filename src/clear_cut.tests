@@ -49,6 +49,24 @@ test "at the limit of the search, it counts just the receipts that landing on ca
   expect deeper.has(cut_short) and deeper.size == counted.size + 1
 }
 
+test "whichever stage decides, a receipt is counted just if landing on it says so" (seed: u64) {
+  var rng = random.new(seed)
+  (count, most) = (rng.between(12, 30), 1 << rng.between(8, 36))
+  invoices = List.filled_by(count, at => entry("I{at}", Money.units(rng.between(-most / 8, most))))
+  receipts = List.filled_by(4, at => {
+    entry("R{at}", invoices.filter(_ => rng.below(8) <= at).sum(item => item.amount))
+  })
+
+  ledger = Ledger.new(invoices, receipts, Book.new())
+  open = ledger.open_items(Book.new(), "Ann")
+  expect Batch.new(ledger, Book.new()).matches == receipts.filter_map(receipt => {
+    if receipt.amount == 0 { return none }
+    found = proposals.propose(receipt, open, 0, quick)
+    if found.verdict is not :one_fits { return none }
+    Match { receipt, items: found.list[0].positions.map(at => open[at]) }
+  })
+}
+
 test "of receipts that need the same item the first gets it, and the others stay as they were" {
   receipts = [entry("R", 3), entry("S", 6), entry("T", 4)]
   ledger = Ledger.new([entry("A", 1), entry("B", 2), entry("C", 4)], receipts, Book.new())
