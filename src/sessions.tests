@@ -970,6 +970,31 @@ test "whichever way another window moves a balance, each kind of save agrees wit
   for key in keys { office.press(key) }
 }
 
+// Nor do they often give a counted receipt a second fit, or take its only one.
+test "whatever another window does to a counted receipt's fit, y agrees with the model" {
+  var office = Office {
+    invoices: [entry("I0", 0.04), entry("I1", 0.04), entry("I2", 0.09)],
+    receipts: [entry("R0", 0.04), entry("R1", 0.04), entry("R2", 0.01), entry("R3", 0.09)],
+  }
+
+  office.open_window()
+  office.press("\r")
+  office.open_window()
+  office.press("a")
+  office.undergo(:switch_windows)
+  keys = each(
+    ["u"][..],
+    ["u", right, "\r"][..],
+    [down, "\r"][..],
+    [down, down, "c", down, " ", "p", "y"][..],
+    [down, down, "c", down, down, " ", "p", "y"][..],
+    ["a", "y"][..],
+  )
+  for key in keys { office.press(key) }
+  office.undergo(:switch_windows)
+  office.press("y")
+}
+
 // Nor do they often take away more than one match, or put another in its place.
 test "whatever another window takes away, and whichever key takes that in, the screen says so" {
   rows = List.filled(3, Row { customer: :ann, cents: 1, day: 0 })

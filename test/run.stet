@@ -1,8 +1,8 @@
 // Types into the built program, PROGRAM, on a terminal of its own, and checks what it draws.
 //
 // The ledger is long: 100,000 invoices and 10,000 receipts, and half of the invoices are one
-// customer's. Then all of them are settled, and then all part paid or written off. Each key has to
-// be answered within the time limit.
+// customer's. Then all of them are settled, and then all part paid or written off. Last, `a`
+// matches 5,000 receipts. Each key has to be answered within the time limit.
 import exec
 import io
 import net
@@ -61,8 +61,24 @@ fn write_matched_files(invoice_amount: Str, extra: fn(Int) -> Text) {
   io.save("matches.json", `{"matches":[` + matches.join(",") + "]}")
 }
 
+// Each of 5,000 customers has invoices of 1.00, 2.00 and so on up to 512.00, and a receipt of 7.00.
+fn write_clear_cut_files() {
+  var invoices = "id,customer,date,amount\n", receipts = "id,customer,date,amount\n"
+  for at in 0..5000 {
+    for power in 0..10 {
+      invoices.add("I{at}-{power},C{at},2026-03-01,{1 << power}.00\n")
+    }
+
+    receipts.add("R{at},C{at},2026-03-10,7.00\n")
+  }
+
+  io.save("in.csv", invoices)
+  io.save("paid.csv", receipts)
+  io.remove("matches.json")
+}
+
 // Runs the program, and types each group of keys and waits for its text. Then it quits.
-fn session(steps: [(Str, Str)]) {
+fn session(steps: [(Str, Str)], max_time: Duration = forever) {
   program = settings.program("PROGRAM") else panic("PROGRAM isn't set")
   options = exec.Start {
     input: :terminal,
@@ -76,8 +92,10 @@ fn session(steps: [(Str, Str)]) {
   terminal = Exec.stream(child, :input) else panic("it has no terminal")
   var screen = tui.Pane.new(80, 24, 0)
   for (keys, text) in steps {
+    start = Clock.monotonic()
     terminal.add(keys.bytes)
     wait_for(terminal, edit screen, text)
+    if not keys.is_empty() and Clock.monotonic() - start > max_time { panic("{keys} was too slow") }
   }
 
   terminal.add("q".bytes)
@@ -97,6 +115,7 @@ fn main() {
     ("r", "Invoices: Small"),
   ])
   session([("", "Matched to the cent."), ("u", "Search cut short.")])
+  session([("a", "receipts, totaling"), ("y", "receipts, and saved.")])
 
   write_matched_files("5.00", _ => "")
   session([
@@ -122,4 +141,17 @@ fn main() {
     ("\x1b[F", "Net total for discount: 199,996.00 short"),
     ("r", "R1: 5.00"),
   ])
+
+  write_clear_cut_files()
+  session(
+    steps: [
+      ("", "Only one combination fits exactly."),
+      ("a", "5,000 receipts, totaling 35,000.00."),
+      ("y", "Matched 5,000 receipts, and saved."),
+      ("r", "Unmatched receipts: none"),
+      ("", "credit notes: 35,000, totaling 5,080,000.00"),
+      ("r", "Matched to the cent."),
+    ],
+    max_time: 2s,
+  )
 }
