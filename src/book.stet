@@ -213,6 +213,19 @@ pub fn Book.apply(edit self, change: Change) {
       }))
   }
 
+  claim if change is :accept(matched) {
+    if succeeds {
+      identical(@matches.get(matched.receipt.id), matched)
+        and not (old @matches).has(matched.receipt.id)
+        and @matches.size == (old @matches).size + 1
+        and every id: Text {
+          id == matched.receipt.id or identical(@matches.get(id), (old @matches).get(id))
+        }
+    } else {
+      identical(self, old self)
+    }
+  }
+
   match change {
     :accept(matched) => @accept_as_seen(matched, none)
     :pay_part(matched, payment) => @accept_as_seen(matched, payment)

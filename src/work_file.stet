@@ -82,6 +82,12 @@ pub fn WorkFile.apply_batch(
   ledger: Ledger,
   batch: Batch,
 ) -> (Book, List<Text>) {
+  claim io.update.calls.size <= 1
+  claim never uses files except [io.update]
+  claim if succeeds {
+    io.update returned _ and Batch.accept(batch, ledger, _) returned _
+  }
+
   var book = Book.new(), bytes = List<u8>(), left_out = List<Text>()
   io.update(@path, wait: max_wait, contents => {
     book = if contents is some(saved) { decode(saved) } else { known }
