@@ -226,6 +226,11 @@ pub fn Book.apply(edit self, change: Change) {
     }
   }
 
+  claim if change is :accept(matched) and succeeds {
+    matched.items.all(item => @is_settled(item))
+      and every id, was in old @holdings { was.balance != 0 or @holdings.get(id)?.balance == 0 }
+  }
+
   match change {
     :accept(matched) => @accept_as_seen(matched, none)
     :pay_part(matched, payment) => @accept_as_seen(matched, payment)

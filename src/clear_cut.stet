@@ -54,6 +54,15 @@ pub fn Batch.accept(self, ledger: Ledger, edit book: Book) -> List<Text> {
   claim @explains(old book, book, ledger)
   claim book.matches.size == (old book).matches.size + @matches.size - result.size
 
+  // It leaves no invoice part paid, and no counted receipt unmatched without a word.
+  claim every id, matched in book.matches {
+    (old book).matches.has(id) or matched.items.all(item => book.is_settled(item))
+  }
+
+  claim every matched in @matches {
+    book.matches.get(matched.receipt.id) == matched or result.has(matched.receipt.id)
+  }
+
   latest = only_fits(@matches.map(matched => matched.receipt), ledger, book, @deepened)
   by_receipt = Map.of(latest, matched => (matched.receipt.id, matched))
   prove every _, matched in by_receipt { is_clear_cut(matched, ledger, book) }
@@ -61,6 +70,13 @@ pub fn Batch.accept(self, ledger: Ledger, edit book: Book) -> List<Text> {
   for at, matched in @matches {
     invariant @explains(old book, book, ledger)
     invariant book.matches.size == (old book).matches.size + at - left_out.size
+    invariant every made_id, made in book.matches {
+      (old book).matches.has(made_id) or made.items.all(item => book.is_settled(item))
+    }
+
+    invariant every done in @matches[..at] {
+      book.matches.get(done.receipt.id) == done or left_out.has(done.receipt.id)
+    }
 
     id = matched.receipt.id
     if by_receipt.get(id) == matched {

@@ -85,6 +85,11 @@ pub fn WorkFile.apply_batch(
   claim io.update.calls.size <= 1
   claim never uses files except [io.update]
   claim if succeeds {
+    batch.explains(known, result.0, ledger)
+      or any decode(_) returned latest { batch.explains(latest, result.0, ledger) }
+  }
+
+  claim if succeeds {
     io.update returned _ and Batch.accept(batch, ledger, _) returned _
   }
 
