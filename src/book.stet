@@ -213,19 +213,27 @@ pub fn Book.apply(edit self, change: Change) {
       }))
   }
 
-  claim if change is :accept(matched) {
-    if succeeds {
-      identical(@matches.get(matched.receipt.id), matched)
+  // The change is made, or else nothing is.
+  claim if fails { identical(self, old self) }
+  claim if succeeds {
+    match change {
+      :accept(matched) | :pay_part(matched, _) => identical(
+        @matches.get(matched.receipt.id),
+        matched,
+      )
         and not (old @matches).has(matched.receipt.id)
         and @matches.size == (old @matches).size + 1
-        and every id: Text {
-          id == matched.receipt.id or identical(@matches.get(id), (old @matches).get(id))
-        }
-    } else {
-      identical(self, old self)
+      :undo(matched) => not @matches.has(matched.receipt.id)
     }
   }
 
+  claim if change is :accept(matched) {
+    every id: Text {
+      id == matched.receipt.id or identical(@matches.get(id), (old @matches).get(id))
+    }
+  }
+
+  // An accepted match's items are settled, and so is whatever was before.
   claim if change is :accept(matched) and succeeds {
     matched.items.all(item => @is_settled(item))
       and every id, was in old @holdings { was.balance != 0 or @holdings.get(id)?.balance == 0 }
