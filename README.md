@@ -15,7 +15,7 @@ sample-matches.json. Run the same command to resume. `--work FILE` names another
 `--near 25` counts a difference of up to 25.00 as a near miss, in place of 5.00.
 
 Two windows can share a work file. Each takes in the other's work when you move to another receipt,
-press `n`, `d` or `r`, or save. If it can't, it says that what it shows may be out of date.
+press `n`, `d`, `r` or `a`, or save. If it can't, it says that what it shows may be out of date.
 If matches that it held have gone, it says how many, and names one's receipt.
 
 Removing the work file can lose matches. The next window to save writes only those that it knows of,
@@ -27,6 +27,7 @@ and a window that held others can then only tell you that they've gone.
 | ↑ ↓, Tab | Move in a table, and switch tables |
 | ← → | Cycle through the proposals |
 | Enter | Accept what's ticked, if it agrees to the cent |
+| a | Match every clear-cut receipt to its only fit. `y` confirms |
 | w | Write off the difference. `f`, `d` or `o` gives the reason: bank fee, discount or other |
 | p | Take a part payment. ← → choose the invoice that stays open, and `y` saves |
 | u | Undo the selected receipt's match. If its entries have left the files, `y` confirms |
@@ -36,6 +37,24 @@ and a window that held others can then only tell you that they've gone.
 | v | List this customer's invoices, the ticked ones, or all |
 | / | Find a row. With nothing typed, find the next one |
 | r, ?, q | Report, help and quit |
+
+## Clear-cut receipts
+A receipt is clear-cut if it says "Only one combination fits exactly." `a` gives the number and the
+total of these, for every customer. `y` then matches each to its one fit, whatever is ticked, and
+any other key cancels. The matches are saved together, and `u` undoes them one at a time.
+
+**An only fit can be chance.** In a trial month end, two of 101 clear-cut receipts had really paid
+other invoices, less a fee. `a` can't tell, so deal with any that you suspect first, with `w` or by
+hand.
+
+If two clear-cut receipts need the same invoice, the first in the table gets it. The other stays as
+it was, and you're told how many did, with one's id. A receipt that becomes clear-cut through these
+matches waits for the next `a`. It never writes anything off or leaves an invoice part paid, but it
+can settle a part-paid invoice's balance.
+
+With 5,000 receipts and 50,000 invoices, `a` and `y` each take under 0.1 s if a customer has ten
+open items, and under a second with 40. Where customers have a hundred or more, many searches run to
+their limit, and `a` can take from a second to about 15.
 
 ## Write-offs and part payments
 These are for when what's ticked doesn't agree with the receipt. Both show the amounts and ask first,
@@ -106,9 +125,14 @@ Proved, for every input:
   the same open items as the screen's, and some combination is off by just what each near miss says.
   It has every write-off once, in the order of the receipts' dates.
 - The screen saves a write-off only after its reason's key, and a part payment only after `y`, each
-  with just the amounts that its question was given to show. It saves any other match only after
-  Enter. It saves an undo only after `y`, or after `u` if the files that the window read list the
-  match's receipt and all its items.
+  with just the amounts that its question was given to show. It saves `a`'s matches only after `y`,
+  and only from those that its question was given. It saves any other match only after Enter. It
+  saves an undo only after `y`, or after `u` if the files that the window read list the match's
+  receipt and all its items.
+- Each receipt that `a` counts is unmatched and has just one fit, and the total is theirs. `y` adds
+  only counted matches, each still its receipt's only fit in the book that the save starts from, and
+  changes no other. They have no write-off, and settle all their items. Each counted receipt is
+  matched or listed as left out. It all takes one update of the work file.
 - During a session, the screen takes on only matches that a save has returned, or that were read
   from a work file. Whenever that takes away or replaces a match which the window didn't itself
   undo, it records a loss to tell you of.
@@ -124,7 +148,7 @@ Where the proofs stop:
 - They're about the verdicts, proposals and report as values, and not the words that are drawn.
 - They cover the calls that return, so they don't rule out a panic.
 - A search that was always cut short would satisfy them, and so would a report that searched
-  nothing.
+  nothing, or an `a` that counted or matched nothing.
 - They rely on the libraries for CSV, JSON, Unicode, the keys and the disk.
 
 Only tested:
@@ -140,14 +164,17 @@ Only tested:
 - Which invoices `p` offers, and that other keys cancel `w` and `p`. Also the marks and balances in
   the table, the report's net totals, and the balance that it gives for a CHANGED match. The same
   model checks these.
-- That each question is whole at the supported sizes, and that `w`'s and `p`'s are drawn before
-  their answers are read.
-- That each move, `n`, `d` and `r` looks at the work file and never writes it, and that the bytes
-  last seen go with the matches that the window holds. Also that a doubt or a loss is shown, the
-  count and the receipt that a loss gives, and how long it stays. The same model checks these, while
-  the work file is removed, damaged and put back.
+- That `a` counts just the receipts that the screen calls clear-cut, that `y` matches all of them
+  that it can, which one gets an invoice that two need, and that other keys cancel.
+- That each question is whole at the supported sizes, and that `w`'s, `p`'s and `a`'s are drawn
+  before their answers are read.
+- That each move, `n`, `d`, `r` and `a` looks at the work file and never writes it, and that the
+  bytes last seen go with the matches that the window holds. Also that a doubt or a loss is shown,
+  the count and the receipt that a loss gives, and how long it stays. The same model checks these,
+  while the work file is removed, damaged and put back.
 - That a save writes the new matches and keeps the others, reaches the disk, and is accepted on
-  resuming. That's tried with crashes, power cuts, a full disk and several windows at once.
+  resuming, and that it keeps all of `a`'s matches or none. That's tried with crashes, power cuts, a
+  full disk and several windows at once.
 
 The program can read only the two files and the work file, and write only the work file. That's
 enforced as it runs.
