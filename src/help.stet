@@ -9,7 +9,7 @@ const rows: List<(Text, Text)> = [
   ("Tab", "Switch between the receipts and the invoices."),
   ("← →", "Cycle through the proposals."),
   ("Enter", "Accept what's ticked, if it agrees to the cent."),
-  ("a", "Match every clear-cut receipt: one that has only one exact fit."),
+  ("a", "Match every clear-cut receipt to its only exact fit."),
   ("w", "Write off the difference, and settle what's ticked."),
   ("p", "Take a part payment, and keep the rest of one invoice open."),
   ("u", "Undo the selected receipt's match."),

@@ -199,7 +199,7 @@ test "? lists the keys" {
   var desk = Desk.with_sample()
   expect desk.press("?").contains("Undo the selected receipt's match.")
   expect desk.press("").contains("Write off the difference")
-  expect desk.press("").contains("a        Match every clear-cut receipt")
+  expect desk.press("").contains("a        Match every clear-cut receipt to its only exact fit.")
   expect desk.press("").contains("Take a part payment") and desk.press("").contains("kept in work")
   expect not desk.press("?").contains("Undo the selected")
 }
