@@ -103,50 +103,67 @@ one can go unlisted without a word, above all in a long report. Enter doesn't ac
 since a match agrees to the cent. Use `w` or `p`.
 
 ## What's proved, and what's tested
-Proved, for every input:
+Proved for every input, within the limits that follow this list:
+
+**Money**
 - What the matches hold of an invoice plus its balance is its amount, and the balance is never
-  negative. One that has changed since a match took some of it has nothing open. No credit note or
-  receipt is split, or appears twice by id.
+  negative. An invoice that has changed since a match took some of it has nothing open.
+- No credit note or receipt is split, or used twice.
 - Each match agrees with its receipt to the cent, counting its write-off, and holds only that
-  customer's items. These rules go for matches read from a work file too.
-- A match that meets them is accepted, unless an item's balance is no longer the one that the match
-  was put together with. Accepting or undoing one changes no other.
-- A file that's read has no id twice. Each entry that was read is in the ledger once, with its
-  customer, date and amount, and no invoice is added.
-- The selected receipt's verdict and proposals are always about just that customer's open items as
-  this window knows them: all that have a balance, each once and at that balance. No key leaves them
-  stale.
+  customer's items.
+- Matches that are read from a work file meet these rules too.
+- A new match that meets them is accepted, unless an item's balance has changed since it was put
+  together. Accepting or undoing one match changes no other.
+
+**Files**
+- No id is read twice from one file. Each entry that's read is kept, with its customer, date and
+  amount, and no invoice is made up.
+- The text that's prepared for a save has every match, and no others. Reading a work file skips, adds
+  and alters no match, apart from tidying how its ids are spelled.
+
+**Verdicts and proposals**
+- After any key, they're about the selected receipt and all its customer's open items, each at the
+  balance that this window knows.
 - "Nothing fits", "only one fits" and "N fit" are the true count, and then every fit is listed,
   once. After a search that's cut short, "at least N fit" is true, and N different fits are listed.
-- No proposal has an item twice. Each is off by just the difference that it gives, which is within
-  the window's tolerance, and the exact fits come before the near misses.
-- The report has just the unmatched receipts that aren't for 0.00, the items that have a balance,
-  and each match with an entry whose amount, date or customer has changed. Its verdicts are true of
-  the same open items as the screen's, and some combination is off by just what each near miss says.
-  It has every write-off once, in the order of the receipts' dates.
-- The screen saves a write-off only after its reason's key, and a part payment only after `y`, each
-  with just the amounts that its question was given to show. It saves `a`'s matches only after `y`,
-  and only from those that its question was given. It saves any other match only after Enter. It
-  saves an undo only after `y`, or after `u` if the files that the window read list the match's
-  receipt and all its items.
-- Each receipt that `a` counts is unmatched and has just one fit, and the total is theirs. `y` adds
-  only counted matches, each still its receipt's only fit in the book that the save starts from, and
-  changes no other. They have no write-off, and settle all their items. Each counted receipt is
-  matched or listed as left out. It all takes one update of the work file.
-- During a session, the screen takes on only matches that a save has returned, or that were read
-  from a work file. Whenever that takes away or replaces a match which the window didn't itself
-  undo, it records a loss to tell you of.
-- No key gets a new verdict or a report without a look at the work file, or a save. After a look,
-  the window holds any matches that it returned, and notes a doubt just if it failed. A file that
-  was read is passed over only if its bytes are those last seen.
-- The match that's put together for Enter, `w` or `p` has the selected receipt, and just the open
-  items that are ticked. It holds each one's whole balance, apart from the one that `p` leaves open.
-- A book's JSON text holds just its matches. A work file that's accepted has no match skipped or
-  added, and each is as it was written, apart from the spelling of its ids.
+- No proposal has an item twice. A near miss is off by just what it says, is within the limit for
+  near misses, and comes after the exact fits.
+
+**The report**
+- It has every unmatched receipt that isn't for 0.00, every item with a balance, and every match
+  with an entry whose amount, date or customer has changed.
+- Its verdicts are true, and some combination is off by just what each near miss says.
+- It has every write-off once, in the order of the receipts' dates.
+
+**Keys**
+- A write-off is saved only after its reason's key, and a part payment only after `y`, each with the
+  amounts in its question. `a`'s matches are saved only after `y`, and any other only after Enter.
+- An undo is saved only after `u` or `y`. It takes `y` if the match's receipt or one of its items
+  was missing from the files when the window opened.
+- Enter, `w` and `p` put together the selected receipt and just the open items that are ticked, each
+  at its whole balance, apart from the one that `p` leaves open.
+- Each receipt that `a` counts is unmatched and has just one fit, and the total is theirs.
+- `y` then adds only matches that `a` counted, and only those that are still the only fit. It writes
+  nothing off, leaves none of their invoices part paid, and changes no other match.
+- Each counted receipt is either matched or noted as left out, all in one save.
+
+**Sharing a work file**
+- A key brings a new verdict or report only after the window has tried to read or save the work file.
+- When it reads a work file that has changed, it takes on those matches. If the file is damaged or
+  unreadable, it notes that it may be out of date.
+- A window takes on only matches that it has saved or read. If one has gone or been replaced, and
+  the window didn't undo it, it notes the loss to tell you of.
 
 Where the proofs stop:
-- They're about the verdicts, proposals and report as values, and not the words that are drawn.
-- They cover the calls that return, so they don't rule out a panic.
+- **Saving is only tested.** The proofs cover the matches that a window works out. They don't show
+  that a save starts from the work file as it now stands, or that the right matches reach the disk.
+  So it's only tested that two windows can't settle an invoice twice or overwrite each other's work,
+  that `y` allows for another window's matches, and that what's saved is what was ticked.
+- **Which spellings are the same id or customer is only tested.** An invoice under a name that's
+  taken for another customer's is left out of "nothing fits" and "only one fits". One whose id is
+  taken for a new id can be settled again.
+- They're about what the program works out, and not the words that it draws or prints.
+- They don't rule out a crash.
 - A search that was always cut short would satisfy them, and so would a report that searched
   nothing, or an `a` that counted or matched nothing.
 - They rely on the libraries for CSV, JSON, Unicode, the keys and the disk.
@@ -155,8 +172,6 @@ Only tested:
 - That the search gets to the end when it should, and which near misses it finds. Also the ranking
   and the reasons.
 - Turning a file's rows into entries, putting them in date order, and passing on `--near`.
-- Which spellings count as the same id or customer. The proofs compare ids as they're spelled, so
-  "never twice" relies on this.
 - What's drawn and printed: the verdict's words, the NEAR MISS and CHANGED marks, the difference and
   the report's lines. Also which items each key ticks, and that `y` undoes only what `u` has just
   asked about. These are compared with a plain model under random keys, in two windows that resume
@@ -165,13 +180,14 @@ Only tested:
   the table, the report's net totals, and the balance that it gives for a CHANGED match. The same
   model checks these.
 - That `a` counts just the receipts that the screen calls clear-cut, that `y` matches all of them
-  that it can, which one gets an invoice that two need, and that other keys cancel.
+  that it can and tells you of the rest, which one gets an invoice that two need, and that other
+  keys cancel.
 - That each question is whole at the supported sizes, and that `w`'s, `p`'s and `a`'s are drawn
   before their answers are read.
-- That each move, `n`, `d`, `r` and `a` looks at the work file and never writes it, and that the
-  bytes last seen go with the matches that the window holds. Also that a doubt or a loss is shown,
-  the count and the receipt that a loss gives, and how long it stays. The same model checks these,
-  while the work file is removed, damaged and put back.
+- That each move, `n`, `d`, `r` and `a` reads the work file, never writes it, and misses no change
+  to it. Also the warnings that a window may be out of date or that matches have gone: what they
+  say, and how long they stay. The same model checks these, while the work file is removed, damaged
+  and put back.
 - That a save writes the new matches and keeps the others, reaches the disk, and is accepted on
   resuming, and that it keeps all of `a`'s matches or none. That's tried with crashes, power cuts, a
   full disk and several windows at once.
