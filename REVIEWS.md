@@ -67,3 +67,70 @@ All of it was with the built program, and the keys were typed on a terminal.
   during a question.
 - CSV with a byte-order mark, CRs, stray quotes, control characters, a second header, Latin-1, no
   rows, and the largest amount and date. Also ids that are reused and amounts that change.
+
+## 2027-01-06, second review, at 2368977
+Two more bugs were found, both with keys that are typed ahead. I saw no saved match lost, no cent
+settled twice and no panic. The code hasn't changed since the first review, so its two bugs stand.
+
+### Bugs
+To see what was drawn, I read all that the program wrote to its terminal. Keys that are pressed while
+it's busy have the same effect as keys that are sent in one write.
+
+**1. If another key is waiting, I'm never told that a save failed, or that `y` left receipts out.**
+With no folder called gone, run `tmp/main --sample --work gone/w.json`, and send `ayq` in one write.
+
+- Right answer: "Saving failed". NOTES.md says "If a save fails, the screen says so", and the ticket
+  allows a `y` that's typed ahead. The help says "Every match and undo is saved as you make it."
+- What it did: it drew the question, saved nothing, and exited with 0. The failure was neither drawn
+  nor printed. `ayn`, Enter and `n`, and Enter and `q` hide it too. `ay` alone shows it.
+- With a good work file, `ayn` saves five matches and leaves R-07 out. The ticket says "I'm told how
+  many, with one's id", but neither "Matched 5 receipts" nor "1 couldn't be matched" is ever drawn.
+- It happens at an ordinary pace. To the ledger of the first review's bug 2, add the invoice
+  `X,Zed,2026-01-01,10.00` and the receipts `Z1,Zed,2026-03-01,10.00` and `Z2,Zed,2026-03-01,10.00`.
+  `a`, `y` and `q`, half a second apart, hid the failed save, or with a good work file, Z2.
+
+**2. An Enter that's typed ahead picks one of several fits that were never shown.** With no work
+file, run `tmp/main --sample`, and send `n` and Enter in one write. ↓ and Enter do the same.
+
+- Right answer: R-02's "3 combinations fit exactly. The choice is yours." is drawn before anything is
+  matched, or Enter is refused. SPEC.md says that the program "must say so", as does rule 4, and
+  NOTES.md says "Enter accepts only what was shown as ticked, or is refused."
+- What it did: it saved R-02 against INV-1062, and drew only "Matched to the cent." and "Matched
+  R-02, and saved." Nothing before or after says that two other combinations fit.
+- Enter, `n` and Enter, half a second apart, did the same when the work file held 60,000 earlier
+  matches, since the first save was still going.
+
+### For the owner to decide
+I saw each of these. They look deliberate or are small, but could hurt.
+- **Only a match's first change is named.** R1 paid A for 100.00 and B for 250.00. The next export
+  moved A's date and raised B to 2,500.00. The panel and the report gave only A's date, B kept its
+  `✓`, and the 2,250.00 that's now owed was nowhere in the report.
+- **A bounced receipt or a voided invoice leaves no trace in the report.** If a matched receipt is
+  dropped from its file, its invoice stays settled. If the invoice is dropped, the receipt still says
+  "Matched to the cent." with no warning. The program can't tell these from last month's entries.
+- **A work file that isn't there is taken for a fresh start, without a word.** From another folder, or
+  with a misspelled `--work`, `--report` lists matched receipts as unmatched and settled invoices as
+  open, and exits with 0.
+- **Two sets of books in one folder share matches.json.** After I matched one's invoice 1, the
+  other's invoice 1 wasn't open. The report called it a changed match.
+- **"Dated after the receipt" can be cut off,** even at 80 columns, where one exact fit ended "with 1
+  credit note, but INV-1004 is da…". At 50 columns, none of that warning was left.
+- **Greek capitals drop their accents,** so Παπαδόπουλος and ΠΑΠΑΔΟΠΟΥΛΟΣ are different customers.
+  That's worth deciding along with the first review's bug 1.
+- **Saves slow down as months pile up in one work file.** With 5,000 receipts and 50,000 invoices a
+  month, Enter and `u` took 0.2 s in the first month. In the twelfth they took 1.8 s, `y` took 2 s,
+  and the program had used 1 GB.
+- **On a terminal of 200 rows,** ids and amounts over 100 rows from the selection can be cut short, as
+  in "1,234…".
+
+### What else I tried
+All of it was with the built program.
+- 50,040 ids with unusual characters and accents, matched and resumed. All stayed settled. Of the
+  letters that have capitals, only Turkish ı made a name in capitals another customer.
+- `--report` on 42 long ledgers, with equal, round, small and canceling amounts, and credit notes.
+  Most took under 2 s, and the slowest 10 s.
+- README.md's figures for the search, which hold roughly. It got to the end with 35 items, and mostly
+  with 44 after `d`. With 100,000 invoices, landing took 0.1 to 0.3 s, and `d` under a second.
+- Clicks and the wheel behind a question, `/` typed ahead, keys at the end of a table, the help on
+  the smallest screen, two losses in a row, and closing the terminal during a question.
+- Options before the files, odd file names, input from pipes, one file given twice, and bad `--near`s.
