@@ -4,7 +4,7 @@ import system { FakeDisk, FakeEnv, FakeLog, FakeStdin, FakeStdout }
 import unix { FakeTerminal }
 import extra/tui
 import server/scenarios {
-  HostProcess, becomes_true, power_loss, read_file, remove_file, run_command, start_command,
+  HostProcess, becomes_true, power_loss, read_file, remove_file, run_command, start_command, wait,
   write_file,
 }
 
@@ -715,5 +715,55 @@ test "y leaves a counted receipt that another window has given a second fit" wit
     // R5 is clear-cut now, but the question didn't count it.
     expect saved_matches() == ["R1: A B N", "R2: C"]
     expect screen(second).contains("One match, R5's, has gone")
+  })
+}
+
+const ctrl_c = "\x03"
+const unsavable = "--sample --work gone/w.json"
+const saving_failed = `Saving failed: "gone/w.json": no such file or folder`
+const r07_left_out = "Matched 5 receipts, and saved. 1 couldn't be matched: R-07."
+
+// The lines that were printed once the terminal had been put back.
+fn last_words(process: HostProcess) -> List<Text> {
+  output = process.terminal_output()
+  expect output.contains("\x1b[?1049l")
+  screen(process).lines().filter(line => not line.is_blank()).map(line => copy line.trim())
+}
+
+test "a failed save is printed if I quit at once, and isn't a success" with scenarios {
+  (keys, code) = each(("ayq", 1), ("\rq", 1), ("ay" + ctrl_c, 130))
+  with_files(() => {
+    process = open(unsavable)
+    process.type_text(keys)
+    expect process.wait_for_exit(10s) == code
+    expect last_words(process) == ["receipts: {saving_failed}"]
+  })
+}
+
+test "a failed save outlasts the next key, and isn't printed once it has been read" with scenarios {
+  with_files(() => {
+    process = open(unsavable)
+    press(process, each("ayn", "\rn"), "R-02: 750.00")
+    expect screen(process).contains(saving_failed)
+    wait(2s)
+    quit(process)
+    expect last_words(process).is_empty()
+  })
+}
+
+test "a receipt that y left out is named after the next key, or printed if that quits"
+    with scenarios {
+  with_files(() => {
+    process = open("--sample --work matches.json")
+    if each(false, true) {
+      press(process, "ayn", "R-02: 750.00")
+      expect screen(process).contains(r07_left_out)
+    } else {
+      process.type_text("ayq")
+      expect process.wait_for_exit(10s) == 0
+      expect last_words(process) == ["receipts: {r07_left_out}"]
+    }
+
+    expect saved_matches().size == 5
   })
 }
