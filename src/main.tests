@@ -767,3 +767,87 @@ test "a receipt that y left out is named after the next key, or printed if that 
     expect saved_matches().size == 5
   })
 }
+
+// Each way of saving fails, or `y` leaves a receipt out.
+table Mishap   | arguments: Str | keys: Str | notice: Str   | exit_code: Int {
+  accept       | unsavable      | "\r"      | saving_failed | 1
+  write_off    | unsavable      | "nnwf"    | saving_failed | 1
+  part_payment | unsavable      | "nnpy"    | saving_failed | 1
+  batch        | unsavable      | "ay"      | saving_failed | 1
+  left_out     | "--sample"     | "ay"      | r07_left_out  | 0
+}
+
+// None of these leaves a dialog open.
+const errands = [
+  "n",
+  up,
+  down,
+  right,
+  "\t",
+  " ",
+  "c",
+  "v",
+  "\r",
+  "u",
+  "ax",
+  "wx",
+  "rr",
+  "??",
+  "/\r",
+]
+
+// An errand, and how many milliseconds come before it. They add up to less than a second.
+type Haste = List<(u8, Gap)> where it.size <= 5
+type Gap = Int where 0 <= it <= 190
+
+test "whatever I type in the second after a mishap, and however I leave, it's printed" (
+  mishap: Mishap,
+  haste: Haste,
+  is_interrupted: Bool,
+) with scenarios {
+  with_files(() => {
+    process = open(mishap.arguments)
+    process.type_text(mishap.keys)
+    for (errand, gap) in haste {
+      if gap > 0 { wait(Duration.from_ms(gap)) }
+      process.type_text(errands[Int(errand) % errands.size])
+    }
+
+    process.type_text(if is_interrupted { ctrl_c } else { "q" })
+    expect process.wait_for_exit(10s) == if is_interrupted { 130 } else { mishap.exit_code }
+    expect last_words(process) == ["receipts: {mishap.notice}"]
+  })
+}
+
+test "time that's spent saving or behind a dialog doesn't count as time in sight" with scenarios {
+  with_files(() => {
+    process = open("--sample")
+    if each(false, true) {
+      scenarios.set_disk_fault(:slow(2s))
+      press(process, "ay", r07_left_out)
+    } else {
+      press(process, "ay?", "Keys")
+      wait(2s)
+      process.type_text("?")
+    }
+
+    quit(process)
+    expect last_words(process) == ["receipts: {r07_left_out}"]
+  })
+}
+
+test "a match that has gone is printed too, even if it's a signal that ends the program"
+    with scenarios {
+  with_acme_files(() => {
+    second = open_before_undo()
+    press(second, down, r1_has_gone)
+    if each(false, true) {
+      quit(second)
+    } else {
+      second.signal(:term)
+      expect second.wait_for_exit(10s) == 143
+    }
+
+    expect last_words(second) == ["receipts: {r1_has_gone} from the work file."]
+  })
+}

@@ -47,6 +47,9 @@ type Question =
   | part(Match, List<PartPayment>, Size)
   | clear_cut(List<Match>)
 
+// What a key did that I have to be told of. The ids are receipts'.
+type Mishap = gone(List<Text>) | failed_save(Condition) | left_out(made: Int, ids: List<Text>)
+
 // The model of one window: the files as it read them, and the matches as it last saw them.
 data Model {
   invoices: List<Entry>,
@@ -56,8 +59,8 @@ data Model {
   question: Question? = none,
   may_be_stale: Bool = false,
 
-  // For each key that took matches away unasked, their receipts' ids, until that has been read.
-  losses: List<List<Text>> = [],
+  // Each stays until it has been read.
+  mishaps: List<Mishap> = [],
 }
 
 fn Model.new(invoices: [Entry], receipts: [Entry], matches: Map<Text, Match>) -> Model {
@@ -385,15 +388,24 @@ fn Screen.next(edit self) -> Text {
   if @lines.is_empty() { "" } else { @lines.remove(0) }
 }
 
-fn tells_of(line: Str, lost: [Text]) -> Bool {
-  line.starts_with(if lost.size == 1 { "One match, " } else { "{lost.size} matches " })
-    and line.contains(" gone ")
-    and lost.any(id => line.contains(" {id}'s"))
+fn tells_of(line: Str, mishap: Mishap) -> Bool {
+  match mishap {
+    :gone(lost) => line.starts_with(
+      if lost.size == 1 { "One match, " } else { "{lost.size} matches " }
+    )
+      and line.contains(" gone ")
+      and lost.any(id => line.contains(" {id}'s"))
+    :failed_save(:damaged) => line.starts_with("Not done, as the work file is damaged")
+    :failed_save(_) => line.starts_with("Saving failed")
+    :left_out(made, ids) => line.starts_with("Matched {made} receipt")
+      and line.contains(" {ids.size} couldn't")
+      and ids.any(id => line.ends_with(" {id}."))
+  }
 }
 
 // Reads the report from top to bottom, so that it can neither leave a line out nor add one.
 fn check_report(take rest: Screen, model: Model) {
-  for lost in model.losses { expect tells_of(rest.next(), lost) }
+  for mishap in model.mishaps { expect tells_of(rest.next(), mishap) }
   if model.may_be_stale { expect rest.next().contains("may be out of date") }
 
   unmatched = model.receipts.filter(receipt => model.is_unmatched(receipt))
@@ -501,6 +513,12 @@ fn Model.take_in(edit self, work: Work) {
   if work.condition is :sound { @matches = work.matches }
 }
 
+// A failure that's repeated is told of once.
+fn Model.fail_to_save(edit self, work: Work) {
+  @mishaps.retain(earlier => earlier != :failed_save(work.condition))
+  @mishaps.push(:failed_save(work.condition))
+}
+
 // A change is made to the work file as it stands, or refused. Either way, the window catches up.
 // Returns whether it was made.
 fn Model.save(edit self, edit work: Work, change: Change) -> Bool {
@@ -548,12 +566,6 @@ fn Model.save_all(edit self, edit work: Work, counted: [Match]) -> List<Text> {
   left_out
 }
 
-fn check_tally(screen: Screen, made: Int, left_out: [Text]) {
-  line = screen.line("Matched {made} receipt")
-  expect line != "" and line.contains(" {left_out.size} couldn't") == (left_out.size > 0)
-  expect left_out.is_empty() or left_out.any(id => line.ends_with(" {id}."))
-}
-
 type Window { app: App, file: WorkFile, session: ui.Session, model: Model, screen: Screen }
 
 fn Window.type_keys(edit self, keys: Str) {
@@ -568,9 +580,10 @@ fn Window.type_keys(edit self, keys: Str) {
 fn Window.check(self) {
   expect @app.book.matches == @model.matches
   expect @screen.has("may be out of date") == @model.may_be_stale
-  told = @screen.lines.filter(line => line.contains(" gone "))
-  expect told.size == @model.losses.size
-  for at, line in told { expect tells_of(line, @model.losses[at]) }
+  signs = [" gone ", "Saving failed", "Not done, as", " couldn't "]
+  told = @screen.lines.filter(line => signs.any(sign => line.contains(sign)))
+  expect told.size == @model.mishaps.size
+  for at, line in told { expect tells_of(line, @model.mishaps[at]) }
 
   expect @screen.has("Undo this match?") == (@model.question is some(:undo(_)))
   expect @screen.has("Write off the difference?") == (@model.question is some(:write_off(_, _)))
@@ -694,11 +707,11 @@ fn Window.change_for(edit self, key: Str) -> Change? {
 // Unless the key is pressed in haste, the bookkeeper first reads whatever no dialog is in front of.
 fn Office.press(edit self, key: Str, in_haste: Bool = false) {
   edit window = @windows[0]
-  if not in_haste and not window.model.losses.is_empty() {
+  if not in_haste and not window.model.mishaps.is_empty() {
     window.session.advance(1s)
     window.type_keys("")
     window.check()
-    if window.app.dialog is none { window.model.losses.clear() }
+    if window.app.dialog is none { window.model.mishaps.clear() }
   }
 
   (dialog, row) = (copy window.app.dialog, window.app.receipt_row)
@@ -714,10 +727,15 @@ fn Office.press(edit self, key: Str, in_haste: Bool = false) {
   var is_saved = false
   if change is some(wanted) {
     is_saved = window.model.save(edit @work, wanted)
+    if @work.is_spoiled() { window.model.fail_to_save(@work) }
   } else if asked is some(:clear_cut(counted)) and key == "y" {
     left_out = window.model.save_all(edit @work, counted)
-    if not @work.is_spoiled() {
-      check_tally(window.screen, counted.size - left_out.size, left_out)
+    if @work.is_spoiled() {
+      window.model.fail_to_save(@work)
+    } else if left_out.is_empty() {
+      expect window.screen.line("Matched {counted.size} receipt") != ""
+    } else {
+      window.model.mishaps.push(:left_out(counted.size - left_out.size, left_out))
     }
 
     expect window.app.receipt_row == row
@@ -739,7 +757,7 @@ fn Office.press(edit self, key: Str, in_haste: Bool = false) {
   })
 
   if not lost.is_empty() {
-    window.model.losses.push(lost.map(shown => shown.receipt.id))
+    window.model.mishaps.push(:gone(lost.map(shown => shown.receipt.id)))
   }
 
   window.check()
@@ -926,7 +944,7 @@ test "so they do when a is answered, whatever has happened since it asked" (seed
     office.undergo(:meddle(if rng.below(3) == 0 { condition } else { :sound }))
     office.undergo(:switch_windows)
     office.press("y")
-    for key in [[up, down][rng.below(2)], "u"] { office.press(key) }
+    for key in [[up, down][rng.below(2)], "u"] { office.press(key, in_haste: rng.below(2) == 0) }
   }
 }
 
@@ -1009,9 +1027,9 @@ test "whatever another window takes away, and whichever key takes that in, the s
   }
 
   office.press(up, in_haste: true)
-  expect office.windows[0].model.losses.size == 1
+  expect office.windows[0].model.mishaps.size == 1
   office.press(down)
-  expect office.windows[0].model.losses.is_empty()
+  expect office.windows[0].model.mishaps.is_empty()
 }
 
 // Random keys seldom get as far as the question.
