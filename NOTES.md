@@ -1,8 +1,8 @@
 # Notes
 
 ## Open question
-- When two clear-cut receipts need the same invoice, should `a` match neither? Today the first in
-  the table gets it, as with Enter on each in turn, and the other is told of as not matched.
+- Should a save that's refused, as when another window has settled the invoice, stay on the screen
+  and be printed on quitting, like one that fails? Today the next key clears it, and `q` exits with 0.
 
 ## Rules that must always hold
 1. No cent of an invoice is settled twice or lost. While it's unchanged in its file, what the
@@ -26,6 +26,7 @@
     receipts that the question counted.
 12. The matches that one `y` makes are saved together. After a crash or a failed save, I have all of
     them or none.
+13. However fast I type, I'm told of a failed save, and of receipts that `y` left out.
 
 ## Other rules
 - Ids are shown in capitals. Ids or customers are the same if they differ only in case, in invisible
@@ -80,8 +81,12 @@
   until it next finds the file sound or missing.
 - Whenever a window takes in a work file that lacks matches which it held and didn't itself undo, it
   says how many have gone and names one's receipt, on the screen and at the top of its report. A
-  match that has been replaced by another for the same receipt counts as gone. The line stays until
-  the first key after it has been in sight for a second on the same receipt, with no dialog open.
+  match that has been replaced by another for the same receipt counts as gone.
+- That line, a failed save's and the one about receipts that `y` left out each stay, on the screen
+  and at the top of its report, until the first key after it has been in sight for a second. That's
+  on the same receipt, with no dialog open, and doesn't count time for which the program is busy.
+- A save that a damaged work file stops is a failed save. A failure that's repeated is shown once,
+  and its second starts again. A later save that works doesn't take the line away.
 - A match stands when its entries leave the files. Its receipt stays listed while any of its
   invoices is. If that match is undone, the receipt is gone from the next session.
 - Before such an undo, `u` asks. The question names the receipt if that has left, and the first item
@@ -96,5 +101,6 @@
   "not searched" where the screen gets to the end.
 - The terminal needs 80 columns by 13 rows, or 50 by 16. In a smaller one, the verdict, the
   difference or a question may be cut off.
-- The exit code is 1 for a file or a terminal that can't be used, 2 for a wrong command line, and
-  130 after Ctrl-C. `--report` exits with 0 whatever it lists, but with 101 if it can't be written.
+- The exit code is 1 for a file or a terminal that can't be used or a failed save that's printed on
+  quitting, 2 for a wrong command line, and 130 after Ctrl-C. `--report` exits with 0 whatever it
+  lists, but with 101 if it can't be written.

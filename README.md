@@ -21,6 +21,10 @@ If matches that it held have gone, it says how many, and names one's receipt.
 Removing the work file can lose matches. The next window to save writes only those that it knows of,
 and a window that held others can then only tell you that they've gone.
 
+If a save fails, `y` leaves receipts out or matches have gone, the line that says so stays until it
+has been in sight for a second, whatever you type. If you quit sooner, it's printed on standard
+error. For a failed save, the exit code is then 1, or still 130 after Ctrl-C.
+
 ## Keys
 | Key | What it does |
 |-|-|

@@ -1,4 +1,5 @@
 // What the bookkeeper is looking at. This module knows nothing about the screen or the disk.
+import ./alerts { Alert, Mishap }
 import ./book { Book, Change, Match, PartPayment, Refusal, WriteOff }
 import ./clear_cut { Batch }
 import ./entries { Entry }
@@ -17,9 +18,6 @@ pub data Findings { open: List<Entry>, proposals: Proposals, effort: Effort }
 
 // What the last key did, if it needs saying.
 pub type Notice = done(Text) | refused(Text)
-
-// How many matches one look at the work file found to have gone, and the id of one's receipt.
-pub data Loss { count: Size, receipt_id: Text }
 
 // Why a key can't do its job.
 data Objection { reason: Text }
@@ -46,8 +44,7 @@ pub type App {
   pub doubt: Text? = none,
 
   // Unlike a notice, these outlast a key that comes before they could be read.
-  pub readonly losses: List<Loss> = [],
-  pub readonly are_losses_read: Bool = false,
+  pub readonly alerts: List<Alert> = [],
 
   pub readonly receipt_row: Size = 0,
 
@@ -191,6 +188,7 @@ pub fn App.select_receipt(edit self, row: Size) {
   @receipt_row = row
   @findings = examine(@ledger.value, @book.value, row, @tolerance, proposals.quick)
   @reset_ticks()
+  @restart_reading()  // Otherwise a key that's held down would wipe an alert.
 }
 
 pub fn App.select_next_unexplained(edit self) {
@@ -325,25 +323,40 @@ pub fn App.next_scope(edit self) {
 
 // What the screen and the report have to say about the work file.
 pub fn App.warnings(self) -> List<Text> {
-  var lines = @losses.map(loss => loss.message())
+  var lines = @alerts.map(alert => alert.message)
   if @doubt is some(reason) { lines.push("This may be out of date: {reason}.") }
   lines
 }
 
-fn Loss.message(self) -> Text {
-  if @count == 1 {
-    return "One match, {@receipt_id}'s, has gone from the work file."
+// A save that keeps failing is told of once, so that it can't crowd out the verdict.
+pub fn App.raise(edit self, mishap: Mishap, message: Str) {
+  if mishap is :failed_save {
+    @alerts.retain(alert => alert.mishap != mishap or alert.message != message)
   }
 
-  "{@count.with_commas()} matches have gone from the work file, including {@receipt_id}'s."
+  @alerts.push(Alert { mishap, message })
 }
 
-pub fn App.mark_losses_read(edit self) { @are_losses_read = true }
+pub fn App.has_unread(self, mishap: Mishap) -> Bool {
+  @alerts.any(alert => alert.mishap == mishap and not alert.is_read())
+}
+
+// Notes that the screen has shown this state for so long, with no key waiting.
+pub fn App.note_shown(edit self, time: Duration) {
+  if @dialog is not none { return @restart_reading() }
+  for edit alert in @alerts { alert.time_in_sight += time }
+}
+
+fn App.restart_reading(edit self) {
+  for edit alert in @alerts {
+    if not alert.is_read() { alert.time_in_sight = 0s }
+  }
+}
 
 // Clears away what was said before this key.
 pub fn App.begin_key(edit self) {
   @notice = none
-  if @are_losses_read { @losses.clear() }
+  @alerts.retain(alert => not alert.is_read())
 }
 
 pub fn App.open_report(edit self) {
@@ -416,7 +429,7 @@ pub fn App.adopt(edit self, take book: Book, change: Change? = none) {
   claim every id, held in (old @book).matches {
     @book.matches.get(id) == held
       or change == :undo(held)
-      or (@losses.size == (old @losses).size + 1 and not @are_losses_read)
+      or (@alerts.size == (old @alerts).size + 1 and @has_unread(:lost_matches))
   }
 
   var gone = List<Text>()
@@ -426,9 +439,13 @@ pub fn App.adopt(edit self, take book: Book, change: Change? = none) {
     }
   }
 
-  if gone.first() is some(receipt_id) {
-    @losses.push(Loss { count: gone.size, receipt_id })
-    @are_losses_read = false
+  match gone {
+    [] => {}
+    [id] => @raise(:lost_matches, "One match, {id}'s, has gone from the work file.")
+    [id, ..] => @raise(
+      :lost_matches,
+      "{gone.size.with_commas()} matches have gone from the work file, including {id}'s.",
+    )
   }
 
   @book = Frozen.of(book)
@@ -455,11 +472,13 @@ pub fn App.record_batch(edit self, take book: Book, batch: Batch, left_out: [Tex
   @adopt(book)
   count = batch.matches.size - left_out.size
   made = "Matched {count.with_noun("receipt")}" + if count > 0 { ", and saved." } else { "." }
-  @notice = match left_out {
-    [] => :done(made)
-    [id] => :refused("{made} 1 couldn't be matched: {id}.")
-    [id, ..] =>
-      :refused("{made} {left_out.size.with_commas()} couldn't be matched, including {id}.")
+  match left_out {
+    [] => @notice = :done(made)
+    [id] => @raise(:receipts_left_out, "{made} 1 couldn't be matched: {id}.")
+    [id, ..] => @raise(
+      :receipts_left_out,
+      "{made} {left_out.size.with_commas()} couldn't be matched, including {id}.",
+    )
   }
 }
 

@@ -76,13 +76,17 @@ fn read_book(edit work: WorkFile) -> Book {
 }
 
 // Takes over the terminal, runs the view until it ends, and then puts the terminal back.
-fn run_on_screen(take app: App, take work: WorkFile) -> ui.Ending {
+fn run_on_screen(take app: App, take work: WorkFile) -> (App, ui.Ending) {
   var state = (app, work)
   (ending, received) = terminal.full_screen(time_to_stop, screen => with ScreenIo = screen.io() {
     with Unread = Backlog.new(), ScreenIo = PacedInput {} {
-      ui.run(edit state, (edit draft, edit provider) => with ui.View = edit provider {
+      how = ui.run(edit state, (edit draft, edit provider) => with ui.View = edit provider {
+        note_pause(edit draft.0)
         view.show(edit draft.0, edit draft.1)
       })
+
+      note_pause(edit state.0)  // A signal ends the last pause without running the view.
+      how
     }
   }) catch e {
     fail Failure { message: "can't use the terminal: {e}" }
@@ -90,7 +94,11 @@ fn run_on_screen(take app: App, take work: WorkFile) -> ui.Ending {
 
   // If a signal stopped the program, it exits by that signal once main has returned.
   if received is some(signal) { Signals.exit_with_signal(signal) }
-  ending
+  (state.0, ending)
+}
+
+fn note_pause(edit app: App) {
+  if Unread.take_pause() is some(time) { app.note_shown(time) }
 }
 
 fn run(options: Options) -> u8 {
@@ -102,8 +110,13 @@ fn run(options: Options) -> u8 {
     return 0
   }
 
-  match run_on_screen(App.new(ledger, book, options.near), work) {
-    :quit => 0
+  (app, ending) = run_on_screen(App.new(ledger, book, options.near), work)
+  for alert in app.alerts {
+    if not alert.is_read() { Log.line("receipts: {system.unquoted_line(alert.message)}") }
+  }
+
+  match ending {
+    :quit => if app.has_unread(:failed_save) { 1 } else { 0 }
     :interrupted => 130  // as a shell reports Ctrl-C
   }
 }

@@ -1,16 +1,26 @@
 // Makes sure that a question is drawn before its answer is read. term_ui draws once for each read,
-// so `w` and `f` that arrived together would save an amount that was never on the screen.
+// so `w` and `f` that arrived together would save an amount that was never on the screen. Its
+// option `leaves_type_ahead` would do this too, but makes a stray Ctrl-J accept a match.
 //
-// Its option `leaves_type_ahead` would do this too, but makes a stray Ctrl-J accept a match.
+// It also times the pauses, in which a frame has been drawn and no key is waiting. term_ui's timers
+// won't do for that, since they start at the key, and so can run out during a slow save.
 import colors
 import screen_io { ScreenIo }
+import tasks
 
-// What has come from the terminal, but hasn't been passed on.
-pub type Backlog { bytes: List<u8> = [] }
+// What has happened at the terminal, but hasn't been passed on.
+pub type Backlog { bytes: List<u8> = [], pause: Duration? = none }
 
-pub shared port Unread = Backlog { is_empty, add, next_piece }
+pub shared port Unread = Backlog { is_empty, add, next_piece, add_pause, take_pause }
+
+// A key that's already waiting is read within this time. With 0s, the read wouldn't be tried.
+const time_to_poll = 1ms
 
 pub fn Backlog.new() -> Backlog { Backlog {} }
+
+fn Backlog.add_pause(edit self, time: Duration) { @pause = (@pause else 0s) + time }
+
+fn Backlog.take_pause(edit self) -> Duration? { @pause.take() }
 
 fn Backlog.is_empty(self) -> Bool { @bytes.is_empty() }
 
@@ -34,12 +44,22 @@ fn piece_size(bytes: [u8]) -> Size {
 expect ["", "wf", "c wf", "py", "yy", "\x1b[B\x1by"].map(keys => piece_size(keys))
   == [0, 1, 3, 1, 1, 5]
 
+fn read_and_time(max_bytes: Size) -> ScreenIo.read {
+  start = Clock.monotonic()
+  waiting = tasks.limit_waits(time_to_poll, () => ScreenIo.read(max_bytes))
+  if waiting is not :timed_out or tasks.is_canceled() { return waiting }
+
+  answer = ScreenIo.read(max_bytes)
+  Unread.add_pause(Clock.monotonic() - start)
+  answer
+}
+
 pub data PacedInput {}
 
 pub PacedInput is ScreenIo {
   fn read(self, max_bytes: Size) -> ScreenIo.read {
     if Unread.is_empty() {
-      answer = ScreenIo.read(max_bytes)
+      answer = read_and_time(max_bytes)
       :bytes(bytes) = answer else return answer
       Unread.add(bytes)
     }

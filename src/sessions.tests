@@ -708,7 +708,7 @@ fn Window.change_for(edit self, key: Str) -> Change? {
 fn Office.press(edit self, key: Str, in_haste: Bool = false) {
   edit window = @windows[0]
   if not in_haste and not window.model.mishaps.is_empty() {
-    window.session.advance(1s)
+    window.app.note_shown(1s)
     window.type_keys("")
     window.check()
     if window.app.dialog is none { window.model.mishaps.clear() }
@@ -724,7 +724,7 @@ fn Office.press(edit self, key: Str, in_haste: Bool = false) {
   is_look = window.app.receipt_row != row
     or (dialog is none and key is "n" | "d" | "r" | "a")
     or (dialog is some(:find(:receipts)) and key == "\r")
-  var is_saved = false
+  var is_saved = false, left_out = List<Text>()
   if change is some(wanted) {
     is_saved = window.model.save(edit @work, wanted)
     if @work.is_spoiled() { window.model.fail_to_save(@work) }
@@ -734,8 +734,6 @@ fn Office.press(edit self, key: Str, in_haste: Bool = false) {
       window.model.fail_to_save(@work)
     } else if left_out.is_empty() {
       expect window.screen.line("Matched {counted.size} receipt") != ""
-    } else {
-      window.model.mishaps.push(:left_out(counted.size - left_out.size, left_out))
     }
 
     expect window.app.receipt_row == row
@@ -758,6 +756,10 @@ fn Office.press(edit self, key: Str, in_haste: Bool = false) {
 
   if not lost.is_empty() {
     window.model.mishaps.push(:gone(lost.map(shown => shown.receipt.id)))
+  }
+
+  if asked is some(:clear_cut(counted)) and not left_out.is_empty() and not @work.is_spoiled() {
+    window.model.mishaps.push(:left_out(counted.size - left_out.size, left_out))
   }
 
   window.check()

@@ -21,9 +21,6 @@ const min_panel_rows = 9
 // The borders, the headings and one entry.
 const min_table_rows = 4
 
-// How long it takes to notice that matches have gone.
-const time_to_read = 1s
-
 // `work` is the file that the matches are saved in.
 pub fn show(edit app: App, edit work: WorkFile) {
   // Nothing is matched or undone until its key is pressed, and `u` alone never takes away a match
@@ -85,7 +82,7 @@ pub fn show(edit app: App, edit work: WorkFile) {
   })
 
   handle_keys(edit app, edit work)
-  show_warnings(edit app)
+  for warning in app.warnings() { ui.text(warning, style: styles.bad) }
   match app.notice {
     some(:done(text)) => ui.text(text, style: styles.good)
     some(:refused(text)) => ui.text(text, style: styles.bad)
@@ -110,13 +107,6 @@ fn cancels(event: tui.Event, dialog: Dialog) -> Bool {
 // The panel's share of the rows that it and the tables have.
 fn panel_rows(rows: Size) -> Size {
   max(rows * 2 / 5, min(min_panel_rows, rows - min_table_rows))
-}
-
-// A key that's held down mustn't wipe a loss, so the time starts again at each move.
-fn show_warnings(edit app: App) {
-  for warning in app.warnings() { ui.text(warning, style: styles.bad) }
-  if app.losses.is_empty() or app.are_losses_read or app.dialog is not none { return }
-  if ui.after("losses {app.losses.size} {app.receipt_row}", time_to_read) { app.mark_losses_read() }
 }
 
 fn handle_keys(edit app: App, edit work: WorkFile) {
@@ -297,12 +287,15 @@ fn find_dialog(edit app: App, edit work: WorkFile, within: Table) {
 
 fn commit(edit app: App, edit work: WorkFile, change: Change) {
   book = work.apply(app.book.value, change) catch e {
-    app.notice = :refused(match e {
-      Refusal(refusal) => "Not done: {refusal.message()}."
-        + if refusal is :unbalanced { " w writes off, p part pays." } else { "" }
-      Damaged(damaged) => "Not done, as the work file is damaged: {damaged.problem}"
-      io.Error(reason) => "Saving failed: {reason}"
-    })
+    match e {
+      Refusal(refusal) => app.notice = :refused(
+        "Not done: {refusal.message()}."
+          + if refusal is :unbalanced { " w writes off, p part pays." } else { "" }
+      )
+      Damaged(damaged) =>
+        app.raise(:failed_save, "Not done, as the work file is damaged: {damaged.problem}")
+      io.Error(reason) => app.raise(:failed_save, "Saving failed: {reason}")
+    }
 
     catch_up(edit app, edit work)  // Another window's work may be why.
     return
@@ -314,7 +307,7 @@ fn commit(edit app: App, edit work: WorkFile, change: Change) {
 
 fn commit_batch(edit app: App, edit work: WorkFile, batch: Batch) {
   (book, left_out) = work.apply_batch(app.book.value, app.ledger.value, batch) catch e {
-    app.notice = :refused(match e {
+    app.raise(:failed_save, match e {
       Damaged(damaged) => "Not done, as the work file is damaged: {damaged.problem}"
       io.Error(reason) => "Saving failed: {reason}"
     })

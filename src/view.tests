@@ -431,10 +431,10 @@ test "a loss stays on the screen while a key is held down, and leaves room for t
     found = second.app.findings else panic("nothing is matched")
     expect screen.contains("2 matches have gone from the work file, including R-01's.")
     expect screen.contains(found.proposals.verdict.message()) and screen.contains("Difference: ")
-    second.session.advance(600ms)
+    second.app.note_shown(600ms)
   }
 
-  second.session.advance(400ms)
+  second.app.note_shown(400ms)
   expect second.press("").contains("have gone") and not second.press(up).contains("have gone")
 }
 
@@ -647,7 +647,7 @@ test "y says how many receipts it couldn't match, and names one" {
   receipts = List.filled_by(count, at => entry("R{at}", 5))
   var desk = Desk.with_entries([entry("A", 5)], receipts, each((80, 13), (50, 16)))
   expect desk.press("a").contains("{count} receipts, totaling {5 * count}.00.")
-  expect words_of(desk.press("y")).ends_with("Matched 1 receipt, and saved. {words}")
+  expect words_of(desk.press("y")).contains("╯ Matched 1 receipt, and saved. {words} u undo")
   expect desk.app.book.matches.keys() == ["R0"]
 }
 
@@ -672,4 +672,13 @@ test "a leaves a search that's cut short, but counts the selected receipt once d
   expect screen.contains("One fit was found, but") and screen.contains("No receipt is clear-cut.")
   expect desk.press("d").contains("Only one combination fits exactly.")
   expect desk.press("ay").contains("Matched 1 receipt, and saved.")
+}
+
+test "a save that keeps failing is told of once, and leaves room for the verdict" {
+  var desk = Desk.with_sample(each((80, 13), (50, 16)))
+  desk.work = WorkFile.new("gone/w.json")
+  screen = words_of(desk.press(each("ay", "\r").repeat(each(1, 20)) + "n"))
+  expect screen.count("Saving failed") == 1
+  expect screen.contains("3 combinations fit exactly. The choice is yours.")
+  expect screen.contains("Difference: 0.00")
 }
