@@ -851,3 +851,32 @@ test "a match that has gone is printed too, even if it's a signal that ends the 
     expect last_words(second) == ["receipts: {r1_has_gone} from the work file."]
   })
 }
+
+const three_fit = "3 combinations fit exactly. The choice is yours."
+const too_soon = "Not done: Enter came before the verdict was shown."
+
+fn open_sample() -> HostProcess { open("--sample --work matches.json") }
+
+fn matched_receipts() -> List<Text> { saved_matches().map(line => copy line.cut(':').0) }
+
+test "an Enter that's typed ahead doesn't choose among several fits, but a later one does"
+    with scenarios {
+  with_files(() => {
+    process = open_sample()
+    press(process, each("n\r", down + "\r\r"), "R-02: 750.00")
+    expect read_file("matches.json") is none
+    expect screen(process).contains(three_fit) and screen(process).contains(too_soon)
+    wait(1s)
+    press(process, "\r", "Matched R-02, and saved.")
+    expect saved_matches() == ["R-02: INV-1062"]
+  })
+}
+
+test "an Enter that's typed ahead accepts an only fit" with scenarios {
+  (keys, selected, matched) =
+    each(("\rn\r", "R-02: 750.00", "R-01"), (down.repeat(4) + "\r", "R-05: 644.05", "R-05"))
+  with_files(() => {
+    press(open_sample(), keys, selected)
+    expect matched_receipts() == [matched]
+  })
+}
