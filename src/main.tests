@@ -880,3 +880,20 @@ test "an Enter that's typed ahead accepts an only fit" with scenarios {
     expect matched_receipts() == [matched]
   })
 }
+
+// R0 has one fit. The others have two, three, and too many to search.
+test "whatever I type in one go, Enter matches only a receipt that has one fit" (haste: Haste)
+    with scenarios {
+  with_files(() => {
+    many = List.filled_by(12, at => "M{at},Cork,2026-03-01,10\n").join("")
+    write_file("in.csv", month_invoices + "H,Bolt,2026-03-09,30\n" + many)
+    rows = ["Acme,2026-04-01,45", "Bolt,2026-04-02,30", "Bolt,2026-04-03,100", "Cork,2026-04-04,40"]
+    write_file("paid.csv", header + List.filled_by(4, at => "R{at},{rows[at]}\n").join(""))
+
+    process = open()
+    keys = haste.map(((errand, _)) => errands[Int(errand) % errands.size] + "\r")
+    process.type_text(keys.join("") + "q")
+    expect process.wait_for_exit(10s) == 0
+    expect matched_receipts().all(id => id == "R0")
+  })
+}

@@ -59,6 +59,9 @@ data Model {
   question: Question? = none,
   may_be_stale: Bool = false,
 
+  // I've had a look at the selected receipt's verdict since it was worked out.
+  has_seen_verdict: Bool = false,
+
   // Each stays until it has been read.
   mishaps: List<Mishap> = [],
 }
@@ -685,13 +688,23 @@ fn Model.answer(edit self, question: Question, key: Str) -> Change? {
   }
 }
 
+fn Window.is_too_soon_for_enter(self) -> Bool {
+  @app.dialog is none
+    and not @model.has_seen_verdict
+    and @screen.receipt(@model) is some(receipt)
+    and @model.is_unmatched(receipt)
+    and @model.counts(receipt).0 != 1
+}
+
 // The change that this key asks for, if any.
 fn Window.change_for(edit self, key: Str) -> Change? {
   if @model.question.take() is some(question) { return @model.answer(question, key) }
 
   if @app.dialog is not none { return none }
   receipt = try @screen.receipt(@model)
-  if key == "\r" and @model.is_unmatched(receipt) { return :accept(@screen.draft(@model, receipt)) }
+  if key == "\r" and @model.is_unmatched(receipt) and not @is_too_soon_for_enter() {
+    return :accept(@screen.draft(@model, receipt))
+  }
 
   if key is "w" | "p" and @model.is_unmatched(receipt) {
     @model.question = question_for(key, @screen.draft(@model, receipt))
@@ -707,19 +720,28 @@ fn Window.change_for(edit self, key: Str) -> Change? {
 // Unless the key is pressed in haste, the bookkeeper first reads whatever no dialog is in front of.
 fn Office.press(edit self, key: Str, in_haste: Bool = false) {
   edit window = @windows[0]
-  if not in_haste and not window.model.mishaps.is_empty() {
+  if not in_haste {
     window.app.note_shown(1s)
-    window.type_keys("")
-    window.check()
-    if window.app.dialog is none { window.model.mishaps.clear() }
+    if not window.model.mishaps.is_empty() {
+      window.type_keys("")
+      window.check()
+    }
+
+    if window.app.dialog is none {
+      window.model.mishaps.clear()
+      window.model.has_seen_verdict = true
+    }
   }
 
   (dialog, row) = (copy window.app.dialog, window.app.receipt_row)
   (matches, ticked) = (copy window.model.matches, copy window.app.ticked.value)
   asked = copy window.model.question
+  is_too_soon = key == "\r" and window.is_too_soon_for_enter()
+  goes_deeper = key == "d" and dialog is none and window.screen.has("d goes deeper")
   change = window.change_for(key)
   writes = Fs.changes_tried
   window.type_keys(key)
+  expect window.screen.has("Enter came before the verdict") == is_too_soon
 
   is_look = window.app.receipt_row != row
     or (dialog is none and key is "n" | "d" | "r" | "a")
@@ -737,9 +759,14 @@ fn Office.press(edit self, key: Str, in_haste: Bool = false) {
     }
 
     expect window.app.receipt_row == row
+    if not @work.is_spoiled() { window.model.has_seen_verdict = false }
   } else {
     if is_look { window.model.take_in(@work) }
     expect Fs.changes_tried == writes
+  }
+
+  if is_saved or goes_deeper or window.app.receipt_row != row or window.model.matches != matches {
+    window.model.has_seen_verdict = false
   }
 
   if dialog is none and key == "a" {
@@ -803,10 +830,10 @@ const all_keys = moves
 
 // A dialog gets one key, which mustn't reach what's behind it. Left open, it would get most of
 // them.
-fn Office.press_one_of_all(edit self, choice: Int) {
+fn Office.press_one_of_all(edit self, choice: Int, in_haste: Bool = false) {
   was_in_dialog = @windows[0].app.dialog is not none
-  @press(all_keys[choice % all_keys.size])
-  if was_in_dialog and @windows[0].app.dialog is not none { @press("\x1b") }
+  @press(all_keys[choice % all_keys.size], in_haste)
+  if was_in_dialog and @windows[0].app.dialog is not none { @press("\x1b", in_haste) }
 }
 
 // What happens between two bursts of keys. An export may change a row, or else leave it out.
@@ -864,7 +891,10 @@ test "so they do on full ledgers, through many sessions" (seed: u64) {
   receipts = List.filled_by(4, _ => any_row(edit rng))
   var office = Office.new(invoices, receipts, rng.below(3) == 0)
   for _ in 0..6 {
-    for _ in 0..10 { office.press_one_of_all(rng.below(all_keys.size)) }
+    for _ in 0..10 {
+      office.press_one_of_all(rng.below(all_keys.size), in_haste: rng.below(4) == 0)
+    }
+
     at = u8(rng.below(6))
     row: Row? = if rng.below(3) == 0 { none } else { any_row(edit rng) }
     office.undergo(match rng.below(4) {
@@ -1057,6 +1087,26 @@ test "whichever entries have left, u asks, and any key but y then leaves everyth
   office.press("u")
   office.press("y")
   expect office.work.matches.is_empty()
+}
+
+// Random keys seldom bring a new verdict just before a hasty Enter, other than by moving.
+test "whichever key brings a new verdict, Enter waits until I've had a look at it" {
+  rows = List.filled(2, Row { customer: :ann, cents: 4, day: 2 })
+  var office = Office.new([], rows, true)
+  if each(false, true) { office.press("\r") }
+  keys = each(
+    [down][..],
+    [down, up][..],
+    ["n"][..],
+    ["d"][..],
+    ["u"][..],
+    ["/", "\r"][..],
+    [right][..],
+    ["r", "r"][..],
+    [down, "?", "?"][..],
+  )
+  for at, key in keys { office.press(key, in_haste: at == 1) }
+  for in_haste in [true, true, false] { office.press("\r", in_haste) }
 }
 
 test "d gets to the end of hundreds of fits, and says so if there are over a thousand" {
