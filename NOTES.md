@@ -27,6 +27,7 @@
 12. The matches that one `y` makes are saved together. After a crash or a failed save, I have all of
     them or none.
 13. However fast I type, I'm told of a failed save, and of receipts that `y` left out.
+14. Enter never accepts one of several fits before I've been shown that there are several.
 
 ## Other rules
 - Ids are shown in capitals. Ids or customers are the same if they differ only in case, in invisible
@@ -47,6 +48,7 @@
 - In the questions of `w`, `p` and `a`, any other key cancels, keeps the ticks and does nothing
   else, but Ctrl-C quits. A key that's typed ahead answers a question as soon as that has been
   drawn, with no delay. A paste cancels it.
+- An Enter that comes too soon is refused for that reason, whatever is ticked, and keeps the ticks.
 - When Enter refuses a difference, its message names `w` and `p`, whether it's short or over.
 - A receipt is clear-cut if landing on it says "Only one combination fits exactly.", whatever the
   report says. The selected one is too while it says so after `d`. In `a`'s total, a refund is

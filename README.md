@@ -42,6 +42,12 @@ error. For a failed save, the exit code is then 1, or still 130 after Ctrl-C.
 | / | Find a row. With nothing typed, find the next one |
 | r, ?, q | Report, help and quit |
 
+**Enter waits for the verdict.** Unless that's "Only one combination fits exactly.", Enter is refused
+until the verdict has been on the screen, with no dialog open, at a moment when no key was waiting.
+So an Enter that's already waiting when the verdict is drawn counts as having come before it. That
+starts again with each search: on moving to a receipt, going deeper, undoing, or taking in another
+window's work. Answers to questions can still be typed ahead.
+
 ## Clear-cut receipts
 A receipt is clear-cut if it says "Only one combination fits exactly." `a` gives the number and the
 total of these, for every customer. `y` then matches each to its one fit, whatever is ticked, and

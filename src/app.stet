@@ -50,6 +50,7 @@ pub type App {
 
   // This is none if the selected receipt needs no explaining.
   pub readonly findings: Frozen<Findings>? = none,
+  pub readonly is_verdict_shown: Bool = false,
   pub readonly proposal_row: Size = 0,
 
   // The items that are set against the selected receipt, by id. Until that's matched, each has its
@@ -71,6 +72,14 @@ pub type App {
   // No key can leave a verdict showing that was meant for another receipt, or for an older book.
   claim are_current(@findings, @ledger.value, @book.value, @receipt_row)
   claim are_near(@findings, @tolerance)
+
+  // A new verdict doesn't count as shown until there has been a pause with it on the screen.
+  claim every method except [note_shown] {
+    not @is_verdict_shown
+      or (old @is_verdict_shown
+        and @receipt_row == old @receipt_row
+        and identical(@findings, old @findings))
+  }
 
 spec fn are_current(findings: Frozen<Findings>?, ledger: Ledger, book: Book, row: Size) -> Bool {
   receipt = ledger.receipts.get(row) else return findings is none
@@ -187,6 +196,7 @@ pub fn App.select_receipt(edit self, row: Size) {
   if row == @receipt_row { return }
   @receipt_row = row
   @findings = examine(@ledger.value, @book.value, row, @tolerance, proposals.quick)
+  @is_verdict_shown = false
   @reset_ticks()
   @restart_reading()  // Otherwise a key that's held down would wipe an alert.
 }
@@ -308,6 +318,7 @@ pub fn App.can_search_deeper(self) -> Bool {
 
 pub fn App.search_deeper(edit self) {
   @findings = examine(@ledger.value, @book.value, @receipt_row, @tolerance, proposals.deep)
+  @is_verdict_shown = false
   @reset_ticks()
 }
 
@@ -344,6 +355,7 @@ pub fn App.has_unread(self, mishap: Mishap) -> Bool {
 // Notes that the screen has shown this state for so long, with no key waiting.
 pub fn App.note_shown(edit self, time: Duration) {
   if @dialog is not none { return @restart_reading() }
+  @is_verdict_shown = true
   for edit alert in @alerts { alert.time_in_sight += time }
 }
 
@@ -386,6 +398,11 @@ spec fn App.is_as_ticked(self, matched: Match) -> Bool {
       == @ledger.invoices
         .filter(item => item.customer == matched.receipt.customer and @ticked.value.has(item.id))
         .filter(item => @book.balance(item) != 0)
+}
+
+// An only fit leaves nothing to choose, so Enter needn't wait for that verdict to be shown.
+pub fn App.is_ready_for_enter(self) -> Bool {
+  @is_verdict_shown or @findings?.proposals.verdict == :one_fits
 }
 
 // The change that settles what's ticked. The book decides whether it may.
@@ -451,6 +468,7 @@ pub fn App.adopt(edit self, take book: Book, change: Change? = none) {
   @book = Frozen.of(book)
   @doubt = none
   @findings = examine(@ledger.value, @book.value, @receipt_row, @tolerance, proposals.quick)
+  @is_verdict_shown = false
   @reset_ticks()
 }
 

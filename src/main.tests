@@ -690,7 +690,8 @@ test "a settles a part-paid invoice's balance" with scenarios {
   with_month_files(() => {
     write_file("paid.csv", month_receipts + "R6,Cork,2026-03-15,2.50\n")
     process = open()
-    press(process, down.repeat(3) + "\r", "agree to the cent. w writes off, p part pays.")
+    press(process, down.repeat(3), "R4: 497.50")
+    press(process, "\r", "agree to the cent. w writes off, p part pays.")
     press(process, "p", "497.50 is paid and 2.50 is left on G.")
     press(process, "y", "Matched R4, and saved.")
     press(process, "a", "4 receipts, totaling 447.50.")

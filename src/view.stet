@@ -28,7 +28,7 @@ pub fn show(edit app: App, edit work: WorkFile) {
   claim before WorkFile.apply(_, _, change) {
     match change {
       :accept(matched) => match matched.write_off {
-        none => ui.is_pressed(:enter) returned true
+        none => ui.is_pressed(:enter) returned true and App.is_ready_for_enter returned true
         some(write_off) => question.show_write_off(matched.receipt, write_off.difference) called
           and ui.is_pressed(:char(write_off.reason.key)) returned true
       }
@@ -115,9 +115,7 @@ fn handle_keys(edit app: App, edit work: WorkFile) {
     if ui.is_pressed(:left) { app.cycle_proposals(-1) }
   }
 
-  if app.findings is not none and ui.is_pressed(:enter) {
-    if app.acceptance() is some(change) { commit(edit app, edit work, change) }
-  }
+  if app.findings is not none and ui.is_pressed(:enter) { accept(edit app, edit work) }
 
   if ui.is_pressed(:char('a')) {
     catch_up(edit app, edit work)
@@ -157,6 +155,15 @@ fn handle_keys(edit app: App, edit work: WorkFile) {
 
   if ui.is_pressed(:char('?')) { app.dialog = :help }
   if ui.is_pressed(:char('q')) { ui.quit() }
+}
+
+fn accept(edit app: App, edit work: WorkFile) {
+  if not app.is_ready_for_enter() {
+    app.notice = :refused("Not done: Enter came before the verdict was shown.")
+    return
+  }
+
+  if app.acceptance() is some(change) { commit(edit app, edit work, change) }
 }
 
 fn undo_or_ask(edit app: App, edit work: WorkFile, matched: Match) {

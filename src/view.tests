@@ -24,8 +24,16 @@ fn Desk.with_sample(size: (Int, Int) = (80, 24)) -> Desk {
   }
 }
 
-// Returns the text on the screen after these keys are typed.
+// Returns the text on the screen after these keys are typed, with a glance before each Enter.
 fn Desk.press(edit self, keys: Str) -> Text {
+  (before, some(after)) = keys.cut('\r') else return @press_together(keys)
+  _ = @press_together(before)
+  @app.note_shown(0s)
+  _ = @press_together("\r")
+  @press(after)
+}
+
+fn Desk.press_together(edit self, keys: Str) -> Text {
   @session.send_keys(keys)
   @session
     .render((edit provider) => with ui.View = edit provider { show(edit @app, edit @work) })
@@ -681,4 +689,12 @@ test "a save that keeps failing is told of once, and leaves room for the verdict
   expect screen.count("Saving failed") == 1
   expect screen.contains("3 combinations fit exactly. The choice is yours.")
   expect screen.contains("Difference: 0.00")
+}
+
+test "an Enter that comes too soon says why, and leaves room for the verdict" {
+  var desk = Desk.with_sample(each((80, 13), (50, 16)))
+  desk.work = WorkFile.new("gone/w.json")
+  screen = words_of(desk.press_together(each("n\r", "\rn\r")))
+  expect screen.contains("3 combinations fit exactly. The choice is yours.")
+  expect screen.ends_with("Not done: Enter came before the verdict was shown.")
 }
