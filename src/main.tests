@@ -898,3 +898,17 @@ test "whatever I type in one go, Enter matches only a receipt that has one fit" 
     expect matched_receipts().all(id => id == "R0")
   })
 }
+
+test "Enter doesn't accept what was the only fit once another window has added a second"
+    with scenarios {
+  with_month_files(() => {
+    first = open_and_match_clear_cut()
+    second = open()
+    press(second, down + down, one_fits)
+    press(first, down.repeat(4) + "u", "Undid the match of R5")
+    press(second, "\r", "One match, R5's, has gone")
+    expect saved_matches() == ["R1: A B N", "R2: C"]
+    expect screen(second).contains("2 combinations fit exactly.")
+    press(second, "\r", "Matched R3, and saved.")
+  })
+}
