@@ -516,6 +516,14 @@ fn Model.take_in(edit self, work: Work) {
   if work.condition is :sound { @matches = work.matches }
 }
 
+// Several combinations now fit the receipt, though that isn't what the window last said.
+fn Model.gains_a_choice(self, draft: Match, work: Work) -> Bool {
+  var latest = copy self
+  latest.take_in(work)
+  latest.is_unmatched(draft.receipt)
+    and @counts(draft.receipt).0 < 2 <= latest.counts(draft.receipt).0
+}
+
 // A failure that's repeated is told of once.
 fn Model.fail_to_save(edit self, work: Work) {
   @mishaps.retain(earlier => earlier != :failed_save(work.condition))
@@ -747,7 +755,10 @@ fn Office.press(edit self, key: Str, in_haste: Bool = false) {
     or (dialog is none and key is "n" | "d" | "r" | "a")
     or (dialog is some(:find(:receipts)) and key == "\r")
   var is_saved = false, left_out = List<Text>()
-  if change is some(wanted) {
+  if key == "\r" and change is some(:accept(draft)) and window.model.gains_a_choice(draft, @work) {
+    window.model.take_in(@work)
+    expect window.screen.has("more than one combination may now fit")
+  } else if change is some(wanted) {
     is_saved = window.model.save(edit @work, wanted)
     if @work.is_spoiled() { window.model.fail_to_save(@work) }
   } else if asked is some(:clear_cut(counted)) and key == "y" {
@@ -1021,7 +1032,7 @@ test "whichever way another window moves a balance, each kind of save agrees wit
 }
 
 // Nor do they often give a counted receipt a second fit, or take its only one.
-test "whatever another window does to a counted receipt's fit, y agrees with the model" {
+test "whatever another window does to a receipt's only fit, y and Enter agree with the model" {
   var office = Office {
     invoices: [entry("I0", 0.04), entry("I1", 0.04), entry("I2", 0.09)],
     receipts: [entry("R0", 0.04), entry("R1", 0.04), entry("R2", 0.01), entry("R3", 0.09)],
@@ -1030,7 +1041,8 @@ test "whatever another window does to a counted receipt's fit, y agrees with the
   office.open_window()
   office.press("\r")
   office.open_window()
-  office.press("a")
+  (before, last) = each(("a", "y"), (down, "\r"))
+  office.press(before)
   office.undergo(:switch_windows)
   keys = each(
     ["u"][..],
@@ -1042,7 +1054,7 @@ test "whatever another window does to a counted receipt's fit, y agrees with the
   )
   for key in keys { office.press(key) }
   office.undergo(:switch_windows)
-  office.press("y")
+  office.press(last)
 }
 
 // Nor do they often take away more than one match, or put another in its place.
