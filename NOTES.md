@@ -49,6 +49,8 @@
   else, but Ctrl-C quits. A key that's typed ahead answers a question as soon as that has been
   drawn, with no delay. A paste cancels it.
 - An Enter that comes too soon is refused for that reason, whatever is ticked, and keeps the ticks.
+- Enter takes in the work file first. It's refused if that changes the customer's open items so that
+  several fit or the search is cut short, unless the verdict had already told of several.
 - When Enter refuses a difference, its message names `w` and `p`, whether it's short or over.
 - A receipt is clear-cut if landing on it says "Only one combination fits exactly.", whatever the
   report says. The selected one is too while it says so after `d`. In `a`'s total, a refund is

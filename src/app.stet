@@ -6,8 +6,9 @@ import ./entries { Entry }
 import ./ledger { Absence, Ledger, is_unmatched, left_to_settle, open_part }
 import ./money { Money, Tolerance }
 import ./names
-import ./proposals { Effort, Proposals }
+import ./proposals { Effort, Proposals, cents_of }
 import ./report
+import ./ways { ways }
 
 // Which invoices are listed beside the receipts.
 pub type Scope = customer | ticked | everyone
@@ -403,6 +404,21 @@ spec fn App.is_as_ticked(self, matched: Match) -> Bool {
 // An only fit leaves nothing to choose, so Enter needn't wait for that verdict to be shown.
 pub fn App.is_ready_for_enter(self) -> Bool {
   @is_verdict_shown or @findings?.proposals.verdict == :one_fits
+}
+
+// Another window's work may have left several fits, where the verdict that was shown didn't say so.
+pub fn App.has_gained_choice(self, shown: Findings) -> Bool {
+  claim if @findings is some(now)
+      and now.open != shown.open
+      and shown.proposals.verdict is :one_fits
+      and @receipt() is some(receipt) {
+    result or ways(cents_of(now.open), receipt.amount.units) <= 1
+  }
+
+  shown.proposals.verdict is :nothing_fits | :one_fits | :cut_short(0 | 1)
+    and @findings is some(now)
+    and now.proposals.verdict is :several_fit(_) | :cut_short(_)
+    and now.open != shown.open
 }
 
 // The change that settles what's ticked. The book decides whether it may.

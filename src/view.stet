@@ -163,7 +163,14 @@ fn accept(edit app: App, edit work: WorkFile) {
     return
   }
 
-  if app.acceptance() is some(change) { commit(edit app, edit work, change) }
+  (some(change), some(shown)) = (app.acceptance(), copy app.findings) else return
+  catch_up(edit app, edit work)
+  if app.has_gained_choice(shown.value) {
+    app.notice = :refused("Not done: more than one combination may now fit.")
+    return
+  }
+
+  commit(edit app, edit work, change)
 }
 
 fn undo_or_ask(edit app: App, edit work: WorkFile, matched: Match) {
