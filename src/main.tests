@@ -912,3 +912,34 @@ test "Enter doesn't accept what was the only fit once another window has added a
     press(second, "\r", "Matched R3, and saved.")
   })
 }
+
+// What the report says after its open items, of which there are none.
+fn write_off_report() -> List<Text> {
+  rest = copy (printed_report().cut_text("credit notes: none\n\n").1 else "")
+  rest.lines().map(line => copy line)
+}
+
+test "a write-off whose receipt has left its file is listed and totaled apart" with scenarios {
+  (r1, r2) = ("R1,Acme,2026-01-10,97.50\n", "R2,Acme,2026-02-10,49.00\n")
+  r1_line = "  R1  Acme  2026-01-10  bank fee  2.50 short"
+  r2_line = "  R2  Acme  2026-02-10  bank fee  1.00 short"
+  earlier = ["Earlier write-offs: 1", r1_line, "  Net total for bank fee: 2.50 short"]
+  with_files(() => {
+    write_file("in.csv", header + "A,Acme,2026-01-01,100.00\n")
+    write_file("paid.csv", header + r1)
+    press(open(), "wf", "Matched R1")
+
+    write_file("in.csv", header + "B,Acme,2026-02-01,50.00\n")
+    write_file("paid.csv", header + r2)
+    expect printed_report().lines().last_items(3) == earlier
+    expect not printed_report().contains("Write-offs")
+
+    press(open(), "wf", "Matched R2")
+    expect write_off_report().join("\n")
+      == earlier.join("\n") + "\n\nWrite-offs: 1\n{r2_line}\n  Net total for bank fee: 1.00 short"
+
+    write_file("paid.csv", header + r1 + r2)
+    expect write_off_report()
+      == ["Write-offs: 2", r1_line, r2_line, "  Net total for bank fee: 3.50 short"]
+  })
+}
