@@ -448,12 +448,15 @@ fn check_report(take rest: Screen, model: Model) {
     expect rest.next() == report_row(item) + full
   }
 
-  expect rest.lines == write_off_lines(model)
+  current = model.matches.values().filter(matched => model.ids_in_files.has(matched.receipt.id))
+  earlier = model.matches.values().filter(matched => not current.has(matched))
+  expect rest.lines
+    == write_off_lines("Earlier write-offs", earlier) + write_off_lines("Write-offs", current)
 }
 
-fn write_off_lines(model: Model) -> List<Text> {
+fn write_off_lines(heading: Str, matches: [Match]) -> List<Text> {
   var lines = List<Text>(), totals = Map<Text, Money>()
-  for matched in model.matches.values().sorted_by(it => (it.receipt.date, it.receipt.id[..])) {
+  for matched in matches.sorted_by(it => (it.receipt.date, it.receipt.id[..])) {
     (receipt, some(write_off)) = (matched.receipt, matched.write_off) else continue
     reason = name_of(write_off.reason)
     lines.push(
@@ -463,7 +466,7 @@ fn write_off_lines(model: Model) -> List<Text> {
   }
 
   if lines.is_empty() { return [] }
-  lines.insert(0, "Write-offs: {lines.size}")
+  lines.insert(0, "{heading}: {lines.size}")
   for (_, _, reason) in reasons {
     if totals.get(reason) is some(total) { lines.push("Net total for {reason}: {in_words(total)}") }
   }
@@ -1074,6 +1077,22 @@ test "whatever another window takes away, and whichever key takes that in, the s
   expect office.windows[0].model.mishaps.size == 1
   office.press(down)
   expect office.windows[0].model.mishaps.is_empty()
+}
+
+// Nor do they often leave write-offs under both headings.
+test "whichever entries have left, each write-off is reported once, under its heading" {
+  var office = Office {
+    invoices: [entry("I0", 0.04), entry("I1", 0.09)],
+    receipts: [entry("R0", 0.03), entry("R1", 0.08)],
+  }
+
+  office.open_window()
+  for key in ["w", "f", down, "w", each("f", "d")] { office.press(key) }
+  office.invoices.retain(_ => each(true, false))
+  office.receipts.retain(_ => each(true, false))
+  office.open_window()
+  office.press("r")
+  expect office.windows[0].screen.lines.count(line => line.ends_with("0.01 short")) >= 2
 }
 
 // Random keys seldom get as far as the question.
