@@ -28,6 +28,7 @@
     them or none.
 13. However fast I type, I'm told of a failed save, and of receipts that `y` left out.
 14. Enter never accepts one of several fits before I've been shown that there are several.
+15. The report has every write-off exactly once.
 
 ## Other rules
 - Ids are shown in capitals. Ids or customers are the same if they differ only in case, in invisible

@@ -72,11 +72,16 @@ and any key that they don't offer cancels. Try them with `--sample`.
 
 **A write-off.** Dunmore Garage's bank took a fee, so R-03 is 2.50 short of two invoices. Move to
 R-03, where those are ticked as a near miss, and press `w`. It says "2.50 short on R-03." Press `f`.
-Both invoices are settled, and the report now ends with what you have to post:
+Both invoices are settled, and the report now ends with:
 
     Write-offs: 1
       R-03  Dunmore Garage  2026-12-02  bank fee  2.50 short
       Net total for bank fee: 2.50 short
+
+**The program can't know what you've posted.** "Write-offs" lists and totals those whose receipt's id
+is in the receipts file. The others are just above, under "Earlier write-offs", with their own
+totals. So an earlier one may still need posting, and one whose receipt is exported again is in the
+total again.
 
 **A part payment.** R-04 pays 500.00 of INV-1026, which is for 640.00. Move to R-04, press `c` and
 Space to tick that invoice, and press `p`. It says "500.00 is paid and 140.00 is left on INV-1026."
@@ -143,7 +148,8 @@ Proved for every input, within the limits that follow this list:
 - It has every unmatched receipt that isn't for 0.00, every item with a balance, and every match
   with an entry whose amount, date or customer has changed.
 - Its verdicts are true, and some combination is off by just what each near miss says.
-- It has every write-off once, in the order of the receipts' dates.
+- It has every write-off once. That's among the earlier ones just if its receipt's id isn't in the
+  file, and each list is in the order of the receipts' dates.
 
 **Keys**
 - A write-off is saved only after its reason's key, and a part payment only after `y`, each with the

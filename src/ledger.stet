@@ -30,7 +30,8 @@ pub fn Ledger.new(take invoices: List<Entry>, take receipts: List<Entry>, book: 
   claim keeps_all(result.invoices, old invoices) and result.invoices.size == (old invoices).size
   claim keeps_all(result.receipts, old receipts)
 
-  // A receipt that was added is known to have left its file.
+  // A receipt that was added is known to have left its file, and no other is thought to have.
+  claim every given in old receipts { not result.carried.has(given.id) }
   claim every receipt in result.receipts {
     result.carried.has(receipt.id) or (old receipts).any(given => given.id == receipt.id)
   }
@@ -80,6 +81,12 @@ fn rows_by_id(list: [Entry]) -> Map<Text, Size> {
   rows
 }
 
+pub fn Ledger.is_in_receipts_file(self, id: Str) -> Bool {
+  claim result == (@receipts.any(receipt => receipt.id == id) and not @carried.has(id))
+
+  @receipt_rows.has(id) and not @carried.has(id)
+}
+
 // The files list the match's receipt and each of its items, whether or not they've changed.
 pub spec fn Ledger.has_all_of(self, matched: Match) -> Bool {
   @receipts.any(receipt => receipt.id == matched.receipt.id)
@@ -95,8 +102,7 @@ pub fn Ledger.absences(self, matched: Match) -> List<Absence> {
   claim result.is_empty() == @has_all_of(matched)
 
   var found = List<Absence>()
-  id = matched.receipt.id
-  if @carried.has(id) or not @receipt_rows.has(id) { found.push(:receipt(matched.receipt)) }
+  if not @is_in_receipts_file(matched.receipt.id) { found.push(:receipt(matched.receipt)) }
   if matched.items.first_where(item => not @invoice_rows.has(item.id)) is some(item) {
     found.push(:item(item))
   }

@@ -9,10 +9,12 @@ import ./unexplained { Contradiction, Finding, Unmatched, WrittenOff }
 
 pub fn lines(ledger: Ledger, book: Book, tolerance: Tolerance) -> List<Text> {
   found = unexplained.gather(ledger, book, tolerance)
+  write_offs = unexplained.write_offs(ledger, book)
   all = receipt_lines(found.unmatched)
     + contradiction_lines(found.contradictions)
     + item_lines(found.open, book)
-    + write_off_lines(unexplained.write_offs(book))
+    + write_off_lines("Earlier write-offs", write_offs.earlier)
+    + write_off_lines("Write-offs", write_offs.current)
 
   // Ids and names come from files, so they may hold control characters.
   all.map(line => printf.replace_control_chars(line))
@@ -63,7 +65,7 @@ fn item_lines(open: [Entry], book: Book) -> List<Text> {
   ["", heading("Open invoices and credit notes", open)] + section
 }
 
-fn write_off_lines(listed: [WrittenOff]) -> List<Text> {
+fn write_off_lines(title: Str, listed: [WrittenOff]) -> List<Text> {
   if listed.is_empty() { return [] }
   cells: List<List<Text>> = listed.map(row => [
     row.receipt.id,
@@ -74,7 +76,7 @@ fn write_off_lines(listed: [WrittenOff]) -> List<Text> {
     money.show_difference(row.write_off.difference).replace("over", "over "),
   ])
 
-  var section: List<Text> = ["", "Write-offs: {listed.size.with_commas()}"]
+  var section: List<Text> = ["", "{title}: {listed.size.with_commas()}"]
   section.append(indented(cells, [:left, :left, :left, :left, :right]))
   for reason in Reason.all {
     used = listed.filter(row => row.write_off.reason == reason)

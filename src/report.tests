@@ -74,7 +74,8 @@ test "it ends with the write-offs by date, and a net total for each reason that'
   )
   book.write_off(entry("R2", 9.95, day: 1), [entry("D", 10)], :bank_fee)
   book.accept(Match { receipt: entry("R5", 7), items: [entry("E", 7)] })
-  expect lines(Ledger.new([], [], book), book, 5)[3..].join("\n") == """
+  receipts = book.matches.values().map(matched => matched.receipt)
+  expect lines(Ledger.new([], receipts, book), book, 5)[3..].join("\n") == """
 
     Write-offs: 4
       R2  Ann  2026-01-02  bank fee      0.05 short
@@ -83,6 +84,22 @@ test "it ends with the write-offs by date, and a net total for each reason that'
       R1  Bo   2026-01-04  bank fee  1,290.00 over
       Net total for bank fee: 1,289.95 over
       Net total for other: 0.00
+    """
+}
+
+test "a write-off is earlier if its receipt has left, whatever ids the invoices have" {
+  var book = Book.new()
+  book.write_off(entry("1", 8), [entry("1", 10)], :other)
+  book.write_off(entry("2", 9), [entry("2", 10)], :other)
+  expect lines(Ledger.new([entry("2", 10)], [entry("1", 8)], book), book, 5)[3..].join("\n") == """
+
+    Earlier write-offs: 1
+      2  Ann  2026-01-01  other  1.00 short
+      Net total for other: 1.00 short
+
+    Write-offs: 1
+      1  Ann  2026-01-01  other  2.00 short
+      Net total for other: 2.00 short
     """
 }
 

@@ -25,6 +25,9 @@ pub data Contradiction { receipt_id: Text, problem: Text, left: List<Entry> }
 
 pub data WrittenOff { receipt: Entry, write_off: WriteOff }
 
+// The earlier ones are those whose receipts have left the file.
+pub data WriteOffs { earlier: List<WrittenOff>, current: List<WrittenOff> }
+
 pub data Unexplained {
   unmatched: List<Unmatched>,
   contradictions: List<Contradiction>,
@@ -105,8 +108,33 @@ fn examine(receipt: Entry, open: [Entry], tolerance: Tolerance, effort: Effort) 
   }
 }
 
-// Returns every write-off by its receipt's date, whether or not the files still list its entries.
-pub fn write_offs(book: Book) -> List<WrittenOff> {
+pub fn write_offs(ledger: Ledger, book: Book) -> WriteOffs {
+  // Each write-off is in just one list, once.
+  claim result.earlier.size + result.current.size
+    == book.matches.values().count(matched => matched.write_off is not none)
+  claim every id, matched in book.matches {
+    if matched.write_off is some(write_off) {
+      row = WrittenOff { receipt: matched.receipt, write_off }
+      if ledger.is_in_receipts_file(id) { result.current.has(row) } else { result.earlier.has(row) }
+    }
+  }
+
+  claim is_by_date(result.earlier) and is_by_date(result.current)
+
+  all = all_write_offs(book)
+  WriteOffs {
+    earlier: all.filter(row => not ledger.is_in_receipts_file(row.receipt.id)),
+    current: all.filter(row => ledger.is_in_receipts_file(row.receipt.id)),
+  }
+}
+
+spec fn is_by_date(rows: [WrittenOff]) -> Bool {
+  every j in 0..rows.size {
+    every i in 0..j { rows[i].receipt.date <= rows[j].receipt.date }
+  }
+}
+
+fn all_write_offs(book: Book) -> List<WrittenOff> {
   claim result.size == book.matches.values().count(matched => matched.write_off is not none)
   claim every _, matched in book.matches {
     if matched.write_off is some(write_off) {
@@ -114,7 +142,7 @@ pub fn write_offs(book: Book) -> List<WrittenOff> {
     }
   }
 
-  claim every i in 1..result.size { result[i - 1].receipt.date <= result[i].receipt.date }
+  claim is_by_date(result)
 
   var found = List<WrittenOff>()
   for _, matched in book.matches {
