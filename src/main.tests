@@ -943,3 +943,50 @@ test "a write-off whose receipt has left its file is listed and totaled apart" w
       == ["Write-offs: 2", r1_line, r2_line, "  Net total for bank fee: 3.50 short"]
   })
 }
+
+test "a name is the same customer's as a bank writes it, but not with other accents or stops"
+    with scenarios {
+  (billed, paid, is_same) = each(
+    ("Yıldız Gıda", "YILDIZ GIDA", true),
+    ("İpek", "ipek", true),
+    ("Παπαδόπουλος", "ΠΑΠΑΔΟΠΟΥΛΟΣ", true),
+    ("O’Neil", "O'NEIL", true),
+    ("Acme Ltd", "ACME  LTD", true),
+    ("Müller", "MULLER", false),
+    ("Acme Ltd", "ACME LTD.", false),
+  )
+  with_files(() => {
+    write_file("in.csv", header + "A,{billed},2026-01-01,10.00\n")
+    write_file("paid.csv", header + "R1,{paid},2026-01-02,10.00\n")
+    press(open(), "", if is_same { one_fits } else { nothing_fits })
+  })
+}
+
+test "ids that differ as one customer's spellings may are still different" with scenarios {
+  with_files(() => {
+    rows =
+      ["İ1", "I1", "A 1", "A  1", "Ά1", "Α1", "A’1", "A'1"].map(id => "{id},Ann,2026-01-01,1\n")
+    write_file("in.csv", header + rows.join(""))
+    expect printed_report().contains("credit notes: 8, totaling 8.00")
+  })
+}
+
+test "invoices under two spellings are searched together, and a match across them is resumed"
+    with scenarios {
+  with_files(() => {
+    write_file(
+      "in.csv",
+      header
+        + "A,Yıldız Gıda,2026-01-01,100.00\n"
+        + "B,YILDIZ GIDA,2026-01-02,60.00\nC,YILDIZ GIDA,2026-01-03,40.00\n",
+    )
+    write_file("paid.csv", header + "R1,YILDIZ GIDA,2026-01-10,100.00\n")
+    first = open()
+    press(first, "a", "No receipt is clear-cut.")
+    expect screen(first).contains("2 combinations fit exactly.")
+    press(first, "c\x1b[H \r", "Matched R1, and saved.")
+    expect saved_matches() == ["R1: A"]
+    quit(first)
+    press(open(), "", "Matched to the cent.")
+  })
+}
