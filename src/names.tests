@@ -76,3 +76,65 @@ test "an id that's read a second time stays the same" (written: Text) {
   once = id(written + each("", "\u{131}\u{301}", "ǰ", "ΐ", "ẞ", "e\u{200b}\u{301}"))
   expect id(once) == once
 }
+
+// Each row has the ways to write one letter or sign of a customer's name. No two rows are the same.
+const alphabet: List<List<Text>> = [
+  ["i", "I", "ı", "İ"],
+  ["í", "Í", "ı\u{301}"],
+  ["ï"],
+  ["z", "Z"],
+  ["ż", "Ż"],
+  ["u"],
+  ["ü", "Ü"],
+  ["α", "ά", "Α", "Ά", "ἀ", "ᾶ", "Ἅ"],
+  ["ι", "ί", "ϊ", "ΐ", "Ϊ"],
+  ["σ", "ς", "Σ"],
+  ["и"],
+  ["й"],
+  ["'", "’"],
+  ["‘"],
+  ["."],
+  ["1"],
+  ["- -", "-  -", "- \u{a0}\u{200b} -"],
+  ["--x"],
+]
+
+// A row of the alphabet, and the way in which each of two people writes it.
+type Letters = List<(u8, u8, u8)> where it.size <= 8
+
+fn spelled(row: u8, way: u8) -> Text {
+  ways = alphabet[Int(row) % alphabet.size]
+  ways[Int(way) % ways.size]
+}
+
+fn is_one_customer(billed: Str, paid: Str) -> Bool {
+  ledger = Ledger.new(read_rows(["A"], billed), read_rows(["R"], paid), Book.new())
+  ledger.open_items(Book.new(), ledger.receipts[0].customer).size == 1
+}
+
+test "a customer is the same however each letter is written, and not if one is changed" (
+  letters: Letters,
+  disguises: List<Disguise>,
+  last: (u8, u8, u8, u8),
+) {
+  billed = letters.map(((row, way, _)) => spelled(row, way)).join("") + spelled(last.0, last.1)
+  start = letters.map(((row, _, way)) => spelled(row, way)).join("")
+  expect is_one_customer(billed, disguised(start + spelled(last.0, last.3), disguises))
+  expect is_one_customer(billed, disguised(start + spelled(last.2, last.3), disguises))
+    == (Int(last.0) % alphabet.size == Int(last.2) % alphabet.size)
+}
+
+test "no letter makes another customer in capitals or in small letters" {
+  for code in 0..0x2_0000 {
+    letter = Char.of(u32(code)) else continue
+    if not unicode.is_upper(letter) and not unicode.is_lower(letter) { continue }
+    name = "a{letter}a"
+    expect key(unicode.upper(name)) == key(name) and key(unicode.lower(name)) == key(name)
+  }
+}
+
+// Otherwise a match in an older work file could be marked CHANGED.
+test "names that differ only in case or encoding are one customer" (written: Text) {
+  name = written + each("", "İ\u{328}", "ᾴ", "ΐ", "\u{131}\u{307}", " \u{301}")
+  expect key(unicode.fold_full(unicode.nfd(name))) == key(name)
+}
