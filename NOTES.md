@@ -34,6 +34,8 @@
 - Ids are shown in capitals. Ids or customers are the same if they differ only in case, in invisible
   characters, in the kind of space or in how an accent is encoded. That goes for the ids in a work
   file too. "Acme" and "Acme Ltd" are different customers.
+- A customer is shown under the first of its spellings in the files, and `/` finds it by any of them.
+  A diaeresis or a breathing on a Greek letter is an accent, but an iota below one is the letter ι.
 - A file with a bad row or a repeated id is refused whole, with the line. So is an amount that could
   be misread, such as 1.500 or 12,50, or that has more than 13 digits before the point, and a file
   whose amounts come to more than 10^16.

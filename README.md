@@ -106,6 +106,11 @@ in its file, and stay the same from one export to the next.
     INV-1019,Alder & Finch,2026-10-05,1240.00
     CN-201,Alder & Finch,2026-10-27,-120.00
 
+Case, invisible characters and the kind of space don't count in an id or a customer's name. In a name,
+i, I, ı and İ are also one letter, accents on Greek letters don't count, ’ is the same as ', and a run
+of spaces counts as one. **Other accents and punctuation still count.** So Müller and MULLER are two
+customers, as are "Acme Ltd" and "ACME LTD.", and neither's receipts meet the other's invoices.
+
 ## The search
 It covers every combination of about 35 open items, or about 44 with `d`, and far more if the
 amounts repeat or the receipt is small. Beyond that, or after 100 fits (1,000 with `d`, and fewer if

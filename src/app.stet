@@ -223,7 +223,7 @@ pub fn App.open_find(edit self, within: Table) {
 // Selects the table's next row that mentions what was typed, or the last query if nothing was.
 pub fn App.find(edit self, within: Table) {
   if not @typed.is_blank() { @query = @typed }
-  wanted = names.key(@query)
+  wanted = Query { text: names.folded(@query), name: names.key(@query) }
   found = match within {
     :receipts =>
       next_row(@receipt_row, @ledger.receipts.size, row => mentions(@ledger.receipts[row], wanted))
@@ -243,9 +243,12 @@ pub fn App.find(edit self, within: Table) {
   }
 }
 
-fn mentions(entry: Entry, wanted: Str) -> Bool {
+// What's looked for anywhere in a row, and what's looked for in its customer's name.
+data Query { text: Text, name: Text }
+
+fn mentions(entry: Entry, wanted: Query) -> Bool {
   row = "{entry.id} {entry.customer} {entry.date} {entry.amount} {money.show(entry.amount)}"
-  names.key(row).contains(wanted)
+  names.folded(row).contains(wanted.text) or names.key(entry.customer).contains(wanted.name)
 }
 
 // Looks on from the current row, and around from the top.

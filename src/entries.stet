@@ -106,7 +106,7 @@ fn parse_row(reader: csv.Reader, titles: [Text]) -> Entry {
 fn cell(reader: csv.Reader, titles: [Text], column: Str) -> Text {
   at = titles.find(column) else panic("the header was checked")
   text = unicode.trim(reader.row[at])
-  if names.key(text).is_empty() {
+  if names.folded(text).is_empty() {
     fail BadRow { line: reader.line, problem: "the {column} is missing" }
   }
 

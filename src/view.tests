@@ -698,3 +698,22 @@ test "an Enter that comes too soon says why, and leaves room for the verdict" {
   expect screen.contains("3 combinations fit exactly. The choice is yours.")
   expect screen.ends_with("Not done: Enter came before the verdict was shown.")
 }
+
+test "/ finds a customer by any spelling, but an id only by its own" {
+  receipts = [entry("R", 1), entry("A 1", 1, customer: "Yıldız Gıda"), entry("A  1", 1)]
+  (query, row) = each(("YILDIZ  GIDA", 1), ("yildiz", 1), ("a  1", 2))
+  var desk = Desk.with_entries([], receipts)
+  _ = desk.press("/{query}\r")
+  expect desk.app.receipt_row == row
+}
+
+test "a match that was saved under a spelling which no longer comes first isn't CHANGED" {
+  item = entry("B", 100, customer: "YILDIZ GIDA")
+  matched = part_of(item, "R", 60)
+  payment = PartPayment { item_id: "B", paid: 60, left: 40 }
+  book = helpers.apply("work", Book.new(), :pay_part(matched, payment))
+  ledger = Ledger.new([entry("A", 5, customer: "Yıldız Gıda"), item], [matched.receipt], book)
+  var desk = Desk { app: App.new(ledger, book, 0), session: ui.Session.new((80, 24)) }
+  expect desk.press("").contains("Matched to the cent.") and desk.press("").contains("◐ 40.00")
+  expect desk.press("u").contains("Undid the match of R")
+}
