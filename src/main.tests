@@ -990,3 +990,54 @@ test "invoices under two spellings are searched together, and a match across the
     press(open(), "", "Matched to the cent.")
   })
 }
+
+const january_invoices = header + "A,Acme,2026-01-01,100.00\nB,Acme,2026-01-02,250.00\n"
+const january_receipts = header + "R1,Acme,2026-01-10,350.00\n"
+
+// Matches R1 to A and B, before the files change.
+fn match_in_january() {
+  write_file("in.csv", january_invoices)
+  write_file("paid.csv", january_receipts)
+  quit(open_and_match())
+}
+
+// The report's lines about a single contradicted match.
+fn reported_changes() -> List<Text> {
+  printed = printed_report()
+  rest = printed.cut_text("Matches that the files now contradict: 1\n").1 else ""
+  rest.cut_text("\n\n").0.lines().map(line => copy line.trim())
+}
+
+test "each of a match's changes is named, and each changed item is marked" with scenarios {
+  b_raised = "B was 250.00 and is now 2,500.00"
+  a_moved = "A was dated 2026-01-01 and is now dated 2025-12-31"
+  with_files(() => {
+    match_in_january()
+    raised = january_invoices.replace("250.00", "2500.00")
+    write_file("in.csv", raised.replace("2026-01-01", "2025-12-31"))
+    expect reported_changes() == ["R1: {b_raised}", "R1: {a_moved}"]
+    first = open()
+    expect words_on(first).contains("CHANGED since it was matched: {b_raised}; {a_moved}.")
+    expect screen(first).contains("! A ") and screen(first).contains("! B ")
+
+    write_file("in.csv", raised)
+    expect reported_changes() == ["R1: {b_raised}"]
+    second = open()
+    expect words_on(second).contains("CHANGED since it was matched: {b_raised}. Undo it")
+    expect screen(second).contains("✓ A ") and screen(second).contains("! B ")
+  })
+}
+
+test "a match's changed amounts are reported first, then customers, and then dates" with scenarios {
+  with_files(() => {
+    match_in_january()
+    write_file("in.csv", january_invoices.replace("Acme,2026-01-01,100", "Bolt,2026-01-03,120"))
+    write_file("paid.csv", january_receipts.replace("01-10", "01-11"))
+    expect reported_changes() == [
+      "R1: A was 100.00 and is now 120.00",
+      "R1: A belonged to Acme and now belongs to Bolt",
+      "R1: R1 was dated 2026-01-10 and is now dated 2026-01-11",
+      "R1: A was dated 2026-01-01 and is now dated 2026-01-03",
+    ]
+  })
+}
