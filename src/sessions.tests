@@ -131,6 +131,27 @@ fn Model.has_changed(self, matched: Match) -> Bool {
   ([matched.receipt] + matched.items).any(was => now.any(it => it.id == was.id and differ(it, was)))
 }
 
+// Each change to the match's entries, in the order in which they're to be told.
+fn Model.changes(self, matched: Match) -> List<Text> {
+  var amounts = List<Text>(), customers = List<Text>(), dates = List<Text>()
+  for was in [matched.receipt] + matched.items {
+    now = copy ((@invoices + @receipts).first_where(it => it.id == was.id) else continue)
+    if now.amount != was.amount {
+      amounts.push("{was.id} was {was.amount} and is now {now.amount}")
+    }
+
+    if not now.customer.equals_no_case_ascii(was.customer) {
+      customers.push("{was.id} belonged to {was.customer} and now belongs to {now.customer}")
+    }
+
+    if now.date != was.date {
+      dates.push("{was.id} was dated {was.date} and is now dated {now.date}")
+    }
+  }
+
+  amounts + customers + dates
+}
+
 // The match's entries that aren't in the files.
 fn Model.missing(self, matched: Match) -> List<Entry> {
   ([matched.receipt] + matched.items).filter(it => not @ids_in_files.has(it.id))
@@ -287,8 +308,9 @@ fn check_tables(screen: Screen, model: Model) {
     is_settled = holds.first() is some(hold) and model.left_of(hold.item) == 0
     is_part_paid = not holds.is_empty() and not is_settled
     balance = model.at_balance(item).amount
-    expect row.contains("✓ {item.id} ") == is_settled
-    expect row.contains("! {item.id} ") == (is_part_paid and balance == 0)
+    has_changed = holds.any(hold => differ(hold.item, item))
+    expect row.contains("✓ {item.id} ") == (is_settled and not has_changed)
+    expect row.contains("! {item.id} ") == has_changed
 
     // The receipts are in the order in which they were matched, which the model doesn't keep.
     amount = if is_part_paid and balance != 0 { "◐ {balance}" } else { "{item.amount}" }
@@ -309,6 +331,10 @@ fn check_panel(screen: Screen, model: Model) {
   first = screen.line(title(receipt), 1)
   if model.matches.get(receipt.id) is some(matched) {
     expect first.starts_with(if model.has_changed(matched) { "CHANGED" } else { "Matched to the" })
+    if model.has_changed(matched) {
+      expect screen.lines.join(" ").contains("matched: {model.changes(matched).join("; ")}. Undo")
+    }
+
     for item in matched.items {
       held = held_in(matched, item)
       expect screen.has(
@@ -428,16 +454,16 @@ fn check_report(take rest: Screen, model: Model) {
   changed = model.matches.values().filter(matched => model.has_changed(matched))
   if not changed.is_empty() {
     expect rest.next() == "Matches that the files now contradict: {changed.size}"
-    listed = List.filled_by(changed.size, _ => rest.next())
-    for matched in changed {
-      line = listed.first_where(it => it.starts_with("{matched.receipt.id}: "))
-        else panic("{matched.receipt.id} isn't listed")
-      cut_off = matched.items.filter(
-        was => model.left_of(was) != 0
-          and model.invoices.any(now => now.id == was.id and differ(now, was))
+
+    // The matches are in the order in which they were made, which the model doesn't keep.
+    var unlisted = copy changed
+    while not unlisted.is_empty() {
+      at = unlisted.find_where(matched => rest.lines[0].starts_with("{matched.receipt.id}: "))
+      check_changes(
+        edit rest,
+        model,
+        unlisted.remove(at else panic("{rest.lines[0]} isn't expected")),
       )
-      expect line.split(';').list()[1..].map(it => copy it)
-        == cut_off.map(was => " {model.left_of(was)} of {was.id} was left to pay")
     }
   }
 
@@ -452,6 +478,20 @@ fn check_report(take rest: Screen, model: Model) {
   earlier = model.matches.values().filter(matched => not current.has(matched))
   expect rest.lines
     == write_off_lines("Earlier write-offs", earlier) + write_off_lines("Write-offs", current)
+}
+
+// A part-paid invoice's balance goes beside the first of its changes.
+fn check_changes(edit rest: Screen, model: Model, matched: Match) {
+  var part_paid = matched.items.filter(item => model.left_of(item) != 0)
+  for change in model.changes(matched) {
+    var line = "{matched.receipt.id}: {change}"
+    if part_paid.find_where(item => change.starts_with("{item.id} ")) is some(at) {
+      item = part_paid.remove(at)
+      line.add("; {model.left_of(item)} of {item.id} was left to pay")
+    }
+
+    expect rest.next() == line
+  }
 }
 
 fn write_off_lines(heading: Str, matches: [Match]) -> List<Text> {
@@ -1077,6 +1117,25 @@ test "whatever another window takes away, and whichever key takes that in, the s
   expect office.windows[0].model.mishaps.size == 1
   office.press(down)
   expect office.windows[0].model.mishaps.is_empty()
+}
+
+// Nor do they often change more than one of a match's entries.
+test "whatever an export does to a match's entries, each change is named and marked" (
+  invoices: (Row?, Row?),
+  receipt: Row?,
+  is_part_paid: Bool,
+) {
+  item = Row { customer: :ann, cents: 2, day: 1 }
+  var office =
+    Office.new([item, item], [Row { ..item, cents: if is_part_paid { 3 } else { 4 } }], false)
+  for key in ["c", " ", down, " "] { office.press(key) }
+  for key in if is_part_paid { ["p", "y"][..] } else { ["\r"][..] } { office.press(key) }
+  expect office.work.matches.size == 1
+
+  export(edit office.invoices, "I0", invoices.0)
+  export(edit office.invoices, "I1", invoices.1)
+  office.undergo(:export_receipt(0, receipt))
+  for key in ["v", "v", "r"] { office.press(key) }
 }
 
 // Nor do they often leave write-offs under both headings.

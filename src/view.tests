@@ -717,3 +717,24 @@ test "a match that was saved under a spelling which no longer comes first isn't 
   expect desk.press("").contains("Matched to the cent.") and desk.press("").contains("◐ 40.00")
   expect desk.press("u").contains("Undid the match of R")
 }
+
+test "the screen gives a match's changes in order, and counts those that don't fit" {
+  size = each((80, 13), (50, 16), (65, 16), (100, 24))
+  items = List.filled_by(each(1, 2, 3, 40), at => entry("I{at}", 100))
+  receipt = entry("R", items.sum(item => item.amount) - 1)
+  matched = Match { receipt, items, write_off: WriteOff { reason: :other, difference: -1 } }
+  changed = items.map(item => entry(item.id, 120, day: 2, customer: "Bolt"))
+  has_receipt = each(true, false)
+  var desk = Desk.resumed(matched, changed, if has_receipt { [receipt][..] } else { [] }, size)
+  changes = items.map(item => "{item.id} was 100.00 and is now 120.00")
+    + items.map(item => "{item.id} belonged to Ann and now belongs to Bolt")
+    + items.map(item => "{item.id} was dated 2026-01-01 and is now dated 2026-01-03")
+
+  screen = words_of(desk.press(""))
+  count = changes.count(change => screen.contains(change))
+  rest = if count == changes.size { "" } else { "; and {changes.size - count} more in the report" }
+  expect count > 0 and screen.contains("matched: {changes[..count].join("; ")}{rest}. Undo it")
+  expect screen.contains("Written off: other, 1.00 short.")
+  expect screen.contains("This receipt is no longer in") == not has_receipt
+  if size == (100, 24) { expect count >= min(changes.size, 6) }
+}
