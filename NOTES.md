@@ -28,7 +28,8 @@
     them or none.
 13. However fast I type, I'm told of a failed save, and of receipts that `y` left out.
 14. Enter never accepts one of several fits before I've been shown that there are several.
-15. The report has every write-off exactly once.
+15. The report has every write-off exactly once, and every change to a matched entry that's still in
+    the files.
 
 ## Other rules
 - Ids are shown in capitals. Ids or customers are the same if they differ only in case, in invisible
@@ -100,10 +101,12 @@
   that has, and says what would be lost. It shortens an id of over 150 columns, or 75 if it names
   two. `y` undoes the match. Any other key keeps it and does nothing else, but Ctrl-C quits.
 - If an entry's amount, date or customer changes after it was matched, the match is marked CHANGED
-  and is reported. It keeps what it holds until it's undone.
+  and is reported. It keeps what it holds until it's undone. Among changes of one kind, the
+  receipt's comes first, and then the items' in the match's order.
+- A changed item is marked `!` wherever it's listed, which is under the customer that it now has.
 - A part-paid invoice that has changed is marked `!`, and isn't open until all its matches are
-  undone or the change is put back. The report gives the balance that was left beside each of those
-  matches.
+  undone or the change is put back. For each of those matches, the report gives the balance that was
+  left beside the invoice's first change.
 - The report shares a fixed effort among the receipts. So on a long ledger it may say "cut short" or
   "not searched" where the screen gets to the end.
 - The terminal needs 80 columns by 13 rows, or 50 by 16. In a smaller one, the verdict, the

@@ -111,6 +111,10 @@ i, I, ı and İ are also one letter, accents on Greek letters don't count, ’ i
 of spaces counts as one. **Other accents and punctuation still count.** So Müller and MULLER are two
 customers, as are "Acme Ltd" and "ACME LTD.", and neither's receipts meet the other's invoices.
 
+If an export changes a matched entry, the match is marked CHANGED, and each changed item `!`. The
+report has a line for each change: a match's amounts first, then its customers, then its dates. The
+screen names as many as fit, in that order, and counts the rest.
+
 ## The search
 It covers every combination of about 35 open items, or about 44 with `d`, and far more if the
 amounts repeat or the receipt is small. Beyond that, or after 100 fits (1,000 with `d`, and fewer if

@@ -29,9 +29,11 @@ pub spec fn is_respelled(a: Entry, b: Entry) -> Bool {
 pub fn Entry.has_terms_of(self, other: Entry) -> Bool {
   claim if @id == other.id { result == is_respelled(self, other) }
 
-  @amount == other.amount
-    and @date == other.date
-    and (@customer == other.customer or names.key(@customer) == names.key(other.customer))
+  @amount == other.amount and @date == other.date and @has_customer_of(other)
+}
+
+pub fn Entry.has_customer_of(self, other: Entry) -> Bool {
+  @customer == other.customer or names.key(@customer) == names.key(other.customer)
 }
 
 pub fn parse(text: Str) -> List<Entry> {

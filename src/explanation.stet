@@ -4,6 +4,7 @@ import extra/tui { Run, Style }
 import ./app { App, Findings }
 import ./book { Match }
 import ./entries { Entry }
+import ./ledger { Difference }
 import ./money { Amount, Money }
 import ./proposals { Proposal, Verdict }
 import ./styles
@@ -24,30 +25,60 @@ pub fn show(edit app: App, rows: Size) {
       if rows >= min_rows_for_separator { ui.separator() }
       balance(app, receipt)
     } else if app.matched() is some(matched) {
-      match_details(app, matched)
+      ui.with_size((columns, inner_rows) => match_details(app, matched, columns, inner_rows))
     } else {
       ui.label("This receipt is for nothing, so it needs no match.")
     }
   })
 }
 
-fn match_details(app: App, matched: Match) {
-  if app.ledger.contradiction(matched) is some(text) {
-    ui.text("CHANGED since it was matched: {text}. Undo it, and match it again.", style: styles.bad)
-  } else {
+fn match_details(app: App, matched: Match, columns: Size, rows: Size) {
+  is_carried = app.ledger.carried.has(matched.receipt.id)
+  written_off = matched.write_off.map(write_off => {
+    "Written off: {write_off.reason.title}, {money.show_difference(write_off.difference)}."
+  })
+
+  differences = app.ledger.differences(matched)
+  if differences.is_empty() {
     ui.label("Matched to the cent.", style: styles.good)
+  } else {
+    // The changes leave room for the lines below, and for the first row of the items.
+    below =
+      (if is_carried { 2 } else { 1 }) + (written_off.map(text => height(text, columns)) else 0)
+    ui.text(changes_within(differences, columns, rows - below), style: styles.bad)
   }
 
-  if app.ledger.carried.has(matched.receipt.id) {
+  if is_carried {
     ui.label("This receipt is no longer in the file of receipts.", style: styles.caution)
   }
 
-  if matched.write_off is some(write_off) {
-    amount = money.show_difference(write_off.difference)
-    ui.text("Written off: {write_off.reason.title}, {amount}.", style: styles.caution)
+  if written_off is some(text) { ui.text(text, style: styles.caution) }
+  ui.column(height: :fill, () => ui.text(itemized(matched.items, matched.parts)))
+}
+
+fn height(text: Str, columns: Size) -> Size { tui.wrap([Run { text }], columns).size }
+
+// Names as many of the changes as fit.
+fn changes_within(differences: [Difference], columns: Size, rows: Int) -> Text {
+  var count = 0
+  while count < differences.size and height(changes(differences, count + 1), columns) <= rows {
+    count += 1
   }
 
-  ui.text(itemized(matched.items, matched.parts))
+  changes(differences, count)
+}
+
+// Names the first `count` of the changes, and counts the rest.
+fn changes(differences: [Difference], count: Size) -> Text {
+  var parts = differences[..count].map(difference => difference.message())
+  rest = differences.size - count
+  if count == 0 {
+    parts.push("{rest.with_noun("change")} in the report")
+  } else if rest > 0 {
+    parts.push("and {rest.with_commas()} more in the report")
+  }
+
+  "CHANGED since it was matched: {parts.join("; ")}. Undo it, and match it again."
 }
 
 table verdict_style(verdict: Verdict) -> Style {

@@ -120,39 +120,66 @@ spec fn is_unchanged(was: Entry, list: [Entry]) -> Bool {
   every now in list { now.id != was.id or is_respelled(now, was) }
 }
 
-// Says how the files now contradict a match, if they do. An entry that has left them doesn't, since
-// an export may list only what's unpaid.
-pub fn Ledger.contradiction(self, matched: Match) -> Text? {
-  claim (result is none) == @agrees_with(matched)
+// A match's differences are listed in this order.
+pub type Term = amount | customer | date
 
-  if @receipt_rows.get(matched.receipt.id) is some(row)
-      and difference(matched.receipt, @receipts[row]) is some(text) {
-    return text
+// One way in which an entry has changed since it was matched.
+pub data Difference { term: Term, was: Entry, now: Entry }
+
+pub fn Difference.message(self) -> Text {
+  match @term {
+    :amount => "{@was.id} was {money.show(@was.amount)} and is now {money.show(@now.amount)}"
+    :customer => "{@was.id} belonged to {@was.customer} and now belongs to {@now.customer}"
+    :date => "{@was.id} was dated {@was.date} and is now dated {@now.date}"
+  }
+}
+
+// `found` has every changed amount, customer and date of the match's entries, in that order.
+pub spec fn Ledger.is_fully_told(self, matched: Match, found: [Difference]) -> Bool {
+  has_each_change(found, matched.receipt, @receipts)
+    and matched.items.all(item => has_each_change(found, item, @invoices))
+    and every i in 1..found.size { Int(found[i - 1].term) <= Int(found[i].term) }
+}
+
+spec fn has_each_change(found: [Difference], was: Entry, list: [Entry]) -> Bool {
+  every now in list { now.id != was.id or covers(found, was, now) }
+}
+
+spec fn covers(found: [Difference], was: Entry, now: Entry) -> Bool {
+  (was.amount == now.amount or found.has(Difference { term: :amount, was, now }))
+    and (was.date == now.date or found.has(Difference { term: :date, was, now }))
+    and (names.key(was.customer) == names.key(now.customer)
+      or found.has(Difference { term: :customer, was, now }))
+}
+
+// Returns each way in which the files now contradict a match. An entry that has left them doesn't,
+// since an export may list only what's unpaid.
+pub fn Ledger.differences(self, matched: Match) -> List<Difference> {
+  claim result.is_empty() == @agrees_with(matched)
+  claim @is_fully_told(matched, result)
+
+  var found = List<Difference>()
+  if @receipt_rows.get(matched.receipt.id) is some(row) {
+    found.append(compare(matched.receipt, @receipts[row]))
   }
 
   for item in matched.items {
-    if @invoice_rows.get(item.id) is some(row) and difference(item, @invoices[row]) is some(text) {
-      return text
-    }
+    if @invoice_rows.get(item.id) is some(row) { found.append(compare(item, @invoices[row])) }
   }
 
-  none
+  found.sort_by(difference => Int(difference.term))
+  found
 }
 
-fn difference(was: Entry, now: Entry) -> Text? {
-  claim if was.id == now.id { (result is none) == is_respelled(now, was) }
+fn compare(was: Entry, now: Entry) -> List<Difference> {
+  claim if was.id == now.id { result.is_empty() == is_respelled(now, was) }
+  claim covers(result, was, now)
 
-  if was == now { return none }
-  if was.amount != now.amount {
-    return "{was.id} was {money.show(was.amount)} and is now {money.show(now.amount)}"
-  }
-
-  if was.date != now.date {
-    return "{was.id} was dated {was.date} and is now dated {now.date}"
-  }
-
-  if names.key(was.customer) == names.key(now.customer) { return none }
-  "{was.id} belonged to {was.customer} and now belongs to {now.customer}"
+  var found = List<Difference>()
+  if was.amount != now.amount { found.push(Difference { term: :amount, was, now }) }
+  if not was.has_customer_of(now) { found.push(Difference { term: :customer, was, now }) }
+  if was.date != now.date { found.push(Difference { term: :date, was, now }) }
+  found
 }
 
 // Returns the match's part-paid invoices that have changed in their file, each with the balance
@@ -174,8 +201,17 @@ pub fn Ledger.suspended_balances(self, matched: Match, book: Book) -> List<Entry
   })
 }
 
+// The table asks this for each cell, so it stops at the first change.
 pub fn Ledger.is_contradicted(self, receipt: Entry, book: Book) -> Bool {
-  book.matches.get(receipt.id) is some(matched) and @contradiction(matched) is not none
+  claim result == (book.matches.get(receipt.id) is some(held) and not @agrees_with(held))
+
+  matched = book.matches.get(receipt.id) else return false
+  has_changed(matched.receipt, @receipts, @receipt_rows)
+    or matched.items.any(item => has_changed(item, @invoices, @invoice_rows))
+}
+
+fn has_changed(was: Entry, list: [Entry], rows: Map<Text, Size>) -> Bool {
+  rows.get(was.id) is some(row) and not was.has_terms_of(list[row])
 }
 
 // The items that have a balance, each with that as its amount. An entry for 0.00 needs no match,

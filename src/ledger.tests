@@ -23,7 +23,8 @@ fn book_with_match() -> Book {
 
 fn contradiction_in(invoices: [Entry], receipts: [Entry]) -> Text? {
   book = book_with_match()
-  Ledger.new(invoices, receipts, book).contradiction(book.matches["R"])
+  differences = Ledger.new(invoices, receipts, book).differences(book.matches["R"])
+  if differences.is_empty() { none } else { differences.map(it => it.message()).join("; ") }
 }
 
 test "with next month's receipts, what was settled stays settled" {

@@ -45,12 +45,24 @@ fn finding_lines(finding: Finding) -> List<Text> {
 
 fn contradiction_lines(contradictions: [Contradiction]) -> List<Text> {
   if contradictions.is_empty() { return [] }
-  section = contradictions.map(row => {
-    balances = row.left.map(item => "; {money.show(item.amount)} of {item.id} was left to pay")
-    "  {row.receipt_id}: {row.problem}{balances.join("")}"
-  })
+  ["", "Matches that the files now contradict: {contradictions.size.with_commas()}"]
+    + contradictions.flat_map(row => difference_lines(row))
+}
 
-  ["", "Matches that the files now contradict: {section.size.with_commas()}"] + section
+// A part-paid invoice's balance goes beside the first of its changes.
+fn difference_lines(row: Contradiction) -> List<Text> {
+  var balances = Map.of(row.left, item => (item.id, item.amount))
+  var section = List<Text>()
+  for difference in row.differences {
+    var line = "  {row.receipt_id}: {difference.message()}"
+    if balances.swap_remove(difference.was.id) is some(left) {
+      line.add("; {money.show(left)} of {difference.was.id} was left to pay")
+    }
+
+    section.push(line)
+  }
+
+  section
 }
 
 fn item_lines(open: [Entry], book: Book) -> List<Text> {

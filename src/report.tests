@@ -137,7 +137,8 @@ test "a changed invoice's balance is given, even if its match has another change
   book.accept(part_of(a, "S", 15))
   expect lines(Ledger.new([entry("A", 0), entry("B", 6), c], [], book), book, 5)[2..] == [
     "Matches that the files now contradict: 2",
-    "  R: B was 5.00 and is now 6.00; 25.00 of A was left to pay",
+    "  R: B was 5.00 and is now 6.00",
+    "  R: A was 100.00 and is now 0.00; 25.00 of A was left to pay",
     "  S: A was 100.00 and is now 0.00; 25.00 of A was left to pay",
     "",
     "Open invoices and credit notes: 1, totaling 8.00",

@@ -101,13 +101,16 @@ fn receipt_status(app: App, receipt: Entry) -> Status {
 }
 
 fn invoice_status(app: App, item: Entry) -> Status {
+  if app.book.holdings.get(item.id) is some(holding) and not item.has_terms_of(holding.item) {
+    return :changed
+  }
+
   if app.book.is_settled(item) {
     return if app.is_ticked(item) { :settled_here } else { :done }
   }
 
-  if app.book.is_part_paid(item) {
-    if app.book.balance(item) == 0 { return :changed }
-    if app.is_ticked(item) and app.matched() is not none { return :part_paid_here }
+  if app.book.is_part_paid(item) and app.is_ticked(item) and app.matched() is not none {
+    return :part_paid_here
   }
 
   if app.is_ticked(item) { :ticked } else if item.amount == 0 { :nil } else { :open }

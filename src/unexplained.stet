@@ -1,7 +1,7 @@
 // Works out whatever is still unexplained. report.stet puts it in words.
 import ./book { Book, WriteOff }
 import ./entries { Entry }
-import ./ledger { Ledger, at_balance, is_unmatched, left_to_settle, open_part }
+import ./ledger { Difference, Ledger, at_balance, is_unmatched, left_to_settle, open_part }
 import ./money { Money, Tolerance }
 import ./proposals { Effort, Verdict, cents_of, is_true }
 import ./ways { fits_are_counted, ways }
@@ -21,7 +21,7 @@ pub data NearMiss { difference: Money, reason: Text }
 pub data Unmatched { receipt: Entry, finding: Finding }
 
 // `left` has the balances of the match's part-paid invoices that have changed.
-pub data Contradiction { receipt_id: Text, problem: Text, left: List<Entry> }
+pub data Contradiction { receipt_id: Text, differences: List<Difference>, left: List<Entry> }
 
 pub data WrittenOff { receipt: Entry, write_off: WriteOff }
 
@@ -50,6 +50,11 @@ spec fn NearMiss.is_true_of(self, receipt: Entry, open: [Entry]) -> Bool {
   @difference != 0 and ways(cents_of(open), receipt.amount.units - @difference.units) >= 1
 }
 
+// It has all of its match's changes.
+spec fn Contradiction.is_complete(self, ledger: Ledger, book: Book) -> Bool {
+  book.matches.get(@receipt_id) is some(matched) and ledger.is_fully_told(matched, @differences)
+}
+
 pub fn gather(ledger: Ledger, book: Book, tolerance: Tolerance) -> Unexplained {
   // Just the receipts that no match holds are listed, apart from those for 0.00, and every balance.
   claim result.unmatched.map(row => row.receipt)
@@ -60,6 +65,8 @@ pub fn gather(ledger: Ledger, book: Book, tolerance: Tolerance) -> Unexplained {
   claim every id, matched in book.matches {
     ledger.agrees_with(matched) != result.contradictions.any(row => row.receipt_id == id)
   }
+
+  claim result.contradictions.all(row => row.is_complete(ledger, book))
 
   // Each verdict is about all that the customer has left to settle, as it is on the screen.
   claim every row in result.unmatched {
@@ -160,6 +167,8 @@ fn contradictions(ledger: Ledger, book: Book) -> List<Contradiction> {
     ledger.agrees_with(matched) != result.any(row => row.receipt_id == id)
   }
 
+  claim result.all(row => row.is_complete(ledger, book))
+
   var found = List<Contradiction>()
   for receipt_id, matched in book.matches {
     invariant every row in found { not _rest.has(row.receipt_id) }
@@ -167,10 +176,11 @@ fn contradictions(ledger: Ledger, book: Book) -> List<Contradiction> {
       _rest.has(id) or ledger.agrees_with(done) != found.any(row => row.receipt_id == id)
     }
 
-    if ledger.contradiction(matched) is some(problem) {
+    differences = ledger.differences(matched)
+    if not differences.is_empty() {
       found.push(Contradiction {
         receipt_id,
-        problem,
+        differences,
         left: ledger.suspended_balances(matched, book),
       })
     }

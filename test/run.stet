@@ -1,8 +1,8 @@
 // Types into the built program, PROGRAM, on a terminal of its own, and checks what it draws.
 //
 // The ledger is long: 100,000 invoices and 10,000 receipts, and half of the invoices are one
-// customer's. Then all of them are settled, and then all part paid or written off. Last, `a`
-// matches 5,000 receipts. Each key has to be answered within the time limit.
+// customer's. Then all of them are settled, then all changed, and then all part paid or written
+// off. Last, `a` matches 5,000 receipts. Each key has to be answered within the time limit.
 import exec
 import io
 import net
@@ -123,6 +123,14 @@ fn main() {
     ("\x1b[B".repeat(50), "R50: 5.00"),
     ("r", "Unmatched receipts: none"),
     ("r", "R50: 5.00"),
+  ])
+
+  io.save("in.csv", io.read_text("in.csv").replace("2026-01-01,5.00", "2026-01-02,6.00"))
+  session([
+    ("", "I0 was 5.00 and is now 6.00; I0 was dated"),
+    ("r", "now contradict: 100,000"),
+    ("\x1b[F", "R99999: I99999 was dated 2026-01-01 and is now dated 2026-01-02"),
+    ("r", "R0: 5.00"),
   ])
 
   write_matched_files("9.00", at => if at % 2 == 0 {
