@@ -92,6 +92,8 @@ fn session(steps: [(Str, Str)], max_time: Duration = forever) {
   terminal = Exec.stream(child, :input) else panic("it has no terminal")
   var screen = tui.Pane.new(80, 24, 0)
   for (keys, text) in steps {
+    // An Enter in the very instant of the verdict would count as having come before it.
+    if keys == "\r" { _ = tasks.sleep(1s) }
     start = Clock.monotonic()
     terminal.add(keys.bytes)
     wait_for(terminal, edit screen, text)
