@@ -345,6 +345,9 @@ pub fn App.warnings(self) -> List<Text> {
 
 // A save that keeps failing is told of once, so that it can't crowd out the verdict.
 pub fn App.raise(edit self, mishap: Mishap, message: Str) {
+  claim @has_unread(mishap)
+  claim mishap is :failed_save or @alerts.size == (old @alerts).size + 1
+
   if mishap is :failed_save {
     @alerts.retain(alert => alert.mishap != mishap or alert.message != message)
   }
@@ -406,6 +409,12 @@ spec fn App.is_as_ticked(self, matched: Match) -> Bool {
 
 // An only fit leaves nothing to choose, so Enter needn't wait for that verdict to be shown.
 pub fn App.is_ready_for_enter(self) -> Bool {
+  claim if result and not @is_verdict_shown {
+    @findings is some(found)
+      and @receipt() is some(receipt)
+      and ways(cents_of(found.open), receipt.amount.units) == 1
+  }
+
   @is_verdict_shown or @findings?.proposals.verdict == :one_fits
 }
 
@@ -470,6 +479,10 @@ pub fn App.adopt(edit self, take book: Book, change: Change? = none) {
 
   var gone = List<Text>()
   for id, held in @book.matches {
+    invariant gone.size > 0 or every done, was in @book.matches {
+      _rest.has(done) or book.matches.get(done) == was or change == :undo(was)
+    }
+
     if book.matches.get(id) != held and not (change is some(:undo(own)) and own == held) {
       gone.push(id)
     }

@@ -163,7 +163,10 @@ pub fn Ledger.differences(self, matched: Match) -> List<Difference> {
     found.append(compare(matched.receipt, @receipts[row]))
   }
 
-  for item in matched.items {
+  for at, item in matched.items {
+    invariant has_each_change(found, matched.receipt, @receipts)
+    invariant every done in matched.items[..at] { has_each_change(found, done, @invoices) }
+
     if @invoice_rows.get(item.id) is some(row) { found.append(compare(item, @invoices[row])) }
   }
 

@@ -10,9 +10,12 @@ const dot_above = '\u{307}'
 pub fn id(written: Str) -> Text { unicode.nfc(unicode.upper(folded(written))) }
 
 // Two customers are the same if their names' keys are.
-pub fn key(name: Str) -> Text {
+pub fn key(name: Str) -> Text { unicode.nfc(simplified(unicode.nfd(folded(name)))) }
+
+// The name has to be folded already, with its accents apart from their letters.
+fn simplified(name: Str) -> Text {
   var kept = "", base = ' '
-  for char in unicode.nfd(folded(name)).chars {
+  for char in name.chars {
     if unicode.category(char) is :nonspacing_mark {
       if not is_ignored_on(base, char) { kept.push_char(char) }
     } else if not (char == ' ' and kept.ends_with(" ")) {
@@ -26,7 +29,7 @@ pub fn key(name: Str) -> Text {
     }
   }
 
-  unicode.nfc(kept)
+  kept
 }
 
 fn is_ignored_on(base: Char, mark: Char) -> Bool {

@@ -24,11 +24,14 @@ const min_table_rows = 4
 // `work` is the file that the matches are saved in.
 pub fn show(edit app: App, edit work: WorkFile) {
   // Nothing is matched or undone until its key is pressed, and `u` alone never takes away a match
-  // whose entries have left the files. What's written off or part paid is what the question shows.
+  // whose entries have left the files. What's written off or part paid is what the question shows,
+  // and Enter makes no choice that hasn't been shown.
   claim before WorkFile.apply(_, _, change) {
     match change {
       :accept(matched) => match matched.write_off {
-        none => ui.is_pressed(:enter) returned true and App.is_ready_for_enter returned true
+        none => ui.is_pressed(:enter) returned true
+          and App.is_ready_for_enter returned true
+          and App.has_gained_choice returned false
         some(write_off) => question.show_write_off(matched.receipt, write_off.difference) called
           and ui.is_pressed(:char(write_off.reason.key)) returned true
       }
