@@ -738,3 +738,18 @@ test "the screen gives a match's changes in order, and counts those that don't f
   expect screen.contains("This receipt is no longer in") == not has_receipt
   if size == (100, 24) { expect count >= min(changes.size, 6) }
 }
+
+test "two changes are named at 100 by 24, and four at 50 by 16" {
+  (a, b, receipt) = (entry("A", 100), entry("B", 250, day: 1), entry("R1", 350, day: 9))
+  matched = Match { receipt, items: [a, b] }
+  if each(true, false) {
+    invoices = [entry("A", 100, day: -1), entry("B", 2500, day: 1)]
+    var desk = Desk.resumed(matched, invoices, [receipt], (100, 24))
+    expect has_in_order(desk.press(""), "B was 250.00 2,500.00; A was dated 2025-12-31. Undo")
+    expect desk.press("").contains("! A ") and desk.press("").contains("! B ")
+  } else {
+    invoices = [entry("A", 120, day: 2, customer: "Bolt"), b]
+    var desk = Desk.resumed(matched, invoices, [entry("R1", 350, day: 10)], (50, 16))
+    expect has_in_order(desk.press(""), "A was 100.00 120.00; Bolt; 2026-01-11; 2026-01-03. Undo")
+  }
+}
