@@ -43,10 +43,11 @@ error. For a failed save, the exit code is then 1, or still 130 after Ctrl-C.
 | r, ?, q | Report, help and quit |
 
 **Enter waits for the verdict.** Unless that's "Only one combination fits exactly.", Enter is refused
-until the verdict has been on the screen, with no dialog open, at a moment when no key was waiting.
+until the verdict has been on the screen, with no dialog open and no key waiting, for a millisecond.
 So an Enter that's already waiting when the verdict is drawn counts as having come before it. That
 starts again with each search: on moving to a receipt, going deeper, undoing, or taking in another
-window's work. Answers to questions can still be typed ahead.
+window's work. Enter is also refused if that work has turned an only fit into a choice. Answers to
+questions can still be typed ahead.
 
 ## Clear-cut receipts
 A receipt is clear-cut if it says "Only one combination fits exactly." `a` gives the number and the
@@ -63,8 +64,9 @@ matches waits for the next `a`. It never writes anything off or leaves an invoic
 can settle a part-paid invoice's balance.
 
 With 5,000 receipts and 50,000 invoices, `a` and `y` each take under 0.1 s if a customer has ten
-open items, and under a second with 40. Where customers have a hundred or more, many searches run to
-their limit, and `a` can take from a second to about 15.
+open items. With 40, `a` takes under a second for invoices of up to 5,000.00, about 4 s for up to
+50,000.00, and about 12 s for up to a million. Where customers have a hundred or more, many searches
+run to their limit, and `a` can take from a second to about 15.
 
 ## Write-offs and part payments
 These are for when what's ticked doesn't agree with the receipt. Both show the amounts and ask first,
@@ -155,7 +157,8 @@ Proved for every input, within the limits that follow this list:
 
 **The report**
 - It has every unmatched receipt that isn't for 0.00, every item with a balance, and every match
-  with an entry whose amount, date or customer has changed.
+  with an entry whose amount, date or customer has changed. It has each of those changes, a match's
+  amounts first, then its customers, and then its dates.
 - Its verdicts are true, and some combination is off by just what each near miss says.
 - It has every write-off once. That's among the earlier ones just if its receipt's id isn't in the
   file, and each list is in the order of the receipts' dates.
@@ -163,6 +166,7 @@ Proved for every input, within the limits that follow this list:
 **Keys**
 - A write-off is saved only after its reason's key, and a part payment only after `y`, each with the
   amounts in its question. `a`'s matches are saved only after `y`, and any other only after Enter.
+- Enter saves only if the window knows of just one fit, or has noted a pause since its last search.
 - An undo is saved only after `u` or `y`. It takes `y` if the match's receipt or one of its items
   was missing from the files when the window opened.
 - Enter, `w` and `p` put together the selected receipt and just the open items that are ticked, each
@@ -207,6 +211,10 @@ Only tested:
 - That `a` counts just the receipts that the screen calls clear-cut, that `y` matches all of them
   that it can and tells you of the rest, which one gets an invoice that two need, and that other
   keys cancel.
+- That a pause is noted only when the screen has been drawn and no key is waiting, and that Enter
+  allows for a second fit from another window. Also that a failed save, or a receipt that `y` left
+  out, stays in sight or is printed, and the exit code. These are tried with random keys typed in haste.
+- Which changes the screen names, how many more it counts, and which items it marks `!`.
 - That each question is whole at the supported sizes, and that `w`'s, `p`'s and `a`'s are drawn
   before their answers are read.
 - That each move, `n`, `d`, `r` and `a` reads the work file, never writes it, and misses no change
