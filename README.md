@@ -157,8 +157,7 @@ Proved for every input, within the limits that follow this list:
 
 **The report**
 - It has every unmatched receipt that isn't for 0.00, every item with a balance, and every match
-  with an entry whose amount, date or customer has changed. It has each of those changes, a match's
-  amounts first, then its customers, and then its dates.
+  with an entry whose amount, date or customer has changed. It has each of those changes.
 - Its verdicts are true, and some combination is off by just what each near miss says.
 - It has every write-off once. That's among the earlier ones just if its receipt's id isn't in the
   file, and each list is in the order of the receipts' dates.
@@ -166,7 +165,8 @@ Proved for every input, within the limits that follow this list:
 **Keys**
 - A write-off is saved only after its reason's key, and a part payment only after `y`, each with the
   amounts in its question. `a`'s matches are saved only after `y`, and any other only after Enter.
-- Enter saves only if the window knows of just one fit, or has noted a pause since its last search.
+- Enter saves only if, when it's pressed, the window knows of just one fit, or has noted a pause
+  since its last search.
 - An undo is saved only after `u` or `y`. It takes `y` if the match's receipt or one of its items
   was missing from the files when the window opened.
 - Enter, `w` and `p` put together the selected receipt and just the open items that are ticked, each
@@ -213,8 +213,8 @@ Only tested:
   keys cancel.
 - That a pause is noted only when the screen has been drawn and no key is waiting, and that Enter
   allows for a second fit from another window. Also that a failed save, or a receipt that `y` left
-  out, stays in sight or is printed, and the exit code. These are tried with random keys typed in haste.
-- Which changes the screen names, how many more it counts, and which items it marks `!`.
+  out, stays in sight or is printed, and the exit code. These are tried with random, hasty keys.
+- The order of a match's changes, which of them the screen names or counts, and the items' `!`.
 - That each question is whole at the supported sizes, and that `w`'s, `p`'s and `a`'s are drawn
   before their answers are read.
 - That each move, `n`, `d`, `r` and `a` reads the work file, never writes it, and misses no change
