@@ -7,18 +7,13 @@ import server/scenarios {
   HostProcess, becomes_true, power_loss, read_file, remove_file, run_command, start_command, wait,
   write_file,
 }
+import ./tests/exports { Exports, acme, ann, header, month, uneven }
+import ./tests/keys_and_words { ctrl_c, down, nothing_fits, one_fits, right, up, words_of }
 
-const header = "id,customer,date,amount\n"
-const invoices_csv = header + "A,Ann,2026-01-01,60\nB,Ann,2026-01-02,40\nC,Ann,2026-01-03,25\n"
-const receipts_csv = header + "R1,ANN,2026-02-01,100\nR2,Ann,2026-02-02,65\n"
-
-fn with_files(scene: fn()) {
-  scenarios.run(
-    main,
-    autostart: false,
-    files: [("in.csv", invoices_csv), ("paid.csv", receipts_csv)],
-    scene,
-  )
+// The scene starts with the exports in in.csv and paid.csv, and no work file.
+fn with_files(exports: Exports, scene: fn()) {
+  files = [("in.csv", exports.invoices.bytes), ("paid.csv", exports.receipts.bytes)]
+  scenarios.run(main, autostart: false, files: files, scene)
 }
 
 fn screen(process: HostProcess) -> Text {
@@ -42,7 +37,7 @@ fn open(arguments: Str = "in.csv paid.csv") -> HostProcess {
 
 test "it opens two files or the sample, and q quits" with scenarios {
   (arguments, amount) = each(("in.csv paid.csv", "100.00"), ("--sample", "2,419.25"))
-  with_files(() => {
+  with_files(ann, () => {
     process = open(arguments)
     expect screen(process).contains(amount)
     process.type_text("q")
@@ -51,23 +46,23 @@ test "it opens two files or the sample, and q quits" with scenarios {
 }
 
 test "Ctrl-C isn't a success" with scenarios {
-  with_files(() => {
+  with_files(ann, () => {
     process = open()
-    process.type_text("\x03")
+    process.type_text(ctrl_c)
     expect process.wait_for_exit(10s) == 130
   })
 }
 
 test "it needs both files, or else the sample" with scenarios {
-  with_files(() => {
+  with_files(ann, () => {
     result = run_command(each("", "in.csv", "--sample in.csv paid.csv"))
     expect result.exit_code == 2 and result.stderr.contains("or else try --sample")
   })
 }
 
 test "it says what's wrong with a file, or that there's no terminal" with scenarios {
-  with_files(() => {
-    write_file("bad.csv", invoices_csv + "a,Bob,2026-01-04,1\n")
+  with_files(ann, () => {
+    write_file("bad.csv", ann.invoices + "a,Bob,2026-01-04,1\n")
     for (arguments, message) in [
       ("bad.csv paid.csv", "bad.csv, line 5: A is already on line 2"),
       ("in.csv gone.csv", "no such file"),
@@ -80,7 +75,7 @@ test "it says what's wrong with a file, or that there's no terminal" with scenar
 }
 
 test "work is resumed, however the last session ended" with scenarios {
-  with_files(() => {
+  with_files(ann, () => {
     first = open()
     press(first, "\r", "Matched R1, and saved.")
     first.signal(each(:term, :kill))
@@ -93,7 +88,7 @@ test "work is resumed, however the last session ended" with scenarios {
 }
 
 test "a match or an undo that's been shown outlasts a power cut" with scenarios {
-  with_files(() => {
+  with_files(ann, () => {
     press(open(), "\r", "Matched R1, and saved.")
     power_loss()
 
@@ -107,7 +102,7 @@ test "a match or an undo that's been shown outlasts a power cut" with scenarios 
 }
 
 test "a work file that can't be read isn't taken for an empty one" with scenarios {
-  with_files(() => {
+  with_files(ann, () => {
     write_file("folder/other.txt", "")
     result = run_command("in.csv paid.csv --work folder --report")
     expect result.exit_code == 1 and result.stdout == "" and result.stderr.contains("folder")
@@ -115,7 +110,7 @@ test "a work file that can't be read isn't taken for an empty one" with scenario
 }
 
 test "two windows can't settle the same invoice" with scenarios {
-  with_files(() => {
+  with_files(ann, () => {
     (first, second) = (open(), open())
     press(second, "n", "B C")
     press(first, "\r", "Matched R1")
@@ -126,41 +121,41 @@ test "two windows can't settle the same invoice" with scenarios {
 
 test "an invoice stays settled if the next export has an invisible character in its id"
     with scenarios {
-  with_files(() => {
+  with_files(ann, () => {
     press(open(), "\r", "Matched R1")
-    write_file("in.csv", invoices_csv.replace("B,", "B\u{200b},"))
+    write_file("in.csv", ann.invoices.replace("B,", "B\u{200b},"))
     expect run_command("in.csv paid.csv --report").stdout
       .contains("credit notes: 1, totaling 25.00")
   })
 }
 
 test "an invisible character in a name doesn't hide an invoice from the search" with scenarios {
-  with_files(() => {
-    write_file("in.csv", invoices_csv.replace("B,Ann", "B,Ann\u{200e}"))
+  with_files(ann, () => {
+    write_file("in.csv", ann.invoices.replace("B,Ann", "B,Ann\u{200e}"))
     expect run_command("in.csv paid.csv --report").stdout.count("Only one combination fits") == 2
   })
 }
 
 test "the sample's work is kept apart from real work" with scenarios {
-  with_files(() => {
+  with_files(ann, () => {
     press(open("--sample"), "\r", "Matched R-01")
     expect read_file("sample-matches.json") is not none and read_file("matches.json") is none
   })
 }
 
 test "an input that's named as the work file is left alone" with scenarios {
-  with_files(() => {
+  with_files(ann, () => {
     result = run_command("in.csv paid.csv --work in.csv")
     expect result.exit_code == 1 and result.stderr.contains("isn't a valid work file")
-    expect read_file("in.csv") == invoices_csv
+    expect read_file("in.csv") == ann.invoices
   })
 }
 
 test "a match whose invoice has changed is flagged, and holds its invoices until it's undone"
     with scenarios {
-  with_files(() => {
+  with_files(ann, () => {
     press(open(), "\r", "Matched R1")
-    write_file("in.csv", invoices_csv.replace(",60", ",61"))
+    write_file("in.csv", ann.invoices.replace(",60", ",61"))
 
     later = open()
     press(later, "", "CHANGED since it was matched: A was 60.00 and is now 61.00.")
@@ -170,7 +165,7 @@ test "a match whose invoice has changed is flagged, and holds its invoices until
 }
 
 test "--near sets how far off a near miss on the screen can be" with scenarios {
-  with_files(() => {
+  with_files(ann, () => {
     (near, is_marked) = each(("40", true), ("39.99", false))
     process = open("in.csv paid.csv --near {near}")
     press(process, "\rn", "Nothing fits exactly.")
@@ -179,7 +174,7 @@ test "--near sets how far off a near miss on the screen can be" with scenarios {
 }
 
 test "--report prints what the saved work leaves unexplained, with no terminal" with scenarios {
-  with_files(() => {
+  with_files(ann, () => {
     press(open("in.csv paid.csv --work w.json"), "\r", "Matched R1")
     result = run_command("in.csv paid.csv --work w.json --report --near 40")
     expect result.exit_code == 0
@@ -211,27 +206,10 @@ test "the terminal is put back after q or SIGTERM"
   expect (Signals.exit_signal == :term) == is_signaled
 }
 
-const acme_invoices =
-  header + "A,Acme,2026-03-01,100.00\nB,Acme,2026-03-02,250.00\nC,Acme,2026-03-03,40.00\n"
-
-const acme_receipts =
-  header + "R1,Acme,2026-03-10,100.00\nR2,Acme,2026-03-11,350.00\nR3,Acme,2026-03-12,40.00\n"
-
-const down = "\x1b[B"
-const nothing_fits = "Nothing fits exactly. Every combination was checked."
 const question = "Undo this match?"
 const r1_has_gone = "One match, R1's, has gone"
 
-fn with_acme_files(scene: fn()) {
-  scenarios.run(
-    main,
-    autostart: false,
-    files: [("in.csv", acme_invoices), ("paid.csv", acme_receipts)],
-    scene,
-  )
-}
-
-// Opens a window, and matches R1 to A in it.
+// Opens a window, and matches R1 to its only fit.
 fn open_and_match() -> HostProcess {
   process = open()
   press(process, "\r", "Matched R1, and saved.")
@@ -243,11 +221,6 @@ fn quit(process: HostProcess) {
   expect process.wait_for_exit(10s) == 0
 }
 
-// What the screen says, wherever its lines break.
-fn words_on(process: HostProcess) -> Text {
-  screen(process).replace("│", " ").words().list().join(" ")
-}
-
 fn answer_no(process: HostProcess, key: Str) {
   process.type_text(key)
   expect becomes_true(30s, () => not screen(process).contains(question))
@@ -255,16 +228,16 @@ fn answer_no(process: HostProcess, key: Str) {
 }
 
 test "u asks first if the match's invoice has left its file, and only y undoes it" with scenarios {
-  with_acme_files(() => {
+  with_files(acme, () => {
     quit(open_and_match())
     saved = read_file("matches.json")
-    write_file("in.csv", acme_invoices.replace("A,Acme,2026-03-01,100.00\n", ""))
+    write_file("in.csv", acme.invoices.replace("A,Acme,2026-03-01,100.00\n", ""))
 
     later = open()
     for key in ["u", down] {
       press(later, "u", question)
-      expect words_on(later).contains("A is no longer in the file of invoices")
-      expect words_on(later).contains("can't be made again")
+      expect words_of(screen(later)).contains("A is no longer in the file of invoices")
+      expect words_of(screen(later)).contains("can't be made again")
       answer_no(later, key)
       expect read_file("matches.json") == saved
     }
@@ -275,14 +248,14 @@ test "u asks first if the match's invoice has left its file, and only y undoes i
 }
 
 test "u asks first if the receipt has left its file" with scenarios {
-  with_acme_files(() => {
+  with_files(acme, () => {
     quit(open_and_match())
-    write_file("paid.csv", acme_receipts.replace("R1,Acme,2026-03-10,100.00\n", ""))
+    write_file("paid.csv", acme.receipts.replace("R1,Acme,2026-03-10,100.00\n", ""))
 
     second = open()
     press(second, "u", question)
-    expect words_on(second).contains("R1 is no longer in the file of receipts")
-    expect words_on(second).contains("100.00 will be in no later session or report")
+    expect words_of(screen(second)).contains("R1 is no longer in the file of receipts")
+    expect words_of(screen(second)).contains("100.00 will be in no later session or report")
     answer_no(second, "\x1b")
     quit(second)
 
@@ -294,9 +267,9 @@ test "u asks first if the receipt has left its file" with scenarios {
 }
 
 test "u doesn't ask about a match whose entries have only changed" with scenarios {
-  with_acme_files(() => {
+  with_files(acme, () => {
     quit(open_and_match())
-    write_file("in.csv", acme_invoices.replace("100.00", "110.00"))
+    write_file("in.csv", acme.invoices.replace("100.00", "110.00"))
 
     later = open()
     press(later, "", "CHANGED")
@@ -313,7 +286,7 @@ fn open_before_undo() -> HostProcess {
 }
 
 test "a report lists what another window has undone" with scenarios {
-  with_acme_files(() => {
+  with_files(acme, () => {
     second = open_before_undo()
     press(second, "r", "Unmatched receipts: 3, totaling 490.00")
     expect screen(second).lines()[1].contains(r1_has_gone)
@@ -322,7 +295,7 @@ test "a report lists what another window has undone" with scenarios {
 }
 
 test "a verdict counts what another window has undone" with scenarios {
-  with_acme_files(() => {
+  with_files(acme, () => {
     second = open_before_undo()
     press(second, down, "R2: 350.00")
     expect screen(second).contains("Only one combination fits exactly.")
@@ -332,7 +305,7 @@ test "a verdict counts what another window has undone" with scenarios {
 }
 
 test "a verdict leaves out what another window has matched" with scenarios {
-  with_acme_files(() => {
+  with_files(acme, () => {
     second = open()
     _ = open_and_match()
     press(second, down, "R2: 350.00")
@@ -342,7 +315,7 @@ test "a verdict leaves out what another window has matched" with scenarios {
 }
 
 test "a window says so if a match was lost with the work file" with scenarios {
-  with_acme_files(() => {
+  with_files(acme, () => {
     second = open()
     first = open_and_match()
     remove_file("matches.json")
@@ -355,7 +328,7 @@ test "a window says so if a match was lost with the work file" with scenarios {
 
 test "with a damaged work file, a window goes on, and says that it may be out of date"
     with scenarios {
-  with_acme_files(() => {
+  with_files(acme, () => {
     first = open_and_match()
     write_file("matches.json", "oops")
     press(first, down, "R2: 350.00")
@@ -364,29 +337,6 @@ test "with a damaged work file, a window goes on, and says that it may be out of
     expect screen(first).lines()[1].contains("may be out of date")
     expect read_file("matches.json") == "oops"
   })
-}
-
-const a_row = "A,Acme,2026-03-01,100.00\n"
-const n_row = "N,Acme,2026-03-04,-20.00\n"
-
-const uneven_invoices =
-  header + a_row + "B,Acme,2026-03-02,250.00\nC,Acme,2026-03-03,45.00\n" + n_row
-
-const uneven_receipts = header
-  + "R1,Acme,2026-03-10,347.50\nR2,Acme,2026-03-11,60.00\n"
-  + "R3,Acme,2026-03-12,40.00\nR4,Acme,2026-03-13,300.00\n"
-
-const up = "\x1b[A"
-const right = "\x1b[C"
-const one_fits = "Only one combination fits exactly."
-
-fn with_uneven_files(scene: fn()) {
-  scenarios.run(
-    main,
-    autostart: false,
-    files: [("in.csv", uneven_invoices), ("paid.csv", uneven_receipts)],
-    scene,
-  )
 }
 
 fn printed_report() -> Text { run_command("in.csv paid.csv --report").stdout }
@@ -405,7 +355,7 @@ fn open_and_part_pay() -> HostProcess {
 }
 
 test "a near miss is written off as a bank fee, which goes with its match" with scenarios {
-  with_uneven_files(() => {
+  with_files(uneven, () => {
     at_start = printed_report()
     first = open()
     press(first, "\r", "the amounts have to agree to the cent")
@@ -431,7 +381,7 @@ test "a near miss is written off as a bank fee, which goes with its match" with 
 }
 
 test "write-offs are reported by date, even when their entries have left the files" with scenarios {
-  with_uneven_files(() => {
+  with_files(uneven, () => {
     process = open()
     press(
       process,
@@ -447,7 +397,7 @@ test "write-offs are reported by date, even when their entries have left the fil
     ]
     expect printed_report().lines().last_items(3) == ending
 
-    write_file("in.csv", header + n_row)
+    write_file("in.csv", header + "N,Acme,2026-03-04,-20.00\n")
     write_file("paid.csv", header + "R1,Acme,2026-03-10,347.50\nR3,Acme,2026-03-12,40.00\n")
     expect printed_report().lines().last_items(3) == ending
   })
@@ -455,7 +405,7 @@ test "write-offs are reported by date, even when their entries have left the fil
 
 test "another receipt settles a part-paid invoice, and the first can still be undone"
     with scenarios {
-  with_uneven_files(() => {
+  with_files(uneven, () => {
     process = open_and_part_pay()
     printed = printed_report()
     expect printed.contains("receipts: 3, totaling 687.50")
@@ -476,7 +426,7 @@ test "another receipt settles a part-paid invoice, and the first can still be un
 }
 
 test "p offers each invoice that can keep the shortfall, and w can settle the rest" with scenarios {
-  with_uneven_files(() => {
+  with_files(uneven, () => {
     process = open()
     press(process, down.repeat(3) + ticking("ABCN") + "p", "175.00 is paid and 75.00 is left on B.")
     press(process, right, "25.00 is paid and 75.00 is left on A.")
@@ -494,7 +444,7 @@ test "p offers each invoice that can keep the shortfall, and w can settle the re
 }
 
 test "w and p save nothing when they say that they can't" with scenarios {
-  with_uneven_files(() => {
+  with_files(uneven, () => {
     process = open_and_part_pay()
     saved = read_file("matches.json")
     press(process, down + ticking("AC") + "p", "no ticked balance is greater than the 45.00")
@@ -508,7 +458,7 @@ test "w and p save nothing when they say that they can't" with scenarios {
 }
 
 test "a save is refused if another window has lowered or raised a balance" with scenarios {
-  with_uneven_files(() => {
+  with_files(uneven, () => {
     second = open()
     first = open_and_part_pay()
     saved = read_file("matches.json")
@@ -524,9 +474,9 @@ test "a save is refused if another window has lowered or raised a balance" with 
 
 test "a part-paid invoice that has changed isn't open until it's undone or put back"
     with scenarios {
-  with_uneven_files(() => {
+  with_files(uneven, () => {
     quit(open_and_part_pay())
-    write_file("in.csv", uneven_invoices.replace("100.00", "40.00"))
+    write_file("in.csv", uneven.invoices.replace("100.00", "40.00"))
 
     later = open()
     press(later, down, "CHANGED")
@@ -535,7 +485,7 @@ test "a part-paid invoice that has changed isn't open until it's undone or put b
     expect printed_report().contains("notes: 3, totaling 275.00")
     expect printed_report().contains("R2: A was 100.00 and is now 40.00; 40.00 of A was left")
 
-    write_file("in.csv", uneven_invoices)
+    write_file("in.csv", uneven.invoices)
     expect printed_report().contains("notes: 4, totaling 315.00")
 
     press(later, up + "u", "Undid the match of R2")
@@ -545,16 +495,16 @@ test "a part-paid invoice that has changed isn't open until it's undone or put b
 }
 
 test "a part-paid invoice that leaves its file takes its balance with it" with scenarios {
-  with_uneven_files(() => {
+  with_files(uneven, () => {
     quit(open_and_part_pay())
-    write_file("in.csv", uneven_invoices.replace(a_row, ""))
+    write_file("in.csv", uneven.invoices.replace("A,Acme,2026-03-01,100.00\n", ""))
 
     later = open()
     press(later, down, "A 60.00 of 100.00")
     expect screen(later).contains("Matched to the cent.")
     expect printed_report().contains("notes: 3, totaling 275.00")
     press(later, "u", question)
-    expect words_on(later).contains("A is no longer in the file of invoices")
+    expect words_of(screen(later)).contains("A is no longer in the file of invoices")
   })
 }
 
@@ -570,7 +520,7 @@ fn has_drawn(process: HostProcess, text: Str) -> Bool {
 test "an amount is drawn before it's saved, even if the keys arrive together" with scenarios {
   (keys, shown) =
     each(("wf", "2.50 short on R1."), ("py", "247.50 is paid"), ("p{right}y", "97.50 is paid"))
-  with_uneven_files(() => {
+  with_files(uneven, () => {
     process = open()
     press(process, keys, "Matched R1")
     expect has_drawn(process, shown)
@@ -578,34 +528,15 @@ test "an amount is drawn before it's saved, even if the keys arrive together" wi
 }
 
 test "a's question is drawn before a y that's typed ahead answers it" with scenarios {
-  with_acme_files(() => {
+  with_files(acme, () => {
     process = open()
     press(process, each("ay", "axay", "{down}ay"), "Matched 2 receipts, and saved.")
     expect has_drawn(process, "3 receipts, totaling 490.00.")
   })
 }
 
-const month_invoices = header
-  + "A,Acme,2026-03-01,100.00\nB,Acme,2026-03-02,250.00\n"
-  + "N,Acme,2026-03-03,-20.00\nC,Acme,2026-03-04,45.00\n"
-  + "D,Bolt,2026-03-05,70.00\nE,Bolt,2026-03-06,30.00\nF,Bolt,2026-03-07,100.00\n"
-  + "G,Cork,2026-03-08,500.00\n"
-
-const month_receipts = header
-  + "R1,Acme,2026-03-10,330.00\nR2,Acme,2026-03-11,45.00\nR3,Bolt,2026-03-12,100.00\n"
-  + "R4,Cork,2026-03-13,497.50\nR5,Bolt,2026-03-14,70.00\n"
-
 const clear_cut_question = "Match the clear-cut receipts?"
 const first_three: List<Text> = ["R1: A B N", "R2: C", "R5: D"]
-
-fn with_month_files(scene: fn()) {
-  scenarios.run(
-    main,
-    autostart: false,
-    files: [("in.csv", month_invoices), ("paid.csv", month_receipts)],
-    scene,
-  )
-}
 
 // Each receipt in the work file, and its items.
 fn saved_matches() -> List<Text> {
@@ -631,7 +562,7 @@ fn cancel_clear_cut(process: HostProcess, key: Str) {
 }
 
 test "a asks about the clear-cut receipts, and y matches each to its one fit" with scenarios {
-  with_month_files(() => {
+  with_files(month, () => {
     process = open()
     press(process, "a", "3 receipts, totaling 445.00.")
     cancel_clear_cut(process, down)
@@ -645,7 +576,7 @@ test "a asks about the clear-cut receipts, and y matches each to its one fit" wi
 }
 
 test "a receipt that those matches make clear-cut waits for the next a" with scenarios {
-  with_month_files(() => {
+  with_files(month, () => {
     process = open_and_match_clear_cut()
     press(process, down + down, one_fits)
     press(process, "a", "1 receipt, totaling 100.00.")
@@ -661,7 +592,7 @@ test "a receipt that those matches make clear-cut waits for the next a" with sce
 }
 
 test "a's matches are resumed, and u undoes one at a time" with scenarios {
-  with_month_files(() => {
+  with_files(month, () => {
     quit(open_and_match_clear_cut())
     later = open()
     press(later, down + "u", "Undid the match of R2")
@@ -673,7 +604,7 @@ test "a's matches are resumed, and u undoes one at a time" with scenarios {
 
 test "a goes by the fits and not the ticks, and the selected receipt stays selected"
     with scenarios {
-  with_month_files(() => {
+  with_files(month, () => {
     process = open()
     press(process, down + down + "c\x1b[H" + down + " ", "1 ticked: 30.00")
     press(process, "a", clear_cut_question)
@@ -687,8 +618,8 @@ test "a goes by the fits and not the ticks, and the selected receipt stays selec
 }
 
 test "a settles a part-paid invoice's balance" with scenarios {
-  with_month_files(() => {
-    write_file("paid.csv", month_receipts + "R6,Cork,2026-03-15,2.50\n")
+  with_files(month, () => {
+    write_file("paid.csv", month.receipts + "R6,Cork,2026-03-15,2.50\n")
     process = open()
     press(process, down.repeat(3), "R4: 497.50")
     press(process, "\r", "agree to the cent. w writes off, p part pays.")
@@ -706,7 +637,7 @@ test "a settles a part-paid invoice's balance" with scenarios {
 }
 
 test "y leaves a counted receipt that another window has given a second fit" with scenarios {
-  with_month_files(() => {
+  with_files(month, () => {
     first = open_and_match_clear_cut()
     second = open()
     press(second, "a", "1 receipt, totaling 100.00.")
@@ -719,7 +650,6 @@ test "y leaves a counted receipt that another window has given a second fit" wit
   })
 }
 
-const ctrl_c = "\x03"
 const unsavable = "--sample --work gone/w.json"
 const saving_failed = `Saving failed: "gone/w.json": no such file or folder`
 const r07_left_out = "Matched 5 receipts, and saved. 1 couldn't be matched: R-07."
@@ -733,7 +663,7 @@ fn last_words(process: HostProcess) -> List<Text> {
 
 test "a failed save is printed if I quit at once, and isn't a success" with scenarios {
   (keys, code) = each(("ayq", 1), ("\rq", 1), ("ay" + ctrl_c, 130))
-  with_files(() => {
+  with_files(ann, () => {
     process = open(unsavable)
     process.type_text(keys)
     expect process.wait_for_exit(10s) == code
@@ -742,7 +672,7 @@ test "a failed save is printed if I quit at once, and isn't a success" with scen
 }
 
 test "a failed save outlasts the next key, and isn't printed once it has been read" with scenarios {
-  with_files(() => {
+  with_files(ann, () => {
     process = open(unsavable)
     press(process, each("ayn", "\rn"), "R-02: 750.00")
     expect screen(process).contains(saving_failed)
@@ -754,7 +684,7 @@ test "a failed save outlasts the next key, and isn't printed once it has been re
 
 test "a receipt that y left out is named after the next key, or printed if that quits"
     with scenarios {
-  with_files(() => {
+  with_files(ann, () => {
     process = open("--sample --work matches.json")
     if each(false, true) {
       press(process, "ayn", "R-02: 750.00")
@@ -806,7 +736,7 @@ test "whatever I type in the second after a mishap, and however I leave, it's pr
   haste: Haste,
   is_interrupted: Bool,
 ) with scenarios {
-  with_files(() => {
+  with_files(ann, () => {
     process = open(mishap.arguments)
     process.type_text(mishap.keys)
     for (errand, gap) in haste {
@@ -821,7 +751,7 @@ test "whatever I type in the second after a mishap, and however I leave, it's pr
 }
 
 test "time that's spent saving or behind a dialog doesn't count as time in sight" with scenarios {
-  with_files(() => {
+  with_files(ann, () => {
     process = open("--sample")
     if each(false, true) {
       scenarios.set_disk_fault(:slow(2s))
@@ -839,7 +769,7 @@ test "time that's spent saving or behind a dialog doesn't count as time in sight
 
 test "a match that has gone is printed too, even if it's a signal that ends the program"
     with scenarios {
-  with_acme_files(() => {
+  with_files(acme, () => {
     second = open_before_undo()
     press(second, down, r1_has_gone)
     if each(false, true) {
@@ -862,7 +792,7 @@ fn matched_receipts() -> List<Text> { saved_matches().map(line => copy line.cut(
 
 test "an Enter that's typed ahead doesn't choose among several fits, but a later one does"
     with scenarios {
-  with_files(() => {
+  with_files(ann, () => {
     process = open_sample()
     press(process, each("n\r", down + "\r\r"), "R-02: 750.00")
     expect read_file("matches.json") is none
@@ -876,7 +806,7 @@ test "an Enter that's typed ahead doesn't choose among several fits, but a later
 test "an Enter that's typed ahead accepts an only fit" with scenarios {
   (keys, selected, matched) =
     each(("\rn\r", "R-02: 750.00", "R-01"), (down.repeat(4) + "\r", "R-05: 644.05", "R-05"))
-  with_files(() => {
+  with_files(ann, () => {
     press(open_sample(), keys, selected)
     expect matched_receipts() == [matched]
   })
@@ -885,12 +815,11 @@ test "an Enter that's typed ahead accepts an only fit" with scenarios {
 // R0 has one fit. The others have two, three, and too many to search.
 test "whatever I type in one go, Enter matches only a receipt that has one fit" (haste: Haste)
     with scenarios {
-  with_files(() => {
-    many = List.filled_by(12, at => "M{at},Cork,2026-03-01,10\n").join("")
-    write_file("in.csv", month_invoices + "H,Bolt,2026-03-09,30\n" + many)
-    rows = ["Acme,2026-04-01,45", "Bolt,2026-04-02,30", "Bolt,2026-04-03,100", "Cork,2026-04-04,40"]
-    write_file("paid.csv", header + List.filled_by(4, at => "R{at},{rows[at]}\n").join(""))
-
+  many = List.filled_by(12, at => "M{at},Cork,2026-03-01,10\n").join("")
+  invoices = month.invoices + "H,Bolt,2026-03-09,30\n" + many
+  rows = ["Acme,2026-04-01,45", "Bolt,2026-04-02,30", "Bolt,2026-04-03,100", "Cork,2026-04-04,40"]
+  receipts = header + List.filled_by(4, at => "R{at},{rows[at]}\n").join("")
+  with_files(Exports { invoices, receipts }, () => {
     process = open()
     keys = haste.map(((errand, _)) => errands[Int(errand) % errands.size] + "\r")
     process.type_text(keys.join("") + "q")
@@ -901,7 +830,7 @@ test "whatever I type in one go, Enter matches only a receipt that has one fit" 
 
 test "Enter doesn't accept what was the only fit once another window has added a second"
     with scenarios {
-  with_month_files(() => {
+  with_files(month, () => {
     first = open_and_match_clear_cut()
     second = open()
     press(second, down + down, one_fits)
@@ -924,9 +853,8 @@ test "a write-off whose receipt has left its file is listed and totaled apart" w
   r1_line = "  R1  Acme  2026-01-10  bank fee  2.50 short"
   r2_line = "  R2  Acme  2026-02-10  bank fee  1.00 short"
   earlier = ["Earlier write-offs: 1", r1_line, "  Net total for bank fee: 2.50 short"]
-  with_files(() => {
-    write_file("in.csv", header + "A,Acme,2026-01-01,100.00\n")
-    write_file("paid.csv", header + r1)
+  invoices = header + "A,Acme,2026-01-01,100.00\n"
+  with_files(Exports { invoices, receipts: header + r1 }, () => {
     press(open(), "wf", "Matched R1")
 
     write_file("in.csv", header + "B,Acme,2026-02-01,50.00\n")
@@ -955,15 +883,15 @@ test "a name is the same customer's as a bank writes it, but not with other acce
     ("Müller", "MULLER", false),
     ("Acme Ltd", "ACME LTD.", false),
   )
-  with_files(() => {
-    write_file("in.csv", header + "A,{billed},2026-01-01,10.00\n")
-    write_file("paid.csv", header + "R1,{paid},2026-01-02,10.00\n")
+  invoices = header + "A,{billed},2026-01-01,10.00\n"
+  receipts = header + "R1,{paid},2026-01-02,10.00\n"
+  with_files(Exports { invoices, receipts }, () => {
     press(open(), "", if is_same { one_fits } else { nothing_fits })
   })
 }
 
 test "ids that differ as one customer's spellings may are still different" with scenarios {
-  with_files(() => {
+  with_files(ann, () => {
     rows =
       ["İ1", "I1", "A 1", "A  1", "Ά1", "Α1", "A’1", "A'1"].map(id => "{id},Ann,2026-01-01,1\n")
     write_file("in.csv", header + rows.join(""))
@@ -973,14 +901,11 @@ test "ids that differ as one customer's spellings may are still different" with 
 
 test "invoices under two spellings are searched together, and a match across them is resumed"
     with scenarios {
-  with_files(() => {
-    write_file(
-      "in.csv",
-      header
-        + "A,Yıldız Gıda,2026-01-01,100.00\n"
-        + "B,YILDIZ GIDA,2026-01-02,60.00\nC,YILDIZ GIDA,2026-01-03,40.00\n",
-    )
-    write_file("paid.csv", header + "R1,YILDIZ GIDA,2026-01-10,100.00\n")
+  invoices = header
+    + "A,Yıldız Gıda,2026-01-01,100.00\n"
+    + "B,YILDIZ GIDA,2026-01-02,60.00\nC,YILDIZ GIDA,2026-01-03,40.00\n"
+  receipts = header + "R1,YILDIZ GIDA,2026-01-10,100.00\n"
+  with_files(Exports { invoices, receipts }, () => {
     first = open()
     press(first, "a", "No receipt is clear-cut.")
     expect screen(first).contains("2 combinations fit exactly.")
@@ -991,14 +916,10 @@ test "invoices under two spellings are searched together, and a match across the
   })
 }
 
-const january_invoices = header + "A,Acme,2026-01-01,100.00\nB,Acme,2026-01-02,250.00\n"
-const january_receipts = header + "R1,Acme,2026-01-10,350.00\n"
-
-// Matches R1 to A and B, before the files change.
-fn match_in_january() {
-  write_file("in.csv", january_invoices)
-  write_file("paid.csv", january_receipts)
-  quit(open_and_match())
+// R1 pays A and B.
+const january = Exports {
+  invoices: header + "A,Acme,2026-01-01,100.00\nB,Acme,2026-01-02,250.00\n",
+  receipts: header + "R1,Acme,2026-01-10,350.00\n",
 }
 
 // The report's lines about a single contradicted match.
@@ -1011,28 +932,28 @@ fn reported_changes() -> List<Text> {
 test "each of a match's changes is named, and each changed item is marked" with scenarios {
   b_raised = "B was 250.00 and is now 2,500.00"
   a_moved = "A was dated 2026-01-01 and is now dated 2025-12-31"
-  with_files(() => {
-    match_in_january()
-    raised = january_invoices.replace("250.00", "2500.00")
+  with_files(january, () => {
+    quit(open_and_match())
+    raised = january.invoices.replace("250.00", "2500.00")
     write_file("in.csv", raised.replace("2026-01-01", "2025-12-31"))
     expect reported_changes() == ["R1: {b_raised}", "R1: {a_moved}"]
     first = open()
-    expect words_on(first).contains("CHANGED since it was matched: {b_raised}; {a_moved}.")
+    expect words_of(screen(first)).contains("CHANGED since it was matched: {b_raised}; {a_moved}.")
     expect screen(first).contains("! A ") and screen(first).contains("! B ")
 
     write_file("in.csv", raised)
     expect reported_changes() == ["R1: {b_raised}"]
     second = open()
-    expect words_on(second).contains("CHANGED since it was matched: {b_raised}. Undo it")
+    expect words_of(screen(second)).contains("CHANGED since it was matched: {b_raised}. Undo it")
     expect screen(second).contains("✓ A ") and screen(second).contains("! B ")
   })
 }
 
 test "a match's changed amounts are reported first, then customers, and then dates" with scenarios {
-  with_files(() => {
-    match_in_january()
-    write_file("in.csv", january_invoices.replace("Acme,2026-01-01,100", "Bolt,2026-01-03,120"))
-    write_file("paid.csv", january_receipts.replace("01-10", "01-11"))
+  with_files(january, () => {
+    quit(open_and_match())
+    write_file("in.csv", january.invoices.replace("Acme,2026-01-01,100", "Bolt,2026-01-03,120"))
+    write_file("paid.csv", january.receipts.replace("01-10", "01-11"))
     expect reported_changes() == [
       "R1: A was 100.00 and is now 120.00",
       "R1: A belonged to Acme and now belongs to Bolt",

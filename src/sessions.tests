@@ -15,6 +15,7 @@ import ./helpers { entry }
 import ./ledger { Ledger }
 import ./money { Money }
 import ./report
+import ./tests/keys_and_words { down, left, right, up }
 import ./view
 import ./work_file { WorkFile }
 
@@ -872,10 +873,6 @@ fn Office.new(invoices: [Row], receipts: [Row], is_crowded: Bool) -> Office {
   office
 }
 
-const up = "\x1b[A"
-const down = "\x1b[B"
-const right = "\x1b[C"
-const left = "\x1b[D"
 const moves: List<Text> = [up, down, down, right, left, "\t", "\x1b", "n", "n"]
 
 // The keys that change the most are listed more than once.
@@ -1106,7 +1103,7 @@ test "whatever another window takes away, and whichever key takes that in, the s
   var office = Office.new(rows, rows, false)
   for key in ["\r", down, "\r"] { office.press(key) }
   office.open_window()
-  for key in each(["u"][..], ["u", "\x1b[C", "\r"][..], ["u", down, "u"][..]) { office.press(key) }
+  for key in each(["u"][..], ["u", right, "\r"][..], ["u", down, "u"][..]) { office.press(key) }
 
   office.undergo(:switch_windows)
   for key in each([down][..], ["n"][..], ["d"][..], ["r", "r"][..], ["/", "\r"][..], ["u"][..]) {

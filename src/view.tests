@@ -7,13 +7,9 @@ import ./helpers { entry, part_of }
 import ./ledger { Ledger }
 import ./money { Money }
 import ./sample
+import ./tests/keys_and_words { ctrl_c, down, has_in_order, left, right, up, words_of }
 
 with Fs, Disk, FileInfo, FileControl = FakeDisk.new()
-
-const up = "\x1b[A"
-const down = "\x1b[B"
-const right = "\x1b[C"
-const left = "\x1b[D"
 
 type Desk { app: App, session: ui.Session, work: WorkFile = WorkFile.new("work") }
 
@@ -321,9 +317,6 @@ test "in a short window, a near miss that's picked by hand is still marked" {
   expect screen.contains("Difference: -2.50   NEAR MISS, paid 2.50 short")
 }
 
-// What the screen says, wherever its lines break.
-fn words_of(screen: Str) -> Text { screen.replace("│", " ").words().list().join(" ") }
-
 test "from 80 by 13 or 50 by 16, the verdict and the difference are shown in full" {
   (columns, rows) = each((80, 13), (65, 16), (50, 16))
   var desk = Desk.with_sample((columns, rows + each(0..12)))
@@ -383,7 +376,7 @@ test "Ctrl-C quits at the question, and keeps the match" {
   matched = Match { receipt: entry("R", 5), items: [entry("A", 5)] }
   var desk = Desk.resumed(matched, [], [matched.receipt], (80, 24))
   expect desk.press("u").contains("Undo this match?")
-  _ = desk.press("\x03")
+  _ = desk.press(ctrl_c)
   expect desk.session.has_quit() and helpers.load("work")?.matches.has("R") == true
 }
 
@@ -520,15 +513,8 @@ test "any other key cancels w, p or a and does nothing else, but Ctrl-C quits" {
     expect desk.press(key) == before and not desk.session.has_quit()
   }
 
-  _ = desk.press(opener + "\x03")
+  _ = desk.press(opener + ctrl_c)
   expect desk.session.has_quit() and not io.exists("work")
-}
-
-// The tables may show on each side of a question, so other words can come between its own.
-fn has_in_order(screen: Str, wanted: Str) -> Bool {
-  var rest = words_of(screen)
-  for word in wanted.words() { rest = copy (rest.cut_text(word).1 else return false) }
-  true
 }
 
 const long_ids: List<Text> = [
