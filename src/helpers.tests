@@ -20,6 +20,12 @@ pub fn part_of(item: Entry, receipt_id: Str, paid: Amount) -> Match {
   }
 }
 
+pub fn book_with(matched: Match) -> Book {
+  var book = Book.new()
+  book.accept(matched)
+  book
+}
+
 // These use a work file as a window would that hasn't seen it before.
 pub fn load(path: Path) -> Book? {
   var work = WorkFile.new(path)
@@ -30,3 +36,6 @@ pub fn apply(path: Path, known: Book, change: Change) -> Book {
   var work = WorkFile.new(path)
   work.apply(known, change)
 }
+
+// Saves the match in "work", as an earlier session would have, and returns that file's book.
+pub fn saved_earlier(matched: Match) -> Book { apply("work", Book.new(), :accept(matched)) }

@@ -1,40 +1,13 @@
-// A Session runs the view with no terminal.
 import random
-import system { FakeDisk }
 import ./book { Book }
 import ./entries { Entry }
-import ./helpers { entry, part_of }
+import ./helpers { book_with, entry, part_of, saved_earlier }
 import ./ledger { Ledger }
 import ./money { Money }
 import ./sample
 import ./tests/keys_and_words { ctrl_c, down, has_in_order, left, right, up, words_of }
 
-with Fs, Disk, FileInfo, FileControl = FakeDisk.new()
-
-type Desk { app: App, session: ui.Session, work: WorkFile = WorkFile.new("work") }
-
-fn Desk.with_sample(size: (Int, Int) = (80, 24)) -> Desk {
-  Desk {
-    app: App.new(Ledger.new(sample.invoices(), sample.receipts(), Book.new()), Book.new(), 5.00),
-    session: ui.Session.new(size),
-  }
-}
-
-// Returns the text on the screen after these keys are typed, with a glance before each Enter.
-fn Desk.press(edit self, keys: Str) -> Text {
-  (before, some(after)) = keys.cut('\r') else return @press_together(keys)
-  _ = @press_together(before)
-  @app.note_shown(0s)
-  _ = @press_together("\r")
-  @press(after)
-}
-
-fn Desk.press_together(edit self, keys: Str) -> Text {
-  @session.send_keys(keys)
-  @session
-    .render((edit provider) => with ui.View = edit provider { show(edit @app, edit @work) })
-    .text()
-}
+with view
 
 test "a receipt is shown beside its customer's invoices" {
   var desk = Desk.with_sample()
@@ -81,10 +54,6 @@ test "a search that's cut short says so, until a deeper one gets to the end" {
   expect desk.press("d").contains("Nothing fits exactly. Every combination was checked.")
 }
 
-fn Desk.settled(self) -> List<Text> {
-  @app.book.holdings.filter((_, holding) => holding.balance == 0).keys().sorted()
-}
-
 test "browsing matches nothing, and Enter accepts the proposal that's showing" {
   var desk = Desk.with_sample()
   _ = desk.press(down.repeat(4) + up.repeat(3) + right)
@@ -125,15 +94,14 @@ test "Enter after an undo makes the same match again" {
 
 test "an undone match that the search doesn't list stays ticked by hand" {
   // Hundreds of threes fit, and the search stops long before the last of them.
-  ledger = Ledger.new(List.filled_by(30, at => entry("I{at}", 5)), [entry("R", 15)], Book.new())
-  var desk = Desk { app: App.new(ledger, Book.new(), 0), session: ui.Session.new((80, 24)) }
+  var desk = Desk.new(List.filled_by(30, at => entry("I{at}", 5)), [entry("R", 15)], near: 0)
   expect desk.press("c/I21\r /I25\r /I29\r \ru").contains("Picking by hand.")
   expect desk.press("\r").contains("Matched R") and desk.settled() == ["I21", "I25", "I29"]
 }
 
 test "a combination that's too long to name in full says that there's more" {
-  ledger = Ledger.new(List.filled_by(32, at => entry("I{at}", 5)), [entry("R", 160)], Book.new())
-  var desk = Desk { app: App.new(ledger, Book.new(), 0), session: ui.Session.new((400, 24)) }
+  invoices = List.filled_by(32, at => entry("I{at}", 5))
+  var desk = Desk.new(invoices, [entry("R", 160)], (400, 24), near: 0)
   expect desk.press("").contains("I28 I29 …")
   expect desk.press("\r").contains("I29 5.00 and 2 more") and desk.settled().size == 32
 }
@@ -214,11 +182,6 @@ type Cents = Int where -2 <= it <= 4
 type Rows = List<Row> where it.size <= 6
 type Keys = List<u8> where it.size <= 60
 
-fn Desk.with_rows(invoices: [Row], receipts: [Row]) -> Desk {
-  ledger = Ledger.new(numbered("I", invoices), numbered("R", receipts), Book.new())
-  Desk { app: App.new(ledger, Book.new(), 0.01), session: ui.Session.new((80, 24)) }
-}
-
 fn numbered(prefix: Str, rows: [Row]) -> List<Entry> {
   List.filled_by(rows.size, at => {
     entry(
@@ -256,7 +219,7 @@ test "whatever is pressed, nothing is settled twice or off by a cent, and the fi
   receipts: Rows,
   presses: Keys,
 ) {
-  var desk = Desk.with_rows(invoices, receipts)
+  var desk = Desk.new(numbered("I", invoices), numbered("R", receipts), near: 0.01)
   for press in presses {
     key = all_keys[Int(press) % all_keys.size]
     before = desk.app.book.matches.size
@@ -290,8 +253,8 @@ test "whatever is pressed, nothing is settled twice or off by a cent, and the fi
 }
 
 test "a receipt for 0.00 gets no verdict, on the screen or in the report" {
-  receipts = [Row { is_ann: true, cents: 0 }, Row { is_ann: true, cents: 2 }]
-  var desk = Desk.with_rows([Row { is_ann: true, cents: 1 }], receipts)
+  receipts = [entry("R0", 0), entry("R1", 0.02, day: 1)]
+  var desk = Desk.new([entry("I0", 0.01)], receipts, near: 0.01)
   panel = desk.press("")
   expect panel.contains("needs no match") and not panel.contains("Nothing fits")
   report = desk.press("r")
@@ -299,15 +262,14 @@ test "a receipt for 0.00 gets no verdict, on the screen or in the report" {
 }
 
 test "a screen of any size can be drawn" (columns: u8, rows: u8, key: u8) {
-  var desk = Desk.with_rows([Row { is_ann: true, cents: 1 }], [Row { is_ann: true, cents: 1 }])
+  var desk = Desk.new([entry("I0", 0.01)], [entry("R0", 0.01)], near: 0.01)
   desk.session.resize((Int(columns), Int(rows)))
   _ = desk.press(["", "\r", "c", "r", "?", "/"][Int(key) % 6])
 }
 
 test "long ids and amounts are shown whole, in place of the date" {
   invoices = [entry("INV-2026-000123", 1_234_567.89), entry("INV-2026-000124", 5)]
-  ledger = Ledger.new(invoices, [entry("R", 7)], Book.new())
-  var desk = Desk { app: App.new(ledger, Book.new(), 0), session: ui.Session.new((80, 24)) }
+  var desk = Desk.new(invoices, [entry("R", 7)], near: 0)
   expect desk.press("").contains("INV-2026-000123 1,234,567.89")
 }
 
@@ -338,27 +300,18 @@ test "from 80 by 13 or 50 by 16, the verdict and the difference are shown in ful
   }
 }
 
-// The receipt is matched to the first two of the invoices, and the files now hold only what's
-// given.
-fn Desk.resumed(matched: Match, invoices: [Entry], receipts: [Entry], size: (Int, Int)) -> Desk {
-  book = helpers.apply("work", Book.new(), :accept(matched))
-  Desk {
-    app: App.new(Ledger.new(invoices, receipts, book), book, 0),
-    session: ui.Session.new(size),
-  }
-}
-
 test "from 80 by 13 or 50 by 16, the question is whole, however long the ids are" {
   size = each((80, 13), (50, 16), (65, 16), (80, 24), (200, 50))
   id = each(long_ids)
   receipt = entry("R{id}", 9_999_999_999_999.99)
   items = [entry("A{id}", receipt.amount - 1), entry("B", 1)]
   (has_receipt, has_item) = each((true, false), (false, true), (false, false))
-  var desk = Desk.resumed(
-    Match { receipt, items },
+  var desk = Desk.new(
     if has_item { items[..] } else { items[1..] },
     if has_receipt { [receipt] } else { [] },
     size,
+    saved_earlier(Match { receipt, items }),
+    near: 0,
   )
 
   wanted = "Undo this match? "
@@ -374,7 +327,7 @@ test "from 80 by 13 or 50 by 16, the question is whole, however long the ids are
 
 test "Ctrl-C quits at the question, and keeps the match" {
   matched = Match { receipt: entry("R", 5), items: [entry("A", 5)] }
-  var desk = Desk.resumed(matched, [], [matched.receipt], (80, 24))
+  var desk = Desk.new([], [matched.receipt], book: saved_earlier(matched), near: 0)
   expect desk.press("u").contains("Undo this match?")
   _ = desk.press(ctrl_c)
   expect desk.session.has_quit() and helpers.load("work")?.matches.has("R") == true
@@ -439,13 +392,6 @@ test "a loss stays on the screen while a key is held down, and leaves room for t
   expect second.press("").contains("have gone") and not second.press(up).contains("have gone")
 }
 
-fn Desk.with_entries(invoices: [Entry], receipts: [Entry], size: (Int, Int) = (80, 24)) -> Desk {
-  Desk {
-    app: App.new(Ledger.new(invoices, receipts, Book.new()), Book.new(), 5.00),
-    session: ui.Session.new(size),
-  }
-}
-
 test "w shows the difference, and each reason's key settles what's ticked" {
   (key, reason) = each(("f", "bank fee"), ("d", "discount"), ("o", "other"))
   var desk = Desk.with_sample()
@@ -470,7 +416,7 @@ test "w and p say why they can't" {
   _ = desk.press("fy")
   expect Fs.changes_tried == writes
 
-  var empty = Desk.with_entries([], [])
+  var empty = Desk.new([], [])
   expect empty.press(key).contains("Can't {job}: there's no receipt.")
 }
 
@@ -528,7 +474,7 @@ const long_ids: List<Text> = [
 test "from 80 by 13 or 50 by 16, the question of a write-off is whole" {
   size = each((80, 13), (50, 16), (65, 16), (80, 24), (200, 50))
   items = [entry("A", 9_999_999_999_999.99)]
-  var desk = Desk.with_entries(items, [entry("R{each(long_ids)}", -9_999_999_999_999.99)], size)
+  var desk = Desk.new(items, [entry("R{each(long_ids)}", -9_999_999_999_999.99)], size)
   expect has_in_order(
     desk.press("c w"),
     "Write off the difference? 19,999,999,999,999.98 short on R To write that off and settle "
@@ -539,23 +485,10 @@ test "from 80 by 13 or 50 by 16, the question of a write-off is whole" {
   expect words_of(desk.press("d\x1b")).contains("discount, 19,999,999,999,999.98 short.")
 }
 
-// R has paid 60.00 of A's 100.00, and S is for 30.00. The file now gives A as `now`.
-fn Desk.after_part_payment(now: Entry, size: (Int, Int) = (80, 24)) -> Desk {
-  matched = part_of(entry("A", 100), "R", 60)
-  var book = Book.new()
-  book.accept(matched)
-  Desk {
-    app: App.new(
-      Ledger.new([entry("B", 7), now], [matched.receipt, entry("S", 30)], book),
-      book,
-      0,
-    ),
-    session: ui.Session.new(size),
-  }
-}
-
 test "a part-paid invoice is marked and shows its balance, ticked or not, and / finds that" {
-  var desk = Desk.after_part_payment(entry("A", 100), each((50, 16), (80, 24), (200, 50)))
+  size = each((50, 16), (80, 24), (200, 50))
+  (a, receipts) = (entry("A", 100), [entry("R", 60), entry("S", 30)])
+  var desk = Desk.new([entry("B", 7), a], receipts, size, book_with(part_of(a, "R", 60)), near: 0)
   screen = desk.press("")
   expect screen.contains("A 60.00 of 100.00") and screen.contains("◐ 40.00")
   expect not screen.contains("●") and screen.count("✓") == 1
@@ -568,7 +501,9 @@ test "a part-paid invoice is marked and shows its balance, ticked or not, and / 
 }
 
 test "a part-paid invoice that has changed is marked, and can't be ticked" {
-  var desk = Desk.after_part_payment(entry("A", 30))
+  book = book_with(part_of(entry("A", 100), "R", 60))
+  receipts = [entry("R", 60), entry("S", 30)]
+  var desk = Desk.new([entry("B", 7), entry("A", 30)], receipts, book: book, near: 0)
   screen = desk.press("")
   expect screen.contains("CHANGED") and screen.contains("! A") and not screen.contains("◐")
   expect desk.press(down).contains("Nothing fits exactly.")
@@ -577,20 +512,15 @@ test "a part-paid invoice that has changed is marked, and can't be ticked" {
 
 test "a match with many items shows its part first" {
   items = List.filled_by(40, at => entry("I{at}", 5))
-  var book = Book.new()
-  book.accept(Match { receipt: entry("R", 197), items, parts: Map.of_pairs([("I39", 2)]) })
-  var desk = Desk {
-    app: App.new(Ledger.new(items, [], book), book, 0),
-    session: ui.Session.new((400, 24)),
-  }
-
+  matched = Match { receipt: entry("R", 197), items, parts: Map.of_pairs([("I39", 2)]) }
+  var desk = Desk.new(items, [], (400, 24), book_with(matched), near: 0)
   screen = desk.press("")
   expect screen.contains("I39 2.00 of 5.00 · I0 5.00") and screen.contains("I28 5.00 and 10 more")
 }
 
 test "p offers the last invoice that's greater than the shortfall, and the arrows go round them" {
   invoices = [entry("A", 30), entry("B", 10), entry("C", 10.01), entry("D", 40), entry("N", -20)]
-  var desk = Desk.with_entries(invoices, [entry("R", 60.01)])
+  var desk = Desk.new(invoices, [entry("R", 60.01)])
 
   // They're ticked from the bottom up, which makes no difference.
   expect desk.press("c\x1b[F " + (up + " ").repeat(4) + "p")
@@ -603,7 +533,7 @@ test "p offers the last invoice that's greater than the shortfall, and the arrow
 }
 
 test "p splits neither a receipt nor a credit note" {
-  var desk = Desk.with_entries([entry("N", -20)], [entry("R", -15), entry("S", -25)])
+  var desk = Desk.new([entry("N", -20)], [entry("R", -15), entry("S", -25)])
   expect desk.press("c p").contains("Can't part pay: the receipt is 5.00 over.")
   expect desk.press("\t" + down + "c p").contains("Can't part pay: no ticked balance is greater")
 }
@@ -611,7 +541,7 @@ test "p splits neither a receipt nor a credit note" {
 test "from 80 by 13 or 50 by 16, the question of a part payment is whole" {
   size = each((80, 13), (50, 16), (65, 16), (80, 24), (200, 50))
   items = ["A", "B{each(long_ids)}"].map(id => entry(id, 4_000_000_000_000))
-  var desk = Desk.with_entries(items, [entry("R", 7_000_000_000_000)], size)
+  var desk = Desk.new(items, [entry("R", 7_000_000_000_000)], size)
   expect has_in_order(
     desk.press("c " + down + " p"),
     "Take a part payment? 3,000,000,000,000.00 is paid and 1,000,000,000,000.00 is left on B "
@@ -623,7 +553,7 @@ test "from 80 by 13 or 50 by 16, the question of a part payment is whole" {
 test "from 80 by 13 or 50 by 16, a's question is whole, and hides no warning" {
   size = each((80, 13), (50, 16), (65, 16), (80, 24), (200, 50))
   rows = List.filled_by(1000, at => entry("E{at}", -9_999_999_999_999.99, customer: "C{at}"))
-  var desk = Desk.with_entries(rows, rows, size)
+  var desk = Desk.new(rows, rows, size)
   io.save("work", "oops")
   screen = desk.press("a")
   expect screen.contains("1,000 receipts, totaling")
@@ -639,7 +569,7 @@ test "y says how many receipts it couldn't match, and names one" {
   (count, words) =
     each((2, "1 couldn't be matched: R1."), (3, "2 couldn't be matched, including R1."))
   receipts = List.filled_by(count, at => entry("R{at}", 5))
-  var desk = Desk.with_entries([entry("A", 5)], receipts, each((80, 13), (50, 16)))
+  var desk = Desk.new([entry("A", 5)], receipts, each((80, 13), (50, 16)))
   expect desk.press("a").contains("{count} receipts, totaling {5 * count}.00.")
   expect words_of(desk.press("y")).contains("╯ Matched 1 receipt, and saved. {words} u undo")
   expect desk.app.book.matches.keys() == ["R0"]
@@ -647,7 +577,7 @@ test "y says how many receipts it couldn't match, and names one" {
 
 test "a batch that can't be saved makes no match, and can be tried again" {
   rows = [entry("A", 5), entry("B", 7)]
-  var desk = Desk.with_entries(rows, rows)
+  var desk = Desk.new(rows, rows)
   Fs.free_bytes = 0
   expect desk.press("ay").contains("Saving failed") and desk.settled().is_empty()
   Fs.free_bytes = 1 << 20
@@ -661,7 +591,7 @@ test "a batch that can't be saved makes no match, and can be tried again" {
 test "a leaves a search that's cut short, but counts the selected receipt once d finds one fit" {
   var rng = random.new(1)
   invoices = List.filled_by(38, at => entry("I{at}", Money.units(rng.between(1, 1 << 44))))
-  var desk = Desk.with_entries(invoices, [entry("R", invoices[..18].sum(item => item.amount))])
+  var desk = Desk.new(invoices, [entry("R", invoices[..18].sum(item => item.amount))])
   screen = desk.press("a")
   expect screen.contains("One fit was found, but") and screen.contains("No receipt is clear-cut.")
   expect desk.press("d").contains("Only one combination fits exactly.")
@@ -688,7 +618,7 @@ test "an Enter that comes too soon says why, and leaves room for the verdict" {
 test "/ finds a customer by any spelling, but an id only by its own" {
   receipts = [entry("R", 1), entry("A 1", 1, customer: "Yıldız Gıda"), entry("A  1", 1)]
   (query, row) = each(("YILDIZ  GIDA", 1), ("yildiz", 1), ("a  1", 2))
-  var desk = Desk.with_entries([], receipts)
+  var desk = Desk.new([], receipts)
   _ = desk.press("/{query}\r")
   expect desk.app.receipt_row == row
 }
@@ -698,8 +628,8 @@ test "a match that was saved under a spelling which no longer comes first isn't 
   matched = part_of(item, "R", 60)
   payment = PartPayment { item_id: "B", paid: 60, left: 40 }
   book = helpers.apply("work", Book.new(), :pay_part(matched, payment))
-  ledger = Ledger.new([entry("A", 5, customer: "Yıldız Gıda"), item], [matched.receipt], book)
-  var desk = Desk { app: App.new(ledger, book, 0), session: ui.Session.new((80, 24)) }
+  invoices = [entry("A", 5, customer: "Yıldız Gıda"), item]
+  var desk = Desk.new(invoices, [matched.receipt], book: book, near: 0)
   expect desk.press("").contains("Matched to the cent.") and desk.press("").contains("◐ 40.00")
   expect desk.press("u").contains("Undid the match of R")
 }
@@ -711,7 +641,8 @@ test "the screen gives a match's changes in order, and counts those that don't f
   matched = Match { receipt, items, write_off: WriteOff { reason: :other, difference: -1 } }
   changed = items.map(item => entry(item.id, 120, day: 2, customer: "Bolt"))
   has_receipt = each(true, false)
-  var desk = Desk.resumed(matched, changed, if has_receipt { [receipt][..] } else { [] }, size)
+  receipts: List<Entry> = if has_receipt { [receipt] } else { [] }
+  var desk = Desk.new(changed, receipts, size, saved_earlier(matched), near: 0)
   changes = items.map(item => "{item.id} was 100.00 and is now 120.00")
     + items.map(item => "{item.id} belonged to Ann and now belongs to Bolt")
     + items.map(item => "{item.id} was dated 2026-01-01 and is now dated 2026-01-03")
@@ -727,15 +658,15 @@ test "the screen gives a match's changes in order, and counts those that don't f
 
 test "two changes are named at 100 by 24, and four at 50 by 16" {
   (a, b, receipt) = (entry("A", 100), entry("B", 250, day: 1), entry("R1", 350, day: 9))
-  matched = Match { receipt, items: [a, b] }
+  book = saved_earlier(Match { receipt, items: [a, b] })
   if each(true, false) {
     invoices = [entry("A", 100, day: -1), entry("B", 2500, day: 1)]
-    var desk = Desk.resumed(matched, invoices, [receipt], (100, 24))
+    var desk = Desk.new(invoices, [receipt], (100, 24), book, near: 0)
     expect has_in_order(desk.press(""), "B was 250.00 2,500.00; A was dated 2025-12-31. Undo")
     expect desk.press("").contains("! A ") and desk.press("").contains("! B ")
   } else {
     invoices = [entry("A", 120, day: 2, customer: "Bolt"), b]
-    var desk = Desk.resumed(matched, invoices, [entry("R1", 350, day: 10)], (50, 16))
+    var desk = Desk.new(invoices, [entry("R1", 350, day: 10)], (50, 16), book, near: 0)
     expect has_in_order(desk.press(""), "A was 100.00 120.00; Bolt; 2026-01-11; 2026-01-03. Undo")
   }
 }
