@@ -2,37 +2,13 @@
 import sockets { FakeSignals }
 import system { FakeDisk, FakeEnv, FakeLog, FakeStdin, FakeStdout }
 import unix { FakeTerminal }
-import extra/tui
 import server/scenarios {
-  HostProcess, becomes_true, power_loss, read_file, remove_file, run_command, start_command, wait,
-  write_file,
+  HostProcess, becomes_true, power_loss, read_file, remove_file, run_command, wait, write_file,
 }
 import ./tests/exports { Exports, acme, ann, header, month, uneven }
-import ./tests/keys_and_words { ctrl_c, down, nothing_fits, one_fits, right, up, words_of }
-
-// The scene starts with the exports in in.csv and paid.csv, and no work file.
-fn with_files(exports: Exports, scene: fn()) {
-  files = [("in.csv", exports.invoices.bytes), ("paid.csv", exports.receipts.bytes)]
-  scenarios.run(main, autostart: false, files: files, scene)
-}
-
-fn screen(process: HostProcess) -> Text {
-  var pane = tui.Pane.new(80, 24, 0)
-  _ = pane.push(process.terminal_output().bytes)
-  pane.frame(0).text()
-}
-
-// Types the keys, and waits for the screen to show the text.
-fn press(process: HostProcess, keys: Str, expected: Str) {
-  process.type_text(keys)
-  _ = becomes_true(30s, () => screen(process).contains(expected))
-  expect screen(process).contains(expected)
-}
-
-fn open(arguments: Str = "in.csv paid.csv") -> HostProcess {
-  process = start_command(arguments, has_terminal: true)
-  press(process, "", "Receipts")
-  process
+import ./tests/keys_and_words {
+  Haste, ctrl_c, down, errands, nothing_fits, one_fits, r1_has_gone, right, ticking, undo_question,
+  up, words_of,
 }
 
 test "it opens two files or the sample, and q quits" with scenarios {
@@ -206,24 +182,9 @@ test "the terminal is put back after q or SIGTERM"
   expect (Signals.exit_signal == :term) == is_signaled
 }
 
-const question = "Undo this match?"
-const r1_has_gone = "One match, R1's, has gone"
-
-// Opens a window, and matches R1 to its only fit.
-fn open_and_match() -> HostProcess {
-  process = open()
-  press(process, "\r", "Matched R1, and saved.")
-  process
-}
-
-fn quit(process: HostProcess) {
-  process.type_text("q")
-  expect process.wait_for_exit(10s) == 0
-}
-
 fn answer_no(process: HostProcess, key: Str) {
   process.type_text(key)
-  expect becomes_true(30s, () => not screen(process).contains(question))
+  expect becomes_true(30s, () => not screen(process).contains(undo_question))
   expect screen(process).contains("R1: 100.00") and screen(process).contains("Matched to the cent.")
 }
 
@@ -235,7 +196,7 @@ test "u asks first if the match's invoice has left its file, and only y undoes i
 
     later = open()
     for key in ["u", down] {
-      press(later, "u", question)
+      press(later, "u", undo_question)
       expect words_of(screen(later)).contains("A is no longer in the file of invoices")
       expect words_of(screen(later)).contains("can't be made again")
       answer_no(later, key)
@@ -253,7 +214,7 @@ test "u asks first if the receipt has left its file" with scenarios {
     write_file("paid.csv", acme.receipts.replace("R1,Acme,2026-03-10,100.00\n", ""))
 
     second = open()
-    press(second, "u", question)
+    press(second, "u", undo_question)
     expect words_of(screen(second)).contains("R1 is no longer in the file of receipts")
     expect words_of(screen(second)).contains("100.00 will be in no later session or report")
     answer_no(second, "\x1b")
@@ -275,14 +236,6 @@ test "u doesn't ask about a match whose entries have only changed" with scenario
     press(later, "", "CHANGED")
     press(later, "u", "Undid the match of R1")
   })
-}
-
-// Returns a window that was opened while R1 was matched, which another window has since undone.
-fn open_before_undo() -> HostProcess {
-  first = open_and_match()
-  second = open()
-  press(first, "u", "Undid the match of R1")
-  second
 }
 
 test "a report lists what another window has undone" with scenarios {
@@ -337,21 +290,6 @@ test "with a damaged work file, a window goes on, and says that it may be out of
     expect screen(first).lines()[1].contains("may be out of date")
     expect read_file("matches.json") == "oops"
   })
-}
-
-fn printed_report() -> Text { run_command("in.csv paid.csv --report").stdout }
-
-// The keys that tick only these of A, B, C and N.
-fn ticking(ids: Str) -> Text {
-  "c\x1b[H" + ["A", "B", "C", "N"].map(id => if ids.contains(id) { " " } else { "" }).join(down)
-}
-
-// Opens a window, and in it pays 60.00 of A with R2.
-fn open_and_part_pay() -> HostProcess {
-  process = open()
-  press(process, down + ticking("A") + "p", "60.00 is paid and 40.00 is left on A.")
-  press(process, "y", "Matched R2, and saved.")
-  process
 }
 
 test "a near miss is written off as a bank fee, which goes with its match" with scenarios {
@@ -503,17 +441,8 @@ test "a part-paid invoice that leaves its file takes its balance with it" with s
     press(later, down, "A 60.00 of 100.00")
     expect screen(later).contains("Matched to the cent.")
     expect printed_report().contains("notes: 3, totaling 275.00")
-    press(later, "u", question)
+    press(later, "u", undo_question)
     expect words_of(screen(later)).contains("A is no longer in the file of invoices")
-  })
-}
-
-// The output is played back bit by bit, since each frame redraws only what has changed.
-fn has_drawn(process: HostProcess, text: Str) -> Bool {
-  var pane = tui.Pane.new(80, 24, 0)
-  process.terminal_output().bytes.chunks(16).any(chunk => {
-    _ = pane.push(chunk)
-    pane.frame(0).text().contains(text)
   })
 }
 
@@ -537,23 +466,6 @@ test "a's question is drawn before a y that's typed ahead answers it" with scena
 
 const clear_cut_question = "Match the clear-cut receipts?"
 const first_three: List<Text> = ["R1: A B N", "R2: C", "R5: D"]
-
-// Each receipt in the work file, and its items.
-fn saved_matches() -> List<Text> {
-  var work = WorkFile.new("matches.json")
-  saved = work.load() catch _ { panic("the work file is sound") }
-  (saved else Book.new()).matches.values()
-    .map(matched => {
-      "{matched.receipt.id}: {matched.items.map(item => item.id).join(" ")}"
-    })
-    .sorted()
-}
-
-fn open_and_match_clear_cut() -> HostProcess {
-  process = open()
-  press(process, "ay", "Matched 3 receipts, and saved.")
-  process
-}
 
 fn cancel_clear_cut(process: HostProcess, key: Str) {
   process.type_text(key)
@@ -654,13 +566,6 @@ const unsavable = "--sample --work gone/w.json"
 const saving_failed = `Saving failed: "gone/w.json": no such file or folder`
 const r07_left_out = "Matched 5 receipts, and saved. 1 couldn't be matched: R-07."
 
-// The lines that were printed once the terminal had been put back.
-fn last_words(process: HostProcess) -> List<Text> {
-  output = process.terminal_output()
-  expect output.contains("\x1b[?1049l")
-  screen(process).lines().filter(line => not line.is_blank()).map(line => copy line.trim())
-}
-
 test "a failed save is printed if I quit at once, and isn't a success" with scenarios {
   (keys, code) = each(("ayq", 1), ("\rq", 1), ("ay" + ctrl_c, 130))
   with_files(ann, () => {
@@ -707,29 +612,6 @@ table Mishap   | arguments: Str | keys: Str | notice: Str   | exit_code: Int {
   batch        | unsavable      | "ay"      | saving_failed | 1
   left_out     | "--sample"     | "ay"      | r07_left_out  | 0
 }
-
-// None of these leaves a dialog open.
-const errands = [
-  "n",
-  up,
-  down,
-  right,
-  "\t",
-  " ",
-  "c",
-  "v",
-  "\r",
-  "u",
-  "ax",
-  "wx",
-  "rr",
-  "??",
-  "/\r",
-]
-
-// An errand, and how many milliseconds come before it. They add up to less than a second.
-type Haste = List<(u8, Gap)> where it.size <= 5
-type Gap = Int where 0 <= it <= 190
 
 test "whatever I type in the second after a mishap, and however I leave, it's printed" (
   mishap: Mishap,
