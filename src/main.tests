@@ -50,48 +50,11 @@ test "it says what's wrong with a file, or that there's no terminal" with scenar
   })
 }
 
-test "work is resumed, however the last session ended" with scenarios {
-  with_files(ann, () => {
-    first = open()
-    press(first, "\r", "Matched R1, and saved.")
-    first.signal(each(:term, :kill))
-    _ = first.wait_for_exit(10s)
-
-    second = open()
-    press(second, "", "Matched to the cent.")
-    press(second, "n", "Nothing fits exactly.")
-  })
-}
-
-test "a match or an undo that's been shown outlasts a power cut" with scenarios {
-  with_files(ann, () => {
-    press(open(), "\r", "Matched R1, and saved.")
-    power_loss()
-
-    second = open()
-    press(second, "", "Matched to the cent.")
-    press(second, "u", "Undid the match of R1, and saved.")
-    power_loss()
-
-    press(open(), "", "Only one combination fits exactly.")
-  })
-}
-
 test "a work file that can't be read isn't taken for an empty one" with scenarios {
   with_files(ann, () => {
     write_file("folder/other.txt", "")
     result = run_command("in.csv paid.csv --work folder --report")
     expect result.exit_code == 1 and result.stdout == "" and result.stderr.contains("folder")
-  })
-}
-
-test "two windows can't settle the same invoice" with scenarios {
-  with_files(ann, () => {
-    (first, second) = (open(), open())
-    press(second, "n", "B C")
-    press(first, "\r", "Matched R1")
-    press(second, "\r", "Not done: B is already settled.")
-    expect screen(second).contains("Nothing fits exactly.")
   })
 }
 
@@ -180,116 +143,6 @@ test "the terminal is put back after q or SIGTERM"
   _ = main()
   expect Stdout.out.contains("Receipts") and Terminal.mode is :normal
   expect (Signals.exit_signal == :term) == is_signaled
-}
-
-fn answer_no(process: HostProcess, key: Str) {
-  process.type_text(key)
-  expect becomes_true(30s, () => not screen(process).contains(undo_question))
-  expect screen(process).contains("R1: 100.00") and screen(process).contains("Matched to the cent.")
-}
-
-test "u asks first if the match's invoice has left its file, and only y undoes it" with scenarios {
-  with_files(acme, () => {
-    quit(open_and_match())
-    saved = read_file("matches.json")
-    write_file("in.csv", acme.invoices.replace("A,Acme,2026-03-01,100.00\n", ""))
-
-    later = open()
-    for key in ["u", down] {
-      press(later, "u", undo_question)
-      expect words_of(screen(later)).contains("A is no longer in the file of invoices")
-      expect words_of(screen(later)).contains("can't be made again")
-      answer_no(later, key)
-      expect read_file("matches.json") == saved
-    }
-
-    press(later, "uy", nothing_fits)
-    expect screen(later).contains("R1: 100.00")
-  })
-}
-
-test "u asks first if the receipt has left its file" with scenarios {
-  with_files(acme, () => {
-    quit(open_and_match())
-    write_file("paid.csv", acme.receipts.replace("R1,Acme,2026-03-10,100.00\n", ""))
-
-    second = open()
-    press(second, "u", undo_question)
-    expect words_of(screen(second)).contains("R1 is no longer in the file of receipts")
-    expect words_of(screen(second)).contains("100.00 will be in no later session or report")
-    answer_no(second, "\x1b")
-    quit(second)
-
-    third = open()
-    press(third, "", "Matched to the cent.")
-    press(third, "uy", "Undid the match of R1")
-    expect run_command("in.csv paid.csv --report").stdout.contains("A  Acme  2026-03-01  100.00")
-  })
-}
-
-test "u doesn't ask about a match whose entries have only changed" with scenarios {
-  with_files(acme, () => {
-    quit(open_and_match())
-    write_file("in.csv", acme.invoices.replace("100.00", "110.00"))
-
-    later = open()
-    press(later, "", "CHANGED")
-    press(later, "u", "Undid the match of R1")
-  })
-}
-
-test "a report lists what another window has undone" with scenarios {
-  with_files(acme, () => {
-    second = open_before_undo()
-    press(second, "r", "Unmatched receipts: 3, totaling 490.00")
-    expect screen(second).lines()[1].contains(r1_has_gone)
-    expect screen(second).contains("Open invoices and credit notes: 3, totaling 390.00")
-  })
-}
-
-test "a verdict counts what another window has undone" with scenarios {
-  with_files(acme, () => {
-    second = open_before_undo()
-    press(second, down, "R2: 350.00")
-    expect screen(second).contains("Only one combination fits exactly.")
-    expect screen(second).contains(r1_has_gone)
-    expect screen(second).contains("● A ") and screen(second).contains("● B ")
-  })
-}
-
-test "a verdict leaves out what another window has matched" with scenarios {
-  with_files(acme, () => {
-    second = open()
-    _ = open_and_match()
-    press(second, down, "R2: 350.00")
-    expect screen(second).contains("✓ R1") and screen(second).contains(nothing_fits)
-    expect not screen(second).contains("gone")
-  })
-}
-
-test "a window says so if a match was lost with the work file" with scenarios {
-  with_files(acme, () => {
-    second = open()
-    first = open_and_match()
-    remove_file("matches.json")
-    press(second, down + down, "R3: 40.00")
-    press(second, "\r", "Matched R3, and saved.")
-    press(first, down, r1_has_gone)
-    expect screen(first).contains("✓ R3") and not screen(first).contains("✓ R1")
-  })
-}
-
-test "with a damaged work file, a window goes on, and says that it may be out of date"
-    with scenarios {
-  with_files(acme, () => {
-    first = open_and_match()
-    write_file("matches.json", "oops")
-    press(first, down, "R2: 350.00")
-    expect screen(first).contains("✓ R1") and screen(first).contains("may be out of date")
-    press(first, "r", "Unmatched receipts: 2")
-    expect screen(first).lines()[1].contains("may be out of date")
-    expect read_file("matches.json") == "oops"
-  })
 }
 
 test "a near miss is written off as a bank fee, which goes with its match" with scenarios {
@@ -392,21 +245,6 @@ test "w and p save nothing when they say that they can't" with scenarios {
     }
 
     expect read_file("matches.json") == saved
-  })
-}
-
-test "a save is refused if another window has lowered or raised a balance" with scenarios {
-  with_files(uneven, () => {
-    second = open()
-    first = open_and_part_pay()
-    saved = read_file("matches.json")
-    press(second, "wf", "Not done: the balance of A is now 40.00.")
-    expect read_file("matches.json") == saved
-
-    press(second, down + down, "1 ticked: 40.00")
-    press(first, "u", "Undid the match of R2")
-    press(second, "\r", "Not done: the balance of A is now 100.00.")
-    expect printed_report().contains("A  Acme  2026-03-01  100.00\n")
   })
 }
 

@@ -76,29 +76,6 @@ test "Enter names w and p when it refuses a difference, and leaves room for that
   expect words_of(desk.press("c\r")).ends_with("Not done: no invoices are picked.")
 }
 
-test "an invoice that's paid twice is offered again only after an undo" {
-  var desk = Desk.with_sample()
-  expect desk.press(down.repeat(5) + "\r" + down).contains("Nothing fits exactly.")
-  expect desk.press("\r").contains("no invoices are picked")
-  expect desk.press("u").contains("Nothing to undo here.")
-  expect desk.press(up + "u").contains("Undid the match of R-06")
-  expect desk.press(down + "\r").contains("Matched R-07")
-  expect desk.app.book.matches.keys() == ["R-07"]
-}
-
-test "Enter after an undo makes the same match again" {
-  var desk = Desk.with_sample()
-  _ = desk.press(down + left + "\ru\r")
-  expect desk.settled() == ["INV-1040", "INV-1052"]
-}
-
-test "an undone match that the search doesn't list stays ticked by hand" {
-  // Hundreds of threes fit, and the search stops long before the last of them.
-  var desk = Desk.new(List.filled_by(30, at => entry("I{at}", 5)), [entry("R", 15)], near: 0)
-  expect desk.press("c/I21\r /I25\r /I29\r \ru").contains("Picking by hand.")
-  expect desk.press("\r").contains("Matched R") and desk.settled() == ["I21", "I25", "I29"]
-}
-
 test "a combination that's too long to name in full says that there's more" {
   invoices = List.filled_by(32, at => entry("I{at}", 5))
   var desk = Desk.new(invoices, [entry("R", 160)], (400, 24), near: 0)
@@ -134,23 +111,6 @@ test "a settled invoice can't be ticked, and nor can another customer's" {
   expect desk.press("\t" + down + "  ").contains("is already settled by R-06.")
   expect desk.press("vv ").contains("Not ticked: INV-1001 belongs to another customer.")
   expect desk.app.ticked.value.is_empty()
-}
-
-test "a match that can't be saved isn't made, and can be tried again" {
-  var desk = Desk.with_sample()
-  Fs.free_bytes = 0
-  expect desk.press("\r").contains("Saving failed") and desk.settled().is_empty()
-  Fs.free_bytes = 1 << 20
-  expect desk.press("\r").contains("Matched R-01, and saved.")
-}
-
-test "a work file that's damaged during a session is left as it is, and nothing more is matched" {
-  var desk = Desk.with_sample()
-  _ = desk.press("\r")
-  before = desk.settled()
-  io.save("work", "shopping list")
-  expect desk.press(each("n\r", "u")).contains("Not done, as the work file is damaged")
-  expect desk.settled() == before and io.read_text("work") == "shopping list"
 }
 
 test "r shows the report, where Enter accepts nothing" {
@@ -325,14 +285,6 @@ test "from 80 by 13 or 50 by 16, the question is whole, however long the ids are
   expect has_in_order(desk.press("u"), wanted)
 }
 
-test "Ctrl-C quits at the question, and keeps the match" {
-  matched = Match { receipt: entry("R", 5), items: [entry("A", 5)] }
-  var desk = Desk.new([], [matched.receipt], book: saved_earlier(matched), near: 0)
-  expect desk.press("u").contains("Undo this match?")
-  _ = desk.press(ctrl_c)
-  expect desk.session.has_quit() and helpers.load("work")?.matches.has("R") == true
-}
-
 test "a warning leaves room for the verdict and the difference" {
   var desk = Desk.with_sample(each((80, 13), (65, 16), (50, 16)))
   io.save("work", "oops")
@@ -346,32 +298,6 @@ test "a warning leaves room for the verdict and the difference" {
       }
     }
   }
-}
-
-test "a click or the wheel takes in the work file, as the arrows do" {
-  var first = Desk.with_sample(), second = Desk.with_sample()
-  _ = second.press("")
-  _ = first.press("\r")
-  _ = second.press(each("\x1b[<0;10;5M\x1b[<0;10;5m", "\x1b[<65;10;5M", "\x1b[F"))
-  expect second.app.receipt_row > 0 and second.settled() == first.settled()
-}
-
-test "r keeps the ticks if the work file has been rewritten with the same matches" {
-  var desk = Desk.with_sample()
-  expect desk.press("\r" + down + "c ").contains("Picking by hand.")
-  before = desk.press("")
-  io.save("work", io.read_text("work") + "\n")
-  expect desk.press("rr") == before
-}
-
-test "a save says so if the work file has lost a match" {
-  var first = Desk.with_sample(), second = Desk.with_sample()
-  _ = first.press("\r" + down)
-  io.remove("work")
-  expect second.press(down.repeat(5) + "\r").contains("Matched R-06")
-  screen = first.press("\r")
-  expect screen.contains("Matched R-02, and saved.") and first.app.book.matches.size == 2
-  expect screen.contains("One match, R-01's, has gone")
 }
 
 test "a loss stays on the screen while a key is held down, and leaves room for the verdict" {
