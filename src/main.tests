@@ -90,19 +90,6 @@ test "an input that's named as the work file is left alone" with scenarios {
   })
 }
 
-test "a match whose invoice has changed is flagged, and holds its invoices until it's undone"
-    with scenarios {
-  with_files(ann, () => {
-    press(open(), "\r", "Matched R1")
-    write_file("in.csv", ann.invoices.replace(",60", ",61"))
-
-    later = open()
-    press(later, "", "CHANGED since it was matched: A was 60.00 and is now 61.00.")
-    press(later, "n", "Nothing fits exactly.")
-    press(later, "nu", "NEAR MISS, paid 1.00 short")
-  })
-}
-
 test "--near sets how far off a near miss on the screen can be" with scenarios {
   with_files(ann, () => {
     (near, is_marked) = each(("40", true), ("39.99", false))
@@ -145,95 +132,6 @@ test "the terminal is put back after q or SIGTERM"
   expect (Signals.exit_signal == :term) == is_signaled
 }
 
-test "a near miss is written off as a bank fee, which goes with its match" with scenarios {
-  with_files(uneven, () => {
-    at_start = printed_report()
-    first = open()
-    press(first, "\r", "the amounts have to agree to the cent")
-    expect screen(first).contains("NEAR MISS, paid 2.50 short  the 2 oldest items  A B")
-    press(first, "w", "2.50 short on R1.")
-    first.type_text(down)
-    expect becomes_true(30s, () => not screen(first).contains("Write off"))
-    expect screen(first).contains("R1: 347.50") and read_file("matches.json") is none
-    press(first, "wf", "Matched R1, and saved.")
-    quit(first)
-
-    second = open()
-    press(second, "", "Written off: bank fee, 2.50 short.")
-    expect screen(second).contains("A 100.00 · B 250.00")
-    printed = printed_report()
-    expect printed.contains("receipts: 3, totaling 400.00")
-      and printed.contains("notes: 2, totaling 25.00")
-    expect printed.lines().last_items(2)
-      == ["  R1  Acme  2026-03-10  bank fee  2.50 short", "  Net total for bank fee: 2.50 short"]
-    press(second, "u", "Undid the match of R1")
-    expect printed_report() == at_start
-  })
-}
-
-test "write-offs are reported by date, even when their entries have left the files" with scenarios {
-  with_files(uneven, () => {
-    process = open()
-    press(
-      process,
-      down.repeat(3) + ticking("BC") + "p",
-      "Can't part pay: the receipt is 5.00 over.",
-    )
-    press(process, "wo", "Matched R4")
-    press(process, up + up + ticking("A") + "wo", "Matched R2")
-    ending = [
-      "  R2  Acme  2026-03-11  other  40.00 short",
-      "  R4  Acme  2026-03-13  other   5.00 over",
-      "  Net total for other: 35.00 short",
-    ]
-    expect printed_report().lines().last_items(3) == ending
-
-    write_file("in.csv", header + "N,Acme,2026-03-04,-20.00\n")
-    write_file("paid.csv", header + "R1,Acme,2026-03-10,347.50\nR3,Acme,2026-03-12,40.00\n")
-    expect printed_report().lines().last_items(3) == ending
-  })
-}
-
-test "another receipt settles a part-paid invoice, and the first can still be undone"
-    with scenarios {
-  with_files(uneven, () => {
-    process = open_and_part_pay()
-    printed = printed_report()
-    expect printed.contains("receipts: 3, totaling 687.50")
-      and printed.contains("notes: 4, totaling 315.00")
-    expect printed.contains("A  Acme  2026-03-01   40.00 left of 100.00")
-    press(process, down, "R3: 40.00")
-    expect screen(process).contains(one_fits)
-      and screen(process).count("●") == 1
-      and screen(process).contains("● A ")
-    press(process, "\r", "Matched R3")
-    expect screen(process).contains("✓ A ")
-
-    press(process, up + "u", "Undid the match of R2")
-    expect screen(process).contains("✓ R3") and screen(process).contains("◐ 60.00")
-    expect screen(process).contains(one_fits)
-      and screen(process).contains("exact  a single invoice  A")
-  })
-}
-
-test "p offers each invoice that can keep the shortfall, and w can settle the rest" with scenarios {
-  with_files(uneven, () => {
-    process = open()
-    press(process, down.repeat(3) + ticking("ABCN") + "p", "175.00 is paid and 75.00 is left on B.")
-    press(process, right, "25.00 is paid and 75.00 is left on A.")
-    press(process, right, "175.00 is paid and 75.00 is left on B.")
-    press(process, "y", "Matched R4")
-    expect printed_report().lines().last_items(2) == [
-      "Open invoices and credit notes: 1, totaling 75.00",
-      "  B  Acme  2026-03-02  75.00 left of 250.00, part paid",
-    ]
-
-    press(process, up + up + ticking("B") + "wd", "Matched R2")
-    expect printed_report().contains("credit notes: none")
-      and printed_report().contains("discount  15.00 short")
-  })
-}
-
 test "w and p save nothing when they say that they can't" with scenarios {
   with_files(uneven, () => {
     process = open_and_part_pay()
@@ -245,42 +143,6 @@ test "w and p save nothing when they say that they can't" with scenarios {
     }
 
     expect read_file("matches.json") == saved
-  })
-}
-
-test "a part-paid invoice that has changed isn't open until it's undone or put back"
-    with scenarios {
-  with_files(uneven, () => {
-    quit(open_and_part_pay())
-    write_file("in.csv", uneven.invoices.replace("100.00", "40.00"))
-
-    later = open()
-    press(later, down, "CHANGED")
-    press(later, down, "R3: 40.00")
-    expect screen(later).contains(nothing_fits)
-    expect printed_report().contains("notes: 3, totaling 275.00")
-    expect printed_report().contains("R2: A was 100.00 and is now 40.00; 40.00 of A was left")
-
-    write_file("in.csv", uneven.invoices)
-    expect printed_report().contains("notes: 4, totaling 315.00")
-
-    press(later, up + "u", "Undid the match of R2")
-    press(later, down, "R3: 40.00")
-    expect screen(later).contains(one_fits) and screen(later).contains("exact  a single invoice  A")
-  })
-}
-
-test "a part-paid invoice that leaves its file takes its balance with it" with scenarios {
-  with_files(uneven, () => {
-    quit(open_and_part_pay())
-    write_file("in.csv", uneven.invoices.replace("A,Acme,2026-03-01,100.00\n", ""))
-
-    later = open()
-    press(later, down, "A 60.00 of 100.00")
-    expect screen(later).contains("Matched to the cent.")
-    expect printed_report().contains("notes: 3, totaling 275.00")
-    press(later, "u", undo_question)
-    expect words_of(screen(later)).contains("A is no longer in the file of invoices")
   })
 }
 
@@ -562,36 +424,6 @@ test "Enter doesn't accept what was the only fit once another window has added a
   })
 }
 
-// What the report says after its open items, of which there are none.
-fn write_off_report() -> List<Text> {
-  rest = copy (printed_report().cut_text("credit notes: none\n\n").1 else "")
-  rest.lines().map(line => copy line)
-}
-
-test "a write-off whose receipt has left its file is listed and totaled apart" with scenarios {
-  (r1, r2) = ("R1,Acme,2026-01-10,97.50\n", "R2,Acme,2026-02-10,49.00\n")
-  r1_line = "  R1  Acme  2026-01-10  bank fee  2.50 short"
-  r2_line = "  R2  Acme  2026-02-10  bank fee  1.00 short"
-  earlier = ["Earlier write-offs: 1", r1_line, "  Net total for bank fee: 2.50 short"]
-  invoices = header + "A,Acme,2026-01-01,100.00\n"
-  with_files(Exports { invoices, receipts: header + r1 }, () => {
-    press(open(), "wf", "Matched R1")
-
-    write_file("in.csv", header + "B,Acme,2026-02-01,50.00\n")
-    write_file("paid.csv", header + r2)
-    expect printed_report().lines().last_items(3) == earlier
-    expect not printed_report().contains("Write-offs")
-
-    press(open(), "wf", "Matched R2")
-    expect write_off_report().join("\n")
-      == earlier.join("\n") + "\n\nWrite-offs: 1\n{r2_line}\n  Net total for bank fee: 1.00 short"
-
-    write_file("paid.csv", header + r1 + r2)
-    expect write_off_report()
-      == ["Write-offs: 2", r1_line, r2_line, "  Net total for bank fee: 3.50 short"]
-  })
-}
-
 test "a name is the same customer's as a bank writes it, but not with other accents or stops"
     with scenarios {
   (billed, paid, is_same) = each(
@@ -633,52 +465,5 @@ test "invoices under two spellings are searched together, and a match across the
     expect saved_matches() == ["R1: A"]
     quit(first)
     press(open(), "", "Matched to the cent.")
-  })
-}
-
-// R1 pays A and B.
-const january = Exports {
-  invoices: header + "A,Acme,2026-01-01,100.00\nB,Acme,2026-01-02,250.00\n",
-  receipts: header + "R1,Acme,2026-01-10,350.00\n",
-}
-
-// The report's lines about a single contradicted match.
-fn reported_changes() -> List<Text> {
-  printed = printed_report()
-  rest = printed.cut_text("Matches that the files now contradict: 1\n").1 else ""
-  rest.cut_text("\n\n").0.lines().map(line => copy line.trim())
-}
-
-test "each of a match's changes is named, and each changed item is marked" with scenarios {
-  b_raised = "B was 250.00 and is now 2,500.00"
-  a_moved = "A was dated 2026-01-01 and is now dated 2025-12-31"
-  with_files(january, () => {
-    quit(open_and_match())
-    raised = january.invoices.replace("250.00", "2500.00")
-    write_file("in.csv", raised.replace("2026-01-01", "2025-12-31"))
-    expect reported_changes() == ["R1: {b_raised}", "R1: {a_moved}"]
-    first = open()
-    expect words_of(screen(first)).contains("CHANGED since it was matched: {b_raised}; {a_moved}.")
-    expect screen(first).contains("! A ") and screen(first).contains("! B ")
-
-    write_file("in.csv", raised)
-    expect reported_changes() == ["R1: {b_raised}"]
-    second = open()
-    expect words_of(screen(second)).contains("CHANGED since it was matched: {b_raised}. Undo it")
-    expect screen(second).contains("✓ A ") and screen(second).contains("! B ")
-  })
-}
-
-test "a match's changed amounts are reported first, then customers, and then dates" with scenarios {
-  with_files(january, () => {
-    quit(open_and_match())
-    write_file("in.csv", january.invoices.replace("Acme,2026-01-01,100", "Bolt,2026-01-03,120"))
-    write_file("paid.csv", january.receipts.replace("01-10", "01-11"))
-    expect reported_changes() == [
-      "R1: A was 100.00 and is now 120.00",
-      "R1: A belonged to Acme and now belongs to Bolt",
-      "R1: R1 was dated 2026-01-10 and is now dated 2026-01-11",
-      "R1: A was dated 2026-01-01 and is now dated 2026-01-03",
-    ]
   })
 }

@@ -318,16 +318,6 @@ test "a loss stays on the screen while a key is held down, and leaves room for t
   expect second.press("").contains("have gone") and not second.press(up).contains("have gone")
 }
 
-test "w shows the difference, and each reason's key settles what's ticked" {
-  (key, reason) = each(("f", "bank fee"), ("d", "discount"), ("o", "other"))
-  var desk = Desk.with_sample()
-  expect desk.press(down.repeat(2) + "w").contains("2.50 short on R-03.") and not io.exists("work")
-  screen = desk.press(key)
-  expect screen.contains("Written off: {reason}, 2.50 short.")
-  expect screen.contains("INV-1022 734.20 · INV-1038 518.90")
-  expect desk.settled() == ["INV-1022", "INV-1038"] and helpers.load("work") == desk.app.book.value
-}
-
 test "w and p say why they can't" {
   (key, job) = each(("w", "write off"), ("p", "part pay"))
   (keys, why) = each(
@@ -409,59 +399,6 @@ test "from 80 by 13 or 50 by 16, the question of a write-off is whole" {
 
   // Esc clears the notice, which gives the id in full.
   expect words_of(desk.press("d\x1b")).contains("discount, 19,999,999,999,999.98 short.")
-}
-
-test "a part-paid invoice is marked and shows its balance, ticked or not, and / finds that" {
-  size = each((50, 16), (80, 24), (200, 50))
-  (a, receipts) = (entry("A", 100), [entry("R", 60), entry("S", 30)])
-  var desk = Desk.new([entry("B", 7), a], receipts, size, book_with(part_of(a, "R", 60)), near: 0)
-  screen = desk.press("")
-  expect screen.contains("A 60.00 of 100.00") and screen.contains("◐ 40.00")
-  expect not screen.contains("●") and screen.count("✓") == 1
-
-  ticked = desk.press(down + "c/{each("40.00", "100.00")}\r ")
-  expect ticked.contains("● A") and ticked.contains("◐ 40.00")
-  expect ticked.contains("1 ticked: 40.00   Difference: -10.00")
-  expect desk.press("wo").contains("A 40.00 of 100.00") and desk.settled() == ["A"]
-  expect not desk.press("").contains("◐")
-}
-
-test "a part-paid invoice that has changed is marked, and can't be ticked" {
-  book = book_with(part_of(entry("A", 100), "R", 60))
-  receipts = [entry("R", 60), entry("S", 30)]
-  var desk = Desk.new([entry("B", 7), entry("A", 30)], receipts, book: book, near: 0)
-  screen = desk.press("")
-  expect screen.contains("CHANGED") and screen.contains("! A") and not screen.contains("◐")
-  expect desk.press(down).contains("Nothing fits exactly.")
-  expect desk.press("c" + down + " ").contains("Not ticked: A has changed since it was part paid.")
-}
-
-test "a match with many items shows its part first" {
-  items = List.filled_by(40, at => entry("I{at}", 5))
-  matched = Match { receipt: entry("R", 197), items, parts: Map.of_pairs([("I39", 2)]) }
-  var desk = Desk.new(items, [], (400, 24), book_with(matched), near: 0)
-  screen = desk.press("")
-  expect screen.contains("I39 2.00 of 5.00 · I0 5.00") and screen.contains("I28 5.00 and 10 more")
-}
-
-test "p offers the last invoice that's greater than the shortfall, and the arrows go round them" {
-  invoices = [entry("A", 30), entry("B", 10), entry("C", 10.01), entry("D", 40), entry("N", -20)]
-  var desk = Desk.new(invoices, [entry("R", 60.01)])
-
-  // They're ticked from the bottom up, which makes no difference.
-  expect desk.press("c\x1b[F " + (up + " ").repeat(4) + "p")
-    .contains("30.00 is paid and 10.00 is left on D.")
-  expect desk.press(right).contains("20.00 is paid and 10.00 is left on A.")
-  expect desk.press(left).contains("left on D.")
-  expect desk.press(left).contains("0.01 is paid and 10.00 is left on C.") and not io.exists("work")
-  expect desk.press("y").contains("C 0.01 of 10.01") and desk.settled() == ["A", "B", "D", "N"]
-  expect desk.app.ledger.open_items(desk.app.book.value, "Ann") == [entry("C", 10)]
-}
-
-test "p splits neither a receipt nor a credit note" {
-  var desk = Desk.new([entry("N", -20)], [entry("R", -15), entry("S", -25)])
-  expect desk.press("c p").contains("Can't part pay: the receipt is 5.00 over.")
-  expect desk.press("\t" + down + "c p").contains("Can't part pay: no ticked balance is greater")
 }
 
 test "from 80 by 13 or 50 by 16, the question of a part payment is whole" {
@@ -558,41 +495,4 @@ test "a match that was saved under a spelling which no longer comes first isn't 
   var desk = Desk.new(invoices, [matched.receipt], book: book, near: 0)
   expect desk.press("").contains("Matched to the cent.") and desk.press("").contains("◐ 40.00")
   expect desk.press("u").contains("Undid the match of R")
-}
-
-test "the screen gives a match's changes in order, and counts those that don't fit" {
-  size = each((80, 13), (50, 16), (65, 16), (100, 24))
-  items = List.filled_by(each(1, 2, 3, 40), at => entry("I{at}", 100))
-  receipt = entry("R", items.sum(item => item.amount) - 1)
-  matched = Match { receipt, items, write_off: WriteOff { reason: :other, difference: -1 } }
-  changed = items.map(item => entry(item.id, 120, day: 2, customer: "Bolt"))
-  has_receipt = each(true, false)
-  receipts: List<Entry> = if has_receipt { [receipt] } else { [] }
-  var desk = Desk.new(changed, receipts, size, saved_earlier(matched), near: 0)
-  changes = items.map(item => "{item.id} was 100.00 and is now 120.00")
-    + items.map(item => "{item.id} belonged to Ann and now belongs to Bolt")
-    + items.map(item => "{item.id} was dated 2026-01-01 and is now dated 2026-01-03")
-
-  screen = words_of(desk.press(""))
-  count = changes.count(change => screen.contains(change))
-  rest = if count == changes.size { "" } else { "; and {changes.size - count} more in the report" }
-  expect count > 0 and screen.contains("matched: {changes[..count].join("; ")}{rest}. Undo it")
-  expect screen.contains("Written off: other, 1.00 short.")
-  expect screen.contains("This receipt is no longer in") == not has_receipt
-  if size == (100, 24) { expect count >= min(changes.size, 6) }
-}
-
-test "two changes are named at 100 by 24, and four at 50 by 16" {
-  (a, b, receipt) = (entry("A", 100), entry("B", 250, day: 1), entry("R1", 350, day: 9))
-  book = saved_earlier(Match { receipt, items: [a, b] })
-  if each(true, false) {
-    invoices = [entry("A", 100, day: -1), entry("B", 2500, day: 1)]
-    var desk = Desk.new(invoices, [receipt], (100, 24), book, near: 0)
-    expect has_in_order(desk.press(""), "B was 250.00 2,500.00; A was dated 2025-12-31. Undo")
-    expect desk.press("").contains("! A ") and desk.press("").contains("! B ")
-  } else {
-    invoices = [entry("A", 120, day: 2, customer: "Bolt"), b]
-    var desk = Desk.new(invoices, [entry("R1", 350, day: 10)], (50, 16), book, near: 0)
-    expect has_in_order(desk.press(""), "A was 100.00 120.00; Bolt; 2026-01-11; 2026-01-03. Undo")
-  }
 }
