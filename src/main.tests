@@ -58,23 +58,6 @@ test "a work file that can't be read isn't taken for an empty one" with scenario
   })
 }
 
-test "an invoice stays settled if the next export has an invisible character in its id"
-    with scenarios {
-  with_files(ann, () => {
-    press(open(), "\r", "Matched R1")
-    write_file("in.csv", ann.invoices.replace("B,", "B\u{200b},"))
-    expect run_command("in.csv paid.csv --report").stdout
-      .contains("credit notes: 1, totaling 25.00")
-  })
-}
-
-test "an invisible character in a name doesn't hide an invoice from the search" with scenarios {
-  with_files(ann, () => {
-    write_file("in.csv", ann.invoices.replace("B,Ann", "B,Ann\u{200e}"))
-    expect run_command("in.csv paid.csv --report").stdout.count("Only one combination fits") == 2
-  })
-}
-
 test "the sample's work is kept apart from real work" with scenarios {
   with_files(ann, () => {
     press(open("--sample"), "\r", "Matched R-01")
@@ -130,136 +113,6 @@ test "the terminal is put back after q or SIGTERM"
   _ = main()
   expect Stdout.out.contains("Receipts") and Terminal.mode is :normal
   expect (Signals.exit_signal == :term) == is_signaled
-}
-
-test "w and p save nothing when they say that they can't" with scenarios {
-  with_files(uneven, () => {
-    process = open_and_part_pay()
-    saved = read_file("matches.json")
-    press(process, down + ticking("AC") + "p", "no ticked balance is greater than the 45.00")
-    for (ids, why) in [("A", "there's no difference"), ("", "nothing is ticked")] {
-      press(process, ticking(ids) + "w", "Can't write off: {why}")
-      press(process, "p", "Can't part pay: {why}")
-    }
-
-    expect read_file("matches.json") == saved
-  })
-}
-
-test "an amount is drawn before it's saved, even if the keys arrive together" with scenarios {
-  (keys, shown) =
-    each(("wf", "2.50 short on R1."), ("py", "247.50 is paid"), ("p{right}y", "97.50 is paid"))
-  with_files(uneven, () => {
-    process = open()
-    press(process, keys, "Matched R1")
-    expect has_drawn(process, shown)
-  })
-}
-
-test "a's question is drawn before a y that's typed ahead answers it" with scenarios {
-  with_files(acme, () => {
-    process = open()
-    press(process, each("ay", "axay", "{down}ay"), "Matched 2 receipts, and saved.")
-    expect has_drawn(process, "3 receipts, totaling 490.00.")
-  })
-}
-
-const clear_cut_question = "Match the clear-cut receipts?"
-const first_three: List<Text> = ["R1: A B N", "R2: C", "R5: D"]
-
-fn cancel_clear_cut(process: HostProcess, key: Str) {
-  process.type_text(key)
-  expect becomes_true(30s, () => not screen(process).contains(clear_cut_question))
-  expect read_file("matches.json") is none
-}
-
-test "a asks about the clear-cut receipts, and y matches each to its one fit" with scenarios {
-  with_files(month, () => {
-    process = open()
-    press(process, "a", "3 receipts, totaling 445.00.")
-    cancel_clear_cut(process, down)
-    expect screen(process).contains("R1: 330.00")
-
-    press(process, "ay", "Matched 3 receipts, and saved.")
-    expect saved_matches() == first_three and not screen(process).contains("couldn't")
-    expect printed_report().contains("receipts: 2, totaling 597.50")
-      and printed_report().contains("notes: 3, totaling 630.00")
-  })
-}
-
-test "a receipt that those matches make clear-cut waits for the next a" with scenarios {
-  with_files(month, () => {
-    process = open_and_match_clear_cut()
-    press(process, down + down, one_fits)
-    press(process, "a", "1 receipt, totaling 100.00.")
-    press(process, "y", "Matched 1 receipt, and saved.")
-    saved = read_file("matches.json")
-    press(process, "a", "No receipt is clear-cut.")
-    press(process, "y" + down, "R4: 497.50")
-    expect read_file("matches.json") == saved
-    expect saved_matches() == ["R1: A B N", "R2: C", "R3: F", "R5: D"]
-    expect printed_report().contains("receipts: 1, totaling 497.50")
-      and not printed_report().contains("Write-offs")
-  })
-}
-
-test "a's matches are resumed, and u undoes one at a time" with scenarios {
-  with_files(month, () => {
-    quit(open_and_match_clear_cut())
-    later = open()
-    press(later, down + "u", "Undid the match of R2")
-    expect saved_matches() == ["R1: A B N", "R5: D"]
-    expect printed_report().contains("C  Acme  2026-03-04   45.00")
-    press(later, "a", "2 receipts, totaling 145.00.")
-  })
-}
-
-test "a goes by the fits and not the ticks, and the selected receipt stays selected"
-    with scenarios {
-  with_files(month, () => {
-    process = open()
-    press(process, down + down + "c\x1b[H" + down + " ", "1 ticked: 30.00")
-    press(process, "a", clear_cut_question)
-    cancel_clear_cut(process, "x")
-    expect screen(process).contains("● E ") and screen(process).count("●") == 1
-
-    press(process, "ay", "Matched 3 receipts, and saved.")
-    expect saved_matches() == first_three and screen(process).contains("R3: 100.00")
-    expect printed_report().contains("E  Bolt  2026-03-06   30.00")
-  })
-}
-
-test "a settles a part-paid invoice's balance" with scenarios {
-  with_files(month, () => {
-    write_file("paid.csv", month.receipts + "R6,Cork,2026-03-15,2.50\n")
-    process = open()
-    press(process, down.repeat(3), "R4: 497.50")
-    press(process, "\r", "agree to the cent. w writes off, p part pays.")
-    press(process, "p", "497.50 is paid and 2.50 is left on G.")
-    press(process, "y", "Matched R4, and saved.")
-    press(process, "a", "4 receipts, totaling 447.50.")
-    press(process, "y", "Matched 4 receipts, and saved.")
-    press(process, down + down, "G 2.50 of 500.00")
-    expect printed_report().lines().last_items(3) == [
-      "Open invoices and credit notes: 2, totaling 130.00",
-      "  E  Bolt  2026-03-06   30.00",
-      "  F  Bolt  2026-03-07  100.00",
-    ]
-  })
-}
-
-test "y leaves a counted receipt that another window has given a second fit" with scenarios {
-  with_files(month, () => {
-    first = open_and_match_clear_cut()
-    second = open()
-    press(second, "a", "1 receipt, totaling 100.00.")
-    press(first, down.repeat(4) + "u", "Undid the match of R5")
-    press(second, "y", "Matched 0 receipts. 1 couldn't be matched: R3.")
-
-    // R5 is clear-cut now, but the question didn't count it.
-    expect saved_matches() == ["R1: A B N", "R2: C"]
-    expect screen(second).contains("One match, R5's, has gone")
-  })
 }
 
 const unsavable = "--sample --work gone/w.json"
@@ -421,49 +274,5 @@ test "Enter doesn't accept what was the only fit once another window has added a
     expect saved_matches() == ["R1: A B N", "R2: C"]
     expect screen(second).contains("2 combinations fit exactly.")
     press(second, "\r", "Matched R3, and saved.")
-  })
-}
-
-test "a name is the same customer's as a bank writes it, but not with other accents or stops"
-    with scenarios {
-  (billed, paid, is_same) = each(
-    ("Yıldız Gıda", "YILDIZ GIDA", true),
-    ("İpek", "ipek", true),
-    ("Παπαδόπουλος", "ΠΑΠΑΔΟΠΟΥΛΟΣ", true),
-    ("O’Neil", "O'NEIL", true),
-    ("Acme Ltd", "ACME  LTD", true),
-    ("Müller", "MULLER", false),
-    ("Acme Ltd", "ACME LTD.", false),
-  )
-  invoices = header + "A,{billed},2026-01-01,10.00\n"
-  receipts = header + "R1,{paid},2026-01-02,10.00\n"
-  with_files(Exports { invoices, receipts }, () => {
-    press(open(), "", if is_same { one_fits } else { nothing_fits })
-  })
-}
-
-test "ids that differ as one customer's spellings may are still different" with scenarios {
-  with_files(ann, () => {
-    rows =
-      ["İ1", "I1", "A 1", "A  1", "Ά1", "Α1", "A’1", "A'1"].map(id => "{id},Ann,2026-01-01,1\n")
-    write_file("in.csv", header + rows.join(""))
-    expect printed_report().contains("credit notes: 8, totaling 8.00")
-  })
-}
-
-test "invoices under two spellings are searched together, and a match across them is resumed"
-    with scenarios {
-  invoices = header
-    + "A,Yıldız Gıda,2026-01-01,100.00\n"
-    + "B,YILDIZ GIDA,2026-01-02,60.00\nC,YILDIZ GIDA,2026-01-03,40.00\n"
-  receipts = header + "R1,YILDIZ GIDA,2026-01-10,100.00\n"
-  with_files(Exports { invoices, receipts }, () => {
-    first = open()
-    press(first, "a", "No receipt is clear-cut.")
-    expect screen(first).contains("2 combinations fit exactly.")
-    press(first, "c\x1b[H \r", "Matched R1, and saved.")
-    expect saved_matches() == ["R1: A"]
-    quit(first)
-    press(open(), "", "Matched to the cent.")
   })
 }

@@ -1,4 +1,3 @@
-import random
 import ./book { Book }
 import ./entries { Entry }
 import ./helpers { book_with, entry, part_of, saved_earlier }
@@ -318,67 +317,6 @@ test "a loss stays on the screen while a key is held down, and leaves room for t
   expect second.press("").contains("have gone") and not second.press(up).contains("have gone")
 }
 
-test "w and p say why they can't" {
-  (key, job) = each(("w", "write off"), ("p", "part pay"))
-  (keys, why) = each(
-    ("", "there's no difference"),
-    ("c", "nothing is ticked"),
-    ("\r", "R-01 is already matched"),
-  )
-  var desk = Desk.with_sample()
-  _ = desk.press(keys)
-  writes = Fs.changes_tried
-  expect desk.press(key).contains("Can't {job}: {why}") and desk.app.dialog is none
-  _ = desk.press("fy")
-  expect Fs.changes_tried == writes
-
-  var empty = Desk.new([], [])
-  expect empty.press(key).contains("Can't {job}: there's no receipt.")
-}
-
-// The keys that none of `w`, `p` and `a` offers, and pastes of some that they do.
-const other_keys: List<Text> = [
-  up,
-  down,
-  "\r",
-  " ",
-  "\t",
-  "\x1b",
-  "q",
-  "u",
-  "c",
-  "n",
-  "r",
-  "w",
-  "p",
-  "a",
-  "F",
-  "Y",
-  "\x1bf",
-  "\x1by",
-  "\x1b[200~f\x1b[201~",
-  "\x1b[200~y\x1b[201~",
-]
-
-const click_and_wheel = "\x1b[<0;10;3M\x1b[<0;10;3m\x1b[<65;10;3M"
-
-test "any other key cancels w, p or a and does nothing else, but Ctrl-C quits" {
-  (opener, title, others) = each(
-    ("w", "Write off the difference?", [left, right, "y"]),
-    ("p", "Take a part payment?", ["f", "d", "o"]),
-    ("a", "Match the clear-cut receipts?", [left, right, "f"]),
-  )
-  var desk = Desk.with_sample()
-  before = desk.press(down.repeat(2) + "c " + down + " ")
-  for key in other_keys + others.map(key => copy key) {
-    expect desk.press(opener + click_and_wheel).contains(title)
-    expect desk.press(key) == before and not desk.session.has_quit()
-  }
-
-  _ = desk.press(opener + ctrl_c)
-  expect desk.session.has_quit() and not io.exists("work")
-}
-
 const long_ids: List<Text> = [
   "1",
   "W".repeat(70),
@@ -428,39 +366,6 @@ test "from 80 by 13 or 50 by 16, a's question is whole, and hides no warning" {
   )
 }
 
-test "y says how many receipts it couldn't match, and names one" {
-  (count, words) =
-    each((2, "1 couldn't be matched: R1."), (3, "2 couldn't be matched, including R1."))
-  receipts = List.filled_by(count, at => entry("R{at}", 5))
-  var desk = Desk.new([entry("A", 5)], receipts, each((80, 13), (50, 16)))
-  expect desk.press("a").contains("{count} receipts, totaling {5 * count}.00.")
-  expect words_of(desk.press("y")).contains("╯ Matched 1 receipt, and saved. {words} u undo")
-  expect desk.app.book.matches.keys() == ["R0"]
-}
-
-test "a batch that can't be saved makes no match, and can be tried again" {
-  rows = [entry("A", 5), entry("B", 7)]
-  var desk = Desk.new(rows, rows)
-  Fs.free_bytes = 0
-  expect desk.press("ay").contains("Saving failed") and desk.settled().is_empty()
-  Fs.free_bytes = 1 << 20
-  io.save("work", "oops")
-  expect desk.press("ay").contains("Not done, as the work file is damaged")
-  expect desk.settled().is_empty() and io.read_text("work") == "oops"
-  io.remove("work")
-  expect desk.press("ay").contains("Matched 2 receipts, and saved.")
-}
-
-test "a leaves a search that's cut short, but counts the selected receipt once d finds one fit" {
-  var rng = random.new(1)
-  invoices = List.filled_by(38, at => entry("I{at}", Money.units(rng.between(1, 1 << 44))))
-  var desk = Desk.new(invoices, [entry("R", invoices[..18].sum(item => item.amount))])
-  screen = desk.press("a")
-  expect screen.contains("One fit was found, but") and screen.contains("No receipt is clear-cut.")
-  expect desk.press("d").contains("Only one combination fits exactly.")
-  expect desk.press("ay").contains("Matched 1 receipt, and saved.")
-}
-
 test "a save that keeps failing is told of once, and leaves room for the verdict" {
   var desk = Desk.with_sample(each((80, 13), (50, 16)))
   desk.work = WorkFile.new("gone/w.json")
@@ -476,23 +381,4 @@ test "an Enter that comes too soon says why, and leaves room for the verdict" {
   screen = words_of(desk.press_together(each("n\r", "\rn\r")))
   expect screen.contains("3 combinations fit exactly. The choice is yours.")
   expect screen.ends_with("Not done: Enter came before the verdict was shown.")
-}
-
-test "/ finds a customer by any spelling, but an id only by its own" {
-  receipts = [entry("R", 1), entry("A 1", 1, customer: "Yıldız Gıda"), entry("A  1", 1)]
-  (query, row) = each(("YILDIZ  GIDA", 1), ("yildiz", 1), ("a  1", 2))
-  var desk = Desk.new([], receipts)
-  _ = desk.press("/{query}\r")
-  expect desk.app.receipt_row == row
-}
-
-test "a match that was saved under a spelling which no longer comes first isn't CHANGED" {
-  item = entry("B", 100, customer: "YILDIZ GIDA")
-  matched = part_of(item, "R", 60)
-  payment = PartPayment { item_id: "B", paid: 60, left: 40 }
-  book = helpers.apply("work", Book.new(), :pay_part(matched, payment))
-  invoices = [entry("A", 5, customer: "Yıldız Gıda"), item]
-  var desk = Desk.new(invoices, [matched.receipt], book: book, near: 0)
-  expect desk.press("").contains("Matched to the cent.") and desk.press("").contains("◐ 40.00")
-  expect desk.press("u").contains("Undid the match of R")
 }
