@@ -1,16 +1,10 @@
-// The command line, the files that it names, and how the program ends. Other subjects are in
-// tests/.
+// The command line, the files that it names, and how the program ends. tests/ has other subjects.
 import sockets { FakeSignals }
 import system { FakeDisk, FakeEnv, FakeLog, FakeStdin, FakeStdout }
 import unix { FakeTerminal }
-import server/scenarios {
-  HostProcess, becomes_true, power_loss, read_file, remove_file, run_command, wait, write_file,
-}
-import ./tests/exports { Exports, acme, ann, header, month, uneven }
-import ./tests/keys_and_words {
-  Haste, ctrl_c, down, errands, nothing_fits, one_fits, r1_has_gone, right, ticking, undo_question,
-  up, words_of,
-}
+import server/scenarios { read_file, run_command, write_file }
+import ./tests/exports { ann }
+import ./tests/keys_and_words { ctrl_c }
 
 test "it opens two files or the sample, and q quits" with scenarios {
   (arguments, amount) = each(("in.csv paid.csv", "100.00"), ("--sample", "2,419.25"))

@@ -1,11 +1,10 @@
 // Browsing and picking by hand. Other subjects are in tests/.
 import ./book { Book }
 import ./entries { Entry }
-import ./helpers { book_with, entry, part_of, saved_earlier }
-import ./ledger { Ledger }
+import ./helpers { entry }
 import ./money { Money }
 import ./sample
-import ./tests/keys_and_words { ctrl_c, down, has_in_order, left, right, up, words_of }
+import ./tests/keys_and_words { down, left, right, up }
 
 with view
 
