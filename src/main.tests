@@ -3,7 +3,7 @@ import sockets { FakeSignals }
 import system { FakeDisk, FakeEnv, FakeLog, FakeStdin, FakeStdout }
 import unix { FakeTerminal }
 import server/scenarios { read_file, run_command, write_file }
-import ./tests/exports { ann }
+import ./tests/exports { Exports, ann, header, single }
 import ./tests/keys_and_words { ctrl_c }
 
 test "it opens two files or the sample, and q quits" with scenarios {
@@ -74,6 +74,17 @@ test "--near sets how far off a near miss on the screen can be" with scenarios {
     process = open("in.csv paid.csv --near {near}")
     press(process, "\rn", "Nothing fits exactly.")
     expect screen(process).contains("NEAR MISS, paid 40.00 over") == is_marked
+  })
+}
+
+test "--near can be as little as nothing, but is in whole cents" with scenarios {
+  with_files(Exports { ..single, receipts: header + "R1,Acme,2026-01-10,99.99\n" }, () => {
+    command = "in.csv paid.csv --report --near"
+    exact = run_command("{command} 0")
+    expect exact.exit_code == 0 and not exact.stdout.contains("NEAR MISS")
+    expect run_command("{command} 0.01").stdout
+      .contains("NEAR MISS, paid 0.01 short: the only item open on the day.")
+    expect run_command("{command} {each("-1", "0.001")}").exit_code == 2
   })
 }
 

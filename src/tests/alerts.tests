@@ -1,11 +1,11 @@
 // The lines that stay until they have been read, and are printed if the program ends sooner.
-import server/scenarios { wait }
+import server/scenarios { remove_file, wait, write_file }
 import ../main {
   last_words, open, open_before_undo, press, quit, saved_matches, screen, with_files,
 }
 import ../view { Desk }
 import ../work_file { WorkFile }
-import ./exports { acme, ann }
+import ./exports { Exports, acme, ann, single }
 import ./keys_and_words { Haste, ctrl_c, down, errands, r1_has_gone, up, words_of }
 
 const unsavable = "--sample --work gone/w.json"
@@ -136,5 +136,41 @@ test "whatever I type in the second after a mishap, and however I leave, it's pr
     process.type_text(if is_interrupted { ctrl_c } else { "q" })
     expect process.wait_for_exit(10s) == if is_interrupted { 130 } else { trigger.exit_code }
     expect last_words(process) == ["receipts: {trigger.notice}"]
+  })
+}
+
+test "a refused save isn't an alert: the next key clears it, and quitting prints nothing"
+    with scenarios {
+  receipts = single.receipts + "R2,Acme,2026-01-11,100.00\n"
+  with_files(Exports { ..single, receipts }, () => {
+    (first, second) = (open(), open())
+    press(second, down, "R2: 100.00")
+    press(first, "\r", "Matched R1, and saved.")
+    if each(false, true) {
+      press(second, "\r", "Not done: A is already settled.")
+      press(second, "v", "Ticked for R2")
+      expect not screen(second).contains("Not done")
+    } else {
+      second.type_text("\rq")
+      expect second.wait_for_exit(10s) == 0 and last_words(second).is_empty()
+    }
+
+    expect saved_matches() == ["R1: A"]
+  })
+}
+
+test "a later save that works doesn't take a failure's line away" with scenarios {
+  damaged = "Not done, as the work file is damaged"
+  with_files(single, () => {
+    first = open()
+    write_file("matches.json", "oops")
+    press(first, "\r", damaged)
+    remove_file("matches.json")
+    press(first, "\r", "Matched R1, and saved.")
+    expect screen(first).contains(damaged)
+    first.type_text("q")
+    expect first.wait_for_exit(10s) == 1
+    expect last_words(first).join(" ").starts_with("receipts: {damaged}")
+    press(open(), "", "Matched to the cent.")
   })
 }

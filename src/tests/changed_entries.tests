@@ -6,8 +6,9 @@ import ../helpers { book_with, entry, part_of, saved_earlier }
 import ../main {
   open, open_and_match, open_and_part_pay, press, printed_report, quit, screen, with_files,
 }
+import ../report
 import ../view { Desk }
-import ./exports { Exports, ann, header, uneven }
+import ./exports { Exports, ann, header, single, uneven }
 import ./keys_and_words { down, has_in_order, nothing_fits, one_fits, up, words_of }
 
 // R1 pays A and B.
@@ -137,4 +138,32 @@ test "a part-paid invoice that has changed isn't open until it's undone or put b
     press(later, down, "R3: 40.00")
     expect screen(later).contains(one_fits) and screen(later).contains("exact  a single invoice  A")
   })
+}
+
+test "n passes a receipt for 0.00, but stops at a match that has changed" with scenarios {
+  receipts = single.receipts + "R2,Acme,2026-01-11,0.00\n"
+  with_files(Exports { ..single, receipts }, () => {
+    first = open_and_match()
+    press(first, "n", "Every receipt is matched.")
+    expect screen(first).contains("R1: 100.00")
+    quit(first)
+    write_file("in.csv", single.invoices.replace("100.00", "110.00"))
+
+    later = open()
+    press(later, down, "R2: 0.00")
+    press(later, "n", "R1: 100.00")
+    expect screen(later).contains("CHANGED")
+  })
+}
+
+test "if not even one change fits on the screen, they're all counted" with view {
+  (id, receipt) = ("W".repeat(400), entry("R1", 100, day: 9))
+  book = saved_earlier(Match { receipt, items: [entry(id, 100)] })
+  var desk = Desk.new([entry(id, 120, day: 1)], [receipt], (50, 16), book)
+  expect words_of(desk.press(""))
+    .contains("CHANGED since it was matched: 2 changes in the report. Undo it, and match it again.")
+  expect report.lines(desk.app.ledger.value, book, 5)[3..5] == [
+    "  R1: {id} was 100.00 and is now 120.00",
+    "  R1: {id} was dated 2026-01-01 and is now dated 2026-01-02",
+  ]
 }

@@ -39,3 +39,9 @@ pub const month = Exports {
     + "R1,Acme,2026-03-10,330.00\nR2,Acme,2026-03-11,45.00\nR3,Bolt,2026-03-12,100.00\n"
     + "R4,Cork,2026-03-13,497.50\nR5,Bolt,2026-03-14,70.00\n",
 }
+
+// R1 pays A.
+pub const single = Exports {
+  invoices: header + "A,Acme,2026-01-01,100.00\n",
+  receipts: header + "R1,Acme,2026-01-10,100.00\n",
+}

@@ -8,7 +8,7 @@ import ../main {
 }
 import ../money { Money }
 import ../view { Desk }
-import ./exports { month }
+import ./exports { Exports, header, month, single }
 import ./keys_and_words { down, one_fits, words_of }
 
 const clear_cut_question = "Match the clear-cut receipts?"
@@ -141,4 +141,17 @@ test "a batch that can't be saved makes no match, and can be tried again" with v
   expect desk.settled().is_empty() and io.read_text("work") == "oops"
   io.remove("work")
   expect desk.press("ay").contains("Matched 2 receipts, and saved.")
+}
+
+test "a takes an invoice dated after its receipt, and a dropped receipt isn't flagged"
+    with scenarios {
+  with_files(Exports { ..single, invoices: header + "A,Acme,2026-06-01,100.00\n" }, () => {
+    process = open()
+    expect screen(process).contains("a single invoice, but A is dated after the receipt")
+    press(process, "a", "1 receipt, totaling 100.00.")
+    press(process, "y", "Matched 1 receipt, and saved.")
+    write_file("paid.csv", header)
+    expect printed_report().lines()
+      == ["Unmatched receipts: none", "", "Open invoices and credit notes: none"]
+  })
 }

@@ -106,3 +106,15 @@ test "a part-paid invoice that leaves its file takes its balance with it" with s
     expect words_of(screen(later)).contains("A is no longer in the file of invoices")
   })
 }
+
+test "an invoice's row names just the first five of the receipts that have part paid it" with view {
+  receipts = List.filled_by(7, at => entry("R{at + 1}", 10, day: 10 + at))
+  var desk = Desk.new([entry("A", 100)], receipts, (200, 30))
+  for number in 1..=6 {
+    expect desk.press("c py").contains("Matched R{number}, and saved.")
+    _ = desk.press("n")
+  }
+
+  expect words_of(desk.press("")).contains("A 2026-01-01 ◐ 40.00 part paid: R1, R2, R3, R4, R5 …")
+  expect desk.press("r").contains("A  Ann  2026-01-01  40.00 left of 100.00, part paid")
+}

@@ -2,7 +2,6 @@
 import io
 import ../book { Match }
 import ../helpers { entry, saved_earlier }
-import ../main { screen }
 import ../money
 import ../sample
 import ../view { Desk }

@@ -95,3 +95,15 @@ test "a write-off whose receipt has left its file is listed and totaled apart" w
       == ["Write-offs: 2", r1_line, r2_line, "  Net total for bank fee: 3.50 short"]
   })
 }
+
+test "too small a refund counts as paid over" with scenarios {
+  invoices = header + "N,Acme,2026-01-01,-20.00\n"
+  receipts = header + "R1,Acme,2026-01-10,-18.00\n"
+  with_files(Exports { invoices, receipts }, () => {
+    process = open()
+    expect screen(process).contains("NEAR MISS, paid 2.00 over")
+    press(process, "w", "2.00 over on R1.")
+    press(process, "o", "Matched R1, and saved.")
+    expect printed_report().lines().last() == "  Net total for other: 2.00 over"
+  })
+}
