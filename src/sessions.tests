@@ -4,7 +4,6 @@
 //
 // The model follows SPEC.md and NOTES.md, and calls none of the code that it checks. It leaves the
 // cursor to the program, and reads the selected receipt and the ticks from the screen.
-import io
 import random
 import system { FakeDisk }
 import extra/term_ui as ui
@@ -15,13 +14,13 @@ import ./helpers { entry }
 import ./ledger { Ledger }
 import ./money { Money }
 import ./report
+import ./sessions/model { ExpectedAlert, Model, Question, differ, held_in, reasons, tolerance }
+import ./sessions/work { Condition, Work }
 import ./tests/keys_and_words { down, left, right, up }
 import ./view
 import ./work_file { WorkFile }
 
 with Fs, Disk, FileInfo, FileControl = FakeDisk.new()
-
-const tolerance: Money = 0.02
 
 // Few customers and small amounts, so that receipts compete for the same invoices.
 data Row { customer: Customer, cents: Cents, day: Day }
@@ -41,171 +40,6 @@ fn numbered(prefix: Str, rows: [Row]) -> List<Entry> {
   List.filled_by(rows.size, at => rows[at].named("{prefix}{at}"))
 }
 
-// What's being asked. After `w` and `p`, the match holds the balance of each ticked item.
-type Question =
-  | undo(Match)
-  | write_off(Match, Money)
-  | part(Match, List<PartPayment>, Size)
-  | clear_cut(List<Match>)
-
-// What a key did that I have to be told of. The ids are receipts'.
-type Mishap = gone(List<Text>) | failed_save(Condition) | left_out(made: Int, ids: List<Text>)
-
-// The model of one window: the files as it read them, and the matches as it last saw them.
-data Model {
-  invoices: List<Entry>,
-  receipts: List<Entry>,
-  ids_in_files: List<Text>,
-  matches: Map<Text, Match>,
-  question: Question? = none,
-  may_be_stale: Bool = false,
-
-  // I've had a look at the selected receipt's verdict since it was worked out.
-  has_seen_verdict: Bool = false,
-
-  // Each stays until it has been read.
-  mishaps: List<Mishap> = [],
-}
-
-fn Model.new(invoices: [Entry], receipts: [Entry], matches: Map<Text, Match>) -> Model {
-  var listed = copy receipts
-  for id, matched in matches {
-    is_needed = matched.items.any(item => invoices.any(other => other.id == item.id))
-    if is_needed and not receipts.any(receipt => receipt.id == id) { listed.push(matched.receipt) }
-  }
-
-  all = invoices + listed
-  Model {
-    invoices: tidied(invoices, all),
-    receipts: tidied(listed, all),
-    ids_in_files: (invoices + receipts).map(it => it.id),
-    matches,
-  }
-}
-
-fn tidied(list: [Entry], all: [Entry]) -> List<Entry> {
-  respelled = list.map(item => {
-    first = all.first_where(other => other.customer.equals_no_case_ascii(item.customer))
-    Entry { ..item, customer: first?.customer else panic("it's one of them") }
-  })
-
-  respelled.sorted_by(item => item.date)
-}
-
-fn held_in(matched: Match, item: Entry) -> Money { matched.parts.get(item.id) else item.amount }
-
-// One match's hold on an item, and the item as that match has it.
-data Hold { receipt_id: Text, item: Entry, amount: Money }
-
-fn Model.holds(self, id: Str) -> List<Hold> {
-  @matches.values().filter_map(matched => {
-    item = try matched.items.first_where(it => it.id == id)
-    Hold { receipt_id: matched.receipt.id, item, amount: held_in(matched, item) }
-  })
-}
-
-// What the matches leave of an item, if it's as they have it.
-fn Model.left_of(self, item: Entry) -> Money {
-  item.amount - @holds(item.id).sum(hold => hold.amount)
-}
-
-// The item, with what's open of it as its amount.
-fn Model.at_balance(self, item: Entry) -> Entry {
-  has_changed = @holds(item.id).any(hold => differ(hold.item, item))
-  Entry { ..item, amount: if has_changed { 0 } else { @left_of(item) } }
-}
-
-fn Model.open(self) -> List<Entry> {
-  @invoices.map(item => @at_balance(item)).filter(item => item.amount != 0)
-}
-
-fn Model.open_for(self, receipt: Entry) -> List<Entry> {
-  @open().filter(item => item.customer == receipt.customer)
-}
-
-fn Model.is_unmatched(self, receipt: Entry) -> Bool {
-  receipt.amount != 0 and not @matches.has(receipt.id)
-}
-
-fn Model.has_changed(self, matched: Match) -> Bool {
-  now = @invoices + @receipts
-  ([matched.receipt] + matched.items).any(was => now.any(it => it.id == was.id and differ(it, was)))
-}
-
-// Each change to the match's entries, in the order in which they're to be told.
-fn Model.changes(self, matched: Match) -> List<Text> {
-  var amounts = List<Text>(), customers = List<Text>(), dates = List<Text>()
-  for was in [matched.receipt] + matched.items {
-    now = copy ((@invoices + @receipts).first_where(it => it.id == was.id) else continue)
-    if now.amount != was.amount {
-      amounts.push("{was.id} was {was.amount} and is now {now.amount}")
-    }
-
-    if not now.customer.equals_no_case_ascii(was.customer) {
-      customers.push("{was.id} belonged to {was.customer} and now belongs to {now.customer}")
-    }
-
-    if now.date != was.date {
-      dates.push("{was.id} was dated {was.date} and is now dated {now.date}")
-    }
-  }
-
-  amounts + customers + dates
-}
-
-// The match's entries that aren't in the files.
-fn Model.missing(self, matched: Match) -> List<Entry> {
-  ([matched.receipt] + matched.items).filter(it => not @ids_in_files.has(it.id))
-}
-
-fn differ(a: Entry, b: Entry) -> Bool {
-  a.amount != b.amount or a.date != b.date or not a.customer.equals_no_case_ascii(b.customer)
-}
-
-// How many combinations fit the receipt exactly, and how many are near misses.
-fn Model.counts(self, receipt: Entry) -> (Int, Int) {
-  var by_total = Map<Int, Int>()
-  for item in @open_for(receipt) {
-    for total, count in copy by_total {
-      by_total.get_or_insert(total + item.amount.units, 0) += count
-    }
-
-    by_total.increment(item.amount.units)
-  }
-
-  var fits = 0, near = 0
-  for total, count in by_total {
-    gap = (receipt.amount.units - total).abs()
-    if gap == 0 { fits += count } else if gap <= tolerance.units { near += count }
-  }
-
-  (fits, near)
-}
-
-// The match that holds the balance of each of these open items.
-fn Model.draft(self, receipt: Entry, open: [Entry]) -> Match {
-  parts = open.filter(item => not @invoices.has(item))
-  Match {
-    receipt,
-    items: @invoices.filter(item => open.any(it => it.id == item.id)),
-    parts: Map.of(parts, item => (item.id, item.amount)),
-  }
-}
-
-// Each receipt that only one combination fits, with that one, in the table's order.
-fn Model.clear_cut(self) -> List<Match> {
-  receipts = @receipts.filter(receipt => @is_unmatched(receipt) and @counts(receipt).0 == 1)
-  receipts.map(receipt => {
-    var by_total = Map<Int, List<Entry>>()
-    by_total[0] = []
-    for item in @open_for(receipt) {
-      for total, items in copy by_total { by_total[total + item.amount.units] = items + [item] }
-    }
-
-    @draft(receipt, by_total[receipt.amount.units])
-  })
-}
-
 fn in_words(difference: Money) -> Text {
   if difference == 0 {
     "0.00"
@@ -217,12 +51,6 @@ fn in_words(difference: Money) -> Text {
 }
 
 fn gap_in_words(difference: Money) -> Text { "paid {in_words(difference)}" }
-
-const reasons: List<(Text, Reason, Text)> = [
-  ("f", :bank_fee, "bank fee"),
-  ("d", :discount, "discount"),
-  ("o", :other, "other"),
-]
 
 fn name_of(reason: Reason) -> Text {
   reasons.first_where(row => row.1 == reason)?.2 else panic("there are three")
@@ -418,8 +246,8 @@ fn Screen.next(edit self) -> Text {
   if @lines.is_empty() { "" } else { @lines.remove(0) }
 }
 
-fn tells_of(line: Str, mishap: Mishap) -> Bool {
-  match mishap {
+fn tells_of(line: Str, alert: ExpectedAlert) -> Bool {
+  match alert {
     :gone(lost) => line.starts_with(
       if lost.size == 1 { "One match, " } else { "{lost.size} matches " }
     )
@@ -435,7 +263,7 @@ fn tells_of(line: Str, mishap: Mishap) -> Bool {
 
 // Reads the report from top to bottom, so that it can neither leave a line out nor add one.
 fn check_report(take rest: Screen, model: Model) {
-  for mishap in model.mishaps { expect tells_of(rest.next(), mishap) }
+  for alert in model.alerts { expect tells_of(rest.next(), alert) }
   if model.may_be_stale { expect rest.next().contains("may be out of date") }
 
   unmatched = model.receipts.filter(receipt => model.is_unmatched(receipt))
@@ -523,104 +351,6 @@ type Office {
   windows: List<Window> = [],
 }
 
-type Condition = sound | missing | damaged | unreadable
-
-// `matches` is what was last saved. While the file isn't sound, `backup` has its bytes.
-type Work {
-  condition: Condition = :missing,
-  matches: Map<Text, Match> = Map(),
-  backup: List<u8>? = none,
-}
-
-fn Work.is_spoiled(self) -> Bool { @condition is :damaged | :unreadable }
-
-fn Work.become(edit self, condition: Condition) {
-  if @condition is :sound { @backup = io.read("work") }
-  io.remove("work")
-  @condition = condition
-  match (condition, @backup) {
-    (:sound, some(bytes)) => io.save("work", bytes)
-    (:sound, none) | (:missing, _) => @condition = :missing
-    (:damaged, _) => io.save("work", "oops")
-    (:unreadable, _) => io.make_folders("work")
-  }
-}
-
-fn Work.check(self) {
-  match @condition {
-    :sound => expect helpers.load("work")?.matches == @matches
-    :missing => expect not io.exists("work")
-    :damaged => expect io.read_text("work") == "oops"
-    :unreadable => expect io.list_names("work").is_empty()
-  }
-}
-
-fn Model.take_in(edit self, work: Work) {
-  @may_be_stale = work.is_spoiled()
-  if work.condition is :sound { @matches = work.matches }
-}
-
-// Several combinations now fit the receipt, though that isn't what the window last said.
-fn Model.gains_a_choice(self, draft: Match, work: Work) -> Bool {
-  var latest = copy self
-  latest.take_in(work)
-  latest.is_unmatched(draft.receipt)
-    and @counts(draft.receipt).0 < 2 <= latest.counts(draft.receipt).0
-}
-
-// A failure that's repeated is told of once.
-fn Model.fail_to_save(edit self, work: Work) {
-  @mishaps.retain(earlier => earlier != :failed_save(work.condition))
-  @mishaps.push(:failed_save(work.condition))
-}
-
-// A change is made to the work file as it stands, or refused. Either way, the window catches up.
-// Returns whether it was made.
-fn Model.save(edit self, edit work: Work, change: Change) -> Bool {
-  @take_in(work)
-  if work.is_spoiled() { return false }
-  match change {
-    :accept(matched) | :pay_part(matched, _) => {
-      Match { receipt, items, parts: _, write_off } = matched
-      total = items.sum(item => held_in(matched, item)) + (write_off?.difference else 0)
-      if @matches.has(receipt.id) or total != receipt.amount { return false }
-      for item in items {
-        kept: Money = if change is :pay_part(_, part) and part.item_id == item.id {
-          part.left
-        } else {
-          0
-        }
-
-        if @at_balance(item).amount != held_in(matched, item) + kept { return false }
-      }
-
-      @matches[receipt.id] = matched
-    }
-    :undo(matched) => {
-      if @matches.get(matched.receipt.id) != matched { return false }
-      _ = @matches.swap_remove(matched.receipt.id)
-    }
-  }
-
-  work = Work { condition: :sound, matches: @matches }
-  true
-}
-
-// It's like Enter on each in turn, for those that are still clear-cut before any is matched.
-// Returns the ids of the others.
-fn Model.save_all(edit self, edit work: Work, counted: [Match]) -> List<Text> {
-  @take_in(work)
-  still = @clear_cut()
-  var left_out = List<Text>()
-  for matched in counted {
-    if not (still.has(matched) and @save(edit work, :accept(matched))) {
-      left_out.push(matched.receipt.id)
-    }
-  }
-
-  left_out
-}
-
 type Window { app: App, file: WorkFile, session: ui.Session, model: Model, screen: Screen }
 
 fn Window.type_keys(edit self, keys: Str) {
@@ -637,8 +367,8 @@ fn Window.check(self) {
   expect @screen.has("may be out of date") == @model.may_be_stale
   signs = [" gone ", "Saving failed", "Not done, as", " couldn't "]
   told = @screen.lines.filter(line => signs.any(sign => line.contains(sign)))
-  expect told.size == @model.mishaps.size
-  for at, line in told { expect tells_of(line, @model.mishaps[at]) }
+  expect told.size == @model.alerts.size
+  for at, line in told { expect tells_of(line, @model.alerts[at]) }
 
   expect @screen.has("Undo this match?") == (@model.question is some(:undo(_)))
   expect @screen.has("Write off the difference?") == (@model.question is some(:write_off(_, _)))
@@ -774,13 +504,13 @@ fn Office.press(edit self, key: Str, in_haste: Bool = false) {
   edit window = @windows[0]
   if not in_haste {
     window.app.note_shown(1s)
-    if not window.model.mishaps.is_empty() {
+    if not window.model.alerts.is_empty() {
       window.type_keys("")
       window.check()
     }
 
     if window.app.dialog is none {
-      window.model.mishaps.clear()
+      window.model.alerts.clear()
       window.model.has_seen_verdict = true
     }
   }
@@ -837,11 +567,11 @@ fn Office.press(edit self, key: Str, in_haste: Bool = false) {
   })
 
   if not lost.is_empty() {
-    window.model.mishaps.push(:gone(lost.map(shown => shown.receipt.id)))
+    window.model.alerts.push(:gone(lost.map(shown => shown.receipt.id)))
   }
 
   if asked is some(:clear_cut(counted)) and not left_out.is_empty() and not @work.is_spoiled() {
-    window.model.mishaps.push(:left_out(counted.size - left_out.size, left_out))
+    window.model.alerts.push(:left_out(counted.size - left_out.size, left_out))
   }
 
   window.check()
@@ -1111,9 +841,9 @@ test "whatever another window takes away, and whichever key takes that in, the s
   }
 
   office.press(up, in_haste: true)
-  expect office.windows[0].model.mishaps.size == 1
+  expect office.windows[0].model.alerts.size == 1
   office.press(down)
-  expect office.windows[0].model.mishaps.is_empty()
+  expect office.windows[0].model.alerts.is_empty()
 }
 
 // Nor do they often change more than one of a match's entries.

@@ -1,0 +1,248 @@
+// A plain model of what one window knows. It follows SPEC.md, README.md and NOTES.md, and calls
+// none of the code that it checks.
+import ../book { Change, Match, PartPayment, Reason }
+import ../entries { Entry }
+import ../money { Money }
+import ./work { Condition, Work }
+
+pub const tolerance: Money = 0.02
+
+// What's being asked. After `w` and `p`, the match holds the balance of each ticked item.
+pub type Question =
+  | undo(Match)
+  | write_off(Match, Money)
+  | part(Match, List<PartPayment>, Size)
+  | clear_cut(List<Match>)
+
+// What a key did that I have to be told of. The ids are receipts'.
+pub type ExpectedAlert =
+  | gone(List<Text>)
+  | failed_save(Condition)
+  | left_out(made: Int, ids: List<Text>)
+
+// The model of one window: the files as it read them, and the matches as it last saw them.
+pub data Model {
+  invoices: List<Entry>,
+  receipts: List<Entry>,
+  ids_in_files: List<Text>,
+  matches: Map<Text, Match>,
+  question: Question? = none,
+  may_be_stale: Bool = false,
+
+  // I've had a look at the selected receipt's verdict since it was worked out.
+  has_seen_verdict: Bool = false,
+
+  // Each stays until it has been read.
+  alerts: List<ExpectedAlert> = [],
+}
+
+pub fn Model.new(invoices: [Entry], receipts: [Entry], matches: Map<Text, Match>) -> Model {
+  var listed = copy receipts
+  for id, matched in matches {
+    is_needed = matched.items.any(item => invoices.any(other => other.id == item.id))
+    if is_needed and not receipts.any(receipt => receipt.id == id) { listed.push(matched.receipt) }
+  }
+
+  all = invoices + listed
+  Model {
+    invoices: tidied(invoices, all),
+    receipts: tidied(listed, all),
+    ids_in_files: (invoices + receipts).map(it => it.id),
+    matches,
+  }
+}
+
+pub fn tidied(list: [Entry], all: [Entry]) -> List<Entry> {
+  respelled = list.map(item => {
+    first = all.first_where(other => other.customer.equals_no_case_ascii(item.customer))
+    Entry { ..item, customer: first?.customer else panic("it's one of them") }
+  })
+
+  respelled.sorted_by(item => item.date)
+}
+
+pub fn held_in(matched: Match, item: Entry) -> Money { matched.parts.get(item.id) else item.amount }
+
+// One match's hold on an item, and the item as that match has it.
+pub data Hold { receipt_id: Text, item: Entry, amount: Money }
+
+pub fn Model.holds(self, id: Str) -> List<Hold> {
+  @matches.values().filter_map(matched => {
+    item = try matched.items.first_where(it => it.id == id)
+    Hold { receipt_id: matched.receipt.id, item, amount: held_in(matched, item) }
+  })
+}
+
+// What the matches leave of an item, if it's as they have it.
+pub fn Model.left_of(self, item: Entry) -> Money {
+  item.amount - @holds(item.id).sum(hold => hold.amount)
+}
+
+// The item, with what's open of it as its amount.
+pub fn Model.at_balance(self, item: Entry) -> Entry {
+  has_changed = @holds(item.id).any(hold => differ(hold.item, item))
+  Entry { ..item, amount: if has_changed { 0 } else { @left_of(item) } }
+}
+
+pub fn Model.open(self) -> List<Entry> {
+  @invoices.map(item => @at_balance(item)).filter(item => item.amount != 0)
+}
+
+pub fn Model.open_for(self, receipt: Entry) -> List<Entry> {
+  @open().filter(item => item.customer == receipt.customer)
+}
+
+pub fn Model.is_unmatched(self, receipt: Entry) -> Bool {
+  receipt.amount != 0 and not @matches.has(receipt.id)
+}
+
+pub fn Model.has_changed(self, matched: Match) -> Bool {
+  now = @invoices + @receipts
+  ([matched.receipt] + matched.items).any(was => now.any(it => it.id == was.id and differ(it, was)))
+}
+
+// Each change to the match's entries, in the order in which they're to be told.
+pub fn Model.changes(self, matched: Match) -> List<Text> {
+  var amounts = List<Text>(), customers = List<Text>(), dates = List<Text>()
+  for was in [matched.receipt] + matched.items {
+    now = copy ((@invoices + @receipts).first_where(it => it.id == was.id) else continue)
+    if now.amount != was.amount {
+      amounts.push("{was.id} was {was.amount} and is now {now.amount}")
+    }
+
+    if not now.customer.equals_no_case_ascii(was.customer) {
+      customers.push("{was.id} belonged to {was.customer} and now belongs to {now.customer}")
+    }
+
+    if now.date != was.date {
+      dates.push("{was.id} was dated {was.date} and is now dated {now.date}")
+    }
+  }
+
+  amounts + customers + dates
+}
+
+// The match's entries that aren't in the files.
+pub fn Model.missing(self, matched: Match) -> List<Entry> {
+  ([matched.receipt] + matched.items).filter(it => not @ids_in_files.has(it.id))
+}
+
+pub fn differ(a: Entry, b: Entry) -> Bool {
+  a.amount != b.amount or a.date != b.date or not a.customer.equals_no_case_ascii(b.customer)
+}
+
+// How many combinations fit the receipt exactly, and how many are near misses.
+pub fn Model.counts(self, receipt: Entry) -> (Int, Int) {
+  var by_total = Map<Int, Int>()
+  for item in @open_for(receipt) {
+    for total, count in copy by_total {
+      by_total.get_or_insert(total + item.amount.units, 0) += count
+    }
+
+    by_total.increment(item.amount.units)
+  }
+
+  var fits = 0, near = 0
+  for total, count in by_total {
+    gap = (receipt.amount.units - total).abs()
+    if gap == 0 { fits += count } else if gap <= tolerance.units { near += count }
+  }
+
+  (fits, near)
+}
+
+// The match that holds the balance of each of these open items.
+pub fn Model.draft(self, receipt: Entry, open: [Entry]) -> Match {
+  parts = open.filter(item => not @invoices.has(item))
+  Match {
+    receipt,
+    items: @invoices.filter(item => open.any(it => it.id == item.id)),
+    parts: Map.of(parts, item => (item.id, item.amount)),
+  }
+}
+
+// Each receipt that only one combination fits, with that one, in the table's order.
+pub fn Model.clear_cut(self) -> List<Match> {
+  receipts = @receipts.filter(receipt => @is_unmatched(receipt) and @counts(receipt).0 == 1)
+  receipts.map(receipt => {
+    var by_total = Map<Int, List<Entry>>()
+    by_total[0] = []
+    for item in @open_for(receipt) {
+      for total, items in copy by_total { by_total[total + item.amount.units] = items + [item] }
+    }
+
+    @draft(receipt, by_total[receipt.amount.units])
+  })
+}
+
+pub const reasons: List<(Text, Reason, Text)> = [
+  ("f", :bank_fee, "bank fee"),
+  ("d", :discount, "discount"),
+  ("o", :other, "other"),
+]
+
+pub fn Model.take_in(edit self, work: Work) {
+  @may_be_stale = work.is_spoiled()
+  if work.condition is :sound { @matches = work.matches }
+}
+
+// Several combinations now fit the receipt, though that isn't what the window last said.
+pub fn Model.gains_a_choice(self, draft: Match, work: Work) -> Bool {
+  var latest = copy self
+  latest.take_in(work)
+  latest.is_unmatched(draft.receipt)
+    and @counts(draft.receipt).0 < 2 <= latest.counts(draft.receipt).0
+}
+
+// A failure that's repeated is told of once.
+pub fn Model.fail_to_save(edit self, work: Work) {
+  @alerts.retain(earlier => earlier != :failed_save(work.condition))
+  @alerts.push(:failed_save(work.condition))
+}
+
+// A change is made to the work file as it stands, or refused. Either way, the window catches up.
+// Returns whether it was made.
+pub fn Model.save(edit self, edit work: Work, change: Change) -> Bool {
+  @take_in(work)
+  if work.is_spoiled() { return false }
+  match change {
+    :accept(matched) | :pay_part(matched, _) => {
+      Match { receipt, items, parts: _, write_off } = matched
+      total = items.sum(item => held_in(matched, item)) + (write_off?.difference else 0)
+      if @matches.has(receipt.id) or total != receipt.amount { return false }
+      for item in items {
+        kept: Money = if change is :pay_part(_, part) and part.item_id == item.id {
+          part.left
+        } else {
+          0
+        }
+
+        if @at_balance(item).amount != held_in(matched, item) + kept { return false }
+      }
+
+      @matches[receipt.id] = matched
+    }
+    :undo(matched) => {
+      if @matches.get(matched.receipt.id) != matched { return false }
+      _ = @matches.swap_remove(matched.receipt.id)
+    }
+  }
+
+  work = Work { condition: :sound, matches: @matches }
+  true
+}
+
+// It's like Enter on each in turn, for those that are still clear-cut before any is matched.
+// Returns the ids of the others.
+pub fn Model.save_all(edit self, edit work: Work, counted: [Match]) -> List<Text> {
+  @take_in(work)
+  still = @clear_cut()
+  var left_out = List<Text>()
+  for matched in counted {
+    if not (still.has(matched) and @save(edit work, :accept(matched))) {
+      left_out.push(matched.receipt.id)
+    }
+  }
+
+  left_out
+}
