@@ -8,13 +8,15 @@ import random
 import system { FakeDisk }
 import extra/term_ui as ui
 import ./app { App }
-import ./book { Book, Change, Match, PartPayment, Reason, WriteOff }
+import ./book { Book, Change, Match, PartPayment, WriteOff }
 import ./entries { Entry }
 import ./helpers { entry }
 import ./ledger { Ledger }
 import ./money { Money }
 import ./report
-import ./sessions/model { ExpectedAlert, Model, Question, differ, held_in, reasons, tolerance }
+import ./sessions/checks { check_panel, check_report, check_tables, in_words, tells_of }
+import ./sessions/model { Model, Question, held_in, reasons, tolerance }
+import ./sessions/screen { Screen }
 import ./sessions/work { Condition, Work }
 import ./tests/keys_and_words { down, left, right, up }
 import ./view
@@ -38,309 +40,6 @@ fn Row.named(self, id: Str) -> Entry { entry(id, Money.units(@cents), @day, @cus
 
 fn numbered(prefix: Str, rows: [Row]) -> List<Entry> {
   List.filled_by(rows.size, at => rows[at].named("{prefix}{at}"))
-}
-
-fn in_words(difference: Money) -> Text {
-  if difference == 0 {
-    "0.00"
-  } else if difference < 0 {
-    "{-difference} short"
-  } else {
-    "{difference} over"
-  }
-}
-
-fn gap_in_words(difference: Money) -> Text { "paid {in_words(difference)}" }
-
-fn name_of(reason: Reason) -> Text {
-  reasons.first_where(row => row.1 == reason)?.2 else panic("there are three")
-}
-
-// The lines of the screen, without borders or padding.
-data Screen { lines: List<Text> }
-
-fn Screen.new(text: Str) -> Screen {
-  lines = text.lines().map(line => {
-    var plain = copy line
-    for border in ["│", "┃", "─", "┌", "┐", "└", "┘", "╭", "╮", "╰", "╯", "├", "┤", "█"] {
-      plain = plain.replace(border, " ")
-    }
-
-    plain.words().list().join(" ")
-  })
-
-  Screen { lines: lines.filter(line => not line.is_empty()) }
-}
-
-fn Screen.has(self, text: Str) -> Bool { @lines.any(line => line.contains(text)) }
-
-// The line `skip` lines below the first that starts this way, or "" if there isn't one.
-fn Screen.line(self, start: Str, skip: Int = 0) -> Text {
-  at = @lines.find_where(line => line.starts_with(start)) else return ""
-  @lines.get(at + skip) else ""
-}
-
-fn title(receipt: Entry) -> Text {
-  "{receipt.id}: {receipt.amount} from {receipt.customer} on {receipt.date}"
-}
-
-fn Screen.receipt(self, model: Model) -> Entry? {
-  model.receipts.first_where(receipt => @lines.has(title(receipt)))
-}
-
-// Each has its balance as its amount.
-fn Screen.ticked(self, model: Model) -> List<Entry> {
-  model.invoices.filter(item => @has("● {item.id} ")).map(item => model.at_balance(item))
-}
-
-fn Screen.draft(self, model: Model, receipt: Entry) -> Match {
-  model.draft(receipt, @ticked(model))
-}
-
-// Checks a verdict, and returns the number of fits that it tells of. A search may stop only once it
-// has found `limit` of them, since these ledgers are small.
-fn check_verdict(verdict: Str, fits: Int, limit: Int) -> Int {
-  if verdict.starts_with("Search cut short.") {
-    count = verdict.words().get(5)?.to_int() else 0
-    expect verdict == "Search cut short. At least {count} fit, so the choice is yours."
-    expect limit <= count <= fits
-    return count
-  }
-
-  expect verdict == match fits {
-    0 => "Nothing fits exactly. Every combination was checked."
-    1 => "Only one combination fits exactly."
-    else => "{fits} combinations fit exactly. The choice is yours."
-  }
-
-  fits
-}
-
-// A row of the tables has a receipt on the left, and an invoice on the right. Each is a mark if it
-// has one, and then its id. Only the first 20 rows are sure to be in sight.
-fn check_tables(screen: Screen, model: Model) {
-  for receipt in model.receipts.first_items(20) {
-    mark = if model.matches.get(receipt.id) is some(matched) {
-      if model.has_changed(matched) { "! " } else { "✓ " }
-    } else {
-      if receipt.amount == 0 { "- " } else { "" }
-    }
-
-    expect screen.line("{mark}{report_row(receipt)}") != ""
-  }
-
-  // Which invoices are listed depends on v.
-  end = screen.lines.find_where(line => line.contains(" from ")) else screen.lines.size
-  for item in model.invoices {
-    row = screen.lines[..end].first_where(line => line.words().has(item.id)) else continue
-    holds = model.holds(item.id)
-    is_settled = holds.first() is some(hold) and model.left_of(hold.item) == 0
-    is_part_paid = not holds.is_empty() and not is_settled
-    balance = model.at_balance(item).amount
-    has_changed = holds.any(hold => differ(hold.item, item))
-    expect row.contains("✓ {item.id} ") == (is_settled and not has_changed)
-    expect row.contains("! {item.id} ") == has_changed
-
-    // The receipts are in the order in which they were matched, which the model doesn't keep.
-    amount = if is_part_paid and balance != 0 { "◐ {balance}" } else { "{item.amount}" }
-    start = "{item.date} {amount}" + if is_part_paid { " part paid:" } else { "" }
-    rest = row.cut_text(" {item.id} ").1 else row
-    payers = rest.cut_text(start).1 else panic("{row} lacks {start}")
-    expect payers.replace(",", "").words().list().sorted()
-      == holds.map(hold => hold.receipt_id[..]).sorted()
-  }
-}
-
-fn check_panel(screen: Screen, model: Model) {
-  receipt = screen.receipt(model) else {
-    expect model.receipts.is_empty() and screen.has("There are no receipts.")
-    return
-  }
-
-  first = screen.line(title(receipt), 1)
-  if model.matches.get(receipt.id) is some(matched) {
-    expect first.starts_with(if model.has_changed(matched) { "CHANGED" } else { "Matched to the" })
-    if model.has_changed(matched) {
-      expect screen.lines.join(" ").contains("matched: {model.changes(matched).join("; ")}. Undo")
-    }
-
-    for item in matched.items {
-      held = held_in(matched, item)
-      expect screen.has(
-        if held == item.amount { "{item.id} {held}" } else { "{item.id} {held} of {item.amount}" }
-      )
-    }
-
-    expect screen.line("Written off") == match matched.write_off {
-      some(it) => "Written off: {name_of(it.reason)}, {in_words(it.difference)}."
-      none => ""
-    }
-  } else if receipt.amount == 0 {
-    expect first == "This receipt is for nothing, so it needs no match."
-  } else {
-    verdict = first.trim_suffix(" d goes deeper")
-    (fits, near) = model.counts(receipt)
-    count = check_verdict(verdict, fits, if verdict == first { 1000 } else { 100 })
-    check_balance(screen, model, receipt)
-    if not screen.has("Picking by hand.") { check_proposals(screen, model, receipt, count, near) }
-  }
-}
-
-fn check_balance(screen: Screen, model: Model, receipt: Entry) {
-  ticked = screen.ticked(model)
-  open = model.open_for(receipt)
-  expect ticked.all(item => open.has(item))
-
-  total = ticked.sum(item => item.amount)
-  difference = receipt.amount - total
-  mark = if ticked.is_empty() {
-    ""
-  } else if difference == 0 {
-    " exact"
-  } else if difference.abs() <= tolerance {
-    " NEAR MISS, {gap_in_words(difference)}"
-  } else {
-    " {gap_in_words(difference)}"
-  }
-
-  expect screen.line("{ticked.size} ticked:")
-    == "{ticked.size} ticked: {total} Difference: {difference}{mark}"
-}
-
-// A proposal reads "2/7 exact just 2 items I0 I3". A long list shows only some of its rows.
-fn check_proposals(screen: Screen, model: Model, receipt: Entry, fits: Int, near: Int) {
-  size = fits + min(near, 5)
-  open = model.open_for(receipt)
-  var shown = List<List<Entry>>()
-  for line in screen.lines {
-    (number, some(rest)) = line.cut('/') else continue
-    row = number.to_int() else continue
-
-    // A reason can end with an id too, as in "the 4 oldest except I2".
-    words = rest.words().list()
-    ids = words[1 + (words.find_last_where(word => not word.starts_with("I")) else 0)..]
-    named = if words[words.size - ids.size - 1] == "except" { ids[1..] } else { ids }
-    items = open.filter(item => named.has(item.id))
-    expect items.size == named.size and not shown.has(items)
-
-    difference = receipt.amount - items.sum(item => item.amount)
-    expect (difference == 0) == (row <= fits) and difference.abs() <= tolerance
-    mark = if difference == 0 { "exact" } else { "NEAR MISS, {gap_in_words(difference)}" }
-    expect rest.starts_with("{size} {mark} ")
-    shown.push(items)
-  }
-
-  expect shown.size >= min(size, 10)
-  expect if size == 0 { screen.ticked(model).is_empty() } else { shown.has(screen.ticked(model)) }
-}
-
-fn report_row(item: Entry) -> Text { "{item.id} {item.customer} {item.date} {item.amount}" }
-
-fn report_heading(name: Str, list: [Entry]) -> Text {
-  if list.is_empty() { return "{name}: none" }
-  "{name}: {list.size}, totaling {list.sum(item => item.amount)}"
-}
-
-// Takes the first line that's left.
-fn Screen.next(edit self) -> Text {
-  if @lines.is_empty() { "" } else { @lines.remove(0) }
-}
-
-fn tells_of(line: Str, alert: ExpectedAlert) -> Bool {
-  match alert {
-    :gone(lost) => line.starts_with(
-      if lost.size == 1 { "One match, " } else { "{lost.size} matches " }
-    )
-      and line.contains(" gone ")
-      and lost.any(id => line.contains(" {id}'s"))
-    :failed_save(:damaged) => line.starts_with("Not done, as the work file is damaged")
-    :failed_save(_) => line.starts_with("Saving failed")
-    :left_out(made, ids) => line.starts_with("Matched {made} receipt")
-      and line.contains(" {ids.size} couldn't")
-      and ids.any(id => line.ends_with(" {id}."))
-  }
-}
-
-// Reads the report from top to bottom, so that it can neither leave a line out nor add one.
-fn check_report(take rest: Screen, model: Model) {
-  for alert in model.alerts { expect tells_of(rest.next(), alert) }
-  if model.may_be_stale { expect rest.next().contains("may be out of date") }
-
-  unmatched = model.receipts.filter(receipt => model.is_unmatched(receipt))
-  expect rest.next() == report_heading("Unmatched receipts", unmatched)
-  for receipt in unmatched {
-    expect rest.next() == report_row(receipt)
-    if model.open_for(receipt).is_empty() {
-      expect rest.next() == "This customer has no open invoices."
-      continue
-    }
-
-    (fits, near) = model.counts(receipt)
-    _ = check_verdict(rest.next(), fits, 100)
-    if fits == 0 and near > 0 { expect rest.next().starts_with("NEAR MISS, paid 0.0") }
-  }
-
-  changed = model.matches.values().filter(matched => model.has_changed(matched))
-  if not changed.is_empty() {
-    expect rest.next() == "Matches that the files now contradict: {changed.size}"
-
-    // The matches are in the order in which they were made, which the model doesn't keep.
-    var unlisted = copy changed
-    while not unlisted.is_empty() {
-      at = unlisted.find_where(matched => rest.lines[0].starts_with("{matched.receipt.id}: "))
-      check_changes(
-        edit rest,
-        model,
-        unlisted.remove(at else panic("{rest.lines[0]} isn't expected")),
-      )
-    }
-  }
-
-  expect rest.next() == report_heading("Open invoices and credit notes", model.open())
-  for item in model.open().sorted_by(item => item.customer[..]) {
-    full =
-      model.holds(item.id).first().map(hold => " left of {hold.item.amount}, part paid") else ""
-    expect rest.next() == report_row(item) + full
-  }
-
-  current = model.matches.values().filter(matched => model.ids_in_files.has(matched.receipt.id))
-  earlier = model.matches.values().filter(matched => not current.has(matched))
-  expect rest.lines
-    == write_off_lines("Earlier write-offs", earlier) + write_off_lines("Write-offs", current)
-}
-
-// A part-paid invoice's balance goes beside the first of its changes.
-fn check_changes(edit rest: Screen, model: Model, matched: Match) {
-  var part_paid = matched.items.filter(item => model.left_of(item) != 0)
-  for change in model.changes(matched) {
-    var line = "{matched.receipt.id}: {change}"
-    if part_paid.find_where(item => change.starts_with("{item.id} ")) is some(at) {
-      item = part_paid.remove(at)
-      line.add("; {model.left_of(item)} of {item.id} was left to pay")
-    }
-
-    expect rest.next() == line
-  }
-}
-
-fn write_off_lines(heading: Str, matches: [Match]) -> List<Text> {
-  var lines = List<Text>(), totals = Map<Text, Money>()
-  for matched in matches.sorted_by(it => (it.receipt.date, it.receipt.id[..])) {
-    (receipt, some(write_off)) = (matched.receipt, matched.write_off) else continue
-    reason = name_of(write_off.reason)
-    lines.push(
-      "{receipt.id} {receipt.customer} {receipt.date} {reason} {in_words(write_off.difference)}"
-    )
-    totals.get_or_insert(reason, 0) += write_off.difference
-  }
-
-  if lines.is_empty() { return [] }
-  lines.insert(0, "{heading}: {lines.size}")
-  for (_, _, reason) in reasons {
-    if totals.get(reason) is some(total) { lines.push("Net total for {reason}: {in_words(total)}") }
-  }
-
-  lines
 }
 
 // The model of the files, of the work file and of each window, beside the real windows.
