@@ -15,15 +15,15 @@ pub fn in_words(difference: Money) -> Text {
   }
 }
 
-pub fn gap_in_words(difference: Money) -> Text { "paid {in_words(difference)}" }
+fn gap_in_words(difference: Money) -> Text { "paid {in_words(difference)}" }
 
-pub fn name_of(reason: Reason) -> Text {
+fn name_of(reason: Reason) -> Text {
   reasons.first_where(row => row.1 == reason)?.2 else panic("there are three")
 }
 
 // Checks a verdict, and returns the number of fits that it tells of. A search may stop only once it
 // has found `limit` of them, since these ledgers are small.
-pub fn check_verdict(verdict: Str, fits: Int, limit: Int) -> Int {
+fn check_verdict(verdict: Str, fits: Int, limit: Int) -> Int {
   if verdict.starts_with("Search cut short.") {
     count = verdict.words().get(5)?.to_int() else 0
     expect verdict == "Search cut short. At least {count} fit, so the choice is yours."
@@ -110,7 +110,7 @@ pub fn check_panel(screen: Screen, model: Model) {
   }
 }
 
-pub fn check_balance(screen: Screen, model: Model, receipt: Entry) {
+fn check_balance(screen: Screen, model: Model, receipt: Entry) {
   ticked = screen.ticked(model)
   open = model.open_for(receipt)
   expect ticked.all(item => open.has(item))
@@ -132,7 +132,7 @@ pub fn check_balance(screen: Screen, model: Model, receipt: Entry) {
 }
 
 // A proposal reads "2/7 exact just 2 items I0 I3". A long list shows only some of its rows.
-pub fn check_proposals(screen: Screen, model: Model, receipt: Entry, fits: Int, near: Int) {
+fn check_proposals(screen: Screen, model: Model, receipt: Entry, fits: Int, near: Int) {
   size = fits + min(near, 5)
   open = model.open_for(receipt)
   var shown = List<List<Entry>>()
@@ -158,9 +158,9 @@ pub fn check_proposals(screen: Screen, model: Model, receipt: Entry, fits: Int, 
   expect if size == 0 { screen.ticked(model).is_empty() } else { shown.has(screen.ticked(model)) }
 }
 
-pub fn report_row(item: Entry) -> Text { "{item.id} {item.customer} {item.date} {item.amount}" }
+fn report_row(item: Entry) -> Text { "{item.id} {item.customer} {item.date} {item.amount}" }
 
-pub fn report_heading(name: Str, list: [Entry]) -> Text {
+fn report_heading(name: Str, list: [Entry]) -> Text {
   if list.is_empty() { return "{name}: none" }
   "{name}: {list.size}, totaling {list.sum(item => item.amount)}"
 }
@@ -229,7 +229,7 @@ pub fn check_report(take rest: Screen, model: Model) {
 }
 
 // A part-paid invoice's balance goes beside the first of its changes.
-pub fn check_changes(edit rest: Screen, model: Model, matched: Match) {
+fn check_changes(edit rest: Screen, model: Model, matched: Match) {
   var part_paid = matched.items.filter(item => model.left_of(item) != 0)
   for change in model.changes(matched) {
     var line = "{matched.receipt.id}: {change}"
@@ -242,7 +242,7 @@ pub fn check_changes(edit rest: Screen, model: Model, matched: Match) {
   }
 }
 
-pub fn write_off_lines(heading: Str, matches: [Match]) -> List<Text> {
+fn write_off_lines(heading: Str, matches: [Match]) -> List<Text> {
   var lines = List<Text>(), totals = Map<Text, Money>()
   for matched in matches.sorted_by(it => (it.receipt.date, it.receipt.id[..])) {
     (receipt, some(write_off)) = (matched.receipt, matched.write_off) else continue

@@ -52,7 +52,7 @@ pub fn Model.new(invoices: [Entry], receipts: [Entry], matches: Map<Text, Match>
   }
 }
 
-pub fn tidied(list: [Entry], all: [Entry]) -> List<Entry> {
+fn tidied(list: [Entry], all: [Entry]) -> List<Entry> {
   respelled = list.map(item => {
     first = all.first_where(other => other.customer.equals_no_case_ascii(item.customer))
     Entry { ..item, customer: first?.customer else panic("it's one of them") }
