@@ -1,8 +1,9 @@
-// Compares the tables, the panel and the report with the model.
+// Compares each part of the screen with the model.
 import ../book { Match, Reason }
 import ../entries { Entry }
 import ../money { Money }
 import ./model { ExpectedAlert, Model, differ, held_in, reasons, tolerance }
+import ./outcomes { Outcome }
 import ./screen { Screen, title }
 
 pub fn in_words(difference: Money) -> Text {
@@ -158,11 +159,20 @@ fn check_proposals(screen: Screen, model: Model, receipt: Entry, fits: Int, near
   expect if size == 0 { screen.ticked(model).is_empty() } else { shown.has(screen.ticked(model)) }
 }
 
-fn report_row(item: Entry) -> Text { "{item.id} {item.customer} {item.date} {item.amount}" }
+pub fn check_notice(screen: Screen, outcome: Outcome) {
+  expect screen.has("Enter came before the verdict") == (outcome is :too_soon)
+  expect screen.has("more than one combination may now fit") == (outcome is :gained_choice)
+  expect screen.has("Can't ") == (outcome is :cannot_ask)
+  expect screen.has("No receipt is clear-cut.") == (outcome is :none_clear_cut)
+  if outcome is :saved_all(made, []) { expect screen.line("Matched {made} receipt") != "" }
+}
 
-fn report_heading(name: Str, list: [Entry]) -> Text {
-  if list.is_empty() { return "{name}: none" }
-  "{name}: {list.size}, totaling {list.sum(item => item.amount)}"
+pub fn check_warnings(screen: Screen, model: Model) {
+  expect screen.has("may be out of date") == model.may_be_stale
+  signs = [" gone ", "Saving failed", "Not done, as", " couldn't "]
+  told = screen.lines.filter(line => signs.any(sign => line.contains(sign)))
+  expect told.size == model.alerts.size
+  for at, line in told { expect tells_of(line, model.alerts[at]) }
 }
 
 pub fn tells_of(line: Str, alert: ExpectedAlert) -> Bool {
@@ -178,6 +188,35 @@ pub fn tells_of(line: Str, alert: ExpectedAlert) -> Bool {
       and line.contains(" {ids.size} couldn't")
       and ids.any(id => line.ends_with(" {id}."))
   }
+}
+
+pub fn check_question(screen: Screen, model: Model) {
+  expect screen.has("Undo this match?") == (model.question is some(:undo(_)))
+  expect screen.has("Write off the difference?") == (model.question is some(:write_off(_, _)))
+  expect screen.has("Take a part payment?") == (model.question is some(:part(_, _, _)))
+  expect screen.has("Match the clear-cut receipts?") == (model.question is some(:clear_cut(_)))
+  match model.question {
+    some(:clear_cut(counted)) => {
+      total = counted.sum(matched => matched.receipt.amount)
+      expect screen.has("{counted.size.with_noun("receipt")}, totaling {total}.")
+    }
+    some(:undo(matched)) =>
+      expect model.missing(matched).any(it => screen.has("{it.id} is no longer in the file of"))
+    some(:write_off(draft, difference)) =>
+      expect screen.has("{in_words(difference)} on {draft.receipt.id}.")
+    some(:part(_, choices, at)) => {
+      part = choices[at]
+      expect screen.has("{part.paid} is paid and {part.left} is left on {part.item_id}.")
+    }
+    none => {}
+  }
+}
+
+fn report_row(item: Entry) -> Text { "{item.id} {item.customer} {item.date} {item.amount}" }
+
+fn report_heading(name: Str, list: [Entry]) -> Text {
+  if list.is_empty() { return "{name}: none" }
+  "{name}: {list.size}, totaling {list.sum(item => item.amount)}"
 }
 
 // Reads the report from top to bottom, so that it can neither leave a line out nor add one.

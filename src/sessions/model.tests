@@ -1,9 +1,9 @@
 // A plain model of what one window knows. It follows SPEC.md, README.md and NOTES.md, and calls
 // none of the code that it checks.
-import ../book { Change, Match, PartPayment, Reason }
+import ../book { Match, PartPayment, Reason }
 import ../entries { Entry }
 import ../money { Money }
-import ./work { Condition, Work }
+import ./work { Condition }
 
 pub const tolerance: Money = 0.02
 
@@ -180,69 +180,3 @@ pub const reasons: List<(Text, Reason, Text)> = [
   ("d", :discount, "discount"),
   ("o", :other, "other"),
 ]
-
-pub fn Model.take_in(edit self, work: Work) {
-  @may_be_stale = work.is_spoiled()
-  if work.condition is :sound { @matches = work.matches }
-}
-
-// Several combinations now fit the receipt, though that isn't what the window last said.
-pub fn Model.gains_a_choice(self, draft: Match, work: Work) -> Bool {
-  var latest = copy self
-  latest.take_in(work)
-  latest.is_unmatched(draft.receipt)
-    and @counts(draft.receipt).0 < 2 <= latest.counts(draft.receipt).0
-}
-
-// A failure that's repeated is told of once.
-pub fn Model.fail_to_save(edit self, work: Work) {
-  @alerts.retain(earlier => earlier != :failed_save(work.condition))
-  @alerts.push(:failed_save(work.condition))
-}
-
-// A change is made to the work file as it stands, or refused. Either way, the window catches up.
-// Returns whether it was made.
-pub fn Model.save(edit self, edit work: Work, change: Change) -> Bool {
-  @take_in(work)
-  if work.is_spoiled() { return false }
-  match change {
-    :accept(matched) | :pay_part(matched, _) => {
-      Match { receipt, items, parts: _, write_off } = matched
-      total = items.sum(item => held_in(matched, item)) + (write_off?.difference else 0)
-      if @matches.has(receipt.id) or total != receipt.amount { return false }
-      for item in items {
-        kept: Money = if change is :pay_part(_, part) and part.item_id == item.id {
-          part.left
-        } else {
-          0
-        }
-
-        if @at_balance(item).amount != held_in(matched, item) + kept { return false }
-      }
-
-      @matches[receipt.id] = matched
-    }
-    :undo(matched) => {
-      if @matches.get(matched.receipt.id) != matched { return false }
-      _ = @matches.swap_remove(matched.receipt.id)
-    }
-  }
-
-  work = Work { condition: :sound, matches: @matches }
-  true
-}
-
-// It's like Enter on each in turn, for those that are still clear-cut before any is matched.
-// Returns the ids of the others.
-pub fn Model.save_all(edit self, edit work: Work, counted: [Match]) -> List<Text> {
-  @take_in(work)
-  still = @clear_cut()
-  var left_out = List<Text>()
-  for matched in counted {
-    if not (still.has(matched) and @save(edit work, :accept(matched))) {
-      left_out.push(matched.receipt.id)
-    }
-  }
-
-  left_out
-}

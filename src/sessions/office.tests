@@ -2,16 +2,19 @@
 import system { FakeDisk }
 import extra/term_ui as ui
 import ../app { App }
-import ../book { Book, Change, Match, PartPayment, WriteOff }
+import ../book { Book }
 import ../entries { Entry }
 import ../ledger { Ledger }
 import ../report
-import ../tests/keys_and_words { left, right }
 import ../view
 import ../work_file { WorkFile }
-import ./checks { check_panel, check_report, check_tables, in_words, tells_of }
+import ./checks {
+  check_notice, check_panel, check_question, check_report, check_tables, check_warnings,
+}
 import ./inputs { Row, all_keys, numbered }
-import ./model { Model, Question, held_in, reasons, tolerance }
+import ./model { Model, tolerance }
+import ./outcomes { predict }
+import ./requests { request_for }
 import ./screen { Screen }
 import ./work { Condition, Work }
 
@@ -28,33 +31,24 @@ pub fn Window.type_keys(edit self, keys: Str) {
   @screen = Screen.new(frame.text())
 }
 
-pub fn Window.check(self) {
-  expect @app.book.matches == @model.matches
-  expect @screen.has("may be out of date") == @model.may_be_stale
-  signs = [" gone ", "Saving failed", "Not done, as", " couldn't "]
-  told = @screen.lines.filter(line => signs.any(sign => line.contains(sign)))
-  expect told.size == @model.alerts.size
-  for at, line in told { expect tells_of(line, @model.alerts[at]) }
-
-  expect @screen.has("Undo this match?") == (@model.question is some(:undo(_)))
-  expect @screen.has("Write off the difference?") == (@model.question is some(:write_off(_, _)))
-  expect @screen.has("Take a part payment?") == (@model.question is some(:part(_, _, _)))
-  expect @screen.has("Match the clear-cut receipts?") == (@model.question is some(:clear_cut(_)))
-  match @model.question {
-    some(:clear_cut(counted)) => {
-      total = counted.sum(matched => matched.receipt.amount)
-      expect @screen.has("{counted.size.with_noun("receipt")}, totaling {total}.")
-    }
-    some(:undo(matched)) =>
-      expect @model.missing(matched).any(it => @screen.has("{it.id} is no longer in the file of"))
-    some(:write_off(draft, difference)) =>
-      expect @screen.has("{in_words(difference)} on {draft.receipt.id}.")
-    some(:part(_, choices, at)) => {
-      part = choices[at]
-      expect @screen.has("{part.paid} is paid and {part.left} is left on {part.item_id}.")
-    }
-    none => {}
+// Gives the bookkeeper a second to read the screen.
+fn Window.pause(edit self) {
+  @app.note_shown(1s)
+  if not @model.alerts.is_empty() {
+    @type_keys("")
+    @check()
   }
+
+  if @app.dialog is none {
+    @model.alerts.clear()
+    @model.has_seen_verdict = true
+  }
+}
+
+fn Window.check(self) {
+  expect @app.book.matches == @model.matches
+  check_warnings(@screen, @model)
+  check_question(@screen, @model)
 
   // However the matches came about, they never hold more of an invoice than there is.
   for _, matched in @model.matches {
@@ -72,72 +66,6 @@ pub fn Window.check(self) {
     // The dialog has a title above the report, and a hint below it.
     check_report(Screen { lines: @screen.lines[1..@screen.lines.size - 1] }, @model)
   }
-}
-
-// What `w` or `p` asks, if it can.
-fn question_for(key: Str, draft: Match) -> Question? {
-  short = draft.items.sum(item => held_in(draft, item)) - draft.receipt.amount
-  if draft.items.is_empty() or short == 0 { return none }
-  if key == "w" { return :write_off(draft, -short) }
-
-  choices = draft.items
-    .filter(item => 0 < short < held_in(draft, item))
-    .map(item => PartPayment { item_id: item.id, paid: held_in(draft, item) - short, left: short })
-  if choices.is_empty() { none } else { :part(draft, choices, choices.size - 1) }
-}
-
-fn Model.answer(edit self, question: Question, key: Str) -> Change? {
-  match question {
-    :clear_cut(_) => none  // It's more than one change, so `Office.press` sees to it.
-    :undo(matched) => if key == "y" { :undo(matched) } else { none }
-    :write_off(draft, difference) => {
-      reason = (try reasons.first_where(row => row.0 == key)).1
-      :accept(Match { ..draft, write_off: WriteOff { reason, difference } })
-    }
-    :part(draft, choices, at) => {
-      if key == right {
-        @question = :part(draft, choices, if at + 1 == choices.size { 0 } else { at + 1 })
-      }
-
-      if key == left {
-        @question = :part(draft, choices, if at == 0 { choices.size - 1 } else { at - 1 })
-      }
-
-      if key != "y" { return none }
-      var matched = copy draft
-      matched.parts[choices[at].item_id] = choices[at].paid
-      :pay_part(matched, choices[at])
-    }
-  }
-}
-
-fn Window.is_too_soon_for_enter(self) -> Bool {
-  @app.dialog is none
-    and not @model.has_seen_verdict
-    and @screen.receipt(@model) is some(receipt)
-    and @model.is_unmatched(receipt)
-    and @model.counts(receipt).0 != 1
-}
-
-// The change that this key asks for, if any.
-fn Window.change_for(edit self, key: Str) -> Change? {
-  if @model.question.take() is some(question) { return @model.answer(question, key) }
-
-  if @app.dialog is not none { return none }
-  receipt = try @screen.receipt(@model)
-  if key == "\r" and @model.is_unmatched(receipt) and not @is_too_soon_for_enter() {
-    return :accept(@screen.draft(@model, receipt))
-  }
-
-  if key is "w" | "p" and @model.is_unmatched(receipt) {
-    @model.question = question_for(key, @screen.draft(@model, receipt))
-  }
-
-  if key != "u" { return none }
-  matched = copy (try @model.matches.get(receipt.id))
-  if @model.missing(matched).is_empty() { return :undo(matched) }
-  @model.question = :undo(matched)
-  none
 }
 
 // The model of the files, of the work file and of each window, beside the real windows.
@@ -188,92 +116,24 @@ pub fn Office.open_window(edit self) {
 // Unless the key is pressed in haste, the bookkeeper first reads whatever no dialog is in front of.
 pub fn Office.press(edit self, key: Str, in_haste: Bool = false) {
   edit window = @windows[0]
-  if not in_haste {
-    window.app.note_shown(1s)
-    if not window.model.alerts.is_empty() {
-      window.type_keys("")
-      window.check()
-    }
+  if not in_haste { window.pause() }
 
-    if window.app.dialog is none {
-      window.model.alerts.clear()
-      window.model.has_seen_verdict = true
-    }
-  }
-
-  (dialog, row) = (copy window.app.dialog, window.app.receipt_row)
-  (matches, ticked) = (copy window.model.matches, copy window.app.ticked.value)
-  asked = copy window.model.question
-  is_too_soon = key == "\r" and window.is_too_soon_for_enter()
-  goes_deeper = key == "d" and dialog is none and window.screen.has("d goes deeper")
-  change = window.change_for(key)
-  writes = Fs.changes_tried
+  (before, writes) = (copy window.app, Fs.changes_tried)
+  request = request_for(key, window.model, window.screen, before.dialog)
   window.type_keys(key)
-  expect window.screen.has("Enter came before the verdict") == is_too_soon
-
-  is_look = window.app.receipt_row != row
-    or (dialog is none and key is "n" | "d" | "r" | "a")
-    or (dialog is some(:find(:receipts)) and key == "\r")
-  var is_saved = false, left_out = List<Text>()
-  if key == "\r" and change is some(:accept(draft)) and window.model.gains_a_choice(draft, @work) {
-    window.model.take_in(@work)
-    expect window.screen.has("more than one combination may now fit")
-  } else if change is some(wanted) {
-    is_saved = window.model.save(edit @work, wanted)
-    if @work.is_spoiled() { window.model.fail_to_save(@work) }
-  } else if asked is some(:clear_cut(counted)) and key == "y" {
-    left_out = window.model.save_all(edit @work, counted)
-    if @work.is_spoiled() {
-      window.model.fail_to_save(@work)
-    } else if left_out.is_empty() {
-      expect window.screen.line("Matched {counted.size} receipt") != ""
-    }
-
-    expect window.app.receipt_row == row
-    if not @work.is_spoiled() { window.model.has_seen_verdict = false }
-  } else {
-    if is_look { window.model.take_in(@work) }
-    expect Fs.changes_tried == writes
-  }
-
-  if is_saved or goes_deeper or window.app.receipt_row != row or window.model.matches != matches {
-    window.model.has_seen_verdict = false
-  }
-
-  if dialog is none and key == "a" {
-    counted = window.model.clear_cut()
-    expect window.screen.has("No receipt is clear-cut.") == counted.is_empty()
-    if not counted.is_empty() { window.model.question = :clear_cut(counted) }
-  }
-
-  // Whatever the key did, each match that was shown is still there, was undone, or is told of.
-  lost = matches.values().filter(shown => {
-    window.model.matches.get(shown.receipt.id) != shown
-      and not (is_saved and change == :undo(shown))
-  })
-
-  if not lost.is_empty() {
-    window.model.alerts.push(:gone(lost.map(shown => shown.receipt.id)))
-  }
-
-  if asked is some(:clear_cut(counted)) and not left_out.is_empty() and not @work.is_spoiled() {
-    window.model.alerts.push(:left_out(counted.size - left_out.size, left_out))
-  }
+  has_moved = window.app.receipt_row != before.receipt_row
+  outcome = predict(request, has_moved, edit window.model, edit @work)
 
   window.check()
   @work.check()
-  if dialog is none and key is "w" | "p" {
-    expect window.screen.has("Can't ") == (window.model.question is none)
-  }
+  check_notice(window.screen, outcome)
+  expect if outcome.is_try_to_save() { not has_moved } else { Fs.changes_tried == writes }
+  if key == "d" and before.dialog is none { expect not window.screen.has("d goes deeper") }
 
-  if dialog is some(:write_off(_) | :part_payment(_, _)) and change is none {
-    expect window.app.ticked.value == ticked
-  }
-
-  if asked is some(:clear_cut(_)) and key != "y" { expect window.app.ticked.value == ticked }
-  if key == "d" and dialog is none { expect not window.screen.has("d goes deeper") }
-  if key is "r" | "a" and window.model.matches == matches {
-    expect window.app.ticked.value == ticked
+  // Nothing short of new matches lets a question or the report change what's ticked.
+  is_aside = request is :ask(_) | :cancel or key is "r" | "a"
+  if is_aside and window.model.matches == before.book.matches {
+    expect window.app.ticked == before.ticked
   }
 }
 

@@ -41,8 +41,14 @@ pub fn Screen.ticked(self, model: Model) -> List<Entry> {
   model.invoices.filter(item => @has("● {item.id} ")).map(item => model.at_balance(item))
 }
 
-pub fn Screen.draft(self, model: Model, receipt: Entry) -> Match {
-  model.draft(receipt, @ticked(model))
+// The match of the selected receipt to what's ticked, if that receipt needs one.
+pub fn Screen.draft(self, model: Model) -> Match? {
+  receipt = try @receipt(model)
+  if model.is_unmatched(receipt) { model.draft(receipt, @ticked(model)) } else { none }
+}
+
+pub fn Screen.matched(self, model: Model) -> Match? {
+  copy (try model.matches.get((try @receipt(model)).id))
 }
 
 // Takes the first line that's left.
