@@ -1,6 +1,9 @@
 // Presses random keys in two windows, which are closed and opened again while the files change,
 // and the work file is removed, spoiled and put back. After each key, what's on the screen and in
-// the work file is compared with a plain model. The model and its driver are in sessions/.
+// the work file is compared with a plain model.
+//
+// The model and its driver are in sessions/. A new key goes in inputs.tests, what it asks for in
+// requests.tests, what comes of that in outcomes.tests, and what it shows in checks.tests.
 import random
 import system { FakeDisk }
 import ./helpers { entry }
@@ -29,7 +32,7 @@ test "whatever is pressed, the screen and the work file agree with the model" (
 }
 
 // Generated lists are mostly too short for a match to be made, and then to meet a changed file.
-test "so they do on full ledgers, through many sessions" (seed: u64) {
+test "the model holds on full ledgers, through many sessions" (seed: u64) {
   set_time_limit(120s)
   var rng = random.new(seed)
   invoices = List.filled_by(6, _ => any_row(edit rng))
@@ -50,8 +53,8 @@ test "so they do on full ledgers, through many sessions" (seed: u64) {
   }
 }
 
-// In those, a window seldom has two turns before it's closed.
-test "so they do in two windows that take short turns, whatever befalls the work file" (seed: u64) {
+// Among random events, a window seldom has two turns before it's closed.
+test "the model holds in two windows that take turns, whatever befalls the work file" (seed: u64) {
   set_time_limit(120s)
   var rng = random.new(seed)
   rows = List.filled_by(7, _ => Row { customer: :ann, cents: rng.between(1, 2), day: 0 })
@@ -70,7 +73,7 @@ test "so they do in two windows that take short turns, whatever befalls the work
 }
 
 // Random keys seldom answer `w` or `p`, and hardly ever twice for one invoice.
-test "so they do through write-offs and part payments, in two windows, while the files change" (
+test "the model holds through write-offs and part payments, in two windows, while the files change" (
   seed: u64,
 ) {
   set_time_limit(120s)
@@ -103,8 +106,8 @@ test "so they do through write-offs and part payments, in two windows, while the
   }
 }
 
-// Nor do they often answer `a`, and hardly ever once another window has had a turn.
-test "so they do when a is answered, whatever has happened since it asked" (seed: u64) {
+// Random keys seldom answer `a`, and hardly ever once another window has had a turn.
+test "the model holds when a is answered, whatever has happened since it asked" (seed: u64) {
   set_time_limit(120s)
   var rng = random.new(seed)
   invoices = [4, 4, 3, -1].map(cents => Row { ..any_row(edit rng), cents })
@@ -125,8 +128,8 @@ test "so they do when a is answered, whatever has happened since it asked" (seed
   }
 }
 
-// Those seldom save just after another window has raised a balance, or have three invoices to
-// offer.
+// Random keys seldom save just after another window has raised a balance, or leave `p` three
+// invoices to offer.
 test "whichever way another window moves a balance, each kind of save agrees with the model" {
   var office = Office {
     invoices: List.filled_by(3, at => entry("I{at}", 0.04)),
@@ -151,7 +154,7 @@ test "whichever way another window moves a balance, each kind of save agrees wit
   for key in keys { office.press(key) }
 }
 
-// Nor do they often give a counted receipt a second fit, or take its only one.
+// Random keys seldom give a counted receipt a second fit, or take its only one.
 test "whatever another window does to a receipt's only fit, y and Enter agree with the model" {
   var office = Office {
     invoices: [entry("I0", 0.04), entry("I1", 0.04), entry("I2", 0.09)],
@@ -177,7 +180,7 @@ test "whatever another window does to a receipt's only fit, y and Enter agree wi
   office.press(last)
 }
 
-// Nor do they often take away more than one match, or put another in its place.
+// Random keys seldom take away more than one match, or put another in its place.
 test "whatever another window takes away, and whichever key takes that in, the screen says so" {
   rows = List.filled(3, Row { customer: :ann, cents: 1, day: 0 })
   var office = Office.new(rows, rows, false)
@@ -196,7 +199,7 @@ test "whatever another window takes away, and whichever key takes that in, the s
   expect office.windows[0].model.alerts.is_empty()
 }
 
-// Nor do they often change more than one of a match's entries.
+// Random exports seldom change more than one of a match's entries.
 test "whatever an export does to a match's entries, each change is named and marked" (
   invoices: (Row?, Row?),
   receipt: Row?,
@@ -215,7 +218,7 @@ test "whatever an export does to a match's entries, each change is named and mar
   for key in ["v", "v", "r"] { office.press(key) }
 }
 
-// Nor do they often leave write-offs under both headings.
+// Random keys and exports seldom leave write-offs under both headings.
 test "whichever entries have left, each write-off is reported once, under its heading" {
   var office = Office {
     invoices: [entry("I0", 0.04), entry("I1", 0.09)],
@@ -231,7 +234,7 @@ test "whichever entries have left, each write-off is reported once, under its he
   expect office.windows[0].screen.lines.count(line => line.ends_with("0.01 short")) >= 2
 }
 
-// Random keys seldom get as far as the question.
+// Random keys seldom get as far as `u`'s question.
 test "whichever entries have left, u asks, and any key but y then leaves everything as it was" {
   (cent, two_cents) =
     (Row { customer: :ann, cents: 1, day: 0 }, Row { customer: :ann, cents: 2, day: 1 })
