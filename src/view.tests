@@ -1,9 +1,9 @@
 // Browsing and picking by hand. Other subjects are in tests/.
 import ./book { Book }
-import ./entries { Entry }
 import ./helpers { entry }
 import ./money { Money }
 import ./sample
+import ./sessions/inputs { Keys, Rows, all_keys, numbered }
 import ./tests/keys_and_words { down, left, right, up }
 
 with view
@@ -113,52 +113,18 @@ test "? lists the keys" {
   expect not desk.press("?").contains("Undo the selected")
 }
 
-// Few customers and small amounts, so that receipts compete for the same invoices.
-data Row { is_ann: Bool, cents: Cents }
-type Cents = Int where -2 <= it <= 4
-type Rows = List<Row> where it.size <= 6
-type Keys = List<u8> where it.size <= 60
-
-fn numbered(prefix: Str, rows: [Row]) -> List<Entry> {
-  List.filled_by(rows.size, at => {
-    entry(
-      "{prefix}{at}",
-      Money.units(rows[at].cents),
-      at,
-      if rows[at].is_ann { "Ann" } else { "Bob" },
-    )
-  })
-}
-
-const all_keys = [
-  up,
-  down,
-  down,
-  left,
-  right,
-  "\r",
-  "\r",
-  "\r",
-  " ",
-  " ",
-  "\t",
-  "\x1b",
-  "u",
-  "c",
-  "n",
-  "v",
-  "r",
-  "/",
-]
-
+// The tests in sessions.tests don't replace this one. It needs no model, runs at 80 by 24, leaves
+// dialogs open for many keys, and compares the work file's balances as well as its matches. It
+// supposes whole matches that are made by Enter, so it skips the questions' keys, and the help.
 test "whatever is pressed, nothing is settled twice or off by a cent, and the file agrees" (
   invoices: Rows,
   receipts: Rows,
   presses: Keys,
 ) {
   var desk = Desk.new(numbered("I", invoices), numbered("R", receipts), near: 0.01)
+  keys = all_keys.filter(key => key is not "a" | "w" | "p" | "y" | "f" | "d" | "?")
   for press in presses {
-    key = all_keys[Int(press) % all_keys.size]
+    key = keys[Int(press) % keys.size]
     before = desk.app.book.matches.size
     screen = desk.press(key)
     expect desk.app.book.matches.size - before == 0
