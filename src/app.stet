@@ -1,5 +1,5 @@
 // What the bookkeeper is looking at. This module knows nothing about the screen or the disk.
-import ./alerts { Alert, Mishap }
+import ./alerts { Alerts }
 import ./book { Book, Change, Match, PartPayment, Refusal, WriteOff }
 import ./clear_cut { Batch }
 import ./entries { Entry }
@@ -44,8 +44,7 @@ pub type App {
   // Why the book may be out of date, if the last look at the work file failed.
   pub doubt: Text? = none,
 
-  // Unlike a notice, these outlast a key that comes before they could be read.
-  pub readonly alerts: List<Alert> = [],
+  pub readonly alerts: Alerts = Alerts.new(),
 
   pub readonly receipt_row: Size = 0,
 
@@ -75,7 +74,7 @@ pub type App {
   claim are_near(@findings, @tolerance)
 
   // A new verdict doesn't count as shown until there has been a pause with it on the screen.
-  claim every method except [note_shown] {
+  claim every method except [note_verdict_shown] {
     not @is_verdict_shown
       or (old @is_verdict_shown
         and @receipt_row == old @receipt_row
@@ -199,7 +198,7 @@ pub fn App.select_receipt(edit self, row: Size) {
   @findings = examine(@ledger.value, @book.value, row, @tolerance, proposals.quick)
   @is_verdict_shown = false
   @reset_ticks()
-  @restart_reading()  // Otherwise a key that's held down would wipe an alert.
+  @alerts.restart_reading()  // Otherwise a key that's held down would wipe an alert.
 }
 
 pub fn App.select_next_unexplained(edit self) {
@@ -338,44 +337,26 @@ pub fn App.next_scope(edit self) {
 
 // What the screen and the report have to say about the work file.
 pub fn App.warnings(self) -> List<Text> {
-  var lines = @alerts.map(alert => alert.message)
+  var lines = @alerts.messages()
   if @doubt is some(reason) { lines.push("This may be out of date: {reason}.") }
   lines
 }
 
-// A save that keeps failing is told of once, so that it can't crowd out the verdict.
-pub fn App.raise(edit self, mishap: Mishap, message: Str) {
-  claim @has_unread(mishap)
-  claim mishap is :failed_save or @alerts.size == (old @alerts).size + 1
+pub fn App.record_failed_save(edit self, message: Str) { @alerts.raise(:failed_save, message) }
 
-  if mishap is :failed_save {
-    @alerts.retain(alert => alert.mishap != mishap or alert.message != message)
-  }
-
-  @alerts.push(Alert { mishap, message })
+// Ends Enter's wait for the verdict, unless a dialog was in front of that.
+pub fn App.note_verdict_shown(edit self) {
+  if @dialog is none { @is_verdict_shown = true }
 }
 
-pub fn App.has_unread(self, mishap: Mishap) -> Bool {
-  @alerts.any(alert => alert.mishap == mishap and not alert.is_read())
-}
-
-// Notes that the screen has shown this state for so long, with no key waiting.
-pub fn App.note_shown(edit self, time: Duration) {
-  if @dialog is not none { return @restart_reading() }
-  @is_verdict_shown = true
-  for edit alert in @alerts { alert.time_in_sight += time }
-}
-
-fn App.restart_reading(edit self) {
-  for edit alert in @alerts {
-    if not alert.is_read() { alert.time_in_sight = 0s }
-  }
+pub fn App.note_alerts_shown(edit self, time: Duration) {
+  @alerts.note_pause(time, is_behind_dialog: @dialog is not none)
 }
 
 // Clears away what was said before this key.
 pub fn App.begin_key(edit self) {
   @notice = none
-  @alerts.retain(alert => not alert.is_read())
+  @alerts.drop_those_read()
 }
 
 pub fn App.open_report(edit self) {
@@ -474,7 +455,7 @@ pub fn App.adopt(edit self, take book: Book, change: Change? = none) {
   claim every id, held in (old @book).matches {
     @book.matches.get(id) == held
       or change == :undo(held)
-      or (@alerts.size == (old @alerts).size + 1 and @has_unread(:lost_matches))
+      or (@alerts.count() == (old @alerts).count() + 1 and @alerts.has_unread(:lost_matches))
   }
 
   var gone = List<Text>()
@@ -490,8 +471,8 @@ pub fn App.adopt(edit self, take book: Book, change: Change? = none) {
 
   match gone {
     [] => {}
-    [id] => @raise(:lost_matches, "One match, {id}'s, has gone from the work file.")
-    [id, ..] => @raise(
+    [id] => @alerts.raise(:lost_matches, "One match, {id}'s, has gone from the work file.")
+    [id, ..] => @alerts.raise(
       :lost_matches,
       "{gone.size.with_commas()} matches have gone from the work file, including {id}'s.",
     )
@@ -524,8 +505,8 @@ pub fn App.record_batch(edit self, take book: Book, batch: Batch, left_out: [Tex
   made = "Matched {count.with_noun("receipt")}" + if count > 0 { ", and saved." } else { "." }
   match left_out {
     [] => @notice = :done(made)
-    [id] => @raise(:receipts_left_out, "{made} 1 couldn't be matched: {id}.")
-    [id, ..] => @raise(
+    [id] => @alerts.raise(:receipts_left_out, "{made} 1 couldn't be matched: {id}.")
+    [id, ..] => @alerts.raise(
       :receipts_left_out,
       "{made} {left_out.size.with_commas()} couldn't be matched, including {id}.",
     )

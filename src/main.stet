@@ -81,11 +81,11 @@ fn run_on_screen(take app: App, take work: WorkFile) -> (App, ui.Ending) {
   (ending, received) = terminal.full_screen(time_to_stop, screen => with ScreenIo = screen.io() {
     with Unread = Backlog.new(), ScreenIo = PacedInput {} {
       how = ui.run(edit state, (edit draft, edit provider) => with ui.View = edit provider {
-        note_pause(edit draft.0)
+        pass_on_pause(edit draft.0)
         view.show(edit draft.0, edit draft.1)
       })
 
-      note_pause(edit state.0)  // A signal ends the last pause without running the view.
+      pass_on_pause(edit state.0)  // A signal ends the last pause without running the view.
       how
     }
   }) catch e {
@@ -97,8 +97,8 @@ fn run_on_screen(take app: App, take work: WorkFile) -> (App, ui.Ending) {
   (state.0, ending)
 }
 
-fn note_pause(edit app: App) {
-  if Unread.take_pause() is some(time) { app.note_shown(time) }
+fn pass_on_pause(edit app: App) {
+  if Unread.take_pause() is some(time) { view.note_pause(edit app, time) }
 }
 
 fn run(options: Options) -> u8 {
@@ -111,12 +111,12 @@ fn run(options: Options) -> u8 {
   }
 
   (app, ending) = run_on_screen(App.new(ledger, book, options.near), work)
-  for alert in app.alerts {
-    if not alert.is_read() { Log.line("receipts: {system.unquoted_line(alert.message)}") }
+  for message in app.alerts.unread_messages() {
+    Log.line("receipts: {system.unquoted_line(message)}")
   }
 
   match ending {
-    :quit => if app.has_unread(:failed_save) { 1 } else { 0 }
+    :quit => if app.alerts.has_unread(:failed_save) { 1 } else { 0 }
     :interrupted => 130  // as a shell reports Ctrl-C
   }
 }

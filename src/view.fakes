@@ -33,7 +33,7 @@ pub fn Desk.with_sample(size: (Int, Int) = (80, 24)) -> Desk {
 pub fn Desk.press(edit self, keys: Str) -> Text {
   (before, some(after)) = keys.cut('\r') else return @press_together(keys)
   _ = @press_together(before)
-  @app.note_shown(0s)
+  note_pause(edit @app, 0s)
   _ = @press_together("\r")
   @press(after)
 }

@@ -95,6 +95,12 @@ pub fn show(edit app: App, edit work: WorkFile) {
   show_dialog(edit app, edit work)
 }
 
+// Call this when the last frame has been on the screen for so long, with no key waiting.
+pub fn note_pause(edit app: App, time: Duration) {
+  app.note_verdict_shown()
+  app.note_alerts_shown(time)
+}
+
 // A key that a question doesn't offer answers it with no, and goes no further.
 fn cancels(event: tui.Event, dialog: Dialog) -> Bool {
   if event is :key(:char('c'), :ctrl) { return false }
@@ -310,8 +316,8 @@ fn commit(edit app: App, edit work: WorkFile, change: Change) {
           + if refusal is :unbalanced { " w writes off, p part pays." } else { "" }
       )
       Damaged(damaged) =>
-        app.raise(:failed_save, "Not done, as the work file is damaged: {damaged.problem}")
-      io.Error(reason) => app.raise(:failed_save, "Saving failed: {reason}")
+        app.record_failed_save("Not done, as the work file is damaged: {damaged.problem}")
+      io.Error(reason) => app.record_failed_save("Saving failed: {reason}")
     }
 
     catch_up(edit app, edit work)  // Another window's work may be why.
@@ -324,7 +330,7 @@ fn commit(edit app: App, edit work: WorkFile, change: Change) {
 
 fn commit_batch(edit app: App, edit work: WorkFile, batch: Batch) {
   (book, left_out) = work.apply_batch(app.book.value, app.ledger.value, batch) catch e {
-    app.raise(:failed_save, match e {
+    app.record_failed_save(match e {
       Damaged(damaged) => "Not done, as the work file is damaged: {damaged.problem}"
       io.Error(reason) => "Saving failed: {reason}"
     })

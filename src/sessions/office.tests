@@ -33,7 +33,7 @@ pub fn Window.type_keys(edit self, keys: Str) {
 
 // Gives the bookkeeper a second to read the screen.
 fn Window.pause(edit self) {
-  @app.note_shown(1s)
+  view.note_pause(edit @app, 1s)
   if not @model.alerts.is_empty() {
     @type_keys("")
     @check()

@@ -78,10 +78,10 @@ test "a loss stays on the screen while a key is held down, and leaves room for t
     found = second.app.findings else panic("nothing is matched")
     expect screen.contains("2 matches have gone from the work file, including R-01's.")
     expect screen.contains(found.proposals.verdict.message()) and screen.contains("Difference: ")
-    second.app.note_shown(600ms)
+    view.note_pause(edit second.app, 600ms)
   }
 
-  second.app.note_shown(400ms)
+  view.note_pause(edit second.app, 400ms)
   expect second.press("").contains("have gone") and not second.press(up).contains("have gone")
 }
 
