@@ -194,10 +194,7 @@ pub fn App.proposal_count(self) -> Size { @findings?.proposals.list.size else 0 
 
 pub fn App.select_receipt(edit self, row: Size) {
   if row == @receipt_row { return }
-  @receipt_row = row
-  @findings = examine(@ledger.value, @book.value, row, @tolerance, proposals.quick)
-  @is_verdict_shown = false
-  @reset_ticks()
+  @renew_verdict(row, @book, proposals.quick)
   @alerts.restart_reading()  // Otherwise a key that's held down would wipe an alert.
 }
 
@@ -319,8 +316,12 @@ pub fn App.can_search_deeper(self) -> Bool {
     and found.effort != proposals.deep
 }
 
-pub fn App.search_deeper(edit self) {
-  @findings = examine(@ledger.value, @book.value, @receipt_row, @tolerance, proposals.deep)
+pub fn App.search_deeper(edit self) { @renew_verdict(@receipt_row, @book, proposals.deep) }
+
+// It sets the row and the book too, since neither may change without a new verdict.
+fn App.renew_verdict(edit self, row: Size, take book: Frozen<Book>, effort: Effort) {
+  (@receipt_row, @book) = (row, book)
+  @findings = examine(@ledger.value, @book.value, row, @tolerance, effort)
   @is_verdict_shown = false
   @reset_ticks()
 }
@@ -478,11 +479,8 @@ pub fn App.adopt(edit self, take book: Book, change: Change? = none) {
     )
   }
 
-  @book = Frozen.of(book)
   @doubt = none
-  @findings = examine(@ledger.value, @book.value, @receipt_row, @tolerance, proposals.quick)
-  @is_verdict_shown = false
-  @reset_ticks()
+  @renew_verdict(@receipt_row, Frozen.of(book), proposals.quick)
 }
 
 // Takes on the book as it was saved after a change.

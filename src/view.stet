@@ -172,6 +172,8 @@ fn accept(edit app: App, edit work: WorkFile) {
     return
   }
 
+  // Taking in another window's work resets the ticks and the verdict. So these are read first, or
+  // Enter could save a match that was never shown.
   (some(change), some(shown)) = (app.acceptance(), copy app.findings) else return
   catch_up(edit app, edit work)
   if app.has_gained_choice(shown.value) {
