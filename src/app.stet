@@ -1,4 +1,6 @@
 // What the bookkeeper is looking at. This module knows nothing about the screen or the disk.
+part app/find, app/questions
+
 import ./alerts { Alerts }
 import ./book { Book, Change, Match, PartPayment, Refusal, WriteOff }
 import ./clear_cut { Batch }
@@ -19,9 +21,6 @@ pub data Findings { open: List<Entry>, proposals: Proposals, effort: Effort }
 
 // What the last key did, if it needs saying.
 pub type Notice = done(Text) | refused(Text)
-
-// Why a key can't do its job.
-data Objection { reason: Text }
 
 pub type Table = receipts | invoices
 
@@ -117,79 +116,6 @@ pub fn App.ticked_total(self) -> Money {
   total
 }
 
-// Returns the selected receipt less what's ticked, or fails if there's no such difference to clear.
-fn App.difference_to_clear(self) -> Money {
-  receipt = @receipt() else fail Objection { reason: "there's no receipt" }
-  if @book.is_matched(receipt) {
-    fail Objection { reason: Refusal.receipt_used(receipt.id).message() }
-  }
-
-  if @ticked.value.is_empty() { fail Objection { reason: "nothing is ticked" } }
-
-  difference = receipt.amount - @ticked_total()
-  if difference == 0 {
-    fail Objection { reason: "there's no difference, so press Enter" }
-  }
-
-  difference
-}
-
-pub fn App.ask_to_write_off(edit self) {
-  difference = @difference_to_clear() catch objection {
-    @notice = :refused("Can't write off: {objection.reason}.")
-    return
-  }
-
-  @dialog = :write_off(difference)
-}
-
-// Returns a choice for each ticked invoice that could keep the shortfall open, in the table's
-// order.
-fn App.part_payments(self) -> List<PartPayment> {
-  claim if succeeds {
-    result.size > 0 and result.all(choice => choice.paid > 0 and choice.left > 0)
-  }
-
-  shortfall = -@difference_to_clear()
-  if shortfall < 0 {
-    fail Objection { reason: "the receipt is {money.show(-shortfall)} over" }
-  }
-
-  found = @findings else panic("there's something to explain")
-  choices = found.open.filter_map(item => {
-    if not @is_ticked(item) or item.amount <= shortfall { return none }
-    PartPayment { item_id: item.id, paid: item.amount - shortfall, left: shortfall }
-  })
-
-  if choices.is_empty() {
-    fail Objection {
-      reason: "no ticked balance is greater than the {money.show(shortfall)} shortfall",
-    }
-  }
-
-  choices
-}
-
-pub fn App.ask_to_pay_part(edit self) {
-  choices = @part_payments() catch objection {
-    @notice = :refused("Can't part pay: {objection.reason}.")
-    return
-  }
-
-  last = choices.size - 1
-  @dialog = :part_payment(Frozen.of(choices), last)
-}
-
-pub fn App.ask_to_match_clear_cut(edit self) {
-  deepened: Text? = if @findings?.effort == proposals.deep { @receipt()?.id } else { none }
-  batch = Batch.new(@ledger.value, @book.value, deepened)
-  if batch.matches.is_empty() {
-    @notice = :refused("No receipt is clear-cut.")
-  } else {
-    @dialog = :clear_cut(Frozen.of(batch))
-  }
-}
-
 pub fn App.proposal_count(self) -> Size { @findings?.proposals.list.size else 0 }
 
 pub fn App.select_receipt(edit self, row: Size) {
@@ -209,42 +135,6 @@ pub fn App.select_next_unexplained(edit self) {
   } else {
     @notice = :done("Every receipt is matched.")
   }
-}
-
-pub fn App.open_find(edit self, within: Table) {
-  @dialog = :find(within)
-  @typed.clear()
-}
-
-// Selects the table's next row that mentions what was typed, or the last query if nothing was.
-pub fn App.find(edit self, within: Table) {
-  if not @typed.is_blank() { @query = @typed }
-  wanted = Query { text: names.folded(@query), name: names.key(@query) }
-  found = match within {
-    :receipts =>
-      next_row(@receipt_row, @ledger.receipts.size, row => mentions(@ledger.receipts[row], wanted))
-    :invoices => next_row(@invoice_row, @listed.value.size, row => {
-      item = @invoice_at(row)
-      mentions(item, wanted)
-        or (@book.is_part_paid(item)
-          and open_part(item, @book.value) is some(open)
-          and mentions(open, wanted))
-    })
-  }
-
-  match (found, within) {
-    (some(row), :receipts) => @select_receipt(row)
-    (some(row), :invoices) => @select_invoice(row)
-    (none, _) => @notice = :refused("None of the listed {within.name} has \"{@query}\".")
-  }
-}
-
-// What's looked for anywhere in a row, and what's looked for in its customer's name.
-data Query { text: Text, name: Text }
-
-fn mentions(entry: Entry, wanted: Query) -> Bool {
-  row = "{entry.id} {entry.customer} {entry.date} {entry.amount} {money.show(entry.amount)}"
-  names.folded(row).contains(wanted.text) or names.key(entry.customer).contains(wanted.name)
 }
 
 // Looks on from the current row, and around from the top.
