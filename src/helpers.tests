@@ -34,7 +34,7 @@ pub fn load(path: Path) -> Book? {
 
 pub fn apply(path: Path, known: Book, change: Change) -> Book {
   var work = WorkFile.new(path)
-  work.apply(known, change)
+  work.apply(known, :single(change)).0
 }
 
 // Saves the match in "work", as an earlier session would have, and returns that file's book.

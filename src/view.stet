@@ -13,7 +13,7 @@ import ./question
 import ./report
 import ./styles
 import ./tables
-import ./work_file { Damaged, WorkFile }
+import ./work_file { Damaged, Save, WorkFile }
 
 // The difference is on the panel's last line, so with fewer rows it can be cut off.
 const min_panel_rows = 9
@@ -26,43 +26,44 @@ pub fn show(edit app: App, edit work: WorkFile) {
   // Nothing is matched or undone until its key is pressed, and `u` alone never takes away a match
   // whose entries have left the files. What's written off or part paid is what the question shows,
   // and Enter makes no choice that hasn't been shown.
-  claim before WorkFile.apply(_, _, change) {
-    match change {
-      :accept(matched) => match matched.write_off {
-        none => ui.is_pressed(:enter) returned true
-          and App.is_ready_for_enter returned true
-          and App.has_gained_choice returned false
-        some(write_off) => question.show_write_off(matched.receipt, write_off.difference) called
-          and ui.is_pressed(:char(write_off.reason.key)) returned true
+  claim before WorkFile.apply(_, _, save) {
+    if save is :single(change) {
+      match change {
+        :accept(matched) => match matched.write_off {
+          none => ui.is_pressed(:enter) returned true
+            and App.is_ready_for_enter returned true
+            and App.has_gained_choice returned false
+          some(write_off) => question.show_write_off(matched.receipt, write_off.difference) called
+            and ui.is_pressed(:char(write_off.reason.key)) returned true
+        }
+        :pay_part(matched, payment) => question.show_part_payment(payment, _, _) called
+          and matched.parts.get(payment.item_id) == payment.paid
+          and matched.write_off is none
+          and ui.is_pressed(:char('y')) returned true
+        :undo(matched) => ui.is_pressed(:char('y')) returned true
+          or (ui.is_pressed(:char('u')) returned true and (old app).ledger.has_all_of(matched))
       }
-      :pay_part(matched, payment) => question.show_part_payment(payment, _, _) called
-        and matched.parts.get(payment.item_id) == payment.paid
-        and matched.write_off is none
-        and ui.is_pressed(:char('y')) returned true
-      :undo(matched) => ui.is_pressed(:char('y')) returned true
-        or (ui.is_pressed(:char('u')) returned true and (old app).ledger.has_all_of(matched))
     }
   }
 
   // A batch is saved only at `y`, and it's the one that the question shows.
-  claim before WorkFile.apply_batch(_, _, _, batch) {
-    question.show_clear_cut(batch) called and ui.is_pressed(:char('y')) returned true
+  claim before WorkFile.apply(_, _, save) {
+    if save is :batch(batch, _) {
+      question.show_clear_cut(batch.value) called and ui.is_pressed(:char('y')) returned true
+    }
   }
 
   // No key gets a verdict or a report without a look at the work file.
-  claim before proposals.propose(_, _, _, _) {
-    WorkFile.load called or WorkFile.apply called or WorkFile.apply_batch called
-  }
+  claim before proposals.propose(_, _, _, _) { WorkFile.load called or WorkFile.apply called }
 
   claim before Batch.new(_, _, _) { WorkFile.load called }
   claim before report.lines(_, _, _) { WorkFile.load called }
 
-  claim never uses files except [WorkFile.apply, WorkFile.apply_batch, WorkFile.load]
+  claim never uses files except [WorkFile.apply, WorkFile.load]
 
   // The screen only ever takes on a book that was just saved, or read from the work file.
   claim before App.adopt(_, book, _) {
-    any WorkFile.apply(_, _, _) returned saved { identical(saved, book) }
-      or any WorkFile.apply_batch(_, _, _, _) returned (saved, _) { identical(saved, book) }
+    any WorkFile.apply(_, _, _) returned (saved, _) { identical(saved, book) }
       or any WorkFile.load(_) returned some(saved) { identical(saved, book) }
   }
 
@@ -181,13 +182,13 @@ fn accept(edit app: App, edit work: WorkFile) {
     return
   }
 
-  commit(edit app, edit work, change)
+  commit(edit app, edit work, :single(change))
 }
 
 fn undo_or_ask(edit app: App, edit work: WorkFile, matched: Match) {
   absences = app.ledger.absences(matched)
   if absences.is_empty() {
-    commit(edit app, edit work, :undo(matched))
+    commit(edit app, edit work, :single(:undo(matched)))
   } else {
     app.dialog = :undo(absences)
   }
@@ -224,13 +225,14 @@ fn show_dialog(edit app: App, edit work: WorkFile) {
       question.show_undo(absences)
       if ui.is_pressed(:char('y')) {
         app.dialog = none
-        commit(edit app, edit work, :undo(app.matched() else panic("the question is about it")))
+        matched = app.matched() else panic("the question is about it")
+        commit(edit app, edit work, :single(:undo(matched)))
       }
     })
     some(:write_off(difference)) => write_off_dialog(edit app, edit work, difference)
     some(:part_payment(choices, offered)) =>
       part_payment_dialog(edit app, edit work, choices, offered)
-    some(:clear_cut(batch)) => clear_cut_dialog(edit app, edit work, batch.value)
+    some(:clear_cut(batch)) => clear_cut_dialog(edit app, edit work, batch)
     none => {}
   }
 }
@@ -241,7 +243,7 @@ fn write_off_dialog(edit app: App, edit work: WorkFile, difference: Money) {
     reason = Reason.all.first_where(offered => ui.is_pressed(:char(offered.key))) else return
     app.dialog = none
     change = app.acceptance(WriteOff { reason, difference }) else panic("it's unmatched")
-    commit(edit app, edit work, change)
+    commit(edit app, edit work, :single(change))
   })
 }
 
@@ -261,17 +263,18 @@ fn part_payment_dialog(
 
     if ui.is_pressed(:char('y')) {
       app.dialog = none
-      commit(edit app, edit work, app.part_acceptance(payment) else panic("it's unmatched"))
+      change = app.part_acceptance(payment) else panic("it's unmatched")
+      commit(edit app, edit work, :single(change))
     }
   })
 }
 
-fn clear_cut_dialog(edit app: App, edit work: WorkFile, batch: Batch) {
+fn clear_cut_dialog(edit app: App, edit work: WorkFile, batch: Frozen<Batch>) {
   ui.dialog("clear-cut", "Match the clear-cut receipts?", width: :at_most(74), () => {
-    question.show_clear_cut(batch)
+    question.show_clear_cut(batch.value)
     if ui.is_pressed(:char('y')) {
       app.dialog = none
-      commit_batch(edit app, edit work, batch)
+      commit(edit app, edit work, :batch(batch, app.ledger))
     }
   })
 }
@@ -310,8 +313,9 @@ fn find_dialog(edit app: App, edit work: WorkFile, within: Table) {
   })
 }
 
-fn commit(edit app: App, edit work: WorkFile, change: Change) {
-  book = work.apply(app.book.value, change) catch e {
+// Every key that saves does so through here, so that each failure is told of in the same way.
+fn commit(edit app: App, edit work: WorkFile, save: Save) {
+  (book, left_out) = work.apply(app.book.value, save) catch e {
     match e {
       Refusal(refusal) => app.notice = :refused(
         "Not done: {refusal.message()}."
@@ -326,22 +330,11 @@ fn commit(edit app: App, edit work: WorkFile, change: Change) {
     return
   }
 
-  app.record(book, change)
-  ui.focus("receipts")
-}
-
-fn commit_batch(edit app: App, edit work: WorkFile, batch: Batch) {
-  (book, left_out) = work.apply_batch(app.book.value, app.ledger.value, batch) catch e {
-    app.record_failed_save(match e {
-      Damaged(damaged) => "Not done, as the work file is damaged: {damaged.problem}"
-      io.Error(reason) => "Saving failed: {reason}"
-    })
-
-    catch_up(edit app, edit work)
-    return
+  match save {
+    :single(change) => app.record(book, change)
+    :batch(batch, _) => app.record_batch(book, batch.value, left_out)
   }
 
-  app.record_batch(book, batch, left_out)
   ui.focus("receipts")
 }
 

@@ -51,52 +51,38 @@ pub fn WorkFile.load(edit self) -> Book? {
   }
 }
 
-// Makes the change to what the file holds now, and returns the book that was saved. So two windows
-// can't settle the same invoice. If the file has gone, it's written again from `known`.
-pub fn WorkFile.apply(edit self, known: Book, change: Change) -> Book {
-  claim if succeeds { io.update returned _ and Book.apply(_, change) returned _ }
-  claim if succeeds {
-    match change {
-      :accept(matched) | :pay_part(matched, _) => result.matches.get(matched.receipt.id) == matched
-      :undo(matched) => not result.matches.has(matched.receipt.id)
+// A single change is made or refused. Of a batch, as many matches are made as can be.
+pub type Save = single(Change) | batch(Frozen<Batch>, Frozen<Ledger>)
+
+// Makes the save in what the file holds now, so that two windows can't settle the same invoice. If
+// the file has gone, it's written again from `known`. Returns the book that was saved, and the ids
+// of the receipts that a batch left out.
+pub fn WorkFile.apply(edit self, known: Book, save: Save) -> (Book, List<Text>) {
+  claim io.update.calls.size <= 1
+  claim never uses files except [io.update]
+  claim if succeeds { io.update returned _ }
+  claim if succeeds and save is :single(change) {
+    Book.apply(_, change) returned _ and match change {
+      :accept(matched) | :pay_part(matched, _) =>
+        result.0.matches.get(matched.receipt.id) == matched
+      :undo(matched) => not result.0.matches.has(matched.receipt.id)
     }
   }
 
-  var book = Book.new(), bytes = List<u8>()
-  io.update(@path, wait: max_wait, contents => {
-    book = if contents is some(saved) { decode(saved) } else { known }
-    book.apply(change)
-    bytes = encode(book)
-    bytes
-  })
-
-  (@seen, @damage) = (Frozen.of(bytes), none)
-  book
-}
-
-// Like `apply`, but makes all the batch's matches that it can, in one save. It also returns the ids
-// of the receipts that were left out.
-pub fn WorkFile.apply_batch(
-  edit self,
-  known: Book,
-  ledger: Ledger,
-  batch: Batch,
-) -> (Book, List<Text>) {
-  claim io.update.calls.size <= 1
-  claim never uses files except [io.update]
-  claim if succeeds {
-    batch.explains(known, result.0, ledger)
-      or any decode(_) returned latest { batch.explains(latest, result.0, ledger) }
-  }
-
-  claim if succeeds {
-    io.update returned _ and Batch.accept(batch, ledger, _) returned _
+  claim if succeeds and save is :batch(batch, ledger) {
+    Batch.accept(batch.value, ledger.value, _) returned _
+      and (batch.explains(known, result.0, ledger.value)
+        or any decode(_) returned latest { batch.explains(latest, result.0, ledger.value) })
   }
 
   var book = Book.new(), bytes = List<u8>(), left_out = List<Text>()
   io.update(@path, wait: max_wait, contents => {
     book = if contents is some(saved) { decode(saved) } else { known }
-    left_out = batch.accept(ledger, edit book)
+    match save {
+      :single(change) => book.apply(change)
+      :batch(batch, ledger) => left_out = batch.accept(ledger.value, edit book)
+    }
+
     bytes = encode(book)
     bytes
   })

@@ -170,7 +170,7 @@ test "whatever fails, the file can be read and has every match that was reported
 
 test "a file is decoded again only if it has changed, however slightly" {
   var work = WorkFile.new("work")
-  _ = work.apply(Book.new(), paying("R", "A"))
+  _ = work.apply(Book.new(), :single(paying("R", "A")))
   expect work.load() is none
 
   io.save("work", io.read_text("work").replace(`"A"`, `"B"`))
@@ -180,7 +180,7 @@ test "a file is decoded again only if it has changed, however slightly" {
 
 test "a damaged file is refused at every look, until it's mended" {
   var work = WorkFile.new("work")
-  book = work.apply(Book.new(), paying("R", "A"))
+  (book, _) = work.apply(Book.new(), :single(paying("R", "A")))
   good = io.read("work")
   io.save("work", "oops")
   for _ in 0..2 { expect work.load() fails Damaged { .. } }
@@ -195,10 +195,8 @@ fn save_batch() -> Int {
   invoices = rows.map(((id, amount)) => entry(id, amount))
   ledger = Ledger.new(invoices, rows.map(((id, amount)) => entry("R{id}", amount)), Book.new())
   var work = WorkFile.new("work")
-  (_, left_out) = work.apply_batch(Book.new(), ledger, Batch.new(ledger, Book.new())) catch _ {
-    return 0
-  }
-
+  batch = Frozen.of(Batch.new(ledger, Book.new()))
+  (_, left_out) = work.apply(Book.new(), :batch(batch, Frozen.of(ledger))) catch _ { return 0 }
   3 - left_out.size
 }
 
