@@ -79,7 +79,7 @@ fn read_book(edit work: WorkFile) -> Book {
 fn run_on_screen(take app: App, take work: WorkFile) -> (App, ui.Ending) {
   var state = (app, work)
   (ending, received) = terminal.full_screen(time_to_stop, screen => with ScreenIo = screen.io() {
-    with Unread = Backlog.new(), ScreenIo = PacedInput {} {
+    with Unread = Backlog.new(view.question_breaks), ScreenIo = PacedInput {} {
       how = ui.run(edit state, (edit draft, edit provider) => with ui.View = edit provider {
         pass_on_pause(edit draft.0)
         view.show(edit draft.0, edit draft.1)

@@ -9,14 +9,14 @@ import screen_io { ScreenIo }
 import tasks
 
 // What has happened at the terminal, but hasn't been passed on.
-pub type Backlog { bytes: List<u8> = [], pause: Duration? = none }
+pub type Backlog { breaks: Breaks, bytes: List<u8> = [], pause: Duration? = none }
 
 pub shared port Unread = Backlog { is_empty, add, next_piece, add_pause, take_pause }
 
 // A key that's already waiting is read within this time. With 0s, the read wouldn't be tried.
 const time_to_poll = 1ms
 
-pub fn Backlog.new() -> Backlog { Backlog {} }
+pub fn Backlog.new(take breaks: Breaks) -> Backlog { Backlog { breaks } }
 
 fn Backlog.add_pause(edit self, time: Duration) { @pause = (@pause else 0s) + time }
 
@@ -27,22 +27,22 @@ fn Backlog.is_empty(self) -> Bool { @bytes.is_empty() }
 fn Backlog.add(edit self, bytes: [u8]) { @bytes.extend(bytes) }
 
 fn Backlog.next_piece(edit self) -> List<u8> {
-  rest = @bytes.split_off(piece_size(@bytes))
+  rest = @bytes.split_off(@breaks.piece_size(@bytes))
   replace(edit @bytes, rest)
 }
 
-// A piece ends after `w`, and before `y`, since the arrows can change what `p` offers. Esc and `y`
-// stay together, as they mean Alt-Y.
-fn piece_size(bytes: [u8]) -> Size {
+// Keys that arrive together are split after each of `after`, and before each of `before`.
+pub data Breaks { after: Text, before: Text }
+
+// Esc and a letter stay together, as they mean Alt and that letter.
+pub fn Breaks.piece_size(self, bytes: [u8]) -> Size {
   for at in 1..bytes.size {
-    if bytes[at - 1] == 'w' or (bytes[at] == 'y' and bytes[at - 1] != 0x1b) { return at }
+    (previous, next) = (bytes[at - 1], bytes[at])
+    if @after.bytes.has(previous) or (@before.bytes.has(next) and previous != 0x1b) { return at }
   }
 
   bytes.size
 }
-
-expect ["", "wf", "c wf", "py", "yy", "\x1b[B\x1by"].map(keys => piece_size(keys))
-  == [0, 1, 3, 1, 1, 5]
 
 fn read_and_time(max_bytes: Size) -> ScreenIo.read {
   start = Clock.monotonic()

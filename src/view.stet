@@ -8,6 +8,7 @@ import ./clear_cut { Batch }
 import ./explanation
 import ./help
 import ./money { Money }
+import ./paced_input { Breaks }
 import ./proposals
 import ./question
 import ./report
@@ -102,7 +103,16 @@ pub fn note_pause(edit app: App, time: Duration) {
   app.note_alerts_shown(time)
 }
 
-// A key that a question doesn't offer answers it with no, and goes no further.
+// A question has to be drawn before its answer is read, even if the keys arrive together. So
+// paced_input.stet breaks them before `y`, which also draws an offer that the arrows have changed.
+// A question with any other answer needs the key that asks it in `after`.
+pub const question_breaks = Breaks { after: "w", before: "y" }
+
+expect ["", "wf", "c wf", "py", "yy", "\x1b[B\x1by"].map(keys => question_breaks.piece_size(keys))
+  == [0, 1, 3, 1, 1, 5]
+
+// A key that a question doesn't offer answers it with no, and goes no further. If you add a
+// question, see that `question_breaks` covers it.
 fn cancels(event: tui.Event, dialog: Dialog) -> Bool {
   if event is :key(:char('c'), :ctrl) { return false }
   match dialog {

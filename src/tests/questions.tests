@@ -98,3 +98,24 @@ test "a's question is drawn before a y that's typed ahead answers it" with scena
     expect has_drawn(process, "3 receipts, totaling 490.00.")
   })
 }
+
+// This tries every key, so that it also covers a question that's added later.
+test "whichever keys ask a question and save its answer, they're read apart" with view {
+  keys: List<Text> = List.filled_by(95, at => "{Char(u8(' ' + at))}") + ["\r"]
+  var near_miss = Desk.with_sample(), pairs = List<Text>()
+  _ = near_miss.press(down.repeat(2))
+  for opener in keys {
+    var asked = copy near_miss
+    _ = asked.press(opener)
+    if asked.app.dialog is none { continue }
+    for answer in keys {
+      var answered = copy asked
+      _ = answered.press(answer)
+      if io.exists("work") { pairs.push(opener + answer) }
+      io.remove("work")
+    }
+  }
+
+  expect ["ay", "py", "wd", "wf", "wo"].all(known => pairs.has(known))
+  for pair in pairs { expect view.question_breaks.piece_size(pair) == 1 }
+}
