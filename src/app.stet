@@ -4,7 +4,7 @@
 part app/find, app/questions, app/saves, app/ticks
 
 import ./alerts { Alerts }
-import ./book { Book, Change, Match, PartPayment, Refusal, WriteOff }
+import ./book { Action, Book, Match, PartPayment, Refusal, WriteOff }
 import ./clear_cut { Batch }
 import ./entries { Entry }
 import ./ledger { Absence, Ledger, is_unmatched, left_to_settle, open_part }

@@ -32,8 +32,9 @@ pub fn Match.share(self, item: Entry) -> Amount { @parts.get(item.id) else item.
 // What's paid on the one invoice that a match leaves open, and what's then left of it.
 pub data PartPayment { item_id: Text, paid: Amount, left: Amount }
 
-// `accept` settles all of a match's items, and `pay_part` all but one.
-pub type Change = accept(Match) | pay_part(Match, PartPayment) | undo(Match)
+// What the bookkeeper can do to the book. `accept` settles all of a match's items, and `pay_part`
+// all but one.
+pub type Action = accept(Match) | pay_part(Match, PartPayment) | undo(Match)
 
 pub type Refusal =
   | nothing_picked
@@ -197,15 +198,15 @@ pub fn Book.draft(self, take receipt: Entry, take items: List<Entry>) -> Match {
   Match { receipt, items, parts }
 }
 
-pub fn Book.apply(edit self, change: Change) {
+pub fn Book.apply(edit self, action: Action) {
   // A match is saved just if it takes each item's whole balance, less what it says that it leaves.
-  claim if change is :accept(matched) {
+  claim if action is :accept(matched) {
     succeeds
       == ((old self).admits(matched)
         and matched.items.all(item => matched.share(item) == (old self).balance(item)))
   }
 
-  claim if change is :pay_part(matched, payment) {
+  claim if action is :pay_part(matched, payment) {
     succeeds
       == ((old self).admits(matched) and matched.items.all(item => {
         kept = if item.id == payment.item_id { payment.left.units } else { 0 }
@@ -213,10 +214,10 @@ pub fn Book.apply(edit self, change: Change) {
       }))
   }
 
-  // The change is made, or else nothing is.
+  // The action is taken, or else the book stays as it was.
   claim if fails { identical(self, old self) }
   claim if succeeds {
-    match change {
+    match action {
       :accept(matched) | :pay_part(matched, _) => identical(
         @matches.get(matched.receipt.id),
         matched,
@@ -227,19 +228,19 @@ pub fn Book.apply(edit self, change: Change) {
     }
   }
 
-  claim if change is :accept(matched) {
+  claim if action is :accept(matched) {
     every id: Text {
       id == matched.receipt.id or identical(@matches.get(id), (old @matches).get(id))
     }
   }
 
   // An accepted match's items are settled, and so is whatever was before.
-  claim if change is :accept(matched) and succeeds {
+  claim if action is :accept(matched) and succeeds {
     matched.items.all(item => @is_settled(item))
       and every id, was in old @holdings { was.balance != 0 or @holdings.get(id)?.balance == 0 }
   }
 
-  match change {
+  match action {
     :accept(matched) => @accept_as_seen(matched, none)
     :pay_part(matched, payment) => @accept_as_seen(matched, payment)
     :undo(matched) => @undo(matched)

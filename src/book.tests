@@ -101,18 +101,18 @@ test "a part-paid invoice that has changed has no balance, and takes no more" {
   expect book.accept(part_of(changed, "S", 10)) fails :other_terms("A")
 }
 
-test "a change is refused unless each balance is the one that was seen" {
+test "an action is refused unless each balance is the one that was seen" {
   var book = Book.new()
   a = entry("A", 100)
   book.accept(part_of(a, "R", 60))
   seen: Amount = each(39.99, 40.00, 40.01)
-  change = each(
-    Change.accept(part_of(a, "S", seen)),
-    Change.pay_part(part_of(a, "S", 10), PartPayment { item_id: "A", paid: 10, left: seen - 10 }),
+  action = each(
+    Action.accept(part_of(a, "S", seen)),
+    Action.pay_part(part_of(a, "S", 10), PartPayment { item_id: "A", paid: 10, left: seen - 10 }),
   )
   if seen == 40 {
-    book.apply(change)
+    book.apply(action)
   } else {
-    expect book.apply(change) fails :other_balance("A", 40)
+    expect book.apply(action) fails :other_balance("A", 40)
   }
 }

@@ -1,5 +1,5 @@
 import random
-import ./book { Change, PartPayment }
+import ./book { Action, PartPayment }
 import ./helpers { entry, part_of }
 
 fn ids_in(batch: Batch) -> List<Text> {
@@ -86,15 +86,15 @@ test "a counted receipt is matched only if it still has just the fit that was co
   batch = Batch.new(ledger, book)
   expect ids_in(batch) == ["R: A"]
 
-  (changes, is_matched): (List<Change>, Bool) = each(
-    ([Change.accept(Match { receipt: c, items: [c] })], true),
-    ([Change.accept(Match { receipt, items: [a] })], false),
-    ([Change.accept(pays_a)], false),
-    ([Change.undo(pays_b)], false),
-    ([Change.undo(pays_b), Change.accept(pays_a)], false),
-    ([Change.pay_part(part_of(c, "S", 4), PartPayment { item_id: "C", paid: 4, left: 5 })], false),
+  (actions, is_matched): (List<Action>, Bool) = each(
+    ([Action.accept(Match { receipt: c, items: [c] })], true),
+    ([Action.accept(Match { receipt, items: [a] })], false),
+    ([Action.accept(pays_a)], false),
+    ([Action.undo(pays_b)], false),
+    ([Action.undo(pays_b), Action.accept(pays_a)], false),
+    ([Action.pay_part(part_of(c, "S", 4), PartPayment { item_id: "C", paid: 4, left: 5 })], false),
   )
-  for change in changes { book.apply(change) }
+  for action in actions { book.apply(action) }
   before = copy book
   expect batch.accept(ledger, edit book).is_empty() == is_matched
   expect if is_matched { book.matches["R"].items == [a] } else { book == before }

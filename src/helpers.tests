@@ -1,6 +1,6 @@
 // Builds entries and work files for tests.
 import time
-import ./book { Book, Change, Match }
+import ./book { Action, Book, Match }
 import ./entries { Entry }
 import ./money { Amount }
 import ./work_file { WorkFile }
@@ -32,9 +32,9 @@ pub fn load(path: Path) -> Book? {
   work.load()
 }
 
-pub fn apply(path: Path, known: Book, change: Change) -> Book {
+pub fn apply(path: Path, known: Book, action: Action) -> Book {
   var work = WorkFile.new(path)
-  work.apply(known, :single(change)).0
+  work.apply(known, :single(action)).0
 }
 
 // Saves the match in "work", as an earlier session would have, and returns that file's book.

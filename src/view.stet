@@ -3,7 +3,7 @@ import io
 import extra/term_ui as ui
 import extra/tui
 import ./app { App, Dialog, Table }
-import ./book { Change, Match, PartPayment, Reason, Refusal, WriteOff }
+import ./book { Action, Match, PartPayment, Reason, Refusal, WriteOff }
 import ./clear_cut { Batch }
 import ./explanation
 import ./help
@@ -28,8 +28,8 @@ pub fn show(edit app: App, edit work: WorkFile) {
   // whose entries have left the files. What's written off or part paid is what the question shows,
   // and Enter makes no choice that hasn't been shown.
   claim before WorkFile.apply(_, _, save) {
-    if save is :single(change) {
-      match change {
+    if save is :single(action) {
+      match action {
         :accept(matched) => match matched.write_off {
           none => ui.is_pressed(:enter) returned true
             and App.is_ready_for_enter returned true
@@ -185,14 +185,14 @@ fn accept(edit app: App, edit work: WorkFile) {
 
   // Taking in another window's work resets the ticks and the verdict. So these are read first, or
   // Enter could save a match that was never shown.
-  (some(change), some(shown)) = (app.acceptance(), copy app.findings) else return
+  (some(action), some(shown)) = (app.acceptance(), copy app.findings) else return
   catch_up(edit app, edit work)
   if app.has_gained_choice(shown.value) {
     app.notice = :refused("Not done: more than one combination may now fit.")
     return
   }
 
-  commit(edit app, edit work, :single(change))
+  commit(edit app, edit work, :single(action))
 }
 
 fn undo_or_ask(edit app: App, edit work: WorkFile, matched: Match) {
@@ -252,8 +252,8 @@ fn write_off_dialog(edit app: App, edit work: WorkFile, difference: Money) {
     question.show_write_off(app.receipt() else panic("the question is about it"), difference)
     reason = Reason.all.first_where(offered => ui.is_pressed(:char(offered.key))) else return
     app.dialog = none
-    change = app.acceptance(WriteOff { reason, difference }) else panic("it's unmatched")
-    commit(edit app, edit work, :single(change))
+    action = app.acceptance(WriteOff { reason, difference }) else panic("it's unmatched")
+    commit(edit app, edit work, :single(action))
   })
 }
 
@@ -273,8 +273,8 @@ fn part_payment_dialog(
 
     if ui.is_pressed(:char('y')) {
       app.dialog = none
-      change = app.part_acceptance(payment) else panic("it's unmatched")
-      commit(edit app, edit work, :single(change))
+      action = app.part_acceptance(payment) else panic("it's unmatched")
+      commit(edit app, edit work, :single(action))
     }
   })
 }
@@ -341,7 +341,7 @@ fn commit(edit app: App, edit work: WorkFile, save: Save) {
   }
 
   match save {
-    :single(change) => app.record(book, change)
+    :single(action) => app.record(book, action)
     :batch(batch, _) => app.record_batch(book, batch.value, left_out)
   }
 

@@ -2,7 +2,7 @@
 // never any unsaved work.
 import io
 import json { Json }
-import ./book { Book, Change, Match }
+import ./book { Action, Book, Match }
 import ./clear_cut { Batch }
 import ./entries { Entry }
 import ./ledger { Ledger }
@@ -51,8 +51,8 @@ pub fn WorkFile.load(edit self) -> Book? {
   }
 }
 
-// A single change is made or refused. Of a batch, as many matches are made as can be.
-pub type Save = single(Change) | batch(Frozen<Batch>, Frozen<Ledger>)
+// A single action is taken or refused. Of a batch, as many matches are made as can be.
+pub type Save = single(Action) | batch(Frozen<Batch>, Frozen<Ledger>)
 
 // Makes the save in what the file holds now, so that two windows can't settle the same invoice. If
 // the file has gone, it's written again from `known`. Returns the book that was saved, and the ids
@@ -61,8 +61,8 @@ pub fn WorkFile.apply(edit self, known: Book, save: Save) -> (Book, List<Text>) 
   claim io.update.calls.size <= 1
   claim never uses files except [io.update]
   claim if succeeds { io.update returned _ }
-  claim if succeeds and save is :single(change) {
-    Book.apply(_, change) returned _ and match change {
+  claim if succeeds and save is :single(action) {
+    Book.apply(_, action) returned _ and match action {
       :accept(matched) | :pay_part(matched, _) =>
         result.0.matches.get(matched.receipt.id) == matched
       :undo(matched) => not result.0.matches.has(matched.receipt.id)
@@ -79,7 +79,7 @@ pub fn WorkFile.apply(edit self, known: Book, save: Save) -> (Book, List<Text>) 
   io.update(@path, wait: max_wait, contents => {
     book = if contents is some(saved) { decode(saved) } else { known }
     match save {
-      :single(change) => book.apply(change)
+      :single(action) => book.apply(action)
       :batch(batch, ledger) => left_out = batch.accept(ledger.value, edit book)
     }
 

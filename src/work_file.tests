@@ -7,7 +7,7 @@ import ./money { Amount }
 
 with Fs, Disk, FileInfo, FileControl = FakeDisk.new(), Log = FakeLog.new()
 
-fn paying(receipt: Str, invoice: Str) -> Change {
+fn paying(receipt: Str, invoice: Str) -> Action {
   :accept(Match { receipt: entry(receipt, 5), items: [entry(invoice, 5)] })
 }
 
@@ -74,7 +74,7 @@ test "a file that breaks a rule is refused, and left as it is" {
 }
 
 // Pays a part of A, which is for 100.00.
-fn paying_part(receipt: Str, paid: Amount, left: Amount) -> Change {
+fn paying_part(receipt: Str, paid: Amount, left: Amount) -> Action {
   :pay_part(part_of(entry("A", 100), receipt, paid), PartPayment { item_id: "A", paid, left })
 }
 
@@ -89,10 +89,10 @@ test "parts read back however their ids are spelled, unless they come to more th
 }
 
 test "of windows that pay parts of one invoice at once, just one has its way" {
-  changes = [paying_part("R", 10, 90), paying_part("S", 20, 80), paying_part("T", 95, 5)]
+  actions = [paying_part("R", 10, 90), paying_part("S", 20, 80), paying_part("T", 95, 5)]
   var results = List<Bool>()
   simulate(only: [], () => {
-    results = tasks.map(changes, change => succeeds_with(change))
+    results = tasks.map(actions, action => succeeds_with(action))
   })
 
   expect results.count(is_saved => is_saved) == 1
@@ -114,25 +114,25 @@ test "a file that's removed during a session is written again in full" {
 }
 
 // Returns whether the change was reported as saved.
-fn succeeds_with(change: Change) -> Bool {
-  _ = apply("work", Book.new(), change) catch _ { return false }
+fn succeeds_with(action: Action) -> Bool {
+  _ = apply("work", Book.new(), action) catch _ { return false }
   true
 }
 
 test "of windows that save at once, just one settles an invoice, and none loses another's work" {
-  changes = [paying("R", "A"), paying("S", "A"), paying("T", "B")]
-  results = tasks.map(changes, change => succeeds_with(change))
+  actions = [paying("R", "A"), paying("S", "A"), paying("T", "B")]
+  results = tasks.map(actions, action => succeeds_with(action))
   expect results[0] != results[1] and results[2]
   expect saved().matches.size == 2
 }
 
 test "in whatever order windows accept and undo, each that's told it saved has its way" {
   _ = apply("work", Book.new(), paying("R", "A"))
-  undo: Change = :undo(saved().matches["R"])
-  changes = [undo, undo, paying("S", "A"), paying("T", "A"), paying("U", "B")]
+  undo: Action = :undo(saved().matches["R"])
+  actions = [undo, undo, paying("S", "A"), paying("T", "A"), paying("U", "B")]
   var results = List<Bool>()
   simulate(only: [], () => {
-    results = tasks.map(changes, change => succeeds_with(change))
+    results = tasks.map(actions, action => succeeds_with(action))
   })
 
   // A is free only once R is undone, so it may be that neither S nor T gets it.

@@ -1,24 +1,24 @@
 // Takes on what was saved or read from the work file, and says what became of it.
 part of app
 
-// Takes on the work file's book. `change` is what this window has just saved, if anything.
-pub fn App.adopt(edit self, take book: Book, change: Change? = none) {
+// Takes on the work file's book. `action` is what this window has just saved, if anything.
+pub fn App.adopt(edit self, take book: Book, action: Action? = none) {
   claim identical(@book.value, old book)
 
   // A match that was held is still held, or this window undid it, or there's a new loss to read.
   claim every id, held in (old @book).matches {
     @book.matches.get(id) == held
-      or change == :undo(held)
+      or action == :undo(held)
       or (@alerts.count() == (old @alerts).count() + 1 and @alerts.has_unread(:lost_matches))
   }
 
   var gone = List<Text>()
   for id, held in @book.matches {
     invariant gone.size > 0 or every done, was in @book.matches {
-      _rest.has(done) or book.matches.get(done) == was or change == :undo(was)
+      _rest.has(done) or book.matches.get(done) == was or action == :undo(was)
     }
 
-    if book.matches.get(id) != held and not (change is some(:undo(own)) and own == held) {
+    if book.matches.get(id) != held and not (action is some(:undo(own)) and own == held) {
       gone.push(id)
     }
   }
@@ -36,10 +36,10 @@ pub fn App.adopt(edit self, take book: Book, change: Change? = none) {
   @renew_verdict(@receipt_row, Frozen.of(book), proposals.quick)
 }
 
-// Takes on the book as it was saved after a change.
-pub fn App.record(edit self, take book: Book, change: Change) {
-  @adopt(book, change)
-  match change {
+// Takes on the book as it was saved after an action.
+pub fn App.record(edit self, take book: Book, action: Action) {
+  @adopt(book, action)
+  match action {
     :accept(matched) | :pay_part(matched, _) =>
       @notice = :done("Matched {matched.receipt.id}, and saved.")
     :undo(matched) => {

@@ -111,11 +111,11 @@ spec fn App.is_as_ticked(self, matched: Match) -> Bool {
         .filter(item => @book.balance(item) != 0)
 }
 
-// The change that settles what's ticked. The book decides whether it may.
-pub fn App.acceptance(self, write_off: WriteOff? = none) -> Change? {
+// The action that settles what's ticked. The book decides whether it may.
+pub fn App.acceptance(self, write_off: WriteOff? = none) -> Action? {
   claim (result is none) == (@findings is none)
-  claim if result is some(change) {
-    change is :accept(matched)
+  claim if result is some(action) {
+    action is :accept(matched)
       and @is_as_ticked(matched)
       and matched.items.all(item => matched.share(item) == @book.balance(item))
       and matched.write_off == write_off
@@ -124,11 +124,11 @@ pub fn App.acceptance(self, write_off: WriteOff? = none) -> Change? {
   :accept(Match { ..try @draft(), write_off })
 }
 
-// The change that makes this payment, and settles the rest of what's ticked.
-pub fn App.part_acceptance(self, payment: PartPayment) -> Change? {
+// The action that makes this payment, and settles the rest of what's ticked.
+pub fn App.part_acceptance(self, payment: PartPayment) -> Action? {
   claim (result is none) == (@findings is none)
-  claim if result is some(change) {
-    change is :pay_part(matched, same)
+  claim if result is some(action) {
+    action is :pay_part(matched, same)
       and same == payment
       and matched.parts.get(payment.item_id) == payment.paid
       and @is_as_ticked(matched)

@@ -1,6 +1,6 @@
 // Says what should come of each request, and brings the model up to date. Like the rest of the
 // model, it calls none of the code that it checks.
-import ../book { Change, Match }
+import ../book { Action, Match }
 import ../money { Money }
 import ./model { Model, held_in }
 import ./requests { Request }
@@ -14,7 +14,7 @@ pub type Outcome =
   | none_clear_cut
   | refused
   | failed
-  | saved(Change)
+  | saved(Action)
   | saved_all(made: Int, left_out: List<Text>)
 
 pub fn Outcome.is_try_to_save(self) -> Bool {
@@ -50,7 +50,7 @@ fn Model.carry_out(edit self, edit work: Work, request: Request) -> Outcome {
     }
     :count_clear_cut => @count_clear_cut(work)
     :accept(draft) => @accept(edit work, draft)
-    :save(change) => @save(edit work, change)
+    :save(action) => @save(edit work, action)
     :save_all(counted) => @save_all(edit work, counted)
   }
 }
@@ -77,17 +77,17 @@ fn Model.accept(edit self, edit work: Work, draft: Match) -> Outcome {
   @save(edit work, :accept(draft))
 }
 
-// A change is made to the work file as it stands, or refused. Either way, the window catches up.
-fn Model.save(edit self, edit work: Work, change: Change) -> Outcome {
+// An action is taken on the work file as it stands, or refused. Either way, the window catches up.
+fn Model.save(edit self, edit work: Work, action: Action) -> Outcome {
   @take_in(work)
   if work.is_spoiled() { return :failed }
-  match change {
+  match action {
     :accept(matched) | :pay_part(matched, _) => {
       Match { receipt, items, parts: _, write_off } = matched
       total = items.sum(item => held_in(matched, item)) + (write_off?.difference else 0)
       if @matches.has(receipt.id) or total != receipt.amount { return :refused }
       for item in items {
-        kept: Money = if change is :pay_part(_, part) and part.item_id == item.id {
+        kept: Money = if action is :pay_part(_, part) and part.item_id == item.id {
           part.left
         } else {
           0
@@ -105,7 +105,7 @@ fn Model.save(edit self, edit work: Work, change: Change) -> Outcome {
   }
 
   work = Work { condition: :sound, matches: @matches }
-  :saved(change)
+  :saved(action)
 }
 
 // It's like Enter on each in turn, for those that are still clear-cut before any is matched.

@@ -1,6 +1,6 @@
 // Says what each key asks for. A new key starts here, and outcomes.tests says what comes of it.
 import ../app { Dialog }
-import ../book { Change, Match, PartPayment, WriteOff }
+import ../book { Action, Match, PartPayment, WriteOff }
 import ../tests/keys_and_words { left, right }
 import ./model { Model, Question, held_in, reasons }
 import ./screen { Screen }
@@ -13,7 +13,7 @@ pub type Request =
   | ask(Question?)  // This is none if `w` or `p` has to say why it can't.
   | count_clear_cut
   | cancel
-  | save(Change)
+  | save(Action)
   | save_all(List<Match>)
 
 // `screen` and `dialog` are as they were before the key.
