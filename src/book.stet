@@ -1,6 +1,6 @@
 // The matches that the bookkeeper has accepted, and the rules that each one has to meet.
 import json { Json }
-import ./entries { Entry, has_distinct_ids, is_respelled }
+import ./entries { Entry, has_distinct_ids, is_unchanged }
 import ./money { Amount, Money }
 
 pub table Reason | title: Str | key: Char {
@@ -41,7 +41,7 @@ pub type Refusal =
   | receipt_used(Text)
   | already_settled(Text)
   | other_balance(Text, Amount)
-  | other_terms(Text)
+  | changed(Text)
   | listed_twice(Text)
   | other_customer(Text)
   | bad_part(Text)
@@ -69,7 +69,7 @@ pub type Book {
   claim every id, matched in @matches {
     every item in matched.items {
       @holdings.get(item.id) is some(holding)
-        and is_respelled(item, holding.item)
+        and is_unchanged(item, holding.item)
         and holding.receipt_ids.has(id)
     }
   }
@@ -166,17 +166,24 @@ pub fn Book.is_matched(self, receipt: Entry) -> Bool { @matches.has(receipt.id) 
 // took some of it.
 pub fn Book.balance(self, item: Entry) -> Amount {
   claim result.units
-    == if @agrees_on(item) { item.amount.units - held(@matches, item.id) } else { 0 }
+    == if @holds_unchanged(item) { item.amount.units - held(@matches, item.id) } else { 0 }
   claim result == item.amount or result == 0 or 0 < result < item.amount
 
   holding = @holdings.get(item.id) else return item.amount
-  if holding.balance != 0 and item.has_terms_of(holding.item) { holding.balance } else { 0 }
+  if holding.balance != 0 and item.is_unchanged_from(holding.item) { holding.balance } else { 0 }
+}
+
+// The item's amount, date or customer has changed in its file since a match took some of it.
+pub fn Book.has_changed(self, item: Entry) -> Bool {
+  claim result == not @holds_unchanged(item)
+
+  @holdings.get(item.id) is some(holding) and not item.is_unchanged_from(holding.item)
 }
 
 // Each match that holds the item has it with this amount, date and customer.
-spec fn Book.agrees_on(self, item: Entry) -> Bool {
+spec fn Book.holds_unchanged(self, item: Entry) -> Bool {
   every _, matched in @matches {
-    every was in matched.items { was.id != item.id or is_respelled(item, was) }
+    every was in matched.items { was.id != item.id or is_unchanged(item, was) }
   }
 }
 
@@ -301,7 +308,7 @@ pub fn Book.accept(edit self, matched: Match) {
   prove every item_id, holding in @holdings { holding.item.id == item_id }
   prove every item in matched.items {
     if @holdings.get(item.id) is some(holding) {
-      is_respelled(item, holding.item)
+      is_unchanged(item, holding.item)
         and 0 < matched.share(item) <= holding.balance
         and holding.item.amount > 0
     }
@@ -310,7 +317,7 @@ pub fn Book.accept(edit self, matched: Match) {
   hold(edit @holdings, matched)
   prove every item in matched.items {
     @holdings.get(item.id) is some(holding)
-      and is_respelled(item, holding.item)
+      and is_unchanged(item, holding.item)
       and holding.receipt_ids.has(receipt.id)
   }
 
@@ -334,7 +341,7 @@ fn Book.has_room_for(self, item: Entry, share: Amount) -> Bool {
 fn Book.refusal_of(self, item: Entry) -> Refusal {
   if @is_settled(item) { return :already_settled(item.id) }
   balance = @balance(item)
-  if balance == 0 { :other_terms(item.id) } else { :other_balance(item.id, balance) }
+  if balance == 0 { :changed(item.id) } else { :other_balance(item.id, balance) }
 }
 
 // The item's holding has gained just this match's share.
@@ -482,7 +489,7 @@ pub fn Refusal.message(self) -> Text {
     :receipt_used(id) => "{id} is already matched"
     :already_settled(id) => "{id} is already settled"
     :other_balance(id, balance) => "the balance of {id} is now {money.show(balance)}"
-    :other_terms(id) => "{id} has changed since it was part paid"
+    :changed(id) => "{id} has changed since it was part paid"
     :listed_twice(id) => "{id} is listed twice"
     :other_customer(id) => "{id} belongs to another customer"
     :bad_part(id) => "{id} can't be split that way"

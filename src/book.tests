@@ -98,7 +98,7 @@ test "a part-paid invoice that has changed has no balance, and takes no more" {
   changed =
     each(entry("A", 40), entry("A", 500), entry("A", 100, day: 1), entry("A", 100, customer: "Bob"))
   expect book.balance(changed) == 0 and book.balance(entry("A", 100, customer: "ANN")) == 40
-  expect book.accept(part_of(changed, "S", 10)) fails :other_terms("A")
+  expect book.accept(part_of(changed, "S", 10)) fails :changed("A")
 }
 
 test "an action is refused unless each balance is the one that was seen" {

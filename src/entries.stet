@@ -18,16 +18,16 @@ const columns = ["id", "customer", "date", "amount"]
 
 pub spec fn has_distinct_ids(list: [Entry]) -> Bool { list.all_distinct(entry => entry.id) }
 
-// They're the same entry, though its customer's name may be spelled another way.
-pub spec fn is_respelled(a: Entry, b: Entry) -> Bool {
+// Nothing in the entry has changed, though its customer's name may be spelled another way.
+pub spec fn is_unchanged(a: Entry, b: Entry) -> Bool {
   a.id == b.id
     and a.date == b.date
     and a.amount == b.amount
     and names.key(a.customer) == names.key(b.customer)
 }
 
-pub fn Entry.has_terms_of(self, other: Entry) -> Bool {
-  claim if @id == other.id { result == is_respelled(self, other) }
+pub fn Entry.is_unchanged_from(self, other: Entry) -> Bool {
+  claim if @id == other.id { result == is_unchanged(self, other) }
 
   @amount == other.amount and @date == other.date and @has_customer_of(other)
 }

@@ -1,6 +1,6 @@
 // The invoices and receipts that the bookkeeper has opened.
 import ./book { Book, Match }
-import ./entries { Entry, has_distinct_ids, is_respelled }
+import ./entries { Entry, has_distinct_ids, is_unchanged }
 import ./money
 import ./names
 
@@ -69,7 +69,7 @@ pub fn Ledger.new(take invoices: List<Entry>, take receipts: List<Entry>, book: 
 
 // Each entry is still there, though its customer's name may be spelled another way.
 spec fn keeps_all(kept: [Entry], given: [Entry]) -> Bool {
-  every entry in given { kept.any(same => is_respelled(same, entry)) }
+  every entry in given { kept.any(same => is_unchanged(same, entry)) }
 }
 
 fn rows_by_id(list: [Entry]) -> Map<Text, Size> {
@@ -112,12 +112,12 @@ pub fn Ledger.absences(self, matched: Match) -> List<Absence> {
 
 // Wherever the files still list one of the match's entries, it's as it was when it was matched.
 pub spec fn Ledger.agrees_with(self, matched: Match) -> Bool {
-  is_unchanged(matched.receipt, @receipts)
-    and matched.items.all(item => is_unchanged(item, @invoices))
+  is_unchanged_in(matched.receipt, @receipts)
+    and matched.items.all(item => is_unchanged_in(item, @invoices))
 }
 
-spec fn is_unchanged(was: Entry, list: [Entry]) -> Bool {
-  every now in list { now.id != was.id or is_respelled(now, was) }
+spec fn is_unchanged_in(was: Entry, list: [Entry]) -> Bool {
+  every now in list { now.id != was.id or is_unchanged(now, was) }
 }
 
 // A match's differences are listed in this order.
@@ -175,7 +175,7 @@ pub fn Ledger.differences(self, matched: Match) -> List<Difference> {
 }
 
 fn compare(was: Entry, now: Entry) -> List<Difference> {
-  claim if was.id == now.id { result.is_empty() == is_respelled(now, was) }
+  claim if was.id == now.id { result.is_empty() == is_unchanged(now, was) }
   claim covers(result, was, now)
 
   var found = List<Difference>()
@@ -191,7 +191,7 @@ pub fn Ledger.suspended_balances(self, matched: Match, book: Book) -> List<Entry
   claim every item in matched.items {
     if book.holdings.get(item.id) is some(holding)
         and holding.balance != 0
-        and not is_unchanged(holding.item, @invoices) {
+        and not is_unchanged_in(holding.item, @invoices) {
       result.has(Entry { ..item, amount: holding.balance })
     }
   }
@@ -199,7 +199,7 @@ pub fn Ledger.suspended_balances(self, matched: Match, book: Book) -> List<Entry
   matched.items.filter_map(item => {
     holding = try book.holdings.get(item.id)
     now = @invoices[try @invoice_rows.get(item.id)]
-    if holding.balance == 0 or now.has_terms_of(holding.item) { return none }
+    if holding.balance == 0 or not book.has_changed(now) { return none }
     Entry { ..item, amount: holding.balance }
   })
 }
@@ -214,7 +214,7 @@ pub fn Ledger.is_contradicted(self, receipt: Entry, book: Book) -> Bool {
 }
 
 fn has_changed(was: Entry, list: [Entry], rows: Map<Text, Size>) -> Bool {
-  rows.get(was.id) is some(row) and not was.has_terms_of(list[row])
+  rows.get(was.id) is some(row) and not was.is_unchanged_from(list[row])
 }
 
 // The items that have a balance, each with that as its amount. An entry for 0.00 needs no match,

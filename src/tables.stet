@@ -101,10 +101,7 @@ fn receipt_status(app: App, receipt: Entry) -> Status {
 }
 
 fn invoice_status(app: App, item: Entry) -> Status {
-  if app.book.holdings.get(item.id) is some(holding) and not item.has_terms_of(holding.item) {
-    return :changed
-  }
-
+  if app.book.has_changed(item) { return :changed }
   if app.book.is_settled(item) {
     return if app.is_ticked(item) { :settled_here } else { :done }
   }

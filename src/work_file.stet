@@ -105,14 +105,14 @@ fn decode(saved: [u8]) -> Book {
     json.decode_saved<Work>(saved) returns work
       and result.matches.size == work.matches.size
       and every written in work.matches {
-        result.matches.get(names.id(written.receipt.id)) == respelled(written)
+        result.matches.get(names.id(written.receipt.id)) == with_standard_ids(written)
       }
   }
 
   work = json.decode_saved<Work>(saved) catch e { fail Damaged { problem: "{e}" } }
   var book = Book.new()
   for written in work.matches {
-    matched = respelled(written)
+    matched = with_standard_ids(written)
     book.accept(matched) catch refusal {
       fail Damaged { problem: "in the match of {matched.receipt.id}, {refusal.message()}" }
     }
@@ -122,8 +122,9 @@ fn decode(saved: [u8]) -> Book {
 }
 
 // Left as it was written, inv-7 here would leave INV-7 open.
-fn respelled(matched: Match) -> Match {
-  claim is_respelling(result.receipt, matched.receipt) and result.items.size == matched.items.size
+fn with_standard_ids(matched: Match) -> Match {
+  claim is_with_standard_id(result.receipt, matched.receipt)
+    and result.items.size == matched.items.size
   claim result.write_off == matched.write_off
   claim every id, _ in matched.parts { result.parts.has(names.id(id)) }
   claim every id, part in result.parts {
@@ -131,7 +132,7 @@ fn respelled(matched: Match) -> Match {
   }
 
   claim every at, item in matched.items {
-    result.items.get(at) is some(now) and is_respelling(now, item)
+    result.items.get(at) is some(now) and is_with_standard_id(now, item)
   }
 
   Match {
@@ -142,7 +143,7 @@ fn respelled(matched: Match) -> Match {
   }
 }
 
-spec fn is_respelling(now: Entry, was: Entry) -> Bool {
+spec fn is_with_standard_id(now: Entry, was: Entry) -> Bool {
   now.id == names.id(was.id)
     and (now.customer, now.date, now.amount) == (was.customer, was.date, was.amount)
 }

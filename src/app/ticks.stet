@@ -48,11 +48,11 @@ pub fn App.toggle_invoice(edit self) {
 fn App.objection_to(self, item: Entry) -> Text? {
   receipt = @receipt() else return "there's no receipt"
   if @book.is_matched(receipt) { return Refusal.receipt_used(receipt.id).message() }
-  if @book.holdings.get(item.id) is some(holding) {
-    if holding.balance == 0 { return "{item.id} is already settled by {holding.payers()}" }
-    if not item.has_terms_of(holding.item) { return Refusal.other_terms(item.id).message() }
+  if @book.holdings.get(item.id) is some(holding) and holding.balance == 0 {
+    return "{item.id} is already settled by {holding.payers()}"
   }
 
+  if @book.has_changed(item) { return Refusal.changed(item.id).message() }
   if item.customer != receipt.customer { return Refusal.other_customer(item.id).message() }
   if item.amount == 0 or receipt.amount == 0 { "0.00 needs no match" } else { none }
 }
