@@ -5,6 +5,7 @@ part app/find, app/questions, app/saves, app/ticks
 
 import ./alerts { Alerts }
 import ./book { Action, Book, Match, PartPayment, Refusal, WriteOff }
+import ./changes { has_changed_match }
 import ./clear_cut { Batch }
 import ./entries { Entry }
 import ./ledger { Absence, Ledger, is_unmatched, left_to_settle, open_part }
@@ -117,7 +118,7 @@ pub fn App.select_receipt(edit self, row: Size) {
 pub fn App.select_next_unexplained(edit self) {
   found = next_row(@receipt_row, @ledger.receipts.size, row => {
     receipt = @ledger.receipts[row]
-    is_unmatched(receipt, @book.value) or @ledger.is_contradicted(receipt, @book.value)
+    is_unmatched(receipt, @book.value) or has_changed_match(receipt, @ledger.value, @book.value)
   })
 
   if found is some(row) {

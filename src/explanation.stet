@@ -3,8 +3,8 @@ import extra/term_ui as ui
 import extra/tui { Run, Style }
 import ./app { App, Findings }
 import ./book { Match }
+import ./changes { Change }
 import ./entries { Entry }
-import ./ledger { Difference }
 import ./money { Amount, Money }
 import ./proposals { Proposal, Verdict }
 import ./styles
@@ -38,14 +38,14 @@ fn match_details(app: App, matched: Match, columns: Size, rows: Size) {
     "Written off: {write_off.reason.title}, {money.show_difference(write_off.difference)}."
   })
 
-  differences = app.ledger.differences(matched)
-  if differences.is_empty() {
+  found = changes.in_match(matched, app.ledger.value)
+  if found.is_empty() {
     ui.label("Matched to the cent.", style: styles.good)
   } else {
     // The changes leave room for the lines below, and for the first row of the items.
     below =
       (if is_carried { 2 } else { 1 }) + (written_off.map(text => height(text, columns)) else 0)
-    ui.text(changes_within(differences, columns, rows - below), style: styles.bad)
+    ui.text(word_changes_within(found, columns, rows - below), style: styles.bad)
   }
 
   if is_carried {
@@ -59,19 +59,19 @@ fn match_details(app: App, matched: Match, columns: Size, rows: Size) {
 fn height(text: Str, columns: Size) -> Size { tui.wrap([Run { text }], columns).size }
 
 // Names as many of the changes as fit.
-fn changes_within(differences: [Difference], columns: Size, rows: Int) -> Text {
+fn word_changes_within(found: [Change], columns: Size, rows: Int) -> Text {
   var count = 0
-  while count < differences.size and height(changes(differences, count + 1), columns) <= rows {
+  while count < found.size and height(word_changes(found, count + 1), columns) <= rows {
     count += 1
   }
 
-  changes(differences, count)
+  word_changes(found, count)
 }
 
 // Names the first `count` of the changes, and counts the rest.
-fn changes(differences: [Difference], count: Size) -> Text {
-  var parts = differences[..count].map(difference => difference.message())
-  rest = differences.size - count
+fn word_changes(found: [Change], count: Size) -> Text {
+  var parts = found[..count].map(change => change.message())
+  rest = found.size - count
   if count == 0 {
     parts.push("{rest.with_noun("change")} in the report")
   } else if rest > 0 {

@@ -1,7 +1,6 @@
 // The invoices and receipts that the bookkeeper has opened.
 import ./book { Book, Match }
 import ./entries { Entry, has_distinct_ids, is_unchanged }
-import ./money
 import ./names
 
 // Both lists are in date order, and each customer's name is spelled one way throughout. `carried`
@@ -81,6 +80,10 @@ fn rows_by_id(list: [Entry]) -> Map<Text, Size> {
   rows
 }
 
+pub fn Ledger.invoice(self, id: Str) -> read Entry? { @invoices[try @invoice_rows.get(id)] }
+
+pub fn Ledger.receipt(self, id: Str) -> read Entry? { @receipts[try @receipt_rows.get(id)] }
+
 pub fn Ledger.is_in_receipts_file(self, id: Str) -> Bool {
   claim result == (@receipts.any(receipt => receipt.id == id) and not @carried.has(id))
 
@@ -108,113 +111,6 @@ pub fn Ledger.absences(self, matched: Match) -> List<Absence> {
   }
 
   found
-}
-
-// Wherever the files still list one of the match's entries, it's as it was when it was matched.
-pub spec fn Ledger.agrees_with(self, matched: Match) -> Bool {
-  is_unchanged_in(matched.receipt, @receipts)
-    and matched.items.all(item => is_unchanged_in(item, @invoices))
-}
-
-spec fn is_unchanged_in(was: Entry, list: [Entry]) -> Bool {
-  every now in list { now.id != was.id or is_unchanged(now, was) }
-}
-
-// A match's differences are listed in this order.
-pub type Term = amount | customer | date
-
-// One way in which an entry has changed since it was matched.
-pub data Difference { term: Term, was: Entry, now: Entry }
-
-pub fn Difference.message(self) -> Text {
-  match @term {
-    :amount => "{@was.id} was {money.show(@was.amount)} and is now {money.show(@now.amount)}"
-    :customer => "{@was.id} belonged to {@was.customer} and now belongs to {@now.customer}"
-    :date => "{@was.id} was dated {@was.date} and is now dated {@now.date}"
-  }
-}
-
-// `found` has every changed amount, customer and date of the match's entries, in that order.
-pub spec fn Ledger.is_fully_told(self, matched: Match, found: [Difference]) -> Bool {
-  has_each_change(found, matched.receipt, @receipts)
-    and matched.items.all(item => has_each_change(found, item, @invoices))
-    and every i in 1..found.size { Int(found[i - 1].term) <= Int(found[i].term) }
-}
-
-spec fn has_each_change(found: [Difference], was: Entry, list: [Entry]) -> Bool {
-  every now in list { now.id != was.id or covers(found, was, now) }
-}
-
-spec fn covers(found: [Difference], was: Entry, now: Entry) -> Bool {
-  (was.amount == now.amount or found.has(Difference { term: :amount, was, now }))
-    and (was.date == now.date or found.has(Difference { term: :date, was, now }))
-    and (names.key(was.customer) == names.key(now.customer)
-      or found.has(Difference { term: :customer, was, now }))
-}
-
-// Returns each way in which the files now contradict a match. An entry that has left them doesn't,
-// since an export may list only what's unpaid.
-pub fn Ledger.differences(self, matched: Match) -> List<Difference> {
-  claim result.is_empty() == @agrees_with(matched)
-  claim @is_fully_told(matched, result)
-
-  var found = List<Difference>()
-  if @receipt_rows.get(matched.receipt.id) is some(row) {
-    found.append(compare(matched.receipt, @receipts[row]))
-  }
-
-  for at, item in matched.items {
-    invariant has_each_change(found, matched.receipt, @receipts)
-    invariant every done in matched.items[..at] { has_each_change(found, done, @invoices) }
-
-    if @invoice_rows.get(item.id) is some(row) { found.append(compare(item, @invoices[row])) }
-  }
-
-  found.sort_by(difference => Int(difference.term))
-  found
-}
-
-fn compare(was: Entry, now: Entry) -> List<Difference> {
-  claim if was.id == now.id { result.is_empty() == is_unchanged(now, was) }
-  claim covers(result, was, now)
-
-  var found = List<Difference>()
-  if was.amount != now.amount { found.push(Difference { term: :amount, was, now }) }
-  if not was.has_customer_of(now) { found.push(Difference { term: :customer, was, now }) }
-  if was.date != now.date { found.push(Difference { term: :date, was, now }) }
-  found
-}
-
-// Returns the match's part-paid invoices that have changed in their file, each with the balance
-// that was left as its amount. They aren't open, so nothing else would tell of that money.
-pub fn Ledger.suspended_balances(self, matched: Match, book: Book) -> List<Entry> {
-  claim every item in matched.items {
-    if book.holdings.get(item.id) is some(holding)
-        and holding.balance != 0
-        and not is_unchanged_in(holding.item, @invoices) {
-      result.has(Entry { ..item, amount: holding.balance })
-    }
-  }
-
-  matched.items.filter_map(item => {
-    holding = try book.holdings.get(item.id)
-    now = @invoices[try @invoice_rows.get(item.id)]
-    if holding.balance == 0 or not book.has_changed(now) { return none }
-    Entry { ..item, amount: holding.balance }
-  })
-}
-
-// The table asks this for each cell, so it stops at the first change.
-pub fn Ledger.is_contradicted(self, receipt: Entry, book: Book) -> Bool {
-  claim result == (book.matches.get(receipt.id) is some(held) and not @agrees_with(held))
-
-  matched = book.matches.get(receipt.id) else return false
-  has_changed(matched.receipt, @receipts, @receipt_rows)
-    or matched.items.any(item => has_changed(item, @invoices, @invoice_rows))
-}
-
-fn has_changed(was: Entry, list: [Entry], rows: Map<Text, Size>) -> Bool {
-  rows.get(was.id) is some(row) and not was.is_unchanged_from(list[row])
 }
 
 // The items that have a balance, each with that as its amount. An entry for 0.00 needs no match,

@@ -1,4 +1,4 @@
-import ./helpers { entry, part_of }
+import ./helpers { book_with, entry, part_of }
 
 test "entries are put in date order, and those of one day stay in the file's order" {
   ledger = Ledger.new([entry("C", 1, day: 5), entry("B", 1), entry("A", 1)], [], Book.new())
@@ -11,39 +11,12 @@ test "a name in capitals is the same customer" {
   expect ledger.receipts[0].customer == "Høst"
 }
 
-// R settles A.
-fn book_with_match() -> Book {
-  var book = Book.new()
-  book.accept(Match { receipt: entry("R", 5), items: [entry("A", 5)] }) catch _ {
-    panic("it's sound")
-  }
-
-  book
-}
-
-fn contradiction_in(invoices: [Entry], receipts: [Entry]) -> Text? {
-  book = book_with_match()
-  differences = Ledger.new(invoices, receipts, book).differences(book.matches["R"])
-  if differences.is_empty() { none } else { differences.map(it => it.message()).join("; ") }
-}
-
 test "with next month's receipts, what was settled stays settled" {
-  book = book_with_match()
+  book = book_with(Match { receipt: entry("R", 5), items: [entry("A", 5)] })
   ledger = Ledger.new([entry("A", 5), entry("B", 5), entry("Z", 0)], [entry("S", 5, day: 31)], book)
   expect ledger.open_items(book, "Ann") == [entry("B", 5)]
   expect ledger.receipts.map(receipt => receipt.id) == ["R", "S"]
   expect Ledger.new([entry("B", 5)], [], book).receipts.is_empty()
-}
-
-test "an entry that has changed since it was matched is noticed" {
-  expect contradiction_in([entry("A", 5.01)], []) == "A was 5.00 and is now 5.01"
-  expect contradiction_in([], [entry("R", 0)]) == "R was 5.00 and is now 0.00"
-  expect contradiction_in([entry("A", 5, day: 1)], [])
-    == "A was dated 2026-01-01 and is now dated 2026-01-02"
-  expect contradiction_in([entry("A", 5, customer: "Bob")], [])
-    == "A belonged to Ann and now belongs to Bob"
-  expect contradiction_in([entry("A", 5, customer: "ANN")], [entry("R", 5)]) is none
-  expect contradiction_in([], [entry("R", 5)]) is none
 }
 
 test "a part-paid invoice is open at its balance, and keeps each of its receipts listed" {

@@ -5,13 +5,13 @@ import ./book { Book, Reason }
 import ./entries { Entry }
 import ./ledger { Ledger }
 import ./money { Tolerance }
-import ./unexplained { Contradiction, Finding, Unmatched, WrittenOff }
+import ./unexplained { ChangedMatch, Finding, Unmatched, WrittenOff }
 
 pub fn lines(ledger: Ledger, book: Book, tolerance: Tolerance) -> List<Text> {
   found = unexplained.gather(ledger, book, tolerance)
   write_offs = unexplained.write_offs(ledger, book)
   all = receipt_lines(found.unmatched)
-    + contradiction_lines(found.contradictions)
+    + changed_match_lines(found.changed_matches)
     + item_lines(found.open, book)
     + write_off_lines("Earlier write-offs", write_offs.earlier)
     + write_off_lines("Write-offs", write_offs.current)
@@ -43,20 +43,20 @@ fn finding_lines(finding: Finding) -> List<Text> {
   }
 }
 
-fn contradiction_lines(contradictions: [Contradiction]) -> List<Text> {
-  if contradictions.is_empty() { return [] }
-  ["", "Matches that the files now contradict: {contradictions.size.with_commas()}"]
-    + contradictions.flat_map(row => difference_lines(row))
+fn changed_match_lines(changed: [ChangedMatch]) -> List<Text> {
+  if changed.is_empty() { return [] }
+  ["", "Matches that the files now contradict: {changed.size.with_commas()}"]
+    + changed.flat_map(row => change_lines(row))
 }
 
 // A part-paid invoice's balance goes beside the first of its changes.
-fn difference_lines(row: Contradiction) -> List<Text> {
+fn change_lines(row: ChangedMatch) -> List<Text> {
   var balances = Map.of(row.left, item => (item.id, item.amount))
   var section = List<Text>()
-  for difference in row.differences {
-    var line = "  {row.receipt_id}: {difference.message()}"
-    if balances.swap_remove(difference.was.id) is some(left) {
-      line.add("; {money.show(left)} of {difference.was.id} was left to pay")
+  for change in row.changes {
+    var line = "  {row.receipt_id}: {change.message()}"
+    if balances.swap_remove(change.was.id) is some(left) {
+      line.add("; {money.show(left)} of {change.was.id} was left to pay")
     }
 
     section.push(line)

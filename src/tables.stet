@@ -2,6 +2,7 @@
 import extra/term_ui as ui
 import extra/tui { Style }
 import ./app { App }
+import ./changes { has_changed_match }
 import ./entries { Entry }
 import ./money
 import ./styles
@@ -96,7 +97,7 @@ fn invoices(edit app: App, width: Size) {
 }
 
 fn receipt_status(app: App, receipt: Entry) -> Status {
-  if app.ledger.is_contradicted(receipt, app.book.value) { return :changed }
+  if has_changed_match(receipt, app.ledger.value, app.book.value) { return :changed }
   if app.book.is_matched(receipt) { :done } else if receipt.amount == 0 { :nil } else { :open }
 }
 

@@ -1,7 +1,8 @@
 // Works out whatever is still unexplained. report.stet puts it in words.
 import ./book { Book, WriteOff }
+import ./changes { Change, has_every_change, is_match_unchanged, suspended_balances }
 import ./entries { Entry }
-import ./ledger { Difference, Ledger, at_balance, is_unmatched, left_to_settle, open_part }
+import ./ledger { Ledger, at_balance, is_unmatched, left_to_settle, open_part }
 import ./money { Money, Tolerance }
 import ./proposals { Effort, Verdict, cents_of, is_true }
 import ./ways { fits_are_counted, ways }
@@ -21,7 +22,7 @@ pub data NearMiss { difference: Money, reason: Text }
 pub data Unmatched { receipt: Entry, finding: Finding }
 
 // `left` has the balances of the match's part-paid invoices that have changed.
-pub data Contradiction { receipt_id: Text, differences: List<Difference>, left: List<Entry> }
+pub data ChangedMatch { receipt_id: Text, changes: List<Change>, left: List<Entry> }
 
 pub data WrittenOff { receipt: Entry, write_off: WriteOff }
 
@@ -30,7 +31,7 @@ pub data WriteOffs { earlier: List<WrittenOff>, current: List<WrittenOff> }
 
 pub data Unexplained {
   unmatched: List<Unmatched>,
-  contradictions: List<Contradiction>,
+  changed_matches: List<ChangedMatch>,
 
   // Each has its balance as its amount.
   open: List<Entry>,
@@ -51,8 +52,8 @@ spec fn NearMiss.is_true_of(self, receipt: Entry, open: [Entry]) -> Bool {
 }
 
 // It has all of its match's changes.
-spec fn Contradiction.is_complete(self, ledger: Ledger, book: Book) -> Bool {
-  book.matches.get(@receipt_id) is some(matched) and ledger.is_fully_told(matched, @differences)
+spec fn ChangedMatch.is_complete(self, ledger: Ledger, book: Book) -> Bool {
+  book.matches.get(@receipt_id) is some(matched) and has_every_change(@changes, matched, ledger)
 }
 
 pub fn gather(ledger: Ledger, book: Book, tolerance: Tolerance) -> Unexplained {
@@ -63,10 +64,10 @@ pub fn gather(ledger: Ledger, book: Book, tolerance: Tolerance) -> Unexplained {
 
   // A receipt that isn't listed has a match which still holds, or else that match is listed.
   claim every id, matched in book.matches {
-    ledger.agrees_with(matched) != result.contradictions.any(row => row.receipt_id == id)
+    is_match_unchanged(matched, ledger) != result.changed_matches.any(row => row.receipt_id == id)
   }
 
-  claim result.contradictions.all(row => row.is_complete(ledger, book))
+  claim result.changed_matches.all(row => row.is_complete(ledger, book))
 
   // Each verdict is about all that the customer has left to settle, as it is on the screen.
   claim every row in result.unmatched {
@@ -94,7 +95,7 @@ pub fn gather(ledger: Ledger, book: Book, tolerance: Tolerance) -> Unexplained {
     },
   })
 
-  Unexplained { unmatched, contradictions: contradictions(ledger, book), open }
+  Unexplained { unmatched, changed_matches: changed_matches(ledger, book), open }
 }
 
 fn examine(receipt: Entry, open: [Entry], tolerance: Tolerance, effort: Effort) -> Finding {
@@ -162,26 +163,26 @@ fn all_write_offs(book: Book) -> List<WrittenOff> {
   found
 }
 
-fn contradictions(ledger: Ledger, book: Book) -> List<Contradiction> {
+fn changed_matches(ledger: Ledger, book: Book) -> List<ChangedMatch> {
   claim every id, matched in book.matches {
-    ledger.agrees_with(matched) != result.any(row => row.receipt_id == id)
+    is_match_unchanged(matched, ledger) != result.any(row => row.receipt_id == id)
   }
 
   claim result.all(row => row.is_complete(ledger, book))
 
-  var found = List<Contradiction>()
+  var found = List<ChangedMatch>()
   for receipt_id, matched in book.matches {
     invariant every row in found { not _rest.has(row.receipt_id) }
     invariant every id, done in book.matches {
-      _rest.has(id) or ledger.agrees_with(done) != found.any(row => row.receipt_id == id)
+      _rest.has(id) or is_match_unchanged(done, ledger) != found.any(row => row.receipt_id == id)
     }
 
-    differences = ledger.differences(matched)
-    if not differences.is_empty() {
-      found.push(Contradiction {
+    listed = changes.in_match(matched, ledger)
+    if not listed.is_empty() {
+      found.push(ChangedMatch {
         receipt_id,
-        differences,
-        left: ledger.suspended_balances(matched, book),
+        changes: listed,
+        left: suspended_balances(matched, ledger, book),
       })
     }
   }
