@@ -8,9 +8,10 @@ import ./book { Action, Book, Match, PartPayment, Refusal, WriteOff }
 import ./changes { has_changed_match }
 import ./clear_cut { Batch }
 import ./entries { Entry }
-import ./ledger { Absence, Ledger, is_unmatched, left_to_settle, open_part }
+import ./ledger { Absence, Ledger }
 import ./money { Money, Tolerance }
 import ./names
+import ./open_items { left_to_settle, open_part }
 import ./proposals { Effort, Proposals, cents_of }
 import ./report
 import ./ways { ways }
@@ -118,7 +119,7 @@ pub fn App.select_receipt(edit self, row: Size) {
 pub fn App.select_next_unexplained(edit self) {
   found = next_row(@receipt_row, @ledger.receipts.size, row => {
     receipt = @ledger.receipts[row]
-    is_unmatched(receipt, @book.value) or has_changed_match(receipt, @ledger.value, @book.value)
+    @book.needs_match(receipt) or has_changed_match(receipt, @ledger.value, @book.value)
   })
 
   if found is some(row) {
@@ -165,8 +166,8 @@ fn examine(
   claim are_current(result, ledger, book, row) and are_near(result, tolerance)
 
   receipt = try ledger.receipts.get(row)
-  if not is_unmatched(receipt, book) { return none }
-  open = ledger.open_items(book, receipt.customer)
+  if not book.needs_match(receipt) { return none }
+  open = open_items.of_customer(receipt.customer, ledger, book)
   found = proposals.propose(receipt, open, tolerance, effort)
   Frozen.of(Findings { open, proposals: found, effort })
 }

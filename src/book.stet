@@ -162,6 +162,11 @@ pub fn Book.is_part_paid(self, item: Entry) -> Bool {
 
 pub fn Book.is_matched(self, receipt: Entry) -> Bool { @matches.has(receipt.id) }
 
+// A receipt for 0.00 needs none.
+pub fn Book.needs_match(self, receipt: Entry) -> Bool {
+  receipt.amount != 0 and not @is_matched(receipt)
+}
+
 // What's open of an item as its file now gives it. That's nothing if it has changed since a match
 // took some of it.
 pub fn Book.balance(self, item: Entry) -> Amount {

@@ -1,8 +1,9 @@
 // Finds the receipts that only one combination fits, so that they can be matched together.
 import ./book { Book, Match }
 import ./entries { Entry, has_distinct_ids }
-import ./ledger { Ledger, is_unmatched, left_to_settle }
+import ./ledger { Ledger }
 import ./money { Money }
+import ./open_items { left_to_settle }
 import ./proposals { cents_of, deep, quick }
 import ./search { Search, Window }
 import ./ways { is_combination, ways }
@@ -97,7 +98,7 @@ fn only_fits(receipts: [Entry], ledger: Ledger, book: Book, deepened: Text?) -> 
   }
 
   open = ledger.invoices.filter(item => book.balance(item) != 0).group_by(item => item.customer)
-  unmatched = receipts.filter(receipt => is_unmatched(receipt, book))
+  unmatched = receipts.filter(receipt => book.needs_match(receipt))
   var found = List<Match>()
   for customer, theirs in unmatched.group_by(receipt => receipt.customer) {
     invariant every matched in found {

@@ -58,7 +58,7 @@ test "whichever stage decides, a receipt is counted just if landing on it says s
   })
 
   ledger = Ledger.new(invoices, receipts, Book.new())
-  open = ledger.open_items(Book.new(), "Ann")
+  open = open_items.of_customer("Ann", ledger, Book.new())
   expect Batch.new(ledger, Book.new()).matches == receipts.filter_map(receipt => {
     if receipt.amount == 0 { return none }
     found = proposals.propose(receipt, open, 0, quick)

@@ -60,8 +60,10 @@ pub fn Ledger.new(take invoices: List<Entry>, take receipts: List<Entry>, book: 
   }
 
   var spellings = Map<Text, Text>()
-  tidy(edit invoices, edit spellings)
-  tidy(edit receipts, edit spellings)
+  unify_customers(edit invoices, edit spellings)
+  unify_customers(edit receipts, edit spellings)
+  invoices.sort_by(item => item.date)
+  receipts.sort_by(receipt => receipt.date)
   (invoice_rows, receipt_rows) = (rows_by_id(invoices), rows_by_id(receipts))
   Ledger { invoices, receipts, carried, invoice_rows, receipt_rows }
 }
@@ -113,55 +115,8 @@ pub fn Ledger.absences(self, matched: Match) -> List<Absence> {
   found
 }
 
-// The items that have a balance, each with that as its amount. An entry for 0.00 needs no match,
-// and would only double the number of combinations.
-pub spec fn at_balance(items: [Entry], book: Book) -> [Entry] {
-  items
-    .filter(item => book.balance(item) != 0)
-    .map(item => Entry { ..item, amount: book.balance(item) })
-}
-
-// The invoices and credit notes that a customer has left to settle.
-pub spec fn left_to_settle(invoices: [Entry], book: Book, customer: Str) -> [Entry] {
-  at_balance(invoices, book).filter(item => item.customer == customer)
-}
-
-// Returns them in date order.
-pub fn Ledger.open_items(self, book: Book, customer: Str) -> List<Entry> {
-  claim result == left_to_settle(@invoices, book, customer)
-
-  // An item that was repeated, made up or left out would make the count of fits false.
-  claim has_distinct_ids(result)
-  claim every open in result {
-    open.customer == customer
-      and open.amount != 0
-      and @invoices.any(item => open == Entry { ..item, amount: book.balance(item) })
-  }
-
-  claim every item in @invoices {
-    item.customer != customer
-      or book.balance(item) == 0
-      or result.has(Entry { ..item, amount: book.balance(item) })
-  }
-
-  @invoices.filter_map(item => if item.customer == customer { open_part(item, book) } else { none })
-}
-
-// Returns the item with its balance as its amount, if it's open.
-pub fn open_part(item: Entry, book: Book) -> Entry? {
-  claim result
-    == if book.balance(item) == 0 { none } else { Entry { ..item, amount: book.balance(item) } }
-
-  amount = book.balance(item)
-  if amount == 0 { none } else { Entry { ..item, amount } }
-}
-
-pub fn is_unmatched(receipt: Entry, book: Book) -> Bool {
-  receipt.amount != 0 and not book.is_matched(receipt)
-}
-
 // A bank often writes a name in capitals, so the first spelling that's seen stands for the others.
-fn tidy(edit list: List<Entry>, edit spellings: Map<Text, Text>) {
+fn unify_customers(edit list: List<Entry>, edit spellings: Map<Text, Text>) {
   proved require every key, name in spellings { names.key(name) == key }
   claim every key, name in spellings { names.key(name) == key }
   claim every key, name in old spellings { spellings.get(key) == name }
@@ -176,6 +131,4 @@ fn tidy(edit list: List<Entry>, edit spellings: Map<Text, Text>) {
 
     entry.customer = spellings.get_or_insert(names.key(entry.customer), entry.customer)
   }
-
-  list.sort_by(entry => entry.date)
 }

@@ -5,6 +5,7 @@ import ./book { Book, Match }
 import ./entries { Entry }
 import ./helpers { entry }
 import ./ledger { Ledger }
+import ./open_items
 
 with Fs, Disk, FileInfo, FileControl = FakeDisk.new()
 
@@ -67,7 +68,7 @@ test "a receipt meets just its customer's invoices" (billed: List<Disguise>, pai
     entry("C", 5, customer: disguised("{name} Ltd", billed)),
   ]
   ledger = Ledger.new(invoices, read_rows(["R"], disguised(name, paid)), Book.new())
-  open = ledger.open_items(Book.new(), ledger.receipts[0].customer)
+  open = open_items.of_customer(ledger.receipts[0].customer, ledger, Book.new())
   expect open.map(item => item.id) == ["A", "B"]
 }
 
@@ -109,7 +110,7 @@ fn spelled(row: u8, way: u8) -> Text {
 
 fn is_one_customer(billed: Str, paid: Str) -> Bool {
   ledger = Ledger.new(read_rows(["A"], billed), read_rows(["R"], paid), Book.new())
-  ledger.open_items(Book.new(), ledger.receipts[0].customer).size == 1
+  open_items.of_customer(ledger.receipts[0].customer, ledger, Book.new()).size == 1
 }
 
 test "a customer is the same however each letter is written, and not if one is changed" (

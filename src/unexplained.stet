@@ -2,8 +2,9 @@
 import ./book { Book, WriteOff }
 import ./changes { Change, has_every_change, is_match_unchanged, suspended_balances }
 import ./entries { Entry }
-import ./ledger { Ledger, at_balance, is_unmatched, left_to_settle, open_part }
+import ./ledger { Ledger }
 import ./money { Money, Tolerance }
+import ./open_items { at_balance, left_to_settle, open_part }
 import ./proposals { Effort, Verdict, cents_of, is_true }
 import ./ways { fits_are_counted, ways }
 
@@ -74,10 +75,10 @@ pub fn gather(ledger: Ledger, book: Book, tolerance: Tolerance) -> Unexplained {
     row.finding.is_true_of(row.receipt, left_to_settle(ledger.invoices, book, row.receipt.customer))
   }
 
-  receipts = ledger.receipts.filter(receipt => is_unmatched(receipt, book))
+  receipts = ledger.receipts.filter(receipt => book.needs_match(receipt))
   open = ledger.invoices.filter_map(item => open_part(item, book))
 
-  // Calling `Ledger.open_items` for each receipt would read the whole ledger each time.
+  // Calling `open_items.of_customer` for each receipt would read the whole ledger each time.
   by_customer = open.group_by(item => item.customer)
   prove open == at_balance(ledger.invoices, book)
   prove every receipt in receipts {
