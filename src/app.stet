@@ -9,9 +9,9 @@ import ./changes { has_changed_match }
 import ./clear_cut { Batch }
 import ./entries { Entry }
 import ./ledger { Absence, Ledger }
-import ./money { Money, Tolerance }
+import ./money { Amount, Money, Tolerance }
 import ./names
-import ./open_items { left_to_settle, open_part }
+import ./open_items { OpenItem, left_to_settle }
 import ./proposals { Effort, Proposals, cents_of }
 import ./report
 import ./ways { ways }
@@ -19,9 +19,8 @@ import ./ways { ways }
 // Which invoices are listed beside the receipts.
 pub type Scope = customer | ticked | everyone
 
-// The selected receipt's customer's open items, each with its balance as its amount, and what the
-// search made of them.
-pub data Findings { open: List<Entry>, proposals: Proposals, effort: Effort }
+// The selected receipt's customer's open items, and what the search made of them.
+pub data Findings { open: List<OpenItem>, proposals: Proposals, effort: Effort }
 
 // What the last key did, if it needs saying.
 pub type Notice = done(Text) | refused(Text)
@@ -56,9 +55,8 @@ pub type App {
   pub readonly is_verdict_shown: Bool = false,
   pub readonly proposal_row: Size = 0,
 
-  // The items that are set against the selected receipt, by id. Until that's matched, each has its
-  // balance as its amount.
-  pub readonly ticked: Frozen<Map<Text, Entry>> = Frozen.of(Map()),
+  // How much of each ticked item is set against the selected receipt, by id.
+  pub readonly ticked: Frozen<Map<Text, Amount>> = Frozen.of(Map()),
   pub readonly is_by_hand: Bool = false,
 
   // `listed` has the ledger's positions of the invoices in scope. `invoice_row` is a row of that.

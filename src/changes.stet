@@ -3,7 +3,7 @@
 import ./book { Book, Match }
 import ./entries { Entry, is_unchanged }
 import ./ledger { Ledger }
-import ./money
+import ./money { Amount }
 import ./names
 
 // A match's changes are listed in this order.
@@ -89,20 +89,22 @@ pub fn has_changed_match(receipt: Entry, ledger: Ledger, book: Book) -> Bool {
   matched.items.any(was => ledger.invoice(was.id) is some(now) and not now.is_unchanged_from(was))
 }
 
-// Returns the match's part-paid invoices that have changed in their file, each with the balance
-// that was left as its amount. They aren't open, so nothing else would tell of that money.
-pub fn suspended_balances(matched: Match, ledger: Ledger, book: Book) -> List<Entry> {
+// Returns what was left of each of the match's part-paid invoices that has changed, by id. They
+// aren't open, so nothing else would tell of that money.
+pub fn suspended_balances(matched: Match, ledger: Ledger, book: Book) -> Map<Text, Amount> {
   claim every item in matched.items {
     if book.holdings.get(item.id) is some(holding)
         and holding.balance != 0
         and not is_unchanged_in(holding.item, ledger.invoices) {
-      result.has(Entry { ..item, amount: holding.balance })
+      result.get(item.id) == holding.balance
     }
   }
 
-  matched.items.filter_map(item => {
+  balances = matched.items.filter_map(item => {
     holding = try book.holdings.get(item.id)
     if holding.balance == 0 or not book.has_changed(try ledger.invoice(item.id)) { return none }
-    Entry { ..item, amount: holding.balance }
+    (item.id, holding.balance)
   })
+
+  Map.of_pairs(balances)
 }

@@ -3,7 +3,7 @@ import ./book { Book, Match }
 import ./entries { Entry, has_distinct_ids }
 import ./ledger { Ledger }
 import ./money { Money }
-import ./open_items { left_to_settle }
+import ./open_items { OpenItem, left_to_settle }
 import ./proposals { cents_of, deep, quick }
 import ./search { Search, Window }
 import ./ways { is_combination, ways }
@@ -97,7 +97,7 @@ fn only_fits(receipts: [Entry], ledger: Ledger, book: Book, deepened: Text?) -> 
     receipts.has(matched.receipt) and is_clear_cut(matched, ledger, book)
   }
 
-  open = ledger.invoices.filter(item => book.balance(item) != 0).group_by(item => item.customer)
+  open = open_items.by_customer(open_items.all(ledger, book))
   unmatched = receipts.filter(receipt => book.needs_match(receipt))
   var found = List<Match>()
   for customer, theirs in unmatched.group_by(receipt => receipt.customer) {
@@ -106,14 +106,13 @@ fn only_fits(receipts: [Entry], ledger: Ledger, book: Book, deepened: Text?) -> 
     }
 
     items = open.get(customer) else continue
-    prove items == open_rows(ledger.invoices, book, customer)
+    prove items == left_to_settle(ledger.invoices, book, customer)
     prove every receipt in theirs {
       receipts.has(receipt) and receipt.customer == customer and not book.matches.has(receipt.id)
     }
 
-    var finder = Finder { amounts: items.map(item => book.balance(item).units) }
-    proof open_rows_are_open(ledger.invoices, book, customer)
-    prove has_distinct_ids(items)
+    var finder = Finder { amounts: items.map(item => item.balance.units) }
+    prove items.all_distinct(item => item.entry.id)
     for receipt in theirs {
       invariant finder.amounts == cents_of(left_to_settle(ledger.invoices, book, customer))
       invariant every matched in found {
@@ -131,27 +130,11 @@ fn only_fits(receipts: [Entry], ledger: Ledger, book: Book, deepened: Text?) -> 
   found
 }
 
-// A customer's open items as the ledger has them, and so at their full amounts.
-spec fn open_rows(invoices: [Entry], book: Book, customer: Str) -> [Entry] {
-  invoices.filter(item => book.balance(item) != 0).filter(item => item.customer == customer)
-}
+fn picked(items: [OpenItem], positions: [Size]) -> List<Entry> {
+  proved require items.all_distinct(item => item.entry.id) and is_combination(positions, items.size)
+  claim has_distinct_ids(result) and result.all(entry => items.any(item => item.entry == entry))
 
-proof fn open_rows_are_open(invoices: [Entry], book: Book, customer: Str) {
-  spec rows = open_rows(invoices, book, customer)
-  claim every item in rows { invoices.has(item) and book.balance(item) != 0 }
-  claim rows.map(item => book.balance(item).units)
-    == cents_of(left_to_settle(invoices, book, customer))
-
-  if invoices.size > 0 {
-    open_rows_are_open(invoices[..invoices.size - 1], book, customer)
-  }
-}
-
-fn picked(items: [Entry], positions: [Size]) -> List<Entry> {
-  proved require has_distinct_ids(items) and is_combination(positions, items.size)
-  claim has_distinct_ids(result) and result.all(item => items.has(item))
-
-  positions.map(at => items[at])
+  positions.map(at => items[at].entry)
 }
 
 // One customer's balances, and the search of them for each of `stages` that has been needed so far.

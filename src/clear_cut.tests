@@ -1,6 +1,6 @@
 import random
 import ./book { Action, PartPayment }
-import ./helpers { entry, part_of }
+import ./helpers { entry, part_of, unpaid }
 
 fn ids_in(batch: Batch) -> List<Text> {
   batch.matches.map(it => "{it.receipt.id}: {it.items.map(item => item.id).join(" ")}")
@@ -37,7 +37,8 @@ test "at the limit of the search, it counts just the receipts that landing on ca
     entry("R{at}", invoices[..3 * at + 3].sum(item => item.amount))
   })
 
-  verdicts = receipts.map(receipt => proposals.propose(receipt, invoices, 0, quick).verdict)
+  open = invoices.map(item => unpaid(item))
+  verdicts = receipts.map(receipt => proposals.propose(receipt, open, 0, quick).verdict)
   expect verdicts.has(:one_fits) and verdicts.has(:cut_short(1))
 
   ledger = Ledger.new(invoices, receipts, Book.new())
@@ -63,7 +64,7 @@ test "whichever stage decides, a receipt is counted just if landing on it says s
     if receipt.amount == 0 { return none }
     found = proposals.propose(receipt, open, 0, quick)
     if found.verdict is not :one_fits { return none }
-    Match { receipt, items: found.list[0].positions.map(at => open[at]) }
+    Match { receipt, items: found.list[0].positions.map(at => open[at].entry) }
   })
 }
 

@@ -5,7 +5,8 @@ import unicode
 import ./money { Amount, Money }
 import ./names
 
-// An invoice or a receipt. If its amount is negative, it's a credit note or a refund.
+// An invoice or a receipt. If its amount is negative, it's a credit note or a refund. The amount is
+// always the whole of it, and what's left to settle goes in an OpenItem.
 pub data Entry { id: Text, customer: Text, date: time.Date, amount: Amount }
 
 pub data BadRow { line: Int, problem: Text }

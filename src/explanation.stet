@@ -6,6 +6,7 @@ import ./book { Match }
 import ./changes { Change }
 import ./entries { Entry }
 import ./money { Amount, Money }
+import ./open_items { OpenItem }
 import ./proposals { Proposal, Verdict }
 import ./styles
 
@@ -53,7 +54,7 @@ fn match_details(app: App, matched: Match, columns: Size, rows: Size) {
   }
 
   if written_off is some(text) { ui.text(text, style: styles.caution) }
-  ui.column(height: :fill, () => ui.text(itemized(matched.items, matched.parts)))
+  ui.column(height: :fill, () => ui.text(itemize_match(matched)))
 }
 
 fn height(text: Str, columns: Size) -> Size { tui.wrap([Run { text }], columns).size }
@@ -99,10 +100,7 @@ fn proposal_list(edit app: App, found: Findings) {
 
   if app.is_by_hand {
     ui.label("Picking by hand. Space ticks an invoice, and Esc goes back to the proposals.")
-    ui.column(
-      height: :fill,
-      () => ui.text(itemized(app.ticked.value.values()), style: styles.ticked),
-    )
+    ui.column(height: :fill, () => ui.text(itemize_ticks(app.ticked.value), style: styles.ticked))
     return
   }
 
@@ -114,8 +112,8 @@ fn proposal_list(edit app: App, found: Findings) {
   if row != app.proposal_row { app.select_proposal(row) }
 }
 
-fn proposal_line(number: Str, proposal: Proposal, open: [Entry]) -> List<Run> {
-  var ids = proposal.positions.first_items(max_ids).map(at => open[at].id).join(" ")
+fn proposal_line(number: Str, proposal: Proposal, open: [OpenItem]) -> List<Run> {
+  var ids = proposal.positions.first_items(max_ids).map(at => open[at].entry.id).join(" ")
   if proposal.positions.size > max_ids { ids.add(" …") }
   [
     Run { text: "{number} " },
@@ -129,23 +127,37 @@ fn proposal_line(number: Str, proposal: Proposal, open: [Entry]) -> List<Run> {
   ]
 }
 
-// The parts come first, since the table doesn't show how much of those a match holds.
-fn itemized(items: [Entry], parts: Map<Text, Amount> = Map()) -> Text {
+fn itemize_ticks(ticked: Map<Text, Amount>) -> Text {
   var terms = List<Text>()
-  for item in items {
-    if terms.size == min(parts.size, max_ids) { break }
-    if parts.get(item.id) is some(part) {
+  for id, amount in ticked {
+    if terms.size == max_ids { break }
+    terms.push("{id} {money.show(amount)}")
+  }
+
+  join_terms(terms, ticked.size)
+}
+
+// The parts come first, since the table doesn't show how much of those a match holds.
+fn itemize_match(matched: Match) -> Text {
+  var terms = List<Text>()
+  for item in matched.items {
+    if terms.size == min(matched.parts.size, max_ids) { break }
+    if matched.parts.get(item.id) is some(part) {
       terms.push("{item.id} {money.show(part)} of {money.show(item.amount)}")
     }
   }
 
-  for item in items {
+  for item in matched.items {
     if terms.size == max_ids { break }
-    if not parts.has(item.id) { terms.push("{item.id} {money.show(item.amount)}") }
+    if not matched.parts.has(item.id) { terms.push("{item.id} {money.show(item.amount)}") }
   }
 
-  rest = if items.size > max_ids { " and {items.size - max_ids} more" } else { "" }
-  terms.join(" · ") + rest
+  join_terms(terms, matched.items.size)
+}
+
+// The terms name the first of `count` items.
+fn join_terms(terms: [Text], count: Size) -> Text {
+  terms.join(" · ") + if count > max_ids { " and {count - max_ids} more" } else { "" }
 }
 
 fn balance(app: App, receipt: Entry) {

@@ -3,6 +3,7 @@ import time
 import ./book { Action, Book, Match }
 import ./entries { Entry }
 import ./money { Amount }
+import ./open_items { OpenItem }
 import ./work_file { WorkFile }
 
 // An entry of Ann's, dated so many days after 1 January 2026.
@@ -10,6 +11,9 @@ pub fn entry(id: Str, amount: Amount, day: Int = 0, customer: Str = "Ann") -> En
   date = time.Date.of(2026, 1, 1)?.plus_days(day) else panic("that's a date")
   Entry { id, customer, date, amount }
 }
+
+// An item of which nothing has been paid.
+pub fn unpaid(item: Entry) -> OpenItem { OpenItem { entry: item, balance: item.amount } }
 
 // A receipt that's for just this much of one invoice.
 pub fn part_of(item: Entry, receipt_id: Str, paid: Amount) -> Match {

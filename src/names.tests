@@ -69,7 +69,7 @@ test "a receipt meets just its customer's invoices" (billed: List<Disguise>, pai
   ]
   ledger = Ledger.new(invoices, read_rows(["R"], disguised(name, paid)), Book.new())
   open = open_items.of_customer(ledger.receipts[0].customer, ledger, Book.new())
-  expect open.map(item => item.id) == ["A", "B"]
+  expect open.map(item => item.entry.id) == ["A", "B"]
 }
 
 // Otherwise an id would change on its way through the work file, and its invoice would open again.

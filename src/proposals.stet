@@ -5,6 +5,7 @@
 import ./entries { Entry }
 import ./guesses { Guesser }
 import ./money { Money }
+import ./open_items { OpenItem }
 import ./search { Found, Search, Window, are_within }
 import ./ways { fits_are_counted, is_combination, is_fit, no_fit_is_missing, total_of, ways }
 
@@ -47,17 +48,17 @@ spec fn count_in(verdict: Verdict) -> Int {
   }
 }
 
-pub spec fn cents_of(open: [Entry]) -> [Int] { open.map(item => item.amount.units) }
+pub spec fn cents_of(open: [OpenItem]) -> [Int] { open.map(item => item.balance.units) }
 
 // It has at least one item and none twice, and it's off by just what it says.
-spec fn Proposal.is_true_of(self, receipt: Entry, open: [Entry]) -> Bool {
+spec fn Proposal.is_true_of(self, receipt: Entry, open: [OpenItem]) -> Bool {
   @positions.size > 0
     and is_combination(@positions, open.size)
     and @difference.units == receipt.amount.units - total_of(cents_of(open), @positions)
 }
 
 // The verdict, and each proposal's items and difference, are true of these open items.
-pub spec fn Proposals.are_true_of(self, receipt: Entry, open: [Entry]) -> Bool {
+pub spec fn Proposals.are_true_of(self, receipt: Entry, open: [OpenItem]) -> Bool {
   count = count_in(@verdict)
   is_true(@verdict, ways(cents_of(open), receipt.amount.units))
     and @list.all(proposal => proposal.is_true_of(receipt, open))
@@ -68,7 +69,7 @@ pub spec fn Proposals.are_true_of(self, receipt: Entry, open: [Entry]) -> Bool {
 }
 
 // A near miss is off by no more than `tolerance`.
-pub fn propose(receipt: Entry, open: [Entry], tolerance: Money, effort: Effort) -> Proposals {
+pub fn propose(receipt: Entry, open: [OpenItem], tolerance: Money, effort: Effort) -> Proposals {
   require receipt.amount != 0 and tolerance >= 0
   claim result.are_true_of(receipt, open)
   claim result.list.all(proposal => -tolerance <= proposal.difference <= tolerance)
@@ -82,7 +83,7 @@ pub fn propose(receipt: Entry, open: [Entry], tolerance: Money, effort: Effort) 
     }
   }
 
-  search = Search.new(open.map(item => item.amount.units), effort.steps)
+  search = Search.new(open.map(item => item.balance.units), effort.steps)
   guesser = Guesser.new(search.amounts)
   cents = receipt.amount.units
   exact = look(search, guesser, Window { low: cents, high: cents }, effort)
@@ -153,7 +154,7 @@ fn near(
   (below.combinations + above.combinations).filter(positions => not positions.is_empty())
 }
 
-fn ranked(receipt: Entry, open: [Entry], combinations: [List<Size>]) -> List<Proposal> {
+fn ranked(receipt: Entry, open: [OpenItem], combinations: [List<Size>]) -> List<Proposal> {
   proved require every positions in combinations {
     positions.size > 0 and is_combination(positions, open.size)
   }
@@ -161,10 +162,10 @@ fn ranked(receipt: Entry, open: [Entry], combinations: [List<Size>]) -> List<Pro
   claim is_permutation(result.map(proposal => proposal.positions), combinations)
   claim result.all(proposal => proposal.is_true_of(receipt, open))
 
-  due = open.partition_point(item => item.date <= receipt.date)
+  due = open.partition_point(item => item.entry.date <= receipt.date)
   proposals = combinations.map(positions => Proposal {
     positions,
-    difference: receipt.amount - positions.sum(at => open[at].amount),
+    difference: receipt.amount - positions.sum(at => open[at].balance),
     habit: habit_of(positions, due),
     has_later: positions[positions.size - 1] >= due,
   })
@@ -197,31 +198,31 @@ fn habit_of(positions: [Size], due: Int) -> Habit {
 pub fn Proposal.is_exact(self) -> Bool { @difference == 0 }
 
 // Says why a customer might have paid these items together.
-pub fn Proposal.reason(self, open: [Entry]) -> Text {
+pub fn Proposal.reason(self, open: [OpenItem]) -> Text {
   count = @positions.size
   (first, last) = (@positions[0], @positions[count - 1])
   var reason: Text = match @habit {
     :whole_balance if count == 1 => "the only item open on the day"
     :whole_balance => "all {count} items open on the day"
-    :single => if open[first].amount < 0 { "a single credit note" } else { "a single invoice" }
+    :single => if open[first].balance < 0 { "a single credit note" } else { "a single invoice" }
     :oldest => "the {count} oldest items"
     :run => "{count} items in a row"
     :pair => "just 2 items"
     :oldest_but_one => {
       skipped = List.filled_by(count, at => at).find_where(at => @positions[at] != at)
         else panic("there's a gap")
-      "the {count + 1} oldest except {open[skipped].id}"
+      "the {count + 1} oldest except {open[skipped].entry.id}"
     }
     :scattered => "{count} items with no pattern"
   }
 
-  credits = @positions.count(at => open[at].amount < 0)
+  credits = @positions.count(at => open[at].balance < 0)
   if count > 1 and credits > 0 {
     reason.add(", with {credits.with_noun("credit note", "credit notes")}")
   }
 
   if @has_later {
-    reason.add(", but {open[last].id} is dated after the receipt")
+    reason.add(", but {open[last].entry.id} is dated after the receipt")
   }
 
   reason

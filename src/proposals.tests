@@ -1,13 +1,13 @@
 import random
-import ./helpers { entry }
+import ./helpers { entry, unpaid }
 import ./money { Amount }
 
 // Items called I0, I1 and so on, a day apart.
-fn items(amounts: [Amount]) -> List<Entry> {
-  List.filled_by(amounts.size, at => entry("I{at}", amounts[at], day: at))
+fn items(amounts: [Amount]) -> List<OpenItem> {
+  List.filled_by(amounts.size, at => unpaid(entry("I{at}", amounts[at], day: at)))
 }
 
-fn proposals_for(amount: Amount, open: [Entry], day: Int = 9999) -> Proposals {
+fn proposals_for(amount: Amount, open: [OpenItem], day: Int = 9999) -> Proposals {
   propose(entry("R", amount, day: day), open, 1.00, quick)
 }
 
@@ -58,10 +58,10 @@ test "a search with too little effort doesn't say that nothing fits" {
 test "on a long ledger, the way that the customer really paid comes first" {
   var rng = random.new(7)
   open = items(List.filled_by(300, _ => Money.units(rng.between(5000, 90_000_000))))
-  largest = open.find_max_by(item => item.amount) else panic("there are items")
+  largest = open.find_max_by(item => item.balance) else panic("there are items")
   paid =
     each<List<Size>>([largest], [40, 251], [12, 130, 288], [90, 91, 92, 93, 94], [0, 1, 2, 4, 5, 6])
-  found = proposals_for(paid.sum(at => open[at].amount), open)
+  found = proposals_for(paid.sum(at => open[at].balance), open)
   expect found.verdict is :cut_short(_)
   expect found.list[0].positions == paid and found.list[0].is_exact()
 }
@@ -69,14 +69,14 @@ test "on a long ledger, the way that the customer really paid comes first" {
 test "on a long ledger, an invoice that was paid a little short is the first near miss" {
   var rng = random.new(7)
   open = items(List.filled_by(300, _ => Money.units(rng.between(5000, 90_000_000))))
-  found = proposals_for(open[150].amount - 0.75, open)
+  found = proposals_for(open[150].balance - 0.75, open)
   expect found.list.first_where(proposal => not proposal.is_exact())?.positions == [150]
 }
 
 test "a deep search doesn't keep a thousand copies of a long ledger" {
   set_time_limit(120s)
   open = items(List.filled_by(20_000, at => Money.units(1000 + at)))
-  paid = open.sum(item => item.amount) - open[9000].amount
+  paid = open.sum(item => item.balance) - open[9000].balance
   found = propose(entry("R", paid, day: 20_000), open, 0, deep)
   expect found.verdict is :cut_short(_)
   expect found.list[0].reason(open) == "the 20000 oldest except I9000"

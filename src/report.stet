@@ -4,7 +4,8 @@ import unicode
 import ./book { Book, Reason }
 import ./entries { Entry }
 import ./ledger { Ledger }
-import ./money { Tolerance }
+import ./money { Amount, Money, Tolerance }
+import ./open_items { OpenItem }
 import ./unexplained { ChangedMatch, Finding, Unmatched, WrittenOff }
 
 pub fn lines(ledger: Ledger, book: Book, tolerance: Tolerance) -> List<Text> {
@@ -12,7 +13,7 @@ pub fn lines(ledger: Ledger, book: Book, tolerance: Tolerance) -> List<Text> {
   write_offs = unexplained.write_offs(ledger, book)
   all = receipt_lines(found.unmatched)
     + changed_match_lines(found.changed_matches)
-    + item_lines(found.open, book)
+    + item_lines(found.open)
     + write_off_lines("Earlier write-offs", write_offs.earlier)
     + write_off_lines("Write-offs", write_offs.current)
 
@@ -21,9 +22,9 @@ pub fn lines(ledger: Ledger, book: Book, tolerance: Tolerance) -> List<Text> {
 }
 
 fn receipt_lines(unmatched: [Unmatched]) -> List<Text> {
-  receipts = unmatched.map(listed => listed.receipt)
-  var section: List<Text> = [heading("Unmatched receipts", receipts)]
-  for at, row in rows(receipts) {
+  total = unmatched.sum(listed => listed.receipt.amount)
+  var section: List<Text> = [heading("Unmatched receipts", unmatched.size, total)]
+  for at, row in rows(unmatched.map(listed => cells_of(listed.receipt, listed.receipt.amount))) {
     section.push(row)
     section.append(finding_lines(unmatched[at].finding).map(line => "    {line}"))
   }
@@ -51,7 +52,7 @@ fn changed_match_lines(changed: [ChangedMatch]) -> List<Text> {
 
 // A part-paid invoice's balance goes beside the first of its changes.
 fn change_lines(row: ChangedMatch) -> List<Text> {
-  var balances = Map.of(row.left, item => (item.id, item.amount))
+  var balances = copy row.left
   var section = List<Text>()
   for change in row.changes {
     var line = "  {row.receipt_id}: {change.message()}"
@@ -65,16 +66,17 @@ fn change_lines(row: ChangedMatch) -> List<Text> {
   section
 }
 
-fn item_lines(open: [Entry], book: Book) -> List<Text> {
-  items = open.sorted_by(item => item.customer[..])
-  var section = rows(items)
+fn item_lines(open: [OpenItem]) -> List<Text> {
+  items = open.sorted_by(item => item.entry.customer[..])
+  var section = rows(items.map(item => cells_of(item.entry, item.balance)))
   for at, item in items {
-    if book.holdings.get(item.id) is some(holding) {
-      section[at].add(" left of {money.show(holding.item.amount)}, part paid")
+    if item.balance != item.entry.amount {
+      section[at].add(" left of {money.show(item.entry.amount)}, part paid")
     }
   }
 
-  ["", heading("Open invoices and credit notes", open)] + section
+  total = open.sum(item => item.balance)
+  ["", heading("Open invoices and credit notes", open.size, total)] + section
 }
 
 fn write_off_lines(title: Str, listed: [WrittenOff]) -> List<Text> {
@@ -100,16 +102,16 @@ fn write_off_lines(title: Str, listed: [WrittenOff]) -> List<Text> {
   section
 }
 
-fn heading(title: Str, list: [Entry]) -> Text {
-  if list.is_empty() { return "{title}: none" }
-  "{title}: {list.size.with_commas()}, totaling {money.show(list.sum(entry => entry.amount))}"
+fn heading(title: Str, count: Size, total: Money) -> Text {
+  if count == 0 { return "{title}: none" }
+  "{title}: {count.with_commas()}, totaling {money.show(total)}"
 }
 
-fn rows(list: [Entry]) -> List<Text> {
-  cells: List<List<Text>> =
-    list.map(entry => [entry.id, entry.customer, "{entry.date}", money.show(entry.amount)])
-  indented(cells, [:left, :left, :left, :right])
+fn cells_of(entry: Entry, amount: Amount) -> List<Text> {
+  [entry.id, entry.customer, "{entry.date}", money.show(amount)]
 }
+
+fn rows(cells: [List<Text>]) -> List<Text> { indented(cells, [:left, :left, :left, :right]) }
 
 fn indented(cells: [List<Text>], alignments: [unicode.Align]) -> List<Text> {
   unicode.format_table(cells, alignments).lines().map(line => "  {line.trim_end()}")

@@ -3,8 +3,8 @@ import ./book { Book, WriteOff }
 import ./changes { Change, has_every_change, is_match_unchanged, suspended_balances }
 import ./entries { Entry }
 import ./ledger { Ledger }
-import ./money { Money, Tolerance }
-import ./open_items { at_balance, left_to_settle, open_part }
+import ./money { Amount, Money, Tolerance }
+import ./open_items { OpenItem, at_balance, left_to_settle }
 import ./proposals { Effort, Verdict, cents_of, is_true }
 import ./ways { fits_are_counted, ways }
 
@@ -22,8 +22,8 @@ pub data NearMiss { difference: Money, reason: Text }
 
 pub data Unmatched { receipt: Entry, finding: Finding }
 
-// `left` has the balances of the match's part-paid invoices that have changed.
-pub data ChangedMatch { receipt_id: Text, changes: List<Change>, left: List<Entry> }
+// `left` has the balances of the match's part-paid invoices that have changed, by id.
+pub data ChangedMatch { receipt_id: Text, changes: List<Change>, left: Map<Text, Amount> }
 
 pub data WrittenOff { receipt: Entry, write_off: WriteOff }
 
@@ -33,12 +33,10 @@ pub data WriteOffs { earlier: List<WrittenOff>, current: List<WrittenOff> }
 pub data Unexplained {
   unmatched: List<Unmatched>,
   changed_matches: List<ChangedMatch>,
-
-  // Each has its balance as its amount.
-  open: List<Entry>,
+  open: List<OpenItem>,
 }
 
-spec fn Finding.is_true_of(self, receipt: Entry, open: [Entry]) -> Bool {
+spec fn Finding.is_true_of(self, receipt: Entry, open: [OpenItem]) -> Bool {
   match self {
     :no_open_items => open.size == 0
     :not_searched => true
@@ -48,7 +46,7 @@ spec fn Finding.is_true_of(self, receipt: Entry, open: [Entry]) -> Bool {
 }
 
 // Some combination is off by just this much.
-spec fn NearMiss.is_true_of(self, receipt: Entry, open: [Entry]) -> Bool {
+spec fn NearMiss.is_true_of(self, receipt: Entry, open: [OpenItem]) -> Bool {
   @difference != 0 and ways(cents_of(open), receipt.amount.units - @difference.units) >= 1
 }
 
@@ -76,10 +74,8 @@ pub fn gather(ledger: Ledger, book: Book, tolerance: Tolerance) -> Unexplained {
   }
 
   receipts = ledger.receipts.filter(receipt => book.needs_match(receipt))
-  open = ledger.invoices.filter_map(item => open_part(item, book))
-
-  // Calling `open_items.of_customer` for each receipt would read the whole ledger each time.
-  by_customer = open.group_by(item => item.customer)
+  open = open_items.all(ledger, book)
+  by_customer = open_items.by_customer(open)
   prove open == at_balance(ledger.invoices, book)
   prove every receipt in receipts {
     (by_customer.get(receipt.customer) else [])
@@ -99,7 +95,7 @@ pub fn gather(ledger: Ledger, book: Book, tolerance: Tolerance) -> Unexplained {
   Unexplained { unmatched, changed_matches: changed_matches(ledger, book), open }
 }
 
-fn examine(receipt: Entry, open: [Entry], tolerance: Tolerance, effort: Effort) -> Finding {
+fn examine(receipt: Entry, open: [OpenItem], tolerance: Tolerance, effort: Effort) -> Finding {
   claim result.is_true_of(receipt, open)
 
   if open.size * steps_per_item > effort.steps { return :not_searched }

@@ -11,14 +11,15 @@ pub fn App.find(edit self, within: Table) {
   if not @typed.is_blank() { @query = @typed }
   wanted = Query { text: names.folded(@query), name: names.key(@query) }
   found = match within {
-    :receipts =>
-      next_row(@receipt_row, @ledger.receipts.size, row => mentions(@ledger.receipts[row], wanted))
+    :receipts => next_row(@receipt_row, @ledger.receipts.size, row => {
+      receipt = @ledger.receipts[row]
+      mentions(receipt, receipt.amount, wanted)
+    })
     :invoices => next_row(@invoice_row, @listed.value.size, row => {
       item = @invoice_at(row)
-      mentions(item, wanted)
-        or (@book.is_part_paid(item)
-          and open_part(item, @book.value) is some(open)
-          and mentions(open, wanted))
+      has_balance = @book.is_part_paid(item) and not @book.has_changed(item)
+      mentions(item, item.amount, wanted)
+        or (has_balance and mentions(item, @book.balance(item), wanted))
     })
   }
 
@@ -32,7 +33,7 @@ pub fn App.find(edit self, within: Table) {
 // What's looked for anywhere in a row, and what's looked for in its customer's name.
 data Query { text: Text, name: Text }
 
-fn mentions(entry: Entry, wanted: Query) -> Bool {
-  row = "{entry.id} {entry.customer} {entry.date} {entry.amount} {money.show(entry.amount)}"
+fn mentions(entry: Entry, amount: Amount, wanted: Query) -> Bool {
+  row = "{entry.id} {entry.customer} {entry.date} {amount} {money.show(amount)}"
   names.folded(row).contains(wanted.text) or names.key(entry.customer).contains(wanted.name)
 }

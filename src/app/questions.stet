@@ -43,9 +43,9 @@ fn App.part_payments(self) -> List<PartPayment> {
   }
 
   found = @findings else panic("there's something to explain")
-  choices = found.open.filter_map(item => {
-    if not @is_ticked(item) or item.amount <= shortfall { return none }
-    PartPayment { item_id: item.id, paid: item.amount - shortfall, left: shortfall }
+  choices = found.open.filter_map(open => {
+    if not @is_ticked(open.entry) or open.balance <= shortfall { return none }
+    PartPayment { item_id: open.entry.id, paid: open.balance - shortfall, left: shortfall }
   })
 
   if choices.is_empty() {

@@ -5,7 +5,7 @@ pub fn App.is_ticked(self, item: Entry) -> Bool { @ticked.value.has(item.id) }
 
 pub fn App.ticked_total(self) -> Money {
   var total: Money = 0
-  for _, item in @ticked.value { total += item.amount }
+  for _, amount in @ticked.value { total += amount }
   total
 }
 
@@ -15,9 +15,9 @@ pub fn App.proposal_count(self) -> Size { @findings?.proposals.list.size else 0 
 pub fn App.select_proposal(edit self, row: Size) {
   @proposal_row = row
   if @findings is some(found) and found.proposals.list.get(row) is some(proposal) {
-    @tick_only(proposal.positions.map(at => found.open[at]))
+    @tick_only(Map.of(proposal.positions, at => tick_of(found.open[at])))
   } else {
-    @tick_only([])
+    @tick_only(Map())
   }
 }
 
@@ -38,10 +38,10 @@ pub fn App.toggle_invoice(edit self) {
     return
   }
 
-  open = open_part(item, @book.value) else panic("there was no objection")
+  balance = @book.balance(item)
   @is_by_hand = true
   @ticked.edit_value(ticked => {
-    if ticked.swap_remove(item.id) is none { ticked[item.id] = open }
+    if ticked.swap_remove(item.id) is none { ticked[item.id] = balance }
   })
 }
 
@@ -64,7 +64,8 @@ pub fn App.clear_ticks(edit self) {
 
 // Ticks the selected receipt's match, or else its likeliest proposal.
 fn App.reset_ticks(edit self) {
-  if @matched() is some(matched) { @tick_only(matched.items) } else { @select_proposal(0) }
+  matched = @matched() else return @select_proposal(0)
+  @tick_only(Map.of(matched.items, item => (item.id, matched.share(item))))
 }
 
 // Ticks the items of a match that was just undone, so that a slip of the finger loses no work.
@@ -72,16 +73,19 @@ fn App.tick_again(edit self, matched: Match) {
   found = copy @findings else return
   ids = Set.of(matched.items.map(item => item.id))
   row = found.proposals.list.find_where(proposal => {
-    proposal.positions.size == ids.size and proposal.positions.all(at => ids.has(found.open[at].id))
+    proposal.positions.size == ids.size
+      and proposal.positions.all(at => ids.has(found.open[at].entry.id))
   })
 
   if row is some(same) { return @select_proposal(same) }
-  @tick_only(found.open.filter(item => ids.has(item.id)))
+  @tick_only(Map.of(found.open.filter(open => ids.has(open.entry.id)), open => tick_of(open)))
   @is_by_hand = true
 }
 
-fn App.tick_only(edit self, items: [Entry]) {
-  @ticked = Frozen.of(Map.of(items, item => (item.id, item)))
+fn tick_of(open: OpenItem) -> (Text, Amount) { (open.entry.id, open.balance) }
+
+fn App.tick_only(edit self, take amounts: Map<Text, Amount>) {
+  @ticked = Frozen.of(amounts)
   @is_by_hand = false
   @list_invoices()
 }

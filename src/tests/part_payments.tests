@@ -4,7 +4,7 @@ import server/scenarios { write_file }
 import ../book { Match }
 import ../helpers { book_with, entry, part_of }
 import ../main { open, open_and_part_pay, press, printed_report, quit, screen, with_files }
-import ../open_items
+import ../open_items { OpenItem }
 import ../view { Desk }
 import ./exports { uneven }
 import ./keys_and_words { down, left, one_fits, right, ticking, undo_question, up, words_of }
@@ -22,7 +22,7 @@ test "p offers the last invoice that's greater than the shortfall, and the arrow
   expect desk.press(left).contains("0.01 is paid and 10.00 is left on C.") and not io.exists("work")
   expect desk.press("y").contains("C 0.01 of 10.01") and desk.settled() == ["A", "B", "D", "N"]
   expect open_items.of_customer("Ann", desk.app.ledger.value, desk.app.book.value)
-    == [entry("C", 10)]
+    == [OpenItem { entry: entry("C", 10.01), balance: 10 }]
 }
 
 test "p offers each invoice that can keep the shortfall, and w can settle the rest" with scenarios {
