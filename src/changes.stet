@@ -92,19 +92,31 @@ pub fn has_changed_match(receipt: Entry, ledger: Ledger, book: Book) -> Bool {
 // Returns what was left of each of the match's part-paid invoices that has changed, by id. They
 // aren't open, so nothing else would tell of that money.
 pub fn suspended_balances(matched: Match, ledger: Ledger, book: Book) -> Map<Text, Amount> {
-  claim every item in matched.items {
-    if book.holdings.get(item.id) is some(holding)
-        and holding.balance != 0
-        and not is_unchanged_in(holding.item, ledger.invoices) {
-      result.get(item.id) == holding.balance
+  claim every item in matched.items { has_if_suspended(result, item, ledger, book) }
+
+  var balances = Map<Text, Amount>()
+  for at, item in matched.items {
+    invariant every done in matched.items[..at] { has_if_suspended(balances, done, ledger, book) }
+
+    holding = book.holdings.get(item.id) else continue
+    prove holding.item.id == item.id
+    if holding.balance != 0 and ledger.invoice(item.id) is some(now) and book.has_changed(now) {
+      balances[item.id] = holding.balance
     }
   }
 
-  balances = matched.items.filter_map(item => {
-    holding = try book.holdings.get(item.id)
-    if holding.balance == 0 or not book.has_changed(try ledger.invoice(item.id)) { return none }
-    (item.id, holding.balance)
-  })
+  balances
+}
 
-  Map.of_pairs(balances)
+// If the item is part paid and has changed, `balances` has what was left of it.
+spec fn has_if_suspended(
+  balances: Map<Text, Amount>,
+  item: Entry,
+  ledger: Ledger,
+  book: Book,
+) -> Bool {
+  holding = book.holdings.get(item.id) else return true
+  holding.balance == 0
+    or is_unchanged_in(holding.item, ledger.invoices)
+    or balances.get(item.id) == holding.balance
 }

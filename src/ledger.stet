@@ -82,9 +82,25 @@ fn rows_by_id(list: [Entry]) -> Map<Text, Size> {
   rows
 }
 
-pub fn Ledger.invoice(self, id: Str) -> read Entry? { @invoices[try @invoice_rows.get(id)] }
+// `found` is the list's entry with this id, or none if it has no such entry.
+spec fn is_lookup(found: Entry?, id: Str, list: [Entry]) -> Bool {
+  match found {
+    some(entry) => entry.id == id and list.has(entry) and list.all(it => it.id != id or it == entry)
+    none => list.all(it => it.id != id)
+  }
+}
 
-pub fn Ledger.receipt(self, id: Str) -> read Entry? { @receipts[try @receipt_rows.get(id)] }
+pub fn Ledger.invoice(self, id: Str) -> read Entry? {
+  claim is_lookup(result, id, @invoices)
+
+  @invoices[try @invoice_rows.get(id)]
+}
+
+pub fn Ledger.receipt(self, id: Str) -> read Entry? {
+  claim is_lookup(result, id, @receipts)
+
+  @receipts[try @receipt_rows.get(id)]
+}
 
 pub fn Ledger.is_in_receipts_file(self, id: Str) -> Bool {
   claim result == (@receipts.any(receipt => receipt.id == id) and not @carried.has(id))
