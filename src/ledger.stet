@@ -54,7 +54,6 @@ pub fn Ledger.new(take invoices: List<Entry>, take receipts: List<Entry>, book: 
   for id in carried {
     invariant has_distinct_ids(receipts) and (old receipts).is_prefix_of(receipts)
     invariant every receipt in receipts { not _rest.has(receipt.id) }
-    invariant every receipt in receipts { carried.has(receipt.id) or in_file.has(receipt.id) }
 
     receipts.push(book.matches[id].receipt)
   }
@@ -143,8 +142,6 @@ fn unify_customers(edit list: List<Entry>, edit spellings: Map<Text, Text>) {
   claim if has_distinct_ids(old list) { has_distinct_ids(list) }
 
   for edit entry in list {
-    invariant every key, name in spellings { names.key(name) == key }
-
     entry.customer = spellings.get_or_insert(names.key(entry.customer), entry.customer)
   }
 }

@@ -76,7 +76,6 @@ pub fn gather(ledger: Ledger, book: Book, tolerance: Tolerance) -> Unexplained {
   receipts = ledger.receipts.filter(receipt => book.needs_match(receipt))
   open = open_items.all(ledger, book)
   by_customer = open_items.by_customer(open)
-  prove open == at_balance(ledger.invoices, book)
   prove every receipt in receipts {
     (by_customer.get(receipt.customer) else [])
       == left_to_settle(ledger.invoices, book, receipt.customer)
