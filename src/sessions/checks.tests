@@ -51,7 +51,7 @@ pub fn check_tables(screen: Screen, model: Model) {
       if receipt.amount == 0 { "- " } else { "" }
     }
 
-    expect screen.line("{mark}{report_row(receipt)}") != ""
+    expect screen.line("{mark}{report_row(receipt, receipt.amount)}") != ""
   }
 
   // Which invoices are listed depends on v.
@@ -61,7 +61,7 @@ pub fn check_tables(screen: Screen, model: Model) {
     holds = model.holds(item.id)
     is_settled = holds.first() is some(hold) and model.left_of(hold.item) == 0
     is_part_paid = not holds.is_empty() and not is_settled
-    balance = model.at_balance(item).amount
+    balance = model.balance(item)
     has_changed = holds.any(hold => differ(hold.item, item))
     expect row.contains("✓ {item.id} ") == (is_settled and not has_changed)
     expect row.contains("! {item.id} ") == has_changed
@@ -116,7 +116,7 @@ fn check_balance(screen: Screen, model: Model, receipt: Entry) {
   open = model.open_for(receipt)
   expect ticked.all(item => open.has(item))
 
-  total = ticked.sum(item => item.amount)
+  total = model.total_balance(ticked)
   difference = receipt.amount - total
   mark = if ticked.is_empty() {
     ""
@@ -148,7 +148,7 @@ fn check_proposals(screen: Screen, model: Model, receipt: Entry, fits: Int, near
     items = open.filter(item => named.has(item.id))
     expect items.size == named.size and not shown.has(items)
 
-    difference = receipt.amount - items.sum(item => item.amount)
+    difference = receipt.amount - model.total_balance(items)
     expect (difference == 0) == (row <= fits) and difference.abs() <= tolerance
     mark = if difference == 0 { "exact" } else { "NEAR MISS, {gap_in_words(difference)}" }
     expect rest.starts_with("{size} {mark} ")
@@ -212,11 +212,13 @@ pub fn check_question(screen: Screen, model: Model) {
   }
 }
 
-fn report_row(item: Entry) -> Text { "{item.id} {item.customer} {item.date} {item.amount}" }
+fn report_row(item: Entry, amount: Money) -> Text {
+  "{item.id} {item.customer} {item.date} {amount}"
+}
 
-fn report_heading(name: Str, list: [Entry]) -> Text {
-  if list.is_empty() { return "{name}: none" }
-  "{name}: {list.size}, totaling {list.sum(item => item.amount)}"
+fn report_heading(name: Str, amounts: [Money]) -> Text {
+  if amounts.is_empty() { return "{name}: none" }
+  "{name}: {amounts.size}, totaling {amounts.sum()}"
 }
 
 // Reads the report from top to bottom, so that it can neither leave a line out nor add one.
@@ -225,9 +227,10 @@ pub fn check_report(take rest: Screen, model: Model) {
   if model.may_be_stale { expect rest.next().contains("may be out of date") }
 
   unmatched = model.receipts.filter(receipt => model.is_unmatched(receipt))
-  expect rest.next() == report_heading("Unmatched receipts", unmatched)
+  amounts: List<Money> = unmatched.map(receipt => receipt.amount)
+  expect rest.next() == report_heading("Unmatched receipts", amounts)
   for receipt in unmatched {
-    expect rest.next() == report_row(receipt)
+    expect rest.next() == report_row(receipt, receipt.amount)
     if model.open_for(receipt).is_empty() {
       expect rest.next() == "This customer has no open invoices."
       continue
@@ -254,11 +257,12 @@ pub fn check_report(take rest: Screen, model: Model) {
     }
   }
 
-  expect rest.next() == report_heading("Open invoices and credit notes", model.open())
+  balances = model.open().map(item => model.balance(item))
+  expect rest.next() == report_heading("Open invoices and credit notes", balances)
   for item in model.open().sorted_by(item => item.customer[..]) {
     full =
       model.holds(item.id).first().map(hold => " left of {hold.item.amount}, part paid") else ""
-    expect rest.next() == report_row(item) + full
+    expect rest.next() == report_row(item, model.balance(item)) + full
   }
 
   current = model.matches.values().filter(matched => model.ids_in_files.has(matched.receipt.id))

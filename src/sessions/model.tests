@@ -78,15 +78,14 @@ pub fn Model.left_of(self, item: Entry) -> Money {
   item.amount - @holds(item.id).sum(hold => hold.amount)
 }
 
-// The item, with what's open of it as its amount.
-pub fn Model.at_balance(self, item: Entry) -> Entry {
-  has_changed = @holds(item.id).any(hold => differ(hold.item, item))
-  Entry { ..item, amount: if has_changed { 0 } else { @left_of(item) } }
+// What's open of an item as its file gives it.
+pub fn Model.balance(self, item: Entry) -> Money {
+  if @holds(item.id).any(hold => differ(hold.item, item)) { 0 } else { @left_of(item) }
 }
 
-pub fn Model.open(self) -> List<Entry> {
-  @invoices.map(item => @at_balance(item)).filter(item => item.amount != 0)
-}
+pub fn Model.total_balance(self, items: [Entry]) -> Money { items.sum(item => @balance(item)) }
+
+pub fn Model.open(self) -> List<Entry> { @invoices.filter(item => @balance(item) != 0) }
 
 pub fn Model.open_for(self, receipt: Entry) -> List<Entry> {
   @open().filter(item => item.customer == receipt.customer)
@@ -135,11 +134,10 @@ pub fn differ(a: Entry, b: Entry) -> Bool {
 pub fn Model.counts(self, receipt: Entry) -> (Int, Int) {
   var by_total = Map<Int, Int>()
   for item in @open_for(receipt) {
-    for total, count in copy by_total {
-      by_total.get_or_insert(total + item.amount.units, 0) += count
-    }
+    cents = @balance(item).units
+    for total, count in copy by_total { by_total.get_or_insert(total + cents, 0) += count }
 
-    by_total.increment(item.amount.units)
+    by_total.increment(cents)
   }
 
   var fits = 0, near = 0
@@ -151,14 +149,10 @@ pub fn Model.counts(self, receipt: Entry) -> (Int, Int) {
   (fits, near)
 }
 
-// The match that holds the balance of each of these open items.
-pub fn Model.draft(self, receipt: Entry, open: [Entry]) -> Match {
-  parts = open.filter(item => not @invoices.has(item))
-  Match {
-    receipt,
-    items: @invoices.filter(item => open.any(it => it.id == item.id)),
-    parts: Map.of(parts, item => (item.id, item.amount)),
-  }
+// The match that holds the balance of each of these open items, which are in the table's order.
+pub fn Model.draft(self, receipt: Entry, items: [Entry]) -> Match {
+  part_paid = items.filter(item => @balance(item) != item.amount)
+  Match { receipt, items: copy items, parts: Map.of(part_paid, item => (item.id, @balance(item))) }
 }
 
 // Each receipt that only one combination fits, with that one, in the table's order.
@@ -168,7 +162,8 @@ pub fn Model.clear_cut(self) -> List<Match> {
     var by_total = Map<Int, List<Entry>>()
     by_total[0] = []
     for item in @open_for(receipt) {
-      for total, items in copy by_total { by_total[total + item.amount.units] = items + [item] }
+      cents = @balance(item).units
+      for total, items in copy by_total { by_total[total + cents] = items + [item] }
     }
 
     @draft(receipt, by_total[receipt.amount.units])

@@ -93,7 +93,7 @@ fn Model.save(edit self, edit work: Work, action: Action) -> Outcome {
           0
         }
 
-        if @at_balance(item).amount != held_in(matched, item) + kept { return :refused }
+        if @balance(item) != held_in(matched, item) + kept { return :refused }
       }
 
       @matches[receipt.id] = matched

@@ -36,9 +36,8 @@ pub fn Screen.receipt(self, model: Model) -> Entry? {
   model.receipts.first_where(receipt => @lines.has(title(receipt)))
 }
 
-// Each has its balance as its amount.
 pub fn Screen.ticked(self, model: Model) -> List<Entry> {
-  model.invoices.filter(item => @has("● {item.id} ")).map(item => model.at_balance(item))
+  model.invoices.filter(item => @has("● {item.id} "))
 }
 
 // The match of the selected receipt to what's ticked, if that receipt needs one.
