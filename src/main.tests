@@ -4,7 +4,7 @@ import system { FakeDisk, FakeEnv, FakeLog, FakeStdin, FakeStdout }
 import unix { FakeTerminal }
 import server/scenarios { read_file, run_command, write_file }
 import ./tests/exports { Exports, ann, header, single }
-import ./tests/keys_and_words { ctrl_c }
+import ./tests/keys_and_words { ctrl_c, one_fits, right }
 
 test "it opens two files or the sample, and q quits" with scenarios {
   (arguments, amount) = each(("in.csv paid.csv", "100.00"), ("--sample", "2,419.25"))
@@ -13,6 +13,39 @@ test "it opens two files or the sample, and q quits" with scenarios {
     expect screen(process).contains(amount)
     process.type_text("q")
     expect process.wait_for_exit(10s) == 0
+  })
+}
+
+test "README.md's first session runs as shown" with scenarios {
+  with_files(ann, () => {
+    process = open("--sample")
+    expect screen(process).contains(one_fits) and screen(process).count("●") == 4
+    for (keys, shown) in [
+      ("\r", "Matched R-01, and saved."),
+      ("n", "3 combinations fit exactly. The choice is yours."),
+      (right, "2 ticked: 750.00"),
+      ("\r", "Matched R-02, and saved."),
+      ("n", "NEAR MISS, paid 2.50 short"),
+      ("wf", "Matched R-03, and saved."),
+      ("nc p", "500.00 is paid and 140.00 is left on INV-1026."),
+      ("y", "Matched R-04, and saved."),
+      ("r", "Unmatched receipts: 8, totaling 73,687.43"),
+      ("\x1b", "R-04: 500.00"),
+    ] {
+      press(process, keys, shown)
+    }
+
+    quit(process)
+    printed = run_command("--sample --report").stdout
+    expect printed.starts_with("Unmatched receipts: 8, totaling 73,687.43\n")
+    expect printed.contains(
+      "INV-1026  Elm Street Dental  2026-10-14    140.00 left of 640.00, part"
+    )
+    expect printed.lines().last_items(3) == [
+      "Write-offs: 1",
+      "  R-03  Dunmore Garage  2026-12-02  bank fee  2.50 short",
+      "  Net total for bank fee: 2.50 short",
+    ]
   })
 }
 
