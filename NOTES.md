@@ -102,7 +102,8 @@ These are the ones that neither SPEC.md nor README.md gives.
   names the receipt if that has left, and the first item that has, and says what would be lost.
 
 ### The report, the terminal and exit codes
-- The report's write-offs go by the receipts as they were when matched, and those of one day by id.
+- Both tables are in date order. So are the report's write-offs, by their receipts as they were when
+  matched, and those of one day go by id.
 - The report shares a fixed effort among the receipts. So on a long ledger it may say "cut short" or
   "not searched" where the screen gets to the end.
 - The terminal needs 80 columns by 13 rows, or 50 by 16. In a smaller one, the verdict, the

@@ -43,8 +43,9 @@ Name a file of invoices and then a file of receipts:
 
     tmp/main sample/invoices.csv sample/receipts.csv
 
-Your matches are kept in a work file, which is matches.json in the current folder. `--work FILE`
-names another. `--near 25` counts a difference of up to 25.00 as a near miss, in place of 5.00.
+Each match and undo is saved at once in a work file, which is matches.json in the current folder.
+`--work FILE` names another. `--near 25` counts a difference of up to 25.00 as a near miss, in place
+of 5.00.
 
 Both files are UTF-8 CSV with these columns, in any order. Other columns are ignored, so all amounts
 have to be in one currency, and a credit note or a refund has to be negative. An id has to be unique
@@ -102,9 +103,9 @@ can settle a part-paid invoice's balance.
 ## Write-offs and part payments
 These are for when what's ticked doesn't agree with the receipt. A write-off settles all that's
 ticked. A part payment leaves one invoice open, and the table shows its balance, as in `◐ 140.00`.
-Proposals and ticks then count it at that balance, so another receipt can settle it or pay another
-part. Matches can be undone in any order. Each gives back just what it held, and takes its write-off
-with it.
+Verdicts, proposals, ticks and totals then count it at that balance, so another receipt can settle it
+or pay another part. Matches can be undone in any order. Each gives back just what it held, and takes
+its write-off with it.
 
 **The program can't know what you've posted.** In the report, "Write-offs" lists and totals those
 whose receipt's id is in the receipts file. The others are just above, under "Earlier write-offs",
@@ -151,9 +152,9 @@ NOTES.md has the finer rules.
 
 ## What's proved, and what's only tested
 Stet's compiler proves these for every input:
-- **Money.** No cent of an invoice is settled twice or lost, and no credit note or receipt is split
-  or used twice. Each match agrees with its receipt to the cent, counting its write-off, and holds
-  only that customer's items. That goes for matches that are read from a work file too.
+- **Money.** Among a window's matches, including those that it reads from a work file, no cent of an
+  invoice is settled twice or lost, and no credit note or receipt is split or used twice. Each match
+  agrees with its receipt to the cent, counting its write-off, and holds only that customer's items.
 - **Verdicts.** "Nothing fits", "only one fits" and "N fit" are the true count for the customer's
   open items, at the balances that the window knows, and then every fit is listed once. After a
   search that's cut short, "at least N fit" is true. A near miss is off by just what it says.
