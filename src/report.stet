@@ -66,8 +66,8 @@ fn change_lines(row: ChangedMatch) -> List<Text> {
   section
 }
 
-fn item_lines(open: [OpenItem]) -> List<Text> {
-  items = open.sorted_by(item => item.entry.customer[..])
+fn item_lines(take items: List<OpenItem>) -> List<Text> {
+  items.sort_by(item => item.entry.customer[..])
   var section = rows(items.map(item => cells_of(item.entry, item.balance)))
   for at, item in items {
     if item.balance != item.entry.amount {
@@ -75,8 +75,8 @@ fn item_lines(open: [OpenItem]) -> List<Text> {
     }
   }
 
-  total = open.sum(item => item.balance)
-  ["", heading("Open invoices and credit notes", open.size, total)] + section
+  total = items.sum(item => item.balance)
+  ["", heading("Open invoices and credit notes", items.size, total)] + section
 }
 
 fn write_off_lines(title: Str, listed: [WrittenOff]) -> List<Text> {
